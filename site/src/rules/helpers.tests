@@ -1,0 +1,33 @@
+import ./display { Display }
+import ./rate { hertz, millisecond }
+import ./recording { Recording }
+
+// Makes a recording from each frame's start, processor time and graphics time, in milliseconds.
+pub fn recorded(rows: [(Int, Int, Int)]) -> Recording {
+  var recording = Recording(rows[0].1 * millisecond, rows[0].2 * millisecond)
+  for (start, cpu, gpu) in rows[1..] {
+    recording.add(start * millisecond, cpu * millisecond, gpu * millisecond)
+  }
+
+  recording
+}
+
+// Makes a recording whose frames finish at these times, in milliseconds, each after 2 ms of work.
+pub fn finishing_at(times: [Int]) -> Recording {
+  var recording = Recording((times[0] - 1) * millisecond, millisecond)
+  for time in times[1..] {
+    recording.add((time - 2) * millisecond, millisecond, millisecond)
+  }
+
+  recording
+}
+
+// Makes a recording from generated idle, processor and graphics times, in microseconds.
+pub fn drawn(timings: [(u16, u16, u16)]) -> Recording {
+  var recording = Recording(4000, 6000)
+  for (idle, cpu, gpu) in timings { recording.add(recording.next_start() + idle, cpu, gpu) }
+  recording
+}
+
+// At 50 Hz a tick comes every 20 ms, which keeps the sums in these tests easy.
+pub fn at_50_hz(recording: Recording) -> Display { Display { recording, rate: hertz(50) } }
