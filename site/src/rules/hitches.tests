@@ -1,0 +1,53 @@
+import ./helpers { at_50_hz, finishing_at }
+import ./rate { hertz }
+
+fn hitches_at_50_hz(finishes: [Int]) -> List<Hitch> {
+  recording = finishing_at(finishes)
+  find_hitches(at_50_hz(recording), Pace.of(recording))
+}
+
+fn steady(first: Int, interval: Int, count: Size) -> List<Int> {
+  List.filled_by(count, index => first + index * interval)
+}
+
+test "a steady game has no hitches, unless it just misses its display's rate" {
+  (interval, rate) = (each(4, 10, 20, 25, 50), each(30, 50, 60, 75, 120, 144, 240))
+  recording = finishing_at(steady(5, interval, 300))
+  found = find_hitches(Display { recording, rate: hertz(rate) }, Pace.of(recording))
+
+  // At 250 fps, a 240 Hz display has to skip one frame in 25.
+  expect found.size == (if (interval, rate) == (4, 240) { 12 } else { 0 })
+}
+
+test "a freeze, and the skip that catches up, are one hitch" {
+  hitches = hitches_at_50_hz([10, 30, 50, 105, 115, 130, 150, 170, 190])
+  expect hitches == [Hitch { held: 2, next: 4, from_tick: 3, due_tick: 4, to_tick: 6 }]
+  expect hitches[0].repeats() == 2 and hitches[0].skipped() == 1
+}
+
+test "a skip is a hitch even if nothing was late" {
+  hitches = hitches_at_50_hz([10, 30, 50, 58, 70, 90, 110, 130, 150])
+  expect hitches == [Hitch { held: 1, next: 3, from_tick: 2, due_tick: 3, to_tick: 3 }]
+}
+
+test "a game at half the refresh rate may hold each frame for two ticks, but not three" {
+  hitches = hitches_at_50_hz([10, 50, 90, 150, 190, 230, 270])
+  expect hitches == [Hitch { held: 2, next: 3, from_tick: 5, due_tick: 7, to_tick: 8 }]
+}
+
+test "a game that's just too slow hitches each time it falls a tick behind" {
+  expect hitches_at_50_hz(steady(10, 21, 60)).map(hitch => hitch.held) == [10, 30, 50]
+}
+
+test "a lasting change of pace is no hitch" {
+  expect hitches_at_50_hz(steady(5, 5, 800) + steady(4040, 40, 800)).is_empty()
+}
+
+test "a spike in the very last frame is found" {
+  expect hitches_at_50_hz(steady(10, 20, 240) + [5000]).map(hitch => hitch.held) == [239]
+}
+
+test "60 fps may hold a frame for as many ticks as it needs" {
+  expect [30, 60, 75, 120, 144, 240].map(rate => allowance(16_667, hertz(rate).interval()))
+    == [1, 1, 2, 2, 3, 5]
+}
