@@ -1,0 +1,68 @@
+// Which stage made a frame late, and by how much. Graphics has to finish by the tick at which the
+// frame is due. Working back from there, the processor has to leave graphics its usual time, and
+// the game has to start the frame soon enough to leave the processor its own.
+import ./pace { Usual }
+import ./recording { Frame }
+
+// `late_start` is time in which neither stage had the frame, and `bunching` is for frames that were
+// skipped though none was late.
+pub table Cause | label: Str {
+  processor     | "Processor"
+  graphics      | "Graphics"
+  late_start    | "Late start"
+  bunching      | "Bunching"
+}
+
+// The last three fields share out the time by which the frame missed `deadline`.
+pub data Miss { deadline: Int, cpu_deadline: Int, late_start: Int, processor: Int, graphics: Int }
+
+pub fn Miss.overrun(self) -> Int { @late_start + @processor + @graphics }
+
+pub fn Miss.share(self, cause: Cause) -> Int {
+  match cause {
+    :processor => @processor
+    :graphics => @graphics
+    :late_start => @late_start
+    :bunching => 0
+  }
+}
+
+pub fn Miss.cause(self) -> Cause {
+  claim @share(result) == max(@processor, max(@graphics, @late_start))
+
+  if @processor >= max(@graphics, @late_start) { return :processor }
+  if @graphics >= @late_start { :graphics } else { :late_start }
+}
+
+// `before` is the frame that stayed on screen while `late` was awaited.
+pub fn find_miss(before: Frame, late: Frame, deadline: Int, usual: Usual) -> Miss {
+  require before.finish() <= deadline < late.finish()
+  require late.handover == max(late.cpu_end(), before.finish())
+
+  // The shares are never negative, and add up to exactly how late the frame was.
+  claim result.late_start >= 0 and result.processor >= 0 and result.graphics >= 0
+  claim result.late_start + result.processor + result.graphics
+    == late.handover + late.gpu - deadline
+
+  // A frame that was ready before graphics could take it is all graphics' fault.
+  claim if late.cpu_end() <= before.finish() { result.processor == 0 and result.late_start == 0 }
+
+  // Graphics isn't blamed if it took no longer than usual, and had been free in time to do so.
+  claim if late.gpu <= usual.gpu and before.finish() + late.gpu <= deadline { result.graphics == 0 }
+
+  // A start is only late by time in which the processor was free.
+  claim result.late_start <= max(0, late.start - before.handover)
+
+  cpu_deadline = max(deadline - min(usual.gpu, late.gpu), before.finish())
+  handed_over_late = max(0, late.cpu_end() - cpu_deadline)
+  start_deadline = cpu_deadline - min(usual.cpu, late.cpu)
+  late_start = max(0, late.start - max(start_deadline, before.handover))
+
+  Miss {
+    deadline,
+    cpu_deadline,
+    late_start,
+    processor: handed_over_late - late_start,
+    graphics: late.finish() - deadline - handed_over_late,
+  }
+}
