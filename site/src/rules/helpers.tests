@@ -31,3 +31,16 @@ pub fn drawn(timings: [(u16, u16, u16)]) -> Recording {
 
 // At 50 Hz a tick comes every 20 ms, which keeps the sums in these tests easy.
 pub fn at_50_hz(recording: Recording) -> Display { Display { recording, rate: hertz(50) } }
+
+// A game that starts a frame every 20 ms, or as soon after that as it can. Its stages take 5 ms and
+// 7 ms, except in `spikes`, which each give a frame's position and its two times.
+pub fn spiked(count: Int, spikes: [(Int, Int, Int)]) -> Recording {
+  var recording = Recording(5 * millisecond, 7 * millisecond)
+  for index in 1..count {
+    (_, cpu, gpu) = spikes.first_where(spike => spike.0 == index) else (index, 5, 7)
+    start = max(index * 20 * millisecond, recording.next_start())
+    recording.add(start, cpu * millisecond, gpu * millisecond)
+  }
+
+  recording
+}

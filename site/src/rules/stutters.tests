@@ -1,0 +1,46 @@
+import ./helpers { at_50_hz, drawn, finishing_at, spiked }
+import ./rate { Centihertz, Rate }
+import ./recording { Recording }
+
+fn stutters_at_50_hz(recording: Recording) -> List<Stutter> {
+  find_stutters(at_50_hz(recording), Pace.of(recording))
+}
+
+test "a spike makes one stutter, with its cause and its size" {
+  // Frame 10 starts at 200 ms and is due by 220. Frames 10 to 14 finish at 262, 269, 276, 283 and
+  // 292, so the ticks at 280 and 300 show frames 12 and 14.
+  [stutter] = stutters_at_50_hz(spiked(40, [(10, 55, 7)])) else panic("there's one stutter")
+  expect (stutter.start, stutter.end, stutter.freeze) == (220_000, 300_000, 80_000)
+  expect stutter.cause == :processor and stutter.repeats() == 3 and stutter.skipped() == 3
+}
+
+test "hitches are one stutter if they're 200 ms apart, and two if they're further" {
+  // The first hitch is over at 240 ms, and frame 21 is due by 440.
+  expect stutters_at_50_hz(spiked(60, [(10, 20, 7), (21, 5, 45)])).size == 1
+  expect stutters_at_50_hz(spiked(60, [(10, 20, 7), (22, 5, 45)])).size == 2
+}
+
+test "a stutter takes its cause from its longest freeze" {
+  stutter = stutters_at_50_hz(spiked(60, [(10, 20, 7), (15, 5, 45), (22, 20, 7)]))[0]
+  expect stutter.cause == :graphics and stutter.hitches[stutter.worst].held == 14
+}
+
+test "a skip with no late frame is put down to bunching" {
+  found = stutters_at_50_hz(finishing_at([10, 30, 50, 58, 70, 90, 110, 130, 150]))
+  expect found.map(stutter => stutter.cause) == [:bunching]
+}
+
+test "stutters never overlap, and their hitches match the screen" (
+  timings: List<(u16, u16, u16)>,
+  centihertz: Centihertz,
+) {
+  display = Display { recording: drawn(timings), rate: Rate { centihertz } }
+  pace = Pace.of(display.recording)
+  found = find_stutters(display, pace)
+  for at in 1..found.size { expect found[at - 1].end < found[at].start }
+  for hitch in found.flat_map(stutter => stutter.hitches) {
+    for tick in hitch.from_tick..hitch.to_tick { expect display.frame_at(tick) == hitch.held }
+    expect display.frame_at(hitch.to_tick) == hitch.next
+    if miss_of(display, pace, hitch) is some(miss) { expect miss.share(miss.cause()) > 0 }
+  }
+}
