@@ -1,0 +1,36 @@
+// A pattern is a set of stutters that have one cause and recur regularly, as a garbage collector's
+// or an autosave's do.
+import ./blame { Cause }
+import ./rate { Rate }
+import ./rhythm
+import ./stutters { Stutter }
+
+// `members` are positions in the list of stutters, in order.
+pub data Pattern { cause: Cause, period: Int, members: List<Int> }
+
+// The most frequent pattern comes first.
+pub fn find_patterns(stutters: [Stutter], rate: Rate) -> List<Pattern> {
+  // A stutter can only begin at a tick.
+  precision = rate.interval() + 1
+  found = Cause.all.flat_map(cause => patterns_of(cause, stutters, precision))
+  found.sorted_by(pattern => -pattern.members.size)
+}
+
+fn patterns_of(cause: Cause, stutters: [Stutter], precision: Int) -> List<Pattern> {
+  positions = List.filled_by(stutters.size, at => Int(at)).filter(at => stutters[at].cause == cause)
+  var patterns = List<Pattern>()
+  for run in rhythm.find_runs(positions.map(at => stutters[at].start), precision) {
+    members = run.members.map(member => positions[member])
+    slack = rhythm.tolerance(run.period, precision)
+
+    // A beat that pauses, as for a loading screen, and then resumes is still one pattern.
+    if patterns.find_where(pattern => (pattern.period - run.period).abs() <= slack) is some(same) {
+      patterns[same].members.append(members)
+      patterns[same].members.sort()
+    } else {
+      patterns.push(Pattern { cause, period: run.period, members })
+    }
+  }
+
+  patterns
+}

@@ -1,0 +1,32 @@
+import ./rate { hertz, second }
+
+fn patterns_in(events: [(Int, Cause)]) -> List<Pattern> {
+  found = events.sorted_by(event => event.0).map(((seconds, cause)) => {
+    Stutter {
+      hitches: [],
+      worst: 0,
+      cause,
+      freeze: 0,
+      start: seconds * second,
+      end: seconds * second,
+    }
+  })
+
+  find_patterns(found, hertz(60))
+}
+
+fn beat(cause: Cause, first: Int, period: Int, count: Size) -> List<(Int, Cause)> {
+  List.filled_by(count, at => (first + at * period, cause))
+}
+
+test "each cause has its own patterns, with the most frequent first" {
+  expect patterns_in(beat(:processor, 5, 10, 5) + beat(:graphics, 0, 10, 6)) == [
+    Pattern { cause: :graphics, period: 10 * second, members: [0, 2, 4, 6, 8, 10] },
+    Pattern { cause: :processor, period: 10 * second, members: [1, 3, 5, 7, 9] },
+  ]
+}
+
+test "a beat that pauses and resumes is one pattern" {
+  found = patterns_in(beat(:processor, 0, 4, 6) + beat(:processor, 101, 4, 7))
+  expect found.map(pattern => (pattern.period, Int(pattern.members.size))) == [(4 * second, 13)]
+}

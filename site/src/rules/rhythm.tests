@@ -1,0 +1,55 @@
+import random
+
+// These times are in milliseconds, and precise to a tick of 60 Hz.
+fn runs_in(times: [Int]) -> List<(Int, Int)> {
+  find_runs(times.sorted(), 17).map(run => (run.period, Int(run.members.size)))
+}
+
+fn beat(first: Int, period: Int, count: Size) -> List<Int> {
+  List.filled_by(count, at => first + at * period)
+}
+
+// Stutters are always over 200 ms apart, and otherwise these come at random.
+fn noise(seed: Int, mean_gap: F64, count: Int) -> List<Int> {
+  var rng = random.new(seed), times = List<Int>(), time = 0
+  for _ in 0..count {
+    time += 201 + (-mean_gap * (1.0 - rng.float()).ln()).to_int_clamped(0, 100_000_000)
+    times.push(time)
+  }
+
+  times
+}
+
+test "five events on a beat are a run, and four aren't" {
+  expect runs_in(beat(100, 2000, 5)) == [(2000, 5)]
+  expect runs_in(beat(100, 2000, 4)).is_empty() and runs_in([]).is_empty()
+}
+
+test "a run names just the events that are on its beat" {
+  times = [0, 700, 5000, 10_000, 12_100, 15_000, 20_000, 25_000]
+  expect find_runs(times, 17) == [Run { period: 5000, members: [0, 2, 3, 5, 6, 7] }]
+}
+
+test "a run carries on over two missed beats, even right after its start, but not over three" {
+  expect runs_in([0] + beat(9000, 3000, 10)) == [(3000, 11)]
+  expect runs_in(beat(0, 3000, 6) + beat(27_000, 3000, 2)) == [(3000, 6)]
+}
+
+test "a beat that wanders a little is still a run" {
+  var rng = random.new(1)
+  [(period, size)] =
+    runs_in(beat(500, 8000, 100).map(time => time + rng.below(300))) else panic("there's one run")
+  expect size == 100 and 7990 <= period <= 8010
+}
+
+test "two beats are told apart, and from the noise around them" {
+  runs = runs_in(beat(1000, 7000, 200) + beat(3300, 31_000, 45) + noise(each(0..5), 30_000.0, 40))
+  expect runs == [(7000, 200), (31_000, 45)]
+}
+
+test "random events seldom make a run, however many there are" {
+  (count, mean_gap) = each((8, 60_000.0), (40, 20_000.0), (300, 3000.0), (300, 400.0))
+  fooled =
+    List.filled_by(50, seed => runs_in(noise(seed, mean_gap, count))).count(runs => runs.size > 0)
+  expect fooled <= 1
+}
