@@ -53,9 +53,9 @@ pub fn find_miss(before: Frame, late: Frame, deadline: Int, usual: Usual) -> Mis
   // A start is only late by time in which the processor was free.
   claim result.late_start <= max(0, late.start - before.handover)
 
-  cpu_deadline = max(deadline - min(usual.gpu, late.gpu), before.finish())
+  cpu_deadline = max(deadline - min(with_leeway(usual.gpu), late.gpu), before.finish())
   handed_over_late = max(0, late.cpu_end() - cpu_deadline)
-  start_deadline = cpu_deadline - min(usual.cpu, late.cpu)
+  start_deadline = cpu_deadline - min(with_leeway(usual.cpu), late.cpu)
   late_start = max(0, late.start - max(start_deadline, before.handover))
 
   Miss {
@@ -66,3 +66,7 @@ pub fn find_miss(before: Frame, late: Frame, deadline: Int, usual: Usual) -> Mis
     graphics: late.finish() - deadline - handed_over_late,
   }
 }
+
+// A stage's time always varies a little. Without some leeway, that would get the blame whenever a
+// game's starts had drifted up against a tick.
+fn with_leeway(usual: Int) -> Int { usual + usual / 10 }

@@ -31,3 +31,10 @@ test "neither stage is blamed for a frame that was started late" {
   expect shares(miss) == (22, 0, 0) and miss.cause() == :late_start
   expect shares(miss_of(50, 9, 8)) == (22, 4, 1)
 }
+
+test "a stage that's within a tenth of its usual time isn't blamed for a drifting start" {
+  before = Frame { start: 0, cpu: 50, handover: 50, gpu: 70 }
+  late = Frame { start: 280, cpu: 52, handover: 332, gpu: 77 }
+  miss = find_miss(before, late, 400, Usual { interval: 200, cpu: 50, gpu: 70 })
+  expect shares(miss) == (9, 0, 0)
+}

@@ -24,9 +24,12 @@ fn patterns_of(cause: Cause, stutters: [Stutter], precision: Int) -> List<Patter
     slack = rhythm.tolerance(run.period, precision)
 
     // A beat that pauses, as for a loading screen, and then resumes is still one pattern.
-    if patterns.find_where(pattern => (pattern.period - run.period).abs() <= slack) is some(same) {
+    resumed = patterns.find_where(pattern => {
+      (pattern.period - run.period).abs() <= slack and pattern.members.all(at => at < members[0])
+    })
+
+    if resumed is some(same) {
       patterns[same].members.append(members)
-      patterns[same].members.sort()
     } else {
       patterns.push(Pattern { cause, period: run.period, members })
     }

@@ -30,3 +30,9 @@ test "a beat that pauses and resumes is one pattern" {
   found = patterns_in(beat(:processor, 0, 4, 6) + beat(:processor, 101, 4, 7))
   expect found.map(pattern => (pattern.period, Int(pattern.members.size))) == [(4 * second, 13)]
 }
+
+test "two timers with the same period are two patterns" {
+  found = patterns_in(beat(:processor, 0, 100, 9) + beat(:processor, 7, 100, 8))
+  expect found.map(pattern => (pattern.period / second, Int(pattern.members.size)))
+    == [(100, 9), (100, 8)]
+}

@@ -4,9 +4,16 @@
 
 pub const fewest_events = 5
 
-// A run survives two missed beats in a row, since a spike doesn't always cost a tick.
-const most_beats = 3
+// A run survives some missed beats in a row, since a spike doesn't always cost a tick.
+const most_beats = 8
+
+// A period is guessed by dividing the gap to one of the next few events into a few beats.
 const neighbors_tried = 5
+const divisions_tried = 3
+
+// Most guesses are wrong, so each has to show some promise over this many events to be followed on.
+const trial_size = 8
+const trial_score = 3.0
 
 // How many runs a session of purely random events may be expected to produce.
 const false_runs = 0.01
@@ -33,16 +40,35 @@ pub fn find_runs(times: [Int], precision: Int) -> List<Run> {
 }
 
 fn best_run_from(times: [Int], first: Int, precision: Int) -> Run? {
-  // The more events there are to start from, the more surprising a run has to be.
+  var guesses = List<Int>()
+  for time in times[first + 1..min(first + 1 + neighbors_tried, times.size)] {
+    guesses.append(divisions(time - times[first], divisions_tried))
+  }
+
+  found = try most_surprising(times, first, guesses, precision)
+
+  // That may be only every few beats of a quicker rhythm, which then has far more events in the
+  // same time.
+  quicker = most_surprising(times, first, divisions(found.period, most_beats)[1..], precision)
+    else return found
+  last = quicker.members[quicker.members.size - 1]
+  if 2 * quicker.members.size >= 3 * found.members.count(member => member <= last) {
+    quicker
+  } else {
+    found
+  }
+}
+
+fn divisions(gap: Int, count: Size) -> List<Int> { List.filled_by(count, at => gap / (at + 1)) }
+
+fn most_surprising(times: [Int], first: Int, guesses: [Int], precision: Int) -> Run? {
+  // The more guesses there are in all, the more surprising a run has to be.
+  var to_beat = (F64(times.size * neighbors_tried * divisions_tried) / false_runs).ln()
   var best: Run? = none
-  var to_beat = (F64(times.size * neighbors_tried * most_beats) / false_runs).ln()
-  for second in first + 1..min(first + 1 + neighbors_tried, times.size) {
-    for beats in 1..=most_beats {
-      guess = (times[second] - times[first]) / beats
-      run = settle(times, first, guess, precision) else continue
-      score = surprise(times, run, precision)
-      if score > to_beat { (best, to_beat) = (run, score) }
-    }
+  for guess in guesses {
+    run = settle(times, first, guess, precision) else continue
+    score = surprise(times, run, precision)
+    if score > to_beat { (best, to_beat) = (run, score) }
   }
 
   best
@@ -52,13 +78,19 @@ fn best_run_from(times: [Int], first: Int, precision: Int) -> Run? {
 // again.
 fn settle(times: [Int], first: Int, guess: Int, precision: Int) -> Run? {
   if guess <= 2 * precision { return none }
-  rough = follow(times, first, guess, tolerance(guess, precision))
-  if rough.size < 3 { return none }
+  trial = follow(times, first, guess, tolerance(guess, precision), trial_size)
+  if trial.size < fewest_events { return none }
+  rough = Run { period: mean_period(times, trial, guess), members: trial }
+  if surprise(times, rough, precision) < trial_score { return none }
 
-  gaps = gaps_between(times, rough)
-  period = gaps.sum() / gaps.sum(gap => beats_in(gap, guess))
-  members = follow(times, first, period, tolerance(period, precision))
-  if members.size < fewest_events { none } else { Run { period, members } }
+  members = follow(times, first, rough.period, tolerance(rough.period, precision), times.size)
+  if members.size < fewest_events { return none }
+  Run { period: mean_period(times, members, rough.period), members }
+}
+
+fn mean_period(times: [Int], members: [Int], rough_period: Int) -> Int {
+  gaps = gaps_between(times, members)
+  gaps.sum() / gaps.sum(gap => beats_in(gap, rough_period))
 }
 
 // An event may be off the beat by a twentieth of the period, or by the precision if that's more.
@@ -70,9 +102,9 @@ spec fn is_on_beat(gap: Int, period: Int, slack: Int) -> Bool {
   any beats in 1..=most_beats { beats * period - slack <= gap <= beats * period + slack }
 }
 
-fn follow(times: [Int], first: Int, period: Int, slack: Int) -> List<Int> {
+fn follow(times: [Int], first: Int, period: Int, slack: Int, limit: Int) -> List<Int> {
   var members: List<Int> = [first], latest = first
-  while next_on_beat(times, times[latest], period, slack) is some(next) {
+  while members.size < limit and next_on_beat(times, times[latest], period, slack) is some(next) {
     members.push(next)
     latest = next
   }
@@ -101,21 +133,24 @@ fn nearest(times: [Int], time: Int) -> Int {
 fn surprise(times: [Int], run: Run, precision: Int) -> F64 {
   gaps = gaps_between(times, run.members)
   errors = gaps.map(gap => (gap - beats_in(gap, run.period) * run.period).abs())
-  window = 2 * (errors.max() else 0) + precision
+
+  // Errors that are spread evenly over a window average a quarter of its width.
+  window = 4 * errors.sum() / (errors.size - 1) + precision
   density = F64(run.members[gaps.size] - run.members[0]) / F64(gaps.sum())
   chance_per_beat = F64(window) * density
 
   // One gap is no evidence, since the period was fitted to it.
   evidence = -F64(gaps.size - 1) * chance_per_beat.ln()
-  evidence + gaps.sum(gap => share_of_gaps(beats_in(gap, run.period)).ln())
+
+  // Missed beats give chance more ways to fit, so they count against a run.
+  beats = gaps.sum(gap => beats_in(gap, run.period))
+  evidence - log_ways_to_choose(gaps.size, beats)
 }
 
-// How many of a real rhythm's gaps last this many beats. Missed beats give chance more ways to fit,
-// so they count against a run.
-table share_of_gaps(beats: Int) -> F64 {
-  1    => 0.85
-  2    => 0.12
-  else => 0.03
+fn log_ways_to_choose(chosen: Int, total: Int) -> F64 {
+  var sum = 0.0
+  for at in 0..chosen { sum += (F64(total - at) / F64(at + 1)).ln() }
+  sum
 }
 
 fn gaps_between(times: [Int], members: [Int]) -> List<Int> {

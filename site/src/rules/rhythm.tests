@@ -30,9 +30,25 @@ test "a run names just the events that are on its beat" {
   expect find_runs(times, 17) == [Run { period: 5000, members: [0, 2, 3, 5, 6, 7] }]
 }
 
-test "a run carries on over two missed beats, even right after its start, but not over three" {
+test "a run carries on over missed beats, even right after its start, but not over eight" {
   expect runs_in([0] + beat(9000, 3000, 10)) == [(3000, 11)]
-  expect runs_in(beat(0, 3000, 6) + beat(27_000, 3000, 2)) == [(3000, 6)]
+  expect runs_in(beat(0, 3000, 6) + beat(39_000, 3000, 2)) == [(3000, 8)]
+  expect runs_in(beat(0, 3000, 6) + beat(42_000, 3000, 2)) == [(3000, 6)]
+}
+
+test "a beat that's often missed isn't mistaken for several slower ones" {
+  var rng = random.new(each(0..10)), times = beat(0, 20_000, 2)
+  for time in beat(40_000, 20_000, 150) {
+    if rng.chance(0.65) { times.push(time + rng.below(200)) }
+  }
+
+  expect runs_in(times).map(run => run.1) == [times.size]
+}
+
+test "a beat with long pauses isn't mistaken for slower ones that bridge them" {
+  runs =
+    runs_in(List.filled_by(8, spell => beat(spell * 360_000, 20_000, 9)).flat_map(times => times))
+  expect runs == List.filled(8, (20_000, 9))
 }
 
 test "a beat that wanders a little is still a run" {

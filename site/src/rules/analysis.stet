@@ -1,0 +1,27 @@
+// All that the page works out from a recording at one refresh rate.
+import ./display { Display, Tally }
+import ./pace { Pace }
+import ./patterns { Pattern, find_patterns }
+import ./stutters { Stutter, find_stutters }
+
+pub data Analysis { tally: Tally, stutters: List<Stutter>, patterns: List<Pattern> }
+
+pub fn analyze(display: Display, pace: Pace) -> Analysis {
+  claim result.tally.shown + result.tally.skipped == display.recording.frames.size
+
+  found = find_stutters(display, pace)
+  Analysis { tally: display.tally(), patterns: find_patterns(found, display.rate), stutters: found }
+}
+
+// The position of the stutter with the longest freeze, or of the earliest if several tie.
+pub fn Analysis.worst(self) -> Int? {
+  longest = try @stutters.map(stutter => stutter.freeze).max()
+  try @stutters.find_where(stutter => stutter.freeze == longest)
+}
+
+// The pattern that a stutter belongs to, if there is one.
+pub fn Analysis.pattern_of(self, stutter: Int) -> Int? {
+  try @patterns.find_where(pattern => {
+    pattern.members.get(pattern.members.partition_point(member => member < stutter)) == stutter
+  })
+}

@@ -1,0 +1,46 @@
+import ./analysis { Analysis, analyze }
+import ./blame { Cause }
+import ./display { Display }
+import ./pace { Pace }
+
+fn analysis_of(sample: Sample, rate: Rate, length: Int) -> Analysis {
+  recording = generate(sample, length: length)
+  analyze(Display { recording, rate }, Pace.of(recording))
+}
+
+// Each pattern's cause, its period to the nearest second, and its size.
+fn outline(analysis: Analysis) -> List<(Cause, Int, Int)> {
+  analysis.patterns.map(pattern => {
+    (pattern.cause, (pattern.period + second / 2) / second, Int(pattern.members.size))
+  })
+}
+
+test "the open world averages 60 fps, and its three planted rhythms are found" {
+  set_time_limit(120s)
+  expect generate(:open_world).frames.size == 216_000
+
+  // Of the 180 collections, the one at 10:29 is part of a larger stutter that graphics caused.
+  expect outline(analysis_of(:open_world, hertz(60), hour))
+    == [(:processor, 20, 179), (:graphics, 90, 40), (:processor, 300, 12)]
+}
+
+test "the shooter's regular syncs are a pattern, and its random explosions aren't" {
+  set_time_limit(120s)
+  analysis = analysis_of(:shooter, hertz(144), hour / 4)
+
+  // Of the 20 syncs, the one at 4:42 is part of an explosion's stutter.
+  expect outline(analysis) == [(:processor, 45, 19)]
+  for at, stutter in analysis.stutters {
+    expect (analysis.pattern_of(at) is none) == (stutter.cause == :graphics)
+  }
+}
+
+test "the racer loses a tick every 16.7 seconds, unless the display drifts with it" {
+  set_time_limit(120s)
+  expect outline(analysis_of(:racer, hertz(60), hour / 6)) == [(:late_start, 17, 36)]
+  expect outline(analysis_of(:racer, Rate { centihertz: 5994 }, hour / 6)).is_empty()
+}
+
+test "the puzzle game never stutters" {
+  expect analysis_of(:puzzle, hertz(each(60, 144)), hour / 60).worst() is none
+}
