@@ -49,14 +49,14 @@ fn best_run_from(times: [Int], first: Int, precision: Int) -> Run? {
 
   // That may be only every few beats of a quicker rhythm, which then has far more events in the
   // same time.
-  quicker = most_surprising(times, first, divisions(found.period, most_beats)[1..], precision)
-    else return found
-  last = quicker.members[quicker.members.size - 1]
-  if 2 * quicker.members.size >= 3 * found.members.count(member => member <= last) {
-    quicker
-  } else {
-    found
+  for guess in divisions(found.period, most_beats)[1..] {
+    quicker = most_surprising(times, first, [guess], precision) else continue
+    last = quicker.members[quicker.members.size - 1]
+    slower_size = found.members.count(member => member <= last)
+    if 2 * quicker.members.size >= 3 * slower_size { return quicker }
   }
+
+  found
 }
 
 fn divisions(gap: Int, count: Size) -> List<Int> { List.filled_by(count, at => gap / (at + 1)) }

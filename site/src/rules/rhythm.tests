@@ -46,9 +46,9 @@ test "a beat that's often missed isn't mistaken for several slower ones" {
 }
 
 test "a beat with long pauses isn't mistaken for slower ones that bridge them" {
-  runs =
-    runs_in(List.filled_by(8, spell => beat(spell * 360_000, 20_000, 9)).flat_map(times => times))
-  expect runs == List.filled(8, (20_000, 9))
+  (count, cycle) = each((9, 360_000), (12, 420_000))
+  spells = List.filled_by(8, spell => beat(spell * cycle, 20_000, count))
+  expect runs_in(spells.flat_map(times => times)) == List.filled(8, (20_000, count))
 }
 
 test "a beat that wanders a little is still a run" {
