@@ -1,0 +1,129 @@
+// Reads a recording from pasted text, which has a row for each frame, and writes one back.
+import csv
+import ./columns { Columns }
+import ./rate { Rate, millisecond, second }
+import ./recording { Micros, Recording }
+
+// This bounds every time, so that no later sum can overflow.
+const longest_session = 24 * 3600 * second
+
+pub type Problem =
+  | no_frames
+  | unknown_columns
+  | malformed(line: Int)
+  | wrong_count(line: Int, expected: Int, found: Int)
+  | not_a_time(line: Int, cell: Text)
+  | starts_too_early(line: Int)
+  | starts_too_close
+  | too_long(line: Int)
+
+pub fn Problem.message(self) -> Text {
+  match self {
+    :no_frames => "There are no frames here yet."
+    :unknown_columns =>
+      "Give each row just two times, or begin with a header that names a cpu and a gpu column."
+    :malformed(line) => "Line {line} has a stray quote or line break."
+    :wrong_count(line, expected, found) =>
+      "Line {line} has {found.with_noun("value", "values")}, but should have {expected}."
+    :not_a_time(line, cell) => "Line {line} has “{cell}”, which isn't a time in milliseconds."
+    :starts_too_early(line) => "Line {line} starts before the frame above it."
+    :starts_too_close =>
+      "The frames start far closer together than they take. Are the starts in milliseconds?"
+    :too_long(line) => "The session passes 24 hours at line {line}. Are the times in milliseconds?"
+  }
+}
+
+data Row { line: Int, start: Micros?, cpu: Micros, gpu: Micros }
+
+// A frame begins at its recorded start. If there's none, it begins as soon as the processor is
+// free, or with a `cap`, at the first beat of the game's limiter after that.
+pub fn parse(text: Str, cap: Rate? = none) -> Recording {
+  rows = read_rows(text) catch csv.ParseError(error) { fail Problem.malformed(error.line) }
+  first = rows.first() else fail Problem.no_frames
+  if first.cpu + first.gpu > longest_session { fail Problem.too_long(first.line) }
+
+  var recording = Recording(first.cpu, first.gpu)
+  for row in rows[1..] {
+    start = if (first.start, row.start) is (some(origin), some(recorded)) {
+      recorded - origin
+    } else {
+      next_start(recording, cap)
+    }
+
+    if start < recording.last().start { fail Problem.starts_too_early(row.line) }
+    recording.add(start, row.cpu, row.gpu)
+    if recording.last().finish() > longest_session { fail Problem.too_long(row.line) }
+  }
+
+  // Starts that were given in seconds would pile the frames on top of each other.
+  processor_time = rows[..rows.size - 1].sum(row => i128(row.cpu))
+  if processor_time > 10 * recording.last().start { fail Problem.starts_too_close }
+  recording
+}
+
+fn next_start(recording: Recording, cap: Rate?) -> Int {
+  limiter = cap else return recording.next_start()
+  limiter.time_of(limiter.tick_from(max(recording.next_start(), recording.last().start + 1)))
+}
+
+fn read_rows(text: Str) -> List<Row> {
+  var reader = csv.reader(text, csv.guess_separator(text))
+  var rows = List<Row>(), layout: Columns? = none
+  while reader.next() {
+    cells = cells_of(reader.row)
+    if cells.all(cell => cell.is_blank()) { continue }
+    if layout is none and columns.from_header(cells) is some(named) {
+      layout = named
+      continue
+    }
+
+    if layout is none and (cells.size > 2 or cells.all(cell => parse_time(cell) is none)) {
+      fail Problem.unknown_columns
+    }
+
+    known = layout else columns.unnamed
+    rows.push(read_row(cells, known, reader.line))
+    layout = known
+  }
+
+  rows
+}
+
+// A row that has no separator may be split by spaces.
+fn cells_of(row: [Text]) -> List<Text> {
+  if row is [only] { only.words().list().map(word => "{word}") } else { row }
+}
+
+fn read_row(cells: [Text], layout: Columns, line: Int) -> Row {
+  if cells.size != layout.count { fail Problem.wrong_count(line, layout.count, cells.size) }
+  start = if layout.start is some(at) { some(read_time(cells[at], line)) } else { none }
+  Row {
+    line,
+    start,
+    cpu: read_time(cells[layout.cpu], line),
+    gpu: read_time(cells[layout.gpu], line),
+  }
+}
+
+fn read_time(cell: Str, line: Int) -> Micros {
+  parse_time(cell) else fail Problem.not_a_time(line, cell.trim().first_bytes(24))
+}
+
+fn parse_time(cell: Str) -> Micros? {
+  milliseconds = try cell.trim().replace(",", ".").to_float()
+
+  // The upper bound leaves room for a start that's counted from 1970.
+  if not (0.0 <= milliseconds <= 1.0e14) { return none }
+  Micros.of(try (milliseconds * 1000.0).round().to_int())
+}
+
+pub fn write(recording: Recording) -> Text {
+  var text = "start_ms,cpu_ms,gpu_ms\n"
+  for frame in recording.frames {
+    text.add("{exact_ms(frame.start)},{exact_ms(frame.cpu)},{exact_ms(frame.gpu)}\n")
+  }
+
+  text
+}
+
+fn exact_ms(time: Int) -> Text { "{time / millisecond}.{(time % millisecond).zero_pad(3)}" }

@@ -1,0 +1,61 @@
+import ./analysis { analyze }
+import ./display { Display }
+import ./helpers { drawn }
+import ./pace { Pace }
+import ./rate { hertz }
+
+fn frames_of(text: Str, cap: Rate? = none) -> List<(Int, Int, Int)> {
+  parse(text, cap: cap).frames.map(frame => (Int(frame.start), Int(frame.cpu), Int(frame.gpu)))
+}
+
+test "the same timings are read however they're separated" {
+  text = each(
+    "4.5,8\n5,7.25",
+    "4.5, 8\r\n\r\n5, 7.25\r\n  \r\n",
+    "4.5\t8\n5\t7.25\n",
+    "  4.5   8\n5 7.25",
+    "4,5;8\n5;7,25",
+    "cpu gpu\n4.5 8\n5 7.25",
+    "\u{feff}Frame,\"GPU time (ms)\",Processor\n1,8,4.5\n2,7.25,5",
+    "CPUTime,MsCPUBusy,MsGPUBusy,Note\n99,4.5,8,a\n99,5,7.25,\"b, c\"",
+  )
+  expect frames_of(text) == [(0, 4500, 8000), (4500, 5000, 7250)]
+}
+
+test "recorded starts count from the first, and override a cap" {
+  text = "start,cpu,gpu\n1800000000000,4,8\n1800000000016.5,5,7"
+  expect frames_of(text, cap: each(none, some(hertz(30))))
+    == [(0, 4000, 8000), (16_500, 5000, 7000)]
+}
+
+test "a capped game starts each frame at its limiter's next beat" {
+  starts = frames_of("4,8\n0,8\n45,8\n4,8", cap: hertz(50)).map(frame => frame.0)
+  expect starts == [0, 20_000, 40_000, 100_000]
+}
+
+test "each mistake is reported with its line" {
+  expect parse(each("", " \n", "cpu,gpu\n")) fails Problem.no_frames
+  expect parse(each("1,4,8\n2,4,8", "a,b\n4,8", "cpu_us,gpu_us\n4,8")) fails Problem.unknown_columns
+  expect parse("4,8\n\n4\n") fails Problem.wrong_count(3, 2, 1)
+  expect parse("cpu,gpu\n4,8\n4,5,8") fails Problem.wrong_count(3, 2, 3)
+  expect parse("4,8\n4,\"8") fails Problem.malformed(2)
+  expect parse("start,cpu,gpu\n5,1,1\n9,1,1\n8,1,1") fails Problem.starts_too_early(4)
+  expect parse("start,cpu,gpu\n0,4,8\n0.016,4,8\n0.033,4,8") fails Problem.starts_too_close
+  expect parse("4,8\n4,86400000") fails Problem.too_long(2)
+  expect parse("1e14,1e14") fails Problem.too_long(1)
+}
+
+test "a cell has to be a time" {
+  cell = each("NA", "", "-1", "NaN", "1e300")
+  expect parse("cpu,gpu\n4,8\n4,{cell}") fails Problem.not_a_time(3, cell)
+}
+
+test "a recording that's written reads back the same" (timings: List<(u16, u16, u16)>) {
+  expect parse(write(drawn(timings))) == drawn(timings)
+}
+
+test "extreme timings that are accepted can be analyzed" {
+  recording = parse(each("0,0", "0,0\n0,0\n0,0", "0,0\n0,0\n0,0\n0,86400000", "86400000,0\n0,0"))
+  tally = analyze(Display { recording, rate: hertz(each(10, 1000)) }, Pace.of(recording)).tally
+  expect tally.shown >= 1 and tally.shown + tally.skipped == recording.frames.size
+}
