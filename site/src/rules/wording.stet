@@ -1,0 +1,34 @@
+// How times and rates are written on the page.
+import ./rate { Rate, millisecond, second }
+
+const minute = 60 * second
+
+// A length of time, in the unit that suits it.
+pub fn length(time: Int) -> Text {
+  if 0 < time < 100 { return "{time} µs" }
+  if time < second { return "{tenths(time, millisecond)} ms" }
+  if time < 100 * second { return "{tenths(time, second)} s" }
+
+  seconds = (time + second / 2) / second
+  if seconds % 60 == 0 { "{seconds / 60} min" } else { "{seconds / 60} min {seconds % 60} s" }
+}
+
+fn tenths(time: Int, unit: Int) -> Text {
+  count = (time * 10 + unit / 2) / unit
+  "{count / 10}.{count % 10}"
+}
+
+// A moment of the session, as minutes and seconds.
+pub fn clock(time: Int) -> Text { "{time / minute}:{(time / second % 60).zero_pad(2)}" }
+
+pub fn exact_clock(time: Int) -> Text { "{clock(time)}.{(time / millisecond % 1000).zero_pad(3)}" }
+
+pub fn rate_number(rate: Rate) -> Text {
+  (whole, hundredths) = (rate.centihertz / 100, rate.centihertz % 100)
+  if hundredths == 0 { "{whole}" } else { "{whole}.{hundredths.zero_pad(2)}" }
+}
+
+expect [0, 16, 16_666, 8_340_000].map(length) == ["0.0 ms", "16 µs", "16.7 ms", "8.3 s"]
+expect [299_600_000, 125 * second].map(length) == ["5 min", "2 min 5 s"]
+expect exact_clock(605_016_666) == "10:05.016"
+expect rate_number(Rate { centihertz: 6005 }) == "60.05"

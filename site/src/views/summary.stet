@@ -1,0 +1,55 @@
+// The verdict on the whole session, and the figures behind it.
+import ../rules/wording { length, rate_number }
+import ../state/session
+
+pub view Summary() {
+  (display, analysis) = (session.display, session.analysis)
+  count = analysis.stutters.size
+
+  <section aria-label="Summary">
+    <hgroup>
+      <h2 id="verdict">
+        if display.recording.average_fps() is some(fps) {
+          "Averages {fps.to_fixed(1)} fps, "
+          if count == 0 {
+            "and " <em class="smooth">"never stutters"</em>
+          } else {
+            "but "
+            <em>
+              if count == 1 { "stutters once" } else { "stutters {count.with_commas()} times" }
+            </em>
+          }
+        } else {
+          "Too short to have a frame rate"
+        }
+      </h2>
+      <p id="cadence">
+        "{length(display.duration())} at {rate_number(display.rate)} Hz. "
+        {cadence(session.pace.overall_interval(), display.rate.interval())}
+      </p>
+    </hgroup>
+    <dl id="totals">
+      <Figure name="Frames" amount={display.frame_count()}/>
+      <Figure name="Shown" amount={analysis.tally.shown}/>
+      <Figure name="Skipped" amount={analysis.tally.skipped}/>
+      <Figure name="Repeats" amount={analysis.tally.repeats}/>
+    </dl>
+  </section>
+}
+
+view Figure(name: Str, amount: Int) {
+  <div><dt>{name}</dt><dd>{amount.with_commas()}</dd></div>
+}
+
+// Says how the game's pace fits the display, since that decides which repeats and skips are normal.
+fn cadence(frame_interval: Int, tick_interval: Int) -> Text {
+  if frame_interval == 0 { return "" }
+  ticks = F64(frame_interval) / F64(tick_interval)
+  if ticks > 1.1 {
+    "A frame usually lasts {ticks.to_fixed(1)} ticks, so some repeats are normal."
+  } else if 1.0 / ticks > 1.1 {
+    "A tick usually brings {(1.0 / ticks).to_fixed(1)} frames, so some skips are normal."
+  } else {
+    "At this pace, each tick should bring one new frame."
+  }
+}
