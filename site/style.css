@@ -33,3 +33,23 @@
   grid-template-columns: minmax(0, 1fr);
   gap: 0.75rem;
 }
+
+.panel {
+  min-width: 0;
+  padding: 0.75rem 1rem;
+  border: 1px solid var(--rule);
+  border-radius: 12px;
+  background: var(--card);
+}
+
+.panel h3 { margin: 0; font-size: 0.95rem }
+
+.dotted::before {
+  content: "";
+  display: inline-block;
+  width: 0.55rem;
+  height: 0.55rem;
+  margin-right: 0.4rem;
+  border-radius: 2px;
+  background: var(--tone, var(--steady));
+}

@@ -1,3 +1,4 @@
+import ./views/strip { Strip }
 import ./views/summary { Summary }
 import ./views/top_bar { TopBar }
 
@@ -6,6 +7,7 @@ view Page() {
     <TopBar/>
     <main>
       <Summary/>
+      <Strip/>
     </main>
   </div>
 }

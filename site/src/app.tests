@@ -34,3 +34,15 @@ test "another rate can be typed, and a wrong one changes nothing" {
   tab.click("60 Hz")
   expect tab.value("Other refresh rate") == ""
 }
+
+test "each pattern has a row, and the rows account for every stutter" {
+  tab = open_tab("/")
+
+  // The planted periods are 20 s, 90 s and 5 min, and each gap wanders by up to 1%.
+  expect tab.texts(css(".group")) == [
+    "Processor: Every 20.0 s ×179",
+    "Graphics: Every 89.9 s ×40",
+    "Processor: Every 5 min ×12",
+    "Irregular ×52",
+  ]
+}

@@ -25,3 +25,15 @@ pub fn Analysis.pattern_of(self, stutter: Int) -> Int? {
     pattern.members.get(pattern.members.partition_point(member => member < stutter)) == stutter
   })
 }
+
+// A choice among the stutters: all of them, those of one pattern, or those of none.
+pub type Group = all | pattern(Int) | irregular
+
+pub fn Analysis.members(self, group: Group) -> List<Int> {
+  positions = List.filled_by(@stutters.size, at => Int(at))
+  match group {
+    :all => positions
+    :pattern(at) => @patterns.get(at)?.members else []
+    :irregular => positions.filter(at => @pattern_of(at) is none)
+  }
+}

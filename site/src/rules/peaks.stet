@@ -1,0 +1,59 @@
+// Boils a span down to a bar for each column of a chart. A bar is the longest time in its column
+// and never an average, so that one bad frame in an hour still shows.
+import ./display { Display }
+import ./span { Span }
+import ./stutters { Stutter, freeze_of }
+
+pub data Peaks { cpu: List<Int>, gpu: List<Int>, on_screen: List<Int> }
+
+// The first frame that may be in a stage or on screen during a span, and the one after the last.
+pub fn frames_in(display: Display, span: Span) -> (Int, Int) {
+  first = display.frame_at(display.rate.tick_by(span.from)) else 0
+  (first, display.recording.frames.partition_point(frame => frame.start < span.to))
+}
+
+pub fn of_frames(display: Display, span: Span, columns: Size) -> Peaks {
+  empty = List.filled(columns, 0)
+  var peaks = Peaks { cpu: empty, gpu: empty, on_screen: empty }
+  (first, end) = frames_in(display, span)
+  rate = display.rate
+  for index in first..end {
+    frame = display.recording.frames[index]
+    (ready, replaced) = (display.ready_tick(index), display.replaced_tick(index))
+    raise(edit peaks.cpu, span, frame.start, frame.cpu)
+    raise(edit peaks.gpu, span, frame.handover, frame.gpu)
+    raise(edit peaks.on_screen, span, rate.time_of(ready), rate.time_of(replaced - ready))
+  }
+
+  peaks
+}
+
+// The time on screen of just the frames that these stutters held.
+pub fn of_stutters(display: Display, stutters: [Stutter], span: Span, columns: Size) -> List<Int> {
+  var bars = List.filled(columns, 0)
+  for stutter in stutters {
+    for hitch in stutter.hitches {
+      raise(edit bars, span, display.rate.time_of(hitch.from_tick), freeze_of(display, hitch))
+    }
+  }
+
+  bars
+}
+
+// Raises each bar that a piece of work overlaps to at least that work's length.
+fn raise(edit bars: List<Int>, span: Span, start: Int, length: Int) {
+  (from, to) = (max(start, span.from), min(start + length, span.to))
+  if from >= to { return }
+  first = (from - span.from) * bars.size / span.size()
+  last = (to - 1 - span.from) * bars.size / span.size()
+  for column in first..=last { bars[column] = max(bars[column], length) }
+}
+
+// A round height for a chart. One loading screen would flatten every other bar, so it's never far
+// above 16 usual frames.
+pub fn ceiling(bars: [Int], usual_interval: Int) -> Int {
+  needed = min(bars.max() else 0, 16 * usual_interval)
+  var top = 20_000
+  while top < needed { top *= 2 }
+  top
+}
