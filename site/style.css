@@ -53,3 +53,18 @@
   border-radius: 2px;
   background: var(--tone, var(--steady));
 }
+
+/* The whole page takes a dropped file. */
+.drop-zone.dropping::after {
+  content: "Drop to read these timings";
+  position: fixed;
+  inset: 0.75rem;
+  z-index: 10;
+  display: grid;
+  place-items: center;
+  border: 2px dashed var(--primary);
+  border-radius: 12px;
+  background: #0b0e14dd;
+  font-size: 1.5rem;
+  pointer-events: none;
+}

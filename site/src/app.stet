@@ -1,13 +1,21 @@
+import uploads
+import widgets/tooltips
+import ./state/draft
+import ./views/paste_dialog { PasteDialog }
 import ./views/strip { Strip }
 import ./views/summary { Summary }
 import ./views/top_bar { TopBar }
 
 view Page() {
-  <div class="viewer dark">
-    <TopBar/>
-    <main>
-      <Summary/>
-      <Strip/>
-    </main>
+  <div class="viewer dark" on.paste={draft.take_paste(event)}>
+    <uploads.DropZone on.files={draft.take_files(value)}>
+      <TopBar/>
+      <main>
+        <Summary/>
+        <Strip/>
+      </main>
+      if draft.is_open { <PasteDialog/> }
+    </uploads.DropZone>
+    <tooltips.Tooltips/>
   </div>
 }

@@ -28,6 +28,11 @@ pub fn rate_number(rate: Rate) -> Text {
   if hundredths == 0 { "{whole}" } else { "{whole}.{hundredths.zero_pad(2)}" }
 }
 
+pub fn count(amount: Int, noun: Str) -> Text {
+  "{amount.with_commas()} {noun}{if amount == 1 { "" } else { "s" }}"
+}
+
+expect count(1, "tick") == "1 tick" and count(1200, "tick") == "1,200 ticks"
 expect [0, 16, 16_666, 8_340_000].map(length) == ["0.0 ms", "16 µs", "16.7 ms", "8.3 s"]
 expect [299_600_000, 125 * second].map(length) == ["5 min", "2 min 5 s"]
 expect exact_clock(605_016_666) == "10:05.016"

@@ -1,6 +1,10 @@
+import browser
+import icons { Icon }
 import ../rules/rate { Rate, hertz }
 import ../rules/samples { Sample }
+import ../rules/timings
 import ../rules/wording { rate_number }
+import ../state/draft
 import ../state/session
 
 const common_rates: List<Rate> = [30, 60, 75, 120, 144, 240].map(whole => hertz(whole))
@@ -9,10 +13,34 @@ pub view TopBar() {
   <header>
     <h1><img src="/icon.svg" alt=""/>"Frame Stutter Viewer"</h1>
     <RatePicker/>
-    <select aria-label="Session" value={session.sample} on.change={session.open(value)}>
-      for sample in Sample.all { <option value={sample.name}>{sample.title}</option> }
-    </select>
+    <SessionPicker/>
+    <button
+      class="icon"
+      aria-label="Download these timings"
+      data-tip="Download these timings"
+      on.click={download()}
+    >
+      <Icon name={icons.download}/>
+    </button>
+    <button class="primary" on.click={draft.show()}>
+      <Icon name={icons.clipboard_paste}/>"Paste timings"
+    </button>
   </header>
+}
+
+fn download() {
+  Files.download(File([timings.write(session.display.recording)], "frame-timings.csv"))
+}
+
+view SessionPicker() {
+  chosen = "{session.sample?.name else "own"}"
+
+  <select aria-label="Session" value={chosen} on.change={session.open(Sample.from_name(value))}>
+    if session.own is some(own) { <option value="own">{own.name}</option> }
+    <optgroup label="Generated sessions">
+      for sample in Sample.all { <option value={sample.name}>{sample.title}</option> }
+    </optgroup>
+  </select>
 }
 
 view RatePicker() {

@@ -1,0 +1,21 @@
+import test_tabs { BrowserTab, open_tab }
+import ./rules/helpers { spiked }
+import ./rules/timings
+
+// Opens the page on these timings, at 50 Hz, where a tick comes every 20 ms.
+pub fn open_with(text: Str) -> BrowserTab {
+  tab = open_tab("/")
+  tab.type("Other refresh rate", "50")
+  tab.press("enter")
+  tab.click("Paste timings")
+  tab.paste("Timings", text)
+  tab.click("Find stutters")
+  tab
+}
+
+// Two seconds at 50 fps, whose stages take 5 and 7 ms. The page numbers frames from 1.
+// - Frame 11 starts at 200 ms, and takes 55 ms on the processor. Frame 10 stays on screen from 200
+//   to 280, and frames 11, 12 and 14 are skipped.
+// - Frame 61 starts at 1200 ms, and takes 26 ms in graphics. Frame 60 stays on screen from 1200 to
+//   1240, and frame 61 is skipped.
+pub fn two_spikes() -> Text { timings.write(spiked(100, [(10, 55, 7), (60, 5, 26)])) }

@@ -1,0 +1,76 @@
+import icons { Icon }
+import uploads
+import widgets/dialog
+import ../rules/wording { length }
+import ../state/draft
+
+pub view PasteDialog() {
+  <dialog.Dialog aria-label="Your own timings" on.close={draft.close()}>
+    <form on.submit={draft.submit()}>
+      <h2>"Your own timings"</h2>
+      <p class="muted">
+        "Give a row for each frame: its processor time and then its graphics time, in milliseconds. "
+        "For a wider file, name the " <code>"cpu"</code> " and " <code>"gpu"</code>
+        " columns in a header. A " <code>"start"</code> " column places each frame exactly. "
+        "Nothing leaves this page."
+      </p>
+      <Timings/>
+      <label>
+        "Frame cap"
+        <input
+          aria-label="Frame cap"
+          inputmode="decimal"
+          placeholder="None"
+          value={draft.cap}
+          on.input={draft.set_cap(value)}
+        />
+        <small>
+          "The game's limit, in fps. With no cap and no start column, frames run back to back."
+        </small>
+      </label>
+      <Preview/>
+      <footer>
+        <uploads.FileButton class="choose" multiple={false} on.files={draft.take_files(value)}>
+          <Icon name={icons.folder_open}/>"Choose a file"
+        </uploads.FileButton>
+        <button type="button" class="ghost" on.click={draft.close()}>"Cancel"</button>
+        <button class="primary" disabled={draft.reading is not :ready(_)}>"Find stutters"</button>
+      </footer>
+    </form>
+  </dialog.Dialog>
+}
+
+view Timings() {
+  if draft.is_editable {
+    <textarea
+      aria-label="Timings"
+      autofocus
+      spellcheck="false"
+      placeholder="cpu, gpu\n5.2, 7.1\n5.4, 6.9\n31.8, 7.0"
+      value={draft.text}
+      on.input={draft.set_text(value)}
+    ></textarea>
+  } else {
+    <div class="attached row">
+      <Icon name={icons.file_text}/>
+      <span>"{draft.name}, {(draft.text.size / 1000).with_commas()} KB"</span>
+      <button type="button" class="small end" on.click={draft.set_text("")}>"Remove"</button>
+    </div>
+  }
+}
+
+view Preview() {
+  <p id="preview" role="status" class.danger={draft.reading is :refused(_)}>
+    match draft.reading {
+      :blank => <span class="muted">
+        "You can also paste, or drop a file, anywhere on the page."
+      </span>
+      :refused(message) => "{message}"
+      :ready(recording) => {
+        "{wording.count(recording.frames.size, "frame")} over {length(recording.last().finish())}"
+        if recording.average_fps() is some(fps) { ", averaging {fps.to_fixed(1)} fps" }
+        "."
+      }
+    }
+  </p>
+}
