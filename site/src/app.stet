@@ -1,6 +1,7 @@
 import uploads
 import widgets/tooltips
 import ./state/draft
+import ./views/diagnosis { Diagnosis }
 import ./views/paste_dialog { PasteDialog }
 import ./views/strip { Strip }
 import ./views/summary { Summary }
@@ -13,6 +14,7 @@ view Page() {
       <main>
         <Summary/>
         <Strip/>
+        <Diagnosis/>
       </main>
       if draft.is_open { <PasteDialog/> }
     </uploads.DropZone>

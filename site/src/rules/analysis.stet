@@ -37,3 +37,10 @@ pub fn Analysis.members(self, group: Group) -> List<Int> {
     :irregular => positions.filter(at => @pattern_of(at) is none)
   }
 }
+
+// The positions of the stutter, and of the hitch in it, during which a frame was awaited.
+pub fn Analysis.locate(self, frame: Int) -> (Int, Int)? {
+  at = @stutters.partition_point(stutter => stutter.hitches[0].held < frame) - 1
+  stutter = try @stutters.get(at)
+  (at, try stutter.hitches.find_where(hitch => hitch.held < frame <= hitch.next))
+}

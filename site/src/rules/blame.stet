@@ -27,6 +27,16 @@ pub fn Miss.share(self, cause: Cause) -> Int {
   }
 }
 
+// How far past its own deadline a stage ended, which includes any delay that it was handed.
+pub fn Miss.lateness(self, cause: Cause) -> Int {
+  match cause {
+    :late_start => @late_start
+    :processor => @late_start + @processor
+    :graphics => @overrun()
+    :bunching => 0
+  }
+}
+
 pub fn Miss.cause(self) -> Cause {
   claim @share(result) == max(@processor, max(@graphics, @late_start))
 

@@ -18,6 +18,7 @@ pub data Stutter {
   end: Int,
 }
 
+pub fn Stutter.worst_hitch(self) -> Hitch { @hitches[@worst] }
 pub fn Stutter.repeats(self) -> Int { @hitches.sum(hitch => hitch.repeats()) }
 pub fn Stutter.skipped(self) -> Int { @hitches.sum(hitch => hitch.skipped()) }
 

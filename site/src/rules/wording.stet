@@ -28,6 +28,9 @@ pub fn rate_number(rate: Rate) -> Text {
   if hundredths == 0 { "{whole}" } else { "{whole}.{hundredths.zero_pad(2)}" }
 }
 
+// People count frames from 1.
+pub fn frame_number(index: Int) -> Text { (index + 1).with_commas() }
+
 pub fn count(amount: Int, noun: Str) -> Text {
   "{amount.with_commas()} {noun}{if amount == 1 { "" } else { "s" }}"
 }

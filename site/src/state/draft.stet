@@ -2,7 +2,7 @@
 import ../rules/rate { Rate }
 import ../rules/recording { Recording }
 import ../rules/timings
-import ./session
+import ./navigation
 
 // A browser takes many seconds to lay out an hour's rows in a text field, so longer text stays out.
 const longest_editable = 100_000
@@ -76,6 +76,6 @@ pub action take_files(files: List<File>) {
 
 pub fn submit() {
   :ready(recording) = @reading else return
-  session.open_own(@name, recording)
+  navigation.open_own(@name, recording)
   close()
 }

@@ -5,9 +5,9 @@ import ../rules/pace { Pace }
 import ../rules/rate { Rate, hertz }
 import ../rules/samples { Sample, generate }
 import ../rules/span { Span }
-import ../rules/recording
+import ../rules/recording { Recording }
 
-pub data Own { name: Text, recording: recording.Recording }
+pub data Own { name: Text, recording: Recording }
 
 // Someone's own timings are kept while they look at a sample. `sample` is none while they're open.
 pub var own: Own? = none
@@ -31,9 +31,6 @@ pub fn open(sample: Sample?) {
   @sample = sample
 }
 
-pub fn open_own(name: Str, recording: recording.Recording) {
-  @own = Own { name, recording }
-  open(none)
-}
+pub fn keep_own(name: Str, recording: Recording) { @own = Own { name, recording } }
 
 pub fn set_rate(rate: Rate) { @display.set_rate(rate) }

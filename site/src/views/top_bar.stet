@@ -5,6 +5,7 @@ import ../rules/samples { Sample }
 import ../rules/timings
 import ../rules/wording { rate_number }
 import ../state/draft
+import ../state/navigation
 import ../state/session
 
 const common_rates: List<Rate> = [30, 60, 75, 120, 144, 240].map(whole => hertz(whole))
@@ -35,7 +36,7 @@ fn download() {
 view SessionPicker() {
   chosen = "{session.sample?.name else "own"}"
 
-  <select aria-label="Session" value={chosen} on.change={session.open(Sample.from_name(value))}>
+  <select aria-label="Session" value={chosen} on.change={navigation.open(Sample.from_name(value))}>
     if session.own is some(own) { <option value="own">{own.name}</option> }
     <optgroup label="Generated sessions">
       for sample in Sample.all { <option value={sample.name}>{sample.title}</option> }
