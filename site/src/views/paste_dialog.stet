@@ -6,7 +6,7 @@ import ../state/draft
 
 pub view PasteDialog() {
   <dialog.Dialog aria-label="Your own timings" on.close={draft.close()}>
-    <form on.submit={draft.submit()}>
+    <form on.submit={draft.submit()} on.paste={draft.take_paste(event)}>
       <h2>"Your own timings"</h2>
       <p class="muted">
         "Give a row for each frame: its processor time and then its graphics time, in milliseconds. "
