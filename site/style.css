@@ -68,3 +68,9 @@
   font-size: 1.5rem;
   pointer-events: none;
 }
+
+.inspector { display: grid; grid-template-columns: minmax(0, 1fr); gap: 0.75rem }
+
+@media (width >= 62rem) {
+  .inspector { grid-template-columns: minmax(0, 1fr) 23rem }
+}

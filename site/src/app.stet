@@ -1,6 +1,7 @@
 import uploads
 import widgets/tooltips
 import ./state/draft
+import ./views/close_up { CloseUp }
 import ./views/diagnosis { Diagnosis }
 import ./views/paste_dialog { PasteDialog }
 import ./views/strip { Strip }
@@ -14,7 +15,7 @@ view Page() {
       <main>
         <Summary/>
         <Strip/>
-        <Diagnosis/>
+        <div class="inspector"><CloseUp/><Diagnosis/></div>
       </main>
       if draft.is_open { <PasteDialog/> }
     </uploads.DropZone>

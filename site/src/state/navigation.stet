@@ -2,6 +2,7 @@
 import ../rules/hitches { Hitch }
 import ../rules/recording { Recording }
 import ../rules/samples { Sample }
+import ./camera
 import ./selection
 import ./session
 
@@ -16,6 +17,7 @@ fn existing(at: Int) -> Int? {
 pub fn open(sample: Sample?) {
   session.open(sample)
   selection.choose(selection.worst_hitch())
+  camera.jump_to(camera.framing(selection.worst_hitch()))
 }
 
 pub fn open_own(name: Str, recording: Recording) {
@@ -23,7 +25,10 @@ pub fn open_own(name: Str, recording: Recording) {
   open(none)
 }
 
-pub fn go_to_hitch(hitch: Hitch) { selection.choose(hitch) }
+pub fn go_to_hitch(hitch: Hitch) {
+  selection.choose(hitch)
+  camera.jump_to(camera.framing(hitch))
+}
 
 pub fn go_to(stutter: Int?) {
   if stutter is some(at) { go_to_hitch(session.analysis.stutters[at].worst_hitch()) }
