@@ -1,4 +1,5 @@
 import uploads
+import widgets/toasts
 import widgets/tooltips
 import ./state/draft
 import ./views/close_up { CloseUp }
@@ -19,6 +20,7 @@ view Page() {
       </main>
       if draft.is_open { <PasteDialog/> }
     </uploads.DropZone>
+    <toasts.ToastList/>
     <tooltips.Tooltips/>
   </div>
 }

@@ -1,15 +1,14 @@
-import test_tabs { BrowserTab, open_tab }
+import test_tabs { BrowserTab, open_blank_tab }
 import ./rules/helpers { spiked }
 import ./rules/timings
 
 // Opens the page on these timings, at 50 Hz, where a tick comes every 20 ms.
 pub fn open_with(text: Str) -> BrowserTab {
-  tab = open_tab("/")
-  tab.type("Other refresh rate", "50")
-  tab.press("enter")
-  tab.click("Paste timings")
-  tab.paste("Timings", text)
-  tab.click("Find stutters")
+  tab = open_blank_tab()
+  tab.store(:tab, "timings", text)
+  tab.store(:tab, "name", "Earlier timings")
+  tab.store(:tab, "rate", "50")
+  tab.visit("/")
   tab
 }
 

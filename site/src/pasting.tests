@@ -1,23 +1,33 @@
-import test_tabs { css, open_tab, role }
+import test_tabs { BrowserTab, css, role }
 import ./helpers { open_with, two_spikes }
 
 with test_tabs
 
+const one_frame = "5,8"
+
+fn open_by_pasting(text: Str) -> BrowserTab {
+  tab = open_with(one_frame)
+  tab.click("Paste timings")
+  tab.paste("Timings", text)
+  tab.click("Find stutters")
+  tab
+}
+
 test "pasted timings are counted" {
-  tab = open_with(two_spikes())
+  tab = open_by_pasting(two_spikes())
   expect tab.texts(css("#verdict")) == ["Averages 50.0 fps, but stutters 2 times"]
   expect tab.texts(css("#totals dd")) == ["100", "96", "4", "4"]
 }
 
 test "changing the refresh rate leaves the timings as they were pasted" {
-  tab = open_with(two_spikes())
+  tab = open_by_pasting(two_spikes())
   for rate in ["30 Hz", "240 Hz", "75 Hz"] { tab.click(rate) }
   tab.click("Download these timings")
   expect tab.downloads().map(file => file.text()) == [two_spikes()]
 }
 
 test "pasted timings are still there after a look at a generated session" {
-  tab = open_with(two_spikes())
+  tab = open_by_pasting(two_spikes())
   tab.type("Session", "Puzzle game, smooth")
   expect tab.texts(css("#totals dd"))[0] == "216,000"
   tab.type("Session", "Pasted timings")
@@ -25,20 +35,20 @@ test "pasted timings are still there after a look at a generated session" {
 }
 
 test "a mistake is pointed out, and a draft that's left opens nothing and isn't lost" {
-  tab = open_tab("/")
+  tab = open_with(one_frame)
   tab.click("Paste timings")
   expect tab.is_disabled("Find stutters")
   tab.paste("Timings", "5,8\n5,eight")
   expect tab.texts(css("#preview")) == ["Line 2 has “eight”, which isn't a time in milliseconds."]
   expect tab.is_disabled("Find stutters")
   tab.press("escape")
-  expect tab.texts(css("#totals dd"))[0] == "216,000"
+  expect tab.texts(css("#totals dd")) == ["1", "1", "0", "0"]
   tab.click("Paste timings")
   expect tab.value("Timings") == "5,8\n5,eight"
 }
 
 test "a paste anywhere opens the dialog, where a frame cap spaces the frames out" {
-  tab = open_tab("/")
+  tab = open_with(one_frame)
   tab.paste(css("#verdict"), "5,8\n5,8\n5,8")
   expect tab.texts(css("#preview")) == ["3 frames over 29.0 ms, averaging 125.0 fps."]
   tab.type("Frame cap", "50")
@@ -50,7 +60,7 @@ test "a paste anywhere opens the dialog, where a frame cap spaces the frames out
 
 test "a whole hour can be pasted, and stays out of the text field" {
   set_time_limit(120s)
-  tab = open_with("5.25,20\n".repeat(180_000))
+  tab = open_by_pasting("5.25,20\n".repeat(180_000))
   expect tab.texts(css("#totals dd")) == ["180,000", "180,000", "0", "0"]
   tab.click("Paste timings")
   expect tab.is_visible("Pasted timings, 1,440 KB")
@@ -59,7 +69,7 @@ test "a whole hour can be pasted, and stays out of the text field" {
 }
 
 test "a dropped file is opened under its name, unless it isn't text" {
-  tab = open_tab("/")
+  tab = open_with(one_frame)
   tab.add_file("photo.png", "image/png", [0x89, 0xff, 0xfe])
   tab.add_file("level 2.csv", "text/csv", two_spikes().bytes)
   tab.drop_files(css("#verdict"), ["photo.png"])
@@ -68,4 +78,22 @@ test "a dropped file is opened under its name, unless it isn't text" {
   tab.click("Find stutters")
   expect tab.has_text(css("select"), "level 2.csv") and tab.value("Session") == "own"
   expect tab.texts(css("#totals dd"))[0] == "100"
+}
+
+test "a reload keeps the timings and the refresh rate" {
+  tab = open_by_pasting(two_spikes())
+  tab.click("75 Hz")
+  before = tab.texts(css("#verdict, #cadence, #totals, #story"))
+  tab.reload()
+  expect tab.texts(css("#verdict, #cadence, #totals, #story")) == before
+  expect tab.has_text(css("#cadence"), "2.0 s at 75 Hz")
+}
+
+test "timings that can't be kept still open, with a warning" {
+  tab = open_with(one_frame)
+  tab.set_storage_full(true)
+  tab.paste(css("#verdict"), two_spikes())
+  tab.click("Find stutters")
+  expect tab.texts(css("#totals dd"))[0] == "100"
+  expect tab.is_visible("There's no room to keep these timings, so a reload will lose them.")
 }

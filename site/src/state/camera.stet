@@ -18,6 +18,4 @@ pub fn framing(hitch: Hitch?) -> Span {
   within(from, to - from, session.whole.to)
 }
 
-pub fn jump_to(target: Span) {
-  @wanted = target
-}
+pub fn jump_to(target: Span) { @wanted = target }

@@ -1,4 +1,5 @@
 // The recording that's open, the refresh rate, and what follows from the two.
+import widgets/toasts
 import ../rules/analysis { analyze }
 import ../rules/display { Display }
 import ../rules/pace { Pace }
@@ -6,13 +7,12 @@ import ../rules/rate { Rate, hertz }
 import ../rules/samples { Sample, generate }
 import ../rules/span { Span }
 import ../rules/recording { Recording }
-
-pub data Own { name: Text, recording: Recording }
+import ./saved { Own }
 
 // Someone's own timings are kept while they look at a sample. `sample` is none while they're open.
-pub var own: Own? = none
-pub var sample: Sample? = Sample.open_world
-pub var display = Display { recording: generate(:open_world), rate: hertz(60) }
+pub var own = saved.own()
+pub var sample = if @own is none { some(saved.sample() else :open_world) } else { saved.sample() }
+pub var display = Display { recording: load(), rate: saved.rate() else hertz(60) }
 
 pub live pace = Pace.of(@display.recording)
 pub live analysis = analyze(@display, @pace)
@@ -21,16 +21,26 @@ pub live whole = Span { from: 0, to: @display.duration() }
 // About how long a frame usually stays on screen.
 pub live usual_hold = max(@pace.overall_interval(), @display.rate.interval())
 
-pub fn open(sample: Sample?) {
-  @display.recording = if sample is some(chosen) {
-    generate(chosen)
-  } else {
-    @own?.recording else return
-  }
-
-  @sample = sample
+fn load() -> Recording {
+  if @sample is some(sample) { return generate(sample) }
+  @own?.recording else panic("own timings are only offered once there are some")
 }
 
-pub fn keep_own(name: Str, recording: Recording) { @own = Own { name, recording } }
+pub fn open(sample: Sample?) {
+  @sample = sample
+  @display.recording = load()
+  saved.keep_sample(sample)
+}
 
-pub fn set_rate(rate: Rate) { @display.set_rate(rate) }
+pub fn keep_own(name: Str, recording: Recording) {
+  kept = Own { name, recording }
+  @own = kept
+  if not saved.keep_own(kept) {
+    toasts.show("There's no room to keep these timings, so a reload will lose them.")
+  }
+}
+
+pub fn set_rate(rate: Rate) {
+  @display.set_rate(rate)
+  saved.keep_rate(rate)
+}

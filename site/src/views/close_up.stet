@@ -13,13 +13,17 @@ pub view CloseUp() {
   <section class="panel" aria-label="Close-up">
     <header>
       <h3>"Close-up"</h3>
-      <span id="span" class="muted">"{length(camera.shown.size())} from {exact_clock(camera.shown.from)}"</span>
+      <span id="span" class="muted">
+        "{length(camera.shown.size())} from {exact_clock(camera.shown.from)}"
+      </span>
     </header>
     <svg id="close-up" height={lanes.height} role="img" aria-label="Frames against refresh ticks">
       <Axis span={camera.shown} width={@size.width} y={16.0}/>
       <Frames ruler={@ruler}/>
       <Deadlines ruler={@ruler}/>
-      for lane in Lane.all { <text class="lane" x="6" y={lane.top - 14.0}>{lane.label}</text> }
+      for lane in Lane.all {
+        <text class="lane" x="6" y={lane.top - 14.0}>{lane.label}</text>
+      }
     </svg>
   </section>
 }

@@ -12,15 +12,37 @@ pub view Deadlines(ruler: Ruler) {
 
   // The start and the processor share a lane, so only the one that's more to blame is marked.
   if miss.late_start > miss.processor {
-    <Overrun cause={:late_start} lane={:processor} due={late.start - miss.late_start} done={late.start} is_blamed={true} ruler={ruler}/>
+    <Overrun
+      cause={:late_start}
+      lane={:processor}
+      due={late.start - miss.late_start}
+      done={late.start}
+      is_blamed={true}
+      ruler={ruler}
+    />
   } else if miss.processor > 0 {
-    <Overrun cause={:processor} lane={:processor} due={miss.cpu_deadline} done={late.cpu_end()} is_blamed={true} ruler={ruler}/>
+    <Overrun
+      cause={:processor}
+      lane={:processor}
+      due={miss.cpu_deadline}
+      done={late.cpu_end()}
+      is_blamed={true}
+      ruler={ruler}
+    />
   }
-  <Overrun cause={:graphics} lane={:graphics} due={miss.deadline} done={late.finish()} is_blamed={miss.graphics > 0} ruler={ruler}/>
+  <Overrun
+    cause={:graphics}
+    lane={:graphics}
+    due={miss.deadline}
+    done={late.finish()}
+    is_blamed={miss.graphics > 0}
+    ruler={ruler}
+  />
 }
 
 view Overrun(cause: Cause, lane: Lane, due: Int, done: Int, is_blamed: Bool, ruler: Ruler) {
   (left, width) = ruler.clip(due, done)
+
   if width <= 0.0 { return }
 
   label = if cause == :late_start {
@@ -30,6 +52,7 @@ view Overrun(cause: Cause, lane: Lane, due: Int, done: Int, is_blamed: Bool, rul
   } else {
     "kept waiting, so {length(done - due)} late"
   }
+
   half = text_width(label) / 2.0
   y = lane.top - 7.0
 

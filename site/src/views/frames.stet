@@ -18,6 +18,7 @@ pub view Frames(ruler: Ruler) {
 view Ticks(ruler: Ruler) {
   rate = session.display.rate
   (first, last) = (rate.tick_from(ruler.span.from), rate.tick_by(ruler.span.to))
+
   if F64(last - first) * closest_ticks > ruler.width { return }
 
   for tick in first..=last {
@@ -33,13 +34,36 @@ view Journey(index: Int, ruler: Ruler) {
   shown_at = display.rate.time_of(display.ready_tick(index))
 
   <g data-frame="{index + 1}" class.skipped={is_skipped}>
-    <Link from={ruler.x(frame.cpu_end())} above={:processor} to={ruler.x(frame.handover)} below={:graphics}/>
-    <Block class="work cause-processor" lane={:processor} place={ruler.clip(frame.start, frame.cpu_end())} label={length(frame.cpu)}/>
-    <Block class="work cause-graphics" lane={:graphics} place={ruler.clip(frame.handover, frame.finish())} label={length(frame.gpu)}/>
+    <Link
+      from={ruler.x(frame.cpu_end())}
+      above={:processor}
+      to={ruler.x(frame.handover)}
+      below={:graphics}
+    />
+    <Block
+      class="work cause-processor"
+      lane={:processor}
+      place={ruler.clip(frame.start, frame.cpu_end())}
+      label={length(frame.cpu)}
+    />
+    <Block
+      class="work cause-graphics"
+      lane={:graphics}
+      place={ruler.clip(frame.handover, frame.finish())}
+      label={length(frame.gpu)}
+    />
     if is_skipped {
-      <path class="cross" d="M{ruler.x(frame.finish()) - 4.0} {Lane.graphics.bottom() + 8.0}l7 7m0 -7l-7 7"/>
+      <path
+        class="cross"
+        d="M{ruler.x(frame.finish()) - 4.0} {Lane.graphics.bottom() + 8.0}l7 7m0 -7l-7 7"
+      />
     } else {
-      <Link from={ruler.x(frame.finish())} above={:graphics} to={ruler.x(shown_at)} below={:screen}/>
+      <Link
+        from={ruler.x(frame.finish())}
+        above={:graphics}
+        to={ruler.x(shown_at)}
+        below={:screen}
+      />
       <OnScreen index={index} ruler={ruler}/>
     }
   </g>
@@ -47,10 +71,17 @@ view Journey(index: Int, ruler: Ruler) {
 
 view OnScreen(index: Int, ruler: Ruler) {
   (display, rate) = (session.display, session.display.rate)
+
   if index >= display.frame_count() { return }
+
   (ready, repeats) = (display.ready_tick(index), display.hold(index) - 1)
 
-  <Block class="fresh" lane={:screen} place={ruler.clip(rate.time_of(ready), rate.time_of(ready + 1))} label={frame_number(index)}/>
+  <Block
+    class="fresh"
+    lane={:screen}
+    place={ruler.clip(rate.time_of(ready), rate.time_of(ready + 1))}
+    label={frame_number(index)}
+  />
   if repeats > 0 {
     <Block
       class={if is_frozen(index) { "repeat frozen" } else { "repeat" }}
@@ -73,11 +104,14 @@ view Block(lane: Lane, place: (F64, F64), label: Str, ...g) {
 
   <g ...>
     <rect x={left} y={lane.top} width={width} height={bar_height} rx={min(3.0, width / 4.0)}/>
-    if width >= text_width(label) { <text x={left + width / 2.0} y={lane.middle()}>{label}</text> }
+    if width >= text_width(label) {
+      <text x={left + width / 2.0} y={lane.middle()}>{label}</text>
+    }
   </g>
 }
 
 view Link(from: F64, above: Lane, to: F64, below: Lane) {
   bend = (above.bottom() + below.top) / 2.0
+
   <path class="wire" d="M{from} {above.bottom()}C{from} {bend} {to} {bend} {to} {below.top}"/>
 }

@@ -44,12 +44,16 @@ view SessionPicker() {
   </select>
 }
 
+fn other_rate_text(rate: Rate) -> Text {
+  if common_rates.has(rate) { "" } else { rate_number(rate) }
+}
+
 view RatePicker() {
-  var typed = ""
+  var typed = other_rate_text(session.display.rate)
   var is_refused = false
 
   fn choose(rate: Rate) {
-    @typed = if common_rates.has(rate) { "" } else { rate_number(rate) }
+    @typed = other_rate_text(rate)
     @is_refused = false
     session.set_rate(rate)
   }
