@@ -1,5 +1,7 @@
-import test_tabs { BrowserTab, css }
+import test_tabs { BrowserTab, css, wait }
 import ./helpers { open_with, two_spikes }
+import ./rules/helpers as rules { spiked }
+import ./rules/timings
 
 with test_tabs
 
@@ -43,4 +45,56 @@ test "each missed deadline is marked, and only the stage at fault is blamed" {
   expect tab.texts(css("#span")) == ["180.0 ms from 0:01.140"]
   expect stretches(tab, ".overrun rect", 1140, 180) == [(1220, 1231)]
   expect tab.texts(css(".overrun.cause-graphics")) == ["11.0 ms past its deadline"]
+}
+
+// How many pixels along the close-up a share of its width is.
+fn across(tab: BrowserTab, share: F64) -> F64 { tab.bounding_box(css("#close-up")).width * share }
+
+test "the buttons zoom about the middle, and out as far as the whole session" {
+  tab = open_with(two_spikes())
+  tab.click("Zoom in")
+  expect tab.texts(css("#span")) == ["110.0 ms from 0:00.195"]
+  tab.click("Zoom out")
+  expect tab.texts(css("#span")) == ["220.0 ms from 0:00.140"]
+  tab.click("Show all")
+  wait(1s)
+  expect tab.texts(css("#span")) == ["2.0 s from 0:00.000"] and tab.is_disabled("Zoom out")
+  tab.scroll_by(css("#close-up"), 0.0, -100.0)
+  expect tab.is_enabled("Zoom out")
+}
+
+test "a drag pans, and one that's interrupted lets go" {
+  tab = open_with(two_spikes())
+  tab.finger_down(css("#close-up"), 20.0 + across(tab, 0.5), 100.0)
+  tab.finger_move(css("#close-up"), 20.0, 100.0)
+  tab.cancel_touch()
+  tab.point_at(css("#close-up"), 300.0, 100.0)
+  expect tab.texts(css("#span")) == ["220.0 ms from 0:00.250"]
+}
+
+test "from afar each lane is a chart, where a click on a spike zooms into it" {
+  // The session lasts 20,020 ms, and its spikes are 4 and 15 seconds in.
+  tab = open_with(timings.write(spiked(1000, [(200, 55, 7), (750, 5, 26)])))
+  tab.click("Show all")
+  wait(1s)
+  expect tab.count(css("[data-frame]")) == 0
+  for (chart, spike) in [("cpu", "V-55000H"), ("gpu", "V-26000H"), ("steady", "V-80000H")] {
+    expect (tab.attribute(css("#close-up .{chart}"), "d") else "").contains(spike)
+  }
+
+  tab.point_at(css("#close-up"), across(tab, 0.75), 250.0)
+  tab.pointer_down()
+  tab.pointer_up()
+  wait(1s)
+  expect tab.texts(css("#span, #headline"))
+    == ["180.0 ms from 0:14.940", "Graphics missed its deadline by 11.0 ms"]
+}
+
+test "opening other timings stops a flight" {
+  tab = open_with(two_spikes())
+  tab.click("Show all")
+  tab.paste(css("#verdict"), timings.write(spiked(100, [(60, 5, 26)])))
+  tab.click("Find stutters")
+  wait(1s)
+  expect tab.texts(css("#span")) == ["180.0 ms from 0:01.140"]
 }

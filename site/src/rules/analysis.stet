@@ -1,7 +1,9 @@
 // All that the page works out from a recording at one refresh rate.
 import ./display { Display, Tally }
+import ./hitches { Hitch }
 import ./pace { Pace }
 import ./patterns { Pattern, find_patterns }
+import ./rate { Rate }
 import ./stutters { Stutter, find_stutters }
 
 pub data Analysis { tally: Tally, stutters: List<Stutter>, patterns: List<Pattern> }
@@ -43,4 +45,13 @@ pub fn Analysis.locate(self, frame: Int) -> (Int, Int)? {
   at = @stutters.partition_point(stutter => stutter.hitches[0].held < frame) - 1
   stutter = try @stutters.get(at)
   (at, try stutter.hitches.find_where(hitch => hitch.held < frame <= hitch.next))
+}
+
+// What a click means: of these stutters' hitches that are within `reach` of a time, the longest.
+pub fn Analysis.hitch_near(self, among: [Int], rate: Rate, time: Int, reach: Int) -> Hitch? {
+  near = among.flat_map(at => @stutters[at].hitches).filter(hitch => {
+    rate.time_of(hitch.from_tick) - reach <= time <= rate.time_of(hitch.to_tick) + reach
+  })
+
+  near.max_by(hitch => (hitch.repeats(), -(rate.time_of(hitch.due_tick) - time).abs()))
 }

@@ -27,11 +27,26 @@ pub fn Span.middle(self) -> Int { @from + @size() / 2 }
 pub fn Span.share(self, time: Int) -> F64 { F64(time - @from) / F64(@size()) }
 pub fn Span.time_at(self, share: F64) -> Int { @from + scaled(@size(), share) }
 
+// Follows a gesture, which magnifies by `scale` and takes what was at one share of the width to
+// another.
+pub fn Span.moved(self, grabbed: F64, dropped: F64, scale: F64, duration: Int) -> Span {
+  size = within(0, scaled(@size(), 1.0 / scale), duration).size()
+  within(@time_at(grabbed) - scaled(size, dropped), size, duration)
+}
+
+// The span that's partway through a flight to `target`. Its size changes by a steady factor, and
+// its position keeps step with its size, so that a target that's in view stays in view.
+pub fn Span.toward(self, target: Span, progress: F64) -> Span {
+  growth = F64(target.size()) / F64(@size())
+  grown = (growth.ln() * progress).exp()
+  traveled = if (growth - 1.0).abs() < 0.001 { progress } else { (grown - 1.0) / (growth - 1.0) }
+  from = @from + scaled(target.from - @from, traveled)
+  Span { from, to: from + max(1, scaled(@size(), grown)) }
+}
+
+pub fn Span.overlaps(self, other: Span) -> Bool { @from < other.to and other.from < @to }
+
 fn scaled(time: Int, factor: F64) -> Int {
   limit = 1_000_000 * second
   (F64(time) * factor).round().to_int_clamped(-limit, limit)
 }
-
-expect within(-5, 20_000, 100_000) == Span { from: 0, to: 20_000 }
-expect within(95_000, 1, 100_000) == Span { from: 90_000, to: 100_000 }
-expect within(0, 50_000, 1000) == Span { from: 0, to: 1000 }

@@ -1,8 +1,11 @@
 // The span that the close-up shows.
+import extra/gestures { Motion }
 import ../rules/hitches { Hitch }
 import ../rules/span { Span, within }
 import ./selection
 import ./session
+
+const flight_ms = 550.0
 
 var wanted = framing(selection.worst_hitch())
 
@@ -18,4 +21,34 @@ pub fn framing(hitch: Hitch?) -> Span {
   within(from, to - from, session.whole.to)
 }
 
-pub fn jump_to(target: Span) { @wanted = target }
+pub fn jump_to(target: Span) {
+  fly_to.stop()
+  @wanted = target
+}
+
+// Gliding shows how two spans relate. If they have nothing in common it's only a blur, so this
+// jumps.
+pub action fly_to(target: Span) {
+  restart if running
+
+  origin = @shown
+  if origin.overlaps(target) and not Window.matches_media("(prefers-reduced-motion: reduce)") {
+    began = await Window.next_frame()
+    loop {
+      now = await Window.next_frame()
+      progress = (now - began) / flight_ms
+      if progress >= 1.0 { break }
+      @wanted = origin.toward(target, progress * progress * (3.0 - 2.0 * progress))
+    }
+  }
+
+  @wanted = target
+}
+
+pub fn follow(motion: Motion, width: F64) {
+  (grabbed, dropped) = ((motion.x - motion.dx) / width, motion.x / width)
+  jump_to(@shown.moved(grabbed, dropped, motion.scale, session.whole.to))
+}
+
+pub fn zoom(scale: F64) { jump_to(@shown.moved(0.5, 0.5, scale, session.whole.to)) }
+pub fn show_all() { fly_to(session.whole) }

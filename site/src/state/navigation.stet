@@ -1,13 +1,19 @@
 // The moves that someone can make, each of which keeps the other state in step.
+import ../rules/analysis { Group }
 import ../rules/hitches { Hitch }
 import ../rules/recording { Recording }
 import ../rules/samples { Sample }
+import ../rules/span { Span }
 import ./camera
 import ./selection
 import ./session
 
-pub live previous = existing((selection.chosen?.at else 0) - 1)
-pub live next = existing((selection.chosen?.at else -1) + 1)
+// With no stutter chosen, the steps go to those on either side of the close-up's middle.
+live upcoming: Int =
+  session.analysis.stutters.partition_point(it => it.start < camera.shown.middle())
+
+pub live previous = existing((selection.chosen?.at else @upcoming) - 1)
+pub live next = existing(selection.chosen.map(chosen => chosen.at + 1) else @upcoming)
 
 fn existing(at: Int) -> Int? {
   if 0 <= at < session.analysis.stutters.size { at } else { none }
@@ -27,9 +33,20 @@ pub fn open_own(name: Str, recording: Recording) {
 
 pub fn go_to_hitch(hitch: Hitch) {
   selection.choose(hitch)
-  camera.jump_to(camera.framing(hitch))
+  camera.fly_to(camera.framing(hitch))
 }
 
 pub fn go_to(stutter: Int?) {
   if stutter is some(at) { go_to_hitch(session.analysis.stutters[at].worst_hitch()) }
+}
+
+// Goes to the stutter that was clicked in a drawing of `span`. Returns false if none is near.
+pub fn pick(group: Group, span: Span, click: PointerEvent) -> Bool {
+  pixels = if click.touch { 14.0 } else { 5.0 }
+  time = span.time_at(click.x / click.width)
+  reach = span.time_at(pixels / click.width) - span.from
+  among = session.analysis.members(group)
+  hitch = session.analysis.hitch_near(among, session.display.rate, time, reach) else return false
+  go_to_hitch(hitch)
+  true
 }

@@ -1,4 +1,4 @@
 path { fill: var(--tone, var(--steady)); shape-rendering: crispEdges }
 line { stroke: var(--rule); shape-rendering: crispEdges }
 text { fill: var(--muted-foreground); font-size: 11px }
-text.scale { paint-order: stroke; stroke: var(--plot); stroke-width: 4px; stroke-linejoin: round }
+text.scale { text-anchor: end }

@@ -59,11 +59,10 @@ pub view StutterBars(stutters: [Stutter], span: Span, columns: Size, plot: Plot)
 }
 
 pub view Scale(plot: Plot) {
-  for halves in [1, 2] {
-    y = plot.floor - plot.height * F64(halves) / 2.0
-    <line x1="0" x2="100%" y1={y} y2={y}/>
-    <text class="scale" x="5" y={y + 12.0}>"{plot.top * halves / 2000} ms"</text>
-  }
+  y = plot.floor - plot.height
+
+  <line x1="0" x2="100%" y1={y} y2={y}/>
+  <text class="scale" x="100%" dx="-6" y={y - 4.0}>"{plot.top / 1000} ms"</text>
 }
 
 // Round times along a span, with their labels' baseline at `y`.

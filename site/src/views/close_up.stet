@@ -1,29 +1,89 @@
 // A stretch of the session in three lanes: the processor, graphics and the screen.
+import icons { Icon }
+import extra/gestures
+import ../rules/peaks { frames_in }
+import ../rules/span { narrowest }
 import ../rules/wording { exact_clock, length }
 import ../state/camera
+import ../state/navigation
+import ../state/session
 import ./charts { Axis }
 import ./deadlines { Deadlines }
 import ./frames { Frames }
 import ./lanes { Lane, Ruler }
+import ./skyline { Skyline }
+
+// With less room than this for each frame, the lanes turn into charts.
+const pixels_per_frame = 7.0
 
 pub view CloseUp() {
+  var pointers = gestures.Pointers()
   live size = charts.measure("#close-up")
   live ruler = Ruler { span: camera.shown, width: @size.width }
+  live (first, end) = frames_in(session.display, camera.shown)
+  live shows_frames = F64(@end - @first) * pixels_per_frame <= @size.width
 
   <section class="panel" aria-label="Close-up">
-    <header>
-      <h3>"Close-up"</h3>
-      <span id="span" class="muted">
-        "{length(camera.shown.size())} from {exact_clock(camera.shown.from)}"
-      </span>
-    </header>
-    <svg id="close-up" height={lanes.height} role="img" aria-label="Frames against refresh ticks">
+    <Toolbar/>
+    <svg
+      id="close-up"
+      height={lanes.height}
+      role="img"
+      aria-label="Frames against refresh ticks"
+      on.pointerdown={if event.button == 0 { @pointers.press(event) }}
+      on.pointermove={
+        if @pointers.move(event) is some(motion) { camera.follow(motion, event.width) }
+      }
+      on.pointerup={if @pointers.lift(event) { _ = navigation.pick(:all, camera.shown, event) }}
+      on.pointercancel={@pointers.cancel(event)}
+      on.wheel={turn_wheel(event)}
+    >
       <Axis span={camera.shown} width={@size.width} y={16.0}/>
-      <Frames ruler={@ruler}/>
-      <Deadlines ruler={@ruler}/>
+      if @shows_frames {
+        <Frames ruler={@ruler}/>
+        <Deadlines ruler={@ruler}/>
+      } else {
+        <Skyline span={camera.shown} columns={@size.columns}/>
+      }
       for lane in Lane.all {
-        <text class="lane" x="6" y={lane.top - 14.0}>{lane.label}</text>
+        <text class="lane" x="6" y={lane.top - 21.0}>{lane.label}</text>
       }
     </svg>
   </section>
+}
+
+// The wheel zooms, and a sideways swipe on a trackpad pans.
+fn turn_wheel(event: PointerEvent) {
+  event.prevent_default()
+  camera.follow(gestures.wheel(event, always_zooms: event.dy.abs() > event.dx.abs()), event.width)
+}
+
+view Toolbar() {
+  shows_all = camera.shown == session.whole
+
+  <header>
+    <h3>"Close-up"</h3>
+    <span id="span" class="muted">
+      "{length(camera.shown.size())} from {exact_clock(camera.shown.from)}"
+    </span>
+    <div class="zoom">
+      <button
+        class="icon small"
+        aria-label="Zoom in"
+        disabled={camera.shown.size() <= narrowest}
+        on.click={camera.zoom(2.0)}
+      >
+        <Icon name={icons.zoom_in}/>
+      </button>
+      <button
+        class="icon small"
+        aria-label="Zoom out"
+        disabled={shows_all}
+        on.click={camera.zoom(0.5)}
+      >
+        <Icon name={icons.zoom_out}/>
+      </button>
+      <button class="small" disabled={shows_all} on.click={camera.show_all()}>"Show all"</button>
+    </div>
+  </header>
 }

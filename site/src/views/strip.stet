@@ -13,7 +13,7 @@ pub view Strip() {
   live size = charts.measure("#strip")
   live bars = peaks.of_frames(session.display, session.whole, @size.columns).on_screen
 
-  plot = Plot { floor: 96.0, height: 92.0, top: peaks.ceiling(@bars, session.usual_hold) }
+  plot = Plot { floor: 96.0, height: 80.0, top: peaks.ceiling(@bars, session.usual_hold) }
   count = session.analysis.patterns.size
 
   <section class="panel" aria-label="The whole session">
