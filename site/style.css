@@ -74,3 +74,14 @@
 @media (width >= 62rem) {
   .inspector { grid-template-columns: minmax(0, 1fr) 23rem }
 }
+
+/* A band is a label beside a drawing of the whole session. They all line up. */
+.band { display: grid; grid-template-columns: minmax(0, 1fr); column-gap: 1rem }
+.band > svg { display: block; width: 100% }
+
+@media (width >= 46rem) {
+  .band { grid-template-columns: 11.5rem minmax(0, 1fr) }
+}
+
+.legend { display: flex; flex-wrap: wrap; gap: 0 0.75rem; margin: 0; padding: 0; font-size: 0.8rem }
+.legend li { margin: 0; list-style: none }

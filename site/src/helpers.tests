@@ -18,3 +18,10 @@ pub fn open_with(text: Str) -> BrowserTab {
 // - Frame 61 starts at 1200 ms, and takes 26 ms in graphics. Frame 60 stays on screen from 1200 to
 //   1240, and frame 61 is skipped.
 pub fn two_spikes() -> Text { timings.write(spiked(100, [(10, 55, 7), (60, 5, 26)])) }
+
+// The same game for 12 seconds. The processor spikes at each odd second, most of all at 3 seconds,
+// and graphics has one larger spike at 4 seconds.
+pub fn with_a_pattern() -> Text {
+  regular = List.filled_by(6, at => (50 + at * 100, if at == 1 { 40 } else { 20 }, 7))
+  timings.write(spiked(600, regular + [(200, 5, 65)]))
+}

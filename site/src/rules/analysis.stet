@@ -15,10 +15,9 @@ pub fn analyze(display: Display, pace: Pace) -> Analysis {
   Analysis { tally: display.tally(), patterns: find_patterns(found, display.rate), stutters: found }
 }
 
-// The position of the stutter with the longest freeze, or of the earliest if several tie.
-pub fn Analysis.worst(self) -> Int? {
-  longest = try @stutters.map(stutter => stutter.freeze).max()
-  try @stutters.find_where(stutter => stutter.freeze == longest)
+// The position of a group's stutter with the longest freeze, or of the earliest if several tie.
+pub fn Analysis.worst(self, group: Group) -> Int? {
+  @members(group).max_by(at => (@stutters[at].freeze, -at))
 }
 
 // The pattern that a stutter belongs to, if there is one.

@@ -42,5 +42,5 @@ test "the racer loses a tick every 16.7 seconds, unless the display drifts with 
 }
 
 test "the puzzle game never stutters" {
-  expect analysis_of(:puzzle, hertz(each(60, 144)), hour / 60).worst() is none
+  expect analysis_of(:puzzle, hertz(each(60, 144)), hour / 60).worst(:all) is none
 }

@@ -52,3 +52,11 @@ pub fn follow(motion: Motion, width: F64) {
 
 pub fn zoom(scale: F64) { jump_to(@shown.moved(0.5, 0.5, scale, session.whole.to)) }
 pub fn show_all() { fly_to(session.whole) }
+
+pub fn center_on(time: Int) {
+  jump_to(within(time - @shown.size() / 2, @shown.size(), session.whole.to))
+}
+
+pub fn show_between(one: Int, other: Int) {
+  jump_to(within(min(one, other), (one - other).abs(), session.whole.to))
+}

@@ -1,6 +1,7 @@
 // The moves that someone can make, each of which keeps the other state in step.
 import ../rules/analysis { Group }
 import ../rules/hitches { Hitch }
+import ../rules/rate { Rate }
 import ../rules/recording { Recording }
 import ../rules/samples { Sample }
 import ../rules/span { Span }
@@ -12,16 +13,15 @@ import ./session
 live upcoming: Int =
   session.analysis.stutters.partition_point(it => it.start < camera.shown.middle())
 
-pub live previous = existing((selection.chosen?.at else @upcoming) - 1)
-pub live next = existing(selection.chosen.map(chosen => chosen.at + 1) else @upcoming)
-
-fn existing(at: Int) -> Int? {
-  if 0 <= at < session.analysis.stutters.size { at } else { none }
-}
+live before = selection.chosen?.at else @upcoming
+live onward = selection.chosen.map(chosen => chosen.at + 1) else @upcoming
+pub live previous: Int? = selection.members.last_where(at => at < @before)
+pub live next: Int? = selection.members.first_where(at => at >= @onward)
 
 // Opens a sample, or with none, the person's own timings.
 pub fn open(sample: Sample?) {
   session.open(sample)
+  selection.set_group(:all)
   selection.choose(selection.worst_hitch())
   camera.jump_to(camera.framing(selection.worst_hitch()))
 }
@@ -29,6 +29,21 @@ pub fn open(sample: Sample?) {
 pub fn open_own(name: Str, recording: Recording) {
   session.keep_own(name, recording)
   open(none)
+}
+
+// The close-up stays put, so that the same frames can be compared from one rate to the next.
+pub fn set_rate(rate: Rate) {
+  session.set_rate(rate)
+  selection.set_group(:all)
+}
+
+pub fn toggle_group(group: Group) {
+  if selection.group == group {
+    selection.set_group(:all)
+  } else {
+    selection.set_group(group)
+    go_to(session.analysis.worst(group))
+  }
 }
 
 pub fn go_to_hitch(hitch: Hitch) {

@@ -1,4 +1,5 @@
-// Which stutter is being explained.
+// Which stutter is being explained, and which group of them is being looked through.
+import ../rules/analysis { Group }
 import ../rules/blame { Cause, Miss }
 import ../rules/hitches { Hitch }
 import ../rules/stutters { Stutter, cause_of, miss_of }
@@ -19,10 +20,14 @@ var awaited_frame: Int? = worst_hitch().map(hitch => hitch.held + 1)
 
 pub live chosen = if @awaited_frame is some(frame) { describe(frame) } else { none }
 
+pub var group = Group.all
+pub live members = session.analysis.members(@group)
+
+pub fn set_group(group: Group) { @group = group }
 pub fn choose(hitch: Hitch?) { @awaited_frame = hitch.map(it => it.held + 1) }
 
 pub fn worst_hitch() -> Hitch? {
-  session.analysis.stutters[try session.analysis.worst()].worst_hitch()
+  session.analysis.stutters[try session.analysis.worst(:all)].worst_hitch()
 }
 
 fn describe(frame: Int) -> Chosen? {

@@ -1,50 +1,82 @@
 // The whole session at a glance, with a row under it for each pattern.
-import ../rules/analysis { Group }
+import extra/gestures
 import ../rules/blame { Cause }
 import ../rules/peaks
-import ../rules/wording { length }
+import ../state/camera
+import ../state/navigation
+import ../state/selection
 import ../state/session
 import ./charts { Axis, Bars, Plot, Scale, StutterBars }
-
-const rows_at_first = 4
+import ./pattern_rows { PatternRows }
 
 pub view Strip() {
-  var shows_every_row = false
   live size = charts.measure("#strip")
-  live bars = peaks.of_frames(session.display, session.whole, @size.columns).on_screen
-
-  plot = Plot { floor: 96.0, height: 80.0, top: peaks.ceiling(@bars, session.usual_hold) }
-  count = session.analysis.patterns.size
 
   <section class="panel" aria-label="The whole session">
     <div class="band">
       <div class="gutter">
         <h3>"The whole session"</h3>
-        <small class="muted">"Each bar is the longest that a frame stayed on screen."</small>
+        <small class="muted">
+          "How long frames stayed on screen. Click a spike, or drag across a stretch."
+        </small>
         <Legend/>
       </div>
-      <svg id="strip" height="114" role="img" aria-label="Time on screen across the session">
-        <Bars class="steady" bars={@bars} plot={plot}/>
-        <StutterBars
-          stutters={session.analysis.stutters}
-          span={session.whole}
-          columns={@size.columns}
-          plot={plot}
-        />
-        <Scale plot={plot}/>
-        <Axis span={session.whole} width={@size.width} y={109.0}/>
-      </svg>
+      <Chart width={@size.width} columns={@size.columns}/>
     </div>
-    for at in 0..(if @shows_every_row { count } else { min(count, rows_at_first) }) {
-      <GroupRow group={:pattern(at)} columns={@size.columns}/>
-    }
-    <GroupRow group={:irregular} columns={@size.columns}/>
-    if count > rows_at_first {
-      <button class="link more" on.click={@shows_every_row = not @shows_every_row}>
-        if @shows_every_row { "Show fewer patterns" } else { "Show all {count} patterns" }
-      </button>
-    }
+    <PatternRows columns={@size.columns}/>
   </section>
+}
+
+view Chart(width: F64, columns: Size) {
+  var pointers = gestures.Pointers()
+  var pressed_at = 0
+  live bars = peaks.of_frames(session.display, session.whole, columns).on_screen
+  live plot = Plot { floor: 96.0, height: 80.0, top: peaks.ceiling(@bars, session.usual_hold) }
+  live lit = selection.members.map(at => session.analysis.stutters[at])
+
+  fn press(event: PointerEvent) {
+    if event.button != 0 { return }
+    @pointers.press(event)
+    @pressed_at = time_under(event)
+  }
+
+  fn lift(event: PointerEvent) {
+    if @pointers.lift(event) and not navigation.pick(selection.group, session.whole, event) {
+      camera.center_on(time_under(event))
+    }
+  }
+
+  <svg
+    id="strip"
+    height="114"
+    role="img"
+    aria-label="Time on screen across the session"
+    on.pointerdown={press(event)}
+    on.pointermove={
+      if @pointers.move(event) is not none { camera.show_between(@pressed_at, time_under(event)) }
+    }
+    on.pointerup={lift(event)}
+    on.pointercancel={@pointers.cancel(event)}
+  >
+    <Bars class="steady" bars={@bars} plot={@plot}/>
+    <StutterBars stutters={@lit} span={session.whole} columns={columns} plot={@plot}/>
+    <Scale plot={@plot}/>
+    <Axis span={session.whole} width={width} y={109.0}/>
+    <Lens width={width} height={@plot.floor}/>
+  </svg>
+}
+
+fn time_under(event: PointerEvent) -> Int {
+  session.whole.time_at((event.x / event.width).clamp(0.0, 1.0))
+}
+
+// Marks the part of the session that's in the close-up.
+view Lens(width: F64, height: F64) {
+  left = session.whole.share(camera.shown.from) * width
+  right = session.whole.share(camera.shown.to) * width
+
+  <rect id="lens" x={left} width={right - left} height={height}/>
+  <path class="pin" d="M{(left + right) / 2.0} 9l-6 -9h12z"/>
 }
 
 view Legend() {
@@ -55,29 +87,4 @@ view Legend() {
       }
     }
   </ul>
-}
-
-view GroupRow(group: Group, columns: Size) {
-  live members = session.analysis.members(group).map(at => session.analysis.stutters[at])
-
-  if @members.is_empty() { return }
-
-  // A top of 1 makes every mark as tall as the row.
-  plot = Plot { floor: 17.0, height: 12.0, top: 1 }
-
-  <div class="band group">
-    <span class="name">
-      if group is :pattern(at) and session.analysis.patterns.get(at) is some(pattern) {
-        <span class="dotted cause-{pattern.cause.name}">
-          <span class="sr-only">"{pattern.cause.label}: "</span>"Every {length(pattern.period)}"
-        </span>
-      } else {
-        <span class="dotted">"Irregular"</span>
-      }
-      " " <span class="muted">"×{@members.size.with_commas()}"</span>
-    </span>
-    <svg height="22" aria-hidden="true">
-      <StutterBars stutters={@members} span={session.whole} columns={columns} plot={plot}/>
-    </svg>
-  </div>
 }

@@ -55,7 +55,7 @@ view RatePicker() {
   fn choose(rate: Rate) {
     @typed = other_rate_text(rate)
     @is_refused = false
-    session.set_rate(rate)
+    navigation.set_rate(rate)
   }
 
   fn choose_typed() {

@@ -1,0 +1,74 @@
+import test_tabs { BrowserTab, css, wait }
+import ./helpers { open_with, two_spikes, with_a_pattern }
+
+with test_tabs
+
+fn point_along(tab: BrowserTab, selector: Str, share: F64) {
+  tab.point_at(css(selector), tab.bounding_box(css(selector)).width * share, 12.0)
+}
+
+fn click_along(tab: BrowserTab, selector: Str, share: F64) {
+  point_along(tab, selector, share)
+  tab.pointer_down()
+  tab.pointer_up()
+  wait(1s)
+}
+
+// Where a shape begins and ends along the strip, in percent.
+fn extent(tab: BrowserTab, selector: Str) -> List<Int> {
+  (strip, box) = (tab.bounding_box(css("#strip")), tab.bounding_box(css(selector)))
+  [box.x, box.x + box.width].map(
+    x => (100.0 * (x - strip.x) / strip.width).round().to_int_clamped(0, 100)
+  )
+}
+
+test "each stutter is drawn at its time, in its cause's color, and as tall as its freeze" {
+  tab = open_with(two_spikes())
+  expect extent(tab, "#strip .cause-processor") == [10, 15]
+  expect extent(tab, "#strip .cause-graphics") == [59, 62]
+  expect tab.texts(css("#strip .scale")) == ["80 ms"]
+  expect tab.bounding_box(css("#strip .cause-processor")).height.round() == 80.0
+  expect tab.bounding_box(css("#strip .cause-graphics")).height.round() == 40.0
+}
+
+test "a click on a spike explains it, and a click elsewhere moves the close-up there" {
+  tab = open_with(two_spikes())
+  click_along(tab, each("#strip", ".group > svg"), 0.6)
+  expect tab.texts(css("#span, #position"))
+    == ["180.0 ms from 0:01.140", "Stutter 2 of 2, at 0:01.220"]
+  click_along(tab, "#strip", 0.4)
+  expect extent(tab, "#lens") == [36, 44]
+}
+
+test "a drag in either direction shows that stretch, and stops at the session's edge" {
+  tab = open_with(two_spikes())
+  point_along(tab, "#strip", 0.5)
+  tab.pointer_down()
+  point_along(tab, "#strip", 0.75)
+  expect extent(tab, "#lens") == [50, 75]
+  point_along(tab, "#strip", -0.1)
+  tab.pointer_up()
+  point_along(tab, "#strip", 0.9)
+  expect extent(tab, "#lens") == [0, 50]
+}
+
+test "choosing a pattern goes to its worst stutter, and the steps then keep to it" {
+  tab = open_with(with_a_pattern())
+  tab.click("Processor: Every 2.0 s ×6")
+  expect tab.texts(css("#position, #recurrence"))
+    == ["Stutter 2 of 7, at 0:03.020", "Recurs every 2.0 s"]
+  expect tab.attribute(css("#strip .cause-graphics"), "d") == ""
+  tab.click("Next stutter")
+  expect tab.texts(css("#position")) == ["Stutter 4 of 7, at 0:05.020"]
+  tab.click("Processor: Every 2.0 s ×6")
+  tab.click("Previous stutter")
+  expect tab.texts(css("#position")) == ["Stutter 3 of 7, at 0:04.020"]
+}
+
+test "another refresh rate has other patterns, so it forgets the chosen one" {
+  tab = open_with(with_a_pattern())
+  tab.click("Irregular ×1")
+  expect tab.count(css(".dimmed")) == 1
+  tab.click("120 Hz")
+  expect tab.count(css(".dimmed")) == 0
+}

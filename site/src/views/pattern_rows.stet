@@ -1,0 +1,59 @@
+// A row of marks for each pattern, and one for the stutters that follow none.
+import ../rules/analysis { Group }
+import ../rules/wording { length }
+import ../state/navigation
+import ../state/selection
+import ../state/session
+import ./charts { Plot, StutterBars }
+
+const rows_at_first = 4
+
+// A top of 1 makes every mark as tall as the next.
+const marks = Plot { floor: 18.0, height: 12.0, top: 1 }
+
+pub view PatternRows(columns: Size) {
+  var shows_all = false
+
+  count = session.analysis.patterns.size
+
+  for at in 0..(if @shows_all { count } else { min(count, rows_at_first) }) {
+    <Row group={:pattern(at)} columns={columns}/>
+  }
+  <Row group={:irregular} columns={columns}/>
+  if count > rows_at_first {
+    <button class="link" on.click={@shows_all = not @shows_all}>
+      if @shows_all { "Show fewer patterns" } else { "Show all {count} patterns" }
+    </button>
+  }
+}
+
+view Row(group: Group, columns: Size) {
+  live members = session.analysis.members(group).map(at => session.analysis.stutters[at])
+
+  if @members.is_empty() { return }
+
+  <div class="band group" class.dimmed={selection.group != :all and selection.group != group}>
+    <button
+      class="plain"
+      aria-pressed={selection.group == group}
+      on.click={navigation.toggle_group(group)}
+    >
+      if group is :pattern(at) and session.analysis.patterns.get(at) is some(pattern) {
+        <span class="dotted cause-{pattern.cause.name}">
+          <span class="sr-only">"{pattern.cause.label}: "</span>
+          "Every {length(pattern.period)}"
+        </span>
+      } else {
+        <span class="dotted">"Irregular"</span>
+      }
+      " " <span class="muted">"×{@members.size.with_commas()}"</span>
+    </button>
+    <svg
+      height="24"
+      aria-hidden="true"
+      on.pointerup={if event.button == 0 { _ = navigation.pick(group, session.whole, event) }}
+    >
+      <StutterBars stutters={@members} span={session.whole} columns={columns} plot={marks}/>
+    </svg>
+  </div>
+}
