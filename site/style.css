@@ -69,10 +69,10 @@
   pointer-events: none;
 }
 
-.inspector { display: grid; grid-template-columns: minmax(0, 1fr); gap: 0.75rem }
+#inspector { display: grid; grid-template-columns: minmax(0, 1fr); gap: 0.75rem }
 
 @media (width >= 62rem) {
-  .inspector { grid-template-columns: minmax(0, 1fr) 23rem }
+  #inspector { grid-template-columns: minmax(0, 1fr) 23rem }
 }
 
 /* A band is a label beside a drawing of the whole session. They all line up. */

@@ -6,6 +6,7 @@ import ./views/close_up { CloseUp }
 import ./views/diagnosis { Diagnosis }
 import ./views/paste_dialog { PasteDialog }
 import ./views/strip { Strip }
+import ./views/stutter_list { StutterList }
 import ./views/summary { Summary }
 import ./views/top_bar { TopBar }
 
@@ -16,7 +17,8 @@ view Page() {
       <main>
         <Summary/>
         <Strip/>
-        <div class="inspector"><CloseUp/><Diagnosis/></div>
+        <div id="inspector"><CloseUp/><Diagnosis/></div>
+        <StutterList/>
       </main>
       if draft.is_open { <PasteDialog/> }
     </uploads.DropZone>
