@@ -25,7 +25,7 @@ test "the late frame is drawn where it ran, and the one before it for as long as
     == [(180, 185), (185, 192), (200, 220), (220, 280)]
   expect tab.texts(css(".fresh, .frozen"))
     == ["7", "8", "9", "10", "3 repeats", "13", "15", "16", "17"]
-  expect tab.count(css(".cross")) == 3 and tab.count(css(".tick")) == 12
+  expect tab.count(css(".cross")) == 3 and tab.count(css("#close-up .tick")) == 12
 }
 
 test "every tick has exactly one frame on screen" {
@@ -97,4 +97,22 @@ test "opening other timings stops a flight" {
   tab.click("Find stutters")
   wait(1s)
   expect tab.texts(css("#span")) == ["180.0 ms from 0:01.140"]
+}
+
+test "pointing at a lane reads out the frame that's there" {
+  tab = open_with(two_spikes())
+
+  // This is 265 ms, when each lane has a different frame.
+  for (y, expected) in [
+    (70.0, "Frame 13: processor 5.0 ms, graphics 7.0 ms, on screen for 1 tick"),
+    (160.0, "Frame 12: processor 5.0 ms, graphics 7.0 ms, skipped"),
+    (250.0, "Frame 10: processor 5.0 ms, graphics 7.0 ms, on screen for 4 ticks"),
+  ] {
+    tab.point_at(css("#close-up"), across(tab, 125.0 / 220.0), y)
+    expect tab.texts(css("#readout")) == [expected]
+  }
+
+  expect tab.attribute(css(".lit"), "data-frame") == "10"
+  tab.hover(css("#verdict"))
+  expect tab.count(css(".lit")) == 0
 }

@@ -11,6 +11,7 @@ import ./charts { Axis }
 import ./deadlines { Deadlines }
 import ./frames { Frames }
 import ./lanes { Lane, Ruler }
+import ./readout { Readout, frame_under }
 import ./skyline { Skyline }
 
 // With less room than this for each frame, the lanes turn into charts.
@@ -18,10 +19,21 @@ const pixels_per_frame = 7.0
 
 pub view CloseUp() {
   var pointers = gestures.Pointers()
+  var pointer: (F64, F64)? = none
   live size = charts.measure("#close-up")
   live ruler = Ruler { span: camera.shown, width: @size.width }
   live (first, end) = frames_in(session.display, camera.shown)
   live shows_frames = F64(@end - @first) * pixels_per_frame <= @size.width
+  live pointed_at = if @pointer is some((x, y)) {
+    frame_under(lanes.nearest(y), camera.shown.time_at(x / @size.width))
+  } else {
+    none
+  }
+
+  fn move(event: PointerEvent) {
+    @pointer = (event.x, event.y)
+    if @pointers.move(event) is some(motion) { camera.follow(motion, event.width) }
+  }
 
   <section class="panel" aria-label="Close-up">
     <Toolbar/>
@@ -31,16 +43,15 @@ pub view CloseUp() {
       role="img"
       aria-label="Frames against refresh ticks"
       on.pointerdown={if event.button == 0 { @pointers.press(event) }}
-      on.pointermove={
-        if @pointers.move(event) is some(motion) { camera.follow(motion, event.width) }
-      }
+      on.pointermove={move(event)}
+      on.pointerleave={@pointer = none}
       on.pointerup={if @pointers.lift(event) { _ = navigation.pick(:all, camera.shown, event) }}
       on.pointercancel={@pointers.cancel(event)}
       on.wheel={turn_wheel(event)}
     >
       <Axis span={camera.shown} width={@size.width} y={16.0}/>
       if @shows_frames {
-        <Frames ruler={@ruler}/>
+        <Frames ruler={@ruler} lit={@pointed_at}/>
         <Deadlines ruler={@ruler}/>
       } else {
         <Skyline span={camera.shown} columns={@size.columns}/>
@@ -49,6 +60,7 @@ pub view CloseUp() {
         <text class="lane" x="6" y={lane.top - 21.0}>{lane.label}</text>
       }
     </svg>
+    <Readout pointed_at={@pointed_at} shows_frames={@shows_frames}/>
   </section>
 }
 

@@ -16,3 +16,5 @@ text { fill: #f2f4f8; font-size: 11px; text-anchor: middle; dominant-baseline: c
   stroke: var(--tone);
   stroke-dasharray: 3 2;
 }
+
+.lit :is(.work, .fresh, .repeat) rect, .lit .wire { stroke: #fff }

@@ -8,11 +8,13 @@ import ./lanes { Lane, Ruler, bar_height, text_width }
 // Ticks that are closer than this many pixels would only make a gray wash.
 const closest_ticks = 4.0
 
-pub view Frames(ruler: Ruler) {
+pub view Frames(ruler: Ruler, lit: Int?) {
   (first, end) = frames_in(session.display, ruler.span)
 
   <Ticks ruler={ruler}/>
-  for index in first..end { <Journey index={index} ruler={ruler}/> }
+  for index in first..end {
+    <Journey index={index} is_lit={lit == index} ruler={ruler}/>
+  }
 }
 
 view Ticks(ruler: Ruler) {
@@ -27,13 +29,13 @@ view Ticks(ruler: Ruler) {
   }
 }
 
-view Journey(index: Int, ruler: Ruler) {
+view Journey(index: Int, is_lit: Bool, ruler: Ruler) {
   display = session.display
   frame = display.recording.frames.get(index) else return
   is_skipped = display.hold(index) == 0
   shown_at = display.rate.time_of(display.ready_tick(index))
 
-  <g data-frame="{index + 1}" class.skipped={is_skipped}>
+  <g data-frame="{index + 1}" class.skipped={is_skipped} class.lit={is_lit}>
     <Link
       from={ruler.x(frame.cpu_end())}
       above={:processor}

@@ -14,6 +14,10 @@ pub table Lane | label: Str  | top: F64 {
 pub fn Lane.middle(self) -> F64 { @top + bar_height / 2.0 }
 pub fn Lane.bottom(self) -> F64 { @top + bar_height }
 
+pub fn nearest(y: F64) -> Lane {
+  Lane.all.first_where(lane => y < lane.bottom() + 25.0) else :screen
+}
+
 pub data Ruler { span: Span, width: F64 }
 
 // A time that's far out of view is drawn only a little way out, since a browser's shapes have
