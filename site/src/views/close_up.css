@@ -1,7 +1,7 @@
 section { display: grid; grid-template-columns: minmax(0, 1fr); align-content: start; gap: 0.5rem }
 header { display: flex; flex-wrap: wrap; align-items: center; gap: 0.25rem 0.75rem }
 
-.zoom { display: flex; gap: 0.25rem; margin-left: auto }
+.tools { display: flex; gap: 0.25rem; margin-left: auto }
 
 #close-up {
   display: block;

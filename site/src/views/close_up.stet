@@ -6,12 +6,14 @@ import ../rules/span { narrowest }
 import ../rules/wording { exact_clock, length }
 import ../state/camera
 import ../state/navigation
+import ../state/replay
 import ../state/session
 import ./charts { Axis }
 import ./deadlines { Deadlines }
 import ./frames { Frames }
 import ./lanes { Lane, Ruler }
 import ./readout { Readout, frame_under }
+import ./replay_track { ReplayButton, ReplayTrack }
 import ./skyline { Skyline }
 
 // With less room than this for each frame, the lanes turn into charts.
@@ -59,6 +61,7 @@ pub view CloseUp() {
       for lane in Lane.all {
         <text class="lane" x="6" y={lane.top - 21.0}>{lane.label}</text>
       }
+      if replay.is_playing { <ReplayTrack ruler={@ruler}/> }
     </svg>
     <Readout pointed_at={@pointed_at} shows_frames={@shows_frames}/>
   </section>
@@ -78,7 +81,8 @@ view Toolbar() {
     <span id="span" class="muted">
       "{length(camera.shown.size())} from {exact_clock(camera.shown.from)}"
     </span>
-    <div class="zoom">
+    <div class="tools">
+      <ReplayButton/>
       <button
         class="icon small"
         aria-label="Zoom in"

@@ -1,8 +1,10 @@
 // The line under the close-up. It describes the frame under the pointer, or else explains the
 // marks.
 import ../rules/wording { count, frame_number, length }
+import ../state/replay
 import ../state/session
 import ./lanes { Lane }
+import ./replay_track { ReplayCaption }
 
 // The frame that a lane had most recently begun at a time.
 pub fn frame_under(lane: Lane, time: Int) -> Int? {
@@ -23,6 +25,8 @@ pub view Readout(pointed_at: Int?, shows_frames: Bool) {
       <b>"Frame {frame_number(index)}: "</b>
       "processor {length(frame.cpu)}, graphics {length(frame.gpu)}, "
       if hold == 0 { "skipped" } else { "on screen for {count(hold, "tick")}" }
+    } else if replay.is_playing {
+      <ReplayCaption/>
     } else {
       <ul class="legend muted">
         if shows_frames {
