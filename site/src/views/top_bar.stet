@@ -4,6 +4,7 @@ import ../rules/rate { Rate, hertz }
 import ../rules/samples { Sample }
 import ../rules/timings
 import ../rules/wording { rate_number }
+import ../state/commands
 import ../state/draft
 import ../state/navigation
 import ../state/session
@@ -25,6 +26,14 @@ pub view TopBar() {
     </button>
     <button class="primary" on.click={draft.show()}>
       <Icon name={icons.clipboard_paste}/>"Paste timings"
+    </button>
+    <button
+      class="icon ghost help"
+      aria-label="How it works"
+      data-tip="How it works"
+      on.click={commands.run(:help)}
+    >
+      <Icon name={icons.info}/>
     </button>
   </header>
 }

@@ -1,0 +1,53 @@
+// The keyboard's shortcuts, and the help that lists them.
+import widgets/shortcuts { Command }
+import ./camera
+import ./navigation
+import ./replay
+import ./selection
+import ./session
+
+pub type Action =
+  | next
+  | previous
+  | worst
+  | earlier
+  | later
+  | zoom_in
+  | zoom_out
+  | show_all
+  | replay
+  | help
+
+pub const all: List<Command<Action>> = [
+  Command { id: :next, label: "Next stutter", keys: "n" },
+  Command { id: :previous, label: "Previous stutter", keys: "p" },
+  Command { id: :worst, label: "Longest freeze", keys: "l" },
+  Command { id: :zoom_in, label: "Zoom in", keys: "w" },
+  Command { id: :zoom_out, label: "Zoom out", keys: "s" },
+  Command { id: :earlier, label: "Pan earlier", keys: "a" },
+  Command { id: :later, label: "Pan later", keys: "d" },
+  Command { id: :show_all, label: "Show all", keys: "0" },
+  Command { id: :replay, label: "Replay or stop", keys: "r" },
+  Command { id: :help, label: "This help", keys: "?" },
+]
+
+pub var shows_help = false
+var listener = shortcuts.Listener()
+
+pub fn press(event: KeyEvent) { run(@listener.press(event, all) else return) }
+pub fn close_help() { @shows_help = false }
+
+pub fn run(chosen: Action) {
+  match chosen {
+    :next => navigation.go_to(navigation.next)
+    :previous => navigation.go_to(navigation.previous)
+    :worst => navigation.go_to(session.analysis.worst(selection.group))
+    :earlier => camera.center_on(camera.shown.time_at(0.25))
+    :later => camera.center_on(camera.shown.time_at(0.75))
+    :zoom_in => camera.zoom(2.0)
+    :zoom_out => camera.zoom(0.5)
+    :show_all => camera.show_all()
+    :replay => replay.toggle()
+    :help => @shows_help = true
+  }
+}

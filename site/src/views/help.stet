@@ -1,0 +1,44 @@
+import icons { Icon }
+import widgets/dialog
+import widgets/shortcuts
+import ../rules/blame { Cause }
+import ../state/commands
+
+table meaning(cause: Cause) -> Str {
+  :processor  => "It didn't hand the frame over in time for graphics to do its usual work."
+  :graphics   => "It took too long to finish by the tick at which the frame was due."
+  :late_start => "The game waited too long to begin the frame, as when its limiter drifts."
+  :bunching   => "No frame was late, but too many finished between two ticks."
+}
+
+pub view Help() {
+  <dialog.Sheet side={:right} aria-label="How it works" on.close={commands.close_help()}>
+    <header>
+      <h2>"How it works"</h2>
+      <button class="icon ghost" aria-label="Close" on.click={commands.close_help()}>
+        <Icon name={icons.x}/>
+      </button>
+    </header>
+    <p>
+      "The processor prepares each frame, and then graphics draws it. At every refresh tick, the "
+      "display shows the newest finished frame. If there's no new one, the old one "
+      <b>"repeats"</b> ". A frame that's overtaken before a tick is " <b>"skipped"</b> "."
+    </p>
+    <p>
+      "A " <b>"hitch"</b> " is a run of more repeats or skips than the game's usual pace explains. "
+      "Hitches within 200 ms of each other are one "
+      <b>"stutter"</b>
+      ". Five or more stutters with "
+      "one cause are a " <b>"pattern"</b> " if they keep time too well for chance."
+    </p>
+    <h3>"Causes"</h3>
+    <dl class="causes">
+      for cause in Cause.all {
+        <dt class="dotted cause-{cause.name}">{cause.label}</dt>
+        <dd class="muted">{meaning(cause)}</dd>
+      }
+    </dl>
+    <h3>"Keys"</h3>
+    <shortcuts.Sheet commands={commands.all}/>
+  </dialog.Sheet>
+}
