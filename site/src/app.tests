@@ -1,4 +1,5 @@
 import test_tabs { css, open_tab }
+import ./helpers { open_with, two_spikes, with_a_pattern }
 
 with test_tabs
 
@@ -45,4 +46,25 @@ test "each pattern has a row, and the rows account for every stutter" {
     "Processor: Every 5 min ×12",
     "Irregular ×52",
   ]
+}
+
+test "the page fits a phone and a tablet" {
+  tab = open_with(with_a_pattern())
+  tab.resize(each(340, 800), 800)
+  expect not tab.overflows_horizontally(css("html"))
+}
+
+test "timings that take no time, or all day, can still be looked through" {
+  (text, verdict) = each(
+    ("0,0", "Too short to have a frame rate"),
+    ("0,0\n0,0\n0,0\n0,86400000", "Averages 0.0 fps, but stutters once"),
+  )
+  tab = open_with(text)
+  for key in ["w", "d", "r", "n", "0", "s"] { tab.press(key) }
+  expect tab.texts(css("#verdict")) == [verdict]
+}
+
+test "nothing that someone does at random breaks the page" {
+  set_time_limit(180s)
+  open_with(each(two_spikes(), with_a_pattern())).run_random_steps(40)
 }

@@ -116,3 +116,9 @@ test "pointing at a lane reads out the frame that's there" {
   tab.hover(css("#verdict"))
   expect tab.count(css(".lit")) == 0
 }
+
+test "a very fast game's stutter is still drawn frame by frame, even on a phone" {
+  tab = open_with("0.5,1\n".repeat(500) + "0.5,70\n" + "0.5,1\n".repeat(500))
+  tab.resize(390, 800)
+  expect tab.count(css(".overrun.cause-graphics")) == 1
+}

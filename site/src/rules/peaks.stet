@@ -49,10 +49,10 @@ fn raise(edit bars: List<Int>, span: Span, start: Int, length: Int) {
   for column in first..=last { bars[column] = max(bars[column], length) }
 }
 
-// A round height for a chart. One loading screen would flatten every other bar, so it's never far
-// above 16 usual frames.
+// A round height for a chart, from about 4 to 16 usual frames. A smooth session then looks low, and
+// one loading screen can't flatten every other bar.
 pub fn ceiling(bars: [Int], usual_interval: Int) -> Int {
-  needed = min(bars.max() else 0, 16 * usual_interval)
+  needed = (bars.max() else 0).clamp(4 * usual_interval, 16 * usual_interval)
   var top = 20_000
   while top < needed { top *= 2 }
   top

@@ -15,6 +15,7 @@ test "the slowest frame shows however few columns there are" (timings: List<(u16
 }
 
 test "a chart is tall enough for its bars, but not for a loading screen" {
+  expect ceiling([16_666], 16_666) == 80_000
   expect ceiling([16_666, 90_000], 16_666) == 160_000
   expect ceiling([16_666, 9_000_000], 16_666) == 320_000
 }

@@ -14,7 +14,10 @@ pub live shown = within(@wanted.from, @wanted.size(), session.whole.to)
 
 // A span that has the whole of a hitch and a few frames around it, or else the first few frames.
 pub fn framing(hitch: Hitch?) -> Span {
-  (display, margin) = (session.display, 2 * session.usual_hold)
+  display = session.display
+
+  // A very fast game fits so many frames into two ticks that the close-up couldn't draw each one.
+  margin = min(2 * session.usual_hold, 16 * session.pace.overall_interval())
   found = hitch else return within(0, 6 * margin, session.whole.to)
   from = display.recording.frames[found.held].start - margin
   to = display.rate.time_of(found.to_tick) + 2 * margin

@@ -16,8 +16,8 @@ import ./readout { Readout, frame_under }
 import ./replay_track { ReplayButton, ReplayTrack }
 import ./skyline { Skyline }
 
-// With less room than this for each frame, the lanes turn into charts.
-const pixels_per_frame = 7.0
+// With more frames than this in view, the lanes turn into charts.
+const most_frames = 160
 
 pub view CloseUp() {
   var pointers = gestures.Pointers()
@@ -25,7 +25,7 @@ pub view CloseUp() {
   live size = charts.measure("#close-up")
   live ruler = Ruler { span: camera.shown, width: @size.width }
   live (first, end) = frames_in(session.display, camera.shown)
-  live shows_frames = F64(@end - @first) * pixels_per_frame <= @size.width
+  live shows_frames = @end - @first <= most_frames
   live pointed_at = if @pointer is some((x, y)) {
     frame_under(lanes.nearest(y), camera.shown.time_at(x / @size.width))
   } else {

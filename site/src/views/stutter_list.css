@@ -1,4 +1,5 @@
+section { min-width: 0; padding: 0.5rem 1rem 0 }
 header { display: flex; align-items: baseline; gap: 0.75rem; margin-bottom: 0.25rem }
 
-.freeze { display: grid; grid-template-columns: 4.5rem minmax(3rem, 10rem); align-items: center }
-.bar { height: 6px; border-radius: 2px; background: var(--tone) }
+.freeze { display: grid; grid-template-columns: minmax(0, 1fr) 4.25rem; align-items: center }
+.bar { justify-self: end; height: 6px; border-radius: 2px; background: var(--tone) }

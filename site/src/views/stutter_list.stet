@@ -21,9 +21,9 @@ data Row {
 Row is fields.Fields
 
 live columns = [
-  data_table.column("start", "Time"),
-  data_table.column("cause", "Cause"),
-  data_table.column("freeze", "Longest freeze"),
+  data_table.column("start", "Time", width: 90),
+  data_table.column("cause", "Cause", width: 150),
+  data_table.column("freeze", "Longest freeze", numeric: true),
   data_table.column("lateness", "Missed by", numeric: true),
   data_table.column("repeats", "Repeats", numeric: true),
   data_table.column("skipped", "Skipped", numeric: true),
@@ -52,7 +52,7 @@ pub view StutterList() {
   live table =
     data_table.table(@rows, row => "{row.at}", @columns, default_sort: "-freeze", is_paged: false)
 
-  <section class="panel" aria-label="List of stutters">
+  <section aria-label="List of stutters">
     <header>
       <h3 id="listed">{count(@rows.size, "stutter")}</h3>
       if selection.group != :all {
@@ -66,7 +66,6 @@ pub view StutterList() {
       table={@table}
       label="Stutters"
       empty="There are none at this refresh rate."
-      cards={false}
       style.max-height="21rem"
     >
       view cell(row, field) { <Cell row={row} field={field} longest={@longest}/> }
@@ -90,8 +89,8 @@ view Cell(row: Row, field: Str, longest: Int) {
     "cause" => <span class="dotted cause-{cause.name}">{row.cause}</span>
     "freeze" => {
       <span class="freeze cause-{cause.name}">
-        <span>{length(row.freeze)}</span>
         <span class="bar" style.width="{100.0 * F64(row.freeze) / F64(longest)}%"></span>
+        <span>{length(row.freeze)}</span>
       </span>
     }
     "lateness" => "{row.lateness.map(length) else "–"}"

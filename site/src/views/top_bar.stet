@@ -85,16 +85,18 @@ view RatePicker() {
         </button>
       }
     </div>
-    <input
-      aria-label="Other refresh rate"
-      aria-invalid={@is_refused}
-      inputmode="decimal"
-      placeholder="Other"
-      value={edit @typed}
-      on.change={choose_typed()}
-    />
-    if @is_refused {
-      <small class="danger" role="alert">"Enter a rate from 10 to 1000."</small>
-    }
+    <div class="other">
+      <input
+        aria-label="Other refresh rate"
+        aria-invalid={@is_refused}
+        inputmode="decimal"
+        placeholder="Other"
+        value={edit @typed}
+        on.change={choose_typed()}
+      />
+      if @is_refused {
+        <small class="danger" role="alert">"Enter a rate from 10 to 1000."</small>
+      }
+    </div>
   </div>
 }
