@@ -24,7 +24,8 @@ fn extent(tab: BrowserTab, selector: Str) -> List<Int> {
 
 test "each stutter is drawn at its time, in its cause's color, and as tall as its freeze" {
   tab = open_with(two_spikes())
-  expect extent(tab, "#strip .cause-processor") == [10, 15]
+  expect extent(tab, "#strip .cause-processor") == [10, 14]
+  expect extent(tab, "#strip .cause-bunching") == [14, 15]
   expect extent(tab, "#strip .cause-graphics") == [59, 62]
   expect tab.texts(css("#strip .scale")) == ["80 ms"]
   expect tab.bounding_box(css("#strip .cause-processor")).height.round() == 80.0

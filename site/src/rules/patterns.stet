@@ -10,16 +10,19 @@ pub data Pattern { cause: Cause, period: Int, members: List<Int> }
 
 // The most frequent pattern comes first.
 pub fn find_patterns(stutters: [Stutter], rate: Rate) -> List<Pattern> {
-  // A stutter can only begin at a tick.
-  precision = rate.interval() + 1
-  found = Cause.all.flat_map(cause => patterns_of(cause, stutters, precision))
+  found = Cause.all.flat_map(cause => patterns_of(cause, stutters, rate))
   found.sorted_by(pattern => -pattern.members.size)
 }
 
-fn patterns_of(cause: Cause, stutters: [Stutter], precision: Int) -> List<Pattern> {
+fn patterns_of(cause: Cause, stutters: [Stutter], rate: Rate) -> List<Pattern> {
   positions = List.filled_by(stutters.size, at => Int(at)).filter(at => stutters[at].cause == cause)
+
+  // A stutter is timed by its worst hitch, since smaller ones that happen to lead up to it would
+  // put it off the beat. That time is only known to a tick.
+  times = positions.map(at => rate.time_of(stutters[at].worst_hitch().first_bad_tick()))
+  precision = rate.interval() + 1
   var patterns = List<Pattern>()
-  for run in rhythm.find_runs(positions.map(at => stutters[at].start), precision) {
+  for run in rhythm.find_runs(times, precision) {
     members = run.members.map(member => positions[member])
     slack = rhythm.tolerance(run.period, precision)
 

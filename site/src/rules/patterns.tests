@@ -1,9 +1,13 @@
+import ./helpers { at_50_hz, spiked }
+import ./hitches { Hitch }
+import ./pace { Pace }
 import ./rate { hertz, second }
 
 fn patterns_in(events: [(Int, Cause)]) -> List<Pattern> {
   found = events.sorted_by(event => event.0).map(((seconds, cause)) => {
+    tick = seconds * 60
     Stutter {
-      hitches: [],
+      hitches: [Hitch { held: 0, next: 1, from_tick: tick - 1, due_tick: tick, to_tick: tick + 1 }],
       worst: 0,
       cause,
       freeze: 0,
@@ -35,4 +39,12 @@ test "two timers with the same period are two patterns" {
   found = patterns_in(beat(:processor, 0, 100, 9) + beat(:processor, 7, 100, 8))
   expect found.map(pattern => (pattern.period / second, Int(pattern.members.size)))
     == [(100, 9), (100, 8)]
+}
+
+test "small hitches just before each spike don't hide its beat" {
+  leads = [3, 10, 2, 9, 3, 10]
+  regular = List.filled_by(6, at => (50 + at * 50, 60, 7))
+  recording = spiked(400, regular + List.filled_by(6, at => (50 + at * 50 - leads[at], 5, 16)))
+  found = find_patterns(stutters.find_stutters(at_50_hz(recording), Pace.of(recording)), hertz(50))
+  expect found == [Pattern { cause: :processor, period: second, members: [0, 1, 2, 3, 4, 5] }]
 }

@@ -1,8 +1,11 @@
 // Boils a span down to a bar for each column of a chart. A bar is the longest time in its column
 // and never an average, so that one bad frame in an hour still shows.
+import ./blame { Cause }
 import ./display { Display }
+import ./hitches { Hitch }
+import ./pace { Pace }
 import ./span { Span }
-import ./stutters { Stutter, freeze_of }
+import ./stutters { cause_of, freeze_of }
 
 pub data Peaks { cpu: List<Int>, gpu: List<Int>, on_screen: List<Int> }
 
@@ -28,13 +31,21 @@ pub fn of_frames(display: Display, span: Span, columns: Size) -> Peaks {
   peaks
 }
 
-// The time on screen of just the frames that these stutters held.
-pub fn of_stutters(display: Display, stutters: [Stutter], span: Span, columns: Size) -> List<Int> {
+// A hitch as a chart shows it: when its frame came on screen, for how long, and why.
+pub data Spike { start: Int, length: Int, cause: Cause }
+
+pub fn spikes_of(display: Display, pace: Pace, hitches: [Hitch]) -> List<Spike> {
+  hitches.map(hitch => Spike {
+    start: display.rate.time_of(hitch.from_tick),
+    length: freeze_of(display, hitch),
+    cause: cause_of(display, pace, hitch),
+  })
+}
+
+pub fn of_spikes(spikes: [Spike], cause: Cause, span: Span, columns: Size) -> List<Int> {
   var bars = List.filled(columns, 0)
-  for stutter in stutters {
-    for hitch in stutter.hitches {
-      raise(edit bars, span, display.rate.time_of(hitch.from_tick), freeze_of(display, hitch))
-    }
+  for spike in spikes {
+    if spike.cause == cause { raise(edit bars, span, spike.start, spike.length) }
   }
 
   bars

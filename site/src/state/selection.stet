@@ -2,6 +2,7 @@
 import ../rules/analysis { Group }
 import ../rules/blame { Cause, Miss }
 import ../rules/hitches { Hitch }
+import ../rules/peaks { spikes_of }
 import ../rules/stutters { Stutter, cause_of, miss_of }
 import ./session
 
@@ -22,6 +23,8 @@ pub live chosen = if @awaited_frame is some(frame) { describe(frame) } else { no
 
 pub var group = Group.all
 pub live members = session.analysis.members(@group)
+live member_hitches = @members.flat_map(at => session.analysis.stutters[at].hitches)
+pub live spikes = spikes_of(session.display, session.pace, @member_hitches)
 
 pub fn set_group(group: Group) { @group = group }
 pub fn choose(hitch: Hitch?) { @awaited_frame = hitch.map(it => it.held + 1) }

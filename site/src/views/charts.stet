@@ -2,10 +2,8 @@
 import page
 import ../rules/axis
 import ../rules/blame { Cause }
-import ../rules/peaks
+import ../rules/peaks { Spike }
 import ../rules/span { Span }
-import ../rules/stutters { Stutter }
-import ../state/session
 
 // Follows the width of an element, so that a drawing's units are pixels and its text stays sharp.
 pub helper measure(selector: Str) {
@@ -47,12 +45,11 @@ fn outline(bars: [Int], top: Int) -> Text {
 
 expect outline([5, 5, 0, 30], 20) == "M0 0V-5H2V0M3 0V-20H4V0"
 
-pub view StutterBars(stutters: [Stutter], span: Span, columns: Size, plot: Plot) {
+pub view Spikes(spikes: [Spike], span: Span, columns: Size, plot: Plot) {
   for cause in Cause.all.reversed() {
-    caused = stutters.filter(stutter => stutter.cause == cause)
     <Bars
-      class="spikes cause-{cause.name}"
-      bars={peaks.of_stutters(session.display, caused, span, columns)}
+      class="cause-{cause.name}"
+      bars={peaks.of_spikes(spikes, cause, span, columns)}
       plot={plot}
     />
   }

@@ -1,10 +1,11 @@
 // A row of marks for each pattern, and one for the stutters that follow none.
 import ../rules/analysis { Group }
+import ../rules/peaks { spikes_of }
 import ../rules/wording { length }
 import ../state/navigation
 import ../state/selection
 import ../state/session
-import ./charts { Plot, StutterBars }
+import ./charts { Plot, Spikes }
 
 const rows_at_first = 4
 
@@ -28,7 +29,9 @@ pub view PatternRows(columns: Size) {
 }
 
 view Row(group: Group, columns: Size) {
-  live members = session.analysis.members(group).map(at => session.analysis.stutters[at])
+  live members =
+    session.analysis.members(group).map(at => session.analysis.stutters[at].worst_hitch())
+  live spikes = spikes_of(session.display, session.pace, @members)
 
   if @members.is_empty() { return }
 
@@ -53,7 +56,7 @@ view Row(group: Group, columns: Size) {
       aria-hidden="true"
       on.pointerup={if event.button == 0 { _ = navigation.pick(group, session.whole, event) }}
     >
-      <StutterBars stutters={@members} span={session.whole} columns={columns} plot={marks}/>
+      <Spikes spikes={@spikes} span={session.whole} columns={columns} plot={marks}/>
     </svg>
   </div>
 }

@@ -2,8 +2,9 @@
 // times.
 import ../rules/peaks
 import ../rules/span { Span }
+import ../state/selection
 import ../state/session
-import ./charts { Bars, Plot, StutterBars }
+import ./charts { Bars, Plot, Spikes }
 import ./lanes { Lane }
 
 const chart_height = 64.0
@@ -17,12 +18,7 @@ pub view Skyline(span: Span, columns: Size) {
   <Bars class="cpu cause-processor" bars={found.cpu} plot={plot_in(:processor, top)}/>
   <Bars class="gpu cause-graphics" bars={found.gpu} plot={plot_in(:graphics, top)}/>
   <Bars class="steady" bars={found.on_screen} plot={plot_in(:screen, top)}/>
-  <StutterBars
-    stutters={session.analysis.stutters}
-    span={span}
-    columns={columns}
-    plot={plot_in(:screen, top)}
-  />
+  <Spikes spikes={selection.spikes} span={span} columns={columns} plot={plot_in(:screen, top)}/>
   for lane in Lane.all { <charts.Scale plot={plot_in(lane, top)}/> }
 }
 

@@ -1,4 +1,5 @@
 .gutter { display: grid; align-content: start; gap: 0.25rem; margin-bottom: 0.5rem }
+.gutter .legend { display: grid; grid-template-columns: repeat(auto-fill, minmax(5rem, 1fr)); gap: 0 }
 
 #strip {
   margin-bottom: 0.25rem;

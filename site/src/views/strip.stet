@@ -6,7 +6,7 @@ import ../state/camera
 import ../state/navigation
 import ../state/selection
 import ../state/session
-import ./charts { Axis, Bars, Plot, Scale, StutterBars }
+import ./charts { Axis, Bars, Plot, Scale, Spikes }
 import ./pattern_rows { PatternRows }
 
 pub view Strip() {
@@ -16,9 +16,7 @@ pub view Strip() {
     <div class="band">
       <div class="gutter">
         <h3>"The whole session"</h3>
-        <small class="muted">
-          "How long frames stayed on screen. Click a spike, or drag across a stretch."
-        </small>
+        <small class="muted">"Each frame's time on screen. Click a spike, or drag a range."</small>
         <Legend/>
       </div>
       <Chart width={@size.width} columns={@size.columns}/>
@@ -32,7 +30,6 @@ view Chart(width: F64, columns: Size) {
   var pressed_at = 0
   live bars = peaks.of_frames(session.display, session.whole, columns).on_screen
   live plot = Plot { floor: 96.0, height: 80.0, top: peaks.ceiling(@bars, session.usual_hold) }
-  live lit = selection.members.map(at => session.analysis.stutters[at])
 
   fn press(event: PointerEvent) {
     if event.button != 0 { return }
@@ -59,7 +56,7 @@ view Chart(width: F64, columns: Size) {
     on.pointercancel={@pointers.cancel(event)}
   >
     <Bars class="steady" bars={@bars} plot={@plot}/>
-    <StutterBars stutters={@lit} span={session.whole} columns={columns} plot={@plot}/>
+    <Spikes spikes={selection.spikes} span={session.whole} columns={columns} plot={@plot}/>
     <Scale plot={@plot}/>
     <Axis span={session.whole} width={width} y={109.0}/>
     <Lens width={width} height={@plot.floor}/>
@@ -81,10 +78,6 @@ view Lens(width: F64, height: F64) {
 
 view Legend() {
   <ul class="legend" aria-label="Causes">
-    for cause in Cause.all {
-      if session.analysis.stutters.any(stutter => stutter.cause == cause) {
-        <li class="dotted cause-{cause.name}">{cause.label}</li>
-      }
-    }
+    for cause in Cause.all { <li class="dotted cause-{cause.name}">{cause.label}</li> }
   </ul>
 }
