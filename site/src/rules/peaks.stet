@@ -16,19 +16,31 @@ pub fn frames_in(display: Display, span: Span) -> (Int, Int) {
 }
 
 pub fn of_frames(display: Display, span: Span, columns: Size) -> Peaks {
-  empty = List.filled(columns, 0)
-  var peaks = Peaks { cpu: empty, gpu: empty, on_screen: empty }
-  (first, end) = frames_in(display, span)
-  rate = display.rate
-  for index in first..end {
-    frame = display.recording.frames[index]
-    (ready, replaced) = (display.ready_tick(index), display.replaced_tick(index))
-    raise(edit peaks.cpu, span, frame.start, frame.cpu)
-    raise(edit peaks.gpu, span, frame.handover, frame.gpu)
-    raise(edit peaks.on_screen, span, rate.time_of(ready), rate.time_of(replaced - ready))
+  var peaks = Peaks { cpu: [], gpu: [], on_screen: [] }
+  for at in 0..columns {
+    (cpu, gpu, hold) = longest_in(display, span.column(at, columns))
+    peaks.cpu.push(cpu)
+    peaks.gpu.push(gpu)
+    peaks.on_screen.push(display.rate.time_of(hold))
   }
 
   peaks
+}
+
+// The longest processor time, graphics time and hold of those that overlap a span.
+fn longest_in(display: Display, span: Span) -> (Int, Int, Int) {
+  (first, end) = frames_in(display, span)
+  last_tick = display.rate.tick_by(span.to - 1)
+  var cpu = 0, gpu = 0, hold = 0
+  for index in first..end {
+    frame = display.recording.frames[index]
+    if frame.cpu > cpu and span.overlaps(frame.start, frame.cpu_end()) { cpu = frame.cpu }
+    if frame.gpu > gpu and span.overlaps(frame.handover, frame.finish()) { gpu = frame.gpu }
+    ticks = display.hold(index)
+    if ticks > hold and display.ready_tick(index) <= last_tick { hold = ticks }
+  }
+
+  (cpu, gpu, hold)
 }
 
 // A hitch as a chart shows it: when its frame came on screen, for how long, and why.
@@ -51,7 +63,7 @@ pub fn of_spikes(spikes: [Spike], cause: Cause, span: Span, columns: Size) -> Li
   bars
 }
 
-// Raises each bar that a piece of work overlaps to at least that work's length.
+// Raises each bar that a spike overlaps to at least that spike's length.
 fn raise(edit bars: List<Int>, span: Span, start: Int, length: Int) {
   (from, to) = (max(start, span.from), min(start + length, span.to))
   if from >= to { return }

@@ -44,7 +44,13 @@ pub fn Span.toward(self, target: Span, progress: F64) -> Span {
   Span { from, to: from + max(1, scaled(@size(), grown)) }
 }
 
-pub fn Span.overlaps(self, other: Span) -> Bool { @from < other.to and other.from < @to }
+pub fn Span.overlaps(self, from: Int, to: Int) -> Bool { @from < to and from < @to }
+
+// One of `count` equal parts of the span.
+pub fn Span.column(self, at: Int, count: Int) -> Span {
+  from = @from + (@size() * at).ceil_div(count)
+  Span { from, to: max(from + 1, @from + (@size() * (at + 1)).ceil_div(count)) }
+}
 
 fn scaled(time: Int, factor: F64) -> Int {
   limit = 1_000_000 * second

@@ -35,7 +35,8 @@ pub action fly_to(target: Span) {
   restart if running
 
   origin = @shown
-  if origin.overlaps(target) and not Window.matches_media("(prefers-reduced-motion: reduce)") {
+  likes_motion = not Window.matches_media("(prefers-reduced-motion: reduce)")
+  if likes_motion and origin.overlaps(target.from, target.to) {
     began = await Window.next_frame()
     loop {
       now = await Window.next_frame()
