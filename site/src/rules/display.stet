@@ -56,7 +56,12 @@ pub fn Display.end_tick(self) -> Int { @replaced_tick(@frame_count() - 1) }
 pub fn Display.duration(self) -> Int { @rate.time_of(@end_tick()) }
 
 // How many ticks a frame stays on screen, which is 0 if it's skipped.
-pub fn Display.hold(self, index: Int) -> Int { @replaced_tick(index) - @ready_tick(index) }
+pub fn Display.hold(self, index: Int) -> Int {
+  // A frame is skipped just when a newer one has finished by its own first tick.
+  claim (result > 0) == is_newest_finished(self, index, @ready_tick(index))
+
+  @replaced_tick(index) - @ready_tick(index)
+}
 
 // The frame that's on screen at a tick, or none if no frame has finished yet.
 pub fn Display.frame_at(self, tick: Int) -> Int? {
