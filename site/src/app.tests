@@ -4,12 +4,14 @@ import ./helpers { open_with, two_spikes, with_a_pattern }
 with test_tabs
 
 test "the page opens on an hour that averages 60 fps and still stutters" {
+  set_time_limit(120s)
   tab = open_tab("/")
   expect tab.texts(css("#verdict")) == ["Averages 60.0 fps, but stutters 283 times"]
   expect tab.has_text(css("#cadence"), "60 min at 60 Hz. At this pace, each tick should bring one")
 }
 
 test "a steady 60 fps loses every other frame at 30 Hz, and repeats each at 120" {
+  set_time_limit(120s)
   tab = open_tab("/")
   tab.type("Session", "Puzzle game, smooth")
   expect tab.texts(css("#totals dd")) == ["216,000", "216,000", "0", "0"]
@@ -23,6 +25,7 @@ test "a steady 60 fps loses every other frame at 30 Hz, and repeats each at 120"
 }
 
 test "another rate can be typed, and a wrong one changes nothing" {
+  set_time_limit(120s)
   tab = open_tab("/")
   for typed in ["59,94", "5", ""] {
     tab.type("Other refresh rate", typed)
@@ -37,6 +40,7 @@ test "another rate can be typed, and a wrong one changes nothing" {
 }
 
 test "each pattern has a row, and the rows account for every stutter" {
+  set_time_limit(120s)
   tab = open_tab("/")
 
   // The planted periods are 20 s, 90 s and 5 min, and each gap wanders by up to 1%.

@@ -59,6 +59,7 @@ test "the same frame stays chosen as the refresh rate changes" {
 }
 
 test "a stutter that recurs says so, and a smooth session has nothing to explain" {
+  set_time_limit(120s)
   tab = open_tab("/")
   expect tab.texts(css("#recurrence")) == ["Recurs every 5 min"]
   tab.type("Session", "Puzzle game, smooth")

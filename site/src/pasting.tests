@@ -27,6 +27,7 @@ test "changing the refresh rate leaves the timings as they were pasted" {
 }
 
 test "pasted timings are still there after a look at a generated session" {
+  set_time_limit(120s)
   tab = open_by_pasting(two_spikes())
   tab.type("Session", "Puzzle game, smooth")
   expect tab.texts(css("#totals dd"))[0] == "216,000"

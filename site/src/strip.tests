@@ -1,5 +1,7 @@
 import test_tabs { BrowserTab, css, wait }
 import ./helpers { open_with, two_spikes, with_a_pattern }
+import ./rules/helpers as rules { spiked }
+import ./rules/timings
 
 with test_tabs
 
@@ -72,4 +74,17 @@ test "another refresh rate has other patterns, so it forgets the chosen one" {
   expect tab.count(css(".dimmed")) == 1
   tab.click("120 Hz")
   expect tab.count(css(".dimmed")) == 0
+}
+
+test "patterns beyond the first four are a click away" {
+  // Each spell has six spikes, which come 0.5 s apart in the first and 0.9 s apart in the last.
+  spells = List.filled_by(5, spell => {
+    List.filled_by(6, at => (10 + spell * 700 + at * (25 + 5 * spell), 20, 7))
+  })
+
+  tab = open_with(timings.write(spiked(3100, spells.flat_map(spikes => spikes))))
+  expect tab.count(css(".group")) == 4
+  tab.click("Show all 5 patterns")
+  expect tab.texts(css(".group"))
+    == [500, 600, 700, 800, 900].map(ms => "Processor: Every {ms}.0 ms ×6")
 }

@@ -28,9 +28,10 @@ fn position(names: [Text], wanted: [Text]) -> Int? {
   none
 }
 
-// "CPU time (ms)", "cpu_ms" and "MsCPU" all become "cpu".
+// "CPU time (ms)", "cpu_ms" and "MsCPU" all become "cpu", but a load such as "CPU %" doesn't.
 fn bare_name(cell: Str) -> Text {
-  letters = cell.lower_ascii().bytes.filter(byte => byte is 'a'..='z').utf8_lossy()
+  letters =
+    cell.lower_ascii().bytes.filter(byte => byte is 'a'..='z' | '0'..='9' | '%').utf8_lossy()
   unprefixed = letters.strip_prefix("ms") else letters
   unitless = unprefixed.strip_suffix("ms") else unprefixed
   unitless.strip_suffix("time") else unitless

@@ -15,6 +15,7 @@ test "the same timings are read however they're separated" {
     "4.5\t8\n5\t7.25\n",
     "  4.5   8\n5 7.25",
     "4,5;8\n5;7,25",
+    "CPU %,CPU 0,cpu_ms,gpu_ms\n50,61,4.5,8\n50,61,5,7.25",
     "cpu gpu\n4.5 8\n5 7.25",
     "\u{feff}Frame,\"GPU time (ms)\",Processor\n1,8,4.5\n2,7.25,5",
     "CPUTime,MsCPUBusy,MsGPUBusy,Note\n99,4.5,8,a\n99,5,7.25,\"b, c\"",
@@ -58,4 +59,14 @@ test "extreme timings that are accepted can be analyzed" {
   recording = parse(each("0,0", "0,0\n0,0\n0,0", "0,0\n0,0\n0,0\n0,86400000", "86400000,0\n0,0"))
   tally = analyze(Display { recording, rate: hertz(each(10, 1000)) }, Pace.of(recording)).tally
   expect tally.shown >= 1 and tally.shown + tally.skipped == recording.frames.size
+}
+
+test "any jumble of numbers is either refused or analyzed" (picks: List<u8>) {
+  pieces: List<Text> = [
+    "start,cpu,gpu\n", "4,8\n", "0,0\n", "16.7", "0", "9e6", "1e14", "-", ",", ";", "\n",
+  ]
+  text = picks.map(pick => pieces[pick % pieces.size]).join("")
+  recording = parse(text, cap: each(none, some(hertz(1000)))) catch _ { return }
+  tally = analyze(Display { recording, rate: hertz(1000) }, Pace.of(recording)).tally
+  expect tally.shown + tally.skipped == recording.frames.size
 }
