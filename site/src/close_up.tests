@@ -1,5 +1,5 @@
 import test_tabs { BrowserTab, css, wait }
-import ./helpers { open_with, two_spikes }
+import ./helpers { open_with, two_spikes, with_a_pause }
 import ./rules/helpers as rules { spiked }
 import ./rules/timings
 
@@ -121,4 +121,21 @@ test "a very fast game's stutter is still drawn frame by frame, even on a phone"
   tab = open_with("0.5,1\n".repeat(500) + "0.5,70\n" + "0.5,1\n".repeat(500))
   tab.resize(390, 800)
   expect tab.count(css(".overrun.cause-graphics")) == 1
+}
+
+test "the ticks and the axis stand at their times" {
+  tab = open_with(two_spikes())
+  expect stretches(tab, ".tick", 140, 220).map(line => line.0)
+    == List.filled_by(12, at => 140 + 20 * at)
+
+  // A label begins about a millisecond's width after its time.
+  expect tab.texts(css("#close-up .time")) == ["0:00.150", "0:00.200", "0:00.250", "0:00.300"]
+  expect stretches(tab, ".time", 140, 220).map(label => label.0) == [151, 201, 251, 301]
+}
+
+test "a late start is marked from when the frame had to begin" {
+  tab = open_with(with_a_pause())
+  expect tab.texts(css("#span, .overrun.blamed"))
+    == ["200.0 ms from 0:00.140", "started 32.0 ms late"]
+  expect stretches(tab, ".blamed rect", 140, 200) == [(208, 240)]
 }

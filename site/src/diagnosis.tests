@@ -1,6 +1,6 @@
 import test_tabs { css, open_tab }
-import ./helpers { open_with, two_spikes }
-import ./rules/helpers as rules { finishing_at, recorded, spiked }
+import ./helpers { open_with, two_spikes, with_a_pause }
+import ./rules/helpers as rules { spiked }
 import ./rules/timings
 
 with test_tabs
@@ -41,8 +41,7 @@ test "when both stages are slow, each has its share" {
 }
 
 test "a pause between frames is blamed on neither stage" {
-  rows = List.filled_by(30, index => (index * 20 + (if index < 10 { 0 } else { 40 }), 5, 7))
-  tab = open_with(timings.write(recorded(rows)))
+  tab = open_with(with_a_pause())
   expect tab.texts(css("#headline, #stages b"))
     == ["The game started a frame late by 32.0 ms", "+32.0 ms"]
 }
@@ -64,4 +63,14 @@ test "a stutter that recurs says so, and a smooth session has nothing to explain
   expect tab.texts(css("#recurrence")) == ["Recurs every 5 min"]
   tab.type("Session", "Puzzle game, smooth")
   expect tab.is_visible("Nothing to fix") and tab.is_disabled("Next stutter")
+}
+
+test "each stage's meter compares its time with the slower stage's" {
+  tab = open_with(two_spikes())
+  full = tab.bounding_boxes(css(".meter"))[0]
+  expect tab.bounding_boxes(css(".took")).map(box => (55.0 * box.width / full.width).round())
+    == [55.0, 7.0]
+  expect tab.bounding_boxes(css(".usual"))
+      .map(box => (55.0 * (box.x - full.x) / full.width).round())
+    == [5.0, 7.0]
 }

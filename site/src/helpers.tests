@@ -1,5 +1,5 @@
 import test_tabs { BrowserTab, open_blank_tab }
-import ./rules/helpers { spiked }
+import ./rules/helpers { recorded, spiked }
 import ./rules/timings
 
 // Opens the page on these timings, at 50 Hz, where a tick comes every 20 ms.
@@ -24,4 +24,11 @@ pub fn two_spikes() -> Text { timings.write(spiked(100, [(10, 55, 7), (60, 5, 26
 pub fn with_a_pattern() -> Text {
   regular = List.filled_by(6, at => (50 + at * 100, if at == 1 { 40 } else { 20 }, 7))
   timings.write(spiked(600, regular + [(200, 5, 65)]))
+}
+
+// The same game with no spikes, but frame 11 starts at 240 ms and not 200, and it never catches up.
+pub fn with_a_pause() -> Text {
+  timings.write(
+    recorded(List.filled_by(30, at => (at * 20 + (if at < 10 { 0 } else { 40 }), 5, 7)))
+  )
 }

@@ -1,5 +1,5 @@
 import test_tabs { css, role }
-import ./helpers { open_with, two_spikes, with_a_pattern }
+import ./helpers { open_with, two_spikes, with_a_pattern, with_a_pause }
 
 with test_tabs
 
@@ -27,4 +27,9 @@ test "a chosen pattern narrows the list" {
   expect tab.texts(css("#listed, tbody button")) == ["1 stutter", "0:04.020"]
   tab.click("List them all")
   expect tab.texts(css("#listed")) == ["7 stutters"]
+}
+
+test "a pause repeats a frame and skips none" {
+  tab = open_with(with_a_pause())
+  expect tab.texts(css("tbody tr:has(button)")) == ["0:00.220 Late start 60.0 ms 32.0 ms 2 0 –"]
 }
