@@ -35,7 +35,6 @@ fn group(found: [Hitch], gap_ticks: Int) -> List<List<Hitch>> {
   var groups = List<List<Hitch>>(), from = 0
   for at, hitch in found {
     invariant 0 <= from <= at and groups.flat_map(members => members) == found[..from]
-    invariant at < found.size or from == at
 
     is_last = at + 1 == found.size or found[at + 1].first_bad_tick() - hitch.to_tick > gap_ticks
     if is_last {
