@@ -3,3 +3,8 @@ header { display: flex; align-items: baseline; gap: 0.75rem; margin-bottom: 0.25
 
 .freeze { display: grid; grid-template-columns: minmax(0, 1fr) 4.25rem; align-items: center }
 .bar { justify-self: end; height: 6px; border-radius: 2px; background: var(--tone) }
+
+@media (width < 46rem) {
+  .freeze { display: block }
+  .bar { display: none }
+}
