@@ -2,12 +2,12 @@ import test_tabs { BrowserTab, open_blank_tab }
 import ./rules/helpers { recorded, spiked }
 import ./rules/timings
 
-// Opens the page on these timings, at 50 Hz, where a tick comes every 20 ms.
-pub fn open_with(text: Str) -> BrowserTab {
+// Opens the page on these timings. At 50 Hz, a tick comes every 20 ms.
+pub fn open_with(text: Str, rate: Int = 50) -> BrowserTab {
   tab = open_blank_tab()
   tab.store(:tab, "timings", text)
   tab.store(:tab, "name", "Earlier timings")
-  tab.store(:tab, "rate", "50")
+  tab.store(:tab, "rate", "{rate}")
   tab.visit("/")
   tab
 }
