@@ -1,5 +1,5 @@
 import ./helpers { at_50_hz, drawn, finishing_at, spiked }
-import ./rate { Centihertz, Rate }
+import ./rate { Centihertz, Rate, hertz }
 import ./recording { Recording }
 
 fn stutters_at_50_hz(recording: Recording) -> List<Stutter> {
@@ -43,4 +43,27 @@ test "stutters never overlap, and their hitches match the screen" (
     expect display.frame_at(hitch.to_tick) == hitch.next
     if miss_of(display, pace, hitch) is some(miss) { expect miss.share(miss.cause()) > 0 }
   }
+}
+
+// A game that's this many thousandths off such a display slips more than once a second.
+type Hertz = Int where 50 <= it <= 240
+type Drift = Int where 25 <= it <= 90
+
+test "however often a game slips, its stutters are its freezes and nothing else" (
+  rate: Hertz,
+  drift: Drift,
+  is_fast: Bool,
+  gaps: List<u8>,
+) {
+  gpu = hertz(rate).interval() * (if is_fast { 1000 - drift } else { 1000 + drift }) / 1000
+  var recording = Recording(millisecond, gpu), freezes = List<Int>()
+  for gap in gaps {
+    for _ in 0..rate / 3 + gap { recording.add(recording.next_start(), millisecond, gpu) }
+    freezes.push(recording.frames.size)
+    recording.add(recording.next_start(), 100 * millisecond, gpu)
+  }
+
+  for _ in 0..6 * rate { recording.add(recording.next_start(), millisecond, gpu) }
+  found = find_stutters(Display { recording, rate: hertz(rate) }, Pace.of(recording))
+  expect found.map(stutter => stutter.worst_hitch().held + 1) == freezes
 }
