@@ -29,7 +29,10 @@ A session can last up to 24 hours, and a rate is from 10 to 1000 Hz. Your timing
 
 - **The display** shows the newest finished frame at each tick. The ticks count from the first frame's start, and the game never waits for them. So this is a model: it has no blocking vsync or variable refresh, and a real display's ticks may fall elsewhere.
 - **A hitch** is more repeats or skips than the game's usual pace explains, since 60 fps on a 144 Hz display repeats frames all the time. The pace is measured over every 240 frames, so a lasting slowdown is a new pace and not a stutter. A game within a tenth of its display's rate is taken to be aiming at it, and each slip counts.
-- **A stutter** is a group of hitches that are at most 200 ms apart. It takes its cause from its worst hitch.
+- **A stutter** is a group of hitches that are at most 200 ms apart, except in a rough stretch. It takes its cause from its worst hitch.
+- **A rough stretch** is a whole run of hitches, each at most 1 second after the one before, that lasts more than 3 seconds. There only a spike begins a stutter, which takes in each later hitch that comes at most 200 ms after its latest spike.
+- **A spike** is a hitch whose late frame finished more than one and a half usual intervals after the frame before it. The usual interval is the one that set its deadline.
+- **Judder** is every other hitch in a rough stretch, such as the steady slips of a 55 fps game on a 60 Hz display. It isn't counted or listed among the stutters, and takes no part in patterns.
 - **Deadlines.** Graphics has to finish by the tick at which the frame was due. The processor has to leave graphics its usual time, and the game has to start the frame soon enough for both. A stage may run a tenth over its usual time without blame.
 - **A pattern** is five or more stutters with one cause that keep a beat too well for chance. A beat that's missed more often than not may be reported as several slower ones.
 
@@ -40,10 +43,11 @@ These are proved, for calls that return. Only a time far beyond the 24 hours tha
 - **Each tick from the first finished frame on shows exactly one frame, and never an unfinished one.** It's the newest that has finished.
 - **Shown and skipped frames add up to the frames recorded.** A frame counts as skipped just when a newer one finished by its first tick.
 - **Changing the refresh rate never alters the recorded timings.** That's proved of the function that changes it. That the controls do nothing else to them is tested.
-- Grouping hitches into stutters loses none, and counts none twice.
+- **Every hitch is in exactly one stutter or is judder, and a spike is never judder.** That's proved of the function that divides them up.
+- **No hitch in a rough stretch keeps a stutter going unless it's a spike.** That's proved of the function that groups a rough stretch. And any stutter that lasts over 3 seconds begins with a spike, and has each later hitch within 200 ms of an earlier spike.
 - The shares of blame for a late frame are never negative, and add up to exactly how late it was. The cause that's named has the largest. A processor that was ready before graphics could take the frame gets no blame. Choosing the deadline and the usual times is only tested.
 
-These are only tested: reading and writing timings, measuring the pace, deciding what's a hitch and where a stutter ends, finding patterns, and all that the page draws and does. The page's tests read its figures and shapes back, and compare them with small sessions that were worked out by hand. No capture from a real game was at hand to try.
+These are only tested: reading and writing timings, measuring the pace, deciding what's a hitch, a spike or a rough stretch and where a stutter ends, finding patterns, and all that the page draws and does. The page's tests read its figures and shapes back, and compare them with small sessions that were worked out by hand. No capture from a real game was at hand to try.
 
 ## The code
 

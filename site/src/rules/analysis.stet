@@ -6,13 +6,23 @@ import ./patterns { Pattern, find_patterns }
 import ./rate { Rate }
 import ./stutters { Stutter, find_stutters }
 
-pub data Analysis { tally: Tally, stutters: List<Stutter>, patterns: List<Pattern> }
+pub data Analysis {
+  tally: Tally,
+  stutters: List<Stutter>,
+  judder: List<Hitch>,
+  patterns: List<Pattern>,
+}
 
 pub fn analyze(display: Display, pace: Pace) -> Analysis {
   claim result.tally.shown + result.tally.skipped == display.recording.frames.size
 
   found = find_stutters(display, pace)
-  Analysis { tally: display.tally(), patterns: find_patterns(found, display.rate), stutters: found }
+  Analysis {
+    tally: display.tally(),
+    patterns: find_patterns(found.stutters, display.rate),
+    stutters: found.stutters,
+    judder: found.judder,
+  }
 }
 
 // The position of a group's stutter with the longest freeze, or of the earliest if several tie.

@@ -48,5 +48,7 @@ pub fn spiked(count: Int, spikes: [(Int, Int, Int)]) -> Recording {
 // Rows of timings for a game that graphics holds to one frame every `gpu` milliseconds. The
 // processor takes 5 ms, except at nine evenly spaced frames, where it takes 100.
 pub fn nine_freezes(count: Size, gpu: Str) -> Text {
-  List.filled_by(count, at => "{if at > 0 and at % (count / 10) == 0 { 100 } else { 5 }},{gpu}\n").join("")
+  List
+    .filled_by(count, at => "{if at > 0 and at % (count / 10) == 0 { 100 } else { 5 }},{gpu}\n")
+    .join("")
 }

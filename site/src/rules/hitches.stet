@@ -5,8 +5,9 @@ import ./display { Display }
 import ./pace { Pace }
 
 // Frame `held` was on screen from `from_tick`, until frame `next` replaced it at `to_tick`. To keep
-// the pace, a new frame was due by `due_tick`.
-pub data Hitch { held: Int, next: Int, from_tick: Int, due_tick: Int, to_tick: Int }
+// the pace, a new frame was due by `due_tick`. It's a spike if that frame was late and also came
+// over one and a half usual intervals after `held`, so that it didn't merely drift past a tick.
+pub data Hitch { held: Int, next: Int, from_tick: Int, due_tick: Int, to_tick: Int, is_spike: Bool }
 
 pub fn Hitch.is_late(self) -> Bool { @to_tick > @due_tick }
 pub fn Hitch.repeats(self) -> Int { @to_tick - @from_tick - 1 }
@@ -29,17 +30,37 @@ pub fn allowance(usual: Int, unit: Int) -> Int {
   max(rounded_up, 14 * usual / (10 * unit))
 }
 
+pub spec fn are_in_order(found: [Hitch]) -> Bool {
+  every later in 0..found.size {
+    every earlier in 0..later { found[earlier].to_tick < found[later].first_bad_tick() }
+  }
+}
+
 pub fn find_hitches(display: Display, pace: Pace) -> List<Hitch> {
-  tick_length = display.rate.interval()
+  claim are_in_order(result)
+
+  (frames, tick_length) = (display.recording.frames, display.rate.interval())
   var hitches = List<Hitch>(), on_screen: Int? = none
   for next in 0..display.frame_count() {
+    invariant are_in_order(hitches)
+    invariant if on_screen is some(shown) {
+      0 <= shown < next
+        and display.hold(shown) > 0
+        and every earlier in hitches { earlier.to_tick <= display.ready_tick(shown) }
+    } else {
+      hitches.is_empty()
+    }
+
     if display.hold(next) == 0 { continue }
     held = replace(edit on_screen, next) else continue
 
     (shortest, longest) = pace.intervals_near(held)
     from_tick = display.ready_tick(held)
     due_tick = from_tick + allowance(longest, tick_length)
-    hitch = Hitch { held, next, from_tick, due_tick, to_tick: display.ready_tick(next) }
+    to_tick = display.ready_tick(next)
+    is_spike =
+      to_tick > due_tick and 2 * (frames[held + 1].finish() - frames[held].finish()) > 3 * longest
+    hitch = Hitch { held, next, from_tick, due_tick, to_tick, is_spike }
     jumps_too_far = next - held > allowance(tick_length, max(shortest, 1))
     if hitch.is_late() or jumps_too_far { hitches.push(hitch) }
   }

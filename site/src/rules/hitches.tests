@@ -21,18 +21,21 @@ test "a steady game has no hitches, unless it just misses its display's rate" {
 
 test "a freeze, and the skip that catches up, are one hitch" {
   hitches = hitches_at_50_hz([10, 30, 50, 105, 115, 130, 150, 170, 190])
-  expect hitches == [Hitch { held: 2, next: 4, from_tick: 3, due_tick: 4, to_tick: 6 }]
+  expect hitches
+    == [Hitch { held: 2, next: 4, from_tick: 3, due_tick: 4, to_tick: 6, is_spike: true }]
   expect hitches[0].repeats() == 2 and hitches[0].skipped() == 1
 }
 
 test "a skip is a hitch even if nothing was late" {
   hitches = hitches_at_50_hz([10, 30, 50, 58, 70, 90, 110, 130, 150])
-  expect hitches == [Hitch { held: 1, next: 3, from_tick: 2, due_tick: 3, to_tick: 3 }]
+  expect hitches
+    == [Hitch { held: 1, next: 3, from_tick: 2, due_tick: 3, to_tick: 3, is_spike: false }]
 }
 
 test "a game at half the refresh rate may hold each frame for two ticks, but not three" {
   hitches = hitches_at_50_hz([10, 50, 90, 150, 190, 230, 270])
-  expect hitches == [Hitch { held: 2, next: 3, from_tick: 5, due_tick: 7, to_tick: 8 }]
+  expect hitches
+    == [Hitch { held: 2, next: 3, from_tick: 5, due_tick: 7, to_tick: 8, is_spike: false }]
 }
 
 test "a game that's just too slow hitches each time it falls a tick behind" {
@@ -50,4 +53,22 @@ test "a spike in the very last frame is found" {
 test "60 fps may hold a frame for as many ticks as it needs" {
   expect [30, 60, 75, 120, 144, 240].map(rate => allowance(16_667, hertz(rate).interval()))
     == [1, 1, 2, 2, 3, 5]
+}
+
+test "a late frame is a spike only if it takes over one and a half usual intervals" {
+  (finish, is_spike) = each((225, false), (226, true))
+  hitches = hitches_at_50_hz(steady(15, 20, 10) + steady(finish, 20, 10))
+  expect hitches.map(hitch => hitch.is_spike) == [is_spike]
+}
+
+test "a slow frame that still makes its tick is no spike" {
+  hitches = hitches_at_50_hz(steady(2, 20, 10) + [216] + steady(219, 20, 10))
+  expect hitches.map(hitch => hitch.is_spike) == [false]
+}
+
+test "near a change of pace, a spike is judged by the slower pace, as its deadline is" {
+  // Frames come every 20 ms until 8 seconds in, and every 40 ms from a little after that.
+  (finish, is_spike) = each((8055, false), (8056, true))
+  hitches = hitches_at_50_hz(steady(15, 20, 400) + steady(finish, 20, 80) + steady(9675, 40, 240))
+  expect hitches.map(hitch => hitch.is_spike) == [is_spike]
 }

@@ -7,7 +7,16 @@ fn patterns_in(events: [(Int, Cause)]) -> List<Pattern> {
   found = events.sorted_by(event => event.0).map(((seconds, cause)) => {
     tick = seconds * 60
     Stutter {
-      hitches: [Hitch { held: 0, next: 1, from_tick: tick - 1, due_tick: tick, to_tick: tick + 1 }],
+      hitches: [
+        Hitch {
+          held: 0,
+          next: 1,
+          from_tick: tick - 1,
+          due_tick: tick,
+          to_tick: tick + 1,
+          is_spike: true,
+        },
+      ],
       worst: 0,
       cause,
       freeze: 0,
@@ -45,6 +54,9 @@ test "small hitches just before each spike don't hide its beat" {
   leads = [3, 10, 2, 9, 3, 10]
   regular = List.filled_by(6, at => (50 + at * 50, 60, 7))
   recording = spiked(400, regular + List.filled_by(6, at => (50 + at * 50 - leads[at], 5, 16)))
-  found = find_patterns(stutters.find_stutters(at_50_hz(recording), Pace.of(recording)), hertz(50))
+  found = find_patterns(
+    stutters.find_stutters(at_50_hz(recording), Pace.of(recording)).stutters,
+    hertz(50),
+  )
   expect found == [Pattern { cause: :processor, period: second, members: [0, 1, 2, 3, 4, 5] }]
 }

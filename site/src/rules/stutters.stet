@@ -1,11 +1,19 @@
 // A stutter is a group of hitches that come so close together that a player feels them as one.
+//
+// A game that just misses its display's rate hitches all the time, and its slips would join its
+// freezes together or outnumber them. So in such a rough stretch only spikes make stutters, and the
+// hitches that are left over are judder.
 import ./blame { Cause, Miss, find_miss }
 import ./display { Display }
-import ./hitches { Hitch, find_hitches }
+import ./hitches { Hitch, are_in_order, find_hitches }
 import ./pace { Pace }
-import ./rate { millisecond }
+import ./rate { Rate, millisecond, second }
 
 const longest_gap = 200 * millisecond
+
+// A rough stretch has no gap over `rough_gap`, and lasts longer than `rough_length`.
+const rough_gap = second
+const rough_length = 3 * second
 
 // `start` is when it first showed, and `end` is when the screen last caught up. `worst` is the
 // position in `hitches` of the one that stands for it, which `cause` and `freeze` describe.
@@ -22,15 +30,98 @@ pub fn Stutter.worst_hitch(self) -> Hitch { @hitches[@worst] }
 pub fn Stutter.repeats(self) -> Int { @hitches.sum(hitch => hitch.repeats()) }
 pub fn Stutter.skipped(self) -> Int { @hitches.sum(hitch => hitch.skipped()) }
 
-pub fn find_stutters(display: Display, pace: Pace) -> List<Stutter> {
-  groups = group(find_hitches(display, pace), display.rate.tick_by(longest_gap))
-  groups.map(members => describe(display, pace, members))
+pub data Found { stutters: List<Stutter>, judder: List<Hitch> }
+
+pub fn find_stutters(display: Display, pace: Pace) -> Found {
+  (groups, judder) = divide(find_hitches(display, pace), display.rate)
+  Found { stutters: groups.map(members => describe(display, pace, members)), judder }
+}
+
+// Returns the hitches of each stutter, and then the judder.
+fn divide(found: [Hitch], rate: Rate) -> (List<List<Hitch>>, List<Hitch>) {
+  proved require are_in_order(found)
+
+  // Every hitch is in exactly one stutter or is judder, and a spike is never judder.
+  claim is_permutation(result.0.flat_map(members => members) + result.1, found)
+  claim every hitch in result.1 { not hitch.is_spike }
+  claim every members in result.0 { members.size > 0 }
+
+  // Slips alone can't draw a stutter out past three seconds, and so swallow the freezes after it.
+  claim every members in result.0 {
+    length_in_ticks(members) <= rate.tick_by(3 * second)
+      or is_led_by_spikes(members, rate.tick_by(200 * millisecond))
+  }
+
+  gap_ticks = rate.tick_by(longest_gap)
+  var groups = List<List<Hitch>>(), judder = List<Hitch>()
+  runs = group(found, rate.tick_by(rough_gap))
+  for at, run in runs {
+    invariant is_permutation(
+      groups.flat_map(members => members) + judder,
+      runs[..at].flat_map(members => members),
+    )
+
+    if length_in_ticks(run) > rate.tick_by(rough_length) {
+      (spiked, left_over) = group_by_spikes(run, gap_ticks)
+      groups.append(spiked)
+      judder.append(left_over)
+    } else {
+      groups.append(group(run, gap_ticks))
+    }
+  }
+
+  (groups, judder)
+}
+
+fn length_in_ticks(run: [Hitch]) -> Int { run[run.size - 1].to_tick - run[0].first_bad_tick() }
+
+// The first hitch is a spike, and each of the others comes soon after an earlier spike.
+spec fn is_led_by_spikes(members: [Hitch], gap_ticks: Int) -> Bool {
+  first = members.first() else return false
+  first.is_spike and every later in 1..members.size {
+    any earlier in 0..later {
+      members[earlier].is_spike
+        and members[later].first_bad_tick() - members[earlier].to_tick <= gap_ticks
+    }
+  }
+}
+
+fn group_by_spikes(run: [Hitch], gap_ticks: Int) -> (List<List<Hitch>>, List<Hitch>) {
+  claim is_permutation(result.0.flat_map(members => members) + result.1, run)
+  claim every hitch in result.1 { not hitch.is_spike }
+  claim every members in result.0 { is_led_by_spikes(members, gap_ticks) }
+
+  var groups = List<List<Hitch>>(), judder = List<Hitch>(), latest_spike: Hitch? = none
+  for at, hitch in run {
+    invariant is_permutation(groups.flat_map(members => members) + judder, run[..at])
+    invariant every members in groups { is_led_by_spikes(members, gap_ticks) }
+    invariant if latest_spike is some(spike) {
+      spike.is_spike and groups.size > 0 and groups[groups.size - 1].has(spike)
+    }
+
+    if latest_spike is some(spike) and hitch.first_bad_tick() - spike.to_tick <= gap_ticks {
+      groups[groups.size - 1].push(hitch)
+    } else if hitch.is_spike {
+      groups.push([hitch])
+    } else {
+      judder.push(hitch)
+    }
+
+    if hitch.is_spike { latest_spike = hitch }
+  }
+
+  (groups, judder)
 }
 
 fn group(found: [Hitch], gap_ticks: Int) -> List<List<Hitch>> {
   // No hitch is lost, counted twice or put out of order.
   claim result.flat_map(members => members) == found
   claim every members in result { members.size > 0 }
+  claim if are_in_order(found) {
+    every members in result {
+      are_in_order(members) and length_in_ticks(members) <= length_in_ticks(found)
+    }
+  }
 
   var groups = List<List<Hitch>>(), from = 0
   for at, hitch in found {

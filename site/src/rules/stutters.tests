@@ -3,7 +3,7 @@ import ./rate { Centihertz, Rate, hertz }
 import ./recording { Recording }
 
 fn stutters_at_50_hz(recording: Recording) -> List<Stutter> {
-  find_stutters(at_50_hz(recording), Pace.of(recording))
+  find_stutters(at_50_hz(recording), Pace.of(recording)).stutters
 }
 
 test "a spike makes one stutter, with its cause and its size" {
@@ -36,9 +36,9 @@ test "stutters never overlap, and their hitches match the screen" (
 ) {
   display = Display { recording: drawn(timings), rate: Rate { centihertz } }
   pace = Pace.of(display.recording)
-  found = find_stutters(display, pace)
+  Found { stutters: found, judder } = find_stutters(display, pace)
   for at in 1..found.size { expect found[at - 1].end < found[at].start }
-  for hitch in found.flat_map(stutter => stutter.hitches) {
+  for hitch in found.flat_map(stutter => stutter.hitches) + judder {
     for tick in hitch.from_tick..hitch.to_tick { expect display.frame_at(tick) == hitch.held }
     expect display.frame_at(hitch.to_tick) == hitch.next
     if miss_of(display, pace, hitch) is some(miss) { expect miss.share(miss.cause()) > 0 }
@@ -64,6 +64,63 @@ test "however often a game slips, its stutters are its freezes and nothing else"
   }
 
   for _ in 0..6 * rate { recording.add(recording.next_start(), millisecond, gpu) }
-  found = find_stutters(Display { recording, rate: hertz(rate) }, Pace.of(recording))
+  found = find_stutters(Display { recording, rate: hertz(rate) }, Pace.of(recording)).stutters
   expect found.map(stutter => stutter.worst_hitch().held + 1) == freezes
+}
+
+// The rules in README.md, worked out slowly. For each hitch, this gives the number of its stutter,
+// or none if it's judder.
+fn model(found: [Hitch], rate: Rate) -> List<Int?> {
+  var owners = List<Int?>(), count = 0
+  for at, hitch in found {
+    var first = at, last = at
+    while first > 0 and is_within(found[first - 1], found[first], 1000, rate) { first -= 1 }
+    while last + 1 < found.size and is_within(found[last], found[last + 1], 1000, rate) {
+      last += 1
+    }
+
+    ticks = found[last].to_tick - min(found[first].due_tick, found[first].to_tick)
+    is_rough = ticks * 100 > 3 * rate.centihertz
+
+    leader = found[..at].find_last_where(earlier => earlier.is_spike or not is_rough)
+    if leader is some(earlier) and is_within(found[earlier], hitch, 200, rate) {
+      owners.push(owners[earlier])
+    } else if is_rough and not hitch.is_spike {
+      owners.push(none)
+    } else {
+      owners.push(count)
+      count += 1
+    }
+  }
+
+  owners
+}
+
+fn is_within(earlier: Hitch, later: Hitch, milliseconds: Int, rate: Rate) -> Bool {
+  (min(later.due_tick, later.to_tick) - earlier.to_tick) * 100_000 <= milliseconds * rate.centihertz
+}
+
+// At about 10 Hz, these few ticks often fall right on each of the three limits.
+type Gap = Int where 1 <= it <= 11
+type Lateness = Int where 0 <= it <= 3
+
+test "hitches are divided into stutters and judder as a slow model divides them" (
+  steps: List<(Gap, Lateness, Bool)>,
+) {
+  rate = Rate { centihertz: each(1000, 1099, 1500) }
+  var found = List<Hitch>(), to_tick = 0
+  for held, (gap, lateness, is_slow) in steps {
+    due_tick = to_tick + gap
+    to_tick = due_tick + lateness
+    is_spike = is_slow and lateness > 0
+    found.push(Hitch { held, next: held + 1, from_tick: due_tick - 1, due_tick, to_tick, is_spike })
+  }
+
+  (groups, judder) = divide(found, rate)
+  owners = model(found, rate)
+  expect judder == found.filter(hitch => owners[hitch.held] is none)
+  expect groups.sum(members => members.size) + judder.size == found.size
+  for at, members in groups {
+    expect members == found.filter(hitch => owners[hitch.held] == at)
+  }
 }
