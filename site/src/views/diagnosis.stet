@@ -30,6 +30,9 @@ pub view Diagnosis() {
     <div class="finding" aria-live="polite">
       if selection.chosen is some(chosen) {
         <Finding chosen={chosen}/>
+      } else if total == 0 and not session.analysis.judder.is_empty() {
+        <h3>"It judders at this rate"</h3>
+        <p class="muted">"No hitch stands out as a stutter, but a player still feels them."</p>
       } else if total == 0 {
         <h3>"Nothing to fix"</h3>
         <p class="muted">

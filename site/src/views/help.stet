@@ -31,6 +31,16 @@ pub view Help() {
       ". Five or more stutters with "
       "one cause are a " <b>"pattern"</b> " if they keep time too well for chance."
     </p>
+    <p>
+      "Hitches that keep coming, at most 1 second apart, for over 3 seconds are a "
+      <b>"rough stretch"</b> ". There only a " <b>"spike"</b> " begins a stutter: a hitch whose "
+      "late frame came over one and a half usual intervals after the one before. The stutter "
+      "takes in each hitch up to 200 ms after its latest spike."
+    </p>
+    <p>
+      "The other hitches of a rough stretch are " <b>"judder"</b> ", as when a game just misses "
+      "its display's rate. A player feels it, but it isn't counted in stutters or patterns."
+    </p>
     <h3>"Causes"</h3>
     <dl class="causes">
       for cause in Cause.all {

@@ -4,14 +4,16 @@ import ../state/session
 
 pub view Summary() {
   (display, analysis) = (session.display, session.analysis)
-  count = analysis.stutters.size
+  (count, judder) = (analysis.stutters.size, analysis.judder.size)
 
   <section aria-label="Summary">
     <hgroup>
       <h2 id="verdict">
         if display.recording.average_fps() is some(fps) {
           "Averages {fps.to_fixed(1)} fps, "
-          if count == 0 {
+          if count == 0 and judder > 0 {
+            "but " <em>"judders"</em>
+          } else if count == 0 {
             "and " <em class="smooth">"never stutters"</em>
           } else {
             "but "
@@ -27,6 +29,12 @@ pub view Summary() {
         "{length(display.duration())} at {rate_number(display.rate)} Hz. "
         {cadence(session.pace.overall_interval(), display.rate.interval())}
       </p>
+      if judder > 0 {
+        <p id="judder">
+          if judder == 1 { "1 hitch is" } else { "{judder.with_commas()} hitches are" }
+          " judder: the small, frequent slips of a rough stretch."
+        </p>
+      }
     </hgroup>
     <dl id="totals">
       <Figure name="Frames" amount={display.frame_count()}/>
