@@ -9,17 +9,19 @@
   --late-start: #3fd6c4;
   --bunching: #6ea8ff;
   --frozen: #ff6b7a;
+  --judder: #80596a;
   --steady: #46526a;
   --plot: #0b0e14;
   --rule: #ffffff1a;
   --ink: #14100a;
 }
 
-/* Whatever is drawn for a cause takes its color from --tone. */
+/* Whatever is drawn for a cause, or for judder, takes its color from --tone. */
 .cause-processor { --tone: var(--processor) }
 .cause-graphics { --tone: var(--graphics) }
 .cause-late_start { --tone: var(--late-start) }
 .cause-bunching { --tone: var(--bunching) }
+.judder { --tone: var(--judder) }
 
 .viewer {
   max-width: 110rem;

@@ -32,3 +32,9 @@ pub fn with_a_pause() -> Text {
     recorded(List.filled_by(30, at => (at * 20 + (if at < 10 { 0 } else { 40 }), 5, 7)))
   )
 }
+
+// The same game for 10 seconds. Graphics just misses a tick every half second from 1 second to 5,
+// which is judder, except at 3 seconds, where the processor spikes instead.
+pub fn with_judder() -> Text {
+  timings.write(spiked(500, [(150, 55, 7)] + List.filled_by(9, at => (50 + at * 25, 5, 16))))
+}

@@ -1,4 +1,4 @@
-import test_tabs { BrowserTab, css, role }
+import test_tabs { css, role }
 import ./helpers { open_with }
 import ./rules/helpers as rules { nine_freezes, spiked }
 import ./rules/timings

@@ -1,5 +1,5 @@
 import test_tabs { BrowserTab, css, wait }
-import ./helpers { open_with, two_spikes, with_a_pattern }
+import ./helpers { open_with, two_spikes, with_a_pattern, with_judder }
 import ./rules/helpers as rules { spiked }
 import ./rules/timings
 
@@ -87,4 +87,18 @@ test "patterns beyond the first four are a click away" {
   tab.click("Show all 5 patterns")
   expect tab.texts(css(".group"))
     == [500, 600, 700, 800, 900].map(ms => "Processor: Every {ms}.0 ms ×6")
+}
+
+test "judder is drawn where it is, apart from the stutters, and has an entry in the key" {
+  tab = open_with(with_judder())
+  expect extent(tab, "#strip .judder") == [10, 50]
+  expect (tab.attribute(css("#strip .judder"), "d") else "").bytes.count(byte => byte == 'M') == 8
+  expect tab.bounding_box(css("#strip .judder")).height.round() == 40.0
+  expect extent(tab, "#strip .cause-processor") == [30, 31]
+  expect tab.attribute(css("#strip .cause-graphics"), "d") == ""
+  expect tab.texts(css(".legend .judder")) == ["Judder"]
+
+  tab.click("Show all")
+  wait(1s)
+  expect (tab.attribute(css("#close-up .judder"), "d") else "").contains("V-40000H")
 }

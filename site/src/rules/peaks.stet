@@ -63,6 +63,16 @@ pub fn of_spikes(spikes: [Spike], cause: Cause, span: Span, columns: Size) -> Li
   bars
 }
 
+// The bars for some hitches, whatever caused them.
+pub fn of_hitches(display: Display, hitches: [Hitch], span: Span, columns: Size) -> List<Int> {
+  var bars = List.filled(columns, 0)
+  for hitch in hitches {
+    raise(edit bars, span, display.rate.time_of(hitch.from_tick), freeze_of(display, hitch))
+  }
+
+  bars
+}
+
 // Raises each bar that a spike overlaps to at least that spike's length.
 fn raise(edit bars: List<Int>, span: Span, start: Int, length: Int) {
   (from, to) = (max(start, span.from), min(start + length, span.to))

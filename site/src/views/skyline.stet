@@ -11,6 +11,7 @@ const chart_height = 64.0
 
 pub view Skyline(span: Span, columns: Size) {
   found = peaks.of_frames(session.display, span, columns)
+  judder = peaks.of_hitches(session.display, session.analysis.judder, span, columns)
 
   // The lanes share a scale, so that they can be compared.
   top = peaks.ceiling(found.cpu + found.gpu + found.on_screen, session.usual_hold)
@@ -18,6 +19,7 @@ pub view Skyline(span: Span, columns: Size) {
   <Bars class="cpu cause-processor" bars={found.cpu} plot={plot_in(:processor, top)}/>
   <Bars class="gpu cause-graphics" bars={found.gpu} plot={plot_in(:graphics, top)}/>
   <Bars class="steady" bars={found.on_screen} plot={plot_in(:screen, top)}/>
+  <Bars class="judder" bars={judder} plot={plot_in(:screen, top)}/>
   <Spikes spikes={selection.spikes} span={span} columns={columns} plot={plot_in(:screen, top)}/>
   for lane in Lane.all { <charts.Scale plot={plot_in(lane, top)}/> }
 }

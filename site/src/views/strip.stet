@@ -29,6 +29,7 @@ view Chart(width: F64, columns: Size) {
   var pointers = gestures.Pointers()
   var pressed_at = 0
   live bars = peaks.of_frames(session.display, session.whole, columns).on_screen
+  live judder = peaks.of_hitches(session.display, session.analysis.judder, session.whole, columns)
   live plot = Plot { floor: 96.0, height: 80.0, top: peaks.ceiling(@bars, session.usual_hold) }
 
   fn press(event: PointerEvent) {
@@ -56,6 +57,7 @@ view Chart(width: F64, columns: Size) {
     on.pointercancel={@pointers.cancel(event)}
   >
     <Bars class="steady" bars={@bars} plot={@plot}/>
+    <Bars class="judder" bars={@judder} plot={@plot}/>
     <Spikes spikes={selection.spikes} span={session.whole} columns={columns} plot={@plot}/>
     <Scale plot={@plot}/>
     <Axis span={session.whole} width={width} y={109.0}/>
@@ -77,7 +79,8 @@ view Lens(width: F64, height: F64) {
 }
 
 view Legend() {
-  <ul class="legend" aria-label="Causes">
+  <ul class="legend" aria-label="Key">
     for cause in Cause.all { <li class="dotted cause-{cause.name}">{cause.label}</li> }
+    if not session.analysis.judder.is_empty() { <li class="dotted judder">"Judder"</li> }
   </ul>
 }
