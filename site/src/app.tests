@@ -1,5 +1,5 @@
 import test_tabs { css, open_tab }
-import ./helpers { open_with, two_spikes, with_a_pattern }
+import ./helpers { open_with, two_spikes, with_a_pattern, with_judder }
 
 with test_tabs
 
@@ -70,5 +70,5 @@ test "timings that take no time, or all day, can still be looked through" {
 
 test "nothing that someone does at random breaks the page" {
   set_time_limit(180s)
-  open_with(each(two_spikes(), with_a_pattern())).run_random_steps(40)
+  open_with(each(two_spikes(), with_a_pattern(), with_judder())).run_random_steps(40)
 }

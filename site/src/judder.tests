@@ -1,4 +1,4 @@
-import test_tabs { css, role }
+import test_tabs { css, role, wait }
 import ./helpers { open_with }
 import ./rules/helpers as rules { nine_freezes, spiked }
 import ./rules/timings
@@ -36,11 +36,15 @@ test "a game that's a little too fast judders by skipping" {
 }
 
 test "a session with judder alone is said to judder, and is never called smooth" {
-  tab = open_with("5,18.2\n".repeat(5500), rate: each(60, 120))
+  first_rate = each(60, 120)
+  tab = open_with("5,18.2\n".repeat(5500), rate: first_rate)
   tab.click("60 Hz")
   expect tab.texts(css("#verdict, #judder, .group, #listed"))
     == ["Averages 54.9 fps, but judders", "506 hitches are {is_judder}", "0 stutters"]
   expect not tab.screen().contains("never stutters") and not tab.is_visible("Nothing to fix")
+
+  // At 120 Hz there was no hitch to open on.
+  expect tab.is_visible("It judders at this rate") == (first_rate == 120)
 }
 
 test "a rough stretch of nothing but spikes has no judder" {
@@ -57,4 +61,30 @@ test "one slip among spikes is one hitch of judder" {
   spikes = List.filled_by(8, at => (25 + 25 * at, 30, 7))
   tab = open_with(timings.write(spiked(300, spikes + [(225, 14, 7)])))
   expect tab.texts(css("#judder, #listed")) == ["1 hitch is {is_judder}", "8 stutters"]
+}
+
+test "a session with judder alone opens on it, and shows its repeat and its missed deadline" {
+  // Frame 15 finishes on the tick at 320 ms, and frame 16 at 341. That recurs every 20 frames.
+  tab = open_with("5,21\n".repeat(180))
+  expect tab.texts(css(".frozen, .overrun, #position, #headline, #recurrence, #hitch")) == [
+    "1 repeat",
+    "1.0 ms past its deadline",
+    "Judder at 0:00.340",
+    "Graphics missed its deadline by 1.0 ms",
+    "Judder",
+    "Hitch 1 of 9",
+  ]
+  expect tab.is_disabled("Next stutter")
+  tab.click("Next hitch")
+  wait(1s)
+  expect tab.texts(css(".overrun, #position, #hitch"))
+    == ["1.0 ms past its deadline", "Judder at 0:00.760", "Hitch 2 of 9"]
+}
+
+test "the close-up shows the frame that judder skips" {
+  // Frames 4 and 5 finish at 81 and 100 ms.
+  tab = open_with("5,19\n".repeat(200))
+  expect tab.texts(css("#position, #headline"))
+    == ["Judder at 0:00.100", "Frames finished too close together"]
+  expect tab.attribute(css(".skipped:has(.cross)"), "data-frame") == "4"
 }

@@ -102,3 +102,17 @@ test "judder is drawn where it is, apart from the stutters, and has an entry in 
   wait(1s)
   expect (tab.attribute(css("#close-up .judder"), "d") else "").contains("V-40000H")
 }
+
+test "a click on judder explains it, and the steps lead on to the stutters" {
+  tab = open_with(with_judder())
+  click_along(tab, "#strip", 0.201)
+  expect tab.texts(css(".frozen, .overrun, #position"))
+    == ["1 repeat", "1.0 ms past its deadline", "Judder at 0:02.020"]
+  expect tab.is_disabled("Previous stutter") and tab.count(css("[aria-current='true']")) == 0
+  tab.click("Next stutter")
+  expect tab.texts(css("#position")) == ["Stutter 1 of 1, at 0:03.020"]
+
+  // A pattern's row has no judder in it.
+  click_along(tab, ".group > svg", 0.201)
+  expect tab.texts(css("#position")) == ["Stutter 1 of 1, at 0:03.020"]
+}

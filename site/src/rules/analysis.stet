@@ -49,16 +49,39 @@ pub fn Analysis.members(self, group: Group) -> List<Int> {
   }
 }
 
-// The positions of the stutter, and of the hitch in it, during which a frame was awaited.
-pub fn Analysis.locate(self, frame: Int) -> (Int, Int)? {
-  at = @stutters.partition_point(stutter => stutter.hitches[0].held < frame) - 1
-  stutter = try @stutters.get(at)
-  (at, try stutter.hitches.find_where(hitch => hitch.held < frame <= hitch.next))
+// What a hitch belongs to: the stutter at some position, or the session's judder.
+pub type Owner = stutter(Int) | judder
+
+pub fn Analysis.hitches_of(self, owner: Owner) -> [Hitch] {
+  match owner {
+    :stutter(at) => @stutters[at].hitches
+    :judder => @judder
+  }
 }
 
-// What a click means: of these stutters' hitches that are within `reach` of a time, the longest.
-pub fn Analysis.hitch_near(self, among: [Int], rate: Rate, time: Int, reach: Int) -> Hitch? {
-  near = among.flat_map(at => @stutters[at].hitches).filter(hitch => {
+// The hitch during which a frame was awaited, as its owner and its position there.
+pub fn Analysis.locate(self, frame: Int) -> (Owner, Int)? {
+  if awaiting(@judder, frame) is some(hitch_at) { return (:judder, hitch_at) }
+  at = @stutters.partition_point(stutter => stutter.hitches[0].held < frame) - 1
+  stutter = try @stutters.get(at)
+  (:stutter(at), try awaiting(stutter.hitches, frame))
+}
+
+fn awaiting(among: [Hitch], frame: Int) -> Int? {
+  at = among.partition_point(hitch => hitch.next < frame)
+  if (try among.get(at)).held < frame { at } else { none }
+}
+
+// What a click means: of a group's hitches that are within `reach` of a time, the longest. With no
+// group singled out and no stutter near, it may be judder.
+pub fn Analysis.hitch_near(self, group: Group, rate: Rate, time: Int, reach: Int) -> Hitch? {
+  among = @members(group).flat_map(at => @stutters[at].hitches)
+  found = longest_near(among, rate, time, reach)
+  if found is none and group == :all { longest_near(@judder, rate, time, reach) } else { found }
+}
+
+fn longest_near(among: [Hitch], rate: Rate, time: Int, reach: Int) -> Hitch? {
+  near = among.filter(hitch => {
     rate.time_of(hitch.from_tick) - reach <= time <= rate.time_of(hitch.to_tick) + reach
   })
 

@@ -13,8 +13,8 @@ import ./session
 live upcoming: Int =
   session.analysis.stutters.partition_point(it => it.start < camera.shown.middle())
 
-live before = selection.chosen?.at else @upcoming
-live onward = selection.chosen.map(chosen => chosen.at + 1) else @upcoming
+live before = selection.stutter_at else @upcoming
+live onward = selection.stutter_at.map(at => at + 1) else @upcoming
 pub live previous: Int? = selection.members.last_where(at => at < @before)
 pub live next: Int? = selection.members.first_where(at => at >= @onward)
 
@@ -55,13 +55,12 @@ pub fn go_to(stutter: Int?) {
   if stutter is some(at) { go_to_hitch(session.analysis.stutters[at].worst_hitch()) }
 }
 
-// Goes to the stutter that was clicked in a drawing of `span`. Returns false if none is near.
+// Goes to the hitch that was clicked in a drawing of `span`. Returns false if none is near.
 pub fn pick(group: Group, span: Span, click: PointerEvent) -> Bool {
   pixels = if click.touch { 14.0 } else { 5.0 }
   time = span.time_at(click.x / click.width)
   reach = span.time_at(pixels / click.width) - span.from
-  among = session.analysis.members(group)
-  hitch = session.analysis.hitch_near(among, session.display.rate, time, reach) else return false
+  hitch = session.analysis.hitch_near(group, session.display.rate, time, reach) else return false
   go_to_hitch(hitch)
   true
 }

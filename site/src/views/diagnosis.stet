@@ -1,4 +1,4 @@
-// Says in words what went wrong in the chosen stutter.
+// Says in words what went wrong in the chosen stutter, or hitch of judder.
 import icons { Icon }
 import ../rules/blame { Cause, Miss }
 import ../rules/hitches { Hitch }
@@ -14,8 +14,11 @@ pub view Diagnosis() {
   <section class="panel" aria-label="Diagnosis">
     <header>
       <span id="position" class="muted">
-        if selection.chosen is some(chosen) {
-          "Stutter {(chosen.at + 1).with_commas()} of {total.with_commas()}, at {exact_clock(chosen.stutter.start)}"
+        if selection.stutter_at is some(at) {
+          start = session.analysis.stutters[at].start
+          "Stutter {(at + 1).with_commas()} of {total.with_commas()}, at {exact_clock(start)}"
+        } else if selection.chosen is some(chosen) {
+          "Judder at {exact_clock(session.display.rate.time_of(chosen.hitch.first_bad_tick()))}"
         } else {
           "{count(total, "stutter")}"
         }
@@ -32,7 +35,7 @@ pub view Diagnosis() {
         <Finding chosen={chosen}/>
       } else if total == 0 and not session.analysis.judder.is_empty() {
         <h3>"It judders at this rate"</h3>
-        <p class="muted">"No hitch stands out as a stutter, but a player still feels them."</p>
+        <p class="muted">"No hitch stands out as a stutter. Click the judder in the strip to see one."</p>
       } else if total == 0 {
         <h3>"Nothing to fix"</h3>
         <p class="muted">
@@ -47,6 +50,8 @@ pub view Diagnosis() {
 }
 
 view Finding(chosen: Chosen) {
+  hitches = session.analysis.hitches_of(chosen.owner)
+
   <h3 id="headline" class="cause-{chosen.cause.name}">
     if chosen.miss is some(miss) {
       "{accusation(chosen.cause)} " <em>{length(miss.lateness(chosen.cause))}</em>
@@ -58,14 +63,16 @@ view Finding(chosen: Chosen) {
   if chosen.miss is some(miss) { <Stages late={chosen.hitch.held + 1} miss={miss}/> }
   <footer>
     <span id="recurrence" class="badge">
-      if session.analysis.pattern_of(chosen.at) is some(at) {
+      if chosen.owner is :stutter(stutter) and session.analysis.pattern_of(stutter) is some(at) {
         "Recurs every {length(session.analysis.patterns[at].period)}"
+      } else if chosen.owner == :judder {
+        "Judder"
       } else {
         "Irregular"
       }
     </span>
-    if chosen.stutter.hitches.size > 1 {
-      <HitchStepper hitches={chosen.stutter.hitches} at={chosen.hitch_at}/>
+    if hitches.size > 1 {
+      <HitchStepper hitches={hitches} at={chosen.hitch_at}/>
     }
   </footer>
 }
@@ -132,7 +139,7 @@ view Stage(cause: Cause, took: Int, usual: Int, longest: Int, share: Int) {
 }
 
 view HitchStepper(hitches: [Hitch], at: Int) {
-  <span id="hitch" class="muted end">"Hitch {at + 1} of {hitches.size}"</span>
+  <span id="hitch" class="muted end">"Hitch {(at + 1).with_commas()} of {hitches.size.with_commas()}"</span>
   <Stepper
     noun="hitch"
     previous={if at > 0 { some(at - 1) } else { none }}

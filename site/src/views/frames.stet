@@ -96,8 +96,8 @@ view OnScreen(index: Int, ruler: Ruler) {
 
 // Whether a frame stayed on screen for longer than the game's pace allows.
 fn is_frozen(index: Int) -> Bool {
-  (stutter, hitch) = session.analysis.locate(index + 1) else return false
-  session.analysis.stutters[stutter].hitches[hitch].is_late()
+  (owner, at) = session.analysis.locate(index + 1) else return false
+  session.analysis.hitches_of(owner)[at].is_late()
 }
 
 view Block(lane: Lane, place: (F64, F64), label: Str, ...g) {

@@ -80,7 +80,7 @@ view Cell(row: Row, field: Str, longest: Int) {
     "start" => {
       <button
         class="plain row-link"
-        aria-current={selection.chosen?.at == row.at}
+        aria-current={selection.stutter_at == row.at}
         on.click={inspect(row.at)}
       >
         {exact_clock(row.start)}
