@@ -98,3 +98,17 @@ test "timings that can't be kept still open, with a warning" {
   expect tab.texts(css("#totals dd"))[0] == "100"
   expect tab.is_visible("There's no room to keep these timings, so a reload will lose them.")
 }
+
+const three_starts = "0,5,7\n20,5,7\n40,5,7"
+
+test "a start column whose name ends in “in ms” places the frames" {
+  tab = open_with(one_frame)
+  tab.paste(css("#verdict"), "CPUStartTimeInMs,MsCPUBusy,MsGPUBusy\n{three_starts}")
+  expect tab.has_text(css("#preview"), "3 frames over 52.0 ms, averaging 50.0 fps.")
+}
+
+test "a start column that isn't understood isn't dropped without a word" {
+  tab = open_with(one_frame)
+  tab.paste(css("#verdict"), "when,cpu,gpu\n{three_starts}")
+  expect tab.has_text(css("#preview"), "No start column was found")
+}
