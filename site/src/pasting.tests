@@ -112,3 +112,26 @@ test "a start column that isn't understood isn't dropped without a word" {
   tab.paste(css("#verdict"), "when,cpu,gpu\n{three_starts}")
   expect tab.has_text(css("#preview"), "No start column was found")
 }
+
+test "whatever the header and the cap, the preview says what really placed the frames" {
+  // Each way of placing these frames gives another rate, which shows which one was used.
+  ways = [
+    ("50.0 fps", "The start column placed"),
+    ("25.0 fps", "the frame cap placed"),
+    ("142.9 fps", "back to back"),
+  ]
+  tab = open_with(one_frame)
+  tab.click("Paste timings")
+  headed = ["start", "Start (ms)", "start in ms", "when", "TimeInSeconds", ""].map(
+    name => "{name},cpu,gpu\n{three_starts}"
+  )
+  for text in headed + ["5,7\n5,7", "cpu gpu\n5 7\n5 7"] {
+    for cap in ["", "25"] {
+      tab.type("Timings", text)
+      tab.type("Frame cap", cap)
+      preview = tab.texts(css("#preview"))[0]
+      expect ways.any(way => preview.contains(way.0))
+      for (rate, words) in ways { expect preview.contains(rate) == preview.contains(words) }
+    }
+  }
+}
