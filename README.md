@@ -21,7 +21,17 @@ Timings are in milliseconds, with a row for each frame. Commas, tabs, semicolons
     5.2, 7.1
     31.8, 7.0
 
-Two columns need no header. With a header, other columns are ignored, and names such as "GPU time (ms)" are understood. A `start` column says when each frame began. Without one, frames run back to back, unless you give the game's frame cap.
+Two columns need no header. With a header, these names are understood, and other columns are ignored. If a file has several names from one row, the earliest here is read.
+
+| Column | Names |
+|-|-|
+| Processor time | `cpu busy`, `cpu`, `processor`, `cpu frame` |
+| Graphics time | `gpu busy`, `gpu`, `graphics`, `gpu frame` |
+| When the frame began | `start`, `cpu start`, `frame start` |
+
+A name may have `ms` before it. After it may come `time`, and then `ms` or `in ms`. Capitals, spaces and punctuation other than `%` don't matter, so "GPU time (ms)", `MsCPUBusy` and `CPUStartTimeInMs` all work.
+
+Without a start column, frames run back to back, unless you give the game's frame cap. Before you open your timings, the preview says which of those three placed the frames, and names the columns that it read.
 
 A session can last up to 24 hours, and a rate is from 10 to 1000 Hz. Your timings outlast a reload if they fit in the tab's storage, and the page tells you if they don't.
 

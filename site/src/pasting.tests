@@ -51,9 +51,13 @@ test "a mistake is pointed out, and a draft that's left opens nothing and isn't 
 test "a paste anywhere opens the dialog, where a frame cap spaces the frames out" {
   tab = open_with(one_frame)
   tab.paste(css("#verdict"), "5,8\n5,8\n5,8")
-  expect tab.texts(css("#preview")) == ["3 frames over 29.0 ms, averaging 125.0 fps."]
+  expect tab.texts(css("#preview")) == [
+    "3 frames over 29.0 ms, averaging 125.0 fps. No start column was found, so the frames run back to back.",
+  ]
   tab.type("Frame cap", "50")
-  expect tab.texts(css("#preview")) == ["3 frames over 53.0 ms, averaging 50.0 fps."]
+  expect tab.texts(css("#preview")) == [
+    "3 frames over 53.0 ms, averaging 50.0 fps. No start column was found, so the frame cap placed the frames.",
+  ]
   tab.type("Frame cap", "0")
   expect tab.texts(css("#preview")) == ["Give a frame cap from 10 to 1000, or leave it blank."]
   expect tab.is_disabled("Find stutters")
@@ -104,13 +108,25 @@ const three_starts = "0,5,7\n20,5,7\n40,5,7"
 test "a start column whose name ends in “in ms” places the frames" {
   tab = open_with(one_frame)
   tab.paste(css("#verdict"), "CPUStartTimeInMs,MsCPUBusy,MsGPUBusy\n{three_starts}")
-  expect tab.has_text(css("#preview"), "3 frames over 52.0 ms, averaging 50.0 fps.")
+  expect tab.texts(css("#preview")) == [
+    "3 frames over 52.0 ms, averaging 50.0 fps. The start column placed the frames. Columns read: "
+      + "“CPUStartTimeInMs” for the start, “MsCPUBusy” for the processor and “MsGPUBusy” for graphics.",
+  ]
+  tab.click("Find stutters")
+  expect tab.texts(css("#verdict")) == ["Averages 50.0 fps, and never stutters"]
 }
 
 test "a start column that isn't understood isn't dropped without a word" {
   tab = open_with(one_frame)
   tab.paste(css("#verdict"), "when,cpu,gpu\n{three_starts}")
-  expect tab.has_text(css("#preview"), "No start column was found")
+  names = "Columns read: “cpu” for the processor and “gpu” for graphics."
+  expect tab.texts(css("#preview")) == [
+    "3 frames over 26.0 ms, averaging 142.9 fps. No start column was found, so the frames run back to back. {names}",
+  ]
+  tab.type("Frame cap", "50")
+  expect tab.texts(css("#preview")) == [
+    "3 frames over 52.0 ms, averaging 50.0 fps. No start column was found, so the frame cap placed the frames. {names}",
+  ]
 }
 
 test "whatever the header and the cap, the preview says what really placed the frames" {

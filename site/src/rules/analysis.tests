@@ -4,7 +4,7 @@ import ./timings
 
 // How many stutters, patterns and hitches of judder some timings have at a refresh rate.
 fn counts(text: Str, rate: Int) -> (Int, Int, Int) {
-  recording = timings.parse(text)
+  recording = timings.parse(text).recording
   analysis = analyze(Display { recording, rate: hertz(rate) }, Pace.of(recording))
   (analysis.stutters.size, analysis.patterns.size, analysis.judder.size)
 }

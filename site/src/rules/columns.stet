@@ -20,6 +20,17 @@ pub fn from_header(cells: [Text]) -> Columns? {
   }
 }
 
+// The columns that are read, as their header spells them.
+pub data Names { cpu: Text, gpu: Text, start: Text? }
+
+pub fn Columns.names_in(self, header: [Text]) -> Names {
+  Names {
+    cpu: header[@cpu].trim(),
+    gpu: header[@gpu].trim(),
+    start: @start.map(at => "{header[at].trim()}"),
+  }
+}
+
 fn position(names: [Text], wanted: [Text]) -> Int? {
   for name in wanted {
     if names.find(name) is some(at) { return at }
@@ -28,11 +39,12 @@ fn position(names: [Text], wanted: [Text]) -> Int? {
   none
 }
 
-// "CPU time (ms)", "cpu_ms" and "MsCPU" all become "cpu", but a load such as "CPU %" doesn't.
+// "CPU time (ms)", "cpu_ms", "CPUInMs" and "MsCPU" all become "cpu", but a load such as "CPU %"
+// doesn't.
 fn bare_name(cell: Str) -> Text {
   letters =
     cell.lower_ascii().bytes.filter(byte => byte is 'a'..='z' | '0'..='9' | '%').utf8_lossy()
   unprefixed = letters.strip_prefix("ms") else letters
-  unitless = unprefixed.strip_suffix("ms") else unprefixed
+  unitless = unprefixed.strip_suffix("inms") else unprefixed.strip_suffix("ms") else unprefixed
   unitless.strip_suffix("time") else unitless
 }

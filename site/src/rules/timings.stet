@@ -1,6 +1,6 @@
 // Reads a recording from pasted text, which has a row for each frame, and writes one back.
 import csv
-import ./columns { Columns }
+import ./columns { Columns, Names }
 import ./rate { Rate, millisecond, second }
 import ./recording { Micros, Recording }
 
@@ -33,12 +33,18 @@ pub fn Problem.message(self) -> Text {
   }
 }
 
+// What decided when each frame began.
+pub type Placement = start_column | frame_cap | back_to_back
+
+// `names` is none if there was no header.
+pub data Parsed { recording: Recording, placement: Placement, names: Names? }
+
 data Row { line: Int, start: Micros?, cpu: Micros, gpu: Micros }
 
 // A frame begins at its recorded start. If there's none, it begins as soon as the processor is
 // free, or with a `cap`, at the first beat of the game's limiter after that.
-pub fn parse(text: Str, cap: Rate? = none) -> Recording {
-  rows = read_rows(text) catch csv.ParseError(error) { fail Problem.malformed(error.line) }
+pub fn parse(text: Str, cap: Rate? = none) -> Parsed {
+  (rows, names) = read_rows(text) catch csv.ParseError(error) { fail Problem.malformed(error.line) }
   first = rows.first() else fail Problem.no_frames
   if first.cpu + first.gpu > longest_session { fail Problem.too_long(first.line) }
 
@@ -58,7 +64,14 @@ pub fn parse(text: Str, cap: Rate? = none) -> Recording {
   // Starts that were given in seconds would pile the frames on top of each other.
   processor_time = rows[..rows.size - 1].sum(row => i128(row.cpu))
   if processor_time > 10 * recording.last().start { fail Problem.starts_too_close }
-  recording
+
+  placement: Placement = match (first.start, cap) {
+    (some(_), _) => :start_column
+    (none, some(_)) => :frame_cap
+    (none, none) => :back_to_back
+  }
+
+  Parsed { recording, placement, names }
 }
 
 fn next_start(recording: Recording, cap: Rate?) -> Int {
@@ -66,14 +79,15 @@ fn next_start(recording: Recording, cap: Rate?) -> Int {
   limiter.time_of(limiter.tick_from(max(recording.next_start(), recording.last().start + 1)))
 }
 
-fn read_rows(text: Str) -> List<Row> {
+fn read_rows(text: Str) -> (List<Row>, Names?) {
   var reader = csv.reader(text, csv.guess_separator(text))
-  var rows = List<Row>(), layout: Columns? = none
+  var rows = List<Row>(), layout: Columns? = none, names: Names? = none
   while reader.next() {
     cells = cells_of(reader.row)
     if cells.all(cell => cell.is_blank()) { continue }
     if layout is none and columns.from_header(cells) is some(named) {
       layout = named
+      names = named.names_in(cells)
       continue
     }
 
@@ -86,7 +100,7 @@ fn read_rows(text: Str) -> List<Row> {
     layout = known
   }
 
-  rows
+  (rows, names)
 }
 
 // A row that has no separator may be split by spaces.

@@ -5,7 +5,8 @@ import ./pace { Pace }
 import ./rate { hertz }
 
 fn frames_of(text: Str, cap: Rate? = none) -> List<(Int, Int, Int)> {
-  parse(text, cap: cap).frames.map(frame => (Int(frame.start), Int(frame.cpu), Int(frame.gpu)))
+  parse(text, cap: cap).recording.frames
+    .map(frame => (Int(frame.start), Int(frame.cpu), Int(frame.gpu)))
 }
 
 test "the same timings are read however they're separated" {
@@ -27,6 +28,12 @@ test "recorded starts count from the first, and override a cap" {
   text = "start,cpu,gpu\n1800000000000,4,8\n1800000000016.5,5,7"
   expect frames_of(text, cap: each(none, some(hertz(30))))
     == [(0, 4000, 8000), (16_500, 5000, 7000)]
+}
+
+test "just the columns that were read are named, as the file spells them" {
+  expect parse("\u{feff}GPU time (ms), CPUTime, MsCPUBusy ,Note\n8,99,4,a").names
+    == Names { cpu: "MsCPUBusy", gpu: "GPU time (ms)", start: none }
+  expect parse("4,8").names is none
 }
 
 test "a capped game starts each frame at its limiter's next beat" {
@@ -52,11 +59,12 @@ test "a cell has to be a time" {
 }
 
 test "a recording that's written reads back the same" (timings: List<(u16, u16, u16)>) {
-  expect parse(write(drawn(timings))) == drawn(timings)
+  expect parse(write(drawn(timings))).recording == drawn(timings)
 }
 
 test "extreme timings that are accepted can be analyzed" {
-  recording = parse(each("0,0", "0,0\n0,0\n0,0", "0,0\n0,0\n0,0\n0,86400000", "86400000,0\n0,0"))
+  recording =
+    parse(each("0,0", "0,0\n0,0\n0,0", "0,0\n0,0\n0,0\n0,86400000", "86400000,0\n0,0")).recording
   tally = analyze(Display { recording, rate: hertz(each(10, 1000)) }, Pace.of(recording)).tally
   expect tally.shown >= 1 and tally.shown + tally.skipped == recording.frames.size
 }
@@ -66,7 +74,8 @@ test "any jumble of numbers is either refused or analyzed" (picks: List<u8>) {
     "start,cpu,gpu\n", "4,8\n", "0,0\n", "16.7", "0", "9e6", "1e14", "-", ",", ";", "\n",
   ]
   text = picks.map(pick => pieces[pick % pieces.size]).join("")
-  recording = parse(text, cap: each(none, some(hertz(1000)))) catch _ { return }
+  parsed = parse(text, cap: each(none, some(hertz(1000)))) catch _ { return }
+  recording = parsed.recording
   tally = analyze(Display { recording, rate: hertz(1000) }, Pace.of(recording)).tally
   expect tally.shown + tally.skipped == recording.frames.size
 }

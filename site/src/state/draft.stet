@@ -1,7 +1,6 @@
 // Timings that someone has pasted or chosen, and hasn't opened yet.
 import ../rules/rate { Rate }
-import ../rules/recording { Recording }
-import ../rules/timings
+import ../rules/timings { Parsed }
 import ./navigation
 
 // A browser takes many seconds to lay out an hour's rows in a text field, so longer text stays out.
@@ -15,7 +14,7 @@ pub var name = pasted_name
 pub var cap = ""
 var file_problem: Text? = none
 
-pub type Reading = blank | refused(Text) | ready(Recording)
+pub type Reading = blank | refused(Text) | ready(Parsed)
 
 pub live is_editable = @text.size <= longest_editable
 
@@ -32,8 +31,8 @@ fn interpret(text: Str, cap: Str) -> Reading {
   }
 
   if text.is_blank() { return :blank }
-  recording = timings.parse(text, cap: limiter) catch problem { return :refused(problem.message()) }
-  :ready(recording)
+  parsed = timings.parse(text, cap: limiter) catch problem { return :refused(problem.message()) }
+  :ready(parsed)
 }
 
 pub fn show() { @is_open = true }
@@ -75,7 +74,7 @@ pub action take_files(files: List<File>) {
 }
 
 pub fn submit() {
-  :ready(recording) = @reading else return
-  navigation.open_own(@name, recording)
+  :ready(parsed) = @reading else return
+  navigation.open_own(@name, parsed.recording)
   close()
 }

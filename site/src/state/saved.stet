@@ -12,8 +12,8 @@ const most_frames = 300_000
 
 pub fn own() -> Own? {
   text = try Storage.get(:tab, "timings")
-  recording = timings.parse(text) catch _ { return none }
-  Own { name: try Storage.get(:tab, "name"), recording }
+  parsed = timings.parse(text) catch _ { return none }
+  Own { name: try Storage.get(:tab, "name"), recording: parsed.recording }
 }
 
 // Returns false if there's no room. Older timings go either way, so a reload can't bring them back.

@@ -3,5 +3,5 @@ textarea { height: 9rem; field-sizing: fixed; font-family: ui-monospace, monospa
 .attached span, #preview { overflow-wrap: anywhere }
 .choose { margin-right: auto }
 
-/* The room for two lines keeps the buttons still while someone types. */
-#preview { min-height: 2lh }
+/* The room for four lines keeps the buttons still while someone types. */
+#preview { min-height: 4lh }

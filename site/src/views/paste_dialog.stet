@@ -1,6 +1,7 @@
 import icons { Icon }
 import uploads
 import widgets/dialog
+import ../rules/timings { Placement }
 import ../rules/wording { length }
 import ../state/draft
 
@@ -66,11 +67,23 @@ view Preview() {
         "You can also paste, or drop a file, anywhere on the page."
       </span>
       :refused(message) => "{message}"
-      :ready(recording) => {
+      :ready(parsed) => {
+        recording = parsed.recording
         "{wording.count(recording.frames.size, "frame")} over {length(recording.last().finish())}"
         if recording.average_fps() is some(fps) { ", averaging {fps.to_fixed(1)} fps" }
-        "."
+        ". {explanation(parsed.placement)}"
+        if parsed.names is some(names) {
+          " Columns read: "
+          if names.start is some(start) { "“{start}” for the start, " }
+          "“{names.cpu}” for the processor and “{names.gpu}” for graphics."
+        }
       }
     }
   </p>
+}
+
+table explanation(placement: Placement) -> Str {
+  :start_column => "The start column placed the frames."
+  :frame_cap    => "No start column was found, so the frame cap placed the frames."
+  :back_to_back => "No start column was found, so the frames run back to back."
 }
