@@ -35,7 +35,9 @@ pub view Diagnosis() {
         <Finding chosen={chosen}/>
       } else if total == 0 and not session.analysis.judder.is_empty() {
         <h3>"It judders at this rate"</h3>
-        <p class="muted">"No hitch stands out as a stutter. Click the judder in the strip to see one."</p>
+        <p class="muted">
+          "No hitch stands out as a stutter. Click the judder in the strip to see one."
+        </p>
       } else if total == 0 {
         <h3>"Nothing to fix"</h3>
         <p class="muted">
@@ -139,7 +141,9 @@ view Stage(cause: Cause, took: Int, usual: Int, longest: Int, share: Int) {
 }
 
 view HitchStepper(hitches: [Hitch], at: Int) {
-  <span id="hitch" class="muted end">"Hitch {(at + 1).with_commas()} of {hitches.size.with_commas()}"</span>
+  <span id="hitch" class="muted end">
+    "Hitch {(at + 1).with_commas()} of {hitches.size.with_commas()}"
+  </span>
   <Stepper
     noun="hitch"
     previous={if at > 0 { some(at - 1) } else { none }}
