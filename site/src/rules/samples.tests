@@ -44,3 +44,12 @@ test "the racer loses a tick every 16.7 seconds, unless the display drifts with 
 test "the puzzle game never stutters" {
   expect analysis_of(:puzzle, hertz(each(60, 144)), hour / 60).worst(:all) is none
 }
+
+test "no generated session judders at a rate that the page offers" {
+  set_time_limit(120s)
+  recording = generate(each(Sample.all))
+  pace = Pace.of(recording)
+  for rate in [30, 60, 75, 120, 144, 240] {
+    expect analyze(Display { recording, rate: hertz(rate) }, pace).judder.is_empty()
+  }
+}
