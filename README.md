@@ -57,7 +57,7 @@ These are proved, for calls that return. Only a time far beyond the 24 hours tha
 - **No hitch in a rough stretch keeps a stutter going unless it's a spike.** That's proved of the function that groups a rough stretch. And any stutter that lasts over 3 seconds begins with a spike, and has each later hitch within 200 ms of an earlier spike.
 - The shares of blame for a late frame are never negative, and add up to exactly how late it was. The cause that's named has the largest. A processor that was ready before graphics could take the frame gets no blame. Choosing the deadline and the usual times is only tested.
 
-These are only tested: reading and writing timings, measuring the pace, deciding what's a hitch, a spike or a rough stretch and where a stutter ends, finding patterns, and all that the page draws and does. The page's tests read its figures and shapes back, and compare them with small sessions that were worked out by hand. No capture from a real game was at hand to try.
+These are only tested: reading and writing timings, measuring the pace, deciding what's a hitch, a spike or a rough stretch and where a stutter ends, finding patterns, and all that the page draws and does, such as telling you whether it used your start times. The division into stutters and judder is compared with a slow model. The page's tests read its figures and shapes back, and compare them with small sessions that were worked out by hand. No capture from a real game was at hand to try.
 
 ## The code
 

@@ -43,7 +43,8 @@ fn longest_in(display: Display, span: Span) -> (Int, Int, Int) {
   (cpu, gpu, hold)
 }
 
-// A hitch as a chart shows it: when its frame came on screen, for how long, and why.
+// A hitch as a chart shows it: when its frame came on screen, for how long, and why. Each hitch of
+// a stutter is drawn as one, whatever its `is_spike` says.
 pub data Spike { start: Int, length: Int, cause: Cause }
 
 pub fn spikes_of(display: Display, pace: Pace, hitches: [Hitch]) -> List<Spike> {
