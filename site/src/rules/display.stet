@@ -20,6 +20,37 @@ spec fn is_newest_finished(display: Display, index: Int, tick: Int) -> Bool {
   is_finished(display, index, tick) and newer_frames_are_unfinished
 }
 
+// The first tick at which a frame is finished, for claims about any frame at all.
+pub spec fn first_tick_of(display: Display, index: Int) -> Int {
+  opaque
+
+  claim if 0 <= index < display.recording.frames.size {
+    is_finished(display, index, result) and not is_finished(display, index, result - 1)
+  }
+
+  frame = display.recording.frames.get(index) else return 0
+  ((frame.handover + frame.gpu) * display.rate.centihertz).ceil_div(100_000_000)
+}
+
+pub spec fn is_shown(display: Display, index: Int) -> Bool {
+  opaque
+
+  claim result
+    == (0 <= index < display.recording.frames.size
+      and (index + 1 == display.recording.frames.size
+        or first_tick_of(display, index) < first_tick_of(display, index + 1)))
+
+  is_newest_finished(display, index, first_tick_of(display, index))
+}
+
+pub proof fn skipped_frames_share_a_tick(display: Display, held: Int, next: Int) {
+  require 0 <= held < next < display.recording.frames.size
+  require every between in held + 1..next { not is_shown(display, between) }
+  claim first_tick_of(display, held + 1) == first_tick_of(display, next)
+
+  if held + 1 < next { skipped_frames_share_a_tick(display, held, next - 1) }
+}
+
 pub fn Display.set_rate(edit self, rate: Rate) {
   // Changing the refresh rate never alters the recorded timings.
   claim @rate == rate and identical(@recording, old @recording)
@@ -32,6 +63,7 @@ pub fn Display.frame_count(self) -> Int { @recording.frames.size }
 // The first tick at which a frame is finished.
 pub fn Display.ready_tick(self, index: Int) -> Int {
   claim every tick: Int { (result <= tick) == is_finished(self, index, tick) }
+  claim result == first_tick_of(self, index)
 
   @rate.tick_from(@recording.frames[index].finish())
 }
@@ -59,6 +91,7 @@ pub fn Display.duration(self) -> Int { @rate.time_of(@end_tick()) }
 pub fn Display.hold(self, index: Int) -> Int {
   // A frame is skipped just when a newer one has finished by its own first tick.
   claim (result > 0) == is_newest_finished(self, index, @ready_tick(index))
+  claim result >= 0 and (result > 0) == is_shown(self, index)
 
   @replaced_tick(index) - @ready_tick(index)
 }

@@ -52,3 +52,26 @@ pub fn nine_freezes(count: Size, gpu: Str) -> Text {
     .filled_by(count, at => "{if at > 0 and at % (count / 10) == 0 { 100 } else { 5 }},{gpu}\n")
     .join("")
 }
+
+// A spell of a generated game: how many frames it has, and the idle, processor and graphics times
+// of each, in tenths of a millisecond. It ends with one frame whose times are in milliseconds.
+pub data Spell { count: u8, usual: (u8, u8, u8), last: (u8, u8, u8) }
+pub type Spells = List<Spell> where it.size <= 12
+
+// Unlike `drawn`, this soon makes a session that's long enough to have several paces.
+pub fn played(spells: [Spell]) -> Recording {
+  var recording = Recording(4000, 6000)
+  for spell in spells {
+    for at in 0..=Int(spell.count) {
+      ((idle, cpu, gpu), unit) = if at < spell.count {
+        (spell.usual, 100)
+      } else {
+        (spell.last, 1000)
+      }
+
+      recording.add(recording.next_start() + Int(idle) * unit, Int(cpu) * unit, Int(gpu) * unit)
+    }
+  }
+
+  recording
+}

@@ -1,5 +1,5 @@
-import ./helpers { at_50_hz, finishing_at }
-import ./rate { hertz }
+import ./helpers { Spells, at_50_hz, finishing_at, played }
+import ./rate { Centihertz, Rate, hertz }
 
 fn hitches_at_50_hz(finishes: [Int]) -> List<Hitch> {
   recording = finishing_at(finishes)
@@ -71,4 +71,64 @@ test "near a change of pace, a spike is judged by the slower pace, as its deadli
   (finish, is_spike) = each((8055, false), (8056, true))
   hitches = hitches_at_50_hz(steady(15, 20, 400) + steady(finish, 20, 80) + steady(9675, 40, 240))
   expect hitches.map(hitch => hitch.is_spike) == [is_spike]
+}
+
+// The cases come in pairs, one on each side of a limit: the tenth, the fiftieth and the 40%.
+test allowance {
+  1100, 1000 => 1
+  1101, 1000 => 2
+  2020, 1000 => 2
+  2021, 1000 => 3
+  4999, 1000 => 6
+  5000, 1000 => 7
+}
+
+test "a game at twice the refresh rate may skip every other frame, but not two in a row" {
+  hitches = hitches_at_50_hz(steady(5, 10, 10) + [98] + steady(105, 10, 10))
+  expect hitches
+    == [Hitch { held: 7, next: 10, from_tick: 4, due_tick: 5, to_tick: 5, is_spike: false }]
+}
+
+// Watches the screen tick by tick, and returns each frame that appears, with its tick.
+fn appearances(display: Display) -> List<(Int, Int)> {
+  var seen = List<(Int, Int)>()
+  for tick in 0..display.end_tick() {
+    frame = display.frame_at(tick) else continue
+    if seen.last().map(last => last.0) != frame { seen.push((frame, tick)) }
+  }
+
+  seen
+}
+
+// README.md's limit, found by counting up to it.
+fn most_units(usual: Int, unit: Int) -> Int {
+  if usual * 100 <= unit * 110 { return 1 }
+  var count = 1
+  while (count * 100 + 2) * unit < usual * 100 or (count + 1) * unit * 100 <= usual * 140 {
+    count += 1
+  }
+
+  count
+}
+
+test "the hitches are just the long holds and jumps that someone watching the screen finds" (
+  spells: Spells,
+  centihertz: Centihertz,
+) {
+  display = Display { recording: played(spells), rate: Rate { centihertz } }
+  (frames, pace) = (display.recording.frames, Pace.of(display.recording))
+  (seen, tick) = (appearances(display), 100_000_000 / centihertz)
+  var expected = List<Hitch>()
+  for at in 1..seen.size {
+    ((held, from_tick), (next, to_tick)) = (seen[at - 1], seen[at])
+    (shortest, longest) = pace.intervals_near(held)
+    due_tick = from_tick + most_units(longest, tick)
+    wait = frames[held + 1].finish() - frames[held].finish()
+    is_spike = to_tick > due_tick and wait * 100 > longest * 150
+    if to_tick > due_tick or next - held > most_units(tick, max(shortest, 1)) {
+      expected.push(Hitch { held, next, from_tick, due_tick, to_tick, is_spike })
+    }
+  }
+
+  expect find_hitches(display, pace) == expected
 }

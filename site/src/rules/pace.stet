@@ -9,6 +9,7 @@ const stretch_size = 240
 pub data Usual { interval: Micros, cpu: Micros, gpu: Micros }
 
 pub type Pace { stretches: List<Usual> }
+  claim @stretches.size > 0
 
 pub fn Pace.of(recording: Recording) -> Pace {
   size = recording.frames.size

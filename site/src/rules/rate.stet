@@ -42,6 +42,7 @@ pub fn Rate.tick_by(self, time: Int) -> Int {
 // The time from one tick to the next, rounded down to a microsecond.
 pub fn Rate.interval(self) -> Int {
   claim result >= millisecond
+  claim result * @centihertz <= 100_000_000 < (result + 1) * @centihertz
 
   @time_of(1)
 }
