@@ -46,6 +46,19 @@ test "a lasting change of pace is no hitch" {
   expect hitches_at_50_hz(steady(5, 5, 800) + steady(4040, 40, 800)).is_empty()
 }
 
+test "a change of pace that lasts 480 frames is no hitch, wherever it begins" (lead: u8) {
+  (usual, changed) = each((20, 60), (60, 20), (20, 5), (5, 20))
+  var finishes = List<Int>(), time = 0
+  for (interval, count) in [(usual, 480 + Int(lead)), (changed, 480), (usual, 480)] {
+    for _ in 0..count {
+      time += interval
+      finishes.push(time)
+    }
+  }
+
+  expect hitches_at_50_hz(finishes).is_empty()
+}
+
 test "a spike in the very last frame is found" {
   expect hitches_at_50_hz(steady(10, 20, 240) + [5000]).map(hitch => hitch.held) == [239]
 }

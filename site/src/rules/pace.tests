@@ -15,3 +15,22 @@ test "each part of a session has its own pace" {
   expect pace.intervals_near(0) == (10_000, 10_000)
   expect pace.intervals_near(each(700, 740)) == (10_000, 30_000)
 }
+
+test "a stretch has 240 frames, and the last one takes those that are left over" {
+  // Each frame's processor time is 2 ms more than the last's, so a stretch's is its two ends' mean.
+  (count, expected) = each((479, [478, 478, 478, 478]), (480, [239, 239, 719, 719]))
+  pace = Pace.of(recorded(List.filled_by(count, index => (index * 1000, 2 * index, 1))))
+  expect [0, 239, 240, count - 1].map(frame => pace.at(frame).cpu / 1000) == expected
+}
+
+test "the whole session's pace ignores a menu and a loading screen" {
+  var rows = List<(Int, Int, Int)>(), start = 0
+  for interval in [500, 20, 2, 30] {
+    for _ in 0..240 {
+      rows.push((start, 1, 1))
+      start += interval
+    }
+  }
+
+  expect Pace.of(recorded(rows)).overall_interval() == 25_000
+}
