@@ -1,6 +1,6 @@
 import test_tabs { css, open_tab }
 import ./helpers { open_with, two_spikes, with_a_pause }
-import ./rules/helpers as rules { spiked }
+import ./rules/helpers as rules { recorded, spiked }
 import ./rules/timings
 
 with test_tabs
@@ -73,4 +73,21 @@ test "each stage's meter compares its time with the slower stage's" {
   expect tab.bounding_boxes(css(".usual"))
       .map(box => (55.0 * (box.x - full.x) / full.width).round())
     == [5.0, 7.0]
+}
+
+test "a late frame is judged by its own stretch's usual times, and those are the ones shown" {
+  // From frame 241 on, the stages take 3 and 10 ms. That frame starts at 4800 ms and is due by
+  // 4820, so the processor has until 4809, and is done at 4830.
+  rows = List.filled_by(480, at => {
+    (cpu, gpu) = if at < 240 { (5, 7) } else if at == 240 { (30, 12) } else { (3, 10) }
+    (at * 20 + (if at > 240 { 40 } else { 0 }), cpu, gpu)
+  })
+
+  tab = open_with(timings.write(recorded(rows)))
+  expect tab.texts(css("#headline, #stages li")) == [
+    "The processor missed its deadline by 21.0 ms",
+    "Processor 30.0 ms (usually 3.0 ms) +21.0 ms",
+    "Graphics 12.0 ms (usually 10.0 ms) +1.0 ms",
+  ]
+  expect tab.texts(css("tbody tr:has(button)")) == ["0:04.820 Processor 60.0 ms 21.0 ms 2 0 –"]
 }

@@ -40,6 +40,11 @@ pub fn Miss.lateness(self, cause: Cause) -> Int {
 pub fn Miss.cause(self) -> Cause {
   claim @share(result) == max(@processor, max(@graphics, @late_start))
 
+  // A tie goes to the processor, and then to graphics.
+  claim (result == :processor) == (@processor >= @graphics and @processor >= @late_start)
+  claim (result == :graphics) == (@graphics > @processor and @graphics >= @late_start)
+  claim (result == :late_start) == (@late_start > @processor and @late_start > @graphics)
+
   if @processor >= max(@graphics, @late_start) { return :processor }
   if @graphics >= @late_start { :graphics } else { :late_start }
 }
@@ -54,11 +59,30 @@ pub fn find_miss(before: Frame, late: Frame, deadline: Int, usual: Usual) -> Mis
   claim result.late_start + result.processor + result.graphics
     == late.handover + late.gpu - deadline
 
+  // Working back from the tick, each stage is left the time that it took, up to a tenth over its
+  // usual time. Nothing is due before the stage that it waits for is free.
+  spec gpu_budget = min(late.gpu, 11 * usual.gpu / 10)
+  spec cpu_budget = min(late.cpu, 11 * usual.cpu / 10)
+  claim result.deadline == deadline
+  claim result.cpu_deadline == max(deadline - gpu_budget, before.handover + before.gpu)
+
+  // The figure that the page gives for each stage is how far past its own deadline it was.
+  claim result.lateness(:graphics) == late.handover + late.gpu - deadline
+  claim result.lateness(:processor) == max(0, late.start + late.cpu - result.cpu_deadline)
+  claim result.lateness(:late_start)
+    == max(0, late.start - max(result.cpu_deadline - cpu_budget, before.handover))
+
   // A frame that was ready before graphics could take it is all graphics' fault.
   claim if late.cpu_end() <= before.finish() { result.processor == 0 and result.late_start == 0 }
 
-  // Graphics isn't blamed if it took no longer than usual, and had been free in time to do so.
-  claim if late.gpu <= usual.gpu and before.finish() + late.gpu <= deadline { result.graphics == 0 }
+  // A stage isn't blamed if it took at most a tenth over its usual time, and was free in time to.
+  claim if 10 * late.gpu <= 11 * usual.gpu and before.finish() + late.gpu <= deadline {
+    result.graphics == 0
+  }
+
+  claim if 10 * late.cpu <= 11 * usual.cpu and before.handover + late.cpu <= result.cpu_deadline {
+    result.processor == 0
+  }
 
   // A start is only late by time in which the processor was free.
   claim result.late_start <= max(0, late.start - before.handover)

@@ -38,3 +38,9 @@ test "a stage that's within a tenth of its usual time isn't blamed for a driftin
   miss = find_miss(before, late, 400, Usual { interval: 200, cpu: 50, gpu: 70 })
   expect shares(miss) == (9, 0, 0)
 }
+
+test "a stage that can't keep up is blamed, though it took its usual time" {
+  before = Frame { start: 0, cpu: 5, handover: 19, gpu: 21 }
+  late = Frame { start: 19, cpu: 5, handover: 40, gpu: 21 }
+  expect shares(find_miss(before, late, 60, Usual { interval: 21, cpu: 5, gpu: 21 })) == (0, 0, 1)
+}

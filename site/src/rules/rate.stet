@@ -25,6 +25,11 @@ pub fn Rate.parse(text: Str) -> Rate? {
 // When a tick comes, rounded down to a microsecond.
 pub fn Rate.time_of(self, tick: Int) -> Int { (tick * hundred_seconds).floor_div(@centihertz) }
 
+// The same for claims, where it can't overflow.
+pub spec fn exact_time(rate: Rate, tick: Int) -> Int {
+  (tick * 100_000_000).floor_div(rate.centihertz)
+}
+
 // The first tick that comes at `time` or after it.
 pub fn Rate.tick_from(self, time: Int) -> Int {
   claim @time_of(result - 1) < time <= @time_of(result)

@@ -18,6 +18,10 @@ pub type Recording { pub readonly frames: List<Frame> }
   claim every later in 0..@frames.size {
     every earlier in 0..later { @frames[earlier].finish() <= @frames[later].handover }
   }
+  // Graphics takes each frame as soon as it can, so no delay is left for nobody to be blamed for.
+  claim every at in 1..@frames.size {
+    @frames[at].handover == max(@frames[at].cpu_end(), @frames[at - 1].finish())
+  }
 
 // A recording of just its first frame.
 pub fn Recording.new(cpu: Micros, gpu: Micros) -> Recording {

@@ -4,10 +4,10 @@
 // freezes together or outnumber them. So in such a rough stretch only spikes make stutters, and the
 // hitches that are left over are judder.
 import ./blame { Cause, Miss, find_miss }
-import ./display { Display }
-import ./hitches { Hitch, are_in_order, find_hitches }
+import ./display { Display, skipped_frames_share_a_tick }
+import ./hitches { Hitch, are_in_order, find_hitches, is_hitch }
 import ./pace { Pace }
-import ./rate { Rate, millisecond, second }
+import ./rate { Rate, exact_time, millisecond, second }
 
 const longest_gap = 200 * millisecond
 
@@ -137,9 +137,52 @@ fn group(found: [Hitch], gap_ticks: Int) -> List<List<Hitch>> {
   groups
 }
 
+// A late hitch is worse than one that isn't. After that the longer freeze is, and then the longer
+// jump.
+spec fn is_worse(one: Hitch, other: Hitch) -> Bool {
+  (ticks, other_ticks) = (one.to_tick - one.from_tick, other.to_tick - other.from_tick)
+  if one.is_late() != other.is_late() { return one.is_late() }
+  if ticks != other_ticks { return ticks > other_ticks }
+  one.next - one.held > other.next - other.held
+}
+
+// Of hitches that are equally bad, the earliest is the worst.
+spec fn is_worst(members: [Hitch], worst: Int) -> Bool {
+  0 <= worst < members.size
+    and (every at in 0..worst { is_worse(members[worst], members[at]) })
+    and (every hitch in members { not is_worse(hitch, members[worst]) })
+}
+
+// A stutter lasts from its first hitch to its last, and has its worst one's freeze.
+pub spec fn is_described(stutter: Stutter, rate: Rate) -> Bool {
+  opaque
+
+  claim if result { 0 <= stutter.worst < stutter.hitches.size }
+
+  members = stutter.hitches
+  if not is_worst(members, stutter.worst) { return false }
+  (first, worst, last) = (members[0], members[stutter.worst], members[members.size - 1])
+  stutter.freeze == exact_time(rate, worst.to_tick - worst.from_tick)
+    and stutter.start == exact_time(rate, min(first.due_tick, first.to_tick))
+    and stutter.end == exact_time(rate, last.to_tick)
+}
+
 fn describe(display: Display, pace: Pace, members: [Hitch]) -> Stutter {
+  claim result.hitches == members and is_described(result, display.rate)
+  claim result.cause == cause_of(display, pace, members[result.worst])
+
+  // No freeze is hidden behind a shorter one, or put down to bunching.
+  claim every hitch in members {
+    if hitch.is_late() {
+      result.cause != :bunching
+        and result.freeze >= exact_time(display.rate, hitch.to_tick - hitch.from_tick)
+    }
+  }
+
   var worst = 0
   for at, hitch in members {
+    invariant if at == 0 { worst == 0 } else { is_worst(members[..at], worst) }
+
     if severity(hitch) > severity(members[worst]) { worst = at }
   }
 
@@ -164,12 +207,41 @@ pub fn freeze_of(display: Display, hitch: Hitch) -> Int {
 
 // Why the frame after the held one was late, or none if it wasn't.
 pub fn miss_of(display: Display, pace: Pace, hitch: Hitch) -> Miss? {
+  spec recorded = display.recording.frames
+  claim (result is none) == (hitch.to_tick <= hitch.due_tick)
+
+  // The frame was due at the hitch's due tick, and is judged by what's usual in its own stretch.
+  claim if result is some(miss) {
+    miss.deadline == exact_time(display.rate, hitch.due_tick)
+      and miss == find_miss(
+        recorded[hitch.held],
+        recorded[hitch.held + 1],
+        miss.deadline,
+        pace.at(hitch.held + 1),
+      )
+  }
+
   if not hitch.is_late() { return none }
   frames = display.recording.frames
   deadline = display.rate.time_of(hitch.due_tick)
   find_miss(frames[hitch.held], frames[hitch.held + 1], deadline, pace.at(hitch.held + 1))
 }
 
+// The frame that gets the blame is the first that wasn't finished by the deadline.
+pub proof fn the_right_frame_is_blamed(display: Display, pace: Pace, hitch: Hitch) {
+  require is_hitch(display, pace, hitch) and hitch.is_late()
+  claim display.recording.frames[hitch.held].finish()
+    <= display.rate.time_of(hitch.due_tick)
+    < display.recording.frames[hitch.held + 1].finish()
+
+  skipped_frames_share_a_tick(display, hitch.held, hitch.next)
+}
+
 pub fn cause_of(display: Display, pace: Pace, hitch: Hitch) -> Cause {
+  claim (result == :bunching) == (hitch.to_tick <= hitch.due_tick)
+  claim if miss_of(display, pace, hitch) is some(miss) {
+    result == miss.cause() and miss.share(result) > 0
+  }
+
   miss_of(display, pace, hitch)?.cause() else :bunching
 }
