@@ -5,6 +5,10 @@
 // hitches that are left over are judder.
 import ./blame { Cause, Miss, find_miss }
 import ./display { Display, skipped_frames_share_a_tick }
+import ./grouping {
+  are_apart, has_followers, is_among, is_before, is_in_rough_stretch, is_led_by_spikes, is_rough,
+  is_run, is_stutter, is_whole, ticks_in,
+}
 import ./hitches { Hitch, are_in_order, find_hitches, is_hitch }
 import ./pace { Pace }
 import ./rate { Rate, exact_time, millisecond, second }
@@ -52,21 +56,47 @@ fn divide(found: [Hitch], rate: Rate) -> (List<List<Hitch>>, List<Hitch>) {
       or is_led_by_spikes(members, rate.tick_by(200 * millisecond))
   }
 
+  claim are_apart(result.0) and are_in_order(result.1)
+
+  claim every members in result.0 { is_stutter(members, found, rate) }
+
+  // No hitch is played down as judder unless it's in a rough stretch.
+  claim every hitch in result.1 { is_in_rough_stretch(hitch, found, rate) }
+
   gap_ticks = rate.tick_by(longest_gap)
   var groups = List<List<Hitch>>(), judder = List<Hitch>()
   runs = group(found, rate.tick_by(rough_gap))
+  prove gap_ticks == ticks_in(200, rate) and rate.tick_by(rough_gap) == ticks_in(1000, rate)
+  prove rate.tick_by(rough_length) == ticks_in(3000, rate)
   for at, run in runs {
     invariant is_permutation(
       groups.flat_map(members => members) + judder,
       runs[..at].flat_map(members => members),
     )
+    invariant are_apart(groups) and are_in_order(judder)
+    invariant every later in at..runs.size {
+      is_before(judder, runs[later]) and every members in groups { is_before(members, runs[later]) }
+    }
+
+    invariant every members in groups { is_stutter(members, found, rate) }
+    invariant every hitch in judder { is_in_rough_stretch(hitch, found, rate) }
 
     if length_in_ticks(run) > rate.tick_by(rough_length) {
       (spiked, left_over) = group_by_spikes(run, gap_ticks)
+      prove is_rough(run, found, rate)
+      prove every members in spiked { is_stutter(members, found, rate) } by {
+        grouping.a_rough_group_is_a_stutter(members, run, found, rate)
+      }
+
       groups.append(spiked)
       judder.append(left_over)
     } else {
-      groups.append(group(run, gap_ticks))
+      calm = group(run, gap_ticks)
+      prove every members in calm { is_stutter(members, found, rate) } by {
+        grouping.a_calm_group_is_a_stutter(members, run, found, rate)
+      }
+
+      groups.append(calm)
     }
   }
 
@@ -75,21 +105,19 @@ fn divide(found: [Hitch], rate: Rate) -> (List<List<Hitch>>, List<Hitch>) {
 
 fn length_in_ticks(run: [Hitch]) -> Int { run[run.size - 1].to_tick - run[0].first_bad_tick() }
 
-// The first hitch is a spike, and each of the others comes soon after an earlier spike.
-spec fn is_led_by_spikes(members: [Hitch], gap_ticks: Int) -> Bool {
-  first = members.first() else return false
-  first.is_spike and every later in 1..members.size {
-    any earlier in 0..later {
-      members[earlier].is_spike
-        and members[later].first_bad_tick() - members[earlier].to_tick <= gap_ticks
-    }
-  }
-}
-
 fn group_by_spikes(run: [Hitch], gap_ticks: Int) -> (List<List<Hitch>>, List<Hitch>) {
+  proved require are_in_order(run)
   claim is_permutation(result.0.flat_map(members => members) + result.1, run)
   claim every hitch in result.1 { not hitch.is_spike }
   claim every members in result.0 { is_led_by_spikes(members, gap_ticks) }
+  claim is_among(result.1, run) and every members in result.0 { is_among(members, run) }
+  claim are_apart(result.0) and are_in_order(result.1)
+  claim every members in result.0 { is_run(members, gap_ticks) }
+  claim every members in result.0 {
+    every spike in members {
+      if spike.is_spike { has_followers(members, spike, run, gap_ticks) }
+    }
+  }
 
   var groups = List<List<Hitch>>(), judder = List<Hitch>(), latest_spike: Hitch? = none
   for at, hitch in run {
@@ -99,6 +127,27 @@ fn group_by_spikes(run: [Hitch], gap_ticks: Int) -> (List<List<Hitch>>, List<Hit
       spike.is_spike and groups.size > 0 and groups[groups.size - 1].has(spike)
     }
 
+    invariant is_among(judder, run[..at])
+      and every members in groups { is_among(members, run[..at]) }
+    invariant are_apart(groups) and are_in_order(judder)
+    invariant every members in groups { is_run(members, gap_ticks) }
+    invariant every members in groups {
+      every spike in members {
+        if spike.is_spike { has_followers(members, spike, run[..at], gap_ticks) }
+      }
+    }
+
+    invariant every position, members in groups {
+      every spike in members {
+        if spike.is_spike {
+          latest_spike is some(latest)
+            and spike.to_tick <= latest.to_tick
+            and (position == groups.size - 1 or spike.to_tick + gap_ticks < latest.to_tick)
+        }
+      }
+    }
+
+    prove every members in groups { is_before(members, [hitch]) }
     if latest_spike is some(spike) and hitch.first_bad_tick() - spike.to_tick <= gap_ticks {
       groups[groups.size - 1].push(hitch)
     } else if hitch.is_spike {
@@ -123,12 +172,35 @@ fn group(found: [Hitch], gap_ticks: Int) -> List<List<Hitch>> {
     }
   }
 
+  claim every members in result { is_among(members, found) }
+  claim if are_in_order(found) {
+    are_apart(result) and every members in result {
+      is_run(members, gap_ticks) and is_whole(members, found, gap_ticks)
+    }
+  }
+
   var groups = List<List<Hitch>>(), from = 0
   for at, hitch in found {
     invariant 0 <= from <= at and groups.flat_map(members => members) == found[..from]
+    invariant if 0 < from < found.size {
+      found[from].first_bad_tick() - found[from - 1].to_tick > gap_ticks
+    }
+
+    invariant if are_in_order(found) {
+      every members in groups { is_whole(members, found, gap_ticks) }
+    }
+
+    invariant every members in groups { is_among(members, found[..from]) }
+    invariant every later in from + 1..min(at + 1, found.size) {
+      found[later].first_bad_tick() - found[later - 1].to_tick <= gap_ticks
+    }
 
     is_last = at + 1 == found.size or found[at + 1].first_bad_tick() - hitch.to_tick > gap_ticks
     if is_last {
+      prove if are_in_order(found) { is_whole(found[from..at + 1], found, gap_ticks) } by {
+        grouping.a_slice_between_gaps_is_whole(found, from, at + 1, gap_ticks)
+      }
+
       groups.push(found[from..at + 1])
       from = at + 1
     }

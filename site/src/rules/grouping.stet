@@ -1,0 +1,159 @@
+// README.md's definitions of a stutter and a rough stretch, for the claims in stutters.stet. None
+// of this is built, and it shares no constant with the code that it judges.
+import ./hitches { Hitch, are_in_order }
+import ./rate { Rate }
+
+// How many whole ticks fit in a time.
+pub spec fn ticks_in(milliseconds: Int, rate: Rate) -> Int {
+  milliseconds * rate.centihertz / 100_000
+}
+
+pub spec fn is_among(part: [Hitch], whole: [Hitch]) -> Bool {
+  every hitch in part { whole.has(hitch) }
+}
+
+pub spec fn is_before(earlier: [Hitch], later: [Hitch]) -> Bool {
+  every one in earlier {
+    every other in later { one.to_tick < other.first_bad_tick() }
+  }
+}
+
+pub spec fn are_apart(groups: [List<Hitch>]) -> Bool {
+  every later in 0..groups.size {
+    every earlier in 0..later { is_before(groups[earlier], groups[later]) }
+  }
+}
+
+// Each hitch comes after the one before it, by at most `gap_ticks`.
+pub spec fn is_run(members: [Hitch], gap_ticks: Int) -> Bool {
+  members.size > 0 and are_in_order(members) and every at in 1..members.size {
+    members[at].first_bad_tick() - members[at - 1].to_tick <= gap_ticks
+  }
+}
+
+pub spec fn is_rough(run: [Hitch], found: [Hitch], rate: Rate) -> Bool {
+  is_among(run, found)
+    and is_run(run, ticks_in(1000, rate))
+    and run[run.size - 1].to_tick - run[0].first_bad_tick() > ticks_in(3000, rate)
+}
+
+pub spec fn is_in_rough_stretch(hitch: Hitch, found: [Hitch], rate: Rate) -> Bool {
+  opaque
+
+  any run: List<Hitch> { run.has(hitch) and is_rough(run, found, rate) }
+}
+
+// `members` has each hitch of `found` that comes at most `gap_ticks` after `leader`.
+pub spec fn has_followers(members: [Hitch], leader: Hitch, found: [Hitch], gap_ticks: Int) -> Bool {
+  every hitch in found {
+    if 0 < hitch.first_bad_tick() - leader.to_tick <= gap_ticks { members.has(hitch) }
+  }
+}
+
+// No hitch of `found` is left out of the run, yet within `gap_ticks` of one that's in it.
+pub spec fn is_whole(run: [Hitch], found: [Hitch], gap_ticks: Int) -> Bool {
+  every one in found {
+    every other in found {
+      if 0 < other.first_bad_tick() - one.to_tick <= gap_ticks { run.has(one) == run.has(other) }
+    }
+  }
+}
+
+// The first hitch is a spike, and each of the others comes soon after an earlier spike.
+pub spec fn is_led_by_spikes(members: [Hitch], gap_ticks: Int) -> Bool {
+  first = members.first() else return false
+  first.is_spike and every later in 1..members.size {
+    any earlier in 0..later {
+      members[earlier].is_spike
+        and members[later].first_bad_tick() - members[earlier].to_tick <= gap_ticks
+    }
+  }
+}
+
+// In a rough stretch, a stutter is a spike and all that follows its spikes. Elsewhere it's all that
+// follows any of its hitches.
+pub spec fn is_stutter(members: [Hitch], found: [Hitch], rate: Rate) -> Bool {
+  opaque
+
+  gap_ticks = ticks_in(200, rate)
+  is_run(members, gap_ticks) and every hitch in members {
+    if is_in_rough_stretch(hitch, found, rate) {
+      is_led_by_spikes(members, gap_ticks)
+        and (not hitch.is_spike or has_followers(members, hitch, found, gap_ticks))
+    } else {
+      has_followers(members, hitch, found, gap_ticks)
+    }
+  }
+}
+
+proof fn runs_that_meet_are_one(
+  other: [Hitch],
+  run: [Hitch],
+  found: [Hitch],
+  gap_ticks: Int,
+  at: Int,
+) {
+  require is_run(other, gap_ticks) and is_among(other, found) and is_whole(run, found, gap_ticks)
+  require 0 <= at < other.size
+  claim run.has(other[at]) == run.has(other[0])
+
+  if at > 0 { runs_that_meet_are_one(other, run, found, gap_ticks, at - 1) }
+}
+
+proof fn a_short_run_is_not_rough(hitch: Hitch, run: [Hitch], found: [Hitch], rate: Rate) {
+  require run.has(hitch) and are_in_order(run) and is_whole(run, found, ticks_in(1000, rate))
+  require run[run.size - 1].to_tick - run[0].first_bad_tick() <= ticks_in(3000, rate)
+  claim not is_in_rough_stretch(hitch, found, rate)
+
+  prove every other: List<Hitch> {
+    if is_rough(other, found, rate) { not other.has(hitch) }
+  } by {
+    prove every at in 0..other.size { run.has(other[at]) == run.has(other[0]) } by {
+      runs_that_meet_are_one(other, run, found, ticks_in(1000, rate), at)
+    }
+
+    prove not (run.has(other[0]) and run.has(other[other.size - 1]))
+  }
+}
+
+pub proof fn a_rough_group_is_a_stutter(
+  members: [Hitch],
+  run: List<Hitch>,
+  found: [Hitch],
+  rate: Rate,
+) {
+  require is_rough(run, found, rate) and is_whole(run, found, ticks_in(1000, rate))
+  require is_among(members, run) and is_run(members, ticks_in(200, rate))
+  require is_led_by_spikes(members, ticks_in(200, rate))
+  require every hitch in members {
+    not hitch.is_spike or has_followers(members, hitch, run, ticks_in(200, rate))
+  }
+
+  claim is_stutter(members, found, rate)
+
+  prove every hitch in members { is_in_rough_stretch(hitch, found, rate) }
+}
+
+pub proof fn a_calm_group_is_a_stutter(members: [Hitch], run: [Hitch], found: [Hitch], rate: Rate) {
+  require is_among(run, found)
+    and is_run(run, ticks_in(1000, rate))
+    and is_whole(run, found, ticks_in(1000, rate))
+  require run[run.size - 1].to_tick - run[0].first_bad_tick() <= ticks_in(3000, rate)
+  require is_among(members, run)
+    and is_run(members, ticks_in(200, rate))
+    and is_whole(members, run, ticks_in(200, rate))
+  claim is_stutter(members, found, rate)
+
+  prove every hitch in members { not is_in_rough_stretch(hitch, found, rate) } by {
+    a_short_run_is_not_rough(hitch, run, found, rate)
+  }
+}
+
+pub proof fn a_slice_between_gaps_is_whole(found: [Hitch], from: Int, to: Int, gap_ticks: Int) {
+  require are_in_order(found) and 0 <= from < to <= found.size
+  require from == 0 or found[from].first_bad_tick() - found[from - 1].to_tick > gap_ticks
+  require to == found.size or found[to].first_bad_tick() - found[to - 1].to_tick > gap_ticks
+  claim is_whole(found[from..to], found, gap_ticks)
+
+  prove every at in 0..found.size { found[from..to].has(found[at]) == (from <= at < to) }
+}
