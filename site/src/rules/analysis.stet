@@ -1,10 +1,10 @@
 // All that the page works out from a recording at one refresh rate.
 import ./display { Display, Tally }
-import ./hitches { Hitch }
+import ./hitches { Hitch, find_hitches, is_spike_by_times, is_hitch, is_plainly_frozen }
 import ./pace { Pace }
 import ./patterns { Pattern, find_patterns }
 import ./rate { Rate }
-import ./stutters { Stutter, find_stutters }
+import ./stutters { Stutter, are_made_of, cause_of, find_stutters }
 
 pub data Analysis {
   tally: Tally,
@@ -15,8 +15,28 @@ pub data Analysis {
 
 pub fn analyze(display: Display, pace: Pace) -> Analysis {
   claim result.tally.shown + result.tally.skipped == display.recording.frames.size
+  claim result.tally == display.tally()
+  claim are_made_of(result.stutters, result.judder, find_hitches(display, pace), display.rate)
+  claim every stutter in result.stutters {
+    stutter.cause == cause_of(display, pace, stutter.worst_hitch())
+  }
+
+  // Every hitch on screen is in exactly one stutter or is judder, and nothing else is in either.
+  spec reported = result.stutters.flat_map(stutter => stutter.hitches) + result.judder
+  claim every hitch: Hitch {
+    reported.count_of(hitch) == (if is_hitch(display, pace, hitch) { 1 } else { 0 })
+  }
+
+  // A spike is never judder.
+  claim every hitch in result.judder { not is_spike_by_times(display, pace, hitch) }
+
+  // A session with a plain freeze is never called smooth.
+  claim if result.stutters.is_empty() and result.judder.is_empty() {
+    every frame in 0..display.frame_count() - 1 { not is_plainly_frozen(display, pace, frame) }
+  }
 
   found = find_stutters(display, pace)
+  prove every hitch in found.judder { is_hitch(display, pace, hitch) }
   Analysis {
     tally: display.tally(),
     patterns: find_patterns(found.stutters, display.rate),

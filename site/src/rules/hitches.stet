@@ -54,7 +54,17 @@ pub spec fn is_on_screen(display: Display, hitch: Hitch) -> Bool {
     and every between in hitch.held + 1..hitch.next { not is_shown(display, between) }
 }
 
-// README.md's definitions of a hitch, of when its frame was due, and of a spike.
+// README.md's definition of a spike, which goes by the recorded times and not by the hitch's flag.
+pub spec fn is_spike_by_times(display: Display, pace: Pace, hitch: Hitch) -> Bool {
+  opaque
+
+  held = display.recording.frames.get(hitch.held) else return false
+  late = display.recording.frames.get(hitch.held + 1) else return false
+  wait = late.handover + late.gpu - (held.handover + held.gpu)
+  hitch.to_tick > hitch.due_tick and 2 * wait > 3 * pace.intervals_near(hitch.held).1
+}
+
+// README.md's definitions of a hitch, and of when its frame was due.
 pub spec fn is_hitch(display: Display, pace: Pace, hitch: Hitch) -> Bool {
   opaque
 
@@ -62,23 +72,23 @@ pub spec fn is_hitch(display: Display, pace: Pace, hitch: Hitch) -> Bool {
     is_on_screen(display, hitch) and hitch.from_tick < hitch.due_tick
   }
 
+  claim if result { hitch.is_spike == is_spike_by_times(display, pace, hitch) }
+
   if not is_on_screen(display, hitch) { return false }
   (shortest, longest) = pace.intervals_near(hitch.held)
   tick = display.rate.interval()
   stays_too_long = not is_explained(hitch.to_tick - hitch.from_tick, tick, longest)
   jumps_too_far = not is_explained(hitch.next - hitch.held, max(shortest, 1), tick)
-  (held, late) = (display.recording.frames[hitch.held], display.recording.frames[hitch.held + 1])
-  wait = late.handover + late.gpu - (held.handover + held.gpu)
 
   (stays_too_long or jumps_too_far)
     and is_explained(hitch.due_tick - hitch.from_tick, tick, longest)
     and not is_explained(hitch.due_tick + 1 - hitch.from_tick, tick, longest)
-    and hitch.is_spike == (stays_too_long and 2 * wait > 3 * longest)
+    and hitch.is_spike == is_spike_by_times(display, pace, hitch)
 }
 
 // What any player would see, whatever the exact limits are: a frame that repeats until it has been
 // on screen for twice its usual time.
-spec fn is_plainly_frozen(display: Display, pace: Pace, frame: Int) -> Bool {
+pub spec fn is_plainly_frozen(display: Display, pace: Pace, frame: Int) -> Bool {
   ticks = first_tick_of(display, frame + 1) - first_tick_of(display, frame)
   ticks >= 2 and ticks * display.rate.interval() >= 2 * pace.intervals_near(frame).1
 }
@@ -86,11 +96,13 @@ spec fn is_plainly_frozen(display: Display, pace: Pace, frame: Int) -> Bool {
 pub fn find_hitches(display: Display, pace: Pace) -> List<Hitch> {
   claim are_in_order(result)
 
-  // Each hitch that's reported is real, and each real one is reported.
+  // Each hitch that's reported is real, and each real one is reported, just once.
   claim every hitch in result { is_hitch(display, pace, hitch) }
   claim every hitch: Hitch {
     if is_hitch(display, pace, hitch) { result.has(hitch) }
   }
+
+  claim every hitch: Hitch { result.count_of(hitch) <= 1 }
 
   // No plain freeze is hidden.
   claim every frame in 0..display.frame_count() - 1 {

@@ -36,9 +36,36 @@ pub fn Stutter.skipped(self) -> Int { @hitches.sum(hitch => hitch.skipped()) }
 
 pub data Found { stutters: List<Stutter>, judder: List<Hitch> }
 
+// The stutters and the judder are `found`, divided up as README.md says.
+pub spec fn are_made_of(stutters: [Stutter], judder: [Hitch], found: [Hitch], rate: Rate) -> Bool {
+  is_permutation(stutters.flat_map(stutter => stutter.hitches) + judder, found)
+    and (every hitch in judder {
+      not hitch.is_spike and is_in_rough_stretch(hitch, found, rate)
+    })
+    and (every stutter in stutters {
+      is_stutter(stutter.hitches, found, rate) and is_described(stutter, rate)
+    })
+    and are_in_turn(stutters)
+}
+
+pub spec fn are_in_turn(stutters: [Stutter]) -> Bool {
+  every later in 0..stutters.size {
+    every earlier in 0..later {
+      is_before(stutters[earlier].hitches, stutters[later].hitches)
+    }
+  }
+}
+
 pub fn find_stutters(display: Display, pace: Pace) -> Found {
+  claim are_made_of(result.stutters, result.judder, find_hitches(display, pace), display.rate)
+  claim every stutter in result.stutters {
+    stutter.cause == cause_of(display, pace, stutter.hitches[stutter.worst])
+  }
+
   (groups, judder) = divide(find_hitches(display, pace), display.rate)
-  Found { stutters: groups.map(members => describe(display, pace, members)), judder }
+  stutters = groups.map(members => describe(display, pace, members))
+  proof flat_map_same(stutters, stutter => stutter.hitches, groups, members => members)
+  Found { stutters, judder }
 }
 
 // Returns the hitches of each stutter, and then the judder.
