@@ -2,16 +2,17 @@
 import ./display { Display, Tally }
 import ./hitches { Hitch, find_hitches, is_spike_by_times, is_hitch, is_plainly_frozen }
 import ./pace { Pace }
-import ./patterns { Pattern, find_patterns }
+import ./patterns { Pattern, are_patterns, find_patterns }
 import ./rate { Rate }
 import ./stutters { Stutter, are_made_of, cause_of, find_stutters }
 
-pub data Analysis {
-  tally: Tally,
-  stutters: List<Stutter>,
-  judder: List<Hitch>,
-  patterns: List<Pattern>,
+pub type Analysis {
+  pub readonly tally: Tally,
+  pub readonly stutters: List<Stutter>,
+  pub readonly judder: List<Hitch>,
+  pub readonly patterns: List<Pattern>,
 }
+  claim are_patterns(@patterns, @stutters)
 
 pub fn analyze(display: Display, pace: Pace) -> Analysis {
   claim result.tally.shown + result.tally.skipped == display.recording.frames.size
@@ -52,6 +53,9 @@ pub fn Analysis.worst(self, group: Group) -> Int? {
 
 // The pattern that a stutter belongs to, if there is one.
 pub fn Analysis.pattern_of(self, stutter: Int) -> Int? {
+  claim every at, pattern in @patterns { (result == at) == pattern.members.has(stutter) }
+  claim if result is some(at) { 0 <= at < @patterns.size }
+
   try @patterns.find_where(pattern => {
     pattern.members.get(pattern.members.partition_point(member => member < stutter)) == stutter
   })

@@ -60,3 +60,28 @@ test "small hitches just before each spike don't hide its beat" {
   )
   expect found == [Pattern { cause: :processor, period: second, members: [0, 1, 2, 3, 4, 5] }]
 }
+
+// Finding no pattern at all would keep every claim, so this makes sure that a clear one is found.
+test "a steady beat is found whole, whatever its cause and whatever other causes do" (
+  cause: Cause,
+  gap: u8,
+  extra: u8,
+  others: List<(u16, Cause)>,
+) {
+  // The beat has the even seconds and the others have the odd ones, so that no two stutters meet.
+  period = 2 * (Int(gap) + 1)
+  steady = beat(cause, 0, period, 5 + Size(extra))
+  noise =
+    Map.of(others, other => (2 * Int(other.0) + 1, other.1)).map((time, other) => (time, other))
+  found = patterns_in(steady + noise.filter(event => event.1 != cause))
+  expect found
+      .filter(pattern => pattern.cause == cause)
+      .map(pattern => (pattern.period, pattern.members.size))
+    == [(period * second, steady.size)]
+}
+
+test "a beat that resumes with another period is another pattern" {
+  found = patterns_in(beat(:processor, 0, 10, 7) + beat(:processor, 1001, 11, 6))
+  expect found.map(pattern => (pattern.period / second, Int(pattern.members.size)))
+    == [(10, 7), (11, 6)]
+}

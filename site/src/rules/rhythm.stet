@@ -21,25 +21,92 @@ const false_runs = 0.01
 // `members` are positions in the list of times.
 pub data Run { period: Int, members: List<Int> }
 
-// `times` are in order, and each may be off by as much as `precision`.
+pub spec fn is_ascending(values: [Int]) -> Bool {
+  every later in 0..values.size {
+    every earlier in 0..later { values[earlier] < values[later] }
+  }
+}
+
+// Five or more positions in a list of `count` events, in order, with none repeated.
+pub spec fn are_five_or_more(members: [Int], count: Int) -> Bool {
+  members.size >= 5 and is_ascending(members) and every member in members { 0 <= member < count }
+}
+
+pub spec fn are_disjoint(one: [Int], other: [Int]) -> Bool {
+  every member in one { not other.has(member) }
+}
+
+// Each of the times may be off by as much as `precision`.
 pub fn find_runs(times: [Int], precision: Int) -> List<Run> {
+  proved require is_ascending(times) and precision >= 0
+  claim every run in result { run.period > 0 and are_five_or_more(run.members, times.size) }
+  claim every later in 0..result.size {
+    every earlier in 0..later { are_disjoint(result[earlier].members, result[later].members) }
+  }
+
   var runs = List<Run>(), free = times.list(), first = 0
   while first + fewest_events <= free.size {
+    invariant first >= 0 and is_ascending(free) and every time in free { times.has(time) }
+    invariant every found in runs {
+      found.period > 0 and are_five_or_more(found.members, times.size)
+    }
+
+    invariant every found in runs {
+      every member in found.members { not free.has(times[member]) }
+    }
+
+    invariant every later in 0..runs.size {
+      every earlier in 0..later { are_disjoint(runs[earlier].members, runs[later].members) }
+    }
+
     run = best_run_from(free, first, precision) else {
       first += 1
       continue
     }
 
     taken = run.members.map(member => free[member])
-    members = taken.map(time => Int(times.partition_point(other => other < time)))
-    runs.push(Run { period: run.period, members })
-    for member in reverse run.members { _ = free.remove(member) }
+    runs.push(Run { period: run.period, members: positions_in(times, taken) })
+    remove_each(edit free, run.members)
   }
 
   runs
 }
 
+fn positions_in(times: [Int], wanted: [Int]) -> List<Int> {
+  proved require is_ascending(times)
+    and is_ascending(wanted)
+    and every time in wanted { times.has(time) }
+  claim result.size == wanted.size
+    and every at, position in result { times.get(position) == wanted[at] }
+  claim is_ascending(result)
+
+  wanted.map(time => Int(times.partition_point(other => other < time)))
+}
+
+fn remove_each(edit times: List<Int>, positions: [Int]) {
+  proved require is_ascending(times) and are_five_or_more(positions, times.size)
+  claim is_ascending(times) and every time in times { (old times).has(time) }
+  claim every position in positions { not times.has((old times)[position]) }
+
+  for at, position in reverse positions {
+    invariant is_ascending(times) and every time in times { (old times).has(time) }
+    invariant (positions.get(at) else (old times).size) <= times.size
+    invariant every kept in 0..(positions.get(at) else (old times).size) {
+      times[kept] == (old times)[kept]
+    }
+
+    invariant every gone in positions[at..] { not times.has((old times)[gone]) }
+
+    _ = times.remove(position)
+  }
+}
+
 fn best_run_from(times: [Int], first: Int, precision: Int) -> Run? {
+  proved require is_ascending(times) and 0 <= first < times.size and precision >= 0
+  claim if result is some(kept) {
+    kept.period > 0 and are_five_or_more(kept.members, times.size)
+  }
+
   var guesses = List<Int>()
   for time in times[first + 1..min(first + 1 + neighbors_tried, times.size)] {
     guesses.append(divisions(time - times[first], divisions_tried))
@@ -62,6 +129,11 @@ fn best_run_from(times: [Int], first: Int, precision: Int) -> Run? {
 fn divisions(gap: Int, count: Size) -> List<Int> { List.filled_by(count, at => gap / (at + 1)) }
 
 fn most_surprising(times: [Int], first: Int, guesses: [Int], precision: Int) -> Run? {
+  proved require is_ascending(times) and 0 <= first < times.size and precision >= 0
+  claim if result is some(kept) {
+    kept.period > 0 and are_five_or_more(kept.members, times.size)
+  }
+
   // The more guesses there are in all, the more surprising a run has to be.
   var to_beat = (F64(times.size * neighbors_tried * divisions_tried) / false_runs).ln()
   var best: Run? = none
@@ -77,6 +149,11 @@ fn most_surprising(times: [Int], first: Int, guesses: [Int], precision: Int) -> 
 // A period that was guessed from one gap is rough, so this follows it, measures it and follows
 // again.
 fn settle(times: [Int], first: Int, guess: Int, precision: Int) -> Run? {
+  proved require is_ascending(times) and 0 <= first < times.size and precision >= 0
+  claim if result is some(kept) {
+    kept.period > 0 and are_five_or_more(kept.members, times.size)
+  }
+
   if guess <= 2 * precision { return none }
   trial = follow(times, first, guess, tolerance(guess, precision), trial_size)
   if trial.size < fewest_events { return none }
@@ -89,7 +166,11 @@ fn settle(times: [Int], first: Int, guess: Int, precision: Int) -> Run? {
 }
 
 fn mean_period(times: [Int], members: [Int], rough_period: Int) -> Int {
+  proved require is_ascending(times) and are_five_or_more(members, times.size) and rough_period > 0
+  claim result > 0
+
   gaps = gaps_between(times, members)
+  prove every gap in gaps { 0 <= beats_in(gap, rough_period) <= gap }
   gaps.sum() / gaps.sum(gap => beats_in(gap, rough_period))
 }
 
@@ -103,8 +184,15 @@ spec fn is_on_beat(gap: Int, period: Int, slack: Int) -> Bool {
 }
 
 fn follow(times: [Int], first: Int, period: Int, slack: Int, limit: Int) -> List<Int> {
+  proved require is_ascending(times) and 0 <= first < times.size and 0 <= slack < period
+  claim is_ascending(result) and every member in result { 0 <= member < times.size }
+
   var members: List<Int> = [first], latest = first
   while members.size < limit and next_on_beat(times, times[latest], period, slack) is some(next) {
+    invariant is_ascending(members)
+      and 0 <= latest < times.size
+      and every member in members { 0 <= member <= latest }
+
     members.push(next)
     latest = next
   }
