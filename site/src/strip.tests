@@ -116,3 +116,10 @@ test "a click on judder explains it, and the steps lead on to the stutters" {
   click_along(tab, ".group > svg", 0.201)
   expect tab.texts(css("#position")) == ["Stutter 1 of 1, at 0:03.020"]
 }
+
+test "a pattern keeps its period when one of its stutters comes a little late" {
+  // The processor spikes at each odd second, except that the last spike is 100 ms late.
+  spikes = List.filled_by(11, at => (50 + at * 100 + (if at == 10 { 5 } else { 0 }), 40, 7))
+  tab = open_with(timings.write(spiked(1100, spikes)), rate: 100)
+  expect tab.texts(css(".group")) == ["Processor: Every 2.0 s ×10", "Irregular ×1"]
+}

@@ -65,11 +65,29 @@ pub fn find_runs(times: [Int], precision: Int) -> List<Run> {
     }
 
     taken = run.members.map(member => free[member])
-    runs.push(Run { period: run.period, members: positions_in(times, taken) })
+    runs.push(Run { period: slowest_period(free, run), members: positions_in(times, taken) })
     remove_each(edit free, run.members)
   }
 
   runs
+}
+
+// Half of a beat's period fits it too, and is stricter. So it can win just by leaving out an event
+// that's a little off, though nothing ever falls on its other beats.
+fn slowest_period(times: [Int], run: Run) -> Int {
+  proved require is_ascending(times)
+    and are_five_or_more(run.members, times.size)
+    and run.period > 0
+  claim result > 0
+
+  gaps = gaps_between(times, run.members)
+  for factor in reverse 2..=most_beats {
+    if gaps.all(gap => beats_in(gap, run.period) % factor == 0) {
+      return mean_period(times, run.members, factor * run.period)
+    }
+  }
+
+  run.period
 }
 
 fn positions_in(times: [Int], wanted: [Int]) -> List<Int> {

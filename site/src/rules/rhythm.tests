@@ -69,3 +69,25 @@ test "random events seldom make a run, however many there are" {
     List.filled_by(50, seed => runs_in(noise(seed, mean_gap, count))).count(runs => runs.size > 0)
   expect fooled <= 1
 }
+
+test "an event is on the beat if it's off by a twentieth of the period, or by a tick" {
+  // A short run may be more surprising without such an event, so this one is long.
+  (period, error, size) = each((2000, 100, 61), (2000, 101, 60), (250, 17, 61), (250, 18, 60))
+  last = 60 * period + error * each(-1, 1)
+  expect runs_in(beat(0, period, 60) + [last]).map(run => run.1) == [size]
+}
+
+test "one event that's a little off the beat doesn't halve the period" {
+  expect runs_in(beat(0, 2000, 10) + [each(19_900, 20_100)]) == [(2000, 10)]
+}
+
+test "whichever event is off the beat, and by however much, a run has the beat's period" {
+  (period, count) = (each(600, 2000, 300_000), each(6, 8, 12, 20))
+  for stray in 0..count {
+    for thousandths in [-100, -50, -30, -10, 5, 20, 40, 50, 70] {
+      var times = beat(0, period, count)
+      times[stray] += period * thousandths / 1000
+      for (found, _) in runs_in(times) { expect 20 * (found - period).abs() <= period }
+    }
+  }
+}
