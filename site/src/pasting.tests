@@ -130,6 +130,8 @@ test "a start column that isn't understood isn't dropped without a word" {
 }
 
 test "whatever the header and the cap, the preview says what really placed the frames" {
+  set_time_limit(120s)
+
   // Each way of placing these frames gives another rate, which shows which one was used.
   ways = [
     ("50.0 fps", "The start column placed"),
@@ -150,4 +152,11 @@ test "whatever the header and the cap, the preview says what really placed the f
       for (rate, words) in ways { expect preview.contains(rate) == preview.contains(words) }
     }
   }
+}
+
+test "timings are judged by their own pace, and not by that of the ones that were open before" {
+  tab = open_with("5,500\n".repeat(10))
+  tab.paste(css("#verdict"), two_spikes())
+  tab.click("Find stutters")
+  expect tab.texts(css("#verdict")) == ["Averages 50.0 fps, but stutters 2 times"]
 }

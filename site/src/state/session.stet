@@ -14,6 +14,9 @@ pub var own = saved.own()
 pub var sample = if @own is none { some(saved.sample() else :open_world) } else { saved.sample() }
 pub var display = Display { recording: load(), rate: saved.rate() else hertz(60) }
 
+// Someone's own timings are shown just as they were kept.
+tested claim if @sample is none { @own?.recording == @display.recording }
+
 pub live pace = Pace.of(@display.recording)
 pub live analysis = analyze(@display, @pace)
 pub live whole = Span { from: 0, to: @display.duration() }
@@ -41,6 +44,9 @@ pub fn keep_own(name: Str, recording: Recording) {
 }
 
 pub fn set_rate(rate: Rate) {
+  claim @display.rate == rate and identical(@display.recording, old @display.recording)
+  claim identical(@own, old @own) and @sample == old @sample
+
   @display.set_rate(rate)
   saved.keep_rate(rate)
 }
