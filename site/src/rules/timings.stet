@@ -2,7 +2,7 @@
 import csv
 import ./columns { Columns, Names }
 import ./rate { Rate, millisecond, second }
-import ./recording { Micros, Recording }
+import ./recording { Frame, Micros, Recording }
 
 // This bounds every time, so that no later sum can overflow.
 const longest_session = 24 * 3600 * second
@@ -45,6 +45,25 @@ data Row { line: Int, start: Micros?, cpu: Micros, gpu: Micros }
 // free, or with a `cap`, at the first beat of the game's limiter after that.
 pub fn parse(text: Str, cap: Rate? = none) -> Parsed {
   (rows, names) = read_rows(text) catch csv.ParseError(error) { fail Problem.malformed(error.line) }
+  recording = lay_out(rows, cap)
+  placement: Placement = match (rows[0].start, cap) {
+    (some(_), _) => :start_column
+    (none, some(_)) => :frame_cap
+    (none, none) => :back_to_back
+  }
+
+  Parsed { recording, placement, names }
+}
+
+fn lay_out(rows: [Row], cap: Rate?) -> Recording {
+  // Each row becomes one frame with the times that it gave, and starts count from the first.
+  claim if succeeds {
+    result.frames.size == rows.size
+      and every at, row in rows { has_times_of(result.frames[at], row, rows[0]) }
+  }
+
+  claim if succeeds { result.last().finish() <= 86_400_000_000 }
+
   first = rows.first() else fail Problem.no_frames
   if first.cpu + first.gpu > longest_session { fail Problem.too_long(first.line) }
 
@@ -65,13 +84,15 @@ pub fn parse(text: Str, cap: Rate? = none) -> Parsed {
   processor_time = rows[..rows.size - 1].sum(row => i128(row.cpu))
   if processor_time > 10 * recording.last().start { fail Problem.starts_too_close }
 
-  placement: Placement = match (first.start, cap) {
-    (some(_), _) => :start_column
-    (none, some(_)) => :frame_cap
-    (none, none) => :back_to_back
+  recording
+}
+
+spec fn has_times_of(frame: Frame, row: Row, first: Row) -> Bool {
+  if (first.start, row.start) is (some(origin), some(start)) and frame.start != start - origin {
+    return false
   }
 
-  Parsed { recording, placement, names }
+  frame.cpu == row.cpu and frame.gpu == row.gpu
 }
 
 fn next_start(recording: Recording, cap: Rate?) -> Int {

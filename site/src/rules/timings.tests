@@ -62,6 +62,25 @@ test "a recording that's written reads back the same" (timings: List<(u16, u16, 
   expect parse(write(drawn(timings))).recording == drawn(timings)
 }
 
+test "a reload reads back whatever was accepted, even frames that overlap" (
+  rows: List<(u16, u16, u16)>,
+) {
+  var text = "start,cpu,gpu\n", start = 1_800_000_000_000
+  for (gap, cpu, gpu) in rows {
+    start += gap
+    text.add("{start},{cpu}.001,{gpu}.999\n")
+  }
+
+  parsed = parse(text) catch problem {
+    expect problem == (if rows.is_empty() { Problem.no_frames } else { :starts_too_close })
+    return
+  }
+
+  expect parsed.recording.frames.map(frame => (Int(frame.cpu), Int(frame.gpu)))
+    == rows.map(row => (Int(row.1) * 1000 + 1, Int(row.2) * 1000 + 999))
+  expect parse(write(parsed.recording)).recording == parsed.recording
+}
+
 test "extreme timings that are accepted can be analyzed" {
   recording =
     parse(each("0,0", "0,0\n0,0\n0,0", "0,0\n0,0\n0,0\n0,86400000", "86400000,0\n0,0")).recording
