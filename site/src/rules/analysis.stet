@@ -4,6 +4,7 @@ import ./hitches { Hitch, find_hitches, is_spike_by_times, is_hitch, is_plainly_
 import ./pace { Pace }
 import ./patterns { Pattern, are_patterns, find_patterns }
 import ./rate { Rate }
+import ./rhythm { is_ascending }
 import ./stutters { Stutter, are_made_of, cause_of, find_stutters }
 
 pub type Analysis {
@@ -48,6 +49,14 @@ pub fn analyze(display: Display, pace: Pace) -> Analysis {
 
 // The position of a group's stutter with the longest freeze, or of the earliest if several tie.
 pub fn Analysis.worst(self, group: Group) -> Int? {
+  claim (result is none) == @members(group).is_empty()
+  claim if result is some(worst) {
+    @members(group).has(worst) and every at in @members(group) {
+      @stutters[at].freeze < @stutters[worst].freeze
+        or (@stutters[at].freeze == @stutters[worst].freeze and at >= worst)
+    }
+  }
+
   @members(group).max_by(at => (@stutters[at].freeze, -at))
 }
 
@@ -64,7 +73,20 @@ pub fn Analysis.pattern_of(self, stutter: Int) -> Int? {
 // A choice among the stutters: all of them, those of one pattern, or those of none.
 pub type Group = all | pattern(Int) | irregular
 
+spec fn is_in_group(analysis: Analysis, stutter: Int, group: Group) -> Bool {
+  if not (0 <= stutter < analysis.stutters.size) { return false }
+  match group {
+    :all => true
+    :pattern(at) => analysis.patterns.get(at) is some(pattern) and pattern.members.has(stutter)
+    :irregular => every pattern in analysis.patterns { not pattern.members.has(stutter) }
+  }
+}
+
 pub fn Analysis.members(self, group: Group) -> List<Int> {
+  // Each stutter is in just one of the rows under the strip.
+  claim is_ascending(result)
+  claim every stutter: Int { result.has(stutter) == is_in_group(self, stutter, group) }
+
   positions = List.filled_by(@stutters.size, at => Int(at))
   match group {
     :all => positions
