@@ -35,3 +35,17 @@ test "each awaited frame leads to its hitch, whether that's in a stutter or is j
       == found.first_where(hitch => hitch.held < frame <= hitch.next)
   }
 }
+
+test "a click picks the longest hitch within reach, and judder only if no stutter is near" {
+  // Frame 124 judders from 2500 to 2540 ms, and frames 149 and 199 freeze from 3000 and 4000 ms.
+  slips = List.filled_by(9, at => (50 + at * 25, 5, 16))
+  recording = spiked(500, [(150, 55, 7), (200, 75, 7)] + slips)
+  analysis = analyze(at_50_hz(recording), Pace.of(recording))
+  for (time, reach, held) in [
+    (2990, 10, 149), (2989, 10, -1), (2550, 10, 124), (2551, 10, -1), (2520, 480, 149),
+    (3000, 1000, 199), (2300, 300, 124),
+  ] {
+    found = analysis.hitch_near(:all, hertz(50), time * 1000, reach * 1000)
+    expect (found?.held else -1) == held
+  }
+}

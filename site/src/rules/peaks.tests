@@ -19,3 +19,29 @@ test "a chart is tall enough for its bars, but not for a loading screen" {
   expect ceiling([16_666, 90_000], 16_666) == 160_000
   expect ceiling([16_666, 9_000_000], 16_666) == 320_000
 }
+
+test "each column's bar is the longest spike of its cause that touches it" (
+  drawn_spikes: List<(u8, u8, Cause)>,
+  cause: Cause,
+) {
+  (span, columns) = (Span { from: 40, to: 240 }, each(1, 7, 200))
+  spikes =
+    drawn_spikes.map(spike => Spike { start: spike.0, length: Int(spike.1) + 1, cause: spike.2 })
+  expect of_spikes(spikes, cause, span, columns) == List.filled_by(columns, at => {
+    column = span.column(at, columns)
+    touching = spikes.filter(
+      spike => spike.cause == cause
+        and spike.start < column.to
+        and column.from < spike.start + spike.length
+    )
+    touching.map(spike => spike.length).max() else 0
+  })
+}
+
+test "the longest freeze shows however few columns there are" (timings: List<(u16, u16, u16)>) {
+  display = at_50_hz(drawn(timings))
+  peaks = of_frames(display, Span { from: 0, to: display.duration() }, each(1, 7, 500))
+  expect peaks.on_screen.max()
+    == List.filled_by(Size(display.frame_count()), index => display.hold(index) * 20_000).max()
+  expect peaks.cpu.max() == display.recording.frames.map(frame => Int(frame.cpu)).max()
+}
