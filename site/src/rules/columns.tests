@@ -35,3 +35,16 @@ test "no other name is guessed at" {
   )
   expect from_header(["{name}", "cpu", "gpu"]) == Columns { cpu: 1, gpu: 2, count: 3 }
 }
+
+test "of two names for one column, the one that's earlier in README.md is read" {
+  names = each(
+    ["cpu busy", "cpu", "processor", "cpu frame"][..],
+    ["gpu busy", "gpu", "graphics", "gpu frame"][..],
+    ["start", "cpu start", "frame start"][..],
+  )
+  for at in 1..names.size {
+    found = from_header(["{names[at]}", "{names[at - 1]}", "cpu frame", "gpu frame"])
+      else panic("both stages are named")
+    expect found.cpu == 1 or found.gpu == 1 or found.start == 1
+  }
+}

@@ -85,3 +85,26 @@ test "a beat that resumes with another period is another pattern" {
   expect found.map(pattern => (pattern.period / second, Int(pattern.members.size)))
     == [(10, 7), (11, 6)]
 }
+
+// Each pattern's period in milliseconds and its size, if the processor takes so long at these
+// frames.
+fn outline_at_50_hz(spikes: [(Int, Int)]) -> List<(Int, Int)> {
+  recording = spiked(2000, spikes.map(((frame, cpu)) => (frame, cpu, 7)))
+  found = stutters.find_stutters(at_50_hz(recording), Pace.of(recording)).stutters
+  find_patterns(found, hertz(50)).map(pattern => (pattern.period / 1000, Int(pattern.members.size)))
+}
+
+test "five stutters a second apart are a pattern, however long each freezes, and four aren't" {
+  spikes = [(50, 20), (100, 300), (150, 40), (200, 200), (250, 90)]
+  expect outline_at_50_hz(spikes) == [(1000, 5)] and outline_at_50_hz(spikes[..4]).is_empty()
+}
+
+test "a quick beat that falls between ticks is still one pattern" {
+  expect outline_at_50_hz(List.filled_by(41, at => (10 + at * 57 / 4, 25))) == [(285, 41)]
+}
+
+test "a beat that resumes a little slower is still one pattern" {
+  (before, after) =
+    (List.filled_by(7, at => (50 + at * 50, 40)), List.filled_by(7, at => (1225 + at * 51, 40)))
+  expect outline_at_50_hz(before + after) == [(1000, 14)]
+}

@@ -1,3 +1,5 @@
+import ./wording { rate_number }
+
 test "ticks don't drift over an hour" {
   expect hertz(60).time_of(1) == 16_666
   expect hertz(60).time_of(216_000) == 3600 * second
@@ -16,4 +18,10 @@ test "a rate is read with a point or a comma" {
 
 test "anything else is no rate" {
   expect Rate.parse(each("", "fast", "0", "-60", "9.99", "1000.01", "1e300", "NaN")) is none
+}
+
+test "every rate reads back as it's written, so a reload keeps it" {
+  for centihertz in 1000..=100_000 {
+    expect Rate.parse(rate_number(Rate { centihertz })) == Rate { centihertz }
+  }
 }

@@ -91,3 +91,8 @@ test "whichever event is off the beat, and by however much, a run has the beat's
     }
   }
 }
+
+test "a beat of only a few ticks is found once it has gone on for long enough" {
+  expect find_runs(beat(0, 300, 12), 34).map(run => (run.period, Int(run.members.size)))
+    == [(300, 12)]
+}

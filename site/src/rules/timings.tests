@@ -53,6 +53,11 @@ test "each mistake is reported with its line" {
   expect parse("1e14,1e14") fails Problem.too_long(1)
 }
 
+test "frames may overlap on the processor, unless they're over ten deep" {
+  expect parse("start,cpu,gpu\n0,10,8\n1,10,8") succeeds
+  expect parse("start,cpu,gpu\n0,10.001,8\n1,10,8") fails Problem.starts_too_close
+}
+
 test "a cell has to be a time" {
   cell = each("NA", "", "-1", "NaN", "1e300")
   expect parse("cpu,gpu\n4,8\n4,{cell}") fails Problem.not_a_time(3, cell)
