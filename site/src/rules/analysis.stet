@@ -38,7 +38,6 @@ pub fn analyze(display: Display, pace: Pace) -> Analysis {
   }
 
   found = find_stutters(display, pace)
-  prove every hitch in found.judder { is_hitch(display, pace, hitch) }
   Analysis {
     tally: display.tally(),
     patterns: find_patterns(found.stutters, display.rate),

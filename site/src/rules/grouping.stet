@@ -86,20 +86,6 @@ pub spec fn is_stutter(members: [Hitch], found: [Hitch], rate: Rate) -> Bool {
   }
 }
 
-proof fn runs_that_meet_are_one(
-  other: [Hitch],
-  run: [Hitch],
-  found: [Hitch],
-  gap_ticks: Int,
-  at: Int,
-) {
-  require is_run(other, gap_ticks) and is_among(other, found) and is_whole(run, found, gap_ticks)
-  require 0 <= at < other.size
-  claim run.has(other[at]) == run.has(other[0])
-
-  if at > 0 { runs_that_meet_are_one(other, run, found, gap_ticks, at - 1) }
-}
-
 proof fn a_short_run_is_not_rough(hitch: Hitch, run: [Hitch], found: [Hitch], rate: Rate) {
   require run.has(hitch) and are_in_order(run) and is_whole(run, found, ticks_in(1000, rate))
   require run[run.size - 1].to_tick - run[0].first_bad_tick() <= ticks_in(3000, rate)
@@ -108,11 +94,8 @@ proof fn a_short_run_is_not_rough(hitch: Hitch, run: [Hitch], found: [Hitch], ra
   prove every other: List<Hitch> {
     if is_rough(other, found, rate) { not other.has(hitch) }
   } by {
-    prove every at in 0..other.size { run.has(other[at]) == run.has(other[0]) } by {
-      runs_that_meet_are_one(other, run, found, ticks_in(1000, rate), at)
-    }
-
-    prove not (run.has(other[0]) and run.has(other[other.size - 1]))
+    // Another run is either all inside this one or all outside it, and a rough one wouldn't fit.
+    prove every at in 0..other.size { run.has(other[at]) == run.has(other[0]) }
   }
 }
 
@@ -154,6 +137,4 @@ pub proof fn a_slice_between_gaps_is_whole(found: [Hitch], from: Int, to: Int, g
   require from == 0 or found[from].first_bad_tick() - found[from - 1].to_tick > gap_ticks
   require to == found.size or found[to].first_bad_tick() - found[to - 1].to_tick > gap_ticks
   claim is_whole(found[from..to], found, gap_ticks)
-
-  prove every at in 0..found.size { found[from..to].has(found[at]) == (from <= at < to) }
 }

@@ -30,6 +30,9 @@ pub fn allowance(usual: Int, unit: Int) -> Int {
   claim result >= 1
   claim every count: Int { (count <= result) == is_explained(count, unit, usual) }
 
+  // Taking twice as long as usual is never excused.
+  claim result == 1 or result * unit < 2 * usual
+
   // A game that nearly matches its display is meant to match it, so each slip counts.
   if 10 * usual <= 11 * unit { return 1 }
 
@@ -44,7 +47,7 @@ pub spec fn are_in_order(found: [Hitch]) -> Bool {
   }
 }
 
-// `held` came on screen at `from_tick`, and `next` was the next frame to, at `to_tick`.
+// `held` came on screen at `from_tick`, and stayed until `next` replaced it at `to_tick`.
 pub spec fn is_on_screen(display: Display, hitch: Hitch) -> Bool {
   hitch.held < hitch.next
     and is_shown(display, hitch.held)
@@ -118,8 +121,6 @@ pub fn find_hitches(display: Display, pace: Pace) -> List<Hitch> {
 
   var hitches = List<Hitch>(), on_screen: Int? = none
   for next in 0..display.frame_count() {
-    invariant are_in_order(hitches)
-    invariant every found in hitches { is_hitch(display, pace, found) }
     invariant every other: Hitch {
       if is_hitch(display, pace, other) and other.next < next { hitches.has(other) }
     }

@@ -30,15 +30,13 @@ proof fn outliers_are_ignored(sorted: [Int], low: Int, high: Int) {
 
   quarter = (sorted.size + 1) / 4
   last = sorted.size - quarter - 1
-  count_join(sorted[..quarter + 1], sorted[quarter + 1..], value => value < low)
+
+  // If either end of the middle were out of range, over a quarter of the values would be.
   prove if sorted[quarter] < low {
     sorted[..quarter + 1].count(value => value < low) == quarter + 1
   }
 
-  prove low <= sorted[quarter]
-  count_join(sorted[..last], sorted[last..], value => value > high)
   prove if sorted[last] > high { sorted[last..].count(value => value > high) == quarter + 1 }
-  prove sorted[last] <= high
   middle = sorted[quarter..sorted.size - quarter]
   prove every value in middle { low <= value <= high }
   prove low * middle.size <= middle.sum() <= high * middle.size

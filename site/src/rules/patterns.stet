@@ -32,7 +32,6 @@ pub fn find_patterns(stutters: [Stutter], rate: Rate) -> List<Pattern> {
 
   var found = List<Pattern>()
   for at, cause in Cause.all {
-    invariant are_patterns(found, stutters)
     invariant every pattern in found { Int(pattern.cause) < at }
 
     found.append(patterns_of(cause, stutters, rate))

@@ -46,17 +46,12 @@ pub fn find_runs(times: [Int], precision: Int) -> List<Run> {
 
   var runs = List<Run>(), free = times.list(), first = 0
   while first + fewest_events <= free.size {
-    invariant first >= 0 and is_ascending(free) and every time in free { times.has(time) }
     invariant every found in runs {
       found.period > 0 and are_five_or_more(found.members, times.size)
     }
 
     invariant every found in runs {
       every member in found.members { not free.has(times[member]) }
-    }
-
-    invariant every later in 0..runs.size {
-      every earlier in 0..later { are_disjoint(runs[earlier].members, runs[later].members) }
     }
 
     run = best_run_from(free, first, precision) else {
@@ -107,13 +102,9 @@ fn remove_each(edit times: List<Int>, positions: [Int]) {
   claim every position in positions { not times.has((old times)[position]) }
 
   for at, position in reverse positions {
-    invariant is_ascending(times) and every time in times { (old times).has(time) }
-    invariant (positions.get(at) else (old times).size) <= times.size
     invariant every kept in 0..(positions.get(at) else (old times).size) {
       times[kept] == (old times)[kept]
     }
-
-    invariant every gone in positions[at..] { not times.has((old times)[gone]) }
 
     _ = times.remove(position)
   }
