@@ -38,29 +38,35 @@ A session can last up to 24 hours, and a rate is from 10 to 1000 Hz. Your timing
 ## How it decides
 
 - **The display** shows the newest finished frame at each tick. The ticks count from the first frame's start, and the game never waits for them. So this is a model: it has no blocking vsync or variable refresh, and a real display's ticks may fall elsewhere.
-- **A hitch** is more repeats or skips than the game's usual pace explains, since 60 fps on a 144 Hz display repeats frames all the time. The pace is measured over every 240 frames, so a lasting slowdown is a new pace and not a stutter. A game within a tenth of its display's rate is taken to be aiming at it, and each slip counts.
-- **A stutter** is a group of hitches that are at most 200 ms apart, except in a rough stretch. It takes its cause from its worst hitch.
+- **The usual times** are measured over every 240 frames, and any that are left over join the last 240. Each is the mean of the middle half of its values. So a slowdown that lasts 480 frames is a new pace and not a stutter, and a shorter one may be.
+- **A hitch** is more repeats or skips than the game's usual pace explains, since 60 fps on a 144 Hz display repeats frames all the time. A frame may stay for its usual number of ticks, rounded up if that's more than a fiftieth of a tick over, or for 40% longer than usual if that's more. The next frame is then due. The same goes for how many frames one tick may bring. Of the frame's own 240 and those on either side, a hold is judged by the slowest pace and a jump by the fastest. If neither the game nor the display is over a tenth faster than the other, as from 54.6 to 66 fps at 60 Hz, the game is taken to be aiming at the display's rate, and each slip counts.
+- **A stutter** is a group of hitches that are at most 200 ms apart, except in a rough stretch. It takes its cause and its freeze from its worst hitch. That's a late one if there is one, and then the one with the longest freeze, the most skips and the earliest time, in that order.
 - **A rough stretch** is a whole run of hitches, each at most 1 second after the one before, that lasts more than 3 seconds. There only a spike begins a stutter, which takes in each later hitch that comes at most 200 ms after its latest spike.
 - **A spike** is a hitch whose late frame finished more than one and a half usual intervals after the frame before it. The usual interval is the one that set its deadline.
 - **Judder** is every other hitch in a rough stretch, such as the steady slips of a 55 fps game on a 60 Hz display. It isn't counted or listed among the stutters, and takes no part in patterns. The summary counts it, the strip shows it in a quiet color, and a click on it shows the deadline that it missed. A session with judder alone is said to judder, and opens on it.
-- **Deadlines.** Graphics has to finish by the tick at which the frame was due. The processor has to leave graphics its usual time, and the game has to start the frame soon enough for both. A stage may run a tenth over its usual time without blame.
-- **A pattern** is five or more stutters with one cause that keep a beat too well for chance. A beat that's missed more often than not may be reported as several slower ones.
+- **Deadlines.** Graphics has to finish by the tick at which the frame was due. The processor has to leave graphics its usual time, and the game has to start the frame soon enough for both. A stage may run a tenth over its usual time without blame, unless it was still busy with the frame before when it had to begin. The usual times are those of the late frame's own 240.
+- **A pattern** is five or more stutters with one cause that keep a beat too well for chance. A beat that's missed more often than not may be reported as several slower ones. A short one may be reported as a quicker one, if a stray stutter with its cause falls just on that quicker beat.
 
 ## Its rules
 
-These are proved, for calls that return. Only a time far beyond the 24 hours that the page accepts could overflow.
+What's proved is for calls that return. That the page doesn't panic, even on timings that take no time or all day, is only tested.
 
-- **Each tick from the first finished frame on shows exactly one frame, and never an unfinished one.** It's the newest that has finished.
-- **Shown and skipped frames add up to the frames recorded.** A frame counts as skipped just when a newer one finished by its first tick.
-- **Changing the refresh rate never alters the recorded timings.** That's proved of the function that changes it. That the controls do nothing else to them is tested.
-- **Every hitch is in exactly one stutter or is judder, and a spike is never judder.** That's proved of the function that divides them up.
-- **No hitch in a rough stretch keeps a stutter going unless it's a spike.** That's proved of the function that groups a rough stretch. And any stutter that lasts over 3 seconds begins with a spike, and has each later hitch within 200 ms of an earlier spike.
-- The shares of blame for a late frame are never negative, and add up to exactly how late it was. The cause that's named has the largest. A processor that was ready before graphics could take the frame gets no blame. Choosing the deadline and the usual times is only tested.
+| Proved | Where the proof stops |
+|-|-|
+| **Each tick from the first finished frame on shows exactly one frame, and never an unfinished one.** It's the newest that has finished. | Drawing it is tested. |
+| **Shown and skipped frames add up to the frames recorded.** A frame counts as skipped just when a newer one finished by its first tick. If timings are accepted, each row becomes one frame with that row's times, and they end within 24 hours. | Reading rows from text, which ones are accepted, placing frames that have no start, and writing timings back are tested. |
+| **Changing the refresh rate never alters the recorded timings.** That's proved of the function through which the page changes it. The compiler also checks that only the list of sessions and the paste dialog can call the functions that open or save timings. | That nothing else in state/session.stet alters them is tested, by downloading them after each kind of control, and by a `tested claim` there. |
+| **Every hitch on screen is reported once, and nothing else is,** each with the right due tick, and as a spike just when its times make it one. A frame that repeats until it has stayed for twice the slowest usual interval near it is always reported. | Frames that are skipped before any has been shown count in the totals, but make no hitch. |
+| **Every hitch is in exactly one stutter or is judder, and a spike is never judder.** Judder is only ever in a rough stretch. Stutters are in order, and begin and end just as described above, so **no hitch in a rough stretch keeps a stutter going unless it's a spike.** | This row and the last are proved of the analysis that the page shows. Adding up a stutter's repeats and skips is tested, and so is finding the hitch for a click or a frame. |
+| **The usual times come from the frames described above.** However far out a quarter of those frames are, they can't drag a usual time past the others. | That the page measures them from the timings that are open is tested, and so is that a lasting slowdown makes no hitch. |
+| **A stutter has its worst hitch's cause and freeze.** No late hitch in it froze for longer, and it's put down to bunching just when none was late. | |
+| **The deadlines are as described above,** and are those of the first frame that missed its tick. The shares of blame are never negative, and add up to exactly how late it was. The cause that's named has the largest. A processor that was ready before graphics could take the frame gets no blame. | That the page shows the chosen hitch's figures is tested. |
+| **A pattern has five or more stutters, in order and all of its cause, and no stutter is in two.** "Irregular" has just the stutters that are in none. | Finding no patterns would keep this rule. That beats are found, with the right periods, and that chance seldom makes one, is tested. |
 
-These are only tested: reading and writing timings, measuring the pace, deciding what's a hitch, a spike or a rough stretch and where a stutter ends, finding patterns, and all that the page draws and does, such as telling you whether it used your start times. The division into stutters and judder is compared with a slow model. The page's tests read its figures and shapes back, and compare them with small sessions that were worked out by hand. No capture from a real game was at hand to try.
+All that the page draws and does is only tested, such as telling you whether it used your start times. Its tests read its figures and shapes back, and compare them with small sessions that were worked out by hand. Finding hitches, and dividing them into stutters and judder, are also compared with slow models. No capture from a real game was at hand to try.
 
 ## The code
 
-site/src/rules has the rules, with no vars or views. Begin with display.stet. site/src/state has what the page remembers, and site/src/views has what it draws.
+site/src/rules has the rules, with no vars or views. Begin with display.stet. grouping.stet has only the definitions and lemmas for the claims about stutters. site/src/state has what the page remembers, and site/src/views has what it draws.
 
 It uses Stet's look, data table, dialogs, gestures, icons, shortcuts, toasts, tooltips and uploads. It leaves two parts that might have fit. extra/zoomable magnifies a picture both ways, while the close-up stretches only time and redraws as it does. widgets/range_slider can't pick a quarter of a second out of an hour.
