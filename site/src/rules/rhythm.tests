@@ -96,3 +96,13 @@ test "a beat of only a few ticks is found once it has gone on for long enough" {
   expect find_runs(beat(0, 300, 12), 34).map(run => (run.period, Int(run.members.size)))
     == [(300, 12)]
 }
+
+test "a timer that has to wait for a frame isn't taken for two slower ones" {
+  // It fires every 426 ms, in a game that runs at 30 fps.
+  times = beat(0, 426, 100).map(time => (time * 30).ceil_div(1000) * 1000 / 30)
+  expect runs_in(times) == [(426, 100)]
+}
+
+test "a stray event on a half beat doesn't halve the period" {
+  expect runs_in([0] + beat(1000, 2000, 10)) == [(2000, 10)]
+}

@@ -53,3 +53,10 @@ test "no generated session judders at a rate that the page offers" {
     expect analyze(Display { recording, rate: hertz(rate) }, pace).judder.is_empty()
   }
 }
+
+test "at 30 Hz, where many beats cost no tick, a planted rhythm is still one pattern" {
+  set_time_limit(120s)
+  (sample, cause, seconds) = each((Sample.racer, Cause.bunching, 17), (:shooter, :processor, 45))
+  expect outline(analysis_of(sample, hertz(30), hour)).map(found => (found.0, found.1))
+    == [(cause, seconds)]
+}
