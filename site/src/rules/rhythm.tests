@@ -106,3 +106,44 @@ test "a timer that has to wait for a frame isn't taken for two slower ones" {
 test "a stray event on a half beat doesn't halve the period" {
   expect runs_in([0] + beat(1000, 2000, 10)) == [(2000, 10)]
 }
+
+// A hundred beats of a timer. Each comes up to `wander` late, and shows with the chance `kept`. A
+// timer that `restarts` counts each period from the beat before, however late that was.
+fn timer(edit rng: random.Rng, period: Int, wander: Int, kept: F64, restarts: Bool) -> List<Int> {
+  var times = List<Int>(), due = period
+  for _ in 0..100 {
+    time = due + rng.below(wander + 1)
+    if rng.chance(kept) { times.push(time) }
+    due = period + (if restarts { time - wander / 2 } else { due })
+  }
+
+  times
+}
+
+test "a timer is given its own period, though it wanders, misses beats and has strays among it" {
+  (period, restarts) = (each(2000, 45_000), each(false, true))
+  (percent, kept) = each((0, 1.0), (8, 1.0), (15, 1.0), (1, 0.8), (8, 0.8), (1, 0.5))
+  for seed in 0..20 {
+    var rng = random.new(seed)
+    var times = timer(edit rng, period, period * percent / 100, kept, restarts)
+    planted = times.size
+
+    // Strays mislead most when they fall on a half or a third of a beat.
+    for _ in 0..seed % 4 {
+      stray = rng.below(100) * period + period / (2 + rng.below(2))
+      if not times.has(stray) { times.push(stray) }
+    }
+
+    runs = runs_in(times)
+    expect runs.filter(run => 20 * (run.0 - period).abs() > period) == []
+    expect 10 * runs.sum(run => run.1) >= 9 * planted
+  }
+}
+
+test "a timer is one run with its own period, however it falls among a game's frames" {
+  fps = each(24, 30, 60)
+  for period in 400..1500 by 7 {
+    runs = runs_in(beat(0, period, 200).map(time => (time * fps).ceil_div(1000) * 1000 / fps))
+    expect runs is [(found, size)] and (found - period).abs() <= 1 and size >= 190
+  }
+}
