@@ -3,9 +3,13 @@ import ./hitches { Hitch }
 import ./pace { Pace }
 import ./rate { hertz, second }
 
+// The events' times are in seconds.
 fn patterns_in(events: [(Int, Cause)]) -> List<Pattern> {
-  found = events.sorted_by(event => event.0).map(((seconds, cause)) => {
-    tick = seconds * 60
+  patterns_at_ticks(events.map(((seconds, cause)) => (seconds * 60, cause)))
+}
+
+fn patterns_at_ticks(events: [(Int, Cause)]) -> List<Pattern> {
+  found = events.sorted_by(event => event.0).map(((tick, cause)) => {
     Stutter {
       hitches: [
         Hitch {
@@ -20,8 +24,8 @@ fn patterns_in(events: [(Int, Cause)]) -> List<Pattern> {
       worst: 0,
       cause,
       freeze: 0,
-      start: seconds * second,
-      end: seconds * second,
+      start: tick * second / 60,
+      end: tick * second / 60,
     }
   })
 
@@ -107,4 +111,14 @@ test "a beat that resumes a little slower is still one pattern" {
   (before, after) =
     (List.filled_by(7, at => (50 + at * 50, 40)), List.filled_by(7, at => (1225 + at * 51, 40)))
   expect outline_at_50_hz(before + after) == [(1000, 14)]
+}
+
+test "a timer is one pattern with its own period, however it falls among a game's frames" {
+  fps = each(24, 30, 60)
+  for period in 400..1500 by 7 {
+    frames = List.filled_by(200, at => (at * period * fps).ceil_div(1000))
+    found = patterns_at_ticks(frames.map(frame => ((frame * 60).ceil_div(fps), Cause.processor)))
+    expect found.map(pattern => pattern.members.size >= 190) == [true]
+    expect (found[0].period - period * 1000).abs() <= 1000
+  }
 }

@@ -48,7 +48,7 @@ test "a beat that's often missed isn't mistaken for several slower ones" {
 test "a beat with long pauses isn't mistaken for slower ones that bridge them" {
   (count, cycle) = each((9, 360_000), (12, 420_000))
   spells = List.filled_by(8, spell => beat(spell * cycle, 20_000, count))
-  expect runs_in(spells.flat_map(times => times)) == List.filled(8, (20_000, count))
+  expect runs_in(spells.flat_map(times => times)) == [(20_000, 8 * count)]
 }
 
 test "a beat that wanders a little is still a run" {
@@ -137,13 +137,5 @@ test "a timer is given its own period, though it wanders, misses beats and has s
     runs = runs_in(times)
     expect runs.filter(run => 20 * (run.0 - period).abs() > period) == []
     expect 10 * runs.sum(run => run.1) >= 9 * planted
-  }
-}
-
-test "a timer is one run with its own period, however it falls among a game's frames" {
-  fps = each(24, 30, 60)
-  for period in 400..1500 by 7 {
-    runs = runs_in(beat(0, period, 200).map(time => (time * fps).ceil_div(1000) * 1000 / fps))
-    expect runs is [(found, size)] and (found - period).abs() <= 1 and size >= 190
   }
 }
