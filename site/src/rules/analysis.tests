@@ -49,3 +49,8 @@ test "a click picks the longest hitch within reach, and judder only if no stutte
     expect (found?.held else -1) == held
   }
 }
+
+test "a freeze is a stutter, though a loading screen comes four seconds after it" {
+  (play, freeze, loading) = ("5,20\n", "5,100\n", "5,100\n".repeat(240))
+  expect counts(play.repeat(1239) + freeze + play.repeat(200) + loading, 50) == (1, 0, 0)
+}
