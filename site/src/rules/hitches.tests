@@ -10,6 +10,19 @@ fn steady(first: Int, interval: Int, count: Size) -> List<Int> {
   List.filled_by(count, index => first + index * interval)
 }
 
+// When the frames finish, given each spell's interval and how many frames it has.
+fn paced(spells: [(Int, Int)]) -> List<Int> {
+  var finishes = List<Int>(), time = 0
+  for (interval, count) in spells {
+    for _ in 0..count {
+      time += interval
+      finishes.push(time)
+    }
+  }
+
+  finishes
+}
+
 test "a steady game has no hitches, unless it just misses its display's rate" {
   (interval, rate) = (each(4, 10, 20, 25, 50), each(30, 50, 60, 75, 120, 144, 240))
   recording = finishing_at(steady(5, interval, 300))
@@ -48,15 +61,21 @@ test "a lasting change of pace is no hitch" {
 
 test "a change of pace that lasts 480 frames is no hitch, wherever it begins" (lead: u8) {
   (usual, changed) = each((20, 60), (60, 20), (20, 5), (5, 20))
-  var finishes = List<Int>(), time = 0
-  for (interval, count) in [(usual, 480 + Int(lead)), (changed, 480), (usual, 480)] {
-    for _ in 0..count {
-      time += interval
-      finishes.push(time)
-    }
-  }
+  expect hitches_at_50_hz(paced([(usual, 480 + Int(lead)), (changed, 480), (usual, 480)]))
+    .is_empty()
+}
 
-  expect hitches_at_50_hz(finishes).is_empty()
+test "a freeze among steady frames is the one hitch, however slowly the game runs around them" (
+  lead: u8,
+  margins: (u8, u8),
+  slowdowns: (u8, u8),
+  extra: u8,
+) {
+  // The game runs at 20 ms a frame for 24 frames or more on each side of the freeze.
+  before = [(20 + 20 * Int(slowdowns.0), 480 + Int(lead)), (20, 24 + Int(margins.0))]
+  after = [(20, 24 + Int(margins.1)), (20 + 20 * Int(slowdowns.1), 480)]
+  found = hitches_at_50_hz(paced(before + [(80 + 20 * Int(extra), 1)] + after))
+  expect found.map(hitch => (hitch.next, hitch.is_spike)) == [(before.sum(spell => spell.1), true)]
 }
 
 test "a spike in the very last frame is found" {
