@@ -5,11 +5,15 @@ import ./recording { Frame, Micros, Recording }
 // A slowdown has to last a good part of this many frames before it counts as the new pace.
 const stretch_size = 240
 
+// A stretch is too coarse to say where a slow pace begins and ends, so moments this long do that.
+const moment_size = 12
+
 // `interval` is the time from one finished frame to the next.
 pub data Usual { interval: Micros, cpu: Micros, gpu: Micros }
 
-pub type Pace { stretches: List<Usual> }
-  claim @stretches.size > 0
+// `moments` has the usual interval of each.
+pub type Pace { stretches: List<Usual>, moments: List<Micros> }
+  claim @stretches.size > 0 and @moments.size > 0
 
 // The mean of what's left once the lowest and highest quarters are set aside.
 spec fn middle_mean(sorted: [Int]) -> Int {
@@ -61,10 +65,15 @@ spec fn is_usual_for(usual: Usual, frames: [Frame], from: Int, to: Int) -> Bool 
   0 <= from < to <= frames.size
     and usual.cpu == middle_mean(frames[from..to].map(frame => Int(frame.cpu)).sorted())
     and usual.gpu == middle_mean(frames[from..to].map(frame => Int(frame.gpu)).sorted())
-    and any intervals: List<Int> {
-      intervals == intervals_of(frames, from, to)
-        and usual.interval == middle_mean(intervals.sorted())
-    }
+    and is_usual_interval(usual.interval, frames, from, to)
+}
+
+spec fn is_usual_interval(interval: Int, frames: [Frame], from: Int, to: Int) -> Bool {
+  opaque
+
+  0 <= from < to <= frames.size and any intervals: List<Int> {
+    intervals == intervals_of(frames, from, to) and interval == middle_mean(intervals.sorted())
+  }
 }
 
 pub fn Pace.of(recording: Recording) -> Pace {
@@ -75,17 +84,26 @@ pub fn Pace.of(recording: Recording) -> Pace {
     is_usual_for(result.stretches[at], recording.frames, 240 * at, to)
   }
 
-  size = recording.frames.size
-  count = max(1, size / stretch_size)
-  Pace {
-    stretches: List.filled_by(count, at => {
-      measure(
-        recording,
-        at * stretch_size,
-        if at == count - 1 { size } else { (at + 1) * stretch_size },
-      )
-    }),
+  // So are each 12.
+  claim result.moments.size == max(1, recording.frames.size / 12)
+  claim every at in 0..result.moments.size {
+    to = if recording.frames.size < 12 * (at + 2) { recording.frames.size } else { 12 * (at + 1) }
+    is_usual_interval(result.moments[at], recording.frames, 12 * at, to)
   }
+
+  size = recording.frames.size
+  Pace {
+    stretches: parts_of(size, stretch_size).map(((from, to)) => measure(recording, from, to)),
+    moments: parts_of(size, moment_size).map(((from, to)) => usual_interval(recording, from, to)),
+  }
+}
+
+// Where each part begins and ends. The last takes any frames that are left over.
+fn parts_of(frame_count: Size, part_size: Size) -> List<(Int, Int)> {
+  count = max(1, frame_count / part_size)
+  List.filled_by(count, at => {
+    (at * part_size, if at == count - 1 { frame_count } else { (at + 1) * part_size })
+  })
 }
 
 fn measure(recording: Recording, from: Int, to: Int) -> Usual {
@@ -93,16 +111,24 @@ fn measure(recording: Recording, from: Int, to: Int) -> Usual {
   claim is_usual_for(result, recording.frames, from, to)
 
   frames = recording.frames
+  Usual {
+    interval: usual_interval(recording, from, to),
+    cpu: typical(frames[from..to].map(frame => Int(frame.cpu))),
+    gpu: typical(frames[from..to].map(frame => Int(frame.gpu))),
+  }
+}
+
+fn usual_interval(recording: Recording, from: Int, to: Int) -> Micros {
+  proved require 0 <= from < to <= recording.frames.size
+  claim is_usual_interval(result, recording.frames, from, to)
+
+  frames = recording.frames
   var intervals = List<Int>()
   for index in max(from, 1)..to {
     intervals.push(frames[index].finish() - frames[index - 1].finish())
   }
 
-  Usual {
-    interval: typical(intervals),
-    cpu: typical(frames[from..to].map(frame => Int(frame.cpu))),
-    gpu: typical(frames[from..to].map(frame => Int(frame.gpu))),
-  }
+  typical(intervals)
 }
 
 // The mean of the middle half. It ignores spikes, as a median does, and also copes with frames that
@@ -141,9 +167,30 @@ pub fn Pace.at(self, frame: Int) -> Usual {
   @stretches[@stretch_of(frame)]
 }
 
-// The shortest and longest usual intervals near a frame. The pace may change in the middle of a
-// stretch, so the stretches on either side count too.
+// The shortest and longest usual intervals near a frame. The longest is at most twice that of the
+// frames right around it, or a loading screen would excuse every freeze for seconds on either side.
 pub fn Pace.intervals_near(self, frame: Int) -> (Int, Int) {
+  claim result.0 == @stretches_near(frame).0
+  claim result.1 == min(@stretches_near(frame).1, 2 * @slowest_moment_near(frame))
+
+  (shortest, longest) = @stretches_near(frame)
+  around = @slowest_moment_near(frame)
+  (shortest, if around <= longest / 2 { 2 * around } else { longest })
+}
+
+fn Pace.slowest_moment_near(self, frame: Int) -> Int {
+  spec own = min(frame / 12, @moments.size - 1)
+  spec near = @moments[max(own - 1, 0)..min(own + 2, @moments.size)]
+  claim (every interval in near { interval <= result })
+    and any interval in near { interval == result }
+
+  last = @moments.size - 1
+  at = min(frame / moment_size, last)
+  max(@moments[at], max(@moments[max(at - 1, 0)], @moments[min(at + 1, last)]))
+}
+
+// The pace may change in the middle of a stretch, so the stretches on either side count too.
+fn Pace.stretches_near(self, frame: Int) -> (Int, Int) {
   spec own = min(frame / 240, @stretches.size - 1)
   spec near = @stretches[max(own - 1, 0)..min(own + 2, @stretches.size)]
   claim every usual in near { result.0 <= usual.interval <= result.1 }

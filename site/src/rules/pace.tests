@@ -13,7 +13,8 @@ test "each part of a session has its own pace" {
   expect pace.at(0) == Usual { interval: 10_000, cpu: 2000, gpu: 3000 }
   expect pace.at(1439) == Usual { interval: 30_000, cpu: 8000, gpu: 20_000 }
   expect pace.intervals_near(0) == (10_000, 10_000)
-  expect pace.intervals_near(each(700, 740)) == (10_000, 30_000)
+  expect pace.intervals_near(each(480, 700, 707)) == (10_000, 20_000)
+  expect pace.intervals_near(each(708, 740)) == (10_000, 30_000)
 }
 
 test "a stretch has 240 frames, and the last one takes those that are left over" {
