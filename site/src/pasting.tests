@@ -160,3 +160,12 @@ test "timings are judged by their own pace, and not by that of the ones that wer
   tab.click("Find stutters")
   expect tab.texts(css("#verdict")) == ["Averages 50.0 fps, but stutters 2 times"]
 }
+
+test "a header that was typed still names the columns after a long paste under it" {
+  tab = open_with(one_frame)
+  tab.click("Paste timings")
+  tab.type("Timings", "gpu,cpu\n")
+  tab.paste("Timings", "20,5\n".repeat(25_000) + "90,5\n")
+  tab.click("Find stutters")
+  expect tab.texts(css("#headline")) == ["Graphics missed its deadline by 55.0 ms"]
+}
