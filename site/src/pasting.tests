@@ -169,3 +169,28 @@ test "a header that was typed still names the columns after a long paste under i
   tab.click("Find stutters")
   expect tab.texts(css("#headline")) == ["Graphics missed its deadline by 55.0 ms"]
 }
+
+test "a long paste goes where the browser puts a short one, wherever the caret is" {
+  set_time_limit(120s)
+  keys = each("ctrl+end", "ctrl+a", "up", "up shift+down")
+  tab = open_with(one_frame)
+
+  // Blank lines make a paste long without changing what it says.
+  for padding in ["", "\n".repeat(100_000)] {
+    tab.paste(css("#verdict"), "gpu – ms,cpu – ms\r\n1,2\r\n3,4\r\n")
+    tab.press_in("Timings", "ctrl+end")
+    for key in keys.words() { tab.press(key) }
+    tab.paste("Timings", "5,6\n{padding}")
+    tab.click("Find stutters")
+    tab.click("Download these timings")
+  }
+
+  expect tab.downloads()[1].text() == tab.downloads()[0].text()
+}
+
+test "a long paste isn't joined to the timings that were opened before" {
+  tab = open_by_pasting(two_spikes())
+  tab.click("Paste timings")
+  tab.paste("Timings", "5,20\n".repeat(25_000))
+  expect tab.has_text(css("#preview"), "25,000 frames over")
+}
