@@ -33,6 +33,8 @@ A name may have `ms` before it. After it may come `time`, and then `ms` or `in m
 
 Without a start column, frames run back to back, unless you give the game's frame cap. Before you open your timings, the preview says which of those three placed the frames, and names the columns that it read.
 
+Text over 100 KB is shown as an attachment. Pasted into the field, it still goes where the caret is, so a header can be typed above it first. But if the field has only the timings that were opened last, it replaces them.
+
 A session can last up to 24 hours, and a rate is from 10 to 1000 Hz. Your timings outlast a reload if they fit in the tab's storage, and the page tells you if they don't.
 
 ## How it decides

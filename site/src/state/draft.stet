@@ -13,6 +13,7 @@ pub var text = ""
 pub var name = pasted_name
 pub var cap = ""
 var file_problem: Text? = none
+var was_submitted = false
 
 pub type Reading = blank | refused(Text) | ready(Parsed)
 
@@ -45,7 +46,7 @@ pub fn close() {
 pub fn set_cap(cap: Str) { @cap = cap }
 
 pub fn set_text(text: Str, name: Str = pasted_name) {
-  (@text, @name, @file_problem) = (text, name, none)
+  (@text, @name, @file_problem, @was_submitted) = (text, name, none, false)
 }
 
 // A field takes a short paste by itself. Any other paste replaces the draft.
@@ -57,6 +58,17 @@ pub fn take_paste(event: TextEvent) {
   event.prevent_default()
   set_text(event.text)
   show()
+}
+
+// A long paste goes where the draft's field would have put it. The result can't be seen, so it isn't
+// joined to timings that are only left over from last time.
+pub fn take_paste_in_field(event: TextEvent, field: Str) {
+  event.stop_propagation()
+  if event.text.size <= longest_editable { return }
+
+  event.prevent_default()
+  (from, to) = event.selection else panic("a textarea reports its selection")
+  set_text(if @was_submitted { event.text } else { "{field[..from]}{event.text}{field[to..]}" })
 }
 
 pub action take_files(files: List<File>) {
@@ -76,5 +88,6 @@ pub action take_files(files: List<File>) {
 pub fn submit() {
   :ready(parsed) = @reading else return
   navigation.open_own(@name, parsed.recording)
+  @was_submitted = true
   close()
 }

@@ -50,6 +50,7 @@ view Timings() {
       placeholder="cpu, gpu\n5.2, 7.1\n5.4, 6.9\n31.8, 7.0"
       value={draft.text}
       on.input={draft.set_text(value)}
+      on.paste={draft.take_paste_in_field(event, value)}
     ></textarea>
   } else {
     <div class="attached row">
