@@ -103,3 +103,7 @@ test "any jumble of numbers is either refused or analyzed" (picks: List<u8>) {
   tally = analyze(Display { recording, rate: hertz(1000) }, Pace.of(recording)).tally
   expect tally.shown + tally.skipped == recording.frames.size
 }
+
+test "a load or a temperature isn't read as a time because it's named in another script" {
+  expect frames_of("Загрузка CPU,GPU 温度,CPU (ms),GPU (ms)\n50,70,4,8") == [(0, 4000, 8000)]
+}
