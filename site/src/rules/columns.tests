@@ -1,3 +1,5 @@
+import unicode
+
 // Writes a name with a drawn separator before each letter, and some of them in capitals.
 fn spelled(name: Str, picks: [u8]) -> Text {
   separators: List<Text> = ["", " ", "_", "-", " ("]
@@ -46,5 +48,17 @@ test "of two names for one column, the one that's earlier in README.md is read" 
     found = from_header(["{names[at]}", "{names[at - 1]}", "cpu frame", "gpu frame"])
       else panic("both stages are named")
     expect found.cpu == 1 or found.gpu == 1 or found.start == 1
+  }
+}
+
+test "a letter or a digit of any script makes another name, and no space or dash does" {
+  for code in 0..0x20000 {
+    extra = Char.of(code) else continue
+    found = from_header(["cpu {extra}", "gpu"])
+    if unicode.is_letter(extra) or unicode.is_digit(extra) or "%％℃㎲".contains("{extra}") {
+      expect (code, found) == (code, none)
+    } else if "\u{a0}\u{3000}–—（）“”".contains("{extra}") {
+      expect found is not none
+    }
   }
 }
