@@ -1,4 +1,5 @@
 // Which cells of a pasted row hold which timings.
+import unicode
 
 pub data Columns { cpu: Int, gpu: Int, start: Int? = none, count: Int }
 
@@ -42,9 +43,20 @@ fn position(names: [Text], wanted: [Text]) -> Int? {
 // "CPU time (ms)", "cpu_ms", "CPUInMs" and "MsCPU" all become "cpu", but a load such as "CPU %"
 // doesn't.
 fn bare_name(cell: Str) -> Text {
-  letters =
-    cell.lower_ascii().bytes.filter(byte => byte is 'a'..='z' | '0'..='9' | '%').utf8_lossy()
+  var letters = ""
+  for char in cell.lower_ascii().chars {
+    if is_significant(char) { letters.push_char(char) }
+  }
+
   unprefixed = letters.strip_prefix("ms") else letters
   unitless = unprefixed.strip_suffix("inms") else unprefixed.strip_suffix("ms") else unprefixed
   unitless.strip_suffix("time") else unitless
+}
+
+// The symbols include units, such as ℃.
+fn is_significant(char: Char) -> Bool {
+  unicode.is_letter(char)
+    or unicode.is_digit(char)
+    or char is '%' | '％'
+    or unicode.category(char) == :other_symbol
 }
