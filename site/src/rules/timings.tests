@@ -107,3 +107,7 @@ test "any jumble of numbers is either refused or analyzed" (picks: List<u8>) {
 test "a load or a temperature isn't read as a time because it's named in another script" {
   expect frames_of("Загрузка CPU,GPU 温度,CPU (ms),GPU (ms)\n50,70,4,8") == [(0, 4000, 8000)]
 }
+
+test "a freeze of 1,250 ms among decimal points isn't read as 1.25 ms" {
+  expect parse("5.2\t7.1\n1,250\t7") fails _
+}
