@@ -111,3 +111,16 @@ test "a load or a temperature isn't read as a time because it's named in another
 test "a freeze of 1,250 ms among decimal points isn't read as 1.25 ms" {
   expect parse("5.2\t7.1\n1,250\t7") fails _
 }
+
+test "a time with its thousands marked is never read as another time" (long: u16, is_first: Bool) {
+  (point, thousands) = each((".", ","), (",", "."), (",", " "), (".", "'"), (".", ""), (",", ""))
+  separator = each("\t", ";", ",")
+  cell = Int(long).with_commas().replace(",", thousands)
+  rows: List<Text> = ["\"{cell}\"{separator}7", "5{separator}\"7{point}5\""]
+  frames = frames_of((if is_first { rows } else { rows.reversed() }).join("\n")) catch _ {
+    expect cell != "{long}"
+    return
+  }
+
+  expect frames[if is_first { 0 } else { 1 }].1 == Int(long) * 1000
+}
