@@ -15,7 +15,7 @@ It's written in Stet, whose pages are experimental. This one has only been tried
 2. Pick a refresh rate, or type one such as 59.94.
 3. Click a spike in the strip, a pattern under it, or a row of the list. The close-up then follows each frame from the processor, through graphics, to the screen. Drag and scroll to look around, and press Replay to see what a player saw. `?` lists the keys.
 
-Timings are in milliseconds, with a row for each frame. Commas, tabs, semicolons or spaces separate them.
+Timings are in milliseconds, with a row for each frame. Commas, tabs, semicolons or spaces separate them. A point or a comma in a time marks its decimals, and never its thousands, so timings that have both are refused.
 
     cpu, gpu
     5.2, 7.1

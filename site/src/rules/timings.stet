@@ -13,6 +13,7 @@ pub type Problem =
   | malformed(line: Int)
   | wrong_count(line: Int, expected: Int, found: Int)
   | not_a_time(line: Int, cell: Text)
+  | mixed_marks(point_line: Int, comma_line: Int)
   | starts_too_early(line: Int)
   | starts_too_close
   | too_long(line: Int)
@@ -26,6 +27,7 @@ pub fn Problem.message(self) -> Text {
     :wrong_count(line, expected, found) =>
       "Line {line} has {found.with_noun("value", "values")}, but should have {expected}."
     :not_a_time(line, cell) => "Line {line} has “{cell}”, which isn't a time in milliseconds."
+    :mixed_marks(point_line, comma_line) => "Line {point_line} has a point in a time, and line {comma_line} has a comma. Use just one for decimals, and neither for thousands."
     :starts_too_early(line) => "Line {line} starts before the frame above it."
     :starts_too_close =>
       "The frames start far closer together than they take. Are the starts in milliseconds?"
@@ -40,6 +42,10 @@ pub type Placement = start_column | frame_cap | back_to_back
 pub data Parsed { recording: Recording, placement: Placement, names: Names? }
 
 data Row { line: Int, start: Micros?, cpu: Micros, gpu: Micros }
+
+// The latest lines on which a time had a point or a comma. Either can mark decimals, but in a file
+// that has both, one probably marks thousands.
+data Marks { point: Int? = none, comma: Int? = none }
 
 // A frame begins at its recorded start. If there's none, it begins as soon as the processor is
 // free, or with a `cap`, at the first beat of the game's limiter after that.
@@ -102,7 +108,7 @@ fn next_start(recording: Recording, cap: Rate?) -> Int {
 
 fn read_rows(text: Str) -> (List<Row>, Names?) {
   var reader = csv.reader(text, csv.guess_separator(text))
-  var rows = List<Row>(), layout: Columns? = none, names: Names? = none
+  var rows = List<Row>(), layout: Columns? = none, names: Names? = none, marks = Marks {}
   while reader.next() {
     cells = cells_of(reader.row)
     if cells.all(cell => cell.is_blank()) { continue }
@@ -117,7 +123,7 @@ fn read_rows(text: Str) -> (List<Row>, Names?) {
     }
 
     known = layout else columns.unnamed
-    rows.push(read_row(cells, known, reader.line))
+    rows.push(read_row(cells, known, reader.line, edit marks))
     layout = known
   }
 
@@ -129,19 +135,25 @@ fn cells_of(row: [Text]) -> List<Text> {
   if row is [only] { only.words().list().map(word => "{word}") } else { row }
 }
 
-fn read_row(cells: [Text], layout: Columns, line: Int) -> Row {
+fn read_row(cells: [Text], layout: Columns, line: Int, edit marks: Marks) -> Row {
   if cells.size != layout.count { fail Problem.wrong_count(line, layout.count, cells.size) }
-  start = if layout.start is some(at) { some(read_time(cells[at], line)) } else { none }
+  start = if layout.start is some(at) { some(read_time(cells[at], line, edit marks)) } else { none }
   Row {
     line,
     start,
-    cpu: read_time(cells[layout.cpu], line),
-    gpu: read_time(cells[layout.gpu], line),
+    cpu: read_time(cells[layout.cpu], line, edit marks),
+    gpu: read_time(cells[layout.gpu], line, edit marks),
   }
 }
 
-fn read_time(cell: Str, line: Int) -> Micros {
-  parse_time(cell) else fail Problem.not_a_time(line, cell.trim().first_bytes(24))
+fn read_time(cell: Str, line: Int, edit marks: Marks) -> Micros {
+  time = parse_time(cell) else fail Problem.not_a_time(line, cell.trim().first_bytes(24))
+  if cell.has('.') { marks.point = line } else if cell.has(',') { marks.comma = line }
+  if (marks.point, marks.comma) is (some(point), some(comma)) {
+    fail Problem.mixed_marks(point, comma)
+  }
+
+  time
 }
 
 fn parse_time(cell: Str) -> Micros? {

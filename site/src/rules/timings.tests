@@ -109,7 +109,7 @@ test "a load or a temperature isn't read as a time because it's named in another
 }
 
 test "a freeze of 1,250 ms among decimal points isn't read as 1.25 ms" {
-  expect parse("5.2\t7.1\n1,250\t7") fails _
+  expect parse("5.2\t7.1\n1,250\t7") fails Problem.mixed_marks(1, 2)
 }
 
 test "a time with its thousands marked is never read as another time" (long: u16, is_first: Bool) {
