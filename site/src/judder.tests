@@ -1,5 +1,5 @@
 import test_tabs { css, role, wait }
-import ./helpers { open_with }
+import ./helpers { open_with, with_judder }
 import ./rules/helpers as rules { nine_freezes, spiked }
 import ./rules/timings
 
@@ -87,4 +87,12 @@ test "the close-up shows the frame that judder skips" {
   expect tab.texts(css("#position, #headline"))
     == ["Judder at 0:00.100", "Frames finished too close together"]
   expect tab.attribute(css(".skipped:has(.cross)"), "data-frame") == "4"
+}
+
+test "judder can be reached without a mouse, in a session that also stutters" {
+  tab = open_with(with_judder())
+  (pan, position) = each(("a", "Judder at 0:02.520"), ("d", "Judder at 0:03.520"))
+  for key in [pan, pan, "j"] { tab.press(key) }
+  wait(1s)
+  expect tab.texts(css(".overrun, #position")) == ["1.0 ms past its deadline", position]
 }
