@@ -45,7 +45,7 @@ A session can last up to 24 hours, and a rate is from 10 to 1000 Hz. Your timing
 - **A stutter** is a group of hitches that are at most 200 ms apart, except in a rough stretch. It takes its cause and its freeze from its worst hitch. That's a late one if there is one, and then the one with the longest freeze, the most skips and the earliest time, in that order.
 - **A rough stretch** is a whole run of hitches, each at most 1 second after the one before, that lasts more than 3 seconds. There only a spike begins a stutter, which takes in each later hitch that comes at most 200 ms after its latest spike.
 - **A spike** is a hitch whose late frame finished more than one and a half usual intervals after the frame before it. The usual interval is the one that set its deadline.
-- **Judder** is every other hitch in a rough stretch, such as the steady slips of a 55 fps game on a 60 Hz display. It isn't counted or listed among the stutters, and takes no part in patterns. The summary counts it, the strip shows it in a quiet color, and a click on it shows the deadline that it missed. A session with judder alone is said to judder, and opens on it.
+- **Judder** is every other hitch in a rough stretch, such as the steady slips of a 55 fps game on a 60 Hz display. It isn't counted or listed among the stutters, and takes no part in patterns. The summary counts it, the strip shows it in a quiet color, and a click on it shows the deadline that it missed. `J` goes to the nearest. A session with judder alone is said to judder, and opens on it.
 - **Deadlines.** Graphics has to finish by the tick at which the frame was due. The processor has to leave graphics its usual time, and the game has to start the frame soon enough for both. A stage may run a tenth over its usual time without blame, unless it was still busy with the frame before when it had to begin. The usual times are those of the late frame's own 240.
 - **A pattern** is five or more stutters with one cause that keep a beat too well for chance. Its period is compared with its multiples and fractions, and the one that chance explains least is given. That's a best guess. A beat may get a multiple of its period if it's missed more often than not, or if every second or third beat keeps far better time than the rest. Two timers with one cause may be reported as one quicker beat, if both fall on it.
 

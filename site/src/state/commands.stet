@@ -10,6 +10,7 @@ pub type Action =
   | next
   | previous
   | worst
+  | judder
   | earlier
   | later
   | zoom_in
@@ -22,6 +23,7 @@ pub const all: List<Command<Action>> = [
   Command { id: :next, label: "Next stutter", keys: "n" },
   Command { id: :previous, label: "Previous stutter", keys: "p" },
   Command { id: :worst, label: "Longest freeze", keys: "l" },
+  Command { id: :judder, label: "Nearest judder", keys: "j" },
   Command { id: :zoom_in, label: "Zoom in", keys: "w" },
   Command { id: :zoom_out, label: "Zoom out", keys: "s" },
   Command { id: :earlier, label: "Pan earlier", keys: "a" },
@@ -42,6 +44,7 @@ pub fn run(chosen: Action) {
     :next => navigation.go_to(navigation.next)
     :previous => navigation.go_to(navigation.previous)
     :worst => navigation.go_to(session.analysis.worst(selection.group))
+    :judder => navigation.go_to_judder()
     :earlier => camera.center_on(camera.shown.time_at(0.25))
     :later => camera.center_on(camera.shown.time_at(0.75))
     :zoom_in => camera.zoom(2.0)

@@ -55,6 +55,13 @@ pub fn go_to(stutter: Int?) {
   if stutter is some(at) { go_to_hitch(session.analysis.stutters[at].worst_hitch()) }
 }
 
+// Goes to the hitch of judder that's nearest to the close-up's middle, if there's any.
+pub fn go_to_judder() {
+  middle = session.display.rate.tick_by(camera.shown.middle())
+  nearest = session.analysis.judder.min_by(hitch => (hitch.to_tick - middle).abs())
+  if nearest is some(hitch) { go_to_hitch(hitch) }
+}
+
 // Goes to the hitch that was clicked in a drawing of `span`. Returns false if none is near.
 pub fn pick(group: Group, span: Span, click: PointerEvent) -> Bool {
   pixels = if click.touch { 14.0 } else { 5.0 }

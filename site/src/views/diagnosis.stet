@@ -36,7 +36,7 @@ pub view Diagnosis() {
       } else if total == 0 and not session.analysis.judder.is_empty() {
         <h3>"It judders at this rate"</h3>
         <p class="muted">
-          "No hitch stands out as a stutter. Click the judder in the strip to see one."
+          "No hitch stands out as a stutter. Click the judder in the strip, or press J, to see one."
         </p>
       } else if total == 0 {
         <h3>"Nothing to fix"</h3>
