@@ -139,3 +139,10 @@ test "a late start is marked from when the frame had to begin" {
     == ["200.0 ms from 0:00.140", "started 32.0 ms late"]
   expect stretches(tab, ".blamed rect", 140, 200) == [(208, 240)]
 }
+
+test "a freeze in a very fast menu has its missed deadline marked" {
+  (play, menu) = ("5,20\n".repeat(3000), "0.3,0.5\n".repeat(1000))
+  tab = open_with(play + menu + "0.3,120\n" + menu + play)
+  expect tab.texts(css(".overrun, #headline"))
+    == ["85.0 ms past its deadline", "Graphics missed its deadline by 85.0 ms"]
+}
