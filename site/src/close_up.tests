@@ -146,3 +146,24 @@ test "a freeze in a very fast menu has its missed deadline marked" {
   expect tab.texts(css(".overrun, #headline"))
     == ["85.0 ms past its deadline", "Graphics missed its deadline by 85.0 ms"]
 }
+
+test "however many frames surround a stutter, going to it marks its deadline" {
+  set_time_limit(120s)
+
+  // Frames start every `gap` milliseconds, so they queue up if graphics takes longer than that.
+  (gap, gpu) = each((0.3, 0.2), (1.0, 0.5), (2.0, 2.5), (16.0, 17.0))
+  rows = List.filled_by(3000, at => "{F64(at) * gap},0.1,{if at == 2000 { 200.0 } else { gpu }}\n")
+  tab = open_with("start,cpu,gpu\n" + rows.join(""))
+  for rate in ["30 Hz", "240 Hz"] {
+    tab.click(rate)
+    tab.press("l")
+    wait(1s)
+    lateness = tab.texts(css("#headline em"))[0]
+    expect tab.texts(css(".overrun")) == ["{lateness} past its deadline"]
+  }
+
+  // From afar, the mark would only hide the chart.
+  tab.press("0")
+  wait(1s)
+  expect tab.count(css(".overrun")) == 0
+}
