@@ -54,10 +54,10 @@ pub view CloseUp() {
       <Axis span={camera.shown} width={@size.width} y={16.0}/>
       if @shows_frames {
         <Frames ruler={@ruler} lit={@pointed_at}/>
-        <Deadlines ruler={@ruler}/>
       } else {
         <Skyline span={camera.shown} columns={@size.columns}/>
       }
+      if @shows_frames or camera.is_close { <Deadlines ruler={@ruler}/> }
       for lane in Lane.all {
         <text class="lane" x="6" y={lane.top - 21.0}>{lane.label}</text>
       }
