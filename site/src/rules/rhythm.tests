@@ -97,10 +97,11 @@ test "a beat of only a few ticks is found once it has gone on for long enough" {
     == [(300, 12)]
 }
 
-test "a timer that has to wait for a frame isn't taken for two slower ones" {
-  // It fires every 426 ms, in a game that runs at 30 fps.
-  times = beat(0, 426, 100).map(time => (time * 30).ceil_div(1000) * 1000 / 30)
-  expect runs_in(times) == [(426, 100)]
+test "a timer that has to wait for a frame isn't taken for slower ones" {
+  // The game runs at 30 fps. At 422 ms, every third beat keeps almost perfect time.
+  period = each(422, 426)
+  times = beat(0, period, 200).map(time => (time * 30).ceil_div(1000) * 1000 / 30)
+  expect runs_in(times) == [(period, 200)]
 }
 
 test "a stray event on a half beat doesn't halve the period" {
@@ -138,4 +139,16 @@ test "a timer is given its own period, though it wanders, misses beats and has s
     expect runs.filter(run => 20 * (run.0 - period).abs() > period) == []
     expect 10 * runs.sum(run => run.1) >= 9 * planted
   }
+}
+
+test "a long beat is one run, even if it wanders by a quarter of its period" {
+  var rng = random.new(each(0..10))
+  runs = runs_in(timer(edit rng, 2000, 500, 1.0, false))
+  expect runs is [(period, size)] and 1990 <= period <= 2010 and size >= 95
+}
+
+test "a beat is found from its start, though its first five events are too few to tell" {
+  // At 10 Hz, five events 250 ms apart could well be chance.
+  expect find_runs(beat(0, 250, 40), 100).map(run => (run.period, Int(run.members.size)))
+    == [(250, 40)]
 }
