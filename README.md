@@ -31,7 +31,7 @@ Two columns need no header. With a header, these names are understood, and other
 
 A name may have `ms` before it. After it may come `time`, and then `ms` or `in ms`. Capitals, spaces and punctuation other than `%` don't matter, so "GPU time (ms)", `MsCPUBusy` and `CPUStartTimeInMs` all work.
 
-Without a start column, frames run back to back, unless you give the game's frame cap. Before you open your timings, the preview says which of those three placed the frames, and names the columns that it read.
+Without a start column, frames run back to back, unless you give the game's frame cap. Each frame then waits for the cap's next beat. Before you open your timings, the preview says which of those three placed the frames, and names the columns that it read.
 
 Text over 100 KB is shown as an attachment. Pasted into the field, it still goes where the caret is, so a header can be typed above it first. But if the field has only the timings that were opened last, it replaces them.
 
@@ -66,6 +66,18 @@ What's proved is for calls that return. That the page doesn't panic, even on tim
 | **A pattern has five or more stutters, in order and all of its cause, and no stutter is in two.** "Irregular" has just the stutters that are in none. | Finding no patterns would keep this rule. That beats are found, with the right periods, and that chance seldom makes one, is tested. |
 
 All that the page draws and does is only tested, such as telling you whether it used your start times. Its tests read its figures and shapes back, and compare them with small sessions that were worked out by hand. Finding hitches, and dividing them into stutters and judder, are also compared with slow models. No capture from a real game was at hand to try.
+
+## Questions for the owner
+
+The spec leaves these open. Each says what the page does today, and what it could do instead.
+
+1. **Should a steady game that's well under its display's rate be said to judder?** At 60 Hz, 54.9 fps judders, but 54.2 fps "never stutters", though it repeats more. Any uneven cadence could count, but then 60 fps at 144 Hz would too.
+2. **Should a long slowdown be mentioned?** A drop from 50 to 17 fps for 200 frames, which is 12 seconds, can count as a new pace, and the session then "never stutters". The summary could list changes of pace.
+3. **Is a spike that comes every 200 ms or less one stutter?** It is today, however long that goes on, so it has no pattern. A stutter could have a longest length.
+4. **Should the ticks' phase be a choice?** It's set by the first frame's start. A 60 fps game whose frames finish within half a millisecond of a tick judders over 1,000 times a minute, and is smooth if they finish 4 ms sooner.
+5. **Should a frame cap wait for its next beat?** With a cap of 60, frames that take the processor 17 ms run at 30 fps. A limiter that only sleeps would give 58.8.
+6. **Should more outlast a reload?** An hour at 60 fps may not fit in the tab's storage, and a draft that was never opened isn't kept. The browser's file storage would hold both, but would keep them after the tab is closed.
+7. **Should the very start of a session be judged?** Frames that are skipped before any is shown make no hitch, and nor does the wait between the only two frames of a session, which is its usual pace.
 
 ## The code
 
