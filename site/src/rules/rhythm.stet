@@ -54,6 +54,7 @@ pub fn find_runs(times: [Int], precision: Int) -> List<Run> {
 
   var runs = List<Run>(), free = times.list(), first = 0
   while first + fewest_events <= free.size {
+    // Each run so far is a real one, and its events are no longer free for another to take.
     invariant every found in runs {
       found.period > 0 and are_five_or_more(found.members, times.size)
     }

@@ -13,7 +13,8 @@ var wanted = framing(selection.worst_hitch())
 pub live shown = within(@wanted.from, @wanted.size(), session.whole.to)
 
 // Whether it's zoomed in about as far as it would be to show the chosen hitch.
-pub live is_close = selection.chosen is some(chosen) and @shown.size() <= 2 * framing(chosen.hitch).size()
+pub live is_close =
+  selection.chosen is some(chosen) and @shown.size() <= 2 * framing(chosen.hitch).size()
 
 // A span that has the whole of a hitch and a few frames around it, or else the first few frames.
 pub fn framing(hitch: Hitch?) -> Span {

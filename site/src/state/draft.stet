@@ -49,7 +49,7 @@ pub fn set_text(text: Str, name: Str = pasted_name) {
   (@text, @name, @file_problem, @was_submitted) = (text, name, none, false)
 }
 
-// A field takes a short paste by itself. Any other paste replaces the draft.
+// Outside the draft's own field, a paste replaces the draft, unless it's a short one in a field.
 pub fn take_paste(event: TextEvent) {
   if event.text.is_blank() or (event.in_text_field and event.text.size <= longest_editable) {
     return
@@ -60,8 +60,8 @@ pub fn take_paste(event: TextEvent) {
   show()
 }
 
-// A long paste goes where the draft's field would have put it. The result can't be seen, so it isn't
-// joined to timings that are only left over from last time.
+// A long paste goes where the draft's field would have put it. The result can't be seen, so it
+// isn't joined to timings that are only left over from last time.
 pub fn take_paste_in_field(event: TextEvent, field: Str) {
   event.stop_propagation()
   if event.text.size <= longest_editable { return }
