@@ -53,6 +53,18 @@ pub fn nine_freezes(count: Size, gpu: Str) -> Text {
     .join("")
 }
 
+// Rows of timings that are all `usual`, except in `others`. Each of those gives its first row and
+// its last, counting from 1, and what they have.
+pub fn rows_of(count: Size, usual: Str, others: [(Int, Int, Str)]) -> Text {
+  var text = ""
+  for row in 1..=count {
+    text.add(others.last_where(other => other.0 <= row <= other.1)?.2 else usual)
+    text.add("\n")
+  }
+
+  text
+}
+
 // A spell of a generated game: how many frames it has, and the idle, processor and graphics times
 // of each, in tenths of a millisecond. It ends with one frame whose times are in milliseconds.
 pub data Spell { count: u8, usual: (u8, u8, u8), last: (u8, u8, u8) }
