@@ -46,6 +46,15 @@ pub fn analyze(display: Display, pace: Pace) -> Analysis {
   }
 }
 
+pub type Verdict = stutters(Int) | judders | smooth
+
+// The worst that's true of a session.
+pub fn Analysis.verdict(self) -> Verdict {
+  if not @stutters.is_empty() { return :stutters(@stutters.size) }
+  if not @judder.is_empty() { return :judders }
+  :smooth
+}
+
 // The position of a group's stutter with the longest freeze, or of the earliest if several tie.
 pub fn Analysis.worst(self, group: Group) -> Int? {
   claim (result is none) == @members(group).is_empty()

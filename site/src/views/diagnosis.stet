@@ -33,22 +33,33 @@ pub view Diagnosis() {
     <div class="finding" aria-live="polite">
       if selection.chosen is some(chosen) {
         <Finding chosen={chosen}/>
-      } else if total == 0 and not session.analysis.judder.is_empty() {
-        <h3>"It judders at this rate"</h3>
-        <p class="muted">
-          "No hitch stands out as a stutter. Click the judder in the strip, or press J, to see one."
-        </p>
-      } else if total == 0 {
-        <h3>"Nothing to fix"</h3>
-        <p class="muted">
-          "On this display, no frame stayed longer or jumped further than the game's pace explains."
-        </p>
       } else {
-        <h3>"No stutter here at this rate"</h3>
-        <p class="muted">"Pick one from the strip or the list, or step to the next."</p>
+        <Overview/>
       }
     </div>
   </section>
+}
+
+// What there is to say while no hitch is chosen.
+view Overview() {
+  match session.analysis.verdict() {
+    :stutters(_) => {
+      <h3>"No stutter here at this rate"</h3>
+      <p class="muted">"Pick one from the strip or the list, or step to the next."</p>
+    }
+    :judders => {
+      <h3>"It judders at this rate"</h3>
+      <p class="muted">
+        "No hitch stands out as a stutter. Click the judder in the strip, or press J, to see one."
+      </p>
+    }
+    :smooth => {
+      <h3>"Nothing to fix"</h3>
+      <p class="muted">
+        "On this display, no frame stayed longer or jumped further than the game's pace explains."
+      </p>
+    }
+  }
 }
 
 view Finding(chosen: Chosen) {

@@ -4,22 +4,17 @@ import ../state/session
 
 pub view Summary() {
   (display, analysis) = (session.display, session.analysis)
-  (count, judder) = (analysis.stutters.size, analysis.judder.size)
+  judder = analysis.judder.size
 
   <section aria-label="Summary">
     <hgroup>
       <h2 id="verdict">
         if display.recording.average_fps() is some(fps) {
           "Averages {fps.to_fixed(1)} fps, "
-          if count == 0 and judder > 0 {
-            "but " <em>"judders"</em>
-          } else if count == 0 {
-            "and " <em class="smooth">"never stutters"</em>
-          } else {
-            "but "
-            <em>
-              if count == 1 { "stutters once" } else { "stutters {count.with_commas()} times" }
-            </em>
+          match analysis.verdict() {
+            :stutters(count) => { "but " <em>"stutters {times(count)}"</em> }
+            :judders => { "but " <em>"judders"</em> }
+            :smooth => { "and " <em class="smooth">"never stutters"</em> }
           }
         } else {
           "Too short to have a frame rate"
@@ -47,6 +42,10 @@ pub view Summary() {
 
 view Figure(name: Str, amount: Int) {
   <div><dt>{name}</dt><dd>{amount.with_commas()}</dd></div>
+}
+
+fn times(count: Int) -> Text {
+  if count == 1 { "once" } else { "{count.with_commas()} times" }
 }
 
 // Says how the game's pace fits the display, since that decides which repeats and skips are normal.
