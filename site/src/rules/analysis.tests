@@ -1,5 +1,5 @@
 import ./helpers { at_50_hz, nine_freezes, spiked }
-import ./rate { hertz }
+import ./rate { Centihertz, hertz }
 import ./timings
 
 // How many stutters, patterns and hitches of judder some timings have at a refresh rate.
@@ -53,4 +53,26 @@ test "a click picks the longest hitch within reach, and judder only if no stutte
 test "a freeze is a stutter, though a loading screen comes four seconds after it" {
   (play, freeze, loading) = ("5,20\n", "5,100\n", "5,100\n".repeat(240))
   expect counts(play.repeat(1239) + freeze + play.repeat(200) + loading, 50) == (1, 0, 0)
+}
+
+type FrameMilliseconds = Int where 4 <= it <= 40
+type Factor = Int where 2 <= it <= 6
+
+test "a game that spends seconds at half its pace or less is never called smooth" (
+  usual: FrameMilliseconds,
+  factor: Factor,
+  extra: u8,
+  position: u16,
+  centihertz: Centihertz,
+) {
+  // The drop lasts over two seconds without its first and last twelve frames. It's a fifth of the
+  // session, and may come anywhere in it.
+  slow_count = 2000 / (factor * usual) + 25 + extra
+  usual_count = 4 * factor * slow_count
+  before = each(0, position % usual_count, usual_count)
+  (play, drop) = ("1,{usual}\n", "1,{factor * usual}\n".repeat(slow_count))
+  recording =
+    timings.parse(play.repeat(before) + drop + play.repeat(usual_count - before)).recording
+  analysis = analyze(Display { recording, rate: Rate { centihertz } }, Pace.of(recording))
+  expect analysis.verdict() != :smooth
 }
