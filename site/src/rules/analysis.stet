@@ -5,6 +5,7 @@ import ./pace { Pace }
 import ./patterns { Pattern, are_patterns, find_patterns }
 import ./rate { Rate }
 import ./rhythm { is_ascending }
+import ./slowdowns { Slowdown, find_slowdowns, is_slowdown }
 import ./stutters { Stutter, are_made_of, cause_of, find_stutters }
 
 pub type Analysis {
@@ -12,6 +13,7 @@ pub type Analysis {
   pub readonly stutters: List<Stutter>,
   pub readonly judder: List<Hitch>,
   pub readonly patterns: List<Pattern>,
+  pub readonly slowdowns: List<Slowdown>,
 }
   claim are_patterns(@patterns, @stutters)
 
@@ -37,20 +39,30 @@ pub fn analyze(display: Display, pace: Pace) -> Analysis {
     every frame in 0..display.frame_count() - 1 { not is_plainly_frozen(display, pace, frame) }
   }
 
+  // Nor is one that slows down.
+  claim if result.verdict() == :smooth {
+    every slowdown: Slowdown { not is_slowdown(display.recording, pace, slowdown) }
+  }
+
+  // The refresh rate has no say in the slowdowns.
+  claim result.slowdowns == find_slowdowns(display.recording, pace)
+
   found = find_stutters(display, pace)
   Analysis {
     tally: display.tally(),
     patterns: find_patterns(found.stutters, display.rate),
     stutters: found.stutters,
     judder: found.judder,
+    slowdowns: find_slowdowns(display.recording, pace),
   }
 }
 
-pub type Verdict = stutters(Int) | judders | smooth
+pub type Verdict = stutters(Int) | slows_down(Int) | judders | smooth
 
 // The worst that's true of a session.
 pub fn Analysis.verdict(self) -> Verdict {
   if not @stutters.is_empty() { return :stutters(@stutters.size) }
+  if not @slowdowns.is_empty() { return :slows_down(@slowdowns.size) }
   if not @judder.is_empty() { return :judders }
   :smooth
 }

@@ -6,13 +6,13 @@ import ./recording { Frame, Micros, Recording }
 const stretch_size = 240
 
 // A stretch is too coarse to say where a slow pace begins and ends, so moments this long do that.
-const moment_size = 12
+pub const moment_size = 12
 
 // `interval` is the time from one finished frame to the next.
 pub data Usual { interval: Micros, cpu: Micros, gpu: Micros }
 
 // `moments` has the usual interval of each.
-pub type Pace { stretches: List<Usual>, moments: List<Micros> }
+pub type Pace { stretches: List<Usual>, pub readonly moments: List<Micros> }
   claim @stretches.size > 0 and @moments.size > 0
 
 // The mean of what's left once the lowest and highest quarters are set aside.

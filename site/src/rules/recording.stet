@@ -51,9 +51,11 @@ pub fn Recording.finished_by(self, time: Int) -> Int {
   @frames.partition_point(frame => frame.finish() <= time)
 }
 
+// The time from the first finished frame to the last.
+pub fn Recording.elapsed(self) -> Int { @last().finish() - @frames[0].finish() }
+
 // What a frame counter would report. It's none unless some time passes between finished frames.
 pub fn Recording.average_fps(self) -> F64? {
-  elapsed = @last().finish() - @frames[0].finish()
-  if elapsed == 0 { return none }
-  F64(@frames.size - 1) * 1_000_000.0 / F64(elapsed)
+  if @elapsed() == 0 { return none }
+  F64(@frames.size - 1) * 1_000_000.0 / F64(@elapsed())
 }

@@ -47,6 +47,13 @@ view Overview() {
       <h3>"No stutter here at this rate"</h3>
       <p class="muted">"Pick one from the strip or the list, or step to the next."</p>
     }
+    :slows_down(_) => {
+      <h3>"It slows down"</h3>
+      <p class="muted">
+        "No hitch stands out as a stutter, but the game runs well under its average pace for a while."
+        if not session.analysis.judder.is_empty() { " It also judders. Press J to see where." }
+      </p>
+    }
     :judders => {
       <h3>"It judders at this rate"</h3>
       <p class="muted">

@@ -13,6 +13,7 @@ pub view Summary() {
           "Averages {fps.to_fixed(1)} fps, "
           match analysis.verdict() {
             :stutters(count) => { "but " <em>"stutters {times(count)}"</em> }
+            :slows_down(count) => { "but " <em>"slows down {times(count)}"</em> }
             :judders => { "but " <em>"judders"</em> }
             :smooth => { "and " <em class="smooth">"never stutters"</em> }
           }
