@@ -10,18 +10,20 @@
   --bunching: #6ea8ff;
   --frozen: #ff6b7a;
   --judder: #80596a;
+  --slowdown: #b9d957;
   --steady: #46526a;
   --plot: #0b0e14;
   --rule: #ffffff1a;
   --ink: #14100a;
 }
 
-/* Whatever is drawn for a cause, or for judder, takes its color from --tone. */
+/* Whatever is drawn for a cause, judder or a slowdown takes its color from --tone. */
 .cause-processor { --tone: var(--processor) }
 .cause-graphics { --tone: var(--graphics) }
 .cause-late_start { --tone: var(--late-start) }
 .cause-bunching { --tone: var(--bunching) }
 .judder { --tone: var(--judder) }
+.slowdown { --tone: var(--slowdown) }
 
 .viewer {
   max-width: 110rem;

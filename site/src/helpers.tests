@@ -1,5 +1,5 @@
 import test_tabs { BrowserTab, open_blank_tab }
-import ./rules/helpers { recorded, spiked }
+import ./rules/helpers { recorded, rows_of, spiked }
 import ./rules/timings
 
 // Opens the page on these timings. At 50 Hz, a tick comes every 20 ms.
@@ -37,4 +37,10 @@ pub fn with_a_pause() -> Text {
 // which is judder, except at 3 seconds, where the processor spikes instead.
 pub fn with_judder() -> Text {
   timings.write(spiked(500, [(150, 55, 7)] + List.filled_by(9, at => (50 + at * 25, 5, 16))))
+}
+
+// 110.5 seconds at 50 fps, except for 25 fps from 19.2 seconds to 28.8, and 16.7 fps from 52.8 to
+// 67.2. The processor spikes once, at 94.4.
+pub fn two_slowdowns() -> Text {
+  rows_of(4800, "5,20", [(961, 1200, "5,40"), (2401, 2640, "5,60"), (4001, 4001, "100,20")])
 }

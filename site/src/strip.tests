@@ -1,6 +1,6 @@
 import test_tabs { BrowserTab, css, wait }
-import ./helpers { open_with, two_spikes, with_a_pattern, with_judder }
-import ./rules/helpers as rules { spiked }
+import ./helpers { open_with, two_slowdowns, two_spikes, with_a_pattern, with_judder }
+import ./rules/helpers as rules { rows_of, spiked }
 import ./rules/timings
 
 with test_tabs
@@ -122,4 +122,18 @@ test "a pattern keeps its period when one of its stutters comes a little late" {
   spikes = List.filled_by(11, at => (50 + at * 100 + (if at == 10 { 5 } else { 0 }), 40, 7))
   tab = open_with(timings.write(spiked(1100, spikes)), rate: 100)
   expect tab.texts(css(".group")) == ["Processor: Every 2.0 s ×10", "Irregular ×1"]
+}
+
+test "each slowdown is marked where it is, and has an entry in the key" {
+  tab = open_with(two_slowdowns())
+  expect tab.count(css("#strip .slowdown")) == 2
+  expect extent(tab, "#strip .slowdown:nth-of-type(1)") == [17, 26]
+  expect extent(tab, "#strip .slowdown:nth-of-type(2)") == [48, 61]
+  expect tab.texts(css(".legend .slowdown")) == ["Slowdown"]
+}
+
+test "a short slowdown at the very end of an hour can be seen" {
+  tab = open_with(rows_of(36_000, "5,100", [(35_989, 36_000, "5,200")]))
+  (strip, mark) = (tab.bounding_box(css("#strip")), tab.bounding_box(css("#strip .slowdown")))
+  expect mark.width.round() == 2.0 and (strip.x + strip.width - mark.x).round() == 2.0
 }

@@ -50,7 +50,8 @@ view Overview() {
     :slows_down(_) => {
       <h3>"It slows down"</h3>
       <p class="muted">
-        "No hitch stands out as a stutter, but the game runs well under its average pace for a while."
+        "No hitch stands out as a stutter, but the game runs well under its average pace where "
+        "the strip marks a slowdown."
         if not session.analysis.judder.is_empty() { " It also judders. Press J to see where." }
       </p>
     }

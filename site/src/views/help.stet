@@ -41,6 +41,11 @@ pub view Help() {
       "The other hitches of a rough stretch are " <b>"judder"</b> ", as when a game just misses "
       "its display's rate. A player feels it, but it isn't counted in stutters or patterns."
     </p>
+    <p>
+      "A " <b>"slowdown"</b> " is over 2 seconds in which the frames, taken by twelves, usually "
+      "last more than one and a half times the session's average. It's the same at every refresh "
+      "rate, and may overlap stutters and judder."
+    </p>
     <h3>"Causes"</h3>
     <dl class="causes">
       for cause in Cause.all {

@@ -56,6 +56,7 @@ view Chart(width: F64, columns: Size) {
     on.pointerup={lift(event)}
     on.pointercancel={@pointers.cancel(event)}
   >
+    <Slowdowns width={width} height={@plot.floor}/>
     <Bars class="steady" bars={@bars} plot={@plot}/>
     <Bars class="judder" bars={@judder} plot={@plot}/>
     <Spikes spikes={selection.spikes} span={session.whole} columns={columns} plot={@plot}/>
@@ -67,6 +68,22 @@ view Chart(width: F64, columns: Size) {
 
 fn time_under(event: PointerEvent) -> Int {
   session.whole.time_at((event.x / event.width).clamp(0.0, 1.0))
+}
+
+// Each slowdown is a band behind the bars. They can hide it, so it's also underlined.
+view Slowdowns(width: F64, height: F64) {
+  for slowdown in session.analysis.slowdowns key slowdown.start {
+    left = session.whole.share(slowdown.start) * width
+
+    // A few seconds of an hour would be under a pixel wide.
+    across = max(session.whole.share(slowdown.end) * width - left, 2.0)
+    x = min(left, width - across)
+
+    <g class="slowdown">
+      <rect class="wash" x={x} width={across} height={height}/>
+      <rect x={x} y={height} width={across} height="3"/>
+    </g>
+  }
 }
 
 // Marks the part of the session that's in the close-up.
@@ -82,5 +99,6 @@ view Legend() {
   <ul class="legend" aria-label="Key">
     for cause in Cause.all { <li class="dotted cause-{cause.name}">{cause.label}</li> }
     if not session.analysis.judder.is_empty() { <li class="dotted judder">"Judder"</li> }
+    if not session.analysis.slowdowns.is_empty() { <li class="dotted slowdown">"Slowdown"</li> }
   </ul>
 }

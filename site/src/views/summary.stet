@@ -1,5 +1,6 @@
 // The verdict on the whole session, and the figures behind it.
-import ../rules/wording { length, rate_number }
+import ../rules/slowdowns { longest_of }
+import ../rules/wording { exact_clock, length, rate_number }
 import ../state/session
 
 pub view Summary() {
@@ -25,6 +26,14 @@ pub view Summary() {
         "{length(display.duration())} at {rate_number(display.rate)} Hz. "
         {cadence(session.pace.overall_interval(), display.rate.interval())}
       </p>
+      if longest_of(analysis.slowdowns) is some(longest) {
+        <p id="slowdowns">
+          "{wording.count(analysis.slowdowns.size, "slowdown")}, "
+          if analysis.slowdowns.size > 1 { "the longest " }
+          "from {exact_clock(longest.start)} for {length(longest.length())} "
+          "at {longest.fps().to_fixed(1)} fps."
+        </p>
+      }
       if judder > 0 {
         <p id="judder">
           if judder == 1 { "1 hitch is" } else { "{judder.with_commas()} hitches are" }
