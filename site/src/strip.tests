@@ -1,6 +1,6 @@
 import test_tabs { BrowserTab, css, wait }
 import ./helpers { open_with, two_slowdowns, two_spikes, with_a_pattern, with_judder }
-import ./rules/helpers as rules { rows_of, spiked }
+import ./rules/helpers as rules { quick_spikes, rows_of, spiked }
 import ./rules/timings
 
 with test_tabs
@@ -136,4 +136,10 @@ test "a short slowdown at the very end of an hour can be seen" {
   tab = open_with(rows_of(36_000, "5,100", [(35_989, 36_000, "5,200")]))
   (strip, mark) = (tab.bounding_box(css("#strip")), tab.bounding_box(css("#strip .slowdown")))
   expect mark.width.round() == 2.0 and (strip.x + strip.width - mark.x).round() == 2.0
+}
+
+test "quick spikes and the long freezes among them are two patterns" {
+  tab = open_with(timings.write(quick_spikes(6000)), rate: 60)
+  expect tab.texts(css("#verdict em, #judder, .group"))
+    == ["stutters 609 times", "Processor: Every 183.3 ms ×600", "Processor: Every 11.2 s ×9"]
 }

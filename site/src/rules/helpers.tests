@@ -1,6 +1,7 @@
 import ./display { Display }
 import ./rate { hertz, millisecond }
 import ./recording { Recording }
+import ./timings
 
 // Makes a recording from each frame's start, processor time and graphics time, in milliseconds.
 pub fn recorded(rows: [(Int, Int, Int)]) -> Recording {
@@ -63,6 +64,16 @@ pub fn rows_of(count: Size, usual: Str, others: [(Int, Int, Str)]) -> Text {
   }
 
   text
+}
+
+// A game that's capped at 60. The processor spikes at every tenth frame, and freezes at every
+// 600th.
+pub fn quick_spikes(count: Size) -> Recording {
+  rows = List.filled_by(count, at => {
+    if at > 0 and at % 600 == 0 { "200,7" } else if at % 10 == 5 { "28,7" } else { "5,7" }
+  })
+
+  timings.parse(rows.join("\n"), cap: hertz(60)).recording
 }
 
 // A spell of a generated game: how many frames it has, and the idle, processor and graphics times
