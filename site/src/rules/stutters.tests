@@ -68,6 +68,33 @@ test "however often a game slips, its stutters are its freezes and nothing else"
   expect found.map(stutter => stutter.worst_hitch().held + 1) == freezes
 }
 
+type Spacing = Int where 2 <= it <= 30
+
+test "however often a game spikes, each long freeze is a stutter of its own" (
+  rate: Hertz,
+  spacing: Spacing,
+  gaps: List<u8>,
+) {
+  // The freezes are at least two seconds apart, and each takes a spike's place.
+  tick = hertz(rate).interval()
+  var recording = Recording(millisecond, tick), freezes = List<Int>()
+  for gap in gaps {
+    for spikes_left in reverse 0..=2 * rate / spacing + gap {
+      for _ in 1..spacing { recording.add(recording.next_start(), millisecond, tick) }
+      if spikes_left == 0 { freezes.push(recording.frames.size) }
+      recording.add(
+        recording.next_start(),
+        millisecond,
+        (if spikes_left == 0 { 30 } else { 5 }) * tick,
+      )
+    }
+  }
+
+  found = find_stutters(Display { recording, rate: hertz(rate) }, Pace.of(recording)).stutters
+  long = found.filter(stutter => stutter.freeze > 20 * tick)
+  expect long.map(stutter => stutter.worst_hitch().held + 1) == freezes
+}
+
 // The rules in README.md, worked out slowly. For each hitch, this gives the number of its stutter,
 // or none if it's judder.
 fn model(found: [Hitch], rate: Rate) -> List<Int?> {
