@@ -42,9 +42,10 @@ A session can last up to 24 hours, and a rate is from 10 to 1000 Hz. Your timing
 - **The display** shows the newest finished frame at each tick. The ticks count from the first frame's start, and the game never waits for them. So this is a model: it has no blocking vsync or variable refresh, and a real display's ticks may fall elsewhere.
 - **The usual times** are measured over every 240 frames, and any that are left over join the last 240. Each is the mean of the middle half of its values. So a drop in pace that lasts 480 frames is a new pace and not a stutter, and a shorter one may be.
 - **A hitch** is more repeats or skips than the game's usual pace explains, since 60 fps on a 144 Hz display repeats frames all the time. A frame may stay for its usual number of ticks, rounded up if that's more than a fiftieth of a tick over, or for 40% longer than usual if that's more. The next frame is then due. The same goes for how many frames one tick may bring. Of the frame's own 240 and those on either side, a hold is judged by the slowest pace and a jump by the fastest. But a hold's usual interval is at most twice the slowest of the frame's own 12 and the 12 on either side, so a loading screen doesn't excuse the freezes near it. If neither the game nor the display is over a tenth faster than the other, as from 54.6 to 66 fps at 60 Hz, the game is taken to be aiming at the display's rate, and each slip counts.
-- **A stutter** is a group of hitches that are at most 200 ms apart, except in a rough stretch. It takes its cause and its freeze from its worst hitch. That's a late one if there is one, and then the one with the longest freeze, the most skips and the earliest time, in that order.
+- **A stutter** is a group of hitches that are at most 200 ms apart, except in a rough stretch, where it may also be divided. It takes its cause and its freeze from its worst hitch. That's a late one if there is one, and then the one with the longest freeze, the most skips and the earliest time, in that order.
 - **A rough stretch** is a whole run of hitches, each at most 1 second after the one before, that lasts more than 3 seconds. There only a spike begins a stutter, which takes in each later hitch that comes at most 200 ms after its latest spike.
 - **A spike** is a hitch whose late frame finished more than one and a half usual intervals after the frame before it. The usual interval is the one that set its deadline.
+- **A stutter that would last more than 3 seconds is divided.** Each spike in it begins a new stutter if it comes more than 50 ms after the hitch before it, or if its freeze is more than twice as long as that of the spike before it. Every other hitch stays with the one before it. The parts are ordinary stutters, in the list and in patterns, however long they are. The code calls a stutter a *burst* until this rule has been applied.
 - **Judder** is every other hitch in a rough stretch, such as the steady slips of a 55 fps game on a 60 Hz display. It isn't counted or listed among the stutters, and takes no part in patterns. The summary counts it, the strip shows it in a quiet color, and a click on it shows the deadline that it missed. `J` goes to the nearest. A session with judder alone is said to judder, and opens on it.
 - **A slowdown** is a whole run of slow twelves that lasts more than 2 seconds. The frames are taken by twelves, and any that are left over join the last. A twelve is slow if its usual interval is more than one and a half times the session's average, the one behind "Averages … fps". A slowdown begins when the frame before it finishes, or the session's first frame if there's none before, and ends when its last frame finishes. Its frame rate is the intervals between those two moments, over its length. It changes no hitch, stutter or judder, and may overlap them. The strip marks each one. The summary counts them and describes the longest, or the earliest of those that tie.
 - **Deadlines.** Graphics has to finish by the tick at which the frame was due. The processor has to leave graphics its usual time, and the game has to start the frame soon enough for both. A stage may run a tenth over its usual time without blame, unless it was still busy with the frame before when it had to begin. The usual times are those of the late frame's own 240.
@@ -60,7 +61,7 @@ What's proved is for calls that return. That the page doesn't panic, even on tim
 | **Shown and skipped frames add up to the frames recorded.** A frame counts as skipped just when a newer one finished by its first tick. If timings are accepted, each row becomes one frame with that row's times, and they end within 24 hours. | Reading rows from text, which ones are accepted, placing frames that have no start, and writing timings back are tested. |
 | **Changing the refresh rate never alters the recorded timings.** That's proved of the function through which the page changes it. The compiler also checks that only the list of sessions and the paste dialog can call the functions that open or save timings. | That nothing else in state/session.stet alters them is tested, by downloading them after each kind of control, and by a `tested claim` there. |
 | **Every hitch on screen is reported once, and nothing else is,** each with the right due tick, and as a spike just when its times make it one. A frame that repeats until it has stayed for twice the usual interval that its hold is judged by is always reported. | That a slow stretch can't hide a four-frame freeze that's 24 frames away is tested. Frames that are skipped before any has been shown count in the totals, but make no hitch. |
-| **Every hitch is in exactly one stutter or is judder, and a spike is never judder.** Judder is only ever in a rough stretch. Stutters are in order, and begin and end just as described above, so **no hitch in a rough stretch keeps a stutter going unless it's a spike.** | This row and the last are proved of the analysis that the page shows. Adding up a stutter's repeats and skips is tested, and so is finding the hitch for a click or a frame. |
+| **Every hitch is in exactly one stutter or is judder, and a spike is never judder.** So dividing a stutter loses no hitch, and counts none twice. Judder is only ever in a rough stretch. Stutters are in order, and begin and end just as described above, so **no hitch in a rough stretch keeps a stutter going unless it's a spike.** | This row and the last are proved of the analysis that the page shows. Adding up a stutter's repeats and skips is tested, and so is finding the hitch for a click or a frame. |
 | **The usual times come from the frames described above.** However far out a quarter of those frames are, they can't drag a usual time past the others. | That the page measures them from the timings that are open is tested, and so is that a lasting drop in pace makes no hitch. |
 | **A stutter has its worst hitch's cause and freeze.** No late hitch in it froze for longer, and it's put down to bunching just when none was late. | |
 | **The deadlines are as described above,** and are those of the first frame that missed its tick. The shares of blame are never negative, and add up to exactly how late it was. The cause that's named has the largest. A processor that was ready before graphics could take the frame gets no blame. | That the page shows the chosen hitch's figures is tested. |

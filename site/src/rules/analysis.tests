@@ -1,4 +1,4 @@
-import ./helpers { at_50_hz, nine_freezes, spiked }
+import ./helpers { at_50_hz, nine_freezes, rows_of, spiked }
 import ./rate { Centihertz, hertz }
 import ./timings
 
@@ -20,6 +20,17 @@ test "a game that's a little too slow or too fast has its freezes found among it
 test "slips are stutters if they last 2.96 s, and judder if they last 3.38 s" {
   expect counts("5,21\n".repeat(160), 50) == (8, 1, 0)
   expect counts("5,21\n".repeat(180), 50) == (0, 0, 9)
+}
+
+test "quick spikes are one stutter if they last 2.88 s, and a pattern if they last 3.1 s" {
+  (spikes, stutters, length) = each((14, 1, 2_880_000), (15, 15, 3_100_000))
+  text = rows_of(1200, "5,7", List.filled_by(spikes, at => (606 + 10 * at, 606 + 10 * at, "28,7")))
+  recording = timings.parse(text, cap: hertz(50)).recording
+  analysis = analyze(at_50_hz(recording), Pace.of(recording))
+  expect analysis.stutters.size == stutters
+  expect analysis.stutters[stutters - 1].end - analysis.stutters[0].start == length
+  expect analysis.patterns.map(it => "{it.cause.name} {it.period} ×{it.members.size}").join(", ")
+    == (if stutters == 1 { "" } else { "processor 220000 ×15" })
 }
 
 test "each awaited frame leads to its hitch, whether that's in a stutter or is judder" (

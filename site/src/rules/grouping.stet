@@ -1,5 +1,5 @@
-// README.md's definitions of a stutter and a rough stretch, for the claims in stutters.stet. None
-// of this is built, and it shares no constant with the code that it judges.
+// README.md's definitions of a burst, a stutter and a rough stretch, for the claims in
+// stutters.stet. None of this is built, and it shares no constant with the code that it judges.
 import ./hitches { Hitch, are_in_order }
 import ./rate { Rate }
 
@@ -70,9 +70,9 @@ pub spec fn is_led_by_spikes(members: [Hitch], gap_ticks: Int) -> Bool {
   }
 }
 
-// In a rough stretch, a stutter is a spike and all that follows its spikes. Elsewhere it's all that
+// In a rough stretch, a burst is a spike and all that follows its spikes. Elsewhere it's all that
 // follows any of its hitches.
-pub spec fn is_stutter(members: [Hitch], found: [Hitch], rate: Rate) -> Bool {
+pub spec fn is_burst(members: [Hitch], found: [Hitch], rate: Rate) -> Bool {
   opaque
 
   gap_ticks = ticks_in(200, rate)
@@ -82,6 +82,46 @@ pub spec fn is_stutter(members: [Hitch], found: [Hitch], rate: Rate) -> Bool {
         and (not hitch.is_spike or has_followers(members, hitch, found, gap_ticks))
     } else {
       has_followers(members, hitch, found, gap_ticks)
+    }
+  }
+}
+
+// The bursts are in order, and have every hitch that isn't judder.
+pub spec fn are_bursts(bursts: [List<Hitch>], judder: [Hitch], found: [Hitch], rate: Rate) -> Bool {
+  opaque
+
+  is_permutation(bursts.flat_map(members => members) + judder, found)
+    and are_apart(bursts)
+    and every members in bursts { is_burst(members, found, rate) }
+}
+
+// Whether the hitch at a position in a burst begins a new stutter.
+pub spec fn is_divided_at(burst: [Hitch], at: Int, rate: Rate) -> Bool {
+  opaque
+
+  if not (0 < at < burst.size) { return false }
+  hitch = burst[at]
+  is_long = burst[burst.size - 1].to_tick - burst[0].first_bad_tick() > ticks_in(3000, rate)
+  is_apart = hitch.first_bad_tick() - burst[at - 1].to_tick > ticks_in(50, rate)
+  is_larger = any earlier in 0..at {
+    burst[earlier].is_spike
+      and (every between in earlier + 1..at { not burst[between].is_spike })
+      and hitch.to_tick - hitch.from_tick > 2 * (burst[earlier].to_tick - burst[earlier].from_tick)
+  }
+
+  is_long and hitch.is_spike and (is_apart or is_larger)
+}
+
+// `members` is all of a burst from its start or a division, to the next division or its end.
+pub spec fn is_part_of(members: [Hitch], burst: [Hitch], rate: Rate) -> Bool {
+  opaque
+
+  any to in 1..=burst.size {
+    any from in 0..to {
+      members == burst[from..to]
+        and (from == 0 or is_divided_at(burst, from, rate))
+        and (to == burst.size or is_divided_at(burst, to, rate))
+        and every at in from + 1..to { not is_divided_at(burst, at, rate) }
     }
   }
 }
@@ -99,7 +139,7 @@ proof fn a_short_run_is_not_rough(hitch: Hitch, run: [Hitch], found: [Hitch], ra
   }
 }
 
-pub proof fn a_rough_group_is_a_stutter(
+pub proof fn a_rough_group_is_a_burst(
   members: [Hitch],
   run: List<Hitch>,
   found: [Hitch],
@@ -112,12 +152,12 @@ pub proof fn a_rough_group_is_a_stutter(
     not hitch.is_spike or has_followers(members, hitch, run, ticks_in(200, rate))
   }
 
-  claim is_stutter(members, found, rate)
+  claim is_burst(members, found, rate)
 
   prove every hitch in members { is_in_rough_stretch(hitch, found, rate) }
 }
 
-pub proof fn a_calm_group_is_a_stutter(members: [Hitch], run: [Hitch], found: [Hitch], rate: Rate) {
+pub proof fn a_calm_group_is_a_burst(members: [Hitch], run: [Hitch], found: [Hitch], rate: Rate) {
   require is_among(run, found)
     and is_run(run, ticks_in(1000, rate))
     and is_whole(run, found, ticks_in(1000, rate))
@@ -125,7 +165,7 @@ pub proof fn a_calm_group_is_a_stutter(members: [Hitch], run: [Hitch], found: [H
   require is_among(members, run)
     and is_run(members, ticks_in(200, rate))
     and is_whole(members, run, ticks_in(200, rate))
-  claim is_stutter(members, found, rate)
+  claim is_burst(members, found, rate)
 
   prove every hitch in members { not is_in_rough_stretch(hitch, found, rate) } by {
     a_short_run_is_not_rough(hitch, run, found, rate)

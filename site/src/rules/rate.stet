@@ -44,6 +44,9 @@ pub fn Rate.tick_by(self, time: Int) -> Int {
   @tick_from(time + 1) - 1
 }
 
+// How many whole ticks fit in a length of time. Unlike `tick_by`, this doesn't round their times.
+pub fn Rate.ticks_within(self, length: Int) -> Int { length * @centihertz / hundred_seconds }
+
 // The time from one tick to the next, rounded down to a microsecond.
 pub fn Rate.interval(self) -> Int {
   claim result >= millisecond

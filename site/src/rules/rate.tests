@@ -25,3 +25,8 @@ test "every rate reads back as it's written, so a reload keeps it" {
     expect Rate.parse(rate_number(Rate { centihertz })) == Rate { centihertz }
   }
 }
+
+test "a tick that's over by less than a microsecond doesn't fit in a length" {
+  expect Rate { centihertz: 63_999 }.ticks_within(50 * millisecond) == 31
+  expect hertz(640).ticks_within(50 * millisecond) == 32
+}

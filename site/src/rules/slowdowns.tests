@@ -36,6 +36,12 @@ test "one twelve at the usual pace parts two slowdowns, and a few quick frames d
   expect outline(2400, [(121, 252, "5,60"), (181, 183, "5,20")]) == [(2405, 10_205, 132)]
 }
 
+test "a slowdown takes in the whole of a twelve that's partly slow" {
+  expect outline(1200, [(451, 510, "5,60")]) == [(8885, 12_725, 72)]
+  expect outline(1200, [(451, 510, "5,60"), (471, 471, "5,120"), (491, 491, "5,140")])
+    == [(8885, 12_865, 72)]
+}
+
 test "one long freeze isn't a slowdown, and nor is a session with no pace to drop from" {
   expect outline(1200, [(600, 600, "5,9000")]).is_empty()
   expect outline(each(1, 2, 100), [(1, 100, each("0,0", "5,9000"))]).is_empty()

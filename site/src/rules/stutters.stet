@@ -3,11 +3,14 @@
 // A game that just misses its display's rate hitches all the time, and its slips would join its
 // freezes together or outnumber them. So in such a rough stretch only spikes make stutters, and the
 // hitches that are left over are judder.
+//
+// Quick spikes can still keep such a group, or burst, going for ever. So a long burst is divided
+// into several stutters, and any other is one.
 import ./blame { Cause, Miss, find_miss }
 import ./display { Display, skipped_frames_share_a_tick }
 import ./grouping {
-  are_apart, has_followers, is_among, is_before, is_in_rough_stretch, is_led_by_spikes, is_rough,
-  is_run, is_stutter, is_whole, ticks_in,
+  are_apart, are_bursts, has_followers, is_among, is_before, is_burst, is_divided_at,
+  is_in_rough_stretch, is_led_by_spikes, is_part_of, is_rough, is_run, is_whole, ticks_in,
 }
 import ./hitches { Hitch, are_in_order, find_hitches, is_hitch }
 import ./pace { Pace }
@@ -18,6 +21,11 @@ const longest_gap = 200 * millisecond
 // A rough stretch has no gap over `rough_gap`, and lasts longer than `rough_length`.
 const rough_gap = second
 const rough_length = 3 * second
+
+// A burst that lasts longer than `longest_undivided` is divided at each spike that comes after a
+// gap of over `dividing_gap`, or that freezes for over twice as long as the spike before it.
+const longest_undivided = 3 * second
+const dividing_gap = 50 * millisecond
 
 // `start` is when it first showed, and `end` is when the screen last caught up. `worst` is the
 // position in `hitches` of the one that stands for it, which `cause` and `freeze` describe.
@@ -42,9 +50,12 @@ pub spec fn are_made_of(stutters: [Stutter], judder: [Hitch], found: [Hitch], ra
     and (every hitch in judder {
       not hitch.is_spike and is_in_rough_stretch(hitch, found, rate)
     })
-    and (every stutter in stutters {
-      is_stutter(stutter.hitches, found, rate) and is_described(stutter, rate)
+    and (any bursts: List<List<Hitch>> {
+      are_bursts(bursts, judder, found, rate) and every stutter in stutters {
+        any burst in bursts { is_part_of(stutter.hitches, burst, rate) }
+      }
     })
+    and (every stutter in stutters { is_described(stutter, rate) })
     and are_in_turn(stutters)
 }
 
@@ -62,22 +73,94 @@ pub fn find_stutters(display: Display, pace: Pace) -> Found {
     stutter.cause == cause_of(display, pace, stutter.hitches[stutter.worst])
   }
 
-  (groups, judder) = divide(find_hitches(display, pace), display.rate)
+  found = find_hitches(display, pace)
+  (bursts, judder) = find_bursts(found, display.rate)
+  prove are_bursts(bursts, judder, found, display.rate)
+  groups = divide(bursts, display.rate)
   stutters = groups.map(members => describe(display, pace, members))
   proof flat_map_same(stutters, stutter => stutter.hitches, groups, members => members)
   Found { stutters, judder }
 }
 
-// Returns the hitches of each stutter, and then the judder.
-fn divide(found: [Hitch], rate: Rate) -> (List<List<Hitch>>, List<Hitch>) {
+// Returns the hitches of each stutter.
+fn divide(bursts: [List<Hitch>], rate: Rate) -> List<List<Hitch>> {
+  proved require are_apart(bursts)
+    and every burst in bursts { burst.size > 0 and are_in_order(burst) }
+
+  // No hitch is lost, counted twice or put out of order.
+  claim result.flat_map(members => members) == bursts.flat_map(members => members)
+  claim are_apart(result)
+  claim every members in result {
+    any burst in bursts { is_part_of(members, burst, rate) }
+  }
+
+  var groups = List<List<Hitch>>()
+  for at, burst in bursts {
+    invariant groups.flat_map(members => members) == bursts[..at].flat_map(members => members)
+    invariant are_apart(groups)
+    invariant every later in at..bursts.size {
+      every members in groups { is_before(members, bursts[later]) }
+    }
+
+    groups.append(parts_of(burst, rate))
+  }
+
+  groups
+}
+
+fn parts_of(burst: [Hitch], rate: Rate) -> List<List<Hitch>> {
+  proved require burst.size > 0 and are_in_order(burst)
+  claim result.flat_map(members => members) == burst
+  claim are_apart(result)
+  claim every members in result {
+    is_among(members, burst) and is_part_of(members, burst, rate)
+  }
+
+  var parts = List<List<Hitch>>(), from = 0
+  for to in 1..=burst.size {
+    invariant 0 <= from < to and parts.flat_map(members => members) == burst[..from]
+    invariant from == 0 or from == burst.size or is_divided_at(burst, from, rate)
+    invariant every at in from + 1..to { at < burst.size and not is_divided_at(burst, at, rate) }
+    invariant every members in parts { is_among(members, burst[..from]) }
+
+    if to == burst.size or begins_a_part(burst, to, rate) {
+      prove is_part_of(burst[from..to], burst, rate)
+      parts.push(burst[from..to])
+      from = to
+    }
+  }
+
+  parts
+}
+
+fn begins_a_part(burst: [Hitch], at: Int, rate: Rate) -> Bool {
+  proved require 0 < at < burst.size
+  claim result == is_divided_at(burst, at, rate)
+
+  hitch = burst[at]
+  if not hitch.is_spike or length_in_ticks(burst) <= rate.ticks_within(longest_undivided) {
+    return false
+  }
+
+  if hitch.first_bad_tick() - burst[at - 1].to_tick > rate.ticks_within(dividing_gap) {
+    return true
+  }
+
+  // Freezes are compared in ticks, since rounding could make just twice as long look like more.
+  spike = burst[..at].last_where(earlier => earlier.is_spike) else return false
+  hitch.to_tick - hitch.from_tick > 2 * (spike.to_tick - spike.from_tick)
+}
+
+// Returns the hitches of each burst, and then the judder.
+fn find_bursts(found: [Hitch], rate: Rate) -> (List<List<Hitch>>, List<Hitch>) {
   proved require are_in_order(found)
 
-  // Every hitch is in exactly one stutter or is judder, and a spike is never judder.
+  // Every hitch is in exactly one burst or is judder, and a spike is never judder.
   claim is_permutation(result.0.flat_map(members => members) + result.1, found)
   claim every hitch in result.1 { not hitch.is_spike }
   claim every members in result.0 { members.size > 0 }
 
-  // Slips alone can't draw a stutter out past three seconds, and so swallow the freezes after it.
+  // Slips alone can't draw a burst out past three seconds, and so swallow the freezes after it.
   claim every members in result.0 {
     length_in_ticks(members) <= rate.tick_by(3 * second)
       or is_led_by_spikes(members, rate.tick_by(200 * millisecond))
@@ -85,16 +168,14 @@ fn divide(found: [Hitch], rate: Rate) -> (List<List<Hitch>>, List<Hitch>) {
 
   claim are_apart(result.0) and are_in_order(result.1)
 
-  claim every members in result.0 { is_stutter(members, found, rate) }
+  claim every members in result.0 { is_burst(members, found, rate) }
 
   // No hitch is played down as judder unless it's in a rough stretch.
   claim every hitch in result.1 { is_in_rough_stretch(hitch, found, rate) }
 
-  gap_ticks = rate.tick_by(longest_gap)
+  gap_ticks = rate.ticks_within(longest_gap)
   var groups = List<List<Hitch>>(), judder = List<Hitch>()
-  runs = group(found, rate.tick_by(rough_gap))
-  prove gap_ticks == ticks_in(200, rate) and rate.tick_by(rough_gap) == ticks_in(1000, rate)
-  prove rate.tick_by(rough_length) == ticks_in(3000, rate)
+  runs = group(found, rate.ticks_within(rough_gap))
   for at, run in runs {
     invariant is_permutation(
       groups.flat_map(members => members) + judder,
@@ -105,22 +186,22 @@ fn divide(found: [Hitch], rate: Rate) -> (List<List<Hitch>>, List<Hitch>) {
       is_before(judder, runs[later]) and every members in groups { is_before(members, runs[later]) }
     }
 
-    invariant every members in groups { is_stutter(members, found, rate) }
+    invariant every members in groups { is_burst(members, found, rate) }
     invariant every hitch in judder { is_in_rough_stretch(hitch, found, rate) }
 
-    if length_in_ticks(run) > rate.tick_by(rough_length) {
+    if length_in_ticks(run) > rate.ticks_within(rough_length) {
       (spiked, left_over) = group_by_spikes(run, gap_ticks)
       prove is_rough(run, found, rate)
-      prove every members in spiked { is_stutter(members, found, rate) } by {
-        grouping.a_rough_group_is_a_stutter(members, run, found, rate)
+      prove every members in spiked { is_burst(members, found, rate) } by {
+        grouping.a_rough_group_is_a_burst(members, run, found, rate)
       }
 
       groups.append(spiked)
       judder.append(left_over)
     } else {
       calm = group(run, gap_ticks)
-      prove every members in calm { is_stutter(members, found, rate) } by {
-        grouping.a_calm_group_is_a_stutter(members, run, found, rate)
+      prove every members in calm { is_burst(members, found, rate) } by {
+        grouping.a_calm_group_is_a_burst(members, run, found, rate)
       }
 
       groups.append(calm)

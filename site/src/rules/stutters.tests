@@ -1,6 +1,7 @@
-import ./helpers { at_50_hz, drawn, finishing_at, spiked }
+import ./helpers { at_50_hz, drawn, finishing_at, quick_spikes, rows_of, spiked }
 import ./rate { Centihertz, Rate, hertz }
 import ./recording { Recording }
+import ./timings
 
 fn stutters_at_50_hz(recording: Recording) -> List<Stutter> {
   find_stutters(at_50_hz(recording), Pace.of(recording)).stutters
@@ -28,6 +29,34 @@ test "a stutter takes its cause from its longest freeze" {
 test "a skip with no late frame is put down to bunching" {
   found = stutters_at_50_hz(finishing_at([10, 30, 50, 58, 70, 90, 110, 130, 150]))
   expect found.map(stutter => stutter.cause) == [:bunching]
+}
+
+test "quick spikes that go on and on are a stutter each, and so is each freeze among them" {
+  recording = quick_spikes(6000)
+  found = find_stutters(Display { recording, rate: hertz(60) }, Pace.of(recording))
+  long = found.stutters.filter(stutter => stutter.freeze != 50_000)
+  expect found.stutters.size == 609 and found.judder.is_empty()
+  expect long.map(stutter => stutter.freeze) == List.filled(9, 216_666)
+  expect long[0].start == 11_016_666
+}
+
+// Each stutter's start and freeze in milliseconds, and its repeats.
+fn outline(text: Str, rate: Int) -> List<(Int, Int, Int)> {
+  recording = timings.parse(text).recording
+  found = find_stutters(Display { recording, rate: hertz(rate) }, Pace.of(recording)).stutters
+  found.map(stutter => (stutter.start / 1000, stutter.freeze / 1000, stutter.repeats()))
+}
+
+test "spikes with no gap between them are divided where a freeze more than doubles" {
+  expect outline(rows_of(1200, "5,20", [(451, 510, "5,60")]), 50) == [(9040, 60, 120)]
+  text = rows_of(1200, "5,20", [(451, 510, "5,60"), (471, 471, "5,120"), (491, 491, "5,140")])
+  expect outline(text, 50) == [(9040, 120, 83), (11_500, 140, 44)]
+}
+
+test "eight ticks are just twice four, though at 60 Hz they round to a microsecond more" {
+  (row, count) = each(("5,133.333", 1), ("5,150", 2))
+  text = rows_of(1200, "5,16.667", [(451, 500, "5,66.667"), (471, 471, row)])
+  expect outline(text, 60).size == count
 }
 
 test "stutters never overlap, and their hitches match the screen" (
@@ -69,11 +98,12 @@ test "however often a game slips, its stutters are its freezes and nothing else"
 }
 
 type Spacing = Int where 2 <= it <= 30
+type Gaps = List<u8> where it.size <= 8
 
 test "however often a game spikes, each long freeze is a stutter of its own" (
   rate: Hertz,
   spacing: Spacing,
-  gaps: List<u8>,
+  gaps: Gaps,
 ) {
   // The freezes are at least two seconds apart, and each takes a spike's place.
   tick = hertz(rate).interval()
@@ -98,6 +128,29 @@ test "however often a game spikes, each long freeze is a stutter of its own" (
 // The rules in README.md, worked out slowly. For each hitch, this gives the number of its stutter,
 // or none if it's judder.
 fn model(found: [Hitch], rate: Rate) -> List<Int?> {
+  undivided = undivided_model(found, rate)
+  var owners = List<Int?>(), count = 0
+  for at, hitch in found {
+    if undivided[at] is none {
+      owners.push(none)
+      continue
+    }
+
+    whole = found.filter(other => undivided[other.held] == undivided[at])
+    before = whole.filter(other => other.held < at)
+    spike_freezes = before.filter(other => other.is_spike).map(other => other.repeats() + 1)
+    is_apart = before.all(other => not is_within(other, hitch, 50, rate))
+    is_larger = spike_freezes.last() is some(freeze) and hitch.repeats() + 1 > 2 * freeze
+    is_cut = is_long(whole, rate) and hitch.is_spike and (is_apart or is_larger)
+    if before.is_empty() or is_cut { count += 1 }
+    owners.push(count - 1)
+  }
+
+  owners
+}
+
+// The same, before long stutters are divided.
+fn undivided_model(found: [Hitch], rate: Rate) -> List<Int?> {
   var owners = List<Int?>(), count = 0
   for at, hitch in found {
     var first = at, last = at
@@ -106,9 +159,7 @@ fn model(found: [Hitch], rate: Rate) -> List<Int?> {
       last += 1
     }
 
-    ticks = found[last].to_tick - min(found[first].due_tick, found[first].to_tick)
-    is_rough = ticks * 100 > 3 * rate.centihertz
-
+    is_rough = is_long(found[first..last + 1], rate)
     leader = found[..at].find_last_where(earlier => earlier.is_spike or not is_rough)
     if leader is some(earlier) and is_within(found[earlier], hitch, 200, rate) {
       owners.push(owners[earlier])
@@ -123,6 +174,10 @@ fn model(found: [Hitch], rate: Rate) -> List<Int?> {
   owners
 }
 
+fn is_long(run: [Hitch], rate: Rate) -> Bool {
+  (run[run.size - 1].to_tick - min(run[0].due_tick, run[0].to_tick)) * 100 > 3 * rate.centihertz
+}
+
 fn is_within(earlier: Hitch, later: Hitch, milliseconds: Int, rate: Rate) -> Bool {
   (min(later.due_tick, later.to_tick) - earlier.to_tick) * 100_000 <= milliseconds * rate.centihertz
 }
@@ -134,7 +189,23 @@ type Lateness = Int where 0 <= it <= 3
 test "hitches are divided into stutters and judder as a slow model divides them" (
   steps: List<(Gap, Lateness, Bool)>,
 ) {
-  rate = Rate { centihertz: each(1000, 1099, 1500) }
+  widened = steps.map(((gap, lateness, is_slow)) => (Int(gap), Int(lateness), is_slow))
+  compare_with_model(widened, Rate { centihertz: each(1000, 1099, 1500) })
+}
+
+// At these rates, such gaps keep a stutter going, and fall on each side of 50 ms.
+type ShortGap = Int where 1 <= it <= 3
+type LongLateness = Int where 0 <= it <= 9
+
+test "long stutters are divided as a slow model divides them" (
+  steps: List<(ShortGap, LongLateness, u8)>,
+) {
+  mostly_spikes = steps.map(((gap, lateness, kind)) => (Int(gap), Int(lateness), kind % 8 != 7))
+  compare_with_model(mostly_spikes + mostly_spikes, Rate { centihertz: each(2000, 3999, 4000) })
+}
+
+// Each step gives a hitch's gap and lateness in ticks, and whether its frame was slow.
+fn compare_with_model(steps: [(Int, Int, Bool)], rate: Rate) {
   var found = List<Hitch>(), to_tick = 0
   for held, (gap, lateness, is_slow) in steps {
     due_tick = to_tick + gap
@@ -143,7 +214,8 @@ test "hitches are divided into stutters and judder as a slow model divides them"
     found.push(Hitch { held, next: held + 1, from_tick: due_tick - 1, due_tick, to_tick, is_spike })
   }
 
-  (groups, judder) = divide(found, rate)
+  (bursts, judder) = find_bursts(found, rate)
+  groups = divide(bursts, rate)
   owners = model(found, rate)
   expect judder == found.filter(hitch => owners[hitch.held] is none)
   expect groups.sum(members => members.size) + judder.size == found.size

@@ -38,6 +38,11 @@ pub view Help() {
       "takes in each hitch up to 200 ms after its latest spike."
     </p>
     <p>
+      "A stutter that would last over 3 seconds is divided. Each spike in it begins a new one if it "
+      "comes over 50 ms after the hitch before it, or freezes for over twice as long as the spike "
+      "before it."
+    </p>
+    <p>
       "The other hitches of a rough stretch are " <b>"judder"</b> ", as when a game just misses "
       "its display's rate. A player feels it, but it isn't counted in stutters or patterns."
     </p>
