@@ -1,5 +1,6 @@
 import ./helpers { at_50_hz, nine_freezes, rows_of, spiked }
 import ./rate { Centihertz, hertz }
+import ./recording { Recording }
 import ./timings
 
 // How many stutters, patterns and hitches of judder some timings have at a refresh rate.
@@ -85,5 +86,20 @@ test "a game that spends seconds at half its pace or less is never called smooth
   recording =
     timings.parse(play.repeat(before) + drop + play.repeat(usual_count - before)).recording
   analysis = analyze(Display { recording, rate: Rate { centihertz } }, Pace.of(recording))
+  expect analysis.verdict() != :smooth
+}
+
+type Hundredths = Int where 101 <= it <= 189
+
+test "a steady game whose frames stay for one tick or two by turns is never called smooth" (
+  hundredths_of_a_tick: Hundredths,
+  centihertz: Centihertz,
+) {
+  rate = Rate { centihertz }
+  gpu = rate.interval() * hundredths_of_a_tick / 100
+  var recording = Recording(100, gpu)
+  for _ in 0..600 { recording.add(recording.next_start(), 100, gpu) }
+  analysis = analyze(Display { recording, rate }, Pace.of(recording))
+  expect 0 < analysis.tally.repeats < 600
   expect analysis.verdict() != :smooth
 }
