@@ -46,8 +46,10 @@ A session can last up to 24 hours, and a rate is from 10 to 1000 Hz. Your timing
 - **A rough stretch** is a whole run of hitches, each at most 1 second after the one before, that lasts more than 3 seconds. There only a spike begins a stutter, which takes in each later hitch that comes at most 200 ms after its latest spike.
 - **A spike** is a hitch whose late frame finished more than one and a half usual intervals after the frame before it. The usual interval is the one that set its deadline.
 - **A stutter that would last more than 3 seconds is divided.** Each spike in it begins a new stutter if it comes more than 50 ms after the hitch before it, or if its freeze is more than twice as long as that of the spike before it. Every other hitch stays with the one before it. The parts are ordinary stutters, in the list and in patterns, however long they are. The code calls a stutter a *burst* until this rule has been applied.
-- **Judder** is every other hitch in a rough stretch, such as the steady slips of a 55 fps game on a 60 Hz display. It isn't counted or listed among the stutters, and takes no part in patterns. The summary counts it, the strip shows it in a quiet color, and a click on it shows the deadline that it missed. `J` goes to the nearest. A session with judder alone is said to judder, and opens on it.
+- **Judder** is every other hitch in a rough stretch, such as the steady slips of a 55 fps game on a 60 Hz display. It isn't counted or listed among the stutters, and takes no part in patterns. The summary counts it, the strip shows it in a quiet color, and a click on it shows the deadline that it missed. `J` goes to the nearest. A session with judder and no stutter opens on its judder.
 - **A slowdown** is a whole run of slow twelves that lasts more than 2 seconds. The frames are taken by twelves, and any that are left over join the last. A twelve is slow if its usual interval is more than one and a half times the session's average, the one behind "Averages … fps". A slowdown begins when the frame before it finishes, or the session's first frame if there's none before, and ends when its last frame finishes. Its frame rate is the intervals between those two moments, over its length. It changes no hitch, stutter or judder, and may overlap them. The strip marks each one. The summary counts them and describes the longest, or the earliest of those that tie.
+- **A session runs unevenly** if a frame usually lasts more than 1.1 ticks and less than 1.9, by the summary's figure before it's rounded. Some frames then stay twice as long as others, and the summary says so whether or not there are stutters. It makes no hitches.
+- **The verdict** gives the first of these that's true: the session stutters, slows down, judders or runs unevenly. Only if none is true does the page say "never stutters" or "Nothing to fix".
 - **Deadlines.** Graphics has to finish by the tick at which the frame was due. The processor has to leave graphics its usual time, and the game has to start the frame soon enough for both. A stage may run a tenth over its usual time without blame, unless it was still busy with the frame before when it had to begin. The usual times are those of the late frame's own 240.
 - **A pattern** is five or more stutters with one cause that keep a beat too well for chance. Its period is compared with its multiples and fractions, and the one that chance explains least is given. That's a best guess. A beat may get a multiple of its period if it's missed more often than not, or if every second or third beat keeps far better time than the rest. Two timers with one cause may be reported as one quicker beat, if both fall on it.
 

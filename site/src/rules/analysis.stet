@@ -14,6 +14,7 @@ pub type Analysis {
   pub readonly judder: List<Hitch>,
   pub readonly patterns: List<Pattern>,
   pub readonly slowdowns: List<Slowdown>,
+  pub readonly runs_unevenly: Bool,
 }
   claim are_patterns(@patterns, @stutters)
 
@@ -39,32 +40,38 @@ pub fn analyze(display: Display, pace: Pace) -> Analysis {
     every frame in 0..display.frame_count() - 1 { not is_plainly_frozen(display, pace, frame) }
   }
 
-  // Nor is one that slows down.
+  // Nor is one that slows down, or whose frames usually last between 1.1 and 1.9 ticks.
+  spec is_uneven =
+    11 * display.rate.interval() < 10 * pace.overall_interval() < 19 * display.rate.interval()
+  claim result.runs_unevenly == is_uneven
   claim if result.verdict() == :smooth {
-    every slowdown: Slowdown { not is_slowdown(display.recording, pace, slowdown) }
+    not is_uneven
+      and every slowdown: Slowdown { not is_slowdown(display.recording, pace, slowdown) }
   }
 
   // The refresh rate has no say in the slowdowns.
   claim result.slowdowns == find_slowdowns(display.recording, pace)
 
   found = find_stutters(display, pace)
+  tick = display.rate.interval()
   Analysis {
     tally: display.tally(),
     patterns: find_patterns(found.stutters, display.rate),
     stutters: found.stutters,
     judder: found.judder,
     slowdowns: find_slowdowns(display.recording, pace),
+    runs_unevenly: 11 * tick < 10 * pace.overall_interval() < 19 * tick,
   }
 }
 
-pub type Verdict = stutters(Int) | slows_down(Int) | judders | smooth
+pub type Verdict = stutters(Int) | slows_down(Int) | judders | runs_unevenly | smooth
 
 // The worst that's true of a session.
 pub fn Analysis.verdict(self) -> Verdict {
   if not @stutters.is_empty() { return :stutters(@stutters.size) }
   if not @slowdowns.is_empty() { return :slows_down(@slowdowns.size) }
   if not @judder.is_empty() { return :judders }
-  :smooth
+  if @runs_unevenly { :runs_unevenly } else { :smooth }
 }
 
 // The position of a group's stutter with the longest freeze, or of the earliest if several tie.

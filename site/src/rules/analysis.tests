@@ -103,3 +103,18 @@ test "a steady game whose frames stay for one tick or two by turns is never call
   expect 0 < analysis.tally.repeats < 600
   expect analysis.verdict() != :smooth
 }
+
+fn verdict_at_50_hz(row: Str) -> Verdict {
+  recording = timings.parse("{row}\n".repeat(500)).recording
+  analyze(at_50_hz(recording), Pace.of(recording)).verdict()
+}
+
+test verdict_at_50_hz {
+  "5,20"     => :smooth
+  "5,22"     => :judders
+  "5,22.001" => :runs_unevenly
+  "5,22.1"   => :runs_unevenly
+  "5,37.9"   => :runs_unevenly
+  "5,37.999" => :runs_unevenly
+  "5,38"     => :smooth
+}

@@ -45,6 +45,16 @@ test "the puzzle game never stutters" {
   expect analysis_of(:puzzle, hertz(each(60, 144)), hour / 60).worst(:all) is none
 }
 
+test "the puzzle game runs unevenly at 75 Hz, and is smooth at the other offered rates" {
+  set_time_limit(120s)
+  recording = generate(:puzzle)
+  pace = Pace.of(recording)
+  for rate in [30, 60, 75, 120, 144, 240] {
+    expect analyze(Display { recording, rate: hertz(rate) }, pace).verdict()
+      == (if rate == 75 { :runs_unevenly } else { :smooth })
+  }
+}
+
 test "no generated session judders at a rate that the page offers" {
   set_time_limit(120s)
   recording = generate(each(Sample.all))

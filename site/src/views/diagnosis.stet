@@ -61,6 +61,13 @@ view Overview() {
         "No hitch stands out as a stutter. Click the judder in the strip, or press J, to see one."
       </p>
     }
+    :runs_unevenly => {
+      <h3>"It runs unevenly at this rate"</h3>
+      <p class="muted">
+        "No one frame is to blame. A faster game, or a refresh rate that fits its pace, would even "
+        "it out."
+      </p>
+    }
     :smooth => {
       <h3>"Nothing to fix"</h3>
       <p class="muted">

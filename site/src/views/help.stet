@@ -51,6 +51,14 @@ pub view Help() {
       "last more than one and a half times the session's average. It's the same at every refresh "
       "rate, and may overlap stutters and judder."
     </p>
+    <p>
+      "A session " <b>"runs unevenly"</b> " if a frame usually lasts over 1.1 ticks and under 1.9, "
+      "so that some frames stay twice as long as others. That alone makes no hitch."
+    </p>
+    <p>
+      "The " <b>"verdict"</b> " gives the first of these that's true: the session stutters, slows "
+      "down, judders or runs unevenly. It's only clean if none of them is."
+    </p>
     <h3>"Causes"</h3>
     <dl class="causes">
       for cause in Cause.all {

@@ -16,6 +16,7 @@ pub view Summary() {
             :stutters(count) => { "but " <em>"stutters {times(count)}"</em> }
             :slows_down(count) => { "but " <em>"slows down {times(count)}"</em> }
             :judders => { "but " <em>"judders"</em> }
+            :runs_unevenly => { "but " <em>"runs unevenly"</em> }
             :smooth => { "and " <em class="smooth">"never stutters"</em> }
           }
         } else {
@@ -24,7 +25,7 @@ pub view Summary() {
       </h2>
       <p id="cadence">
         "{length(display.duration())} at {rate_number(display.rate)} Hz. "
-        {cadence(session.pace.overall_interval(), display.rate.interval())}
+        {cadence(session.pace.overall_interval(), display.rate.interval(), analysis.runs_unevenly)}
       </p>
       if longest_of(analysis.slowdowns) is some(longest) {
         <p id="slowdowns">
@@ -59,10 +60,13 @@ fn times(count: Int) -> Text {
 }
 
 // Says how the game's pace fits the display, since that decides which repeats and skips are normal.
-fn cadence(frame_interval: Int, tick_interval: Int) -> Text {
+fn cadence(frame_interval: Int, tick_interval: Int, runs_unevenly: Bool) -> Text {
   if frame_interval == 0 { return "" }
   ticks = F64(frame_interval) / F64(tick_interval)
-  if ticks > 1.1 {
+  if runs_unevenly {
+    "A frame usually lasts {ticks.to_fixed(1)} ticks. The game is slower than its display, so some "
+      + "frames stay twice as long as others."
+  } else if ticks > 1.1 {
     "A frame usually lasts {ticks.to_fixed(1)} ticks, so some repeats are normal."
   } else if 1.0 / ticks > 1.1 {
     "A tick usually brings {(1.0 / ticks).to_fixed(1)} frames, so some skips are normal."
