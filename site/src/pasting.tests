@@ -63,6 +63,14 @@ test "a paste anywhere opens the dialog, where a frame cap spaces the frames out
   expect tab.is_disabled("Find stutters")
 }
 
+test "a frame that misses the cap's beat waits for the next, as the hint says" {
+  tab = open_with(one_frame)
+  tab.paste(css("#verdict"), "17,7\n".repeat(4))
+  tab.type("Frame cap", "60")
+  expect tab.has_text(css("#preview"), "averaging 30.0 fps")
+  expect tab.screen().contains("A frame that misses one of its beats waits for the next.")
+}
+
 test "a whole hour can be pasted, and stays out of the text field" {
   set_time_limit(120s)
   tab = open_by_pasting("5.25,20\n".repeat(180_000))

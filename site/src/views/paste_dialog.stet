@@ -26,7 +26,8 @@ pub view PasteDialog() {
           on.input={draft.set_cap(value)}
         />
         <small>
-          "The game's limit, in fps. With no cap and no start column, frames run back to back."
+          "The game's limit, in fps. A frame that misses one of its beats waits for the next. With "
+          "no cap and no start column, frames run back to back."
         </small>
       </label>
       <Preview/>
