@@ -126,9 +126,14 @@ test "a pattern keeps its period when one of its stutters comes a little late" {
 
 test "each slowdown is marked where it is, and has an entry in the key" {
   tab = open_with(two_slowdowns())
-  expect tab.count(css("#strip .slowdown")) == 2
-  expect extent(tab, "#strip .slowdown:nth-of-type(1)") == [17, 26]
-  expect extent(tab, "#strip .slowdown:nth-of-type(2)") == [48, 61]
+  expect extent(tab, "#strip .slowdown") == [17, 61]
+
+  // Each mark is written "M{from} 0V-1H{to}V0", in columns that are two pixels wide.
+  path = tab.attribute(css("#strip .underline"), "d") else ""
+  edges = path.replace("M", " ").replace(" 0V-1H", " ").replace("V0", "").words().list()
+  width = tab.bounding_box(css("#strip")).width
+  expect edges.filter_map(edge => edge.to_float()).map(column => (200.0 * column / width).round())
+    == [17.0, 26.0, 48.0, 61.0]
   expect tab.texts(css(".legend .slowdown")) == ["Slowdown"]
 }
 

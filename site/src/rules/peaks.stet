@@ -4,6 +4,7 @@ import ./blame { Cause }
 import ./display { Display }
 import ./hitches { Hitch }
 import ./pace { Pace }
+import ./slowdowns { Slowdown }
 import ./span { Span }
 import ./stutters { cause_of, freeze_of }
 
@@ -71,6 +72,12 @@ pub fn of_hitches(display: Display, hitches: [Hitch], span: Span, columns: Size)
     raise(edit bars, span, display.rate.time_of(hitch.from_tick), freeze_of(display, hitch))
   }
 
+  bars
+}
+
+pub fn of_slowdowns(slowdowns: [Slowdown], span: Span, columns: Size) -> List<Int> {
+  var bars = List.filled(columns, 0)
+  for slowdown in slowdowns { raise(edit bars, span, slowdown.start, slowdown.length()) }
   bars
 }
 

@@ -10,8 +10,5 @@
   user-select: none;
 }
 
-.slowdown { fill: var(--tone) }
-.wash { opacity: 0.22 }
-
 #lens { fill: #ffffff1f; stroke: #ffffff90 }
 .pin { fill: #fff }

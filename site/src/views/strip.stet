@@ -56,7 +56,7 @@ view Chart(width: F64, columns: Size) {
     on.pointerup={lift(event)}
     on.pointercancel={@pointers.cancel(event)}
   >
-    <Slowdowns width={width} height={@plot.floor}/>
+    <Slowdowns columns={columns} floor={@plot.floor}/>
     <Bars class="steady" bars={@bars} plot={@plot}/>
     <Bars class="judder" bars={@judder} plot={@plot}/>
     <Spikes spikes={selection.spikes} span={session.whole} columns={columns} plot={@plot}/>
@@ -71,19 +71,13 @@ fn time_under(event: PointerEvent) -> Int {
 }
 
 // Each slowdown is a band behind the bars. They can hide it, so it's also underlined.
-view Slowdowns(width: F64, height: F64) {
-  for slowdown in session.analysis.slowdowns key slowdown.start {
-    left = session.whole.share(slowdown.start) * width
+view Slowdowns(columns: Size, floor: F64) {
+  live bars = peaks.of_slowdowns(session.analysis.slowdowns, session.whole, columns)
 
-    // A few seconds of an hour would be under a pixel wide.
-    across = max(session.whole.share(slowdown.end) * width - left, 2.0)
-    x = min(left, width - across)
-
-    <g class="slowdown">
-      <rect class="wash" x={x} width={across} height={height}/>
-      <rect x={x} y={height} width={across} height="3"/>
-    </g>
-  }
+  <g class="slowdown">
+    <Bars opacity="0.22" bars={@bars} plot={Plot { floor, height: floor, top: 1 }}/>
+    <Bars class="underline" bars={@bars} plot={Plot { floor: floor + 3.0, height: 3.0, top: 1 }}/>
+  </g>
 }
 
 // Marks the part of the session that's in the close-up.
