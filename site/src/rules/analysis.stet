@@ -68,6 +68,9 @@ pub type Verdict = stutters(Int) | slows_down(Int) | judders | runs_unevenly | s
 
 // The worst that's true of a session.
 pub fn Analysis.verdict(self) -> Verdict {
+  claim (result == :smooth)
+    == (@stutters.size + @slowdowns.size + @judder.size == 0 and not @runs_unevenly)
+
   if not @stutters.is_empty() { return :stutters(@stutters.size) }
   if not @slowdowns.is_empty() { return :slows_down(@slowdowns.size) }
   if not @judder.is_empty() { return :judders }
