@@ -65,23 +65,23 @@ What's proved is for calls that return. That the page doesn't panic, even on tim
 | **Every hitch on screen is reported once, and nothing else is,** each with the right due tick, and as a spike just when its times make it one. A frame that repeats until it has stayed for twice the usual interval that its hold is judged by is always reported. | That a slow stretch can't hide a four-frame freeze that's 24 frames away is tested. Frames that are skipped before any has been shown count in the totals, but make no hitch. |
 | **Every hitch is in exactly one stutter or is judder, and a spike is never judder.** So dividing a stutter loses no hitch, and counts none twice. Judder is only ever in a rough stretch. Stutters are in order, and begin and end just as described above, so **no hitch in a rough stretch keeps a stutter going unless it's a spike.** | This row and the last are proved of the analysis that the page shows. Adding up a stutter's repeats and skips is tested, and so is finding the hitch for a click or a frame. |
 | **The usual times come from the frames described above.** However far out a quarter of those frames are, they can't drag a usual time past the others. | That the page measures them from the timings that are open is tested, and so is that a lasting drop in pace makes no hitch. |
+| **Every slowdown is reported once and in order, and nothing else is,** each with the start, end and count of intervals described above. They're found without the refresh rate, so **they're the same at every rate.** The one that's picked as the longest is, and the earliest wins a tie. | Working out a slowdown's frame rate, and what the summary and the strip show, are tested. |
+| **A session that slows down or runs unevenly never gets a clean verdict,** and nor does one with a stutter or judder. Any other session does. | That "never stutters" and "Nothing to fix" are only shown for a clean verdict is tested. So are the order of the other verdicts, and the whole session's usual interval, which decides whether it runs unevenly. |
 | **A stutter has its worst hitch's cause and freeze.** No late hitch in it froze for longer, and it's put down to bunching just when none was late. | |
 | **The deadlines are as described above,** and are those of the first frame that missed its tick. The shares of blame are never negative, and add up to exactly how late it was. The cause that's named has the largest. A processor that was ready before graphics could take the frame gets no blame. | That the page shows the chosen hitch's figures is tested. |
 | **A pattern has five or more stutters, in order and all of its cause, and no stutter is in two.** "Irregular" has just the stutters that are in none. | Finding no patterns would keep this rule. That beats are found, with the right periods, and that chance seldom makes one, is tested. |
 
-All that the page draws and does is only tested, such as telling you whether it used your start times. Its tests read its figures and shapes back, and compare them with small sessions that were worked out by hand. Finding hitches, and dividing them into stutters and judder, are also compared with slow models. No capture from a real game was at hand to try.
+All that the page draws and does is only tested, such as telling you whether it used your start times. Its tests read its figures and shapes back, and compare them with small sessions that were worked out by hand. Finding slowdowns and hitches, and dividing hitches into stutters and judder, are also compared with slow models. No capture from a real game was at hand to try.
 
-## Questions for the owner
+## Limits
 
-The spec leaves these open. Each says what the page does today, and what it could do instead.
-
-1. **Should a steady game that's well under its display's rate be said to judder?** At 60 Hz, 54.9 fps judders, but 54.2 fps "never stutters", though it repeats more. Any uneven cadence could count, but then 60 fps at 144 Hz would too.
-2. **Should a long slowdown be mentioned?** A drop from 50 to 17 fps for 200 frames, which is 12 seconds, can count as a new pace, and the session then "never stutters". The summary could list changes of pace.
-3. **Is a spike that comes every 200 ms or less one stutter?** It is today, however long that goes on, so it has no pattern. A stutter could have a longest length.
-4. **Should the ticks' phase be a choice?** It's set by the first frame's start. A 60 fps game whose frames finish within half a millisecond of a tick judders over 1,000 times a minute, and is smooth if they finish 4 ms sooner.
-5. **Should a frame cap wait for its next beat?** With a cap of 60, frames that take the processor 17 ms run at 30 fps. A limiter that only sleeps would give 58.8.
-6. **Should more outlast a reload?** An hour at 60 fps may not fit in the tab's storage, and a draft that was never opened isn't kept. The browser's file storage would hold both, but would keep them after the tab is closed.
-7. **Should the very start of a session be judged?** Frames that are skipped before any is shown make no hitch, and nor does the wait between the only two frames of a session, which is its usual pace.
+- **The ticks' phase** is set by the first frame's start. A 60 fps game whose frames finish within half a millisecond of a tick judders over 1,000 times a minute, and is smooth if they finish 4 ms sooner.
+- **A frame cap waits for its next beat.** With a cap of 60, frames that take the processor 17 ms run at 30 fps. A limiter that only sleeps would give 58.8.
+- **Not everything outlasts a reload.** An hour at 60 fps may not fit in the tab's storage, and a draft that was never opened isn't kept.
+- **The very start of a session isn't judged.** Frames that are skipped before any is shown make no hitch, and nor does the wait between the only two frames of a session, which is its usual pace.
+- **Slips over a second apart are separate stutters,** however small and regular they are.
+- **Periods are a best guess,** as described under patterns.
+- **A drop in pace raises the average that it's judged by.** So one from 50 to 17 fps isn't a slowdown if it takes half of the session's frames or more.
 
 ## The code
 

@@ -38,13 +38,13 @@ pub view Help() {
       "takes in each hitch up to 200 ms after its latest spike."
     </p>
     <p>
+      "The other hitches of a rough stretch are " <b>"judder"</b> ", as when a game just misses "
+      "its display's rate. A player feels it, but it isn't counted in stutters or patterns."
+    </p>
+    <p>
       "A stutter that would last over 3 seconds is divided. Each spike in it begins a new one if it "
       "comes over 50 ms after the hitch before it, or freezes for over twice as long as the spike "
       "before it."
-    </p>
-    <p>
-      "The other hitches of a rough stretch are " <b>"judder"</b> ", as when a game just misses "
-      "its display's rate. A player feels it, but it isn't counted in stutters or patterns."
     </p>
     <p>
       "A " <b>"slowdown"</b> " is over 2 seconds in which the frames, taken by twelves, usually "
@@ -57,7 +57,7 @@ pub view Help() {
     </p>
     <p>
       "The " <b>"verdict"</b> " gives the first of these that's true: the session stutters, slows "
-      "down, judders or runs unevenly. It's only clean if none of them is."
+      "down, judders or runs unevenly. Only if none is true does it say “never stutters”."
     </p>
     <h3>"Causes"</h3>
     <dl class="causes">
