@@ -77,6 +77,8 @@ pub fn find_slowdowns(recording: Recording, pace: Pace) -> List<Slowdown> {
   var found = List<Slowdown>(), first = 0
   for at, usual in pace.moments {
     invariant every slowdown in found { is_slowdown(recording, pace, slowdown) }
+
+    // Each slowdown that ends before this twelve has been found.
     invariant every slowdown: Slowdown {
       every last in 0..at {
         every begun in 0..=last {
@@ -85,6 +87,7 @@ pub fn find_slowdowns(recording: Recording, pace: Pace) -> List<Slowdown> {
       }
     }
 
+    // `first` is where the run that this twelve would be in begins.
     invariant 0 <= first <= at and not is_slow(recording, pace, first - 1)
     invariant every twelve in first..at { is_slow(recording, pace, twelve) }
     invariant every slowdown in found {

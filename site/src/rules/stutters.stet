@@ -73,9 +73,7 @@ pub fn find_stutters(display: Display, pace: Pace) -> Found {
     stutter.cause == cause_of(display, pace, stutter.hitches[stutter.worst])
   }
 
-  found = find_hitches(display, pace)
-  (bursts, judder) = find_bursts(found, display.rate)
-  prove are_bursts(bursts, judder, found, display.rate)
+  (bursts, judder) = find_bursts(find_hitches(display, pace), display.rate)
   groups = divide(bursts, display.rate)
   stutters = groups.map(members => describe(display, pace, members))
   proof flat_map_same(stutters, stutter => stutter.hitches, groups, members => members)
@@ -97,10 +95,6 @@ fn divide(bursts: [List<Hitch>], rate: Rate) -> List<List<Hitch>> {
   var groups = List<List<Hitch>>()
   for at, burst in bursts {
     invariant groups.flat_map(members => members) == bursts[..at].flat_map(members => members)
-    invariant are_apart(groups)
-    invariant every later in at..bursts.size {
-      every members in groups { is_before(members, bursts[later]) }
-    }
 
     groups.append(parts_of(burst, rate))
   }
@@ -121,7 +115,6 @@ fn parts_of(burst: [Hitch], rate: Rate) -> List<List<Hitch>> {
     invariant 0 <= from < to and parts.flat_map(members => members) == burst[..from]
     invariant from == 0 or from == burst.size or is_divided_at(burst, from, rate)
     invariant every at in from + 1..to { at < burst.size and not is_divided_at(burst, at, rate) }
-    invariant every members in parts { is_among(members, burst[..from]) }
 
     if to == burst.size or begins_a_part(burst, to, rate) {
       prove is_part_of(burst[from..to], burst, rate)
