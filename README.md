@@ -15,23 +15,50 @@ It's written in Stet, whose pages are experimental. This one has only been tried
 2. Pick a refresh rate, or type one such as 59.94.
 3. Click a spike in the strip, a pattern under it, or a row of the list. The close-up then follows each frame from the processor, through graphics, to the screen. Drag and scroll to look around, and press Replay to see what a player saw. `?` lists the keys.
 
-Timings are in milliseconds, with a row for each frame. Commas, tabs, semicolons or spaces separate them. A point or a comma in a time marks its decimals, and never its thousands, so timings that have both are refused.
+Timings have a row for each frame. Commas, tabs, semicolons or spaces separate them. A point or a comma in a time marks its decimals, and never its thousands, so timings that have both are refused.
 
     cpu, gpu
     5.2, 7.1
     31.8, 7.0
 
-Two columns need no header. With a header, these names are understood, and other columns are ignored. If a file has several names from one row, the earliest here is read.
+Two columns of milliseconds need no header. Anything wider can be opened as the profiler wrote it. The dialog shows the first three frames as they were read, and the open session changes only when you press "Find stutters".
+
+### The table
+
+Blank lines count only in line numbers. The table begins at the first line, of the first 50, that names a processor and a graphics column. Failing that, it begins at the first that doesn't start with `#`. You can pick another line. That line is the header if it names those columns, or if none of its cells is a number. A later line that repeats the header ends the table. That line, and all lines outside the table, are left out whatever they hold.
+
+A row of nothing but empty cells, such as `,,`, is no frame, and no table begins at one. The preview counts the lines that were left out: above the table, from other programs, in empty rows, and after the table. A refusal gives the file's own line number.
+
+### Columns
+
+You can choose any column for the processor, any for graphics, and what places the frames: a start column, a frame-time column or neither. Each has a unit: seconds, ms, µs or ns. Each time is rounded to the nearest microsecond as it's read.
+
+These names set the choices at first. If a file has several names from one row, the earliest here is read.
 
 | Column | Names |
 |-|-|
-| Processor time | `cpu busy`, `cpu`, `processor`, `cpu frame` |
+| Processor time | `cpu busy`, `cpu`, `processor`, `cpu frame`, `game thread` |
 | Graphics time | `gpu busy`, `gpu`, `graphics`, `gpu frame` |
-| When the frame began | `start`, `cpu start`, `frame start` |
+| When the frame began | `start`, `cpu start`, `frame start`, `time in seconds` |
+| Frame time, if no start is named | `frame time`, but not `frame` alone |
 
-A name may have `ms` before it. After it may come `time`, and then `ms` or `in ms`. Capitals, spaces and punctuation other than `%` don't matter, so "GPU time (ms)", `MsCPUBusy` and `CPUStartTimeInMs` all work.
+A name may have `ms` before it. After it may come `time`, and then a unit, with or without `in`: `seconds`, `ms`, `us`, `µs` or `ns`. With no unit it's in ms, except for `time in seconds`. Capitals, spaces and punctuation other than `%` don't matter, so "GPU time (ms)", `MsCPUBusy` and `CPUStartTimeInSeconds` all work. Choosing a column that has one of these names sets its unit too.
 
-Without a start column, frames run back to back, unless you give the game's frame cap. Each frame then waits for the cap's next beat. Before you open your timings, the preview says which of those three placed the frames, and names the columns that it read.
+A frame time runs from its row's start to the next frame's start. With neither kind of column, frames run back to back, unless you give the game's frame cap. Each frame then waits for the cap's next beat. Before you open your timings, the preview says which of those four placed the frames, and names the columns that it read.
+
+Your choices, with the line and the program that you picked, carry over to any later text with the same header, until a reload. Other text starts afresh. A table with no header keeps its choices only while you type below its first row.
+
+### Programs
+
+If a column named `application` has several values, the dialog lists them with their counts of rows, and nothing opens until you've picked one that's there. A blank is a value too. The others' rows are left out before any time is read.
+
+A damaged row, which has a stray quote or the wrong number of cells, gets only its own program refused. It's taken for the row of a known program if it names one, and otherwise goes by its `application` cell. If it has no such cell, or just one cell, it could be anyone's, and gets every program refused.
+
+### Missing times
+
+A processor or graphics cell that's blank or `NA` takes that column's time from the nearest earlier frame that has one, or else the nearest later. **A filled-in time is a guess:** it can hide a stutter, or repeat a spike that happened once. If over a tenth of the frames lack one column's time, the timings are refused. So is a missing start or frame time. The preview and the summary count the times that were filled in. A download writes them as `NA`, and the count outlasts a reload.
+
+### Long timings
 
 Text over 100 KB is shown as an attachment. Pasted into the field, it still goes where the caret is, so a header can be typed above it first. But if the field has only the timings that were opened last, it replaces them.
 
@@ -82,6 +109,7 @@ All that the page draws and does is only tested, such as telling you whether it 
 - **Slips over a second apart are separate stutters,** however small and regular they are.
 - **Periods are a best guess,** as described under patterns.
 - **A drop in pace raises the average that it's judged by.** So one from 50 to 17 fps isn't a slowdown if it takes half of the session's frames or more.
+- **"Runs unevenly" goes by the whole session.** So an uneven part of an otherwise even session may not be mentioned.
 
 ## The code
 
