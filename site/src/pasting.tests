@@ -143,15 +143,20 @@ test "whatever the header and the cap, the preview says what really placed the f
   // Each way of placing these frames gives another rate, which shows which one was used.
   ways = [
     ("50.0 fps", "The start column placed"),
+    ("40.0 fps", "The frame-time column placed"),
     ("25.0 fps", "the frame cap placed"),
     ("142.9 fps", "back to back"),
   ]
   tab = open_with(one_frame)
   tab.click("Paste timings")
-  headed = ["start", "Start (ms)", "start in ms", "when", "TimeInSeconds", ""].map(
+  headed = ["start", "Start (ms)", "start in ms", "when", "Time", ""].map(
     name => "{name},cpu,gpu\n{three_starts}"
   )
-  for text in headed + ["5,7\n5,7", "cpu gpu\n5 7\n5 7"] {
+  others: List<Text> = [
+    "TimeInSeconds,cpu,gpu\n0,5,7\n0.02,5,7", "FrameTime,cpu,gpu\n25,5,7\n25,5,7", "5,7\n5,7",
+    "cpu gpu\n5 7\n5 7",
+  ]
+  for text in headed + others {
     for cap in ["", "25"] {
       tab.type("Timings", text)
       tab.type("Frame cap", cap)

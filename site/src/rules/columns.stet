@@ -1,56 +1,90 @@
-// Which cells of a pasted row hold which timings.
+// Which cells of a row hold which timings, and in what units.
 import unicode
+import ./units { Unit }
 
-pub data Columns { cpu: Int, gpu: Int, start: Int? = none, count: Int }
+// `at` is none until a name or a person has chosen the column.
+pub data Column { at: Size? = none, unit: Unit = :milliseconds }
 
-// With no header, a row is a processor time and then a graphics time.
-pub const unnamed = Columns { cpu: 0, gpu: 1, count: 2 }
+// The kind of column that places the frames.
+pub table Placer | noun: Str {
+  start          | "start"
+  frame_time     | "frame time"
+  neither        | "time"
+}
+
+pub data Columns { cpu: Column, gpu: Column, placer: Placer = :neither, place: Column = Column {} }
+
+// With no header, a row of two is a processor time and then a graphics time.
+pub const unnamed = Columns { cpu: Column { at: 0 }, gpu: Column { at: 1 } }
+
+// The columns that times are read from.
+pub fn Columns.timed(self) -> List<Column> {
+  if @placer == :neither { [@cpu, @gpu] } else { [@place, @cpu, @gpu] }
+}
+
+pub fn Columns.units(self) -> List<Unit> {
+  Unit.all.filter(unit => @timed().any(column => column.unit == unit))
+}
+
+pub fn Columns.are_chosen(self) -> Bool { @timed().all(column => column.at is not none) }
 
 // Each list has the most exact name first, since a file may have both "CPU busy" and "CPU time".
-const cpu_names: List<Text> = ["cpubusy", "cpu", "processor", "cpuframe"]
+const cpu_names: List<Text> = ["cpubusy", "cpu", "processor", "cpuframe", "gamethread"]
 const gpu_names: List<Text> = ["gpubusy", "gpu", "graphics", "gpuframe"]
-const start_names: List<Text> = ["start", "cpustart", "framestart"]
+const start_names: List<Text> = ["start", "cpustart", "framestart", "timeinseconds"]
+const frame_time_names: List<Text> = ["frametime"]
 
-pub fn from_header(cells: [Text]) -> Columns? {
-  names = cells.map(cell => bare_name(cell))
-  Columns {
-    cpu: try position(names, cpu_names),
-    gpu: try position(names, gpu_names),
-    start: position(names, start_names),
-    count: cells.size,
+pub fn from_header(cells: [Text]) -> Columns {
+  names = cells.map(cell => letters_of(cell))
+  (start, frame_time) = (find(names, start_names), find(names, frame_time_names))
+  (placer, place) = match (start.at, frame_time.at) {
+    (some(_), _) => (Placer.start, start)
+    (none, some(_)) => (Placer.frame_time, frame_time)
+    (none, none) => (Placer.neither, Column {})
   }
+
+  Columns { cpu: find(names, cpu_names), gpu: find(names, gpu_names), placer, place }
 }
 
-// The columns that are read, as their header spells them.
-pub data Names { cpu: Text, gpu: Text, start: Text? }
+pub fn names_both_stages(cells: [Text]) -> Bool { from_header(cells).are_chosen() }
 
-pub fn Columns.names_in(self, header: [Text]) -> Names {
-  Names {
-    cpu: header[@cpu].trim(),
-    gpu: header[@gpu].trim(),
-    start: @start.map(at => "{header[at].trim()}"),
-  }
-}
-
-fn position(names: [Text], wanted: [Text]) -> Int? {
+fn find(names: [Text], wanted: [Text]) -> Column {
   for name in wanted {
-    if names.find(name) is some(at) { return at }
+    for at, letters in names {
+      if unit_if_named(letters, name) is some(unit) { return Column { at, unit } }
+    }
   }
 
-  none
+  Column {}
 }
 
-// "CPU time (ms)", "cpu_ms", "CPUInMs" and "MsCPU" all become "cpu", but a load such as "CPU %"
-// doesn't.
-fn bare_name(cell: Str) -> Text {
+// "CPU time (ms)", "cpu_us", "CPUInSeconds" and "MsCPU" are all named "cpu", but a load such as
+// "CPU %" isn't.
+fn unit_if_named(letters: Str, name: Str) -> Unit? {
+  ending = (try letters.trim_prefix("ms").strip_prefix(name)).trim_prefix("time")
+  if ending.is_empty() {
+    return if name == "timeinseconds" { :seconds } else { :milliseconds }
+  }
+
+  unit_spelled(ending.trim_prefix("in"))
+}
+
+// The micro sign and the Greek letter mu look the same, and they share a capital.
+table unit_spelled(letters: Str) -> Unit? {
+  "seconds" => :seconds
+  "ms"      => :milliseconds
+  "us" or "\u{b5}s" or "\u{3bc}s" or "\u{39c}s" => :microseconds
+  "ns"      => :nanoseconds
+  else      => none
+}
+
+fn letters_of(cell: Str) -> Text {
   var letters = ""
   for char in cell.lower_ascii().chars {
     if is_significant(char) { letters.push_char(char) }
   }
 
-  unprefixed = letters.strip_prefix("ms") else letters
-  unitless = unprefixed.strip_suffix("inms") else unprefixed.strip_suffix("ms") else unprefixed
-  unitless.strip_suffix("time") else unitless
+  letters
 }
 
 // The symbols include units, such as ℃.
@@ -59,4 +93,19 @@ fn is_significant(char: Char) -> Bool {
     or unicode.is_digit(char)
     or char is '%' | '％'
     or unicode.category(char) == :other_symbol
+}
+
+// The columns that are read, as their header spells them.
+pub data Names { cpu: Text, gpu: Text, place: Text? }
+
+pub fn Columns.names_in(self, header: [Text]) -> Names {
+  Names {
+    cpu: @cpu.cell_in(header).trim(),
+    gpu: @gpu.cell_in(header).trim(),
+    place: if @placer == :neither { none } else { "{@place.cell_in(header).trim()}" },
+  }
+}
+
+pub fn Column.cell_in(self, cells: [Text]) -> Str {
+  cells[@at else panic("nothing is read until the columns are chosen")]
 }

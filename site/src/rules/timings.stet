@@ -1,8 +1,10 @@
 // Reads a recording from pasted text, which has a row for each frame, and writes one back.
 import csv
-import ./columns { Columns, Names }
+import ./columns { Column, Columns, Names, Placer }
 import ./rate { Rate, millisecond, second }
 import ./recording { Frame, Micros, Recording }
+import ./units { Unit, is_number }
+import ./wording { listed }
 
 // This bounds every time, so that no later sum can overflow.
 const longest_session = 24 * 3600 * second
@@ -12,11 +14,11 @@ pub type Problem =
   | unknown_columns
   | malformed(line: Int)
   | wrong_count(line: Int, expected: Int, found: Int)
-  | not_a_time(line: Int, cell: Text)
+  | not_a_time(line: Int, cell: Text, unit: Unit)
   | mixed_marks(point_line: Int, comma_line: Int)
   | starts_too_early(line: Int)
-  | starts_too_close
-  | too_long(line: Int)
+  | starts_too_close(placer: Placer, unit: Unit)
+  | too_long(line: Int, units: List<Unit>)
 
 pub fn Problem.message(self) -> Text {
   match self {
@@ -26,69 +28,93 @@ pub fn Problem.message(self) -> Text {
     :malformed(line) => "Line {line} has a stray quote or line break."
     :wrong_count(line, expected, found) =>
       "Line {line} has {found.with_noun("value", "values")}, but should have {expected}."
-    :not_a_time(line, cell) => "Line {line} has “{cell}”, which isn't a time in milliseconds."
+    :not_a_time(line, cell, unit) =>
+      "Line {line} has “{cell}”, which isn't a time in {unit.plural}."
     :mixed_marks(point_line, comma_line) => "Line {point_line} has a point in a time, and line {comma_line} has a comma. Use just one for decimals, and neither for thousands."
     :starts_too_early(line) => "Line {line} starts before the frame above it."
-    :starts_too_close =>
-      "The frames start far closer together than they take. Are the starts in milliseconds?"
-    :too_long(line) => "The session passes 24 hours at line {line}. Are the times in milliseconds?"
+    :starts_too_close(placer, unit) => "The frames start far closer together than they take. Are the {placer.noun}s in {unit.plural}?"
+    :too_long(line, units) => "The session passes 24 hours at line {line}. Are the times in {listed(units.map(unit => "{unit.plural}"))}?"
   }
 }
 
 // What decided when each frame began.
-pub type Placement = start_column | frame_cap | back_to_back
+pub type Placement = start_column | frame_times | frame_cap | back_to_back
 
 // `names` is none if there was no header.
 pub data Parsed { recording: Recording, placement: Placement, names: Names? }
 
-data Row { line: Int, start: Micros?, cpu: Micros, gpu: Micros }
+data Row { line: Int, start: Micros?, frame_time: Micros?, cpu: Micros, gpu: Micros }
 
 // The latest lines on which a time had a point or a comma. Either can mark decimals, but in a file
 // that has both, one probably marks thousands.
 data Marks { point: Int? = none, comma: Int? = none }
 
-// A frame begins at its recorded start. If there's none, it begins as soon as the processor is
-// free, or with a `cap`, at the first beat of the game's limiter after that.
+// A frame begins at its recorded start, or a frame time after the one before. If there's neither,
+// it begins as soon as the processor is free, or with a `cap`, at the first beat of the game's
+// limiter after that.
 pub fn parse(text: Str, cap: Rate? = none) -> Parsed {
-  (rows, names) = read_rows(text) catch csv.ParseError(error) { fail Problem.malformed(error.line) }
-  recording = lay_out(rows, cap)
-  placement: Placement = match (rows[0].start, cap) {
-    (some(_), _) => :start_column
-    (none, some(_)) => :frame_cap
-    (none, none) => :back_to_back
+  (rows, layout, names) = read_rows(text) catch csv.ParseError(error) {
+    fail Problem.malformed(error.line)
   }
 
-  Parsed { recording, placement, names }
+  Parsed {
+    recording: lay_out(rows, layout, cap),
+    placement: placement_of(layout.placer, cap),
+    names,
+  }
 }
 
-fn lay_out(rows: [Row], cap: Rate?) -> Recording {
+table placement_of(placer: Placer, cap: Rate?) -> Placement {
+  :start      | _       => :start_column
+  :frame_time | _       => :frame_times
+  :neither    | some(_) => :frame_cap
+  :neither    | none    => :back_to_back
+}
+
+fn lay_out(rows: [Row], layout: Columns, cap: Rate?) -> Recording {
   // Each row becomes one frame with the times that it gave, and starts count from the first.
   claim if succeeds {
     result.frames.size == rows.size
       and every at, row in rows { has_times_of(result.frames[at], row, rows[0]) }
   }
 
+  // A frame time runs from its row's start to the next frame's.
+  claim if succeeds {
+    every at in 1..rows.size {
+      if rows[at].start is none and rows[at - 1].frame_time is some(time) {
+        result.frames[at].start == result.frames[at - 1].start + time
+      }
+    }
+  }
+
   claim if succeeds { result.last().finish() <= 86_400_000_000 }
 
   first = rows.first() else fail Problem.no_frames
-  if first.cpu + first.gpu > longest_session { fail Problem.too_long(first.line) }
+  if first.cpu + first.gpu > longest_session { fail Problem.too_long(first.line, layout.units()) }
 
   var recording = Recording(first.cpu, first.gpu)
-  for row in rows[1..] {
+  for at in 1..rows.size {
+    row = rows[at]
     start = if (first.start, row.start) is (some(origin), some(recorded)) {
       recorded - origin
+    } else if rows[at - 1].frame_time is some(time) {
+      recording.last().start + time
     } else {
       next_start(recording, cap)
     }
 
     if start < recording.last().start { fail Problem.starts_too_early(row.line) }
     recording.add(start, row.cpu, row.gpu)
-    if recording.last().finish() > longest_session { fail Problem.too_long(row.line) }
+    if recording.last().finish() > longest_session {
+      fail Problem.too_long(row.line, layout.units())
+    }
   }
 
-  // Starts that were given in seconds would pile the frames on top of each other.
+  // Starts that were read in too small a unit would pile the frames on top of each other.
   processor_time = rows[..rows.size - 1].sum(row => i128(row.cpu))
-  if processor_time > 10 * recording.last().start { fail Problem.starts_too_close }
+  if processor_time > 10 * recording.last().start {
+    fail Problem.starts_too_close(layout.placer, layout.place.unit)
+  }
 
   recording
 }
@@ -106,28 +132,32 @@ fn next_start(recording: Recording, cap: Rate?) -> Int {
   limiter.time_of(limiter.tick_from(max(recording.next_start(), recording.last().start + 1)))
 }
 
-fn read_rows(text: Str) -> (List<Row>, Names?) {
+fn read_rows(text: Str) -> (List<Row>, Columns, Names?) {
   var reader = csv.reader(text, csv.guess_separator(text))
-  var rows = List<Row>(), layout: Columns? = none, names: Names? = none, marks = Marks {}
+  var rows = List<Row>()
+  var layout = columns.unnamed
+  var width = 2
+  var names: Names? = none
+  var marks = Marks {}
   while reader.next() {
     cells = cells_of(reader.row)
     if cells.all(cell => cell.is_blank()) { continue }
-    if layout is none and columns.from_header(cells) is some(named) {
-      layout = named
-      names = named.names_in(cells)
+    is_first = rows.is_empty() and names is none
+    if is_first and columns.names_both_stages(cells) {
+      (layout, width) = (columns.from_header(cells), cells.size)
+      names = layout.names_in(cells)
       continue
     }
 
-    if layout is none and (cells.size > 2 or cells.all(cell => parse_time(cell) is none)) {
+    if is_first and (cells.size > 2 or not cells.any(cell => is_number(cell))) {
       fail Problem.unknown_columns
     }
 
-    known = layout else columns.unnamed
-    rows.push(read_row(cells, known, reader.line, edit marks))
-    layout = known
+    if cells.size != width { fail Problem.wrong_count(reader.line, width, cells.size) }
+    rows.push(read_row(cells, layout, reader.line, edit marks))
   }
 
-  (rows, names)
+  (rows, layout, names)
 }
 
 // A row that has no separator may be split by spaces.
@@ -136,32 +166,31 @@ fn cells_of(row: [Text]) -> List<Text> {
 }
 
 fn read_row(cells: [Text], layout: Columns, line: Int, edit marks: Marks) -> Row {
-  if cells.size != layout.count { fail Problem.wrong_count(line, layout.count, cells.size) }
-  start = if layout.start is some(at) { some(read_time(cells[at], line, edit marks)) } else { none }
+  place = if layout.placer == :neither {
+    none
+  } else {
+    some(read_time(cells, layout.place, line, edit marks))
+  }
+
   Row {
     line,
-    start,
-    cpu: read_time(cells[layout.cpu], line, edit marks),
-    gpu: read_time(cells[layout.gpu], line, edit marks),
+    start: if layout.placer == :start { place } else { none },
+    frame_time: if layout.placer == :frame_time { place } else { none },
+    cpu: read_time(cells, layout.cpu, line, edit marks),
+    gpu: read_time(cells, layout.gpu, line, edit marks),
   }
 }
 
-fn read_time(cell: Str, line: Int, edit marks: Marks) -> Micros {
-  time = parse_time(cell) else fail Problem.not_a_time(line, cell.trim().first_bytes(24))
+fn read_time(cells: [Text], column: Column, line: Int, edit marks: Marks) -> Micros {
+  cell = column.cell_in(cells)
+  time = column.unit.read(cell)
+    else fail Problem.not_a_time(line, cell.trim().first_bytes(24), column.unit)
   if cell.has('.') { marks.point = line } else if cell.has(',') { marks.comma = line }
   if (marks.point, marks.comma) is (some(point), some(comma)) {
     fail Problem.mixed_marks(point, comma)
   }
 
   time
-}
-
-fn parse_time(cell: Str) -> Micros? {
-  milliseconds = try cell.trim().replace(",", ".").to_float()
-
-  // The upper bound leaves room for a start that's counted from 1970.
-  if not (0.0 <= milliseconds <= 1.0e14) { return none }
-  Micros.of(try (milliseconds * 1000.0).round().to_int())
 }
 
 pub fn write(recording: Recording) -> Text {

@@ -32,7 +32,7 @@ test "recorded starts count from the first, and override a cap" {
 
 test "just the columns that were read are named, as the file spells them" {
   expect parse("\u{feff}GPU time (ms), CPUTime, MsCPUBusy ,Note\n8,99,4,a").names
-    == Names { cpu: "MsCPUBusy", gpu: "GPU time (ms)", start: none }
+    == Names { cpu: "MsCPUBusy", gpu: "GPU time (ms)", place: none }
   expect parse("4,8").names is none
 }
 
@@ -43,24 +43,30 @@ test "a capped game starts each frame at its limiter's next beat" {
 
 test "each mistake is reported with its line" {
   expect parse(each("", " \n", "cpu,gpu\n")) fails Problem.no_frames
-  expect parse(each("1,4,8\n2,4,8", "a,b\n4,8", "cpu_us,gpu_us\n4,8")) fails Problem.unknown_columns
+  expect parse(
+    each("1,4,8\n2,4,8", "a,b\n4,8", "cpu_min,gpu_min\n4,8")
+  ) fails Problem.unknown_columns
   expect parse("4,8\n\n4\n") fails Problem.wrong_count(3, 2, 1)
   expect parse("cpu,gpu\n4,8\n4,5,8") fails Problem.wrong_count(3, 2, 3)
   expect parse("4,8\n4,\"8") fails Problem.malformed(2)
   expect parse("start,cpu,gpu\n5,1,1\n9,1,1\n8,1,1") fails Problem.starts_too_early(4)
-  expect parse("start,cpu,gpu\n0,4,8\n0.016,4,8\n0.033,4,8") fails Problem.starts_too_close
-  expect parse("4,8\n4,86400000") fails Problem.too_long(2)
-  expect parse("1e14,1e14") fails Problem.too_long(1)
+  expect parse("start,cpu,gpu\n0,4,8\n0.016,4,8\n0.033,4,8") fails Problem.starts_too_close(
+    :start, :milliseconds,
+  )
+  expect parse("4,8\n4,86400000") fails Problem.too_long(2, [:milliseconds])
+  expect parse("1e14,1e14") fails Problem.too_long(1, [:milliseconds])
 }
 
 test "frames may overlap on the processor, unless they're over ten deep" {
   expect parse("start,cpu,gpu\n0,10,8\n1,10,8") succeeds
-  expect parse("start,cpu,gpu\n0,10.001,8\n1,10,8") fails Problem.starts_too_close
+  expect parse("start,cpu,gpu\n0,10.001,8\n1,10,8") fails Problem.starts_too_close(
+    :start, :milliseconds,
+  )
 }
 
 test "a cell has to be a time" {
   cell = each("NA", "", "-1", "NaN", "1e300")
-  expect parse("cpu,gpu\n4,8\n4,{cell}") fails Problem.not_a_time(3, cell)
+  expect parse("cpu,gpu\n4,8\n4,{cell}") fails Problem.not_a_time(3, cell, :milliseconds)
 }
 
 test "a recording that's written reads back the same" (timings: List<(u16, u16, u16)>) {
@@ -77,7 +83,13 @@ test "a reload reads back whatever was accepted, even frames that overlap" (
   }
 
   parsed = parse(text) catch problem {
-    expect problem == (if rows.is_empty() { Problem.no_frames } else { :starts_too_close })
+    expect problem
+      == (if rows.is_empty() {
+        Problem.no_frames
+      } else {
+        :starts_too_close(:start, :milliseconds)
+      })
+
     return
   }
 
@@ -123,4 +135,36 @@ test "a time with its thousands marked is never read as another time" (long: u16
   }
 
   expect frames[if is_first { 0 } else { 1 }].1 == Int(long) * 1000
+}
+
+fn refusal_of(text: Str) -> Text {
+  _ = parse(text) catch problem { return problem.message() }
+  "It opens."
+}
+
+test "each column is read in the unit that its name gives" {
+  text = each(
+    "start_ns,cpu_us,GPU time in seconds\n1799400000000000000,5000,0.007\n1799400000016667000,5200.6,0.0071",
+    "TimeInSeconds,cpu,gpu\n3,5,7\n3.016667,5.201,7.1",
+  )
+  expect frames_of(text) == [(0, 5000, 7000), (16_667, 5201, 7100)]
+}
+
+test "a frame time runs to the next frame's start, and overrides a cap" {
+  text = "FrameTime,cpu,gpu\n20.0004,5,7\n30.0004,6,8\n1e14,5,7"
+  expect frames_of(text, cap: each(none, some(hertz(30))))
+    == [(0, 5000, 7000), (20_000, 6000, 8000), (50_000, 5000, 7000)]
+}
+
+test "a start outranks a frame time, and a frame's number is neither" {
+  expect parse("start,FrameTime,cpu,gpu\n0,99,5,8\n20,99,5,8").recording.average_fps() == 50.0
+  expect parse("Frame,cpu,gpu\n1,5,8\n2,5,8").recording.average_fps() == 125.0
+}
+
+test "a refusal names the unit that was read" {
+  expect refusal_of("cpu_us,gpu_ns\n4,x") == "Line 2 has “x”, which isn't a time in nanoseconds."
+  expect refusal_of("frame_time_us,cpu,gpu\n16,5,7\n16,5,7")
+    == "The frames start far closer together than they take. Are the frame times in microseconds?"
+  expect refusal_of("FrameTimeInSeconds,cpu,gpu\n90000,5,7\n1,5,7")
+    == "The session passes 24 hours at line 3. Are the times in seconds and milliseconds?"
 }

@@ -35,6 +35,12 @@ pub fn count(amount: Int, noun: Str) -> Text {
   "{amount.with_commas()} {noun}{if amount == 1 { "" } else { "s" }}"
 }
 
+pub fn listed(parts: [Text]) -> Text {
+  if parts.size < 2 { return parts.join("") }
+  "{parts[..parts.size - 1].join(", ")} and {parts[parts.size - 1]}"
+}
+
+expect listed(["a"]) == "a" and listed(["a", "b", "c"]) == "a, b and c"
 expect count(1, "tick") == "1 tick" and count(1200, "tick") == "1,200 ticks"
 expect [0, 16, 16_666, 8_340_000].map(length) == ["0.0 ms", "16 µs", "16.7 ms", "8.3 s"]
 expect [299_600_000, 125 * second].map(length) == ["5 min", "2 min 5 s"]

@@ -76,7 +76,9 @@ view Preview() {
         ". {explanation(parsed.placement)}"
         if parsed.names is some(names) {
           " Columns read: "
-          if names.start is some(start) { "“{start}” for the start, " }
+          if names.place is some(place) {
+            "“{place}” for the {if parsed.placement == :frame_times { "frame time" } else { "start" }}, "
+          }
           "“{names.cpu}” for the processor and “{names.gpu}” for graphics."
         }
       }
@@ -86,6 +88,7 @@ view Preview() {
 
 table explanation(placement: Placement) -> Str {
   :start_column => "The start column placed the frames."
+  :frame_times => "The frame-time column placed the frames."
   :frame_cap    => "No start column was found, so the frame cap placed the frames."
   :back_to_back => "No start column was found, so the frames run back to back."
 }
