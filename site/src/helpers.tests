@@ -1,4 +1,4 @@
-import test_tabs { BrowserTab, open_blank_tab }
+import test_tabs { BrowserTab, css, open_blank_tab }
 import ./rules/helpers { recorded, rows_of, spiked }
 import ./rules/timings
 
@@ -10,6 +10,21 @@ pub fn open_with(text: Str, rate: Int = 50) -> BrowserTab {
   tab.store(:tab, "rate", "{rate}")
   tab.visit("/")
   tab
+}
+
+// Opens the dialog on this text, over a session of one frame.
+pub fn pasted(text: Str) -> BrowserTab {
+  tab = open_with("5,8")
+  tab.paste(css("#verdict"), text)
+  tab
+}
+
+pub fn preview(tab: BrowserTab) -> Text { tab.texts(css("#preview"))[0] }
+
+// Opens what's in the dialog, and returns the verdict.
+pub fn submit(tab: BrowserTab) -> Text {
+  tab.click("Find stutters")
+  tab.texts(css("#verdict"))[0]
 }
 
 // Two seconds at 50 fps, whose stages take 5 and 7 ms. The page numbers frames from 1.
@@ -43,4 +58,11 @@ pub fn with_judder() -> Text {
 // 67.2. The processor spikes once, at 94.4.
 pub fn two_slowdowns() -> Text {
   rows_of(4800, "5,20", [(961, 1200, "5,40"), (2401, 2640, "5,60"), (4001, 4001, "100,20")])
+}
+
+// A minute of a game whose every 250th frame time is long, and then the header again and a footer.
+pub fn with_frame_times() -> Text {
+  header = "FrameTime,GameThreadTime,RenderThreadTime,GPUTime\n"
+  long = List.filled_by(11, at => (at * 250 + 250, at * 250 + 250, "80,5,4,7"))
+  "{header}{rows_of(3000, "20,5,4,7", long)}{header}[platform],Windows"
 }

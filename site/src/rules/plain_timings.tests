@@ -68,7 +68,8 @@ fn earlier_recording(text: Str) -> Recording {
 // Returns whether the text opened before.
 fn opens_as_before(text: Str) -> Bool {
   earlier = earlier_recording(text) catch _ { return false }
-  expect (text, timings.parse(text).recording) == (text, earlier)
+  now = some(timings.parse(text).recording) catch _ { none }
+  expect (text, now) == (text, some(earlier))
   true
 }
 
@@ -118,6 +119,8 @@ test "odd timings that opened before still do" {
       "cpu, gpu\n5,5;7,5\n5,5;7,5",
       "cpu gpu\n5\t7\n5 7",
       "5,5 7\n5;7\n5;7",
+      " \ncpu\tgpu\n5,7",
+      ";\n5,5 7",
       "# cpu,gpu\n5,7",
       ",,\n,,\n5,7\n,\n5,7",
       "\n".repeat(60) + "gpu,cpu\n5,7",

@@ -1,9 +1,11 @@
 // Reads a recording from pasted text, which has a row for each frame, and writes one back.
-import csv
+import ./capture { Capture, LeftOut }
+import ./cells { Malformed }
 import ./columns { Column, Columns, Names, Placer }
+import ./heading { Heading }
 import ./rate { Rate, millisecond, second }
 import ./recording { Frame, Micros, Recording }
-import ./units { Unit, is_number }
+import ./units { Unit }
 import ./wording { listed }
 
 // This bounds every time, so that no later sum can overflow.
@@ -41,7 +43,7 @@ pub fn Problem.message(self) -> Text {
 pub type Placement = start_column | frame_times | frame_cap | back_to_back
 
 // `names` is none if there was no header.
-pub data Parsed { recording: Recording, placement: Placement, names: Names? }
+pub data Parsed { recording: Recording, placement: Placement, names: Names?, left_out: LeftOut }
 
 data Row { line: Int, start: Micros?, frame_time: Micros?, cpu: Micros, gpu: Micros }
 
@@ -49,18 +51,33 @@ data Row { line: Int, start: Micros?, frame_time: Micros?, cpu: Micros, gpu: Mic
 // that has both, one probably marks thousands.
 data Marks { point: Int? = none, comma: Int? = none }
 
+// Reads text as its names say, with no choice made.
+pub fn parse(text: Str, cap: Rate? = none) -> Parsed {
+  lines = text.lines()
+  top = heading_at(lines, heading.find(lines))
+  read(Capture(lines, top, top.columns()), cap)
+}
+
+pub fn heading_at(lines: [Str], from: Size?) -> Heading {
+  heading.read(lines, from else fail Problem.no_frames) catch Malformed(error) {
+    fail Problem.malformed(error.line)
+  }
+}
+
 // A frame begins at its recorded start, or a frame time after the one before. If there's neither,
 // it begins as soon as the processor is free, or with a `cap`, at the first beat of the game's
 // limiter after that.
-pub fn parse(text: Str, cap: Rate? = none) -> Parsed {
-  (rows, layout, names) = read_rows(text) catch csv.ParseError(error) {
-    fail Problem.malformed(error.line)
-  }
+pub fn read(source: Capture, cap: Rate?) -> Parsed {
+  (top, layout) = (source.top, source.layout)
+  if not layout.are_chosen() { fail Problem.unknown_columns }
 
+  var rows = List<Row>(), marks = Marks {}
+  for row in source.kept() { rows.push(read_row(source, row.from, edit marks)) }
   Parsed {
     recording: lay_out(rows, layout, cap),
     placement: placement_of(layout.placer, cap),
-    names,
+    names: if top.is_header { layout.names_in(top.first.cells) } else { none },
+    left_out: source.left_out(),
   }
 }
 
@@ -132,57 +149,30 @@ fn next_start(recording: Recording, cap: Rate?) -> Int {
   limiter.time_of(limiter.tick_from(max(recording.next_start(), recording.last().start + 1)))
 }
 
-fn read_rows(text: Str) -> (List<Row>, Columns, Names?) {
-  var reader = csv.reader(text, csv.guess_separator(text))
-  var rows = List<Row>()
-  var layout = columns.unnamed
-  var width = 2
-  var names: Names? = none
-  var marks = Marks {}
-  while reader.next() {
-    cells = cells_of(reader.row)
-    if cells.all(cell => cell.is_blank()) { continue }
-    is_first = rows.is_empty() and names is none
-    if is_first and columns.names_both_stages(cells) {
-      (layout, width) = (columns.from_header(cells), cells.size)
-      names = layout.names_in(cells)
-      continue
-    }
-
-    if is_first and (cells.size > 2 or not cells.any(cell => is_number(cell))) {
-      fail Problem.unknown_columns
-    }
-
-    if cells.size != width { fail Problem.wrong_count(reader.line, width, cells.size) }
-    rows.push(read_row(cells, layout, reader.line, edit marks))
+fn read_row(source: Capture, from: Size, edit marks: Marks) -> Row {
+  (layout, line, width) = (source.layout, from + 1, source.top.width())
+  split = cells.split(source.lines, from, source.top.separator) catch Malformed(error) {
+    fail Problem.malformed(error.line)
   }
 
-  (rows, layout, names)
-}
-
-// A row that has no separator may be split by spaces.
-fn cells_of(row: [Text]) -> List<Text> {
-  if row is [only] { only.words().list().map(word => "{word}") } else { row }
-}
-
-fn read_row(cells: [Text], layout: Columns, line: Int, edit marks: Marks) -> Row {
+  if split.cells.size != width { fail Problem.wrong_count(line, width, split.cells.size) }
   place = if layout.placer == :neither {
     none
   } else {
-    some(read_time(cells, layout.place, line, edit marks))
+    some(read_time(split.cells, layout.place, line, edit marks))
   }
 
   Row {
     line,
     start: if layout.placer == :start { place } else { none },
     frame_time: if layout.placer == :frame_time { place } else { none },
-    cpu: read_time(cells, layout.cpu, line, edit marks),
-    gpu: read_time(cells, layout.gpu, line, edit marks),
+    cpu: read_time(split.cells, layout.cpu, line, edit marks),
+    gpu: read_time(split.cells, layout.gpu, line, edit marks),
   }
 }
 
-fn read_time(cells: [Text], column: Column, line: Int, edit marks: Marks) -> Micros {
-  cell = column.cell_in(cells)
+fn read_time(row: [Text], column: Column, line: Int, edit marks: Marks) -> Micros {
+  cell = column.cell_in(row)
   time = column.unit.read(cell)
     else fail Problem.not_a_time(line, cell.trim().first_bytes(24), column.unit)
   if cell.has('.') { marks.point = line } else if cell.has(',') { marks.comma = line }

@@ -168,3 +168,20 @@ test "a refusal names the unit that was read" {
   expect refusal_of("FrameTimeInSeconds,cpu,gpu\n90000,5,7\n1,5,7")
     == "The session passes 24 hours at line 3. Are the times in seconds and milliseconds?"
 }
+
+test "lines outside the table are left out whatever they hold, and counted unless they're blank" {
+  junk = each("\"", "a,\"b", "9,9", "1;2;3", "x\ry", "1.5\t2,5")
+  repeat = each("cpu,gpu", "\u{feff}cpu, gpu ", "\"cpu\",\"gpu\"")
+  text = "{junk}\n\n{junk}\ncpu,gpu\n4,8\n,\n \n5,7\n{repeat}\n{junk}\n\n{junk}\n6,6"
+  expect frames_of(text) == [(0, 4000, 8000), (4000, 5000, 7000)]
+  expect parse(text).left_out == LeftOut { above: 2, in_empty_rows: 1, after: 4 }
+}
+
+test "a refusal gives the file's own line number" {
+  above = "title\n\ncpu,gpu,note\n4,8,\"two\nlines\"\n\n"
+  expect parse("{above}4,x,a") fails Problem.not_a_time(7, "x", :milliseconds)
+  expect parse("{above}4,8") fails Problem.wrong_count(7, 3, 2)
+  expect parse("{above}4,8,\"a\nb\"c") fails Problem.malformed(8)
+  expect parse("\n\n\"4,8") fails Problem.malformed(3)
+  expect parse("4\n5") fails Problem.wrong_count(1, 2, 1)
+}

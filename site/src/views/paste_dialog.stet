@@ -1,8 +1,9 @@
 import icons { Icon }
 import uploads
 import widgets/dialog
+import ../rules/capture { LeftOut }
 import ../rules/timings { Placement }
-import ../rules/wording { length }
+import ../rules/wording { length, listed }
 import ../state/draft
 
 pub view PasteDialog() {
@@ -81,9 +82,19 @@ view Preview() {
           }
           "“{names.cpu}” for the processor and “{names.gpu}” for graphics."
         }
+        {omissions(parsed.left_out)}
       }
     }
   </p>
+}
+
+fn omissions(left_out: LeftOut) -> Text {
+  parts = [
+    (left_out.above, "above the table"),
+    (left_out.in_empty_rows, "of empty cells"),
+    (left_out.after, "after the table"),
+  ].filter(part => part.0 > 0).map(((amount, place)) => "{wording.count(amount, "line")} {place}")
+  if parts.is_empty() { "" } else { " Left out: {listed(parts)}." }
 }
 
 table explanation(placement: Placement) -> Str {
