@@ -1,5 +1,5 @@
 import test_tabs { css }
-import ./helpers { pasted, preview, submit, with_frame_times }
+import ./helpers { downloaded, pasted, preview, submit, with_frame_times }
 
 with test_tabs
 
@@ -14,4 +14,54 @@ test "frame times place the frames, whatever the cap, and a repeated header ends
   expect tab.texts(css(".group")) == ["Late start: Every 5.1 s ×11"]
   expect tab.texts(css(".row-link"))[0] == "0:05.020"
   expect tab.texts(css(".freeze")) == List.filled(11, "80.0 ms")
+}
+
+// Twenty frames whose graphics time is missing from rows 1 and 10, and from row 15 if that's given.
+fn with_gaps(fifteenth: Str = "7") -> Text {
+  others = [(1, "NA"), (2, "8"), (9, "9"), (10, ""), (15, fifteenth)]
+  rows = List.filled_by(20, at => {
+    "{at * 20},5,{others.first_where(other => other.0 == at + 1)?.1 else "7"}\n"
+  })
+
+  "start,cpu,gpu\n{rows.join("")}"
+}
+
+const two_filled = "2 missing times were filled in."
+
+test "missing times are filled in and counted, and the count outlasts a reload and a download" {
+  tab = pasted(with_gaps())
+  expect preview(tab).ends_with(two_filled)
+  expect submit(tab) == "Averages 50.1 fps, and never stutters"
+  expect tab.texts(css("#filled")) == [two_filled]
+  rows = downloaded(tab)
+  expect rows.filter(row => row.contains("NA")) == ["0.000,5.000,NA", "180.000,5.000,NA"]
+
+  tab.reload()
+  expect tab.texts(css("#filled")) == [two_filled] and downloaded(tab) == rows
+
+  tab.paste(css("#verdict"), tab.downloads()[0].text())
+  expect submit(tab) == "Averages 50.1 fps, and never stutters"
+  expect tab.texts(css("#filled")) == [two_filled] and downloaded(tab) == rows
+}
+
+test "no other session takes over the count of times that were filled in" {
+  set_time_limit(120s)
+  tab = pasted(with_gaps())
+  _ = submit(tab)
+  tab.type("Session", "Puzzle game, smooth")
+  expect tab.count(css("#filled")) == 0 and not downloaded(tab)[0].contains("NA")
+  tab.type("Session", "Pasted timings")
+  expect tab.texts(css("#filled")) == [two_filled]
+  tab.paste(css("#verdict"), "5,7")
+  _ = submit(tab)
+  expect tab.count(css("#filled")) == 0
+}
+
+test "too many missing times are refused, and so is a missing start" {
+  tab = pasted(with_gaps(fifteenth: "NA"))
+  expect preview(tab)
+    == "The graphics time is missing from 3 of 20 frames. At most a tenth can be filled in."
+  expect tab.is_disabled("Find stutters")
+  tab.type("Timings", with_gaps().replace("\n40,", "\nNA,"))
+  expect preview(tab) == "Line 4 has no start, and that can't be filled in."
 }

@@ -27,6 +27,15 @@ pub fn submit(tab: BrowserTab) -> Text {
   tab.texts(css("#verdict"))[0]
 }
 
+// The rows of a download, below its header.
+pub fn downloaded(tab: BrowserTab) -> List<Text> {
+  earlier = tab.downloads().size
+  tab.click("Download these timings")
+  lines = tab.downloads()[earlier].text().lines().map(line => "{line}")
+  expect lines[0] == "start_ms,cpu_ms,gpu_ms"
+  lines[1..]
+}
+
 // Two seconds at 50 fps, whose stages take 5 and 7 ms. The page numbers frames from 1.
 // - Frame 11 starts at 200 ms, and takes 55 ms on the processor. Frame 10 stays on screen from 200
 //   to 280, and frames 11, 12 and 14 are skipped.

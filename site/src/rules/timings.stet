@@ -2,6 +2,7 @@
 import ./capture { Capture, LeftOut }
 import ./cells { Malformed }
 import ./columns { Column, Columns, Names, Placer }
+import ./gaps { Gaps, is_filled_from }
 import ./heading { Heading }
 import ./rate { Rate, millisecond, second }
 import ./recording { Frame, Micros, Recording }
@@ -11,12 +12,16 @@ import ./wording { listed }
 // This bounds every time, so that no later sum can overflow.
 const longest_session = 24 * 3600 * second
 
+const missing_time = "NA"
+
 pub type Problem =
   | no_frames
   | unknown_columns
   | malformed(line: Int)
   | wrong_count(line: Int, expected: Int, found: Int)
   | not_a_time(line: Int, cell: Text, unit: Unit)
+  | no_place(line: Int, placer: Placer)
+  | too_many_missing(stage: Text, missing: Int, frames: Int)
   | mixed_marks(point_line: Int, comma_line: Int)
   | starts_too_early(line: Int)
   | starts_too_close(placer: Placer, unit: Unit)
@@ -32,6 +37,8 @@ pub fn Problem.message(self) -> Text {
       "Line {line} has {found.with_noun("value", "values")}, but should have {expected}."
     :not_a_time(line, cell, unit) =>
       "Line {line} has “{cell}”, which isn't a time in {unit.plural}."
+    :no_place(line, placer) => "Line {line} has no {placer.noun}, and that can't be filled in."
+    :too_many_missing(stage, missing, frames) => "The {stage} time is missing from {missing.with_commas()} of {wording.count(frames, "frame")}. At most a tenth can be filled in."
     :mixed_marks(point_line, comma_line) => "Line {point_line} has a point in a time, and line {comma_line} has a comma. Use just one for decimals, and neither for thousands."
     :starts_too_early(line) => "Line {line} starts before the frame above it."
     :starts_too_close(placer, unit) => "The frames start far closer together than they take. Are the {placer.noun}s in {unit.plural}?"
@@ -43,9 +50,15 @@ pub fn Problem.message(self) -> Text {
 pub type Placement = start_column | frame_times | frame_cap | back_to_back
 
 // `names` is none if there was no header.
-pub data Parsed { recording: Recording, placement: Placement, names: Names?, left_out: LeftOut }
+pub data Parsed {
+  recording: Recording,
+  gaps: Gaps,
+  placement: Placement,
+  names: Names?,
+  left_out: LeftOut,
+}
 
-data Row { line: Int, start: Micros?, frame_time: Micros?, cpu: Micros, gpu: Micros }
+data Row { line: Int, start: Micros?, frame_time: Micros?, cpu: Micros?, gpu: Micros? }
 
 // The latest lines on which a time had a point or a comma. Either can mark decimals, but in a file
 // that has both, one probably marks thousands.
@@ -75,6 +88,10 @@ pub fn read(source: Capture, cap: Rate?) -> Parsed {
   for row in source.kept() { rows.push(read_row(source, row.from, edit marks)) }
   Parsed {
     recording: lay_out(rows, layout, cap),
+    gaps: Gaps {
+      cpu: gaps.in_column(rows.map(row => row.cpu)),
+      gpu: gaps.in_column(rows.map(row => row.gpu)),
+    },
     placement: placement_of(layout.placer, cap),
     names: if top.is_header { layout.names_in(top.first.cells) } else { none },
     left_out: source.left_out(),
@@ -95,6 +112,11 @@ fn lay_out(rows: [Row], layout: Columns, cap: Rate?) -> Recording {
       and every at, row in rows { has_times_of(result.frames[at], row, rows[0]) }
   }
 
+  claim if succeeds {
+    is_filled_from(result.frames.map(frame => frame.cpu), rows.map(row => row.cpu))
+      and is_filled_from(result.frames.map(frame => frame.gpu), rows.map(row => row.gpu))
+  }
+
   // A frame time runs from its row's start to the next frame's.
   claim if succeeds {
     every at in 1..rows.size {
@@ -107,9 +129,11 @@ fn lay_out(rows: [Row], layout: Columns, cap: Rate?) -> Recording {
   claim if succeeds { result.last().finish() <= 86_400_000_000 }
 
   first = rows.first() else fail Problem.no_frames
-  if first.cpu + first.gpu > longest_session { fail Problem.too_long(first.line, layout.units()) }
+  cpu = filled(rows.map(row => row.cpu), "processor")
+  gpu = filled(rows.map(row => row.gpu), "graphics")
+  if cpu[0] + gpu[0] > longest_session { fail Problem.too_long(first.line, layout.units()) }
 
-  var recording = Recording(first.cpu, first.gpu)
+  var recording = Recording(cpu[0], gpu[0])
   for at in 1..rows.size {
     row = rows[at]
     start = if (first.start, row.start) is (some(origin), some(recorded)) {
@@ -121,14 +145,14 @@ fn lay_out(rows: [Row], layout: Columns, cap: Rate?) -> Recording {
     }
 
     if start < recording.last().start { fail Problem.starts_too_early(row.line) }
-    recording.add(start, row.cpu, row.gpu)
+    recording.add(start, cpu[at], gpu[at])
     if recording.last().finish() > longest_session {
       fail Problem.too_long(row.line, layout.units())
     }
   }
 
   // Starts that were read in too small a unit would pile the frames on top of each other.
-  processor_time = rows[..rows.size - 1].sum(row => i128(row.cpu))
+  processor_time = cpu[..rows.size - 1].sum(time => i128(time))
   if processor_time > 10 * recording.last().start {
     fail Problem.starts_too_close(layout.placer, layout.place.unit)
   }
@@ -136,12 +160,17 @@ fn lay_out(rows: [Row], layout: Columns, cap: Rate?) -> Recording {
   recording
 }
 
+fn filled(times: [Micros?], stage: Str) -> List<Micros> {
+  gaps.fill(times)
+    else fail Problem.too_many_missing(stage, times.count(time => time is none), times.size)
+}
+
 spec fn has_times_of(frame: Frame, row: Row, first: Row) -> Bool {
   if (first.start, row.start) is (some(origin), some(start)) and frame.start != start - origin {
     return false
   }
 
-  frame.cpu == row.cpu and frame.gpu == row.gpu
+  frame.cpu == (row.cpu else frame.cpu) and frame.gpu == (row.gpu else frame.gpu)
 }
 
 fn next_start(recording: Recording, cap: Rate?) -> Int {
@@ -159,7 +188,10 @@ fn read_row(source: Capture, from: Size, edit marks: Marks) -> Row {
   place = if layout.placer == :neither {
     none
   } else {
-    some(read_time(split.cells, layout.place, line, edit marks))
+    some(
+      read_time(split.cells, layout.place, line, edit marks)
+        else fail Problem.no_place(line, layout.placer)
+    )
   }
 
   Row {
@@ -171,8 +203,10 @@ fn read_row(source: Capture, from: Size, edit marks: Marks) -> Row {
   }
 }
 
-fn read_time(row: [Text], column: Column, line: Int, edit marks: Marks) -> Micros {
+// It's none if the time is missing.
+fn read_time(row: [Text], column: Column, line: Int, edit marks: Marks) -> Micros? {
   cell = column.cell_in(row)
+  if cell.is_blank() or cell.trim() == missing_time { return none }
   time = column.unit.read(cell)
     else fail Problem.not_a_time(line, cell.trim().first_bytes(24), column.unit)
   if cell.has('.') { marks.point = line } else if cell.has(',') { marks.comma = line }
@@ -183,10 +217,13 @@ fn read_time(row: [Text], column: Column, line: Int, edit marks: Marks) -> Micro
   time
 }
 
-pub fn write(recording: Recording) -> Text {
+// A time that was filled in is written as missing, so that a guess never passes for a measurement.
+pub fn write(recording: Recording, guessed: Gaps = Gaps {}) -> Text {
   var text = "start_ms,cpu_ms,gpu_ms\n"
-  for frame in recording.frames {
-    text.add("{exact_ms(frame.start)},{exact_ms(frame.cpu)},{exact_ms(frame.gpu)}\n")
+  for at, frame in recording.frames {
+    cpu = if guessed.cpu.has(at) { "{missing_time}" } else { exact_ms(frame.cpu) }
+    gpu = if guessed.gpu.has(at) { "{missing_time}" } else { exact_ms(frame.gpu) }
+    text.add("{exact_ms(frame.start)},{cpu},{gpu}\n")
   }
 
   text

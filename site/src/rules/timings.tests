@@ -1,6 +1,6 @@
 import ./analysis { analyze }
 import ./display { Display }
-import ./helpers { drawn }
+import ./helpers { drawn, rows_of }
 import ./pace { Pace }
 import ./rate { hertz }
 
@@ -65,7 +65,7 @@ test "frames may overlap on the processor, unless they're over ten deep" {
 }
 
 test "a cell has to be a time" {
-  cell = each("NA", "", "-1", "NaN", "1e300")
+  cell = each("N/A", "-1", "NaN", "1e300")
   expect parse("cpu,gpu\n4,8\n4,{cell}") fails Problem.not_a_time(3, cell, :milliseconds)
 }
 
@@ -184,4 +184,40 @@ test "a refusal gives the file's own line number" {
   expect parse("{above}4,8,\"a\nb\"c") fails Problem.malformed(8)
   expect parse("\n\n\"4,8") fails Problem.malformed(3)
   expect parse("4\n5") fails Problem.wrong_count(1, 2, 1)
+}
+
+test "a missing time is the nearest earlier one in its column, or else the nearest later" {
+  missing = each("NA", " NA ", "", " ")
+  text = rows_of(30, "5,7", [
+    (1, 1, "{missing},7"),
+    (2, 2, "NA,9"),
+    (3, 3, "6,{missing}"),
+    (29, 29, "4,8"),
+    (30, 30, "NA,NA"),
+  ])
+  frames = frames_of(text).map(frame => (frame.1 / 1000, frame.2 / 1000))
+  expect frames[..4] == [(6, 7), (6, 9), (6, 9), (5, 7)] and frames[29] == (4, 8)
+  expect parse(text).gaps == Gaps { cpu: Set.of([0, 1, 29]), gpu: Set.of([2, 29]) }
+}
+
+test "a tenth of each column's times may be missing, and no more" {
+  expect parse("5,7\n".repeat(8) + "NA,7\n5,NA").gaps.count() == 2
+  expect parse("5,7\n".repeat(8) + "NA,7") fails Problem.too_many_missing("processor", 1, 9)
+  expect parse("cpu,gpu\n4,8\n4,{each("NA", "")}") fails Problem.too_many_missing("graphics", 1, 2)
+  expect parse("cpu,gpu\n4,NA") fails Problem.too_many_missing("graphics", 1, 1)
+}
+
+test "a missing start or frame time is refused, even in the last row" {
+  (name, placer) = each(("start", Placer.start), ("frame time", Placer.frame_time))
+  rows = List.filled_by(20, at => "{20 + at * 20},5,7\n").join("")
+  expect parse("{name},cpu,gpu\n{rows}{each("NA", "")},5,7") fails Problem.no_place(22, placer)
+}
+
+test "times that were filled in are written as missing, and read back the same" (times: List<u8?>) {
+  cells = times.map(time => time.map(it => "{it}") else "NA")
+  rows = List.filled_by(cells.size, at => "{cells[at]},{cells[cells.size - 1 - at]}\n")
+  parsed = parse("cpu,gpu\n{rows.join("")}" + "5,7\n".repeat(9 * cells.size + 1))
+  written = write(parsed.recording, parsed.gaps)
+  expect written.count("NA") == 2 * cells.count(cell => cell == "NA") == parsed.gaps.count()
+  expect (parse(written).recording, parse(written).gaps) == (parsed.recording, parsed.gaps)
 }

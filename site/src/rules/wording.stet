@@ -35,6 +35,10 @@ pub fn count(amount: Int, noun: Str) -> Text {
   "{amount.with_commas()} {noun}{if amount == 1 { "" } else { "s" }}"
 }
 
+pub fn filled_in(times: Int) -> Text {
+  "{count(times, "missing time")} {if times == 1 { "was" } else { "were" }} filled in."
+}
+
 pub fn listed(parts: [Text]) -> Text {
   if parts.size < 2 { return parts.join("") }
   "{parts[..parts.size - 1].join(", ")} and {parts[parts.size - 1]}"

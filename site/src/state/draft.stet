@@ -2,6 +2,7 @@
 import ../rules/rate { Rate }
 import ../rules/timings { Parsed }
 import ./navigation
+import ./saved { Own }
 
 // A browser takes many seconds to lay out an hour's rows in a text field, so longer text stays out.
 const longest_editable = 100_000
@@ -87,7 +88,7 @@ pub action take_files(files: List<File>) {
 
 pub fn submit() {
   :ready(parsed) = @reading else return
-  navigation.open_own(@name, parsed.recording)
+  navigation.open_own(Own { name: @name, recording: parsed.recording, gaps: parsed.gaps })
   @was_submitted = true
   close()
 }

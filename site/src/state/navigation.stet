@@ -2,10 +2,10 @@
 import ../rules/analysis { Group }
 import ../rules/hitches { Hitch }
 import ../rules/rate { Rate }
-import ../rules/recording { Recording }
 import ../rules/samples { Sample }
 import ../rules/span { Span }
 import ./camera
+import ./saved { Own }
 import ./selection
 import ./session
 
@@ -26,8 +26,8 @@ pub fn open(sample: Sample?) {
   camera.jump_to(camera.framing(selection.worst_hitch()))
 }
 
-pub fn open_own(name: Str, recording: Recording) {
-  session.keep_own(name, recording)
+pub fn open_own(own: Own) {
+  session.keep_own(own)
   open(none)
 }
 

@@ -1,11 +1,12 @@
 // What a tab keeps across a reload. It's gone once the tab is closed.
+import ../rules/gaps { Gaps }
 import ../rules/rate { Rate }
 import ../rules/recording { Recording }
 import ../rules/samples { Sample }
 import ../rules/timings
 import ../rules/wording { rate_number }
 
-pub data Own { name: Text, recording: Recording }
+pub data Own { name: Text, recording: Recording, gaps: Gaps }
 
 // No more frames than this could fit in the 5 MB or so that a browser allows.
 const most_frames = 300_000
@@ -13,7 +14,7 @@ const most_frames = 300_000
 pub fn own() -> Own? {
   text = try Storage.get(:tab, "timings")
   parsed = timings.parse(text) catch _ { return none }
-  Own { name: try Storage.get(:tab, "name"), recording: parsed.recording }
+  Own { name: try Storage.get(:tab, "name"), recording: parsed.recording, gaps: parsed.gaps }
 }
 
 // Returns false if there's no room. Older timings go either way, so a reload can't bring them back.
@@ -21,7 +22,7 @@ pub fn keep_own(kept: Own) -> Bool {
   _ = Storage.set(:tab, "timings", none)
   kept.recording.frames.size <= most_frames
     and Storage.set(:tab, "name", kept.name)
-    and Storage.set(:tab, "timings", timings.write(kept.recording))
+    and Storage.set(:tab, "timings", timings.write(kept.recording, kept.gaps))
 }
 
 pub fn sample() -> Sample? { Sample.from_name(try Storage.get(:tab, "sample")) }

@@ -2,6 +2,7 @@
 import widgets/toasts
 import ../rules/analysis { analyze }
 import ../rules/display { Display }
+import ../rules/gaps { Gaps }
 import ../rules/pace { Pace }
 import ../rules/rate { Rate, hertz }
 import ../rules/samples { Sample, generate }
@@ -16,6 +17,9 @@ pub var display = Display { recording: load(), rate: saved.rate() else hertz(60)
 
 // Someone's own timings are shown just as they were kept.
 tested claim if @sample is none { @own?.recording == @display.recording }
+
+// A generated session has no times that were filled in.
+pub live gaps: Gaps = if (@sample, @own) is (none, some(own)) { own.gaps } else { Gaps {} }
 
 pub live pace = Pace.of(@display.recording)
 pub live analysis = analyze(@display, @pace)
@@ -35,8 +39,7 @@ pub fn open(sample: Sample?) {
   saved.keep_sample(sample)
 }
 
-pub fn keep_own(name: Str, recording: Recording) {
-  kept = Own { name, recording }
+pub fn keep_own(kept: Own) {
   @own = kept
   if not saved.keep_own(kept) {
     toasts.show("There's no room to keep these timings, so a reload will lose them.")

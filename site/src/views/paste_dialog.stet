@@ -83,6 +83,7 @@ view Preview() {
           "“{names.cpu}” for the processor and “{names.gpu}” for graphics."
         }
         {omissions(parsed.left_out)}
+        if parsed.gaps.count() > 0 { " {wording.filled_in(parsed.gaps.count())}" }
       }
     }
   </p>

@@ -39,7 +39,7 @@ pub view TopBar() {
 }
 
 fn download() {
-  Files.download(File([timings.write(session.display.recording)], "frame-timings.csv"))
+  Files.download(File([timings.write(session.display.recording, session.gaps)], "frame-timings.csv"))
 }
 
 view SessionPicker() {
