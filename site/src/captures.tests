@@ -1,5 +1,5 @@
-import test_tabs { css }
-import ./helpers { downloaded, pasted, preview, submit, with_frame_times }
+import test_tabs { css, role }
+import ./helpers { downloaded, pasted, preview, submit, with_frame_times, with_two_programs }
 
 with test_tabs
 
@@ -64,4 +64,37 @@ test "too many missing times are refused, and so is a missing start" {
   expect tab.is_disabled("Find stutters")
   tab.type("Timings", with_gaps().replace("\n40,", "\nNA,"))
   expect preview(tab) == "Line 4 has no start, and that can't be filled in."
+}
+
+test "nothing opens until one of several programs is picked" {
+  tab = pasted(with_two_programs())
+  expect tab.texts(css("#programs label")) == ["game.exe, 497 rows", "dwm.exe, 500 rows"]
+  expect preview(tab) == "These timings are from several programs. Pick one."
+  expect tab.is_disabled("Find stutters")
+  tab.click("dwm.exe, 500 rows")
+  expect preview(tab).ends_with("Left out: 497 lines from other programs.")
+  expect submit(tab) == "Averages 50.0 fps, and never stutters"
+}
+
+test "a mistake in one program's times gets only that one refused" {
+  cell = each("1", "oops")
+  tab = pasted(with_two_programs().replace("dwm.exe,10,1,", "dwm.exe,10,{cell},"))
+  tab.click("dwm.exe, 500 rows")
+  expect (preview(tab) == "Line 3 has “oops”, which isn't a time in milliseconds.") == (cell != "1")
+  tab.click("game.exe, 497 rows")
+  expect preview(tab).ends_with("Left out: 500 lines from other programs.")
+  expect submit(tab) == "Averages 49.7 fps, but stutters once"
+  expect tab.texts(css(".row-link, .freeze")) == ["0:04.020", "80.0 ms"]
+}
+
+test "an hour of two programs that's dropped as a file offers the same choices" {
+  set_time_limit(180s)
+  tab = pasted("5,7")
+  tab.add_file("hour.csv", "text/csv", with_two_programs(seconds: 3600).bytes)
+  tab.drop_files(role(:dialog), ["hour.csv"])
+  expect tab.texts(css("#programs label")) == ["game.exe, 179,997 rows", "dwm.exe, 180,000 rows"]
+  tab.click("game.exe, 179,997 rows")
+  expect preview(tab).starts_with("179,997 frames")
+  expect preview(tab).ends_with("Left out: 180,000 lines from other programs.")
+  expect submit(tab) == "Averages 50.0 fps, but stutters once"
 }

@@ -75,3 +75,14 @@ pub fn with_frame_times() -> Text {
   long = List.filled_by(11, at => (at * 250 + 250, at * 250 + 250, "80,5,4,7"))
   "{header}{rows_of(3000, "20,5,4,7", long)}{header}[platform],Windows"
 }
+
+// A game at 50 fps that has no frames from 4 seconds to 4.06, between those of a steady desktop.
+pub fn with_two_programs(seconds: Int = 10) -> Text {
+  var text = "Application,CPUStartTime,CPUBusy,GPUBusy\n"
+  for start in 0..seconds * 1000 by 20 {
+    if not (4000 <= start <= 4040) { text.add("game.exe,{start},5,7\n") }
+    text.add("dwm.exe,{start + 10},1,1\n")
+  }
+
+  text
+}

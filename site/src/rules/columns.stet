@@ -48,6 +48,11 @@ pub fn from_header(cells: [Text]) -> Columns {
 
 pub fn names_both_stages(cells: [Text]) -> Bool { from_header(cells).are_chosen() }
 
+// The column that says which program drew a row's frame.
+pub fn application(header: [Text]) -> Size? {
+  header.find_where(cell => letters_of(cell) == "application")
+}
+
 fn find(names: [Text], wanted: [Text]) -> Column {
   for name in wanted {
     for at, letters in names {

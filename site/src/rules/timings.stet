@@ -17,6 +17,7 @@ const missing_time = "NA"
 pub type Problem =
   | no_frames
   | unknown_columns
+  | unknown_program
   | malformed(line: Int)
   | wrong_count(line: Int, expected: Int, found: Int)
   | not_a_time(line: Int, cell: Text, unit: Unit)
@@ -32,6 +33,7 @@ pub fn Problem.message(self) -> Text {
     :no_frames => "There are no frames here yet."
     :unknown_columns =>
       "Give each row just two times, or begin with a header that names a cpu and a gpu column."
+    :unknown_program => "These timings are from several programs. Pick one."
     :malformed(line) => "Line {line} has a stray quote or line break."
     :wrong_count(line, expected, found) =>
       "Line {line} has {found.with_noun("value", "values")}, but should have {expected}."
@@ -64,11 +66,11 @@ data Row { line: Int, start: Micros?, frame_time: Micros?, cpu: Micros?, gpu: Mi
 // that has both, one probably marks thousands.
 data Marks { point: Int? = none, comma: Int? = none }
 
-// Reads text as its names say, with no choice made.
-pub fn parse(text: Str, cap: Rate? = none) -> Parsed {
+// Reads text by the columns that its names choose.
+pub fn parse(text: Str, cap: Rate? = none, program: Str? = none) -> Parsed {
   lines = text.lines()
   top = heading_at(lines, heading.find(lines))
-  read(Capture(lines, top, top.columns()), cap)
+  read(Capture(lines, top, top.columns()), program, cap)
 }
 
 pub fn heading_at(lines: [Str], from: Size?) -> Heading {
@@ -80,12 +82,15 @@ pub fn heading_at(lines: [Str], from: Size?) -> Heading {
 // A frame begins at its recorded start, or a frame time after the one before. If there's neither,
 // it begins as soon as the processor is free, or with a `cap`, at the first beat of the game's
 // limiter after that.
-pub fn read(source: Capture, cap: Rate?) -> Parsed {
+pub fn read(source: Capture, program: Str?, cap: Rate?) -> Parsed {
   (top, layout) = (source.top, source.layout)
   if not layout.are_chosen() { fail Problem.unknown_columns }
+  if source.offers_programs() and not (program is some(name) and source.programs.has(name)) {
+    fail Problem.unknown_program
+  }
 
   var rows = List<Row>(), marks = Marks {}
-  for row in source.kept() { rows.push(read_row(source, row.from, edit marks)) }
+  for row in source.kept(program) { rows.push(read_row(source, row.from, edit marks)) }
   Parsed {
     recording: lay_out(rows, layout, cap),
     gaps: Gaps {
@@ -94,7 +99,7 @@ pub fn read(source: Capture, cap: Rate?) -> Parsed {
     },
     placement: placement_of(layout.placer, cap),
     names: if top.is_header { layout.names_in(top.first.cells) } else { none },
-    left_out: source.left_out(),
+    left_out: source.left_out(program),
   }
 }
 

@@ -1,6 +1,8 @@
 // Timings that someone has pasted or chosen, and hasn't opened yet.
+import ../rules/capture { Capture }
+import ../rules/heading { Heading }
 import ../rules/rate { Rate }
-import ../rules/timings { Parsed }
+import ../rules/timings { Parsed, Problem }
 import ./navigation
 import ./saved { Own }
 
@@ -13,27 +15,42 @@ pub var is_open = false
 pub var text = ""
 pub var name = pasted_name
 pub var cap = ""
+pub var program: Text? = none
 var file_problem: Text? = none
 var was_submitted = false
 
-pub type Reading = blank | refused(Text) | ready(Parsed)
+pub type Reading = blank | waiting(Text) | refused(Text) | ready(Parsed)
+type Top = found(Heading) | missing(Problem)
 
 pub live is_editable = @text.size <= longest_editable
 
-pub live reading = if @file_problem is some(problem) {
-  Reading.refused(problem)
+// The text is read in stages, so that a choice only repeats the work that depends on it.
+live lines = @text.lines()
+live top = Top.found(timings.heading_at(@lines, heading.find(@lines))) catch problem { Top.missing(problem) }
+
+pub live source: Capture? = if (@file_problem, @top) is (none, :found(found)) {
+  Capture(@lines, found, found.columns())
 } else {
-  interpret(@text, @cap)
+  none
 }
 
-fn interpret(text: Str, cap: Str) -> Reading {
-  limiter = Rate.parse(cap)
-  if limiter is none and not cap.is_blank() {
+pub live reading = interpret()
+
+fn interpret() -> Reading {
+  if @file_problem is some(problem) { return :refused(problem) }
+  limiter = Rate.parse(@cap)
+  if limiter is none and not @cap.is_blank() {
     return :refused("Give a frame cap from 10 to 1000, or leave it blank.")
   }
 
-  if text.is_blank() { return :blank }
-  parsed = timings.parse(text, cap: limiter) catch problem { return :refused(problem.message()) }
+  if @text.is_blank() { return :blank }
+  if @top is :missing(problem) { return :refused(problem.message()) }
+  found = @source else panic("a table that was found is divided into rows")
+  parsed = timings.read(found, @program, limiter) catch problem {
+    is_choice = problem is :unknown_columns | :unknown_program
+    return if is_choice { :waiting(problem.message()) } else { :refused(problem.message()) }
+  }
+
   :ready(parsed)
 }
 
@@ -45,9 +62,11 @@ pub fn close() {
 }
 
 pub fn set_cap(cap: Str) { @cap = cap }
+pub fn set_program(name: Str) { @program = name }
 
 pub fn set_text(text: Str, name: Str = pasted_name) {
   (@text, @name, @file_problem, @was_submitted) = (text, name, none, false)
+  @program = none
 }
 
 // Outside the draft's own field, a paste replaces the draft, unless it's a short one in a field.

@@ -5,6 +5,7 @@ import ../rules/capture { LeftOut }
 import ../rules/timings { Placement }
 import ../rules/wording { length, listed }
 import ../state/draft
+import ./choices { Choices }
 
 pub view PasteDialog() {
   <dialog.Dialog aria-label="Your own timings" on.close={draft.close()}>
@@ -17,6 +18,7 @@ pub view PasteDialog() {
         "Nothing leaves this page."
       </p>
       <Timings/>
+      <Choices/>
       <label>
         "Frame cap"
         <input
@@ -69,7 +71,7 @@ view Preview() {
       :blank => <span class="muted">
         "You can also paste, or drop a file, anywhere on the page."
       </span>
-      :refused(message) => "{message}"
+      :waiting(message) | :refused(message) => "{message}"
       :ready(parsed) => {
         recording = parsed.recording
         "{wording.count(recording.frames.size, "frame")} over {length(recording.last().finish())}"
@@ -92,6 +94,7 @@ view Preview() {
 fn omissions(left_out: LeftOut) -> Text {
   parts = [
     (left_out.above, "above the table"),
+    (left_out.of_others, "from other programs"),
     (left_out.in_empty_rows, "of empty cells"),
     (left_out.after, "after the table"),
   ].filter(part => part.0 > 0).map(((amount, place)) => "{wording.count(amount, "line")} {place}")

@@ -1,0 +1,100 @@
+import ./timings { Problem, parse, write }
+
+fn programs_of(text: Str) -> List<(Text, Int)> {
+  lines = text.lines()
+  top = timings.heading_at(lines, heading.find(lines))
+  Capture(lines, top, top.columns()).programs.map((name, rows) => (name, rows))
+}
+
+const two_programs = """
+  Captured on Friday
+  Application,FrameTime,cpu,gpu
+  a,20,5,7
+  b,100,1,1
+  a,30,6,8
+  b,100,1,NA
+  a,20,5,7
+  """
+
+test "a frame time runs to the same program's next frame, and the others' rows are only counted" {
+  expect programs_of(two_programs) == [("a", 3), ("b", 2)]
+  parsed = parse(two_programs, program: "a")
+  expect parsed.left_out == LeftOut { above: 1, of_others: 2 } and parsed.gaps.count() == 0
+  expect write(parsed.recording).lines()[1..]
+    == ["0.000,5.000,7.000", "20.000,6.000,8.000", "50.000,5.000,7.000"]
+}
+
+test "one of several programs has to be picked, but an only program doesn't" {
+  expect parse(two_programs) fails Problem.unknown_program
+  expect parse(two_programs, program: each("c", "A", "")) fails Problem.unknown_program
+  expect parse("Application,cpu,gpu\na,5,7\n a ,5,7", program: "b").recording.frames.size == 2
+  expect programs_of("cpu,gpu,APPLICATION\n5,7,a\n5,7,") == [("a", 1), ("", 1)]
+  expect programs_of("cpu,gpu,Application ID\n5,7,a\n5,7,b").is_empty()
+}
+
+test "a damaged row gets its own program refused, and no other" {
+  (header, a, b, damaged) = each(
+    ("Application,cpu,gpu", "a,5,7", "b,1,1", "a,5,5,7"),
+    ("Application,cpu,gpu", "a,5,7", "b,1,1", "a"),
+    ("Application,cpu,gpu", "a,5,7", "b,1,1", "\"a,5,7"),
+    ("cpu,gpu,Application", "5,7,a", "1,1,b", "5,5,7,a"),
+    ("cpu,gpu,Application", "5,7,a", "1,1,b", "5\",7,\"a\""),
+    ("Application cpu gpu", "a 5 7", "b 1 1", "a 5,5 7"),
+  )
+  text = [header, a, b, damaged, a, b].join("\n")
+  expect programs_of(text) == [("a", 3), ("b", 2)]
+  expect parse(text, program: "a") fails Problem.wrong_count(4, _, _) | Problem.malformed(4)
+  expect parse(text, program: "b").left_out == LeftOut { of_others: 3 }
+}
+
+test "a damaged row that could be anyone's gets every program refused" {
+  text = "Application,cpu,gpu\na,5,7\nb,1,1\noops"
+  expect parse(text, program: each("a", "b")) fails Problem.wrong_count(4, 3, 1)
+}
+
+test "two stray quotes in another program's times swallow no frame" {
+  parsed = parse("Application,cpu,gpu\nb,1,\"1\na,5,7\nb,1,1\"\na,6,8", program: "a")
+  expect parsed.recording.frames.size == 2 and parsed.left_out == LeftOut { of_others: 2 }
+}
+
+const odd_times: List<Text> = [
+  "1", "1.5", "1,5", "1,250,000", "1;2;3;4", "1\t2", "1|2", "1 2", "oops", "NA", "", "-1", "1e300",
+  "9e9", "\"", "\"1", "1\"", "\"1,5\"", "\"1\"2", "1\r2",
+]
+
+type Line = mine(u8) | other(u8, u8, u8)
+type Lines = List<Line> where it.size <= 40
+
+// Writes a row in a shape whose P, S, C and G stand for these cells, and whose spaces for
+// separators.
+fn shaped(shape: Str, separator: Str, row: [Str]) -> Text {
+  shape.words()
+      .map(letter => row["PSCG".find(letter[0]) else panic("no such cell")])
+      .join(separator)
+    + "\n"
+}
+
+test "another program's times never change the chosen program's frames" (drawn: Lines) {
+  shape = each("P S C G", "S C G P", "C P S G")
+  separator = each(",", ", ", ";", "\t")
+  header = shaped(shape, separator, ["Application", each("start", "FrameTime"), "cpu", "gpu"])
+  var (mixed, alone) = (copy header, copy header)
+  for at, line in drawn + [Line.mine(0)] {
+    match line {
+      :mine(time) => {
+        row = shaped(shape, separator, ["game.exe", "{20 + at * 20}", "{time % 20}.5", "7"])
+        mixed += row
+        alone += row
+      }
+      :other(start, cpu, gpu) => {
+        times = [start, cpu, gpu].map(pick => odd_times[pick % odd_times.size])
+        mixed += shaped(shape, separator, ["dwm.exe", times[0], times[1], times[2]])
+      }
+    }
+  }
+
+  parsed = some(parse(mixed, program: "game.exe")) catch _ { none }
+  others = drawn.count(line => line is :other(_, _, _))
+  expect (mixed, parsed?.recording) == (mixed, some(parse(alone).recording))
+  expect parsed?.left_out == LeftOut { of_others: others }
+}
