@@ -94,6 +94,8 @@ test "an hour of two programs that's dropped as a file offers the same choices" 
   tab.drop_files(role(:dialog), ["hour.csv"])
   expect tab.texts(css("#programs label")) == ["game.exe, 179,997 rows", "dwm.exe, 180,000 rows"]
   tab.click("game.exe, 179,997 rows")
+  expect ["Processor", "Graphics", "Start"].map(label => tab.value("{label} column"))
+    == ["2", "3", "1"]
   expect preview(tab).starts_with("179,997 frames")
   expect preview(tab).ends_with("Left out: 180,000 lines from other programs.")
   expect submit(tab) == "Averages 50.0 fps, but stutters once"

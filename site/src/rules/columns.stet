@@ -6,10 +6,10 @@ import ./units { Unit }
 pub data Column { at: Size? = none, unit: Unit = :milliseconds }
 
 // The kind of column that places the frames.
-pub table Placer | noun: Str {
-  start          | "start"
-  frame_time     | "frame time"
-  neither        | "time"
+pub table Placer | noun: Str    | label: Str {
+  start          | "start"      | "A start column"
+  frame_time     | "frame time" | "A frame-time column"
+  neither        | "time"       | "Neither"
 }
 
 pub data Columns { cpu: Column, gpu: Column, placer: Placer = :neither, place: Column = Column {} }
@@ -36,14 +36,33 @@ const frame_time_names: List<Text> = ["frametime"]
 
 pub fn from_header(cells: [Text]) -> Columns {
   names = cells.map(cell => letters_of(cell))
-  (start, frame_time) = (find(names, start_names), find(names, frame_time_names))
-  (placer, place) = match (start.at, frame_time.at) {
-    (some(_), _) => (Placer.start, start)
-    (none, some(_)) => (Placer.frame_time, frame_time)
-    (none, none) => (Placer.neither, Column {})
+  placers = [Placer.start, Placer.frame_time]
+  placer = placers.first_where(it => find_place(names, it).at is not none) else Placer.neither
+  Columns {
+    cpu: find(names, cpu_names),
+    gpu: find(names, gpu_names),
+    placer,
+    place: find_place(names, placer),
   }
+}
 
-  Columns { cpu: find(names, cpu_names), gpu: find(names, gpu_names), placer, place }
+fn find_place(names: [Text], placer: Placer) -> Column {
+  match placer {
+    :start => find(names, start_names)
+    :frame_time => find(names, frame_time_names)
+    :neither => Column {}
+  }
+}
+
+pub fn Columns.with_placer(self, placer: Placer, header: [Text]) -> Columns {
+  Columns { ..self, placer, place: find_place(header.map(cell => letters_of(cell)), placer) }
+}
+
+// A name that's understood sets the unit too.
+pub fn Column.moved_to(self, at: Size, header: [Text]) -> Column {
+  known = cpu_names + gpu_names + start_names + frame_time_names
+  named = find([letters_of(header.get(at) else "")], known)
+  Column { at, unit: if named.at is none { @unit } else { named.unit } }
 }
 
 pub fn names_both_stages(cells: [Text]) -> Bool { from_header(cells).are_chosen() }

@@ -31,8 +31,7 @@ pub type Problem =
 pub fn Problem.message(self) -> Text {
   match self {
     :no_frames => "There are no frames here yet."
-    :unknown_columns =>
-      "Give each row just two times, or begin with a header that names a cpu and a gpu column."
+    :unknown_columns => "Choose the columns that have the times."
     :unknown_program => "These timings are from several programs. Pick one."
     :malformed(line) => "Line {line} has a stray quote or line break."
     :wrong_count(line, expected, found) =>

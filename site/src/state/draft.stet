@@ -1,5 +1,6 @@
 // Timings that someone has pasted or chosen, and hasn't opened yet.
 import ../rules/capture { Capture }
+import ../rules/columns { Columns }
 import ../rules/heading { Heading }
 import ../rules/rate { Rate }
 import ../rules/timings { Parsed, Problem }
@@ -15,8 +16,10 @@ pub var is_open = false
 pub var text = ""
 pub var name = pasted_name
 pub var cap = ""
+pub var line = ""
 pub var program: Text? = none
-var file_problem: Text? = none
+var layout: Columns? = none
+pub var file_problem: Text? = none
 var was_submitted = false
 
 pub type Reading = blank | waiting(Text) | refused(Text) | ready(Parsed)
@@ -26,14 +29,17 @@ pub live is_editable = @text.size <= longest_editable
 
 // The text is read in stages, so that a choice only repeats the work that depends on it.
 live lines = @text.lines()
-live top = Top.found(timings.heading_at(@lines, heading.find(@lines))) catch problem { Top.missing(problem) }
+live picked_line = line_index(@line, @lines.size)
+live first_line = if @picked_line is some(at) { heading.first_row_from(@lines, at) } else { heading.find(@lines) }
+live top = Top.found(timings.heading_at(@lines, @first_line)) catch problem { Top.missing(problem) }
 
-pub live source: Capture? = if (@file_problem, @top) is (none, :found(found)) {
-  Capture(@lines, found, found.columns())
+pub live source: Capture? = if @top is :found(found) {
+  Capture(@lines, found, @layout else found.columns())
 } else {
   none
 }
 
+pub live names_a_place = @top is :found(found) and found.columns().placer != :neither
 pub live reading = interpret()
 
 fn interpret() -> Reading {
@@ -44,6 +50,10 @@ fn interpret() -> Reading {
   }
 
   if @text.is_blank() { return :blank }
+  if @picked_line is none and not @line.is_blank() {
+    return :refused("Give a line from 1 to {@lines.size.with_commas()}, or leave it blank.")
+  }
+
   if @top is :missing(problem) { return :refused(problem.message()) }
   found = @source else panic("a table that was found is divided into rows")
   parsed = timings.read(found, @program, limiter) catch problem {
@@ -54,6 +64,11 @@ fn interpret() -> Reading {
   :ready(parsed)
 }
 
+fn line_index(typed: Str, line_count: Size) -> Size? {
+  number = try typed.trim().to_int()
+  if 1 <= number <= line_count { number - 1 } else { none }
+}
+
 pub fn show() { @is_open = true }
 
 pub fn close() {
@@ -62,11 +77,13 @@ pub fn close() {
 }
 
 pub fn set_cap(cap: Str) { @cap = cap }
+pub fn set_line(typed: Str) { (@line, @layout, @program) = (typed, none, none) }
+pub fn set_layout(chosen: Columns) { @layout = chosen }
 pub fn set_program(name: Str) { @program = name }
 
 pub fn set_text(text: Str, name: Str = pasted_name) {
   (@text, @name, @file_problem, @was_submitted) = (text, name, none, false)
-  @program = none
+  (@line, @layout, @program) = ("", none, none)
 }
 
 // Outside the draft's own field, a paste replaces the draft, unless it's a short one in a field.

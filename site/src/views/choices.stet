@@ -1,11 +1,89 @@
 // The choices that say how a capture is read.
+import ../rules/capture { Capture }
+import ../rules/columns { Column, Columns, Placer }
+import ../rules/heading { Heading }
+import ../rules/units { Unit }
 import ../rules/wording { count }
 import ../state/draft
 
 pub view Choices() {
-  source = draft.source else return
+  if draft.text.is_blank() or draft.file_problem is not none { return }
 
-  if source.offers_programs() { <Programs programs={source.programs}/> }
+  <FirstLine/>
+  if draft.source is some(source) {
+    if source.offers_programs() { <Programs programs={source.programs}/> }
+    <ColumnPickers top={source.top} layout={source.layout}/>
+  }
+}
+
+view FirstLine() {
+  <label id="first-line">
+    "Table begins at line"
+    <input
+      aria-label="Table begins at line"
+      inputmode="numeric"
+      placeholder={draft.source.map(source => "{source.top.from + 1}")}
+      value={draft.line}
+      on.input={draft.set_line(value)}
+    />
+    if draft.source is some(source) { <small>{first_row(source)}</small> }
+  </label>
+}
+
+fn first_row(source: Capture) -> Text {
+  lead = if source.top.is_header { "The header is" } else { "There's no header. The first row is" }
+  "{lead} {source.lines[source.top.from].first_chars(200)}"
+}
+
+view ColumnPickers(top: Heading, layout: Columns) {
+  <div id="columns">
+    <ColumnPicker label="Processor" top={top} column={layout.cpu} on.pick={draft.set_layout(Columns { ..layout, cpu: value })}/>
+    <ColumnPicker label="Graphics" top={top} column={layout.gpu} on.pick={draft.set_layout(Columns { ..layout, gpu: value })}/>
+    <label>
+      "Frames placed by"
+      <select
+        aria-label="Frames placed by"
+        value={layout.placer}
+        on.change={draft.set_layout(layout.with_placer(value, top.first.cells))}
+      >
+        for placer in Placer.all { <option value={placer.name}>{placer.label}</option> }
+      </select>
+    </label>
+    if layout.placer != :neither {
+      <ColumnPicker
+        label={if layout.placer == :start { "Start" } else { "Frame time" }}
+        top={top}
+        column={layout.place}
+        on.pick={draft.set_layout(Columns { ..layout, place: value })}
+      />
+    }
+  </div>
+}
+
+view ColumnPicker(label: Str, top: Heading, column: Column, on.pick: Column) {
+  fn move(position: Str) {
+    on.pick(column.moved_to(Size.of(position.to_int() else return) else return, top.first.cells))
+  }
+
+  <div class="picker">
+    <label>
+      {label}
+      <select aria-label="{label} column" value={column.at.map(at => "{at}") else ""} on.change={move(value)}>
+        if column.at is none { <option value="" disabled>"Choose…"</option> }
+        for at in 0..top.width() { <option value="{at}">{column_label(top, at)}</option> }
+      </select>
+    </label>
+    <select aria-label="{label} unit" value={column.unit} on.change={on.pick(Column { ..column, unit: value })}>
+      for unit in Unit.all { <option value={unit.name}>{unit.symbol}</option> }
+    </select>
+  </div>
+}
+
+// With no header, a column's first value helps to tell it from the others.
+fn column_label(top: Heading, at: Size) -> Text {
+  cell = (top.first.cells.get(at) else "").trim().first_chars(60)
+  if cell.is_blank() { return "Column {at + 1}" }
+  if top.is_header { cell } else { "Column {at + 1} ({cell})" }
 }
 
 view Programs(programs: Map<Text, Int>) {

@@ -12,9 +12,8 @@ pub view PasteDialog() {
     <form on.submit={draft.submit()} on.paste={draft.take_paste(event)}>
       <h2>"Your own timings"</h2>
       <p class="muted">
-        "Give a row for each frame: its processor time and then its graphics time, in milliseconds. "
-        "For a wider file, name the " <code>"cpu"</code> " and " <code>"gpu"</code>
-        " columns in a header. A " <code>"start"</code> " column places each frame exactly. "
+        "Give a row for each frame, with its processor time and then its graphics time, or a "
+        "capture just as your profiler wrote it. "
         "Nothing leaves this page."
       </p>
       <Timings/>
@@ -30,7 +29,7 @@ pub view PasteDialog() {
         />
         <small>
           "The game's limit, in fps. A frame that misses one of its beats waits for the next. With "
-          "no cap and no start column, frames run back to back."
+          "no cap and no start or frame-time column, frames run back to back."
         </small>
       </label>
       <Preview/>
@@ -76,7 +75,7 @@ view Preview() {
         recording = parsed.recording
         "{wording.count(recording.frames.size, "frame")} over {length(recording.last().finish())}"
         if recording.average_fps() is some(fps) { ", averaging {fps.to_fixed(1)} fps" }
-        ". {explanation(parsed.placement)}"
+        ". {explanation(parsed.placement, draft.names_a_place)}"
         if parsed.names is some(names) {
           " Columns read: "
           if names.place is some(place) {
@@ -101,9 +100,11 @@ fn omissions(left_out: LeftOut) -> Text {
   if parts.is_empty() { "" } else { " Left out: {listed(parts)}." }
 }
 
-table explanation(placement: Placement) -> Str {
-  :start_column => "The start column placed the frames."
-  :frame_times => "The frame-time column placed the frames."
-  :frame_cap    => "No start column was found, so the frame cap placed the frames."
-  :back_to_back => "No start column was found, so the frames run back to back."
+table explanation(placement: Placement, is_named: Bool) -> Str {
+  :start_column | _ => "The start column placed the frames."
+  :frame_times  | _ => "The frame-time column placed the frames."
+  :frame_cap    | false => "No start column was found, so the frame cap placed the frames."
+  :frame_cap    | true => "You chose neither kind of column, so the frame cap placed the frames."
+  :back_to_back | false => "No start column was found, so the frames run back to back."
+  :back_to_back | true => "You chose neither kind of column, so the frames run back to back."
 }

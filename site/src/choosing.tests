@@ -1,0 +1,99 @@
+import test_tabs { BrowserTab, css }
+import ./helpers { downloaded, pasted, preview, submit, with_frame_times }
+
+with test_tabs
+
+const asks_for_columns = "Choose the columns that have the times."
+const unnamed_capture = "# build 4411, \"beta\nwhen;sim;draw\n2,5;5;7\n2,52;6;8"
+
+fn choose_stages(tab: BrowserTab, cpu: Str, gpu: Str) {
+  tab.type("Processor column", cpu)
+  tab.type("Graphics column", gpu)
+}
+
+fn choose_unnamed(tab: BrowserTab) {
+  choose_stages(tab, "sim", "draw")
+  tab.type("Frames placed by", "A start column")
+  expect preview(tab) == asks_for_columns
+  tab.type("Start column", "when")
+  tab.type("Start unit", "seconds")
+}
+
+fn opened_rows(tab: BrowserTab) -> List<Text> {
+  _ = submit(tab)
+  downloaded(tab)
+}
+
+test "columns whose names aren't understood are chosen, each with its unit" {
+  tab = pasted(unnamed_capture)
+  expect preview(tab) == asks_for_columns and tab.is_disabled("Find stutters")
+  choose_unnamed(tab)
+  expect preview(tab).ends_with("Left out: 1 line above the table.")
+  tab.type("Start unit", "ms")
+  expect preview(tab).ends_with("Are the starts in milliseconds?")
+  tab.type("Start unit", "seconds")
+  expect opened_rows(tab) == ["0.000,5.000,7.000", "20.000,6.000,8.000"]
+}
+
+test "a choice that's cancelled leaves the open session alone" {
+  tab = pasted(unnamed_capture)
+  choose_unnamed(tab)
+  rows = opened_rows(tab)
+  tab.click("Paste timings")
+  choose_stages(tab, "draw", "sim")
+  tab.click("Cancel")
+  expect downloaded(tab) == rows
+}
+
+test "three columns with no header wait for a choice" {
+  tab = pasted("1,5,8\n2,5,8")
+  expect preview(tab) == asks_for_columns
+  expect tab.texts(css("#first-line small")) == ["There's no header. The first row is 1,5,8"]
+  choose_stages(tab, "Column 2 (5)", "Column 3 (8)")
+  expect submit(tab) == "Averages 125.0 fps, and never stutters"
+}
+
+test "with neither kind of column, frames run back to back or at the cap" {
+  tab = pasted(with_frame_times())
+  tab.type("Frames placed by", "Neither")
+  tab.type("Frame cap", "30")
+  expect preview(tab)
+    .contains("30.0 fps. You chose neither kind of column, so the frame cap placed")
+  tab.type("Frame cap", "")
+  expect submit(tab) == "Averages 142.9 fps, and never stutters"
+}
+
+test "a name that's understood brings its unit, and its kind of column finds it" {
+  tab = pasted("start,frame_time_us,cpu,gpu_ns,other\n0,25000,5,7000000,9\n20,25000,5,7000000,9")
+  tab.type("Frames placed by", "A frame-time column")
+  choose_stages(tab, "gpu_ns", "cpu")
+  expect opened_rows(tab) == ["0.000,7.000,5.000", "25.000,7.000,5.000"]
+}
+
+const two_headers = "os,cpu,gpu\nLinux,Ryzen,Radeon\n\nfps,busy,draw\n50,5,7"
+
+test "another line can be picked for the table to begin at" {
+  tab = pasted(two_headers)
+  expect tab.attribute("Table begins at line", "placeholder") == "1"
+  for typed in ["0", "6", "x"] {
+    tab.type("Table begins at line", typed)
+    expect preview(tab) == "Give a line from 1 to 5, or leave it blank."
+  }
+
+  tab.type("Table begins at line", each("3", "4"))
+  expect tab.texts(css("#first-line small")) == ["The header is fps,busy,draw"]
+  choose_stages(tab, "busy", "draw")
+  expect preview(tab).ends_with("Left out: 2 lines above the table.")
+  expect opened_rows(tab) == ["0.000,5.000,7.000"]
+}
+
+test "a line can be picked even if the first has a stray quote, or every line starts with #" {
+  (text, refusal) = each(
+    ("\"title\n5,7", "Line 1 has a stray quote or line break."),
+    ("# title\n#1,5,7", "There are no frames here yet."),
+  )
+  tab = pasted(text)
+  expect preview(tab) == refusal
+  tab.type("Table begins at line", "2")
+  expect tab.has_text(css("#first-line"), "There's no header.")
+}
