@@ -89,3 +89,11 @@
 
 .legend { display: flex; flex-wrap: wrap; gap: 0 0.75rem; margin: 0; padding: 0; font-size: 0.8rem }
 .legend li { margin: 0; list-style: none }
+
+/* The dialog grows downward, so that its field stays put as the choices come and go. */
+@media (width >= 50rem) {
+  #own-timings { width: 52rem; margin-top: 1rem }
+}
+
+/* A field that takes the focus isn't left under the buttons. */
+#own-timings { scroll-padding-bottom: 7rem }

@@ -1,7 +1,11 @@
-import test_tabs { css, role }
+import test_tabs { BrowserTab, css, role }
 import ./helpers { downloaded, pasted, preview, submit, with_frame_times, with_two_programs }
 
 with test_tabs
+
+fn first_frames(tab: BrowserTab) -> List<Text> {
+  tab.texts(css("#first-frames td")).chunks(3).map(row => row.join(" "))
+}
 
 test "frame times place the frames, whatever the cap, and a repeated header ends the table" {
   tab = pasted(with_frame_times())
@@ -31,6 +35,7 @@ const two_filled = "2 missing times were filled in."
 test "missing times are filled in and counted, and the count outlasts a reload and a download" {
   tab = pasted(with_gaps())
   expect preview(tab).ends_with(two_filled)
+  expect first_frames(tab) == ["0.000 5.000 ≈ 8.000", "20.000 5.000 8.000", "40.000 5.000 7.000"]
   expect submit(tab) == "Averages 50.1 fps, and never stutters"
   expect tab.texts(css("#filled")) == [two_filled]
   rows = downloaded(tab)
@@ -96,7 +101,34 @@ test "an hour of two programs that's dropped as a file offers the same choices" 
   tab.click("game.exe, 179,997 rows")
   expect ["Processor", "Graphics", "Start"].map(label => tab.value("{label} column"))
     == ["2", "3", "1"]
+  expect first_frames(tab) == ["0.000 5.000 7.000", "20.000 5.000 7.000", "40.000 5.000 7.000"]
   expect preview(tab).starts_with("179,997 frames")
   expect preview(tab).ends_with("Left out: 180,000 lines from other programs.")
   expect submit(tab) == "Averages 50.0 fps, but stutters once"
+}
+
+test "the first frames are shown as they're read, and not while they're refused" {
+  tab = pasted(
+    "start_ns,cpu_us,GPU time in seconds\n1799400000000000000,5000,0.007\n1799400000016667000,5200.6,0.0071"
+  )
+  expect first_frames(tab) == ["0.000 5.000 7.000", "16.667 5.201 7.100"]
+  tab.type("Graphics unit", "ms")
+  expect first_frames(tab) == ["0.000 5.000 0.007", "16.667 5.201 0.007"]
+  tab.type("Processor unit", "ms")
+  expect first_frames(tab).is_empty()
+}
+
+test "the dialog fits a phone, however long the names are" {
+  long = "x".repeat(200)
+  tab = pasted(
+    "Application,start,cpu,gpu,{long}\na,0,5,NA,1\n{long},0,1,1,1\n" + "a,9000,5,7,1\n".repeat(9)
+  )
+  tab.resize(340, 640)
+  tab.click("a, 10 rows")
+  expect first_frames(tab).size == 3
+  for part in ["html", "dialog", "form", "#programs", "#first-frames > div"] {
+    expect not tab.overflows_horizontally(css(part))
+  }
+
+  expect submit(tab).starts_with("Averages")
 }

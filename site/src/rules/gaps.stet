@@ -7,7 +7,9 @@ pub data Gaps { cpu: Set<Int> = Set(), gpu: Set<Int> = Set() }
 pub fn Gaps.count(self) -> Int { @cpu.size + @gpu.size }
 
 pub fn in_column(times: [Micros?]) -> Set<Int> {
-  claim every at: Int { result.has(at) == (0 <= at < times.size and times[at] is none) }
+  claim every at: Int {
+    result.has(at) == (0 <= at < times.size and times[at] is none)
+  }
 
   var missing = Set<Int>()
   for at, time in times {
@@ -23,7 +25,9 @@ pub fn fill(times: [Micros?]) -> List<Micros>? {
   claim if result is some(filled) { is_filled_from(filled, times) }
 
   // No time is made up, so a gap can't become a spike that no frame had.
-  claim if result is some(filled) { every time in filled { times.has(some(time)) } }
+  claim if result is some(filled) {
+    every time in filled { times.has(some(time)) }
+  }
 
   if 10 * times.count(time => time is none) > times.size { return none }
   first = times.find_where(time => time is not none) else return some([])

@@ -233,4 +233,4 @@ pub fn write(recording: Recording, guessed: Gaps = Gaps {}) -> Text {
   text
 }
 
-fn exact_ms(time: Int) -> Text { "{time / millisecond}.{(time % millisecond).zero_pad(3)}" }
+pub fn exact_ms(time: Int) -> Text { "{time / millisecond}.{(time % millisecond).zero_pad(3)}" }

@@ -30,7 +30,13 @@ pub live is_editable = @text.size <= longest_editable
 // The text is read in stages, so that a choice only repeats the work that depends on it.
 live lines = @text.lines()
 live picked_line = line_index(@line, @lines.size)
-live first_line = if @picked_line is some(at) { heading.first_row_from(@lines, at) } else { heading.find(@lines) }
+
+live first_line = if @picked_line is some(at) {
+  heading.first_row_from(@lines, at)
+} else {
+  heading.find(@lines)
+}
+
 live top = Top.found(timings.heading_at(@lines, @first_line)) catch problem { Top.missing(problem) }
 
 pub live source: Capture? = if @top is :found(found) {

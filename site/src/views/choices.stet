@@ -37,8 +37,18 @@ fn first_row(source: Capture) -> Text {
 
 view ColumnPickers(top: Heading, layout: Columns) {
   <div id="columns">
-    <ColumnPicker label="Processor" top={top} column={layout.cpu} on.pick={draft.set_layout(Columns { ..layout, cpu: value })}/>
-    <ColumnPicker label="Graphics" top={top} column={layout.gpu} on.pick={draft.set_layout(Columns { ..layout, gpu: value })}/>
+    <ColumnPicker
+      label="Processor"
+      top={top}
+      column={layout.cpu}
+      on.pick={draft.set_layout(Columns { ..layout, cpu: value })}
+    />
+    <ColumnPicker
+      label="Graphics"
+      top={top}
+      column={layout.gpu}
+      on.pick={draft.set_layout(Columns { ..layout, gpu: value })}
+    />
     <label>
       "Frames placed by"
       <select
@@ -68,12 +78,20 @@ view ColumnPicker(label: Str, top: Heading, column: Column, on.pick: Column) {
   <div class="picker">
     <label>
       {label}
-      <select aria-label="{label} column" value={column.at.map(at => "{at}") else ""} on.change={move(value)}>
+      <select
+        aria-label="{label} column"
+        value={column.at.map(at => "{at}") else ""}
+        on.change={move(value)}
+      >
         if column.at is none { <option value="" disabled>"Choose…"</option> }
         for at in 0..top.width() { <option value="{at}">{column_label(top, at)}</option> }
       </select>
     </label>
-    <select aria-label="{label} unit" value={column.unit} on.change={on.pick(Column { ..column, unit: value })}>
+    <select
+      aria-label="{label} unit"
+      value={column.unit}
+      on.change={on.pick(Column { ..column, unit: value })}
+    >
       for unit in Unit.all { <option value={unit.name}>{unit.symbol}</option> }
     </select>
   </div>

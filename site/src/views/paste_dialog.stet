@@ -6,9 +6,10 @@ import ../rules/timings { Placement }
 import ../rules/wording { length, listed }
 import ../state/draft
 import ./choices { Choices }
+import ./first_frames { FirstFrames }
 
 pub view PasteDialog() {
-  <dialog.Dialog aria-label="Your own timings" on.close={draft.close()}>
+  <dialog.Dialog id="own-timings" aria-label="Your own timings" on.close={draft.close()}>
     <form on.submit={draft.submit()} on.paste={draft.take_paste(event)}>
       <h2>"Your own timings"</h2>
       <p class="muted">
@@ -16,23 +17,14 @@ pub view PasteDialog() {
         "capture just as your profiler wrote it. "
         "Nothing leaves this page."
       </p>
-      <Timings/>
-      <Choices/>
-      <label>
-        "Frame cap"
-        <input
-          aria-label="Frame cap"
-          inputmode="decimal"
-          placeholder="None"
-          value={draft.cap}
-          on.input={draft.set_cap(value)}
-        />
-        <small>
-          "The game's limit, in fps. A frame that misses one of its beats waits for the next. With "
-          "no cap and no start or frame-time column, frames run back to back."
-        </small>
-      </label>
-      <Preview/>
+      <div class="parts">
+        <Timings/>
+        <div class="choices stack"><Choices/><Cap/></div>
+        <div>
+          <Preview/>
+          if draft.reading is :ready(parsed) { <FirstFrames parsed={parsed}/> }
+        </div>
+      </div>
       <footer>
         <uploads.FileButton class="choose" multiple={false} on.files={draft.take_files(value)}>
           <Icon name={icons.folder_open}/>"Choose a file"
@@ -62,6 +54,23 @@ view Timings() {
       <button type="button" class="small end" on.click={draft.set_text("")}>"Remove"</button>
     </div>
   }
+}
+
+view Cap() {
+  <label>
+    "Frame cap"
+    <input
+      aria-label="Frame cap"
+      inputmode="decimal"
+      placeholder="None"
+      value={draft.cap}
+      on.input={draft.set_cap(value)}
+    />
+    <small>
+      "The game's limit, in fps. A frame that misses one of its beats waits for the next. With "
+      "no cap and no start or frame-time column, frames run back to back."
+    </small>
+  </label>
 }
 
 view Preview() {
@@ -96,15 +105,17 @@ fn omissions(left_out: LeftOut) -> Text {
     (left_out.of_others, "from other programs"),
     (left_out.in_empty_rows, "of empty cells"),
     (left_out.after, "after the table"),
-  ].filter(part => part.0 > 0).map(((amount, place)) => "{wording.count(amount, "line")} {place}")
+  ]
+    .filter(part => part.0 > 0)
+    .map(((amount, place)) => "{wording.count(amount, "line")} {place}")
   if parts.is_empty() { "" } else { " Left out: {listed(parts)}." }
 }
 
 table explanation(placement: Placement, is_named: Bool) -> Str {
-  :start_column | _ => "The start column placed the frames."
-  :frame_times  | _ => "The frame-time column placed the frames."
+  :start_column | _     => "The start column placed the frames."
+  :frame_times  | _     => "The frame-time column placed the frames."
   :frame_cap    | false => "No start column was found, so the frame cap placed the frames."
-  :frame_cap    | true => "You chose neither kind of column, so the frame cap placed the frames."
+  :frame_cap    | true  => "You chose neither kind of column, so the frame cap placed the frames."
   :back_to_back | false => "No start column was found, so the frames run back to back."
-  :back_to_back | true => "You chose neither kind of column, so the frames run back to back."
+  :back_to_back | true  => "You chose neither kind of column, so the frames run back to back."
 }

@@ -41,7 +41,9 @@ pub view Summary() {
           " judder: the small, frequent slips of a rough stretch."
         </p>
       }
-      if session.gaps.count() > 0 { <p id="filled">{wording.filled_in(session.gaps.count())}</p> }
+      if session.gaps.count() > 0 {
+        <p id="filled">{wording.filled_in(session.gaps.count())}</p>
+      }
     </hgroup>
     <dl id="totals">
       <Figure name="Frames" amount={display.frame_count()}/>

@@ -39,7 +39,9 @@ pub view TopBar() {
 }
 
 fn download() {
-  Files.download(File([timings.write(session.display.recording, session.gaps)], "frame-timings.csv"))
+  Files.download(
+    File([timings.write(session.display.recording, session.gaps)], "frame-timings.csv")
+  )
 }
 
 view SessionPicker() {
