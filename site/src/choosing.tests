@@ -97,3 +97,68 @@ test "a line can be picked even if the first has a stray quote, or every line st
   tab.type("Table begins at line", "2")
   expect tab.has_text(css("#first-line"), "There's no header.")
 }
+
+const same_header = "when;sim;draw\n9;4;6\n9,03;4;6"
+
+test "choices carry over to the next text with the same header, until a reload" {
+  tab = pasted(unnamed_capture)
+  choose_unnamed(tab)
+  _ = submit(tab)
+  tab.paste(css("#verdict"), same_header)
+  expect opened_rows(tab) == ["0.000,4.000,6.000", "30.000,4.000,6.000"]
+  tab.reload()
+  tab.paste(css("#verdict"), same_header)
+  expect preview(tab) == asks_for_columns
+}
+
+test "other text starts afresh, and doesn't make the page forget" {
+  tab = pasted(unnamed_capture)
+  choose_unnamed(tab)
+  for other in ["when;draw;sim\n9;4;6", "9;4;6"] {
+    tab.type("Timings", other)
+    expect preview(tab) == asks_for_columns
+  }
+
+  tab.type("Timings", "")
+  tab.paste("Timings", same_header)
+  expect opened_rows(tab) == ["0.000,4.000,6.000", "30.000,4.000,6.000"]
+}
+
+test "a picked program carries over only to timings that have it" {
+  header = "Application,cpu,gpu\n"
+  tab = pasted("{header}a,5,7\nb,1,1")
+  tab.click("b, 1 row")
+  tab.type("Timings", "{header}a,5,7\nc,1,1")
+  expect tab.is_disabled("Find stutters") and not tab.is_checked("c, 1 row")
+  tab.type("Timings", "{header}b,2,3\na,5,7")
+  expect tab.is_checked("b, 1 row") and opened_rows(tab) == ["0.000,2.000,3.000"]
+}
+
+test "a picked line carries over to wherever its header is, until it's taken back" {
+  tab = pasted(two_headers)
+  tab.type("Table begins at line", "4")
+  choose_stages(tab, "busy", "draw")
+  tab.type("Timings", "cpu,gpu\n5,7\n5,7\n5,7")
+  expect tab.value("Table begins at line") == "" and preview(tab).starts_with("3 frames")
+  tab.type("Timings", "v2\n{two_headers}")
+  expect tab.value("Table begins at line") == "5" and preview(tab).starts_with("1 frame")
+  tab.type("Table begins at line", "")
+  tab.type("Timings", two_headers)
+  expect tab.texts(css("#first-line small")) == ["The header is os,cpu,gpu"]
+}
+
+test "a table with no header keeps its choices while it's typed in, and no other gets them" {
+  tab = pasted("title\n1,5,8")
+  tab.type("Table begins at line", "2")
+  choose_stages(tab, "Column 2 (5)", "Column 3 (8)")
+  tab.type("Timings", "title\n1,5,8\n2,5,8")
+  expect preview(tab).starts_with("2 frames")
+  tab.click("Cancel")
+  tab.paste(css("#verdict"), each("title\n1,5,8\n9,9,9", "1,5,8\n9,9,9"))
+  expect tab.value("Table begins at line") == "" and preview(tab) == asks_for_columns
+}
+
+test "nothing that someone does at random breaks the dialog" {
+  set_time_limit(120s)
+  pasted("title\nApplication,FrameTime,cpu,gpu\na,20,5,7\nb,9,1,1\na,30,6,8").run_random_steps(40)
+}

@@ -1,5 +1,6 @@
 // Timings that someone has pasted or chosen, and hasn't opened yet.
 import ../rules/capture { Capture }
+import ../rules/choices { Choices, Memory }
 import ../rules/columns { Columns }
 import ../rules/heading { Heading }
 import ../rules/rate { Rate }
@@ -17,8 +18,7 @@ pub var text = ""
 pub var name = pasted_name
 pub var cap = ""
 pub var line = ""
-pub var program: Text? = none
-var layout: Columns? = none
+var memory = Memory()
 pub var file_problem: Text? = none
 var was_submitted = false
 
@@ -39,8 +39,12 @@ live first_line = if @picked_line is some(at) {
 
 live top = Top.found(timings.heading_at(@lines, @first_line)) catch problem { Top.missing(problem) }
 
-pub live source: Capture? = if @top is :found(found) {
-  Capture(@lines, found, @layout else found.columns())
+live chosen: Choices? = if @top is :found(found) { @memory.choices_for(found) } else { none }
+live layout = @chosen?.layout
+pub live program: Text? = @chosen?.program
+
+pub live source: Capture? = if (@top, @layout) is (:found(found), some(layout)) {
+  Capture(@lines, found, layout)
 } else {
   none
 }
@@ -83,13 +87,30 @@ pub fn close() {
 }
 
 pub fn set_cap(cap: Str) { @cap = cap }
-pub fn set_line(typed: Str) { (@line, @layout, @program) = (typed, none, none) }
-pub fn set_layout(chosen: Columns) { @layout = chosen }
-pub fn set_program(name: Str) { @program = name }
+
+pub fn set_line(typed: Str) {
+  if @picked_line is not none and @top is :found(found) { @memory.forget_line(@lines[found.from]) }
+  @line = typed
+  if @picked_line is not none and @top is :found(found) { @memory.keep_line(@lines, found) }
+}
+
+pub fn set_layout(layout: Columns) { choose(Choices { layout, program: @program }) }
+pub fn set_program(name: Str) { choose(Choices { layout: @layout else return, program: name }) }
+
+fn choose(choices: Choices) {
+  if @top is :found(found) { @memory.keep_choices(found, choices) }
+}
+
+// Typing changes the same timings, so even a table with no header keeps its choices.
+pub fn type_text(text: Str) {
+  (@text, @name, @file_problem, @was_submitted) = (text, pasted_name, none, false)
+  @line = @memory.line_for(@lines).map(at => "{at + 1}") else ""
+}
 
 pub fn set_text(text: Str, name: Str = pasted_name) {
-  (@text, @name, @file_problem, @was_submitted) = (text, name, none, false)
-  (@line, @layout, @program) = ("", none, none)
+  @memory.forget_headless()
+  type_text(text)
+  @name = name
 }
 
 // Outside the draft's own field, a paste replaces the draft, unless it's a short one in a field.
@@ -107,6 +128,7 @@ pub fn take_paste(event: TextEvent) {
 // isn't joined to timings that are only left over from last time.
 pub fn take_paste_in_field(event: TextEvent, field: Str) {
   event.stop_propagation()
+  @memory.forget_headless()
   if event.text.size <= longest_editable { return }
 
   event.prevent_default()

@@ -44,7 +44,7 @@ view Timings() {
       spellcheck="false"
       placeholder="cpu, gpu\n5.2, 7.1\n5.4, 6.9\n31.8, 7.0"
       value={draft.text}
-      on.input={draft.set_text(value)}
+      on.input={draft.type_text(value)}
       on.paste={draft.take_paste_in_field(event, value)}
     ></textarea>
   } else {
