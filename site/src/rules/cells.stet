@@ -13,9 +13,8 @@ pub fn split(lines: [Str], from: Size, separator: Separator) -> Split {
   require from < lines.size
   claim if succeeds { from < result.to <= lines.size }
 
-  line = lines[from]
-  if not line.has('"') and not line.has('\r') {
-    return Split { cells: spaced(line.split(separator).map(cell => "{cell}")), to: from + 1 }
+  if simple_cells(lines[from], separator) is some(found) {
+    return Split { cells: spaced(found), to: from + 1 }
   }
 
   to = row_end(lines, from)
@@ -24,6 +23,21 @@ pub fn split(lines: [Str], from: Size, separator: Separator) -> Split {
   }
 
   Split { cells: spaced(rows.first() else []), to }
+}
+
+// Nearly every line can just be cut at its separators, which is much quicker than a csv reader.
+fn simple_cells(line: Str, separator: Separator) -> List<Text>? {
+  if line.has('\r') { return none }
+  if not line.has('"') { return line.split(separator).map(cell => "{cell}") }
+
+  var found = List<Text>()
+  for part in line.split(separator) {
+    cell = if part.strip_prefix("\"") is some(rest) { try rest.strip_suffix("\"") } else { part }
+    if cell.has('"') { return none }
+    found.push(cell)
+  }
+
+  found
 }
 
 // A quote that's left open runs to the next line that could close it, if there is one.
