@@ -20,8 +20,23 @@ pub type Capture {
   pub readonly end: Size,
   pub readonly programs: Map<Text, Int>,
 }
+  claim @top.from <= @top.body() <= @end <= @lines.size
+  // Each line between the header and the table's end is in exactly one row.
+  claim are_back_to_back(@rows, @top.body(), @end)
+  claim @rows.sum(row => written_in(@lines, row)) == written(@lines[@top.body()..@end])
+
+spec fn are_back_to_back(rows: [Row], from: Int, to: Int) -> Bool {
+  if rows.is_empty() { return from == to }
+  rows[0].from == from
+    and rows[rows.size - 1].to == to
+    and (every row in rows { from <= row.from < row.to <= to })
+    and (every at in 1..rows.size { rows[at].from == rows[at - 1].to })
+}
 
 pub fn Capture.new(lines: [Str], top: Heading, layout: Columns) -> Capture {
+  require top.from < top.first.to <= lines.size
+  claim result.lines == lines and result.top == top and result.layout == layout
+
   application = if top.is_header { columns.application(top.first.cells) } else { none }
   var rows = List<Row>(), at = top.body()
   while at < lines.size {
@@ -128,6 +143,15 @@ pub fn Capture.fate_of(self, row: Row, picked: Str?) -> Fate {
 }
 
 pub fn Capture.kept(self, picked: Str?) -> List<Row> {
+  // The picked program loses no row, and gains none that names another.
+  claim every row in @rows {
+    if row.owner is :program(name) and name == picked { result.has(row) }
+  }
+
+  claim every row in result {
+    if row.owner is :program(name) and @offers_programs() { name == picked }
+  }
+
   @rows.filter(row => @fate_of(row, picked) == :frame)
 }
 
@@ -135,6 +159,15 @@ pub fn Capture.kept(self, picked: Str?) -> List<Row> {
 pub data LeftOut { above: Int = 0, of_others: Int = 0, in_empty_rows: Int = 0, after: Int = 0 }
 
 pub fn Capture.left_out(self, picked: Str?) -> LeftOut {
+  // Every line that isn't blank is the header, or part of a row that's kept, or counted here.
+  claim written(@lines)
+    == written(@lines[@top.from..@top.body()])
+      + @kept(picked).sum(row => written_in(@lines, row))
+      + result.above
+      + result.of_others
+      + result.in_empty_rows
+      + result.after
+
   LeftOut {
     above: written(@lines[..@top.from]),
     of_others: @lines_that_are(:other_program, picked),
@@ -144,11 +177,8 @@ pub fn Capture.left_out(self, picked: Str?) -> LeftOut {
 }
 
 fn Capture.lines_that_are(self, fate: Fate, picked: Str?) -> Int {
-  @rows.sum(row => if @fate_of(row, picked) == fate {
-    written(@lines[row.from..row.to])
-  } else {
-    0
-  })
+  @rows.sum(row => if @fate_of(row, picked) == fate { written_in(@lines, row) } else { 0 })
 }
 
+fn written_in(lines: [Str], row: Row) -> Int { written(lines[row.from..row.to]) }
 fn written(lines: [Str]) -> Int { lines.count(line => not line.is_blank()) }

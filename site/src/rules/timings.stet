@@ -82,6 +82,15 @@ pub fn heading_at(lines: [Str], from: Size?) -> Heading {
 // it begins as soon as the processor is free, or with a `cap`, at the first beat of the game's
 // limiter after that.
 pub fn read(source: Capture, program: Str?, cap: Rate?) -> Parsed {
+  claim if succeeds { result.recording.frames.size == source.kept(program).size }
+  claim if succeeds { result.left_out == source.left_out(program) }
+
+  // No time is read from a row that's left out, and nothing opens without a program that's there.
+  claim before read_row(_, from, _) { source.kept(program).any(row => row.from == from) }
+  claim if succeeds and source.offers_programs() {
+    program is some(name) and source.programs.has(name)
+  }
+
   (top, layout) = (source.top, source.layout)
   if not layout.are_chosen() { fail Problem.unknown_columns }
   if source.offers_programs() and not (program is some(name) and source.programs.has(name)) {
@@ -139,6 +148,8 @@ fn lay_out(rows: [Row], layout: Columns, cap: Rate?) -> Recording {
 
   var recording = Recording(cpu[0], gpu[0])
   for at in 1..rows.size {
+    invariant recording.frames.map(frame => frame.cpu) == cpu[..at]
+    invariant recording.frames.map(frame => frame.gpu) == gpu[..at]
     row = rows[at]
     start = if (first.start, row.start) is (some(origin), some(recorded)) {
       recorded - origin

@@ -95,7 +95,10 @@ pub fn set_line(typed: Str) {
 }
 
 pub fn set_layout(layout: Columns) { choose(Choices { layout, program: @program }) }
-pub fn set_program(name: Str) { choose(Choices { layout: @layout else return, program: name }) }
+
+pub fn set_program(name: Str) {
+  choose(Choices { layout: @layout else return, program: name })
+}
 
 fn choose(choices: Choices) {
   if @top is :found(found) { @memory.keep_choices(found, choices) }
