@@ -37,7 +37,7 @@ pub fn Capture.new(lines: [Str], top: Heading, layout: Columns) -> Capture {
   require top.from < top.first.to <= lines.size
   claim result.lines == lines and result.top == top and result.layout == layout
 
-  application = if top.is_header { columns.application(top.first.cells) } else { none }
+  application = columns.application(top.header())
   var rows = List<Row>(), at = top.body()
   while at < lines.size {
     split = sound_row(lines, at, top, layout) else {
@@ -70,23 +70,26 @@ fn sound_row(lines: [Str], from: Size, top: Heading, layout: Columns) -> Split? 
 
   if lines[from].is_blank() { return Split { cells: [], to: from + 1 } }
   split = cells.split(lines, from, top.separator) catch Malformed(_) { return none }
-  for inner in from + 1..split.to - 1 {
-    alone = cells.split(lines, inner, top.separator) catch Malformed(_) { continue }
-    if alone.cells.size != top.width() { continue }
-    if split.cells.size != top.width() or has_break_in_time(split, layout) { return none }
-    break
+  holds_a_row = any inner in from + 1..split.to - 1 {
+    (cells.split(lines, inner, top.separator).cells.size == top.width()) catch Malformed(_) {
+      false
+    }
   }
 
-  split
+  if holds_a_row and not has_only_long_notes(split, top, layout) { none } else { split }
 }
 
-fn has_break_in_time(split: Split, layout: Columns) -> Bool {
-  layout.timed().any(column => {
-    column.at is some(at)
-      and split.cells.get(at) is some(cell)
-      and cell.has('\n')
-      and not is_number(cell)
-  })
+// Whether a row of several lines is sound, or at least has its line breaks in cells that aren't
+// read.
+fn has_only_long_notes(split: Split, top: Heading, layout: Columns) -> Bool {
+  if split.cells.size != top.width() { return false }
+  timed = layout.timed().filter_map(column => column.at)
+  if timed.all(at => is_number(split.cells[at])) { return true }
+
+  application = columns.application(top.header())
+  split.cells.any(cell => cell.has('\n')) and every at, cell in split.cells {
+    not (cell.has('\n') and (timed.has(at) or at == application))
+  }
 }
 
 fn owner_of(split: Split, application: Size?, width: Size) -> Owner {

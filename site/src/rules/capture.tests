@@ -57,6 +57,17 @@ test "two stray quotes in another program's times swallow no frame" {
   expect parsed.recording.frames.size == 2 and parsed.left_out == LeftOut { of_others: 2 }
 }
 
+test "nor do stray quotes that would put a frame in a program's name, or make one cell of three rows" {
+  (before, after) = each(("\",b,\",\"", "\",b,\",\""), ("\",b,1 2,1", "1,b,1,\""))
+  text = "cpu,Application,start,gpu\n{before}\n5,a,0,7\n{after}\n5,a,20,7"
+  expect parse(text, program: "a").recording.frames.size == 2
+}
+
+test "a row is never read past the lines that it was given" {
+  text = "Application,cpu,gpu\n" + "a,5,7\n".repeat(10) + "a,\"\nb,1,1\nb,1\",7"
+  expect parse(text, program: "a") fails Problem.malformed(12)
+}
+
 const odd_times: List<Text> = [
   "1", "1.5", "1,5", "1,250,000", "1;2;3;4", "1\t2", "1|2", "1 2", "oops", "NA", "", "-1", "1e300",
   "9e9", "\"", "\"1", "1\"", "\"1,5\"", "\"1\"2", "1\r2",

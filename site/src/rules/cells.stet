@@ -41,7 +41,7 @@ fn simple_cells(line: Str, separator: Separator) -> List<Text>? {
 }
 
 // A quote that's left open runs to the next line that could close it, if there is one.
-fn row_end(lines: [Str], from: Size) -> Size {
+pub fn row_end(lines: [Str], from: Size) -> Size {
   require from < lines.size
   claim from < result <= lines.size
 
@@ -50,7 +50,7 @@ fn row_end(lines: [Str], from: Size) -> Size {
   from + closing + 2
 }
 
-fn has_odd_quotes(line: Str) -> Bool { line.count("\"") % 2 == 1 }
+fn has_odd_quotes(line: Str) -> Bool { line.has('"') and line.count("\"") % 2 == 1 }
 
 // A row that has no separator may be split by spaces.
 fn spaced(take cells: List<Text>) -> List<Text> {

@@ -6,8 +6,7 @@ import ./units { is_number }
 
 const searched_lines = 50
 
-// csv guesses a separator from 20 rows, and each may take a few lines.
-const sampled_lines = 100
+// This is as many as csv guesses a separator from.
 const sampled_rows = 20
 
 const separators: List<Separator> = [',', ';', '\t', '|']
@@ -26,9 +25,14 @@ pub fn Heading.width(self) -> Size {
   if @is_header { @first.cells.size } else { max(@first.cells.size, 2) }
 }
 
+// The names of the columns, if they have any.
+pub fn Heading.header(self) -> [Text] {
+  if @is_header { @first.cells } else { [] }
+}
+
 // The columns that are read until someone chooses others.
 pub fn Heading.columns(self) -> Columns {
-  if not @is_header and @width() == 2 { columns.unnamed } else { columns.from_header(@first.cells) }
+  if not @is_header and @width() == 2 { columns.unnamed } else { columns.from_header(@header()) }
 }
 
 // The line at which the table begins, unless someone picks another.
@@ -75,7 +79,7 @@ pub fn read(lines: [Str], from: Size) -> Heading {
   require from < lines.size
   claim if succeeds { result.from == from < result.first.to <= lines.size }
 
-  separator = separator_of(sample(lines, from), guess_at(lines, from))
+  separator = separator_at(lines, from)
   first = cells.split(lines, from, separator)
   is_header = names_both_stages(first.cells) or not first.cells.any(cell => is_number(cell))
   Heading { from, first, separator, is_header }
@@ -90,41 +94,41 @@ fn names_columns(lines: [Str], at: Size) -> Bool {
       or widths(sample(lines, at), top.separator).count(width => width == top.width()) > 1)
 }
 
-// The first lines of a table that begins at `from`, short of any that repeats its header.
+// The lines of the first rows of a table that begins at `from`, short of any that repeats its
+// header.
 fn sample(lines: [Str], from: Size) -> [Str] {
   is_header = not lines[from].split_in(between_numbers).any(part => is_number(part))
-  var (to, written) = (from + 1, 1)
-  while to < lines.size and written < sampled_lines {
+  var (to, rows) = (cells.row_end(lines, from), 1)
+  while to < lines.size and rows < sampled_rows {
     if is_header and lines[to] == lines[from] { break }
-    if not lines[to].is_blank() { written += 1 }
-    to += 1
+    if not lines[to].is_blank() { rows += 1 }
+    to = cells.row_end(lines, to)
   }
 
   lines[from..to]
 }
 
-// The guess has always been made from the top of the text, and can turn on empty rows there.
-fn guess_at(lines: [Str], from: Size) -> Separator {
-  top = if first_row_from(lines, 0) == from { 0 } else { from }
-  csv.guess_separator(lines[top..from + sample(lines, from).size].join("\n") + "\n")
-}
-
 // A header may have been typed above rows that are separated another way. But a guess from the rows
 // can be swayed by what some of them hold, so unless it splits them all alike, the first row
 // decides.
-fn separator_of(lines: [Str], guess: Separator) -> Separator {
-  found = widths(lines, guess)
+fn separator_at(lines: [Str], from: Size) -> Separator {
+  sampled = sample(lines, from)
+
+  // The guess has always been made from the top of the text, and can turn on empty rows there.
+  top = if first_row_from(lines, 0) == from { 0 } else { from }
+  guess = csv.guess_separator(lines[top..from + sampled.size].join("\n") + "\n")
+  found = widths(sampled, guess)
   is_trusted = found.all(width => width is not none and width == found[0])
-  likely = ([guess] + separators).filter(it => lines[0].has(it) or (is_trusted and it == guess))
-  likely.first_where(it => splits(lines, 0, [it]).any(split => names_both_stages(split.cells)))
+  likely = ([guess] + separators).filter(it => sampled[0].has(it) or (is_trusted and it == guess))
+  likely.first_where(it => splits(sampled, 0, [it]).any(split => names_both_stages(split.cells)))
     else likely.first()
     else guess
 }
 
-// How many cells each of the first rows has, or none for a line with a stray quote.
+// How many cells each row has, or none for a line with a stray quote.
 fn widths(lines: [Str], separator: Separator) -> List<Size?> {
   var found = List<Size?>(), at = 0
-  while at < lines.size and found.size < sampled_rows {
+  while at < lines.size {
     row = cells.split(lines, at, separator) catch Malformed(_) {
       found.push(none)
       at += 1

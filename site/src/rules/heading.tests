@@ -40,3 +40,7 @@ test "lines outside the table have no say in its separator" {
   lines = "{others}{header}\n2,5;5;7\n2,52;6;8\n{header}\n{others}".lines()
   expect read(lines, 10).separator == ';'
 }
+
+test "a first row that isn't a header names no column" {
+  expect not read(["start,5,7"], 0).columns().timed().any(column => column.at is not none)
+}

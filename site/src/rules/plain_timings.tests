@@ -126,6 +126,7 @@ test "odd timings that opened before still do" {
       "\n".repeat(60) + "gpu,cpu\n5,7",
       ",\n".repeat(60) + "gpu,cpu\n5,7",
       "cpu,gpu,note\n5,7,\"a\ncpu,gpu,note\nb\"\n5,7,c",
+      "cpu\tgpu\tnote\n" + "5,7,\"a\nb\nc\nd\ne\nf\ng\"\n".repeat(20),
       "Application,cpu,gpu\n,5,7\n,5,7",
       "start,cpu,gpu\n1800000000000.0004,0.5005,1.0005\n1800000000016.6674,5,7",
     )

@@ -86,7 +86,7 @@ pub fn read(source: Capture, program: Str?, cap: Rate?) -> Parsed {
   claim if succeeds { result.left_out == source.left_out(program) }
 
   // No time is read from a row that's left out, and nothing opens without a program that's there.
-  claim before read_row(_, from, _) { source.kept(program).any(row => row.from == from) }
+  claim before read_row(_, row, _) { source.kept(program).has(row) }
   claim if succeeds and source.offers_programs() {
     program is some(name) and source.programs.has(name)
   }
@@ -98,7 +98,7 @@ pub fn read(source: Capture, program: Str?, cap: Rate?) -> Parsed {
   }
 
   var rows = List<Row>(), marks = Marks {}
-  for row in source.kept(program) { rows.push(read_row(source, row.from, edit marks)) }
+  for row in source.kept(program) { rows.push(read_row(source, row, edit marks)) }
   Parsed {
     recording: lay_out(rows, layout, cap),
     gaps: Gaps {
@@ -150,6 +150,7 @@ fn lay_out(rows: [Row], layout: Columns, cap: Rate?) -> Recording {
   for at in 1..rows.size {
     invariant recording.frames.map(frame => frame.cpu) == cpu[..at]
     invariant recording.frames.map(frame => frame.gpu) == gpu[..at]
+
     row = rows[at]
     start = if (first.start, row.start) is (some(origin), some(recorded)) {
       recorded - origin
@@ -193,12 +194,13 @@ fn next_start(recording: Recording, cap: Rate?) -> Int {
   limiter.time_of(limiter.tick_from(max(recording.next_start(), recording.last().start + 1)))
 }
 
-fn read_row(source: Capture, from: Size, edit marks: Marks) -> Row {
-  (layout, line, width) = (source.layout, from + 1, source.top.width())
-  split = cells.split(source.lines, from, source.top.separator) catch Malformed(error) {
+fn read_row(source: Capture, row: capture.Row, edit marks: Marks) -> Row {
+  (layout, line, width) = (source.layout, row.from + 1, source.top.width())
+  split = cells.split(source.lines, row.from, source.top.separator) catch Malformed(error) {
     fail Problem.malformed(error.line)
   }
 
+  if split.to != row.to { fail Problem.malformed(line) }
   if split.cells.size != width { fail Problem.wrong_count(line, width, split.cells.size) }
   place = if layout.placer == :neither {
     none

@@ -54,7 +54,7 @@ view ColumnPickers(top: Heading, layout: Columns) {
       <select
         aria-label="Frames placed by"
         value={layout.placer}
-        on.change={draft.set_layout(layout.with_placer(value, top.first.cells))}
+        on.change={draft.set_layout(layout.with_placer(value, top.header()))}
       >
         for placer in Placer.all { <option value={placer.name}>{placer.label}</option> }
       </select>
@@ -72,7 +72,7 @@ view ColumnPickers(top: Heading, layout: Columns) {
 
 view ColumnPicker(label: Str, top: Heading, column: Column, on.pick: Column) {
   fn move(position: Str) {
-    on.pick(column.moved_to(Size.of(position.to_int() else return) else return, top.first.cells))
+    on.pick(column.moved_to(Size.of(position.to_int() else return) else return, top.header()))
   }
 
   <div class="picker">
