@@ -21,13 +21,13 @@ Timings have a row for each frame. Commas, tabs, semicolons or spaces separate t
     5.2, 7.1
     31.8, 7.0
 
-Two columns of milliseconds need no header. Anything wider can be opened as the profiler wrote it. The dialog shows the first three frames as they were read, and the open session changes only when you press "Find stutters".
+Two columns of milliseconds need no header. Anything wider can be opened as the profiler wrote it. The dialog shows the first three frames as they were read, with ≈ before a time that was filled in, and the open session changes only when you press "Find stutters".
 
 ### The table
 
 Blank lines count only in line numbers. The table begins at the first line, of the first 50, that names a processor and a graphics column. Failing that, it begins at the first that doesn't start with `#`. You can pick another line. That line is the header if it names those columns, or if none of its cells is a number. A later line that repeats the header ends the table. That line, and all lines outside the table, are left out whatever they hold.
 
-A row of nothing but empty cells, such as `,,`, is no frame, and no table begins at one. The preview counts the lines that were left out: above the table, from other programs, in empty rows, and after the table. A refusal gives the file's own line number.
+A sentence that mentions the CPU and the GPU doesn't name columns, unless a row below it has as many cells as it has words. A row of nothing but empty cells, such as `,,`, is no frame, and no table begins at one. The preview counts the lines that were left out: above the table, from other programs, in empty rows, and after the table. A refusal gives the file's own line number.
 
 ### Columns
 
@@ -52,7 +52,7 @@ Your choices, with the line and the program that you picked, carry over to any l
 
 If a column named `application` has several values, the dialog lists them with their counts of rows, and nothing opens until you've picked one that's there. A blank is a value too. The others' rows are left out before any time is read.
 
-A damaged row, which has a stray quote or the wrong number of cells, gets only its own program refused. It's taken for the row of a known program if it names one, and otherwise goes by its `application` cell. If it has no such cell, or just one cell, it could be anyone's, and gets every program refused.
+A damaged row, which has a stray quote or the wrong number of cells, gets only its own program refused. It's taken for the row of a known program if it names one, and otherwise goes by its `application` cell. If it's too short to have that cell, or has just one, it could be anyone's, and gets every program refused.
 
 ### Missing times
 
@@ -87,7 +87,10 @@ What's proved is for calls that return. That the page doesn't panic, even on tim
 | Proved | Where the proof stops |
 |-|-|
 | **Each tick from the first finished frame on shows exactly one frame, and never an unfinished one.** It's the newest that has finished. | Drawing it is tested. |
-| **Shown and skipped frames add up to the frames recorded.** A frame counts as skipped just when a newer one finished by its first tick. If timings are accepted, each row becomes one frame with that row's times, and they end within 24 hours. | Reading rows from text, which ones are accepted, placing frames that have no start, and writing timings back are tested. |
+| **Shown and skipped frames add up to the frames recorded.** A frame counts as skipped just when a newer one finished by its first tick. If timings are accepted, each row that's kept becomes one frame with that row's times, placed by its start or by the frame time before it, and they end within 24 hours. | Reading times from cells, which timings are accepted, placing frames with neither kind of column, and writing timings back are tested. |
+| **In timings that open, every line that isn't blank is the header, part of one frame's row, or counted as left out,** and only one of those. | Finding where the table and each row begin and end is tested, and so is which count a line goes in, and what the preview says. |
+| **No time is read from another program's row,** and none of the picked program's rows is left out. With several programs, nothing opens until one that's there is picked. | Telling whose a row is, is tested. So is the whole rule, that another program's times never change the frames or get them refused, with stray quotes and separators in those times. |
+| **A missing time is the nearest earlier one in its column, or else the nearest later.** No other time is changed, and a column is filled in just when at most a tenth of it is missing. | Which cells count as missing is tested, and so is the count that's shown, downloaded and reloaded. |
 | **Changing the refresh rate never alters the recorded timings.** That's proved of the function through which the page changes it. The compiler also checks that only the list of sessions and the paste dialog can call the functions that open or save timings. | That nothing else in state/session.stet alters them is tested, by downloading them after each kind of control, and by a `tested claim` there. |
 | **Every hitch on screen is reported once, and nothing else is,** each with the right due tick, and as a spike just when its times make it one. A frame that repeats until it has stayed for twice the usual interval that its hold is judged by is always reported. | That a slow stretch can't hide a four-frame freeze that's 24 frames away is tested. Frames that are skipped before any has been shown count in the totals, but make no hitch. |
 | **Every hitch is in exactly one stutter or is judder, and a spike is never judder.** So dividing a stutter loses no hitch, and counts none twice. Judder is only ever in a rough stretch. Stutters are in order, and begin and end just as described above, so **no hitch in a rough stretch keeps a stutter going unless it's a spike.** | This row and the last are proved of the analysis that the page shows. Adding up a stutter's repeats and skips is tested, and so is finding the hitch for a click or a frame. |
@@ -98,13 +101,14 @@ What's proved is for calls that return. That the page doesn't panic, even on tim
 | **The deadlines are as described above,** and are those of the first frame that missed its tick. The shares of blame are never negative, and add up to exactly how late it was. The cause that's named has the largest. A processor that was ready before graphics could take the frame gets no blame. | That the page shows the chosen hitch's figures is tested. |
 | **A pattern has five or more stutters, in order and all of its cause, and no stutter is in two.** "Irregular" has just the stutters that are in none. | Finding no patterns would keep this rule. That beats are found, with the right periods, and that chance seldom makes one, is tested. |
 
-All that the page draws and does is only tested, such as telling you whether it used your start times. Its tests read its figures and shapes back, and compare them with small sessions that were worked out by hand. Finding slowdowns and hitches, and dividing hitches into stutters and judder, are also compared with slow models. No capture from a real game was at hand to try.
+All that the page draws and does is only tested, such as telling you whether it used your start times. Its tests read its figures and shapes back, and compare them with small sessions that were worked out by hand. Finding slowdowns and hitches, and dividing hitches into stutters and judder, are also compared with slow models. That timings which opened before captures could be read still give the same frames is tested against a copy of the reader as it was then. No capture from a real game was at hand to try.
 
 ## Limits
 
 - **The ticks' phase** is set by the first frame's start. A 60 fps game whose frames finish within half a millisecond of a tick judders over 1,000 times a minute, and is smooth if they finish 4 ms sooner.
 - **A frame cap waits for its next beat.** With a cap of 60, frames that take the processor 17 ms run at 30 fps. A limiter that only sleeps would give 58.8.
-- **Not everything outlasts a reload.** An hour at 60 fps may not fit in the tab's storage, and a draft that was never opened isn't kept.
+- **Not everything outlasts a reload.** An hour at 60 fps may not fit in the tab's storage, and neither a draft that was never opened nor the dialog's choices are kept.
+- **Milliseconds are rounded as floats,** so that earlier timings keep their frames. Half a microsecond may go either way, and so may a little more or less in a start that's counted from 1970. The other units are rounded exactly, with halves going up.
 - **The very start of a session isn't judged.** Frames that are skipped before any is shown make no hitch, and nor does the wait between the only two frames of a session, which is its usual pace.
 - **Slips over a second apart are separate stutters,** however small and regular they are.
 - **Periods are a best guess,** as described under patterns.
@@ -113,6 +117,6 @@ All that the page draws and does is only tested, such as telling you whether it 
 
 ## The code
 
-site/src/rules has the rules, with no vars or views. Begin with display.stet. grouping.stet has only the definitions and lemmas for the claims about stutters. site/src/state has what the page remembers, and site/src/views has what it draws.
+site/src/rules has the rules, with no vars or views. Begin with display.stet, or with timings.stet for how text is read. grouping.stet has only the definitions and lemmas for the claims about stutters. site/src/state has what the page remembers, and site/src/views has what it draws.
 
 It uses Stet's look, data table, dialogs, gestures, icons, shortcuts, toasts, tooltips and uploads. It leaves two parts that might have fit. extra/zoomable magnifies a picture both ways, while the close-up stretches only time and redraws as it does. widgets/range_slider can't pick a quarter of a second out of an hour.

@@ -132,3 +132,23 @@ test "the dialog fits a phone, however long the names are" {
 
   expect submit(tab).starts_with("Averages")
 }
+
+test "the preview counts each kind of line that's left out" {
+  header = "Application,FrameTime,cpu,gpu"
+  rows = "a,20,5,7\nb,100,1,1\na,30,6,8\nb,100,1,NA\na,20,5,7"
+  tab = pasted("Captured on Friday\n{header}\n{rows}")
+  tab.click("a, 3 rows")
+  expect preview(tab).ends_with("Left out: 1 line above the table and 2 lines from other programs.")
+  tab.type("Timings", "{header}\n{rows}\n,,,\n\n{header}")
+  expect preview(tab)
+    .ends_with("2 lines from other programs, 1 line of empty cells and 1 line after the table.")
+  _ = submit(tab)
+  expect downloaded(tab) == ["0.000,5.000,7.000", "20.000,6.000,8.000", "50.000,5.000,7.000"]
+}
+
+test "the help explains how a capture is opened" {
+  tab = pasted("5,7")
+  tab.click("Cancel")
+  tab.click("How it works")
+  expect tab.is_visible("Opening a capture") and tab.has_text(role(:dialog), "That's a guess")
+}

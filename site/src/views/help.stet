@@ -68,5 +68,39 @@ pub view Help() {
     </dl>
     <h3>"Keys"</h3>
     <shortcuts.Sheet commands={commands.all}/>
+    <OpeningACapture/>
   </dialog.Sheet>
+}
+
+view OpeningACapture() {
+  <h3>"Opening a capture"</h3>
+  <p>
+    "The " <b>"table"</b> " begins at the first line, of the first 50 that aren't blank, that names "
+    "a processor and a graphics column. Failing that, it begins at the first that doesn't start "
+    "with #, and you can pick another. That line is the header if it names those columns or has no "
+    "number. A line that repeats the header ends the table. The preview counts the lines left out."
+  </p>
+  <p>
+    "Choose any " <b>"column"</b> " for the processor and for graphics, each in seconds, ms, µs or "
+    "ns. Times are rounded to the nearest microsecond. Names such as " <code>"cpu"</code> ", "
+    <code>"game thread"</code> ", " <code>"gpu_us"</code> ", " <code>"start"</code> ", "
+    <code>"time in seconds"</code> " and " <code>"frame time"</code> " set the choices at first. "
+    "Yours carry over to the next text with the same header, until a reload."
+  </p>
+  <p>
+    "A start column places each frame. So does a " <b>"frame time"</b> ", which runs from its "
+    "row's start to the next frame's. Both override the cap. With neither, frames run back to back "
+    "or at the cap."
+  </p>
+  <p>
+    "If an " <code>"application"</code> " column has several " <b>"programs"</b> ", pick one. The "
+    "others' rows are left out before any time is read."
+  </p>
+  <p>
+    "A processor or graphics time that's blank or NA is " <b>"filled in"</b> " from the nearest "
+    "earlier frame that has one, or else the nearest later. That's a guess, so it's marked ≈ among "
+    "the first frames, counted in the summary and downloaded as NA. Timings are refused if over a "
+    "tenth of one column is missing, or any start or frame time."
+  </p>
+  <p>"The open session changes only when you press “Find stutters”."</p>
 }
