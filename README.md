@@ -31,7 +31,7 @@ A sentence that mentions the CPU and the GPU doesn't name columns, unless a row 
 
 ### Columns
 
-You can choose any column for the processor, any for graphics, and what places the frames: a start column, a frame-time column or neither. Each has a unit: seconds, ms, µs or ns. Each time is rounded to the nearest microsecond as it's read.
+You can choose any column for the processor, any for graphics, and what places the frames: a start column, a frame-time column or neither. Each has a unit: seconds, ms, µs or ns. Each time is rounded to the nearest microsecond as it's read. If there are over 1,000 columns, you type a column's number.
 
 These names set the choices at first. If a file has several names from one row, the earliest here is read.
 

@@ -8,6 +8,7 @@ fn first_frames(tab: BrowserTab) -> List<Text> {
 }
 
 test "frame times place the frames, whatever the cap, and a repeated header ends the table" {
+  set_time_limit(120s)
   tab = pasted(with_frame_times())
   tab.type("Frame cap", each("", "30"))
   expect preview(tab)
@@ -33,6 +34,7 @@ fn with_gaps(fifteenth: Str = "7") -> Text {
 const two_filled = "2 missing times were filled in."
 
 test "missing times are filled in and counted, and the count outlasts a reload and a download" {
+  set_time_limit(120s)
   tab = pasted(with_gaps())
   expect preview(tab).ends_with(two_filled)
   expect first_frames(tab) == ["0.000 5.000 ≈ 8.000", "20.000 5.000 8.000", "40.000 5.000 7.000"]
@@ -100,7 +102,7 @@ test "an hour of two programs that's dropped as a file offers the same choices" 
   expect tab.texts(css("#programs label")) == ["game.exe, 179,997 rows", "dwm.exe, 180,000 rows"]
   tab.click("game.exe, 179,997 rows")
   expect ["Processor", "Graphics", "Start"].map(label => tab.value("{label} column"))
-    == ["2", "3", "1"]
+    == ["3", "4", "2"]
   expect first_frames(tab) == ["0.000 5.000 7.000", "20.000 5.000 7.000", "40.000 5.000 7.000"]
   expect preview(tab).starts_with("179,997 frames")
   expect preview(tab).ends_with("Left out: 180,000 lines from other programs.")

@@ -53,6 +53,17 @@ test "three columns with no header wait for a choice" {
   expect submit(tab) == "Averages 125.0 fps, and never stutters"
 }
 
+test "in a table that's too wide to list, a column is chosen by its number" {
+  tab = pasted("1,".repeat(2000) + "5,7")
+  for (label, number) in [("Processor", "2001"), ("Graphics", "2003"), ("Graphics", "2002")] {
+    expect preview(tab) == asks_for_columns
+    tab.type("{label} column", number)
+    tab.press("tab")
+  }
+
+  expect opened_rows(tab) == ["0.000,5.000,7.000"]
+}
+
 test "with neither kind of column, frames run back to back or at the cap" {
   tab = pasted(with_frame_times())
   tab.type("Frames placed by", "Neither")

@@ -6,6 +6,10 @@ import ../rules/units { Unit }
 import ../rules/wording { count }
 import ../state/draft
 
+// A browser takes many seconds to list an hour of times that were pasted as one row. So in a table
+// that's wider than this, a column is chosen by its number.
+const most_listed = 1000
+
 pub view Choices() {
   if draft.text.is_blank() or draft.file_problem is not none { return }
 
@@ -71,21 +75,30 @@ view ColumnPickers(top: Heading, layout: Columns) {
 }
 
 view ColumnPicker(label: Str, top: Heading, column: Column, on.pick: Column) {
-  fn move(position: Str) {
-    on.pick(column.moved_to(Size.of(position.to_int() else return) else return, top.header()))
+  fn move(number: Str) {
+    at = Size.of((number.trim().to_int() else return).checked_sub(1) else return) else return
+    if at < top.width() { on.pick(column.moved_to(at, top.header())) }
   }
+
+  chosen = column.at.map(at => "{at + 1}") else ""
 
   <div class="picker">
     <label>
       {label}
-      <select
-        aria-label="{label} column"
-        value={column.at.map(at => "{at}") else ""}
-        on.change={move(value)}
-      >
-        if column.at is none { <option value="" disabled>"Choose…"</option> }
-        for at in 0..top.width() { <option value="{at}">{column_label(top, at)}</option> }
-      </select>
+      if top.width() <= most_listed {
+        <select aria-label="{label} column" value={chosen} on.change={move(value)}>
+          if column.at is none { <option value="" disabled>"Choose…"</option> }
+          for at in 0..top.width() { <option value="{at + 1}">{column_label(top, at)}</option> }
+        </select>
+      } else {
+        <input
+          aria-label="{label} column"
+          inputmode="numeric"
+          placeholder="1 to {top.width()}"
+          value={chosen}
+          on.change={move(value)}
+        />
+      }
     </label>
     <select
       aria-label="{label} unit"
