@@ -119,4 +119,4 @@ All that the page draws and does is only tested, such as telling you whether it 
 
 site/src/rules has the rules, with no vars or views. Begin with display.stet, or with timings.stet for how text is read. grouping.stet has only the definitions and lemmas for the claims about stutters. site/src/state has what the page remembers, and site/src/views has what it draws.
 
-It uses Stet's look, data table, dialogs, gestures, icons, shortcuts, toasts, tooltips and uploads. It leaves two parts that might have fit. extra/zoomable magnifies a picture both ways, while the close-up stretches only time and redraws as it does. widgets/range_slider can't pick a quarter of a second out of an hour.
+It uses Stet's look, data table, dialogs, gestures, icons, shortcuts, toasts, tooltips and uploads. It leaves three parts that might have fit. extra/zoomable magnifies a picture both ways, while the close-up stretches only time and redraws as it does. widgets/range_slider can't pick a quarter of a second out of an hour. widgets/combobox picks by typing, while a column is picked from the browser's own list, which needs no keyboard on a phone.

@@ -47,7 +47,7 @@ pub fn find(lines: [Str]) -> Size? {
 }
 
 // The lines that are searched for a header.
-pub fn first_lines(lines: [Str]) -> List<Size> {
+fn first_lines(lines: [Str]) -> List<Size> {
   var found = List<Size>()
   for at, line in lines {
     if found.size == searched_lines { break }
