@@ -75,7 +75,9 @@ pub view Help() {
 view OpeningACapture() {
   <h3>"Opening a capture"</h3>
   <p>
-    "The " <b>"table"</b> " begins at the first line, of the first 50 that aren't blank, that names "
+    "The "
+    <b>"table"</b>
+    " begins at the first line, of the first 50 that aren't blank, that names "
     "a processor and a graphics column. Failing that, it begins at the first that doesn't start "
     "with #, and you can pick another. That line is the header if it names those columns or has no "
     "number. A line that repeats the header ends the table. The preview counts the lines left out."
