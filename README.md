@@ -14,6 +14,7 @@ It's written in Stet, whose pages are experimental. This one has only been tried
 1. Open one of the four generated hours, or paste or drop your own timings anywhere on the page.
 2. Pick a refresh rate, or type one such as 59.94.
 3. Click a spike in the strip, a pattern under it, or a row of the list. The close-up then follows each frame from the processor, through graphics, to the screen. Drag and scroll to look around, and press Replay to see what a player saw. `?` lists the keys.
+4. To work on the long stutters first, type a limit in "Hide freezes under", above the list.
 
 Timings have a row for each frame. Commas, tabs, semicolons or spaces separate them. A point or a comma in a time marks its decimals, and never its thousands, so timings that have both are refused.
 
@@ -64,6 +65,18 @@ Text over 100 KB is shown as an attachment. Pasted into the field, it still goes
 
 A session can last up to 24 hours, and a rate is from 10 to 1000 Hz. Your timings outlast a reload if they fit in the tab's storage, and the page tells you if they don't.
 
+### Hiding short stutters
+
+"Hide freezes under" takes a whole number of ms from 1 to 1000, when you press Enter or leave the field. Blank hides nothing. Anything else is refused, and the last limit stays. The limit outlasts a change of rate or session, and a reload.
+
+A stutter is hidden if its longest freeze, the one in the list but before it's rounded, is under the limit, whatever its cause. Every other stutter is left. The summary counts the hidden ones. The limit never changes the totals, the judder, the slowdowns or a download.
+
+- **The headline, the diagnosis and the list** go by the stutters that are left. So do the steps, `L`, and the stutter that a session opens on. But hiding never earns a clean verdict: if every stutter is hidden and nothing else is wrong, the headline says "with no stutter of 100 ms or more", and not "never stutters".
+- **The strip** draws a hidden stutter's frames like ordinary ones, and a click there doesn't choose it.
+- **The close-up** draws the same at any limit. A click on a hidden stutter there zooms in on it, and leaves none chosen.
+- **Patterns** are found among all the stutters. A row marks those that are left, counts "×8 of 11" if it has hidden ones, and goes if it has none left.
+- **A new limit** leaves the close-up where it is, and stops singling out a row. If it hides the chosen stutter, none is chosen, even once the limit is cleared. A stutter that's hidden only at another rate is chosen again when you go straight back.
+
 ## How it decides
 
 - **The display** shows the newest finished frame at each tick. The ticks count from the first frame's start, and the game never waits for them. So this is a model: it has no blocking vsync or variable refresh, and a real display's ticks may fall elsewhere.
@@ -73,10 +86,10 @@ A session can last up to 24 hours, and a rate is from 10 to 1000 Hz. Your timing
 - **A rough stretch** is a whole run of hitches, each at most 1 second after the one before, that lasts more than 3 seconds. There only a spike begins a stutter, which takes in each later hitch that comes at most 200 ms after its latest spike.
 - **A spike** is a hitch whose late frame finished more than one and a half usual intervals after the frame before it. The usual interval is the one that set its deadline.
 - **A stutter that would last more than 3 seconds is divided.** Each spike in it begins a new stutter if it comes more than 50 ms after the hitch before it, or if its freeze is more than twice as long as that of the spike before it. Every other hitch stays with the one before it. The parts are ordinary stutters, in the list and in patterns, however long they are. The code calls a stutter a *burst* until this rule has been applied.
-- **Judder** is every other hitch in a rough stretch, such as the steady slips of a 55 fps game on a 60 Hz display. It isn't counted or listed among the stutters, and takes no part in patterns. The summary counts it, the strip shows it in a quiet color, and a click on it shows the deadline that it missed. `J` goes to the nearest. A session with judder and no stutter opens on its judder.
+- **Judder** is every other hitch in a rough stretch, such as the steady slips of a 55 fps game on a 60 Hz display. It isn't counted or listed among the stutters, and takes no part in patterns. The summary counts it, the strip shows it in a quiet color, and a click on it shows the deadline that it missed. `J` goes to the nearest. A session with judder and no stutter left opens on its judder.
 - **A slowdown** is a whole run of slow twelves that lasts more than 2 seconds. The frames are taken by twelves, and any that are left over join the last. A twelve is slow if its usual interval is more than one and a half times the session's average, the one behind "Averages … fps". A slowdown begins when the frame before it finishes, or the session's first frame if there's none before, and ends when its last frame finishes. Its frame rate is the intervals between those two moments, over its length. It changes no hitch, stutter or judder, and may overlap them. The strip marks each one. The summary counts them and describes the longest, or the earliest of those that tie.
 - **A session runs unevenly** if a frame usually lasts more than 1.1 ticks and less than 1.9, by the summary's figure before it's rounded. Some frames then stay twice as long as others, and the summary says so whether or not there are stutters. It makes no hitches.
-- **The verdict** gives the first of these that's true: the session stutters, slows down, judders or runs unevenly. Only if none is true does the page say "never stutters" or "Nothing to fix".
+- **The verdict** gives the first of these that's true: the session has stutters left, slows down, judders, runs unevenly or has hidden stutters. Only if none is true does the page say "never stutters" or "Nothing to fix".
 - **Deadlines.** Graphics has to finish by the tick at which the frame was due. The processor has to leave graphics its usual time, and the game has to start the frame soon enough for both. A stage may run a tenth over its usual time without blame, unless it was still busy with the frame before when it had to begin. The usual times are those of the late frame's own 240.
 - **A pattern** is five or more stutters with one cause that keep a beat too well for chance. Its period is compared with its multiples and fractions, and the one that chance explains least is given. That's a best guess. A beat may get a multiple of its period if it's missed more often than not, or if every second or third beat keeps far better time than the rest. Two timers with one cause may be reported as one quicker beat, if both fall on it.
 
