@@ -1,6 +1,7 @@
 // All that the page works out from a recording at one refresh rate.
 import ./display { Display, Tally }
 import ./hitches { Hitch, find_hitches, is_spike_by_times, is_hitch, is_plainly_frozen }
+import ./limit { Limit, is_hidden }
 import ./pace { Pace }
 import ./patterns { Pattern, are_patterns, find_patterns }
 import ./rate { Rate }
@@ -123,6 +124,25 @@ pub fn Analysis.members(self, group: Group) -> List<Int> {
     :pattern(at) => @patterns.get(at)?.members else []
     :irregular => positions.filter(at => @pattern_of(at) is none)
   }
+}
+
+// The positions of a group's stutters that a limit doesn't hide.
+pub fn Analysis.left(self, group: Group, limit: Limit?) -> List<Int> {
+  claim is_ascending(result)
+  claim every stutter: Int {
+    result.has(stutter)
+      == (is_in_group(self, stutter, group)
+        and (if limit is some(ms) { @stutters[stutter].freeze >= ms * 1000 }))
+  }
+
+  @members(group).filter(at => not is_hidden(@stutters[at], limit))
+}
+
+pub fn Analysis.hidden_count(self, limit: Limit?) -> Int {
+  // Every stutter is either left or counted as hidden, and never both.
+  claim result + @left(:all, limit).size == @stutters.size
+
+  @members(:all).count(at => is_hidden(@stutters[at], limit))
 }
 
 // What a hitch belongs to: the stutter at some position, or the session's judder.

@@ -1,4 +1,4 @@
-import ./helpers { at_50_hz, nine_freezes, rows_of, spiked }
+import ./helpers { Spells, at_50_hz, long_and_short_freezes, nine_freezes, played, rows_of, spiked }
 import ./rate { Centihertz, hertz }
 import ./recording { Recording }
 import ./timings
@@ -117,4 +117,41 @@ test verdict_at_50_hz {
   "5,37.9"   => :runs_unevenly
   "5,37.999" => :runs_unevenly
   "5,38"     => :smooth
+}
+
+test "a freeze that's just as long as the limit is left, and it isn't rounded first" {
+  // The long freezes last 4 ticks at 50 Hz. At 60 Hz eight last 5, and three last 4. At 50.01 Hz
+  // they last 79.984 ms, which the list shows as 80.0, and the ticks drift into one more slip.
+  (centihertz, limit, left, hidden) = each(
+    (5000, 40, 16, 0),
+    (5000, 41, 11, 5),
+    (5000, 80, 11, 5),
+    (5000, 81, 0, 16),
+    (6000, 83, 8, 5),
+    (6000, 84, 0, 13),
+    (5001, 79, 11, 6),
+    (5001, 80, 0, 17),
+  )
+  recording = timings.parse(long_and_short_freezes()).recording
+  analysis = analyze(Display { recording, rate: Rate { centihertz } }, Pace.of(recording))
+  expect (analysis.left(:all, limit).size, analysis.hidden_count(limit)) == (left, hidden)
+}
+
+type ShortLimit = Int where 1 <= it <= 300
+
+test "the stutters that are left are those whose ticks add up to the limit" (
+  spells: Spells,
+  centihertz: Centihertz,
+  limit: ShortLimit,
+) {
+  recording = played(spells)
+  analysis = analyze(Display { recording, rate: Rate { centihertz } }, Pace.of(recording))
+  var left = List<Int>(), hidden = 0
+  for at, stutter in analysis.stutters {
+    ticks = stutter.worst_hitch().repeats() + 1
+    if ticks * 100_000 < limit * centihertz { hidden += 1 } else { left.push(at) }
+  }
+
+  expect analysis.left(:all, limit) == left and analysis.hidden_count(limit) == hidden
+  expect analysis.left(:all, none).size == analysis.stutters.size
 }

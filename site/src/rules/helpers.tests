@@ -98,3 +98,11 @@ pub fn played(spells: [Spell]) -> Recording {
 
   recording
 }
+
+// A minute at 50 fps, with a freeze of 80 ms at every 250th frame, and five of 40 ms that keep no
+// beat.
+pub fn long_and_short_freezes() -> Text {
+  long = List.filled_by(11, at => (at * 250 + 250, at * 250 + 250, "80,5,7"))
+  short = [130, 420, 1111, 1610, 2340].map(row => (row, row, "40,5,7"))
+  "FrameTime,cpu,gpu\n{rows_of(3000, "20,5,7", long + short)}"
+}
