@@ -1,6 +1,7 @@
 // The moves that someone can make, each of which keeps the other state in step.
 import ../rules/analysis { Group }
 import ../rules/hitches { Hitch }
+import ../rules/limit { Limit }
 import ../rules/rate { Rate }
 import ../rules/samples { Sample }
 import ../rules/span { Span }
@@ -34,6 +35,13 @@ pub fn open_own(own: Own) {
 // The close-up stays put, so that the same frames can be compared from one rate to the next.
 pub fn set_rate(rate: Rate) {
   session.set_rate(rate)
+  selection.set_group(:all)
+}
+
+// Like a new rate, a new limit leaves the close-up where it is.
+pub fn set_limit(limit: Limit?) {
+  if limit == session.limit { return }
+  session.set_limit(limit)
   selection.set_group(:all)
 }
 

@@ -1,5 +1,6 @@
 // What a tab keeps across a reload. It's gone once the tab is closed.
 import ../rules/gaps { Gaps }
+import ../rules/limit as limits { Limit }
 import ../rules/rate { Rate }
 import ../rules/recording { Recording }
 import ../rules/samples { Sample }
@@ -30,3 +31,6 @@ pub fn keep_sample(kept: Sample?) { _ = Storage.set(:tab, "sample", kept?.name) 
 
 pub fn rate() -> Rate? { Rate.parse(try Storage.get(:tab, "rate")) }
 pub fn keep_rate(kept: Rate) { _ = Storage.set(:tab, "rate", rate_number(kept)) }
+
+pub fn limit() -> Limit? { limits.parse(try Storage.get(:tab, "limit")) }
+pub fn keep_limit(kept: Limit?) { _ = Storage.set(:tab, "limit", limits.write(kept)) }

@@ -16,8 +16,8 @@ pub live chosen = if @awaited_frame is some(frame) { describe(frame) } else { no
 pub live stutter_at: Int? = if @chosen?.owner is some(:stutter(at)) { at } else { none }
 
 pub var group = Group.all
-pub live members = session.analysis.members(@group)
-live member_hitches = @members.flat_map(at => session.analysis.stutters[at].hitches)
+pub live members = session.analysis.left(@group, session.limit)
+live member_hitches = session.analysis.members(@group).flat_map(at => session.analysis.stutters[at].hitches)
 pub live spikes = spikes_of(session.display, session.pace, @member_hitches)
 
 pub fn set_group(group: Group) { @group = group }

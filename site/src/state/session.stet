@@ -1,8 +1,9 @@
-// The recording that's open, the refresh rate, and what follows from the two.
+// The recording that's open, the refresh rate, the limit on freezes, and what follows from them.
 import widgets/toasts
 import ../rules/analysis { analyze }
 import ../rules/display { Display }
 import ../rules/gaps { Gaps }
+import ../rules/limit { Limit }
 import ../rules/pace { Pace }
 import ../rules/rate { Rate, hertz }
 import ../rules/samples { Sample, generate }
@@ -14,6 +15,7 @@ import ./saved { Own }
 pub var own = saved.own()
 pub var sample = if @own is none { some(saved.sample() else :open_world) } else { saved.sample() }
 pub var display = Display { recording: load(), rate: saved.rate() else hertz(60) }
+pub var limit = saved.limit()
 
 // Someone's own timings are shown just as they were kept.
 tested claim if @sample is none { @own?.recording == @display.recording }
@@ -23,6 +25,7 @@ pub live gaps: Gaps = if (@sample, @own) is (none, some(own)) { own.gaps } else 
 
 pub live pace = Pace.of(@display.recording)
 pub live analysis = analyze(@display, @pace)
+pub live hidden_count = @analysis.hidden_count(@limit)
 pub live whole = Span { from: 0, to: @display.duration() }
 
 // About how long a frame usually stays on screen.
@@ -52,4 +55,13 @@ pub fn set_rate(rate: Rate) {
 
   @display.set_rate(rate)
   saved.keep_rate(rate)
+}
+
+pub fn set_limit(limit: Limit?) {
+  // The totals, the judder, the slowdowns and a download all follow from these.
+  claim @limit == limit and identical(@display, old @display)
+  claim identical(@own, old @own) and @sample == old @sample
+
+  @limit = limit
+  saved.keep_limit(limit)
 }

@@ -1,4 +1,4 @@
-// A table of the stutters in the chosen group.
+// A table of the stutters in the chosen group, less those that the limit hides.
 import fields
 import extra/data_table
 import ../rules/stutters { miss_of }
@@ -6,6 +6,7 @@ import ../rules/wording { count, exact_clock, length }
 import ../state/navigation
 import ../state/selection
 import ../state/session
+import ./limit_field { LimitField }
 
 data Row {
   at: Int,
@@ -61,11 +62,18 @@ pub view StutterList() {
         </span>
         <button class="link" on.click={selection.set_group(:all)}>"List them all"</button>
       }
+      <LimitField/>
     </header>
     <data_table.Table
       table={@table}
       label="Stutters"
-      empty="There are none at this refresh rate."
+      empty={
+        if session.hidden_count > 0 {
+          "They're all hidden."
+        } else {
+          "There are none at this refresh rate."
+        }
+      }
       style.max-height="21rem"
     >
       view cell(row, field) { <Cell row={row} field={field} longest={@longest}/> }

@@ -5,7 +5,7 @@ import ../state/session
 
 pub view Summary() {
   (display, analysis) = (session.display, session.analysis)
-  judder = analysis.judder.size
+  (judder, hidden) = (analysis.judder.size, session.hidden_count)
 
   <section aria-label="Summary">
     <hgroup>
@@ -27,6 +27,12 @@ pub view Summary() {
         "{length(display.duration())} at {rate_number(display.rate)} Hz. "
         {cadence(session.pace.overall_interval(), display.rate.interval(), analysis.runs_unevenly)}
       </p>
+      if session.limit is some(limit) and hidden > 0 {
+        <p id="hidden">
+          "{wording.count(hidden, "stutter")} under {limit} ms "
+          if hidden == 1 { "is hidden." } else { "are hidden." }
+        </p>
+      }
       if longest_of(analysis.slowdowns) is some(longest) {
         <p id="slowdowns">
           "{wording.count(analysis.slowdowns.size, "slowdown")}, "

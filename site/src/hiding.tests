@@ -1,0 +1,92 @@
+import test_tabs { BrowserTab, css, role, wait }
+import ./helpers { downloaded, open_with, two_slowdowns, with_judder }
+import ./rules/helpers as rules { long_and_short_freezes }
+
+with test_tabs
+
+const field = "Hide freezes under"
+const refusal = "Enter a whole number from 1 to 1000, or leave it blank."
+
+fn set_limit(tab: BrowserTab, typed: Str) {
+  tab.type(field, typed)
+  tab.press("enter")
+}
+
+fn listed_freezes(tab: BrowserTab) -> List<Text> { tab.texts(css("tbody .freeze")) }
+
+test "the field starts blank, and a limit that hides nothing isn't mentioned" {
+  tab = open_with(long_and_short_freezes())
+  expect tab.value(field) == ""
+  set_limit(tab, each("", "40"))
+  expect tab.texts(css("#verdict, #hidden, #listed"))
+    == ["Averages 49.4 fps, but stutters 16 times", "16 stutters"]
+}
+
+test "a limit takes the short stutters out of the list, and the summary counts them" {
+  (tab, limit) = (open_with(long_and_short_freezes()), each("41", "50", "80"))
+  set_limit(tab, limit)
+  expect tab.texts(css("#hidden, #listed"))
+    == ["5 stutters under {limit} ms are hidden.", "11 stutters"]
+  expect listed_freezes(tab) == List.filled(11, "80.0 ms")
+}
+
+test "a limit is taken on leaving the field, and not as it's typed" {
+  tab = open_with(long_and_short_freezes())
+  tab.type(field, "50")
+  expect tab.texts(css("#listed")) == ["16 stutters"]
+  tab.press("tab")
+  expect tab.texts(css("#listed")) == ["11 stutters"]
+}
+
+test "anything but a whole number from 1 to 1000 is refused, and the last limit stays" {
+  tab = open_with(long_and_short_freezes())
+  set_limit(tab, "50")
+  for typed in ["0", "1001", "-5", "33.3", "abc"] {
+    set_limit(tab, typed)
+    expect tab.texts(css("#hidden, [role='alert']"))
+      == ["5 stutters under 50 ms are hidden.", refusal]
+  }
+
+  set_limit(tab, "")
+  expect tab.texts(css("#hidden, #listed")) == ["16 stutters"] and not tab.is_visible(refusal)
+}
+
+test "the limit outlasts a change of rate and a reload, and so does clearing it" {
+  tab = open_with(long_and_short_freezes())
+  set_limit(tab, "70")
+  tab.click("60 Hz")
+  expected: List<Text> = ["5 stutters under 70 ms are hidden.", "8 stutters"]
+  expect tab.texts(css("#hidden, #listed")) == expected
+  tab.reload()
+  expect tab.value(field) == "70" and tab.texts(css("#hidden, #listed")) == expected
+  set_limit(tab, "")
+  tab.reload()
+  expect tab.value(field) == "" and tab.texts(css("#hidden, #listed")) == ["13 stutters"]
+}
+
+test "no limit changes the totals or a download" {
+  tab = open_with(long_and_short_freezes())
+  rows = downloaded(tab)
+  for limit in ["40", "41", "50", "80", "1000"] {
+    set_limit(tab, limit)
+    expect tab.texts(css("#totals dd")) == ["3,000", "3,000", "0", "38"] and downloaded(tab) == rows
+  }
+}
+
+test "hiding a stutter changes neither the judder nor the slowdowns" {
+  (text, drawing) = each((with_judder(), "#strip .judder"), (two_slowdowns(), "#strip .underline"))
+  tab = open_with(text)
+  figures = css("#judder, #slowdowns, #totals")
+  (said, drawn) = (tab.texts(figures), tab.attribute(css(drawing), "d"))
+  set_limit(tab, "1000")
+  expect tab.texts(css("#hidden")) == ["1 stutter under 1000 ms is hidden."]
+  expect tab.texts(figures) == said and tab.attribute(css(drawing), "d") == drawn
+}
+
+test "the field and its refusal fit a phone, while a row is singled out" {
+  tab = open_with(long_and_short_freezes())
+  tab.resize(340, 800)
+  tab.click("Irregular ×5")
+  set_limit(tab, "abc")
+  expect tab.is_visible(refusal) and not tab.overflows_horizontally(css("html"))
+}
