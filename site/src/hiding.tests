@@ -1,6 +1,6 @@
 import test_tabs { BrowserTab, css, role, wait }
 import ./helpers { downloaded, open_with, two_slowdowns, with_judder }
-import ./rules/helpers as rules { long_and_short_freezes }
+import ./rules/helpers as rules { long_and_short_freezes, rows_of }
 
 with test_tabs
 
@@ -25,8 +25,11 @@ test "the field starts blank, and a limit that hides nothing isn't mentioned" {
 test "a limit takes the short stutters out of the list, and the summary counts them" {
   (tab, limit) = (open_with(long_and_short_freezes()), each("41", "50", "80"))
   set_limit(tab, limit)
-  expect tab.texts(css("#hidden, #listed"))
-    == ["5 stutters under {limit} ms are hidden.", "11 stutters"]
+  expect tab.texts(css("#verdict, #hidden, #listed")) == [
+    "Averages 49.4 fps, but stutters 11 times",
+    "5 stutters under {limit} ms are hidden.",
+    "11 stutters",
+  ]
   expect listed_freezes(tab) == List.filled(11, "80.0 ms")
 }
 
@@ -89,4 +92,26 @@ test "the field and its refusal fit a phone, while a row is singled out" {
   tab.click("Irregular ×5")
   set_limit(tab, "abc")
   expect tab.is_visible(refusal) and not tab.overflows_horizontally(css("html"))
+}
+
+test "a session whose stutters are all hidden isn't called smooth" {
+  tab = open_with(long_and_short_freezes())
+  set_limit(tab, "81")
+  expect tab.texts(css("#verdict, #hidden, #listed")) == [
+    "Averages 49.4 fps, with no stutter of 81 ms or more",
+    "16 stutters under 81 ms are hidden.",
+    "0 stutters",
+  ]
+  expect tab.is_visible("They're all hidden.")
+}
+
+test "with no stutter left, the headline gives the next thing that's wrong" {
+  (text, verdict) = each(
+    (two_slowdowns(), "slows down 2 times"),
+    (with_judder(), "judders"),
+    (rows_of(2400, "5,25", [(600, 600, "100,25")]), "runs unevenly"),
+  )
+  tab = open_with(text)
+  set_limit(tab, "1000")
+  expect tab.texts(css("#verdict em")) == [verdict]
 }

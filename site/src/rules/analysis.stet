@@ -65,17 +65,22 @@ pub fn analyze(display: Display, pace: Pace) -> Analysis {
   }
 }
 
-pub type Verdict = stutters(Int) | slows_down(Int) | judders | runs_unevenly | smooth
+pub type Verdict = stutters(Int) | slows_down(Int) | judders | runs_unevenly | all_hidden | smooth
 
-// The worst that's true of a session.
-pub fn Analysis.verdict(self) -> Verdict {
+// The worst that's true of a session, going by the stutters that are left.
+pub fn Analysis.verdict(self, limit: Limit? = none) -> Verdict {
+  // No limit makes a session that stutters look smooth.
   claim (result == :smooth)
     == (@stutters.size + @slowdowns.size + @judder.size == 0 and not @runs_unevenly)
+  spec count = @left(:all, limit).size
+  claim if result is :stutters(said) { said == count and said > 0 } else { count == 0 }
 
-  if not @stutters.is_empty() { return :stutters(@stutters.size) }
+  left = @left(:all, limit).size
+  if left > 0 { return :stutters(left) }
   if not @slowdowns.is_empty() { return :slows_down(@slowdowns.size) }
   if not @judder.is_empty() { return :judders }
-  if @runs_unevenly { :runs_unevenly } else { :smooth }
+  if @runs_unevenly { return :runs_unevenly }
+  if @stutters.is_empty() { :smooth } else { :all_hidden }
 }
 
 // The position of a group's stutter with the longest freeze, or of the earliest if several tie.

@@ -153,5 +153,7 @@ test "the stutters that are left are those whose ticks add up to the limit" (
   }
 
   expect analysis.left(:all, limit) == left and analysis.hidden_count(limit) == hidden
+  expect (analysis.verdict(limit: limit) == :stutters(left.size)) == (left.size > 0)
+  expect (analysis.verdict(limit: limit) == :smooth) == (analysis.verdict() == :smooth)
   expect analysis.left(:all, none).size == analysis.stutters.size
 }

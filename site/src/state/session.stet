@@ -26,6 +26,7 @@ pub live gaps: Gaps = if (@sample, @own) is (none, some(own)) { own.gaps } else 
 pub live pace = Pace.of(@display.recording)
 pub live analysis = analyze(@display, @pace)
 pub live hidden_count = @analysis.hidden_count(@limit)
+pub live verdict = @analysis.verdict(limit: @limit)
 pub live whole = Span { from: 0, to: @display.duration() }
 
 // About how long a frame usually stays on screen.

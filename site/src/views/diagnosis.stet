@@ -42,7 +42,10 @@ pub view Diagnosis() {
 
 // What there is to say while no hitch is chosen.
 view Overview() {
-  match session.analysis.verdict() {
+  has_hidden = session.hidden_count > 0
+  no_stutter = if has_hidden { "No stutter is left" } else { "No hitch stands out as a stutter" }
+
+  match session.verdict {
     :stutters(_) => {
       <h3>"No stutter here at this rate"</h3>
       <p class="muted">"Pick one from the strip or the list, or step to the next."</p>
@@ -50,7 +53,7 @@ view Overview() {
     :slows_down(_) => {
       <h3>"It slows down"</h3>
       <p class="muted">
-        "No hitch stands out as a stutter, but the game runs well under its average pace where "
+        "{no_stutter}, but the game runs well under its average pace where "
         "the strip marks a slowdown."
         if not session.analysis.judder.is_empty() { " It also judders. Press J to see where." }
       </p>
@@ -58,15 +61,19 @@ view Overview() {
     :judders => {
       <h3>"It judders at this rate"</h3>
       <p class="muted">
-        "No hitch stands out as a stutter. Click the judder in the strip, or press J, to see one."
+        "{no_stutter}. Click the judder in the strip, or press J, to see one."
       </p>
     }
     :runs_unevenly => {
       <h3>"It runs unevenly at this rate"</h3>
       <p class="muted">
-        "No one frame is to blame. A faster game, or a refresh rate that fits its pace, would even "
-        "it out."
+        if has_hidden { "No stutter is left. " } else { "No one frame is to blame. " }
+        "A faster game, or a refresh rate that fits its pace, would even it out."
       </p>
+    }
+    :all_hidden => {
+      <h3>"Every stutter is hidden"</h3>
+      <p class="muted">"Lower the limit above the list, or clear it, to see them."</p>
     }
     :smooth => {
       <h3>"Nothing to fix"</h3>

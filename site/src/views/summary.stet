@@ -1,4 +1,5 @@
 // The verdict on the whole session, and the figures behind it.
+import ../rules/limit as limits
 import ../rules/slowdowns { longest_of }
 import ../rules/wording { exact_clock, length, rate_number }
 import ../state/session
@@ -12,11 +13,12 @@ pub view Summary() {
       <h2 id="verdict">
         if display.recording.average_fps() is some(fps) {
           "Averages {fps.to_fixed(1)} fps, "
-          match analysis.verdict() {
+          match session.verdict {
             :stutters(count) => { "but " <em>"stutters {times(count)}"</em> }
             :slows_down(count) => { "but " <em>"slows down {times(count)}"</em> }
             :judders => { "but " <em>"judders"</em> }
             :runs_unevenly => { "but " <em>"runs unevenly"</em> }
+            :all_hidden => "with no stutter of {limits.write(session.limit)} ms or more"
             :smooth => { "and " <em class="smooth">"never stutters"</em> }
           }
         } else {
