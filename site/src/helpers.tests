@@ -1,4 +1,4 @@
-import test_tabs { BrowserTab, css, open_blank_tab }
+import test_tabs { BrowserTab, css, open_blank_tab, wait }
 import ./rules/helpers { recorded, rows_of, spiked }
 import ./rules/timings
 
@@ -10,6 +10,17 @@ pub fn open_with(text: Str, rate: Int = 50) -> BrowserTab {
   tab.store(:tab, "rate", "{rate}")
   tab.visit("/")
   tab
+}
+
+pub fn point_along(tab: BrowserTab, selector: Str, share: F64) {
+  tab.point_at(css(selector), tab.bounding_box(css(selector)).width * share, 12.0)
+}
+
+pub fn click_along(tab: BrowserTab, selector: Str, share: F64) {
+  point_along(tab, selector, share)
+  tab.pointer_down()
+  tab.pointer_up()
+  wait(1s)
 }
 
 // Opens the dialog on this text, over a session of one frame.

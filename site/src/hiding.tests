@@ -1,5 +1,5 @@
 import test_tabs { BrowserTab, css, role, wait }
-import ./helpers { downloaded, open_with, two_slowdowns, with_judder }
+import ./helpers { click_along, downloaded, open_with, two_slowdowns, with_judder }
 import ./rules/helpers as rules { long_and_short_freezes, rows_of }
 
 with test_tabs
@@ -12,6 +12,7 @@ fn set_limit(tab: BrowserTab, typed: Str) {
   tab.press("enter")
 }
 
+fn position(tab: BrowserTab) -> Text { tab.texts(css("#position"))[0] }
 fn listed_freezes(tab: BrowserTab) -> List<Text> { tab.texts(css("tbody .freeze")) }
 
 test "the field starts blank, and a limit that hides nothing isn't mentioned" {
@@ -103,6 +104,8 @@ test "a session whose stutters are all hidden isn't called smooth" {
     "0 stutters",
   ]
   expect tab.is_visible("They're all hidden.")
+  expect tab.is_visible("Every stutter is hidden") and not tab.is_visible("Nothing to fix")
+  expect tab.is_disabled("Previous stutter") and tab.is_disabled("Next stutter")
 }
 
 test "with no stutter left, the headline gives the next thing that's wrong" {
@@ -114,4 +117,88 @@ test "with no stutter left, the headline gives the next thing that's wrong" {
   tab = open_with(text)
   set_limit(tab, "1000")
   expect tab.texts(css("#verdict em")) == [verdict]
+  expect tab.has_text(css(".finding"), "No stutter is left")
+}
+
+test "a chosen stutter that's left stays chosen, and is numbered and stepped among those left" {
+  tab = open_with(long_and_short_freezes())
+  expect position(tab) == "Stutter 2 of 16, at 0:05.040"
+  set_limit(tab, "50")
+  expect position(tab) == "Stutter 1 of 11, at 0:05.040" and tab.is_disabled("Previous stutter")
+  tab.click("Next stutter")
+  expect position(tab) == "Stutter 2 of 11, at 0:10.120"
+}
+
+test "hiding the chosen stutter leaves the close-up there, with none chosen and no row singled out" {
+  tab = open_with(long_and_short_freezes())
+  tab.click("Irregular ×5")
+  wait(1s)
+  expect position(tab) == "Stutter 1 of 16, at 0:02.620"
+  span = tab.texts(css("#span"))
+  set_limit(tab, "50")
+  wait(1s)
+  expect tab.texts(css("#span")) == span and tab.count(css(".dimmed, .overrun")) == 0
+  expect tab.texts(css("#position, .finding h3, #listed"))
+    == ["11 stutters", "No stutter is chosen", "11 stutters"]
+
+  // The session lasts 60.76 seconds.
+  click_along(tab, "#strip", 2.62 / 60.76)
+  expect position(tab) == "11 stutters"
+  set_limit(tab, "")
+  expect tab.texts(css("#position, #listed")) == ["16 stutters", "16 stutters"]
+  click_along(tab, "#strip", 2.62 / 60.76)
+  expect position(tab) == "Stutter 1 of 16, at 0:02.620"
+}
+
+test "a refused limit, or the same one again, leaves a row singled out" {
+  tab = open_with(long_and_short_freezes())
+  set_limit(tab, "30")
+  tab.click("Irregular ×5")
+  for typed in ["abc", "30"] {
+    set_limit(tab, typed)
+    expect tab.texts(css("#listed")) == ["5 stutters"]
+  }
+}
+
+test "a stutter that's hidden at another rate isn't chosen there, even once the limit is cleared" {
+  // The freeze of 80 ms lasts 66.7 ms at 30 Hz.
+  tab = open_with(long_and_short_freezes())
+  set_limit(tab, "70")
+  tab.click("30 Hz")
+  expect tab.count(css("#headline")) == 0
+  tab.type("Other refresh rate", "50")
+  tab.press("enter")
+  expect position(tab) == "Stutter 1 of 11, at 0:05.040"
+  tab.click("30 Hz")
+  set_limit(tab, "")
+  expect tab.count(css("#headline")) == 0
+}
+
+test "a session with no stutter left opens on its judder, and no key leads to a hidden stutter" {
+  tab = open_with(with_judder())
+  set_limit(tab, "100")
+  tab.reload()
+  for key in ["l", "n", "p"] {
+    tab.press(key)
+    expect position(tab) == "Judder at 0:01.020"
+  }
+}
+
+test "a click on a hidden stutter in the close-up zooms in on it, and chooses none" {
+  tab = open_with(long_and_short_freezes())
+  set_limit(tab, "50")
+  tab.click("Show all")
+  wait(1s)
+  click_along(tab, "#close-up", 2.62 / 60.76)
+  expect tab.texts(css("#span, .frozen, #position"))
+    == ["180.0 ms from 0:02.540", "1 repeat", "11 stutters"]
+}
+
+test "a stutter that a limit has hidden isn't chosen again at a rate where it's longer" {
+  tab = open_with(long_and_short_freezes())
+  tab.click("Next stutter")
+  tab.click("Next stutter")
+  set_limit(tab, "81")
+  tab.click("60 Hz")
+  expect tab.is_visible("0:10.133") and position(tab) == "8 stutters"
 }

@@ -1,20 +1,11 @@
 import test_tabs { BrowserTab, css, wait }
-import ./helpers { open_with, two_slowdowns, two_spikes, with_a_pattern, with_judder }
+import ./helpers {
+  click_along, open_with, point_along, two_slowdowns, two_spikes, with_a_pattern, with_judder,
+}
 import ./rules/helpers as rules { quick_spikes, rows_of, spiked }
 import ./rules/timings
 
 with test_tabs
-
-fn point_along(tab: BrowserTab, selector: Str, share: F64) {
-  tab.point_at(css(selector), tab.bounding_box(css(selector)).width * share, 12.0)
-}
-
-fn click_along(tab: BrowserTab, selector: Str, share: F64) {
-  point_along(tab, selector, share)
-  tab.pointer_down()
-  tab.pointer_up()
-  wait(1s)
-}
 
 // Where a shape begins and ends along the strip, in percent.
 fn extent(tab: BrowserTab, selector: Str) -> List<Int> {

@@ -83,17 +83,18 @@ pub fn Analysis.verdict(self, limit: Limit? = none) -> Verdict {
   if @stutters.is_empty() { :smooth } else { :all_hidden }
 }
 
-// The position of a group's stutter with the longest freeze, or of the earliest if several tie.
-pub fn Analysis.worst(self, group: Group) -> Int? {
-  claim (result is none) == @members(group).is_empty()
+// Of a group's stutters that are left, the position of the one with the longest freeze, or of the
+// earliest if several tie.
+pub fn Analysis.worst(self, group: Group, limit: Limit? = none) -> Int? {
+  claim (result is none) == @left(group, limit).is_empty()
   claim if result is some(worst) {
-    @members(group).has(worst) and every at in @members(group) {
+    @left(group, limit).has(worst) and every at in @members(group) {
       @stutters[at].freeze < @stutters[worst].freeze
         or (@stutters[at].freeze == @stutters[worst].freeze and at >= worst)
     }
   }
 
-  @members(group).max_by(at => (@stutters[at].freeze, -at))
+  @left(group, limit).max_by(at => (@stutters[at].freeze, -at))
 }
 
 // The pattern that a stutter belongs to, if there is one.
@@ -173,10 +174,17 @@ fn awaiting(among: [Hitch], frame: Int) -> Int? {
   if (try among.get(at)).held < frame { at } else { none }
 }
 
-// What a click means: of a group's hitches that are within `reach` of a time, the longest. With no
-// group singled out and no stutter near, it may be judder.
-pub fn Analysis.hitch_near(self, group: Group, rate: Rate, time: Int, reach: Int) -> Hitch? {
-  among = @members(group).flat_map(at => @stutters[at].hitches)
+// What a click means: of a group's hitches that are left and within `reach` of a time, the longest.
+// With no group singled out and no such stutter near, it may be judder.
+pub fn Analysis.hitch_near(
+  self,
+  group: Group,
+  rate: Rate,
+  time: Int,
+  reach: Int,
+  limit: Limit? = none,
+) -> Hitch? {
+  among = @left(group, limit).flat_map(at => @stutters[at].hitches)
   found = longest_near(among, rate, time, reach)
   if found is none and group == :all { longest_near(@judder, rate, time, reach) } else { found }
 }

@@ -41,7 +41,11 @@ pub fn set_rate(rate: Rate) {
 // Like a new rate, a new limit leaves the close-up where it is.
 pub fn set_limit(limit: Limit?) {
   if limit == session.limit { return }
+
+  // If either limit hides the stutter that was chosen, it mustn't come back by itself.
+  selection.forget_if_hidden()
   session.set_limit(limit)
+  selection.forget_if_hidden()
   selection.set_group(:all)
 }
 
@@ -50,7 +54,7 @@ pub fn toggle_group(group: Group) {
     selection.set_group(:all)
   } else {
     selection.set_group(group)
-    go_to(session.analysis.worst(group))
+    go_to(session.analysis.worst(group, limit: session.limit))
   }
 }
 
@@ -71,11 +75,11 @@ pub fn go_to_judder() {
 }
 
 // Goes to the hitch that was clicked in a drawing of `span`. Returns false if none is near.
-pub fn pick(group: Group, span: Span, click: PointerEvent) -> Bool {
+pub fn pick(group: Group, limit: Limit?, span: Span, click: PointerEvent) -> Bool {
   pixels = if click.touch { 14.0 } else { 5.0 }
   time = span.time_at(click.x / click.width)
   reach = span.time_at(pixels / click.width) - span.from
-  hitch = session.analysis.hitch_near(group, session.display.rate, time, reach) else return false
+  hitch = session.analysis.hitch_near(group, session.display.rate, time, reach, limit: limit) else return false
   go_to_hitch(hitch)
   true
 }

@@ -2,6 +2,7 @@
 import ../rules/analysis { Group, Owner }
 import ../rules/blame { Cause, Miss }
 import ../rules/hitches { Hitch }
+import ../rules/limit { is_hidden }
 import ../rules/peaks { spikes_of }
 import ../rules/stutters { cause_of, miss_of }
 import ./session
@@ -12,7 +13,11 @@ pub data Chosen { owner: Owner, hitch_at: Int, hitch: Hitch, miss: Miss?, cause:
 // The choice is kept as a frame, since that means the same thing at every refresh rate.
 var awaited_frame: Int? = worst_hitch().map(hitch => hitch.held + 1)
 
-pub live chosen = if @awaited_frame is some(frame) { describe(frame) } else { none }
+live awaited = if @awaited_frame is some(frame) { describe(frame) } else { none }
+live awaits_hidden =
+  @awaited?.owner is some(:stutter(at)) and is_hidden(session.analysis.stutters[at], session.limit)
+
+pub live chosen: Chosen? = if @awaits_hidden { none } else { @awaited }
 pub live stutter_at: Int? = if @chosen?.owner is some(:stutter(at)) { at } else { none }
 
 pub var group = Group.all
@@ -23,8 +28,12 @@ pub live spikes = spikes_of(session.display, session.pace, @member_hitches)
 pub fn set_group(group: Group) { @group = group }
 pub fn choose(hitch: Hitch?) { @awaited_frame = hitch.map(it => it.held + 1) }
 
+pub fn forget_if_hidden() {
+  if @awaits_hidden { @awaited_frame = none }
+}
+
 pub fn worst_hitch() -> Hitch? {
-  if session.analysis.worst(:all) is some(at) { return session.analysis.stutters[at].worst_hitch() }
+  if session.analysis.worst(:all, limit: session.limit) is some(at) { return session.analysis.stutters[at].worst_hitch() }
   session.analysis.judder.max_by(hitch => (hitch.repeats(), -hitch.held))
 }
 

@@ -47,7 +47,7 @@ pub view CloseUp() {
       on.pointerdown={if event.button == 0 { @pointers.press(event) }}
       on.pointermove={move(event)}
       on.pointerleave={@pointer = none}
-      on.pointerup={if @pointers.lift(event) { _ = navigation.pick(:all, camera.shown, event) }}
+      on.pointerup={if @pointers.lift(event) { pick(event) }}
       on.pointercancel={@pointers.cancel(event)}
       on.wheel={turn_wheel(event)}
     >
@@ -66,6 +66,9 @@ pub view CloseUp() {
     <Readout pointed_at={@pointed_at} shows_frames={@shows_frames}/>
   </section>
 }
+
+// The close-up draws hidden stutters too. So a click zooms in on one, though it can't be chosen.
+fn pick(event: PointerEvent) { _ = navigation.pick(:all, none, camera.shown, event) }
 
 // The wheel zooms, and a sideways swipe on a trackpad pans.
 fn turn_wheel(event: PointerEvent) {

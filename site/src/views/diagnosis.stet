@@ -9,14 +9,17 @@ import ../state/selection { Chosen }
 import ../state/session
 
 pub view Diagnosis() {
-  total = session.analysis.stutters.size
+  live left = session.analysis.left(:all, session.limit)
+
+  total = @left.size
 
   <section class="panel" aria-label="Diagnosis">
     <header>
       <span id="position" class="muted">
         if selection.stutter_at is some(at) {
           start = session.analysis.stutters[at].start
-          "Stutter {(at + 1).with_commas()} of {total.with_commas()}, at {exact_clock(start)}"
+          number = @left.partition_point(other => other <= at)
+          "Stutter {number.with_commas()} of {total.with_commas()}, at {exact_clock(start)}"
         } else if selection.chosen is some(chosen) {
           "Judder at {exact_clock(session.display.rate.time_of(chosen.hitch.first_bad_tick()))}"
         } else {
@@ -47,7 +50,7 @@ view Overview() {
 
   match session.verdict {
     :stutters(_) => {
-      <h3>"No stutter here at this rate"</h3>
+      <h3>if has_hidden { "No stutter is chosen" } else { "No stutter here at this rate" }</h3>
       <p class="muted">"Pick one from the strip or the list, or step to the next."</p>
     }
     :slows_down(_) => {

@@ -54,7 +54,7 @@ view Row(group: Group, columns: Size) {
     <svg
       height="24"
       aria-hidden="true"
-      on.pointerup={if event.button == 0 { _ = navigation.pick(group, session.whole, event) }}
+      on.pointerup={if event.button == 0 { _ = navigation.pick(group, session.limit, session.whole, event) }}
     >
       <Spikes spikes={@spikes} span={session.whole} columns={columns} plot={marks}/>
     </svg>

@@ -39,7 +39,7 @@ view Chart(width: F64, columns: Size) {
   }
 
   fn lift(event: PointerEvent) {
-    if @pointers.lift(event) and not navigation.pick(selection.group, session.whole, event) {
+    if @pointers.lift(event) and not navigation.pick(selection.group, session.limit, session.whole, event) {
       camera.center_on(time_under(event))
     }
   }
