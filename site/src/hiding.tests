@@ -1,6 +1,7 @@
 import test_tabs { BrowserTab, css, role, wait }
 import ./helpers { click_along, downloaded, open_with, two_slowdowns, with_judder }
-import ./rules/helpers as rules { long_and_short_freezes, rows_of }
+import ./rules/helpers as rules { long_and_short_freezes, rows_of, spiked }
+import ./rules/timings
 
 with test_tabs
 
@@ -32,6 +33,7 @@ test "a limit takes the short stutters out of the list, and the summary counts t
     "11 stutters",
   ]
   expect listed_freezes(tab) == List.filled(11, "80.0 ms")
+  expect tab.texts(css(".group")) == ["Late start: Every 5.1 s ×11"]
 }
 
 test "a limit is taken on leaving the field, and not as it's typed" {
@@ -201,4 +203,91 @@ test "a stutter that a limit has hidden isn't chosen again at a rate where it's 
   set_limit(tab, "81")
   tab.click("60 Hz")
   expect tab.is_visible("0:10.133") and position(tab) == "8 stutters"
+}
+
+// How many separate bars a chart draws for late starts.
+fn late_starts_in(tab: BrowserTab, chart: Str) -> Int {
+  path = tab.attribute(css("{chart} path.cause-late_start"), "d") else ""
+  path.bytes.count(byte => byte == 'M')
+}
+
+test "the strip draws a hidden stutter like ordinary frames, and the close-up as before" {
+  tab = open_with(long_and_short_freezes())
+  tab.click("Show all")
+  wait(1s)
+  frames = tab.attribute(css("#strip .steady"), "d")
+  expect late_starts_in(tab, "#strip") == 16 and late_starts_in(tab, "#close-up") == 16
+  set_limit(tab, "50")
+  expect late_starts_in(tab, "#strip") == 11 and late_starts_in(tab, "#close-up") == 16
+  expect tab.attribute(css("#strip .steady"), "d") == frames
+}
+
+test "a pattern is found among all the stutters, and its row marks those that are left" {
+  tab = open_with(long_and_short_freezes())
+  set_limit(tab, "70")
+  tab.click("60 Hz")
+  expect tab.texts(css("#verdict, .group"))
+    == ["Averages 49.4 fps, but stutters 8 times", "Late start: Every 5.1 s ×8 of 11"]
+  expect late_starts_in(tab, ".group") == 8
+
+  // The third of the pattern's stutters is hidden.
+  click_along(tab, ".group > svg", 15.2 / 60.76)
+  expect position(tab) == "Stutter 1 of 8, at 0:05.050"
+  tab.click("Late start: Every 5.1 s ×8 of 11")
+  expect listed_freezes(tab) == List.filled(8, "83.3 ms")
+}
+
+test "bunching is hidden by its freeze, like any other cause" {
+  rows = rows_of(1000, "10,2,3", [(201, 202, "1,2,3"), (600, 600, "70,2,3")])
+  tab = open_with("FrameTime,cpu,gpu\n{rows}")
+  set_limit(tab, "20")
+  expect tab.texts(css("#verdict em, #hidden, tbody button, tbody .dotted, tbody .freeze"))
+    == ["stutters 2 times", "0:06.000", "Late start", "80.0 ms", "0:02.020", "Bunching", "20.0 ms"]
+  set_limit(tab, "21")
+  expect tab.texts(css("#verdict, #hidden, .group")) == [
+    "Averages 99.6 fps, but stutters once",
+    "1 stutter under 21 ms is hidden.",
+    "Irregular ×1 of 2",
+  ]
+}
+
+test "a pattern with no stutter left gives up its place among the first four" {
+  // Each spell has six spikes, which come 0.5 s apart in the first and 0.9 s apart in the last.
+  // Those of the first freeze for 40 ms, and the others for 60.
+  spells = List.filled_by(5, spell => {
+    cpu = if spell == 0 { 20 } else { 40 }
+    List.filled_by(6, at => (10 + spell * 700 + at * (25 + 5 * spell), cpu, 7))
+  })
+
+  tab = open_with(timings.write(spiked(3100, spells.flat_map(spikes => spikes))))
+  expect tab.is_visible("Show all 5 patterns")
+  set_limit(tab, "50")
+  expect tab.texts(css(".group, .group ~ button"))
+    == [600, 700, 800, 900].map(ms => "Processor: Every {ms}.0 ms ×6")
+}
+
+test "the limit outlasts a change of session, and leaves 20 of the racer's stutters at 120 Hz" {
+  set_time_limit(120s)
+  tab = open_with(long_and_short_freezes())
+  set_limit(tab, "30")
+  tab.click("120 Hz")
+  tab.type("Session", "Racer with a drifting limiter")
+  expect tab.texts(css("#verdict, #hidden, .group")) == [
+    "Averages 59.9 fps, but stutters 20 times",
+    "432 stutters under 30 ms are hidden.",
+    "Irregular ×20 of 21",
+  ]
+}
+
+test "a row's long count doesn't run under its marks" {
+  set_time_limit(120s)
+  spikes = List.filled_by(
+    1100,
+    at => (10 + 10 * at, 10 + 10 * at, if at % 2 == 0 { "58,7" } else { "62,7" }),
+  )
+  tab = open_with(rows_of(11_100, "5,7", spikes), rate: 240)
+  tab.resize(1300, 800)
+  set_limit(tab, "60")
+  (count, marks) = (tab.bounding_box(css(".group .muted")), tab.bounding_box(css(".group > svg")))
+  expect tab.has_text(css(".group"), "of 1,100") and count.x + count.width < marks.x
 }

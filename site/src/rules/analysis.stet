@@ -151,6 +151,16 @@ pub fn Analysis.hidden_count(self, limit: Limit?) -> Int {
   @members(:all).count(at => is_hidden(@stutters[at], limit))
 }
 
+// The positions of the patterns that have a stutter left.
+pub fn Analysis.patterns_left(self, limit: Limit?) -> List<Int> {
+  claim is_ascending(result)
+  claim every at: Int {
+    result.has(at) == (0 <= at < @patterns.size and @left(:pattern(at), limit).size > 0)
+  }
+
+  List.filled_by(@patterns.size, at => Int(at)).filter(at => @left(:pattern(at), limit).size > 0)
+}
+
 // What a hitch belongs to: the stutter at some position, or the session's judder.
 pub type Owner = stutter(Int) | judder
 

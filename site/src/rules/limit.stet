@@ -6,7 +6,10 @@ import ./stutters { Stutter }
 pub type Limit = Int where 1 <= it <= 1000
 
 pub fn parse(text: Str) -> Limit? { Limit.of(try text.trim().bytes.parse_digits(10)) }
-pub fn write(limit: Limit?) -> Text { if limit is some(ms) { "{ms}" } else { "" } }
+
+pub fn write(limit: Limit?) -> Text {
+  if limit is some(ms) { "{ms}" } else { "" }
+}
 
 pub fn is_hidden(stutter: Stutter, limit: Limit?) -> Bool {
   limit is some(shortest) and stutter.freeze < shortest * millisecond

@@ -79,7 +79,8 @@ pub fn pick(group: Group, limit: Limit?, span: Span, click: PointerEvent) -> Boo
   pixels = if click.touch { 14.0 } else { 5.0 }
   time = span.time_at(click.x / click.width)
   reach = span.time_at(pixels / click.width) - span.from
-  hitch = session.analysis.hitch_near(group, session.display.rate, time, reach, limit: limit) else return false
+  hitch = session.analysis.hitch_near(group, session.display.rate, time, reach, limit: limit)
+    else return false
   go_to_hitch(hitch)
   true
 }

@@ -3,7 +3,7 @@ import ../rules/analysis { Group, Owner }
 import ../rules/blame { Cause, Miss }
 import ../rules/hitches { Hitch }
 import ../rules/limit { is_hidden }
-import ../rules/peaks { spikes_of }
+import ../rules/peaks { Spike, spikes_of }
 import ../rules/stutters { cause_of, miss_of }
 import ./session
 
@@ -14,6 +14,7 @@ pub data Chosen { owner: Owner, hitch_at: Int, hitch: Hitch, miss: Miss?, cause:
 var awaited_frame: Int? = worst_hitch().map(hitch => hitch.held + 1)
 
 live awaited = if @awaited_frame is some(frame) { describe(frame) } else { none }
+
 live awaits_hidden =
   @awaited?.owner is some(:stutter(at)) and is_hidden(session.analysis.stutters[at], session.limit)
 
@@ -22,8 +23,10 @@ pub live stutter_at: Int? = if @chosen?.owner is some(:stutter(at)) { at } else 
 
 pub var group = Group.all
 pub live members = session.analysis.left(@group, session.limit)
-live member_hitches = session.analysis.members(@group).flat_map(at => session.analysis.stutters[at].hitches)
-pub live spikes = spikes_of(session.display, session.pace, @member_hitches)
+
+// The strip marks only the stutters that are left, and the close-up marks the hidden ones too.
+pub live spikes_left = spikes_in(@members)
+pub live spikes = spikes_in(session.analysis.members(@group))
 
 pub fn set_group(group: Group) { @group = group }
 pub fn choose(hitch: Hitch?) { @awaited_frame = hitch.map(it => it.held + 1) }
@@ -33,8 +36,16 @@ pub fn forget_if_hidden() {
 }
 
 pub fn worst_hitch() -> Hitch? {
-  if session.analysis.worst(:all, limit: session.limit) is some(at) { return session.analysis.stutters[at].worst_hitch() }
+  if session.analysis.worst(:all, limit: session.limit) is some(at) {
+    return session.analysis.stutters[at].worst_hitch()
+  }
+
   session.analysis.judder.max_by(hitch => (hitch.repeats(), -hitch.held))
+}
+
+fn spikes_in(stutters: [Int]) -> List<Spike> {
+  hitches = stutters.flat_map(at => session.analysis.stutters[at].hitches)
+  spikes_of(session.display, session.pace, hitches)
 }
 
 fn describe(frame: Int) -> Chosen? {

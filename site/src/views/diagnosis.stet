@@ -50,7 +50,9 @@ view Overview() {
 
   match session.verdict {
     :stutters(_) => {
-      <h3>if has_hidden { "No stutter is chosen" } else { "No stutter here at this rate" }</h3>
+      <h3>
+        if has_hidden { "No stutter is chosen" } else { "No stutter here at this rate" }
+      </h3>
       <p class="muted">"Pick one from the strip or the list, or step to the next."</p>
     }
     :slows_down(_) => {
@@ -63,9 +65,7 @@ view Overview() {
     }
     :judders => {
       <h3>"It judders at this rate"</h3>
-      <p class="muted">
-        "{no_stutter}. Click the judder in the strip, or press J, to see one."
-      </p>
+      <p class="muted">"{no_stutter}. Click the judder in the strip, or press J, to see one."</p>
     }
     :runs_unevenly => {
       <h3>"It runs unevenly at this rate"</h3>

@@ -4,6 +4,8 @@ svg { cursor: pointer }
 
 .group button {
   display: flex;
+  flex-wrap: wrap;
+  row-gap: 0;
   align-items: center;
   justify-content: space-between;
   margin-inline: -0.4rem;

@@ -1,4 +1,5 @@
-// A row of marks for each pattern, and one for the stutters that follow none.
+// A row of marks for each pattern, and one for the stutters that follow none. Each marks only the
+// stutters that are left.
 import ../rules/analysis { Group }
 import ../rules/peaks { spikes_of }
 import ../rules/wording { length }
@@ -14,10 +15,11 @@ const marks = Plot { floor: 18.0, height: 12.0, top: 1 }
 
 pub view PatternRows(columns: Size) {
   var shows_all = false
+  live patterns = session.analysis.patterns_left(session.limit)
 
-  count = session.analysis.patterns.size
+  count = @patterns.size
 
-  for at in 0..(if @shows_all { count } else { min(count, rows_at_first) }) {
+  for at in @patterns[..(if @shows_all { count } else { min(count, rows_at_first) })] {
     <Row group={:pattern(at)} columns={columns}/>
   }
   <Row group={:irregular} columns={columns}/>
@@ -29,8 +31,9 @@ pub view PatternRows(columns: Size) {
 }
 
 view Row(group: Group, columns: Size) {
-  live members =
-    session.analysis.members(group).map(at => session.analysis.stutters[at].worst_hitch())
+  live total = session.analysis.members(group).size
+  live left = session.analysis.left(group, session.limit)
+  live members = @left.map(at => session.analysis.stutters[at].worst_hitch())
   live spikes = spikes_of(session.display, session.pace, @members)
 
   if @members.is_empty() { return }
@@ -49,12 +52,20 @@ view Row(group: Group, columns: Size) {
       } else {
         <span class="dotted">"Irregular"</span>
       }
-      " " <span class="muted">"×{@members.size.with_commas()}"</span>
+      " "
+      <span class="muted">
+        "×{@members.size.with_commas()}"
+        if @members.size < @total { " of {@total.with_commas()}" }
+      </span>
     </button>
     <svg
       height="24"
       aria-hidden="true"
-      on.pointerup={if event.button == 0 { _ = navigation.pick(group, session.limit, session.whole, event) }}
+      on.pointerup={
+        if event.button == 0 {
+          _ = navigation.pick(group, session.limit, session.whole, event)
+        }
+      }
     >
       <Spikes spikes={@spikes} span={session.whole} columns={columns} plot={marks}/>
     </svg>

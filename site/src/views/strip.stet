@@ -39,7 +39,8 @@ view Chart(width: F64, columns: Size) {
   }
 
   fn lift(event: PointerEvent) {
-    if @pointers.lift(event) and not navigation.pick(selection.group, session.limit, session.whole, event) {
+    if @pointers.lift(event)
+        and not navigation.pick(selection.group, session.limit, session.whole, event) {
       camera.center_on(time_under(event))
     }
   }
@@ -59,7 +60,7 @@ view Chart(width: F64, columns: Size) {
     <Slowdowns columns={columns} floor={@plot.floor}/>
     <Bars class="steady" bars={@bars} plot={@plot}/>
     <Bars class="judder" bars={@judder} plot={@plot}/>
-    <Spikes spikes={selection.spikes} span={session.whole} columns={columns} plot={@plot}/>
+    <Spikes spikes={selection.spikes_left} span={session.whole} columns={columns} plot={@plot}/>
     <Scale plot={@plot}/>
     <Axis span={session.whole} width={width} y={109.0}/>
     <Lens width={width} height={@plot.floor}/>
