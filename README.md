@@ -109,7 +109,9 @@ What's proved is for calls that return. That the page doesn't panic, even on tim
 | **Every hitch is in exactly one stutter or is judder, and a spike is never judder.** So dividing a stutter loses no hitch, and counts none twice. Judder is only ever in a rough stretch. Stutters are in order, and begin and end just as described above, so **no hitch in a rough stretch keeps a stutter going unless it's a spike.** | This row and the last are proved of the analysis that the page shows. Adding up a stutter's repeats and skips is tested, and so is finding the hitch for a click or a frame. |
 | **The usual times come from the frames described above.** However far out a quarter of those frames are, they can't drag a usual time past the others. | That the page measures them from the timings that are open is tested, and so is that a lasting drop in pace makes no hitch. |
 | **Every slowdown is reported once and in order, and nothing else is,** each with the start, end and count of intervals described above. They're found without the refresh rate, so **they're the same at every rate.** The one that's picked as the longest is, and the earliest wins a tie. | Working out a slowdown's frame rate, and what the summary and the strip show, are tested. |
-| **A session that slows down or runs unevenly never gets a clean verdict,** and nor does one with a stutter or judder. Any other session does. | That "never stutters" and "Nothing to fix" are only shown for a clean verdict is tested. So are the order of the other verdicts, and the whole session's usual interval, which decides whether it runs unevenly. |
+| **A session that slows down or runs unevenly never gets a clean verdict,** and nor does one with judder or a stutter, even a hidden one. Any other session does. | That "never stutters" and "Nothing to fix" are only shown for a clean verdict is tested. So are the order of the other verdicts, and the whole session's usual interval, which decides whether it runs unevenly. |
+| **Every stutter is either left or counted as hidden, and never both.** It's hidden just when its exact freeze is under the limit, so no late hitch that froze for as long as the limit is ever hidden. The verdict counts those that are left, and a pattern keeps its row just when it has one left. | Reading the field is tested. So is that the list, the strip, the steps and the diagnosis go by the stutters that are left. |
+| **Setting a limit alters neither the timings nor the rate.** That's proved of the function through which the page sets it. The totals, the judder and the slowdowns are worked out without the limit. | That the page shows the same totals, judder and slowdowns at any limit, and gives the same download, is tested. |
 | **A stutter has its worst hitch's cause and freeze.** No late hitch in it froze for longer, and it's put down to bunching just when none was late. | |
 | **The deadlines are as described above,** and are those of the first frame that missed its tick. The shares of blame are never negative, and add up to exactly how late it was. The cause that's named has the largest. A processor that was ready before graphics could take the frame gets no blame. | That the page shows the chosen hitch's figures is tested. |
 | **A pattern has five or more stutters, in order and all of its cause, and no stutter is in two.** "Irregular" has just the stutters that are in none. | Finding no patterns would keep this rule. That beats are found, with the right periods, and that chance seldom makes one, is tested. |

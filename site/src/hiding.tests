@@ -291,3 +291,9 @@ test "a row's long count doesn't run under its marks" {
   (count, marks) = (tab.bounding_box(css(".group .muted")), tab.bounding_box(css(".group > svg")))
   expect tab.has_text(css(".group"), "of 1,100") and count.x + count.width < marks.x
 }
+
+test "the help explains the field" {
+  tab = open_with(with_judder())
+  tab.press("?")
+  expect tab.has_text(role(:dialog, "How it works"), "Hide freezes under, above the list, takes")
+}

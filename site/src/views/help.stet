@@ -56,9 +56,11 @@ pub view Help() {
       "so that some frames stay twice as long as others. That alone makes no hitch."
     </p>
     <p>
-      "The " <b>"verdict"</b> " gives the first of these that's true: the session stutters, slows "
-      "down, judders or runs unevenly. Only if none is true does it say “never stutters”."
+      "The " <b>"verdict"</b> " gives the first of these that's true: the session has stutters "
+      "left, slows down, judders, runs unevenly or has hidden stutters. Only if none is true does "
+      "it say “never stutters”."
     </p>
+    <HidingShortStutters/>
     <h3>"Causes"</h3>
     <dl class="causes">
       for cause in Cause.all {
@@ -70,6 +72,21 @@ pub view Help() {
     <shortcuts.Sheet commands={commands.all}/>
     <OpeningACapture/>
   </dialog.Sheet>
+}
+
+view HidingShortStutters() {
+  <h3>"Hiding short stutters"</h3>
+  <p>
+    <b>"Hide freezes under"</b> ", above the list, takes a whole number of ms from 1 to 1000. A "
+    "stutter is hidden if its longest freeze, before it's rounded, is under that limit, whatever "
+    "its cause. Blank hides nothing. The limit outlasts a change of rate or session, and a reload."
+  </p>
+  <p>
+    "The verdict, the strip, the diagnosis and the list go by the stutters that are left, and the "
+    "summary counts the hidden ones. Patterns are still found among them all, so a row may count "
+    "“×8 of 11”. The close-up's frames, the totals, the judder, the slowdowns and a download stay "
+    "the same."
+  </p>
 }
 
 view OpeningACapture() {
