@@ -6,7 +6,7 @@ import ./rules/timings
 with test_tabs
 
 const field = "Hide freezes under"
-const refusal = "Enter a whole number from 1 to 1000, or leave it blank."
+const refusal = "Enter a whole number from 1 to 1000."
 
 fn set_limit(tab: BrowserTab, typed: Str) {
   tab.type(field, typed)
@@ -95,6 +95,14 @@ test "the field and its refusal fit a phone, while a row is singled out" {
   tab.click("Irregular ×5")
   set_limit(tab, "abc")
   expect tab.is_visible(refusal) and not tab.overflows_horizontally(css("html"))
+  expect tab.bounding_box(role(:alert)).x >= 0.0
+}
+
+test "a refusal doesn't move the row whose click took the focus from the field" {
+  tab = open_with(long_and_short_freezes())
+  tab.type(field, "-1")
+  tab.click("0:10.120")
+  expect tab.is_visible(refusal) and position(tab) == "Stutter 4 of 16, at 0:10.120"
 }
 
 test "a session whose stutters are all hidden isn't called smooth" {

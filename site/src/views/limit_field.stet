@@ -25,10 +25,8 @@ pub view LimitField() {
       on.change={choose_typed()}
     />
     <span id="limit-unit" class="muted">"ms"</span>
+    if @is_refused {
+      <small class="danger" role="alert">"Enter a whole number from 1 to 1000."</small>
+    }
   </div>
-  if @is_refused {
-    <small class="danger" role="alert">
-      "Enter a whole number from 1 to 1000, or leave it blank."
-    </small>
-  }
 }
