@@ -141,7 +141,12 @@ pub fn Analysis.left(self, group: Group, limit: Limit?) -> List<Int> {
         and (if limit is some(ms) { @stutters[stutter].freeze >= ms * 1000 }))
   }
 
-  @members(group).filter(at => not is_hidden(@stutters[at], limit))
+  @left_among(@members(group), limit)
+}
+
+// The same, for a caller that has already found the group's members.
+pub fn Analysis.left_among(self, members: [Int], limit: Limit?) -> List<Int> {
+  members.filter(at => not is_hidden(@stutters[at], limit))
 }
 
 pub fn Analysis.hidden_count(self, limit: Limit?) -> Int {
@@ -158,7 +163,9 @@ pub fn Analysis.patterns_left(self, limit: Limit?) -> List<Int> {
     result.has(at) == (0 <= at < @patterns.size and @left(:pattern(at), limit).size > 0)
   }
 
-  List.filled_by(@patterns.size, at => Int(at)).filter(at => @left(:pattern(at), limit).size > 0)
+  List
+    .filled_by(@patterns.size, at => Int(at))
+    .filter(at => @left_among(@patterns[at].members, limit).size > 0)
 }
 
 // What a hitch belongs to: the stutter at some position, or the session's judder.

@@ -31,8 +31,8 @@ pub view PatternRows(columns: Size) {
 }
 
 view Row(group: Group, columns: Size) {
-  live total = session.analysis.members(group).size
-  live left = session.analysis.left(group, session.limit)
+  live all = session.analysis.members(group)
+  live left = session.analysis.left_among(@all, session.limit)
   live members = @left.map(at => session.analysis.stutters[at].worst_hitch())
   live spikes = spikes_of(session.display, session.pace, @members)
 
@@ -55,7 +55,7 @@ view Row(group: Group, columns: Size) {
       " "
       <span class="muted">
         "×{@members.size.with_commas()}"
-        if @members.size < @total { " of {@total.with_commas()}" }
+        if @members.size < @all.size { " of {@all.size.with_commas()}" }
       </span>
     </button>
     <svg
