@@ -110,7 +110,7 @@ What's proved is for calls that return. That the page doesn't panic, even on tim
 | **The usual times come from the frames described above.** However far out a quarter of those frames are, they can't drag a usual time past the others. | That the page measures them from the timings that are open is tested, and so is that a lasting drop in pace makes no hitch. |
 | **Every slowdown is reported once and in order, and nothing else is,** each with the start, end and count of intervals described above. They're found without the refresh rate, so **they're the same at every rate.** The one that's picked as the longest is, and the earliest wins a tie. | Working out a slowdown's frame rate, and what the summary and the strip show, are tested. |
 | **A session that slows down or runs unevenly never gets a clean verdict,** and nor does one with judder or a stutter, even a hidden one. Any other session does. | That "never stutters" and "Nothing to fix" are only shown for a clean verdict is tested. So are the order of the other verdicts, and the whole session's usual interval, which decides whether it runs unevenly. |
-| **Every stutter is either left or counted as hidden, and never both.** It's hidden just when its exact freeze is under the limit, so no late hitch that froze for as long as the limit is ever hidden. The verdict counts those that are left, and a pattern keeps its row just when it has one left. | Reading the field is tested. So is that the list, the strip, the steps and the diagnosis go by the stutters that are left. |
+| **Every stutter is either left or counted as hidden, and never both.** It's hidden just when its exact freeze is under the limit, so no late hitch that froze for as long as the limit is ever hidden. The verdict counts those that are left, and a pattern keeps its row just when it has one left. | Reading the field is tested. So is that the list, the strip and its rows, the steps and the diagnosis go by the stutters that are left. |
 | **Setting a limit alters neither the timings nor the rate.** That's proved of the function through which the page sets it. The totals, the judder and the slowdowns are worked out without the limit. | That the page shows the same totals, judder and slowdowns at any limit, and gives the same download, is tested. |
 | **A stutter has its worst hitch's cause and freeze.** No late hitch in it froze for longer, and it's put down to bunching just when none was late. | |
 | **The deadlines are as described above,** and are those of the first frame that missed its tick. The shares of blame are never negative, and add up to exactly how late it was. The cause that's named has the largest. A processor that was ready before graphics could take the frame gets no blame. | That the page shows the chosen hitch's figures is tested. |
@@ -126,6 +126,7 @@ All that the page draws and does is only tested, such as telling you whether it 
 - **Milliseconds are rounded as floats,** so that earlier timings keep their frames. Half a microsecond may go either way, and so may a little more or less in a start that's counted from 1970. The other units are rounded exactly, with halves going up.
 - **The very start of a session isn't judged.** Frames that are skipped before any is shown make no hitch, and nor does the wait between the only two frames of a session, which is its usual pace.
 - **Slips over a second apart are separate stutters,** however small and regular they are.
+- **A new limit can move the page,** as the summary gains a line or a row goes. So if you leave the field by clicking a button, that click may miss. Pressing Enter first avoids it.
 - **Periods are a best guess,** as described under patterns.
 - **A drop in pace raises the average that it's judged by.** So one from 50 to 17 fps isn't a slowdown if it takes half of the session's frames or more.
 - **"Runs unevenly" goes by the whole session.** So an uneven part of an otherwise even session may not be mentioned.
