@@ -95,28 +95,32 @@ A stutter is hidden if its longest freeze, the one in the list but before it's r
 
 ## Its rules
 
-What's proved is for calls that return. That the page doesn't panic, even on timings that take no time or all day, is only tested.
+The proofs are about what the page works out, and three gaps apply to them all.
+
+- **They take the timings as they were read.** Finding the table, its separator, its columns and their units, and reading a time from a cell, are only tested.
+- **They use the definitions in "How it decides".** A session can feel rough and still have no hitch or slowdown by those. For example, a minute at 40 fps amid five at 60 gets a clean verdict.
+- **They don't cover drawing or crashes.** What the page shows and does is only tested, and so is that it doesn't panic.
 
 | Proved | Where the proof stops |
 |-|-|
-| **Each tick from the first finished frame on shows exactly one frame, and never an unfinished one.** It's the newest that has finished. | Drawing it is tested. |
-| **Shown and skipped frames add up to the frames recorded.** A frame counts as skipped just when a newer one finished by its first tick. If timings are accepted, each row that's kept becomes one frame with that row's times, placed by its start or by the frame time before it, and they end within 24 hours. | Reading times from cells, which timings are accepted, placing frames with neither kind of column, and writing timings back are tested. |
-| **In timings that open, every line that isn't blank is the header, part of one frame's row, or counted as left out,** and only one of those. | Finding where the table and each row begin and end is tested, and so is which count a line goes in, and what the preview says. |
-| **No time is read from another program's row,** and none of the picked program's rows is left out. With several programs, nothing opens until one that's there is picked. | Telling whose a row is, is tested. So is the whole rule, that another program's times never change the frames or get them refused, with stray quotes and separators in those times. |
+| **Each tick from the first finished frame on shows exactly one frame, and never an unfinished one.** It's the newest that has finished. | |
+| **Shown and skipped frames add up to the frames recorded.** A frame counts as skipped just when a newer one finished by its first tick. If timings are accepted, each row that's kept becomes one frame with that row's times, placed by its start or by the frame time before it, and they end within 24 hours. | Which timings are accepted is tested. So are placing frames with neither kind of column, and writing timings for a download or a reload. |
+| **In timings that open, every line that isn't blank is the header, part of one frame's row, or counted as left out,** and only one of those. | Where the table and each row end is tested, and so is which count a line goes in. |
+| **No time is read from another program's row,** and none of the picked program's rows is left out. With several programs, nothing opens until one that's there is picked. | Finding the programs, and which one each row belongs to, is only tested. So is that a mistake in another program's times, such as a stray quote, never changes your frames or gets them refused. |
 | **A missing time is the nearest earlier one in its column, or else the nearest later.** No other time is changed, and a column is filled in just when at most a tenth of it is missing. | Which cells count as missing is tested, and so is the count that's shown, downloaded and reloaded. |
-| **Changing the refresh rate never alters the recorded timings.** That's proved of the function through which the page changes it. The compiler also checks that only the list of sessions and the paste dialog can call the functions that open or save timings. | That nothing else in state/session.stet alters them is tested, by downloading them after each kind of control, and by a `tested claim` there. |
-| **Every hitch on screen is reported once, and nothing else is,** each with the right due tick, and as a spike just when its times make it one. A frame that repeats until it has stayed for twice the usual interval that its hold is judged by is always reported. | That a slow stretch can't hide a four-frame freeze that's 24 frames away is tested. Frames that are skipped before any has been shown count in the totals, but make no hitch. |
-| **Every hitch is in exactly one stutter or is judder, and a spike is never judder.** So dividing a stutter loses no hitch, and counts none twice. Judder is only ever in a rough stretch. Stutters are in order, and begin and end just as described above, so **no hitch in a rough stretch keeps a stutter going unless it's a spike.** | This row and the last are proved of the analysis that the page shows. Adding up a stutter's repeats and skips is tested, and so is finding the hitch for a click or a frame. |
-| **The usual times come from the frames described above.** However far out a quarter of those frames are, they can't drag a usual time past the others. | That the page measures them from the timings that are open is tested, and so is that a lasting drop in pace makes no hitch. |
-| **Every slowdown is reported once and in order, and nothing else is,** each with the start, end and count of intervals described above. They're found without the refresh rate, so **they're the same at every rate.** The one that's picked as the longest is, and the earliest wins a tie. | Working out a slowdown's frame rate, and what the summary and the strip show, are tested. |
-| **A session that slows down or runs unevenly never gets a clean verdict,** and nor does one with judder or a stutter, even a hidden one. Any other session does. | That "never stutters" and "Nothing to fix" are only shown for a clean verdict is tested. So are the order of the other verdicts, and the whole session's usual interval, which decides whether it runs unevenly. |
+| **Changing the refresh rate never alters the recorded timings.** That's proved of the function through which the page changes it. The compiler also checks that only the list of sessions and the paste dialog can call the functions that open or save timings. | That no other control alters them is tested, by downloading them after each kind. |
+| **Every hitch on screen is reported once, and nothing else is,** with the tick at which its frame was due, and whether it's a spike. A frame that repeats is always reported if it stays for twice the usual interval that sets its deadline. | That a slow stretch can't hide a four-frame freeze that's 24 frames away is tested. Frames that are skipped before any has been shown count in the totals, but make no hitch. |
+| **Every hitch is in exactly one stutter or is judder, and a spike is never judder.** So dividing a stutter loses no hitch, and counts none twice. Judder is only ever in a rough stretch. Stutters are in order, and begin and end just as described above, so **no hitch in a rough stretch keeps a stutter going unless it's a spike.** | Adding up a stutter's repeats and skips is tested, and so is finding the hitch for a click or a frame. |
+| **The usual times are measured as described above.** A few extreme frames, up to a quarter of those measured, can't pull a usual time outside the range of the rest. | That the page measures them from the timings that are open is tested, and so is that a lasting drop in pace makes no hitch. |
+| **Every slowdown is reported once and in order, and nothing else is,** each with the start, end and count of intervals described above. They're found without the refresh rate, so **they're the same at every rate.** Picking the longest, or the earliest of those that tie, is proved too. | Working out a slowdown's frame rate is tested. |
+| **A session gets a clean verdict just when it has no stutter, judder or slowdown, and doesn't run unevenly.** A hidden stutter still counts. | That "never stutters" and "Nothing to fix" are only shown for a clean verdict is tested. So are the order of the other verdicts, and the whole session's usual interval, which decides whether it runs unevenly. |
 | **Every stutter is either left or counted as hidden, and never both.** It's hidden just when its exact freeze is under the limit, so no late hitch that froze for as long as the limit is ever hidden. The verdict counts those that are left, and a pattern keeps its row just when it has one left. | Reading the field is tested. So is that the list, the strip and its rows, the steps and the diagnosis go by the stutters that are left. |
 | **Setting a limit alters neither the timings nor the rate.** That's proved of the function through which the page sets it. The totals, the judder and the slowdowns are worked out without the limit. | That the page shows the same totals, judder and slowdowns at any limit, and gives the same download, is tested. |
 | **A stutter has its worst hitch's cause and freeze.** No late hitch in it froze for longer, and it's put down to bunching just when none was late. | |
-| **The deadlines are as described above,** and are those of the first frame that missed its tick. The shares of blame are never negative, and add up to exactly how late it was. The cause that's named has the largest. A processor that was ready before graphics could take the frame gets no blame. | That the page shows the chosen hitch's figures is tested. |
+| **The deadlines are as described above,** and are those of the first frame that missed its tick. The shares of blame are never negative, and add up to exactly how late it was. The cause that's named has the largest share. A processor that was ready before graphics could take the frame gets no blame. | That the page shows the chosen hitch's figures is tested. |
 | **A pattern has five or more stutters, in order and all of its cause, and no stutter is in two.** "Irregular" has just the stutters that are in none. | Finding no patterns would keep this rule. That beats are found, with the right periods, and that chance seldom makes one, is tested. |
 
-All that the page draws and does is only tested, such as telling you whether it used your start times. Its tests read its figures and shapes back, and compare them with small sessions that were worked out by hand. Finding slowdowns and hitches, and dividing hitches into stutters and judder, are also compared with slow models. That timings which opened before captures could be read still give the same frames is tested against a copy of the reader as it was then. No capture from a real game was at hand to try.
+The page's tests read its figures and shapes back, and compare them with small sessions that were worked out by hand. Finding slowdowns and hitches, and dividing hitches into stutters and judder, are also compared with slow models. That timings which opened before captures could be read still give the same frames is tested against a copy of the reader as it was then. No capture from a real game was at hand to try.
 
 ## Limits
 
