@@ -40,3 +40,66 @@ test "a paste of one line is added to the earlier text" {
   _ = submit(tab)
   expect downloaded(tab) == ["0.000,5.000,7.000", "5.000,5.000,7.000", "12.000,6.000,8.000"]
 }
+
+// Spaces make a text as long as this without changing what it says.
+fn padded(text: Str, size: Size) -> Text { text + " ".repeat(size) }
+
+// The second is short enough for the field, but not twice over. The third is an attachment.
+const paddings: List<Size> = [0, 60_000, 110_000]
+
+test "a capture that's pasted on earlier text is read alone, whatever their sizes and the focus" {
+  set_time_limit(120s)
+  (leave, focus) = (each("Find stutters", "Cancel"), each("Timings", "Frame cap"))
+  tab = open_with("5,8")
+  for earlier in paddings {
+    for later in paddings {
+      tab.paste(css("#verdict"), padded("5,7\n5,7\n5,7\n", earlier))
+      tab.click(leave)
+      tab.click("Paste timings")
+      tab.paste(if tab.is_visible(focus) { focus } else { "Remove" }, padded("6,8\n6,8\n", later))
+      expect (earlier, later, tab.texts(css("#first-frames td")).join(" "))
+        == (earlier, later, "0.000 6.000 8.000 6.000 6.000 8.000")
+      tab.click("Cancel")
+    }
+  }
+}
+
+test "a paste is read alone however its lines end" {
+  end = each("\n", "\r\n", "\r")
+  tab = reopened("5,7\n5,7\n5,7\n")
+  tab.paste("Timings", "6,8{end}6,8")
+  expect tab.value("Timings") == "6,8\n6,8" and preview(tab).starts_with("2 frames")
+}
+
+test "a paste of one line, over a selection or after an edit goes where the caret is" {
+  set_time_limit(120s)
+  (keys, text, expected) = each(
+    ("ctrl+end", "\n6,8\n\n", "1,2\n3,4\n\n6,8\n\n"),
+    ("ctrl+end shift+up", "6,8\n6,8", "1,2\n6,8\n6,8"),
+    ("ctrl+end enter", "6,8\n6,8", "1,2\n3,4\n\n6,8\n6,8"),
+    ("ctrl+end enter backspace", "6,8\n6,8", "1,2\n3,4\n6,8\n6,8"),
+  )
+  tab = pasted("1,2\n3,4\n")
+  tab.click(each("Find stutters", "Cancel"))
+  tab.click("Paste timings")
+  for key in keys.words() { tab.press_in("Timings", key) }
+  tab.paste("Timings", text)
+  expect tab.value("Timings") == expected
+}
+
+test "text that has come since the dialog opened isn't earlier text" {
+  tab = reopened("5,7\n5,7\n")
+  tab.add_file("new.csv", "text/csv", "1,2\n3,4\n".bytes)
+  match each("field", "page", "file") {
+    "field" => tab.paste("Timings", "1,2\n3,4\n")
+    "page" => {
+      tab.click("Cancel")
+      tab.paste(css("#verdict"), "1,2\n3,4\n")
+    }
+    else => tab.drop_files(css("#preview"), ["new.csv"])
+  }
+
+  tab.press_in("Timings", "ctrl+end")
+  tab.paste("Timings", "6,8\n6,8")
+  expect tab.value("Timings") == "1,2\n3,4\n6,8\n6,8"
+}
