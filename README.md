@@ -59,9 +59,13 @@ A damaged row, which has a stray quote or the wrong number of cells, gets only i
 
 A processor or graphics cell that's blank or `NA` takes that column's time from the nearest earlier frame that has one, or else the nearest later. **A filled-in time is a guess:** it can hide a stutter, or repeat a spike that happened once. If over a tenth of the frames lack one column's time, the timings are refused. So is a missing start or frame time. The preview and the summary count the times that were filled in. A download writes them as `NA`, and the count outlasts a reload.
 
+### Pasting again
+
+The dialog opens on its earlier text, whether that was opened or cancelled. Until you edit it, a paste of two or more lines that aren't blank replaces it, whatever its size and whichever of the dialog's fields has the focus. A click isn't an edit, and nor is a choice. A paste of one line, over a selection or after an edit goes where the caret is.
+
 ### Long timings
 
-Text over 100 KB is shown as an attachment. Pasted into the field, it still goes where the caret is, so a header can be typed above it first. But if the field has only the timings that were opened last, it replaces them.
+Text over 100 KB is shown as an attachment. Pasted into the field, it goes where a short paste would, so a header can be typed above it first. But if the field has only the timings that were opened last, it always replaces them.
 
 A session can last up to 24 hours, and a rate is from 10 to 1000 Hz. Your timings outlast a reload if they fit in the tab's storage, and the page tells you if they don't.
 

@@ -12,6 +12,7 @@ import ./saved { Own }
 const longest_editable = 100_000
 const largest_file = 256_000_000
 const pasted_name = "Pasted timings"
+const line_ends = ascii_set("\r\n")
 
 pub var is_open = false
 pub var text = ""
@@ -21,6 +22,9 @@ pub var line = ""
 var memory = Memory()
 pub var file_problem: Text? = none
 var was_submitted = false
+
+// Whether the dialog opened on this text, and nothing has changed it since.
+var is_left_over = false
 
 pub type Reading = blank | waiting(Text) | refused(Text) | ready(Parsed)
 type Top = found(Heading) | missing(Problem)
@@ -79,10 +83,14 @@ fn line_index(typed: Str, line_count: Size) -> Size? {
   if 1 <= number <= line_count { number - 1 } else { none }
 }
 
-pub fn show() { @is_open = true }
+pub fn show() {
+  if not @is_open { @is_left_over = not @text.is_empty() }
+  @is_open = true
+}
 
 pub fn close() {
   @is_open = false
+  @is_left_over = false
   @file_problem = none
 }
 
@@ -106,7 +114,8 @@ fn choose(choices: Choices) {
 
 // Typing changes the same timings, so even a table with no header keeps its choices.
 pub fn type_text(text: Str) {
-  (@text, @name, @file_problem, @was_submitted) = (text, pasted_name, none, false)
+  (@text, @name, @file_problem) = (text, pasted_name, none)
+  (@was_submitted, @is_left_over) = (false, false)
   @line = @memory.line_for(@lines).map(at => "{at + 1}") else ""
 }
 
@@ -116,27 +125,39 @@ pub fn set_text(text: Str, name: Str = pasted_name) {
   @name = name
 }
 
-// Outside the draft's own field, a paste replaces the draft, unless it's a short one in a field.
-pub fn take_paste(event: TextEvent) {
-  if event.text.is_blank() or (event.in_text_field and event.text.size <= longest_editable) {
-    return
-  }
-
-  event.prevent_default()
-  set_text(event.text)
-  show()
+// Several lines that are pasted on text that's left over are another capture, and not more of it.
+fn is_another_capture(event: TextEvent) -> Bool {
+  is_over_selection = event.selection is some((from, to)) and from != to
+  @is_left_over
+    and not is_over_selection
+    and event.text.split_in(line_ends).count(part => not part.is_blank()) >= 2
 }
 
-// A long paste goes where the draft's field would have put it. The result can't be seen, so it
-// isn't joined to timings that are only left over from last time.
+// Outside the draft's own field, a paste replaces the draft, unless it's meant for another field.
+pub fn take_paste(event: TextEvent) {
+  fits_field = event.in_text_field and event.text.size <= longest_editable
+  if event.text.is_blank() or (fits_field and not is_another_capture(event)) { return }
+
+  event.prevent_default()
+  show()
+  set_text(event.text)
+}
+
 pub fn take_paste_in_field(event: TextEvent, field: Str) {
   event.stop_propagation()
   @memory.forget_headless()
-  if event.text.size <= longest_editable { return }
-
-  event.prevent_default()
-  (from, to) = event.selection else panic("a textarea reports its selection")
-  set_text(if @was_submitted { event.text } else { "{field[..from]}{event.text}{field[to..]}" })
+  if event.text.size > longest_editable {
+    // A long paste goes where the field would have put it. The result can't be seen, so it's never
+    // joined to the timings that were opened last.
+    event.prevent_default()
+    (from, to) = event.selection else panic("a textarea reports its selection")
+    replaces = @was_submitted or is_another_capture(event)
+    set_text(if replaces { event.text } else { "{field[..from]}{event.text}{field[to..]}" })
+  } else if is_another_capture(event) {
+    // Its lines end as they would if the field had taken it.
+    event.prevent_default()
+    set_text(event.text.replace("\r\n", "\n").replace("\r", "\n"))
+  }
 }
 
 pub action take_files(files: List<File>) {
