@@ -106,3 +106,9 @@ pub fn long_and_short_freezes() -> Text {
   short = [130, 420, 1111, 1610, 2340].map(row => (row, row, "40,5,7"))
   "FrameTime,cpu,gpu\n{rows_of(3000, "20,5,7", long + short)}"
 }
+
+// A minute at 50 fps with a frame time of 80 ms at every 250th row, and one graphics time for all.
+pub fn freezes_with_graphics_of(gpu: Str) -> Text {
+  long = List.filled_by(11, at => (at * 250 + 250, at * 250 + 250, "80"))
+  "FrameTime,cpu,gpu\n" + rows_of(3000, "20", long).replace("\n", ",5,{gpu}\n")
+}
