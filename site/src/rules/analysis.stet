@@ -5,6 +5,7 @@ import ./limit { Limit, is_hidden }
 import ./pace { Pace }
 import ./patterns { Pattern, are_patterns, find_patterns }
 import ./rate { Rate }
+import ./recording { is_backed_up }
 import ./rhythm { is_ascending }
 import ./slowdowns { Slowdown, find_slowdowns, is_slowdown }
 import ./stutters { Stutter, are_made_of, cause_of, find_stutters }
@@ -48,6 +49,13 @@ pub fn analyze(display: Display, pace: Pace) -> Analysis {
   claim if result.verdict() == :smooth {
     not is_uneven
       and every slowdown: Slowdown { not is_slowdown(display.recording, pace, slowdown) }
+  }
+
+  // Nor is one with a frame that's backed up, whatever the limit.
+  claim every limit: Limit? {
+    if result.verdict(limit: limit) == :smooth {
+      every at in 0..display.frame_count() { not is_backed_up(display.recording.frames, at) }
+    }
   }
 
   // The refresh rate has no say in the slowdowns.

@@ -157,3 +157,19 @@ test "the stutters that are left are those whose ticks add up to the limit" (
   expect (analysis.verdict(limit: limit) == :smooth) == (analysis.verdict() == :smooth)
   expect analysis.left(:all, none).size == analysis.stutters.size
 }
+
+type PercentOver = Int where 1 <= it <= 30
+
+test "a freeze that's recorded behind a long queue for graphics is never called smooth" (
+  usual: FrameMilliseconds,
+  percent: PercentOver,
+  factor: Factor,
+  centihertz: Centihertz,
+) {
+  // By the freeze, graphics is about ten frames behind.
+  (before, gpu) = (1000 / percent, usual * (100 + percent) * 10)
+  rows = rows_of(before + 100, "{usual},1,{gpu}", [(before, before, "{factor * usual},1,{gpu}")])
+  recording = timings.parse("FrameTime,cpu,gpu_us\n{rows}").recording
+  analysis = analyze(Display { recording, rate: Rate { centihertz } }, Pace.of(recording))
+  expect analysis.verdict() != :smooth
+}

@@ -51,6 +51,11 @@ pub fn Recording.finished_by(self, time: Int) -> Int {
   @frames.partition_point(frame => frame.finish() <= time)
 }
 
+// A frame is backed up if five or more earlier frames are unfinished when it starts.
+pub spec fn is_backed_up(frames: [Frame], at: Int) -> Bool {
+  frames[..at].count(earlier => earlier.finish() > frames[at].start) >= 5
+}
+
 // The time from the first finished frame to the last.
 pub fn Recording.elapsed(self) -> Int { @last().finish() - @frames[0].finish() }
 
