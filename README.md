@@ -93,7 +93,8 @@ A stutter is hidden if its longest freeze, the one in the list but before it's r
 - **Judder** is every other hitch in a rough stretch, such as the steady slips of a 55 fps game on a 60 Hz display. It isn't counted or listed among the stutters, and takes no part in patterns. The summary counts it, the strip shows it in a quiet color, and a click on it shows the deadline that it missed. `J` goes to the nearest. A session with judder and no stutter left opens on its judder.
 - **A slowdown** is a whole run of slow twelves that lasts more than 2 seconds. The frames are taken by twelves, and any that are left over join the last. A twelve is slow if its usual interval is more than one and a half times the session's average, the one behind "Averages … fps". A slowdown begins when the frame before it finishes, or the session's first frame if there's none before, and ends when its last frame finishes. Its frame rate is the intervals between those two moments, over its length. It changes no hitch, stutter or judder, and may overlap them. The strip marks each one. The summary counts them and describes the longest, or the earliest of those that tie.
 - **A session runs unevenly** if a frame usually lasts more than 1.1 ticks and less than 1.9, by the summary's figure before it's rounded. Some frames then stay twice as long as others, and the summary says so whether or not there are stutters. It makes no hitches.
-- **The verdict** gives the first of these that's true: the session has stutters left, slows down, judders, runs unevenly or has hidden stutters. Only if none is true does the page say "never stutters" or "Nothing to fix".
+- **A frame is backed up** if five or more earlier frames are unfinished when it starts. One that finishes at that very moment is finished. The times then don't fit between the starts, and the queue can hide a freeze. The timings can't say which column is off, so they open as they are, and the preview and the summary count those frames. If that's the verdict, the diagnosis says to check the columns and their units.
+- **The verdict** gives the first of these that's true: the session has stutters left, slows down, judders, runs unevenly, has frames that back up or has hidden stutters. Only if none is true does the page say "never stutters" or "Nothing to fix".
 - **Deadlines.** Graphics has to finish by the tick at which the frame was due. The processor has to leave graphics its usual time, and the game has to start the frame soon enough for both. A stage may run a tenth over its usual time without blame, unless it was still busy with the frame before when it had to begin. The usual times are those of the late frame's own 240.
 - **A pattern** is five or more stutters with one cause that keep a beat too well for chance. Its period is compared with its multiples and fractions, and the one that chance explains least is given. That's a best guess. A beat may get a multiple of its period if it's missed more often than not, or if every second or third beat keeps far better time than the rest. Two timers with one cause may be reported as one quicker beat, if both fall on it.
 
@@ -117,7 +118,8 @@ The proofs are about what the page works out, and three gaps apply to them all.
 | **Every hitch is in exactly one stutter or is judder, and a spike is never judder.** So dividing a stutter loses no hitch, and counts none twice. Judder is only ever in a rough stretch. Stutters are in order, and begin and end just as described above, so **no hitch in a rough stretch keeps a stutter going unless it's a spike.** | Adding up a stutter's repeats and skips is tested, and so is finding the hitch for a click or a frame. |
 | **The usual times are measured as described above.** A few extreme frames, up to a quarter of those measured, can't pull a usual time outside the range of the rest. | That the page measures them from the timings that are open is tested, and so is that a lasting drop in pace makes no hitch. |
 | **Every slowdown is reported once and in order, and nothing else is,** each with the start, end and count of intervals described above. They're found without the refresh rate, so **they're the same at every rate.** Picking the longest, or the earliest of those that tie, is proved too. | Working out a slowdown's frame rate is tested. |
-| **A session gets a clean verdict just when it has no stutter, judder or slowdown, and doesn't run unevenly.** A hidden stutter still counts. | That "never stutters" and "Nothing to fix" are only shown for a clean verdict is tested. So are the order of the other verdicts, and the whole session's usual interval, which decides whether it runs unevenly. |
+| **A session gets a clean verdict just when it has no stutter, judder, slowdown or backed-up frame, and doesn't run unevenly.** A hidden stutter still counts. | That "never stutters" and "Nothing to fix" are only shown for a clean verdict is tested. So are the order of the other verdicts, and the whole session's usual interval, which decides whether it runs unevenly. |
+| **Every frame that's backed up is counted, and no other.** The count is worked out from the timings alone, so **it's the same at every rate and limit.** | That the preview and the summary show it is tested, and so is that it outlasts a download and a reload. |
 | **Every stutter is either left or counted as hidden, and never both.** It's hidden just when its exact freeze is under the limit, so no late hitch that froze for as long as the limit is ever hidden. The verdict counts those that are left, and a pattern keeps its row just when it has one left. | Reading the field is tested. So is that the list, the strip and its rows, the steps and the diagnosis go by the stutters that are left. |
 | **Setting a limit alters neither the timings nor the rate.** That's proved of the function through which the page sets it. The totals, the judder and the slowdowns are worked out without the limit. | That the page shows the same totals, judder and slowdowns at any limit, and gives the same download, is tested. |
 | **A stutter has its worst hitch's cause and freeze.** No late hitch in it froze for longer, and it's put down to bunching just when none was late. | |
@@ -129,6 +131,7 @@ The page's tests read its figures and shapes back, and compare them with small s
 ## Limits
 
 - **The ticks' phase** is set by the first frame's start. A 60 fps game whose frames finish within half a millisecond of a tick judders over 1,000 times a minute, and is smooth if they finish 4 ms sooner.
+- **A shorter queue can still hide a freeze.** With up to four frames unfinished at each start, none is backed up, and graphics may have enough work to cover a pause that was recorded.
 - **A frame cap waits for its next beat.** With a cap of 60, frames that take the processor 17 ms run at 30 fps. A limiter that only sleeps would give 58.8.
 - **Not everything outlasts a reload.** An hour at 60 fps may not fit in the tab's storage, and neither a draft that was never opened nor the dialog's choices are kept.
 - **Milliseconds are rounded as floats,** so that earlier timings keep their frames. Half a microsecond may go either way, and so may a little more or less in a start that's counted from 1970. The other units are rounded exactly, with halves going up.

@@ -17,6 +17,7 @@ pub type Analysis {
   pub readonly patterns: List<Pattern>,
   pub readonly slowdowns: List<Slowdown>,
   pub readonly runs_unevenly: Bool,
+  pub readonly backed_up: Int,
 }
   claim are_patterns(@patterns, @stutters)
 
@@ -58,8 +59,9 @@ pub fn analyze(display: Display, pace: Pace) -> Analysis {
     }
   }
 
-  // The refresh rate has no say in the slowdowns.
+  // The refresh rate has no say in the slowdowns, or in how many frames are backed up.
   claim result.slowdowns == find_slowdowns(display.recording, pace)
+  claim result.backed_up == display.recording.backed_up_count()
 
   found = find_stutters(display, pace)
   tick = display.rate.interval()
@@ -70,16 +72,26 @@ pub fn analyze(display: Display, pace: Pace) -> Analysis {
     judder: found.judder,
     slowdowns: find_slowdowns(display.recording, pace),
     runs_unevenly: 11 * tick < 10 * pace.overall_interval() < 19 * tick,
+    backed_up: display.recording.backed_up_count(),
   }
 }
 
-pub type Verdict = stutters(Int) | slows_down(Int) | judders | runs_unevenly | all_hidden | smooth
+pub type Verdict =
+  | stutters(Int)
+  | slows_down(Int)
+  | judders
+  | runs_unevenly
+  | backs_up
+  | all_hidden
+  | smooth
 
 // The worst that's true of a session, going by the stutters that are left.
 pub fn Analysis.verdict(self, limit: Limit? = none) -> Verdict {
   // No limit makes a session that stutters look smooth.
   claim (result == :smooth)
-    == (@stutters.size + @slowdowns.size + @judder.size == 0 and not @runs_unevenly)
+    == (@stutters.size + @slowdowns.size + @judder.size == 0
+      and not @runs_unevenly
+      and @backed_up == 0)
   spec count = @left(:all, limit).size
   claim if result is :stutters(said) { said == count and said > 0 } else { count == 0 }
 
@@ -88,6 +100,7 @@ pub fn Analysis.verdict(self, limit: Limit? = none) -> Verdict {
   if not @slowdowns.is_empty() { return :slows_down(@slowdowns.size) }
   if not @judder.is_empty() { return :judders }
   if @runs_unevenly { return :runs_unevenly }
+  if @backed_up != 0 { return :backs_up }
   if @stutters.is_empty() { :smooth } else { :all_hidden }
 }
 

@@ -173,3 +173,12 @@ test "a freeze that's recorded behind a long queue for graphics is never called 
   analysis = analyze(Display { recording, rate: Rate { centihertz } }, Pace.of(recording))
   expect analysis.verdict() != :smooth
 }
+
+test "backing up comes after running unevenly" {
+  recording = timings.parse("FrameTime,cpu,gpu\n" + "20,5,25\n".repeat(500)).recording
+  (rate, verdict) = each((50, Verdict.runs_unevenly), (40, :backs_up))
+  analysis = analyze(Display { recording, rate: hertz(rate) }, Pace.of(recording))
+
+  // The frames from the 21st on start before the fifth before them has finished.
+  expect analysis.verdict() == verdict and analysis.backed_up == 480
+}

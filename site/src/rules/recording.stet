@@ -56,6 +56,41 @@ pub spec fn is_backed_up(frames: [Frame], at: Int) -> Bool {
   frames[..at].count(earlier => earlier.finish() > frames[at].start) >= 5
 }
 
+pub fn Recording.backed_up_count(self) -> Int {
+  claim result == range_list(0, @frames.size).count(at => is_backed_up(@frames, at))
+  claim (result == 0) == (every at in 0..@frames.size { not is_backed_up(@frames, at) })
+
+  var count = 0
+  for at, frame in @frames {
+    invariant count == range_list(0, at).count(done => is_backed_up(@frames, done))
+
+    proof fifth_before_decides(self, at)
+    if at >= 5 and @frames[at - 5].finish() > frame.start { count += 1 }
+  }
+
+  count
+}
+
+// Frames finish in order, so five are unfinished just when the fifth before is.
+proof fn fifth_before_decides(recording: Recording, at: Int) {
+  require 0 <= at < recording.frames.size
+
+  spec (frames, start) = (recording.frames, recording.frames[at].start)
+  claim is_backed_up(frames, at) == (at >= 5 and frames[at - 5].finish() > start)
+
+  if at >= 5 {
+    prove frames[..at] == frames[..at - 5] + frames[at - 5..at]
+    if frames[at - 5].finish() > start {
+      prove every frame in frames[at - 5..at] { frame.finish() > start }
+      prove frames[at - 5..at].count(earlier => earlier.finish() > start) == 5
+    } else {
+      prove frames[..at] == frames[..at - 4] + frames[at - 4..at]
+      prove every frame in frames[..at - 4] { frame.finish() <= start }
+      prove frames[..at - 4].count(earlier => earlier.finish() > start) == 0
+    }
+  }
+}
+
 // The time from the first finished frame to the last.
 pub fn Recording.elapsed(self) -> Int { @last().finish() - @frames[0].finish() }
 

@@ -70,3 +70,8 @@ test "at 30 Hz, where many beats cost no tick, a planted rhythm is still one pat
   expect outline(analysis_of(sample, hertz(30), hour)).map(found => (found.0, found.1))
     == [(cause, seconds)]
 }
+
+test "no generated session has a frame that's backed up" {
+  set_time_limit(120s)
+  expect generate(each(Sample.all)).backed_up_count() == 0
+}

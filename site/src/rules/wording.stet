@@ -39,6 +39,12 @@ pub fn filled_in(times: Int) -> Text {
   "{count(times, "missing time")} {if times == 1 { "was" } else { "were" }} filled in."
 }
 
+pub fn backed_up(frames: Int) -> Text {
+  (verb, whose) = if frames == 1 { ("is", "the frames'") } else { ("are", "their") }
+  "{count(frames, "frame")} {verb} backed up: {whose} times don't fit between their starts, which "
+    + "can hide stutters."
+}
+
 pub fn listed(parts: [Text]) -> Text {
   if parts.size < 2 { return parts.join("") }
   "{parts[..parts.size - 1].join(", ")} and {parts[parts.size - 1]}"

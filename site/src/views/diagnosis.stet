@@ -74,6 +74,13 @@ view Overview() {
         "A faster game, or a refresh rate that fits its pace, would even it out."
       </p>
     }
+    :backs_up => {
+      <h3>"Its frames back up"</h3>
+      <p class="muted">
+        "{no_stutter}, but a freeze can be lost behind frames that are waiting for graphics. "
+        "Check the columns and their units, under “Paste timings”."
+      </p>
+    }
     :all_hidden => {
       <h3>"Every stutter is hidden"</h3>
       <p class="muted">"Lower the limit above the list, or clear it, to see them."</p>

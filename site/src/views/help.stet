@@ -56,9 +56,13 @@ pub view Help() {
       "so that some frames stay twice as long as others. That alone makes no hitch."
     </p>
     <p>
+      "A frame is " <b>"backed up"</b> " if five or more earlier frames are unfinished when it "
+      "starts. Such a queue can hide a freeze, so check the columns and their units."
+    </p>
+    <p>
       "The " <b>"verdict"</b> " gives the first of these that's true: the session has stutters "
-      "left, slows down, judders, runs unevenly or has hidden stutters. Only if none is true does "
-      "it say “never stutters”."
+      "left, slows down, judders, runs unevenly, has frames that back up or has hidden stutters. "
+      "Only if none is true does it say “never stutters”."
     </p>
     <HidingShortStutters/>
     <h3>"Causes"</h3>

@@ -94,6 +94,8 @@ view Preview() {
         }
         {omissions(parsed.left_out)}
         if parsed.gaps.count() > 0 { " {wording.filled_in(parsed.gaps.count())}" }
+        backed_up = recording.backed_up_count()
+        if backed_up > 0 { " {wording.backed_up(backed_up)}" }
       }
     }
   </p>

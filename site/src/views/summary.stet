@@ -18,6 +18,7 @@ pub view Summary() {
             :slows_down(count) => { "but " <em>"slows down {times(count)}"</em> }
             :judders => { "but " <em>"judders"</em> }
             :runs_unevenly => { "but " <em>"runs unevenly"</em> }
+            :backs_up => { "but " <em>"its frames back up"</em> }
             :all_hidden => "with no stutter of {limits.write(session.limit)} ms or more"
             :smooth => { "and " <em class="smooth">"never stutters"</em> }
           }
@@ -48,6 +49,9 @@ pub view Summary() {
           if judder == 1 { "1 hitch is" } else { "{judder.with_commas()} hitches are" }
           " judder: the small, frequent slips of a rough stretch."
         </p>
+      }
+      if analysis.backed_up > 0 {
+        <p id="backed-up">{wording.backed_up(analysis.backed_up)}</p>
       }
       if session.gaps.count() > 0 {
         <p id="filled">{wording.filled_in(session.gaps.count())}</p>
