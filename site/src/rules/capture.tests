@@ -109,3 +109,59 @@ test "another program's times never change the chosen program's frames" (drawn: 
   expect (mixed, parsed?.recording) == (mixed, some(parse(alone).recording))
   expect parsed?.left_out == LeftOut { of_others: others }
 }
+
+// What each program that's offered opens as: its frames' processor times in ms, or none if it's
+// refused.
+fn openings(text: Str) -> List<List<Int>?> {
+  lines = text.lines()
+  top = timings.heading_at(lines, heading.find(lines))
+  source = Capture(lines, top, top.columns())
+  source.programs.keys().map(program => {
+    parsed = timings.read(source, program, none) catch _ { return none }
+    some(parsed.recording.frames.map(frame => frame.cpu / 1000))
+  })
+}
+
+// One name looks like the label of another's process.
+const applications: List<Text> = ["a", "b", "a (1)", ""]
+const process_ids: List<Text> = ["1", "2", "12", ""]
+
+type Pick = Int where 0 <= it <= 3
+type Processes = List<(Pick, Pick)> where 1 <= it.size <= 20
+
+// Each row's processor time is its position, which shows where a frame came from.
+fn capture_of(drawn: [(Pick, Pick)], shape: Str, id_name: Str) -> Text {
+  var text = shaped(shape, ",", ["Application", id_name, "cpu", "gpu"])
+  for at, (application, id) in drawn {
+    text += shaped(shape, ",", [applications[application], process_ids[id], "{at}", "7"])
+  }
+
+  text
+}
+
+// The positions of each process's rows, in the order that the processes first appear.
+fn rows_by_process(drawn: [(Pick, Pick)]) -> List<List<Int>> {
+  var groups = Map<(Pick, Pick), List<Int>>()
+  for at, process in drawn { groups.get_or_insert(process, []).push(at) }
+  groups.values()
+}
+
+test "whatever opens is all of one process's rows, and every process can be opened" (
+  drawn: Processes,
+) {
+  text = capture_of(drawn, each("P S C G", "S C G P"), each("ProcessID", "process id", "PID"))
+  expect openings(text) == rows_by_process(drawn).map(rows => some(rows))
+}
+
+test "a damaged row gets just its own application's processes refused" (drawn: Processes) {
+  // Each of these could have been a frame of any process of the first application.
+  damage = each("a,1", "a,1,5,5,7", "a,\"1,5,7", "a,\"1,5,7\na,2\",5,7", "a,1,\"5,7\na,2,5\",7")
+  all = [(Pick(0), Pick(0))] + drawn
+  expect openings(capture_of(all, "P S C G", "pid") + damage)
+    == rows_by_process(all).map(rows => if all[rows[0]].0 == 0 { none } else { some(rows) })
+}
+
+test "without both columns, an ID divides nothing" {
+  header = each("Process,pid", "Application,Parent process ID", "Application,thread id")
+  expect parse("{header},cpu,gpu\na,1,5,7\na,2,5,7").recording.frames.size == 2
+}
