@@ -53,7 +53,9 @@ Your choices, with the line and the program that you picked, carry over to any l
 
 If a column named `application` has several values, the dialog lists them with their counts of rows, and nothing opens until you've picked one that's there. A blank is a value too. The others' rows are left out before any time is read.
 
-A damaged row, which has a stray quote or the wrong number of cells, gets only its own program refused. It's taken for the row of a known program if it names one, and otherwise goes by its `application` cell. If it's too short to have that cell, or has just one, it could be anyone's, and gets every program refused.
+If a column named `process id`, or failing that `pid`, gives an application several values, each is a program of its own, such as "game.exe (1204)". A blank is a value here too, and is listed as "(no ID)". An application with one process is listed and remembered by its name alone, so a pick of "game.exe" doesn't carry over to "game.exe (1204)", or the other way. Without an `application` column, IDs divide nothing.
+
+A damaged row, which has a stray quote or the wrong number of cells, gets only its own application refused, with all of its processes. If there are several, it's counted among the rows of none. It's taken for the row of a known application if it names one, and otherwise goes by its `application` cell. If it's too short to have that cell, or has just one, it could be anyone's, and gets every program refused.
 
 ### Missing times
 

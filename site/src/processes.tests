@@ -37,8 +37,8 @@ test "two copies of a game are two programs, each with its own verdict" {
 test "an only process needs no pick, whichever was picked before" {
   tab = pasted(two_copies())
   tab.click(first)
-  rows = two_copies().lines().filter(line => line.contains(",5560,")).join("\n")
-  tab.paste(css("#preview"), header + rows)
+  rows = two_copies().lines().filter(line => line.starts_with("game.exe,5560,")).join("\n")
+  tab.paste(first, header + rows)
   expect listed(tab).is_empty() and preview(tab).starts_with("500 frames")
 }
 

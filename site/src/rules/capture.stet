@@ -5,8 +5,12 @@ import ./columns { Columns }
 import ./heading { Heading }
 import ./units { is_number }
 
-// A blank line or a row of empty cells is nobody's. A row that names no program is anyone's.
-pub type Owner = nobody | anyone | program(Text)
+// What someone can pick. It has a `process` only if its application has several.
+pub data Program { application: Text, process: Text? = none }
+
+// A blank line or a row of empty cells is nobody's. A row that names no application is anyone's.
+// One that's damaged, or has no column of IDs, could be from any of its application's processes.
+pub type Owner = nobody | anyone | application(Text) | process(application: Text, id: Text)
 
 // A row takes the lines `from..to`.
 pub data Row { from: Size, to: Size, owner: Owner }
@@ -18,7 +22,7 @@ pub type Capture {
   pub readonly layout: Columns,
   pub readonly rows: List<Row>,
   pub readonly end: Size,
-  pub readonly programs: Map<Text, Int>,
+  pub readonly programs: Map<Program, Int>,
 }
   claim @top.from <= @top.body() <= @end <= @lines.size
   // Each line between the header and the table's end is in exactly one row.
@@ -37,7 +41,7 @@ pub fn Capture.new(lines: [Str], top: Heading, layout: Columns) -> Capture {
   require top.from < top.first.to <= lines.size
   claim result.lines == lines and result.top == top and result.layout == layout
 
-  application = columns.application(top.header())
+  (application, process) = (columns.application(top.header()), columns.process(top.header()))
   var rows = List<Row>(), at = top.body()
   while at < lines.size {
     split = sound_row(lines, at, top, layout) else {
@@ -47,12 +51,13 @@ pub fn Capture.new(lines: [Str], top: Heading, layout: Columns) -> Capture {
     }
 
     if top.is_header and split.repeats(top.first.cells) { break }
-    rows.push(Row { from: at, to: split.to, owner: owner_of(split, application, top.width()) })
+    owner = owner_of(split, application, process, top.width())
+    rows.push(Row { from: at, to: split.to, owner })
     at = split.to
   }
 
   if application is some(column) {
-    known = count_programs(rows)
+    known = applications_in(rows)
     for edit row in rows {
       if row.owner == :anyone {
         row.owner = owner_of_damaged(lines, row.from, top, column, known)
@@ -76,13 +81,16 @@ fn sound_row(lines: [Str], from: Size, top: Heading, layout: Columns) -> Split? 
     }
   }
 
-  if holds_a_row and not has_only_long_notes(split, top, layout) { none } else { split }
+  // With IDs, even the row on the last line matters, since it may be another process's.
+  is_suspect = holds_a_row or (split.to > from + 1 and columns.process(top.header()) is not none)
+  if is_suspect and not has_only_long_notes(split, top, layout) { none } else { split }
 }
 
 // Whether a row of several lines is sound, or at least has its line breaks in cells that aren't
 // read.
 fn has_only_long_notes(split: Split, top: Heading, layout: Columns) -> Bool {
   if split.cells.size != top.width() { return false }
+  if columns.process(top.header()) is some(at) and split.cells[at].has('\n') { return false }
   timed = layout.timed().filter_map(column => column.at)
   if timed.all(at => is_number(split.cells[at])) { return true }
 
@@ -92,40 +100,72 @@ fn has_only_long_notes(split: Split, top: Heading, layout: Columns) -> Bool {
   }
 }
 
-fn owner_of(split: Split, application: Size?, width: Size) -> Owner {
+fn owner_of(split: Split, application: Size?, process: Size?, width: Size) -> Owner {
   if split.is_empty() { return :nobody }
   if split.cells.size != width { return :anyone }
-  :program(unicode.trim(split.cells[application else return :anyone]))
+  name = unicode.trim(split.cells[application else return :anyone])
+  :process(name, unicode.trim(split.cells[process else return :application(name)]))
 }
 
-// The cells of a damaged row may have shifted, so it goes to any known program that it names.
+// The cells of a damaged row may have shifted, so it goes to any known application that it names.
 // Otherwise a frame of the chosen program could be left out as another's.
 fn owner_of_damaged(
   lines: [Str],
   from: Size,
   top: Heading,
   column: Size,
-  known: Map<Text, Int>,
+  known: Set<Text>,
 ) -> Owner {
   line = lines[from]
   is_spaced = not (line.has(top.separator) and lines[top.from].has(top.separator))
   parts = if is_spaced { line.words().list() } else { line.split(top.separator).list() }
   names = parts.map(part => "{unicode.trim(part.replace("\"", ""))}")
   in_place = names.get(column)
-  if in_place is some(name) and known.has(name) { return :program(name) }
+  if in_place is some(name) and known.has(name) { return :application(name) }
 
   others = names + (line.split(top.separator).list() + line.split('"').list()).map(part => "{part}")
   if others.first_where(name => not name.is_empty() and known.has(name)) is some(name) {
-    return :program(name)
+    return :application(name)
   }
 
-  if in_place is some(name) and names.size > 1 { :program(name) } else { :anyone }
+  if in_place is some(name) and names.size > 1 { :application(name) } else { :anyone }
 }
 
-fn count_programs(rows: [Row]) -> Map<Text, Int> {
-  var counts = Map<Text, Int>()
+fn applications_in(rows: [Row]) -> Set<Text> {
+  var names = Set<Text>()
   for row in rows {
-    if row.owner is :program(name) { counts.get_or_insert(name, 0) += 1 }
+    if row.owner is :application(name) | :process(name, _) { names.add(name) }
+  }
+
+  names
+}
+
+// The applications that have several processes.
+fn divided_in(rows: [Row]) -> Set<Text> {
+  var first_ids = Map<Text, Text>(), divided = Set<Text>()
+  for row in rows {
+    :process(name, id) = row.owner else continue
+    if first_ids.get_or_insert(name, id) != id { divided.add(name) }
+  }
+
+  divided
+}
+
+// It's none unless the row can only be from one program.
+fn program_of(owner: Owner, divided: Set<Text>) -> Program? {
+  match owner {
+    :process(application, id) if divided.has(application) => Program { application, process: id }
+    :process(application, _) => Program { application }
+    :application(application) if not divided.has(application) => Program { application }
+    else => none
+  }
+}
+
+fn count_programs(rows: [Row]) -> Map<Program, Int> {
+  divided = divided_in(rows)
+  var counts = Map<Program, Int>()
+  for row in rows {
+    if program_of(row.owner, divided) is some(program) { counts.get_or_insert(program, 0) += 1 }
   }
 
   counts
@@ -137,31 +177,50 @@ pub fn Capture.offers_programs(self) -> Bool { @programs.size > 1 }
 // What becomes of a row.
 pub type Fate = frame | other_program | empty
 
-pub fn Capture.fate_of(self, row: Row, picked: Str?) -> Fate {
-  match row.owner {
-    :nobody => :empty
-    :program(name) if @offers_programs() and name != picked => :other_program
-    else => :frame
+pub fn Capture.fate_of(self, row: Row, picked: Program?) -> Fate {
+  if row.owner == :nobody { return :empty }
+  if @offers_programs() and not row.owner.may_be(picked) { :other_program } else { :frame }
+}
+
+fn Owner.may_be(self, picked: Program?) -> Bool {
+  if self == :anyone { return true }
+  program = picked else return false
+  match self {
+    :application(name) => name == program.application
+    :process(name, id) => name == program.application and id == (program.process else id)
+    else => false
   }
 }
 
-pub fn Capture.kept(self, picked: Str?) -> List<Row> {
-  // The picked program loses no row, and gains none that names another.
+pub fn Capture.kept(self, picked: Program?) -> List<Row> {
+  // The picked program loses no row, and gains none that names another application or process.
   claim every row in @rows {
-    if row.owner is :program(name) and name == picked { result.has(row) }
+    match row.owner {
+      :application(name) => if picked?.application == name { result.has(row) }
+      :process(name, id) => if is_picked(picked, name, id) { result.has(row) }
+      else => true
+    }
   }
 
   claim every row in result {
-    if row.owner is :program(name) and @offers_programs() { name == picked }
+    match row.owner {
+      :application(name) => if @offers_programs() { picked?.application == name }
+      :process(name, id) => if @offers_programs() { is_picked(picked, name, id) }
+      else => true
+    }
   }
 
   @rows.filter(row => @fate_of(row, picked) == :frame)
 }
 
+spec fn is_picked(picked: Program?, application: Text, id: Text) -> Bool {
+  picked == Program { application } or picked == Program { application, process: id }
+}
+
 // How many lines were left out, not counting blank ones.
 pub data LeftOut { above: Int = 0, of_others: Int = 0, in_empty_rows: Int = 0, after: Int = 0 }
 
-pub fn Capture.left_out(self, picked: Str?) -> LeftOut {
+pub fn Capture.left_out(self, picked: Program?) -> LeftOut {
   // Every line that isn't blank is the header, or part of a row that's kept, or counted here.
   claim written(@lines)
     == written(@lines[@top.from..@top.body()])
@@ -171,6 +230,8 @@ pub fn Capture.left_out(self, picked: Str?) -> LeftOut {
       + result.in_empty_rows
       + result.after
 
+  proof filter_sum(@rows, row => @fate_of(row, picked) == :frame, row => written_in(@lines, row))
+  proof each_row_has_one_fate(self, picked, @rows.size)
   LeftOut {
     above: written(@lines[..@top.from]),
     of_others: @lines_that_are(:other_program, picked),
@@ -179,8 +240,28 @@ pub fn Capture.left_out(self, picked: Str?) -> LeftOut {
   }
 }
 
-fn Capture.lines_that_are(self, fate: Fate, picked: Str?) -> Int {
+fn Capture.lines_that_are(self, fate: Fate, picked: Program?) -> Int {
   @rows.sum(row => if @fate_of(row, picked) == fate { written_in(@lines, row) } else { 0 })
+}
+
+spec fn lines_among(source: Capture, rows: [Row], fate: Fate, picked: Program?) -> Int {
+  rows.sum(row => if source.fate_of(row, picked) == fate {
+    written_in(source.lines, row)
+  } else {
+    0
+  })
+}
+
+proof fn each_row_has_one_fate(source: Capture, picked: Program?, count: Size) {
+  require count <= source.rows.size
+
+  spec rows = source.rows[..count]
+  claim rows.sum(row => written_in(source.lines, row))
+    == lines_among(source, rows, :frame, picked)
+      + lines_among(source, rows, :other_program, picked)
+      + lines_among(source, rows, :empty, picked)
+
+  if count > 0 { each_row_has_one_fate(source, picked, count - 1) }
 }
 
 fn written_in(lines: [Str], row: Row) -> Int { written(lines[row.from..row.to]) }

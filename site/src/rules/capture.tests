@@ -3,8 +3,10 @@ import ./timings { Problem, parse, write }
 fn programs_of(text: Str) -> List<(Text, Int)> {
   lines = text.lines()
   top = timings.heading_at(lines, heading.find(lines))
-  Capture(lines, top, top.columns()).programs.map((name, rows) => (name, rows))
+  Capture(lines, top, top.columns()).programs.map((it, rows) => (it.application, rows))
 }
+
+fn named(application: Str) -> Program { Program { application } }
 
 const two_programs = """
   Captured on Friday
@@ -18,7 +20,7 @@ const two_programs = """
 
 test "a frame time runs to the same program's next frame, and the others' rows are only counted" {
   expect programs_of(two_programs) == [("a", 3), ("b", 2)]
-  parsed = parse(two_programs, program: "a")
+  parsed = parse(two_programs, program: named("a"))
   expect parsed.left_out == LeftOut { above: 1, of_others: 2 } and parsed.gaps.count() == 0
   expect write(parsed.recording).lines()[1..]
     == ["0.000,5.000,7.000", "20.000,6.000,8.000", "50.000,5.000,7.000"]
@@ -26,8 +28,9 @@ test "a frame time runs to the same program's next frame, and the others' rows a
 
 test "one of several programs has to be picked, but an only program doesn't" {
   expect parse(two_programs) fails Problem.unknown_program
-  expect parse(two_programs, program: each("c", "A", "")) fails Problem.unknown_program
-  expect parse("Application,cpu,gpu\na,5,7\n a ,5,7", program: "b").recording.frames.size == 2
+  expect parse(two_programs, program: named(each("c", "A", ""))) fails Problem.unknown_program
+  expect parse("Application,cpu,gpu\na,5,7\n a ,5,7", program: named("b")).recording.frames.size
+    == 2
   expect programs_of("cpu,gpu,APPLICATION\n5,7,a\n5,7,") == [("a", 1), ("", 1)]
   expect programs_of("cpu,gpu,Application ID\n5,7,a\n5,7,b").is_empty()
 }
@@ -43,29 +46,29 @@ test "a damaged row gets its own program refused, and no other" {
   )
   text = [header, a, b, damaged, a, b].join("\n")
   expect programs_of(text) == [("a", 3), ("b", 2)]
-  expect parse(text, program: "a") fails Problem.wrong_count(4, _, _) | Problem.malformed(4)
-  expect parse(text, program: "b").left_out == LeftOut { of_others: 3 }
+  expect parse(text, program: named("a")) fails Problem.wrong_count(4, _, _) | Problem.malformed(4)
+  expect parse(text, program: named("b")).left_out == LeftOut { of_others: 3 }
 }
 
 test "a damaged row that could be anyone's gets every program refused" {
   text = "Application,cpu,gpu\na,5,7\nb,1,1\noops"
-  expect parse(text, program: each("a", "b")) fails Problem.wrong_count(4, 3, 1)
+  expect parse(text, program: named(each("a", "b"))) fails Problem.wrong_count(4, 3, 1)
 }
 
 test "two stray quotes in another program's times swallow no frame" {
-  parsed = parse("Application,cpu,gpu\nb,1,\"1\na,5,7\nb,1,1\"\na,6,8", program: "a")
+  parsed = parse("Application,cpu,gpu\nb,1,\"1\na,5,7\nb,1,1\"\na,6,8", program: named("a"))
   expect parsed.recording.frames.size == 2 and parsed.left_out == LeftOut { of_others: 2 }
 }
 
 test "nor do stray quotes that would put a frame in a program's name, or make one cell of three rows" {
   (before, after) = each(("\",b,\",\"", "\",b,\",\""), ("\",b,1 2,1", "1,b,1,\""))
   text = "cpu,Application,start,gpu\n{before}\n5,a,0,7\n{after}\n5,a,20,7"
-  expect parse(text, program: "a").recording.frames.size == 2
+  expect parse(text, program: named("a")).recording.frames.size == 2
 }
 
 test "a row is never read past the lines that it was given" {
   text = "Application,cpu,gpu\n" + "a,5,7\n".repeat(10) + "a,\"\nb,1,1\nb,1\",7"
-  expect parse(text, program: "a") fails Problem.malformed(12)
+  expect parse(text, program: named("a")) fails Problem.malformed(12)
 }
 
 const odd_times: List<Text> = [
@@ -104,7 +107,7 @@ test "another program's times never change the chosen program's frames" (drawn: 
     }
   }
 
-  parsed = some(parse(mixed, program: "game.exe")) catch _ { none }
+  parsed = some(parse(mixed, program: named("game.exe"))) catch _ { none }
   others = drawn.count(line => line is :other(_, _, _))
   expect (mixed, parsed?.recording) == (mixed, some(parse(alone).recording))
   expect parsed?.left_out == LeftOut { of_others: others }

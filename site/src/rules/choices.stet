@@ -1,9 +1,10 @@
 // Remembers what someone chose for a table, for the next text that has the same header.
 import unicode
+import ./capture { Program }
 import ./columns { Columns }
 import ./heading { Heading }
 
-pub data Choices { layout: Columns, program: Text? = none }
+pub data Choices { layout: Columns, program: Program? = none }
 
 // A table is known by its first row, even if that's no header.
 data Key { cells: List<Text>, is_header: Bool }

@@ -72,6 +72,13 @@ pub fn application(header: [Text]) -> Size? {
   header.find_where(cell => letters_of(cell) == "application")
 }
 
+// The column that tells one application's processes apart. It means nothing without that column.
+pub fn process(header: [Text]) -> Size? {
+  if application(header) is none { return none }
+  names = header.map(cell => letters_of(cell))
+  names.find_where(name => name == "processid") else names.find_where(name => name == "pid")
+}
+
 fn find(names: [Text], wanted: [Text]) -> Column {
   for name in wanted {
     for at, letters in names {

@@ -1,5 +1,5 @@
 // Reads a recording from pasted text, which has a row for each frame, and writes one back.
-import ./capture { Capture, LeftOut }
+import ./capture { Capture, LeftOut, Program }
 import ./cells { Malformed }
 import ./columns { Column, Columns, Names, Placer }
 import ./gaps { Gaps, is_filled_from }
@@ -66,7 +66,7 @@ data Row { line: Int, start: Micros?, frame_time: Micros?, cpu: Micros?, gpu: Mi
 data Marks { point: Int? = none, comma: Int? = none }
 
 // Reads text by the columns that its names choose.
-pub fn parse(text: Str, cap: Rate? = none, program: Str? = none) -> Parsed {
+pub fn parse(text: Str, cap: Rate? = none, program: Program? = none) -> Parsed {
   lines = text.lines()
   top = heading_at(lines, heading.find(lines))
   read(Capture(lines, top, top.columns()), program, cap)
@@ -81,19 +81,19 @@ pub fn heading_at(lines: [Str], from: Size?) -> Heading {
 // A frame begins at its recorded start, or a frame time after the one before. If there's neither,
 // it begins as soon as the processor is free, or with a `cap`, at the first beat of the game's
 // limiter after that.
-pub fn read(source: Capture, program: Str?, cap: Rate?) -> Parsed {
+pub fn read(source: Capture, program: Program?, cap: Rate?) -> Parsed {
   claim if succeeds { result.recording.frames.size == source.kept(program).size }
   claim if succeeds { result.left_out == source.left_out(program) }
 
   // No time is read from a row that's left out, and nothing opens without a program that's there.
   claim before read_row(_, row, _) { source.kept(program).has(row) }
   claim if succeeds and source.offers_programs() {
-    program is some(name) and source.programs.has(name)
+    program is some(picked) and source.programs.has(picked)
   }
 
   (top, layout) = (source.top, source.layout)
   if not layout.are_chosen() { fail Problem.unknown_columns }
-  if source.offers_programs() and not (program is some(name) and source.programs.has(name)) {
+  if source.offers_programs() and not (program is some(picked) and source.programs.has(picked)) {
     fail Problem.unknown_program
   }
 

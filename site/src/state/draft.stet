@@ -1,5 +1,5 @@
 // Timings that someone has pasted or chosen, and hasn't opened yet.
-import ../rules/capture { Capture }
+import ../rules/capture { Capture, Program }
 import ../rules/choices { Choices, Memory }
 import ../rules/columns { Columns }
 import ../rules/heading { Heading }
@@ -45,7 +45,7 @@ live top = Top.found(timings.heading_at(@lines, @first_line)) catch problem { To
 
 live chosen: Choices? = if @top is :found(found) { @memory.choices_for(found) } else { none }
 live layout = @chosen?.layout
-pub live program: Text? = @chosen?.program
+pub live program: Program? = @chosen?.program
 
 pub live source: Capture? = if (@top, @layout) is (:found(found), some(layout)) {
   Capture(@lines, found, layout)
@@ -104,8 +104,8 @@ pub fn set_line(typed: Str) {
 
 pub fn set_layout(layout: Columns) { choose(Choices { layout, program: @program }) }
 
-pub fn set_program(name: Str) {
-  choose(Choices { layout: @layout else return, program: name })
+pub fn set_program(picked: Program) {
+  choose(Choices { layout: @layout else return, program: picked })
 }
 
 fn choose(choices: Choices) {

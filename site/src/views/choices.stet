@@ -1,5 +1,5 @@
 // The choices that say how a capture is read.
-import ../rules/capture { Capture }
+import ../rules/capture { Capture, Program }
 import ../rules/columns { Column, Columns, Placer }
 import ../rules/heading { Heading }
 import ../rules/units { Unit }
@@ -117,19 +117,25 @@ fn column_label(top: Heading, at: Size) -> Text {
   if top.is_header { cell } else { "Column {at + 1} ({cell})" }
 }
 
-view Programs(programs: Map<Text, Int>) {
+fn program_label(program: Program) -> Text {
+  name = if program.application.is_empty() { "No name" } else { program.application }
+  id = program.process else return name
+  "{name} ({if id.is_empty() { "no ID" } else { id }})"
+}
+
+view Programs(programs: Map<Program, Int>) {
   <fieldset>
     <legend>"Program"</legend>
     <div id="programs">
-      for name, rows in programs key name row_height 28 {
+      for program, rows in programs key program row_height 28 {
         <label>
           <input
             type="radio"
             name="program"
-            checked={draft.program == name}
-            on.change={draft.set_program(name)}
+            checked={draft.program == program}
+            on.change={draft.set_program(program)}
           />
-          "{if name.is_empty() { "No name" } else { name }}, {count(rows, "row")}"
+          "{program_label(program)}, {count(rows, "row")}"
         </label>
       }
     </div>

@@ -117,7 +117,8 @@ view OpeningACapture() {
   </p>
   <p>
     "If an " <code>"application"</code> " column has several " <b>"programs"</b> ", pick one. The "
-    "others' rows are left out before any time is read."
+    "others' rows are left out before any time is read. If a " <code>"process id"</code> " or "
+    <code>"pid"</code> " column gives an application several values, each is a program of its own."
   </p>
   <p>
     "A processor or graphics time that's blank or NA is " <b>"filled in"</b> " from the nearest "
