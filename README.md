@@ -114,6 +114,7 @@ The proofs are about what the page works out, and three gaps apply to them all.
 | **Shown and skipped frames add up to the frames recorded.** A frame counts as skipped just when a newer one finished by its first tick. If timings are accepted, each row that's kept becomes one frame with that row's times, placed by its start or by the frame time before it, and they end within 24 hours. | Which timings are accepted is tested. So are placing frames with neither kind of column, and writing timings for a download or a reload. |
 | **In timings that open, every line that isn't blank is the header, part of one frame's row, or counted as left out,** and only one of those. | Where the table and each row end is tested, and so is which count a line goes in. |
 | **No time is read from another program's row,** and none of the picked program's rows is left out. With several programs, nothing opens until one that's there is picked. | Finding the programs, and which one each row belongs to, is only tested. So is that a mistake in another program's times, such as a stray quote, never changes your frames or gets them refused. |
+| **No two rows that times are read from name different processes,** and every process that a row names is offered. | Finding the column of IDs and reading a row's ID are only tested. So is that a damaged row, whose ID isn't known, gets each of its application's processes refused. |
 | **A missing time is the nearest earlier one in its column, or else the nearest later.** No other time is changed, and a column is filled in just when at most a tenth of it is missing. | Which cells count as missing is tested, and so is the count that's shown, downloaded and reloaded. |
 | **Changing the refresh rate never alters the recorded timings.** That's proved of the function through which the page changes it. The compiler also checks that only the list of sessions and the paste dialog can call the functions that open or save timings. | That no other control alters them is tested, by downloading them after each kind. |
 | **Every hitch on screen is reported once, and nothing else is,** with the tick at which its frame was due, and whether it's a spike. A frame that repeats is always reported if it stays for twice the usual interval that sets its deadline. | That a slow stretch can't hide a four-frame freeze that's 24 frames away is tested. Frames that are skipped before any has been shown count in the totals, but make no hitch. |

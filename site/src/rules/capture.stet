@@ -28,6 +28,22 @@ pub type Capture {
   // Each line between the header and the table's end is in exactly one row.
   claim are_back_to_back(@rows, @top.body(), @end)
   claim @rows.sum(row => written_in(@lines, row)) == written(@lines[@top.body()..@end])
+  claim offers_each_process(@programs, @rows)
+
+// Every process is offered, and by its application's name alone only if that has no other.
+spec fn offers_each_process(programs: Map<Program, Int>, rows: [Row]) -> Bool {
+  every row in rows {
+    if row.owner is :process(application, id) {
+      if programs.has(Program { application }) {
+        every other in rows {
+          if other.owner is :process(name, its_id) and name == application { its_id == id }
+        }
+      } else {
+        programs.has(Program { application, process: id })
+      }
+    }
+  }
+}
 
 spec fn are_back_to_back(rows: [Row], from: Int, to: Int) -> Bool {
   if rows.is_empty() { return from == to }
@@ -142,8 +158,20 @@ fn applications_in(rows: [Row]) -> Set<Text> {
 
 // The applications that have several processes.
 fn divided_in(rows: [Row]) -> Set<Text> {
+  claim every row in rows {
+    every other in rows {
+      if (row.owner, other.owner) is (:process(name, id), :process(its_name, its_id)) {
+        name != its_name or id == its_id or result.has(name)
+      }
+    }
+  }
+
   var first_ids = Map<Text, Text>(), divided = Set<Text>()
-  for row in rows {
+  for at, row in rows {
+    invariant every done in rows[..at] {
+      if done.owner is :process(name, id) { first_ids.get(name) == id or divided.has(name) }
+    }
+
     :process(name, id) = row.owner else continue
     if first_ids.get_or_insert(name, id) != id { divided.add(name) }
   }
@@ -162,9 +190,19 @@ fn program_of(owner: Owner, divided: Set<Text>) -> Program? {
 }
 
 fn count_programs(rows: [Row]) -> Map<Program, Int> {
+  claim offers_each_process(result, rows)
+
   divided = divided_in(rows)
   var counts = Map<Program, Int>()
-  for row in rows {
+  for at, row in rows {
+    invariant every done in rows[..at] {
+      if program_of(done.owner, divided) is some(program) { counts.has(program) }
+    }
+
+    invariant every program, _ in counts {
+      (program.process is none) != divided.has(program.application)
+    }
+
     if program_of(row.owner, divided) is some(program) { counts.get_or_insert(program, 0) += 1 }
   }
 
@@ -210,7 +248,20 @@ pub fn Capture.kept(self, picked: Program?) -> List<Row> {
     }
   }
 
+  // Whatever can be opened, its rows never name two processes.
+  claim if not @offers_programs() or (picked is some(program) and @programs.has(program)) {
+    are_of_one_process(result)
+  }
+
   @rows.filter(row => @fate_of(row, picked) == :frame)
+}
+
+pub spec fn are_of_one_process(rows: [Row]) -> Bool {
+  every row in rows {
+    every other in rows {
+      if (row.owner, other.owner) is (:process(_, _), :process(_, _)) { row.owner == other.owner }
+    }
+  }
 }
 
 spec fn is_picked(picked: Program?, application: Text, id: Text) -> Bool {

@@ -1,5 +1,5 @@
 // Reads a recording from pasted text, which has a row for each frame, and writes one back.
-import ./capture { Capture, LeftOut, Program }
+import ./capture { Capture, LeftOut, Program, are_of_one_process }
 import ./cells { Malformed }
 import ./columns { Column, Columns, Names, Placer }
 import ./gaps { Gaps, is_filled_from }
@@ -90,6 +90,9 @@ pub fn read(source: Capture, program: Program?, cap: Rate?) -> Parsed {
   claim if succeeds and source.offers_programs() {
     program is some(picked) and source.programs.has(picked)
   }
+
+  // Nor is one read from another process's row.
+  claim before read_row(_, _, _) { are_of_one_process(source.kept(program)) }
 
   (top, layout) = (source.top, source.layout)
   if not layout.are_chosen() { fail Problem.unknown_columns }
