@@ -13,7 +13,7 @@ It's written in Stet, whose pages are experimental. This one has only been tried
 
 1. Open one of the four generated hours, or paste or drop your own timings anywhere on the page.
 2. Pick a refresh rate, or type one such as 59.94.
-3. Click a spike in the strip, a pattern under it, or a row of the list. The close-up then follows each frame from the processor, through graphics, to the screen. Drag and scroll to look around, and press Replay to see what a player saw. `?` lists the keys.
+3. Click a spike in the strip, a pattern under it, or a row of the list. The close-up then follows each frame from the processor, through graphics, to the screen. Drag and scroll to look around, and press Replay to see what a player saw. `?` lists the keys. They work on the list of sessions too, where the arrows move from one to the next.
 4. To work on the long stutters first, type a limit in "Hide freezes under", above the list.
 
 Timings have a row for each frame. Commas, tabs, semicolons or spaces separate them. A point or a comma in a time marks its decimals, and never its thousands, so timings that have both are refused.
@@ -64,6 +64,8 @@ A processor or graphics cell that's blank or `NA` takes that column's time from 
 ### Pasting again
 
 The dialog opens on its earlier text, whether that was opened or cancelled. Until you edit it, a paste of two or more lines that aren't blank replaces it, whatever its size and whichever of the dialog's fields has the focus. A click isn't an edit, and nor is a choice. A paste of one line, over a selection or after an edit goes where the caret is.
+
+A list takes no text, so a paste on one is read like a paste anywhere else: it replaces the draft.
 
 ### Long timings
 

@@ -36,7 +36,19 @@ pub const all: List<Command<Action>> = [
 pub var shows_help = false
 var listener = shortcuts.Listener()
 
-pub fn press(event: KeyEvent) { run(@listener.press(event, all) else return) }
+// A list counts as a text field, but it has no caret, so these keys work there too.
+pub fn press(event: KeyEvent) {
+  has_caret = event.selection is not none
+
+  // Even with Shift, a list would take one of these letters for the start of an option's name.
+  is_listed = all.any(command => command.keys == event.key.lower_ascii())
+  if event.in_text_field and not has_caret and is_listed and not event.alt {
+    event.prevent_default()
+  }
+
+  run(@listener.press(KeyEvent { ..event, in_text_field: has_caret }, all) else return)
+}
+
 pub fn close_help() { @shows_help = false }
 
 pub fn run(chosen: Action) {

@@ -135,7 +135,8 @@ fn is_another_capture(event: TextEvent) -> Bool {
 
 // Outside the draft's own field, a paste replaces the draft, unless it's meant for another field.
 pub fn take_paste(event: TextEvent) {
-  fits_field = event.in_text_field and event.text.size <= longest_editable
+  // A list counts as a text field too, but it has no caret to paste at.
+  fits_field = event.selection is not none and event.text.size <= longest_editable
   if event.text.is_blank() or (fits_field and not is_another_capture(event)) { return }
 
   event.prevent_default()
