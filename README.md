@@ -16,6 +16,8 @@ It's written in Stet, whose pages are experimental. This one has only been tried
 3. Click a spike in the strip, a pattern under it, or a row of the list. The close-up then follows each frame from the processor, through graphics, to the screen. Drag and scroll to look around, and press Replay to see what a player saw. `?` lists the keys. They work on the list of sessions too, where the arrows move from one to the next.
 4. To work on the long stutters first, type a limit in "Hide freezes under", above the list.
 
+On a touch screen, a swipe that scrolls the page leaves the close-up and the chosen stutter alone, wherever it begins. So a finger's drag takes effect once it has gone 20 pixels sideways, and further that way than up or down, or else when it lifts.
+
 Timings have a row for each frame. Commas, tabs, semicolons or spaces separate them. A point or a comma in a time marks its decimals, and never its thousands, so timings that have both are refused.
 
     cpu, gpu

@@ -10,6 +10,7 @@ import ../state/replay
 import ../state/session
 import ./charts { Axis }
 import ./deadlines { Deadlines }
+import ./drags { Drags }
 import ./frames { Frames }
 import ./lanes { Lane, Ruler }
 import ./readout { Readout, frame_under }
@@ -20,7 +21,7 @@ import ./skyline { Skyline }
 const most_frames = 160
 
 pub view CloseUp() {
-  var pointers = gestures.Pointers()
+  var pointers = Drags()
   var pointer: (F64, F64)? = none
   live size = charts.measure("#close-up")
   live ruler = Ruler { span: camera.shown, width: @size.width }
@@ -37,6 +38,14 @@ pub view CloseUp() {
     if @pointers.move(event) is some(motion) { camera.follow(motion, event.width) }
   }
 
+  fn lift(event: PointerEvent) {
+    match @pointers.lift(event) {
+      :tap => pick(event)
+      :drag(motion) => camera.follow(motion, event.width)
+      :done => {}
+    }
+  }
+
   <section class="panel" aria-label="Close-up">
     <Toolbar/>
     <svg
@@ -47,7 +56,7 @@ pub view CloseUp() {
       on.pointerdown={if event.button == 0 { @pointers.press(event) }}
       on.pointermove={move(event)}
       on.pointerleave={@pointer = none}
-      on.pointerup={if @pointers.lift(event) { pick(event) }}
+      on.pointerup={lift(event)}
       on.pointercancel={@pointers.cancel(event)}
       on.wheel={turn_wheel(event)}
     >

@@ -1,5 +1,4 @@
 // The whole session at a glance, with a row under it for each pattern.
-import extra/gestures
 import ../rules/blame { Cause }
 import ../rules/peaks
 import ../state/camera
@@ -7,6 +6,7 @@ import ../state/navigation
 import ../state/selection
 import ../state/session
 import ./charts { Axis, Bars, Plot, Scale, Spikes }
+import ./drags { Drags }
 import ./pattern_rows { PatternRows }
 
 pub view Strip() {
@@ -26,7 +26,7 @@ pub view Strip() {
 }
 
 view Chart(width: F64, columns: Size) {
-  var pointers = gestures.Pointers()
+  var pointers = Drags()
   var pressed_at = 0
   live bars = peaks.of_frames(session.display, session.whole, columns).on_screen
   live judder = peaks.of_hitches(session.display, session.analysis.judder, session.whole, columns)
@@ -38,10 +38,15 @@ view Chart(width: F64, columns: Size) {
     @pressed_at = time_under(event)
   }
 
+  fn drag(event: PointerEvent) { camera.show_between(@pressed_at, time_under(event)) }
+
   fn lift(event: PointerEvent) {
-    if @pointers.lift(event)
-        and not navigation.pick(selection.group, session.limit, session.whole, event) {
-      camera.center_on(time_under(event))
+    match @pointers.lift(event) {
+      :tap => if not navigation.pick(selection.group, session.limit, session.whole, event) {
+        camera.center_on(time_under(event))
+      }
+      :drag(_) => drag(event)
+      :done => {}
     }
   }
 
@@ -51,9 +56,7 @@ view Chart(width: F64, columns: Size) {
     role="img"
     aria-label="Time on screen across the session"
     on.pointerdown={press(event)}
-    on.pointermove={
-      if @pointers.move(event) is not none { camera.show_between(@pressed_at, time_under(event)) }
-    }
+    on.pointermove={if @pointers.move(event) is not none { drag(event) }}
     on.pointerup={lift(event)}
     on.pointercancel={@pointers.cancel(event)}
   >
