@@ -79,14 +79,10 @@ proof fn fifth_before_decides(recording: Recording, at: Int) {
   claim is_backed_up(frames, at) == (at >= 5 and frames[at - 5].finish() > start)
 
   if at >= 5 {
-    prove frames[..at] == frames[..at - 5] + frames[at - 5..at]
     if frames[at - 5].finish() > start {
-      prove every frame in frames[at - 5..at] { frame.finish() > start }
       prove frames[at - 5..at].count(earlier => earlier.finish() > start) == 5
     } else {
       prove frames[..at] == frames[..at - 4] + frames[at - 4..at]
-      prove every frame in frames[..at - 4] { frame.finish() <= start }
-      prove frames[..at - 4].count(earlier => earlier.finish() > start) == 0
     }
   }
 }
