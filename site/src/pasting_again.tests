@@ -103,3 +103,11 @@ test "text that has come since the dialog opened isn't earlier text" {
   tab.paste("Timings", "6,8\n6,8")
   expect tab.value("Timings") == "1,2\n3,4\n6,8\n6,8"
 }
+
+test "a choice isn't an edit" {
+  tab = reopened("5,7\n5,7\n")
+  tab.type("Graphics unit", "µs")
+  tab.type("Frame cap", "50")
+  tab.paste("Timings", "6,8\n6,8")
+  expect tab.value("Timings") == "6,8\n6,8"
+}

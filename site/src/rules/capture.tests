@@ -168,3 +168,13 @@ test "without both columns, an ID divides nothing" {
   header = each("Process,pid", "Application,Parent process ID", "Application,thread id")
   expect parse("{header},cpu,gpu\na,1,5,7\na,2,5,7").recording.frames.size == 2
 }
+
+test "a note of several lines isn't damage, even where there are IDs" {
+  text = "Application,pid,cpu,gpu,note\na,1,5,7,\"one\ntwo\"\na,2,6,7,\na,1,8,7,"
+  expect openings(text) == [some([5, 8]), some([6])]
+}
+
+test "a column named “process id” is read before one named “pid”" {
+  expect openings("Application,pid,Process ID,cpu,gpu\na,1,1,5,7\na,1,2,6,7")
+    == [some([5]), some([6])]
+}
