@@ -154,3 +154,13 @@ test "the help explains how a capture is opened" {
   tab.click("How it works")
   expect tab.is_visible("Opening a capture") and tab.has_text(role(:dialog), "That's a guess")
 }
+
+test "a program or a column with a blank name is still offered" {
+  tab = pasted("Application,,cpu,gpu\n,1,5,7\na,2,6,8")
+  expect tab.texts(css("#programs label")) == ["No name, 1 row", "a, 1 row"]
+  expect tab.texts(css("[aria-label='Processor column'] option"))
+    == ["Application", "Column 2", "cpu", "gpu"]
+  tab.click("No name, 1 row")
+  expect first_frames(tab) == ["0.000 5.000 7.000"]
+  expect preview(tab).ends_with("Left out: 1 line from other programs.")
+}

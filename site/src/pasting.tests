@@ -1,5 +1,6 @@
 import test_tabs { BrowserTab, css, role }
-import ./helpers { open_with, two_spikes }
+import ./helpers { open_with, pasted, preview, submit, two_spikes }
+import ./rules/helpers as rules { rows_of }
 
 with test_tabs
 
@@ -206,4 +207,59 @@ test "a long paste isn't joined to the timings that were opened before" {
   tab.click("Paste timings")
   tab.paste("Timings", "5,20\n".repeat(25_000))
   expect tab.has_text(css("#preview"), "25,000 frames over")
+}
+
+fn one_slow_frame() -> Text {
+  "FrameTime,cpu,gpu\n{rows_of(12, "20,5,7", [(6, 6, "60,45,7")])}"
+}
+
+test "twelve frames are enough to find a stutter, and to explain it" {
+  tab = pasted(one_slow_frame())
+  expect submit(tab) == "Averages 42.3 fps, but stutters once"
+  expect tab.texts(css("#totals dd")) == ["12", "12", "0", "2"]
+  expect tab.texts(css("#position, #headline"))
+    == ["Stutter 1 of 1, at 0:00.120", "The processor missed its deadline by 32.0 ms"]
+}
+
+test "a reload keeps a generated session open, and the pasted timings in the list" {
+  set_time_limit(120s)
+  tab = pasted(one_slow_frame())
+  _ = submit(tab)
+  tab.type("Session", "Puzzle game, smooth")
+  tab.reload()
+  expect tab.value("Session") == "puzzle"
+  expect tab.texts(css("#totals dd"))[..3] == ["216,000", "180,000", "36,000"]
+  tab.type("Session", "Pasted timings")
+  expect tab.texts(css("#verdict")) == ["Averages 42.3 fps, but stutters once"]
+}
+
+test "a long paste over a selection replaces timings that were opened, and joins a cancelled draft" {
+  set_time_limit(120s)
+  (leave, frames) = each(("Find stutters", "30,000 frames"), ("Cancel", "30,001 frames"))
+  tab = pasted("1,2\n3,4\n")
+  tab.click(leave)
+  tab.click("Paste timings")
+  for key in ["ctrl+end", "shift+up"] { tab.press_in("Timings", key) }
+  tab.paste("Timings", "6,8\n".repeat(30_000))
+  expect preview(tab).starts_with(frames)
+}
+
+test "a file that's refused leaves the draft as it was" {
+  tab = pasted("5,7\n5,7")
+  tab.add_file("photo.png", "image/png", [0x89, 0xff, 0xfe])
+  tab.drop_files(role(:dialog), ["photo.png"])
+  expect preview(tab) == "photo.png isn't UTF-8 text." and tab.is_disabled("Find stutters")
+  tab.click("Cancel")
+  tab.click("Paste timings")
+  expect tab.value("Timings") == "5,7\n5,7" and preview(tab).starts_with("2 frames")
+}
+
+test "a paste keeps its own line ends, unless it's short and lands in the draft's field" {
+  set_time_limit(120s)
+  (target, padding) = each(("#verdict", 0), ("[aria-label='Frame cap']", 0), ("textarea", 110_000))
+  tab = pasted("5,7\n5,7\n5,7\n")
+  tab.click("Cancel")
+  if target != "#verdict" { tab.click("Paste timings") }
+  tab.paste(css(target), "6,8\r6,8" + " ".repeat(padding))
+  expect preview(tab) == "Line 1 has a stray quote or line break."
 }

@@ -32,3 +32,14 @@ test "a span that's too long to show a stutter can't be replayed" {
   wait(1s)
   expect tab.is_disabled("Replay") and tab.count(css("#ring")) == 0
 }
+
+test "a smooth session has nothing to list, and four seconds of it replay at real speed" {
+  tab = open_with("5,20\n".repeat(200))
+  expect tab.texts(css("#verdict")) == ["Averages 50.0 fps, and never stutters"]
+  expect tab.is_visible("There are none at this refresh rate.")
+  tab.click("Show all")
+  wait(1s)
+  expect tab.texts(css("#span")) == ["4.0 s from 0:00.000"]
+  tab.click("Replay")
+  expect tab.texts(css("#readout"))[0].starts_with("Real speed.")
+}

@@ -139,3 +139,18 @@ test "quick spikes and the long freezes among them are two patterns" {
   expect tab.texts(css("#verdict em, #judder, .group"))
     == ["stutters 609 times", "Processor: Every 183.3 ms ×600", "Processor: Every 11.2 s ×9"]
 }
+
+test "the list and the keys keep to the row that's singled out" {
+  regular = [50, 250, 350, 450, 550].map(row => (row, row, "40,25,7"))
+  rows = rows_of(600, "20,5,7", regular + [(150, 150, "60,45,7"), (200, 200, "80,5,67")])
+  tab = open_with("FrameTime,cpu,gpu\n{rows}")
+  expect tab.texts(css("#position")) == ["Stutter 3 of 7, at 0:04.060"]
+  tab.click("Processor: Every 2.0 s ×6")
+  expect tab.texts(css("#listed, #listed + .muted")) == ["6 stutters", "in this pattern"]
+  tab.press("n")
+  expect tab.texts(css("#position")) == ["Stutter 4 of 7, at 0:05.120"]
+  tab.press("l")
+  expect tab.texts(css("#position")) == ["Stutter 2 of 7, at 0:03.020"]
+  tab.click("Irregular ×1")
+  expect tab.texts(css("#listed, #listed + .muted")) == ["1 stutter", "in no pattern"]
+}
