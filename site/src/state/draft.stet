@@ -1,11 +1,6 @@
-// Timings that someone has pasted or chosen, and hasn't opened yet.
-import ../rules/capture { Capture, Program }
-import ../rules/choices { Choices, Memory }
-import ../rules/columns { Columns }
-import ../rules/heading { Heading }
-import ../rules/rate { Rate }
-import ../rules/timings { Parsed, Problem }
+// Timings that someone has typed, pasted or chosen, and the dialog that holds them.
 import ./navigation
+import ./reading
 import ./saved { Own }
 
 // A browser takes many seconds to lay out an hour's rows in a text field, so longer text stays out.
@@ -17,71 +12,13 @@ const line_ends = ascii_set("\r\n")
 pub var is_open = false
 pub var text = ""
 pub var name = pasted_name
-pub var cap = ""
-pub var line = ""
-var memory = Memory()
 pub var file_problem: Text? = none
 var was_submitted = false
 
 // Whether the dialog opened on this text, and nothing has changed it since.
 var is_left_over = false
 
-pub type Reading = blank | waiting(Text) | refused(Text) | ready(Parsed)
-type Top = found(Heading) | missing(Problem)
-
 pub live is_editable = @text.size <= longest_editable
-
-// The text is read in stages, so that a choice only repeats the work that depends on it.
-live lines = @text.lines()
-live picked_line = line_index(@line, @lines.size)
-
-live first_line = if @picked_line is some(at) {
-  heading.first_row_from(@lines, at)
-} else {
-  heading.find(@lines)
-}
-
-live top = Top.found(timings.heading_at(@lines, @first_line)) catch problem { Top.missing(problem) }
-
-live chosen: Choices? = if @top is :found(found) { @memory.choices_for(found) } else { none }
-live layout = @chosen?.layout
-pub live program: Program? = @chosen?.program
-
-pub live source: Capture? = if (@top, @layout) is (:found(found), some(layout)) {
-  Capture(@lines, found, layout)
-} else {
-  none
-}
-
-pub live names_a_place = @top is :found(found) and found.columns().placer != :neither
-pub live reading = interpret()
-
-fn interpret() -> Reading {
-  if @file_problem is some(problem) { return :refused(problem) }
-  limiter = Rate.parse(@cap)
-  if limiter is none and not @cap.is_blank() {
-    return :refused("Give a frame cap from 10 to 1000, or leave it blank.")
-  }
-
-  if @text.is_blank() { return :blank }
-  if @picked_line is none and not @line.is_blank() {
-    return :refused("Give a line from 1 to {@lines.size.with_commas()}, or leave it blank.")
-  }
-
-  if @top is :missing(problem) { return :refused(problem.message()) }
-  found = @source else panic("a table that was found is divided into rows")
-  parsed = timings.read(found, @program, limiter) catch problem {
-    is_choice = problem is :unknown_columns | :unknown_program
-    return if is_choice { :waiting(problem.message()) } else { :refused(problem.message()) }
-  }
-
-  :ready(parsed)
-}
-
-fn line_index(typed: Str, line_count: Size) -> Size? {
-  number = try typed.trim().to_int()
-  if 1 <= number <= line_count { number - 1 } else { none }
-}
 
 pub fn show() {
   if not @is_open { @is_left_over = not @text.is_empty() }
@@ -94,33 +31,15 @@ pub fn close() {
   @file_problem = none
 }
 
-pub fn set_cap(cap: Str) { @cap = cap }
-
-pub fn set_line(typed: Str) {
-  if @picked_line is not none and @top is :found(found) { @memory.forget_line(@lines[found.from]) }
-  @line = typed
-  if @picked_line is not none and @top is :found(found) { @memory.keep_line(@lines, found) }
-}
-
-pub fn set_layout(layout: Columns) { choose(Choices { layout, program: @program }) }
-
-pub fn set_program(picked: Program) {
-  choose(Choices { layout: @layout else return, program: picked })
-}
-
-fn choose(choices: Choices) {
-  if @top is :found(found) { @memory.keep_choices(found, choices) }
-}
-
 // Typing changes the same timings, so even a table with no header keeps its choices.
 pub fn type_text(text: Str) {
   (@text, @name, @file_problem) = (text, pasted_name, none)
   (@was_submitted, @is_left_over) = (false, false)
-  @line = @memory.line_for(@lines).map(at => "{at + 1}") else ""
+  reading.recall_line()
 }
 
 pub fn set_text(text: Str, name: Str = pasted_name) {
-  @memory.forget_headless()
+  reading.forget_headless()
   type_text(text)
   @name = name
 }
@@ -146,7 +65,7 @@ pub fn take_paste(event: TextEvent) {
 
 pub fn take_paste_in_field(event: TextEvent, field: Str) {
   event.stop_propagation()
-  @memory.forget_headless()
+  reading.forget_headless()
   if event.text.size > longest_editable {
     // A long paste goes where the field would have put it. The result can't be seen, so it's never
     // joined to the timings that were opened last.
@@ -176,7 +95,7 @@ pub action take_files(files: List<File>) {
 }
 
 pub fn submit() {
-  :ready(parsed) = @reading else return
+  :ready(parsed) = reading.outcome else return
   navigation.open_own(Own { name: @name, recording: parsed.recording, gaps: parsed.gaps })
   @was_submitted = true
   close()

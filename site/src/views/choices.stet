@@ -5,6 +5,7 @@ import ../rules/heading { Heading }
 import ../rules/units { Unit }
 import ../rules/wording { count }
 import ../state/draft
+import ../state/reading
 
 // A browser takes many seconds to list an hour of times that were pasted as one row. So in a table
 // that's wider than this, a column is chosen by its number.
@@ -14,7 +15,7 @@ pub view Choices() {
   if draft.text.is_blank() or draft.file_problem is not none { return }
 
   <FirstLine/>
-  if draft.source is some(source) {
+  if reading.source is some(source) {
     if source.offers_programs() { <Programs programs={source.programs}/> }
     <ColumnPickers top={source.top} layout={source.layout}/>
   }
@@ -26,11 +27,11 @@ view FirstLine() {
     <input
       aria-label="Table begins at line"
       inputmode="numeric"
-      placeholder={draft.source.map(source => "{source.top.from + 1}")}
-      value={draft.line}
-      on.input={draft.set_line(value)}
+      placeholder={reading.source.map(source => "{source.top.from + 1}")}
+      value={reading.line}
+      on.input={reading.set_line(value)}
     />
-    if draft.source is some(source) { <small>{first_row(source)}</small> }
+    if reading.source is some(source) { <small>{first_row(source)}</small> }
   </label>
 }
 
@@ -45,20 +46,20 @@ view ColumnPickers(top: Heading, layout: Columns) {
       label="Processor"
       top={top}
       column={layout.cpu}
-      on.pick={draft.set_layout(Columns { ..layout, cpu: value })}
+      on.pick={reading.set_layout(Columns { ..layout, cpu: value })}
     />
     <ColumnPicker
       label="Graphics"
       top={top}
       column={layout.gpu}
-      on.pick={draft.set_layout(Columns { ..layout, gpu: value })}
+      on.pick={reading.set_layout(Columns { ..layout, gpu: value })}
     />
     <label>
       "Frames placed by"
       <select
         aria-label="Frames placed by"
         value={layout.placer}
-        on.change={draft.set_layout(layout.with_placer(value, top.header()))}
+        on.change={reading.set_layout(layout.with_placer(value, top.header()))}
       >
         for placer in Placer.all { <option value={placer.name}>{placer.label}</option> }
       </select>
@@ -68,7 +69,7 @@ view ColumnPickers(top: Heading, layout: Columns) {
         label={if layout.placer == :start { "Start" } else { "Frame time" }}
         top={top}
         column={layout.place}
-        on.pick={draft.set_layout(Columns { ..layout, place: value })}
+        on.pick={reading.set_layout(Columns { ..layout, place: value })}
       />
     }
   </div>
@@ -132,8 +133,8 @@ view Programs(programs: Map<Program, Int>) {
           <input
             type="radio"
             name="program"
-            checked={draft.program == program}
-            on.change={draft.set_program(program)}
+            checked={reading.program == program}
+            on.change={reading.set_program(program)}
           />
           "{program_label(program)}, {count(rows, "row")}"
         </label>

@@ -5,6 +5,7 @@ import ../rules/capture { LeftOut }
 import ../rules/timings { Placement }
 import ../rules/wording { length, listed }
 import ../state/draft
+import ../state/reading
 import ./choices { Choices }
 import ./first_frames { FirstFrames }
 
@@ -22,7 +23,7 @@ pub view PasteDialog() {
         <div class="choices stack"><Choices/><Cap/></div>
         <div>
           <Preview/>
-          if draft.reading is :ready(parsed) { <FirstFrames parsed={parsed}/> }
+          if reading.outcome is :ready(parsed) { <FirstFrames parsed={parsed}/> }
         </div>
       </div>
       <footer>
@@ -30,7 +31,7 @@ pub view PasteDialog() {
           <Icon name={icons.folder_open}/>"Choose a file"
         </uploads.FileButton>
         <button type="button" class="ghost" on.click={draft.close()}>"Cancel"</button>
-        <button class="primary" disabled={draft.reading is not :ready(_)}>"Find stutters"</button>
+        <button class="primary" disabled={reading.outcome is not :ready(_)}>"Find stutters"</button>
       </footer>
     </form>
   </dialog.Dialog>
@@ -63,8 +64,8 @@ view Cap() {
       aria-label="Frame cap"
       inputmode="decimal"
       placeholder="None"
-      value={draft.cap}
-      on.input={draft.set_cap(value)}
+      value={reading.cap}
+      on.input={reading.set_cap(value)}
     />
     <small>
       "The game's limit, in fps. A frame that misses one of its beats waits for the next. With "
@@ -74,8 +75,8 @@ view Cap() {
 }
 
 view Preview() {
-  <p id="preview" role="status" class.danger={draft.reading is :refused(_)}>
-    match draft.reading {
+  <p id="preview" role="status" class.danger={reading.outcome is :refused(_)}>
+    match reading.outcome {
       :blank => <span class="muted">
         "You can also paste, or drop a file, anywhere on the page."
       </span>
@@ -84,7 +85,7 @@ view Preview() {
         recording = parsed.recording
         "{wording.count(recording.frames.size, "frame")} over {length(recording.last().finish())}"
         if recording.average_fps() is some(fps) { ", averaging {fps.to_fixed(1)} fps" }
-        ". {explanation(parsed.placement, draft.names_a_place)}"
+        ". {explanation(parsed.placement, reading.names_a_place)}"
         if parsed.names is some(names) {
           " Columns read: "
           if names.place is some(place) {
