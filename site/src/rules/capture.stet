@@ -268,52 +268,6 @@ spec fn is_picked(picked: Program?, application: Text, id: Text) -> Bool {
   picked == Program { application } or picked == Program { application, process: id }
 }
 
-// How many lines were left out, not counting blank ones.
-pub data LeftOut { above: Int = 0, of_others: Int = 0, in_empty_rows: Int = 0, after: Int = 0 }
-
-pub fn Capture.left_out(self, picked: Program?) -> LeftOut {
-  // Every line that isn't blank is the header, or part of a row that's kept, or counted here.
-  claim written(@lines)
-    == written(@lines[@top.from..@top.body()])
-      + @kept(picked).sum(row => written_in(@lines, row))
-      + result.above
-      + result.of_others
-      + result.in_empty_rows
-      + result.after
-
-  proof filter_sum(@rows, row => @fate_of(row, picked) == :frame, row => written_in(@lines, row))
-  proof each_row_has_one_fate(self, picked, @rows.size)
-  LeftOut {
-    above: written(@lines[..@top.from]),
-    of_others: @lines_that_are(:other_program, picked),
-    in_empty_rows: @lines_that_are(:empty, picked),
-    after: written(@lines[@end..]),
-  }
-}
-
-fn Capture.lines_that_are(self, fate: Fate, picked: Program?) -> Int {
-  @rows.sum(row => if @fate_of(row, picked) == fate { written_in(@lines, row) } else { 0 })
-}
-
-spec fn lines_among(source: Capture, rows: [Row], fate: Fate, picked: Program?) -> Int {
-  rows.sum(row => if source.fate_of(row, picked) == fate {
-    written_in(source.lines, row)
-  } else {
-    0
-  })
-}
-
-proof fn each_row_has_one_fate(source: Capture, picked: Program?, count: Size) {
-  require count <= source.rows.size
-
-  spec rows = source.rows[..count]
-  claim rows.sum(row => written_in(source.lines, row))
-    == lines_among(source, rows, :frame, picked)
-      + lines_among(source, rows, :other_program, picked)
-      + lines_among(source, rows, :empty, picked)
-
-  if count > 0 { each_row_has_one_fate(source, picked, count - 1) }
-}
-
-fn written_in(lines: [Str], row: Row) -> Int { written(lines[row.from..row.to]) }
-fn written(lines: [Str]) -> Int { lines.count(line => not line.is_blank()) }
+// How many lines aren't blank.
+pub fn written(lines: [Str]) -> Int { lines.count(line => not line.is_blank()) }
+pub fn written_in(lines: [Str], row: Row) -> Int { written(lines[row.from..row.to]) }

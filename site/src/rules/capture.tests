@@ -1,3 +1,4 @@
+import ./omissions { LeftOut }
 import ./timings { Problem, parse, write }
 
 fn programs_of(text: Str) -> List<(Text, Int)> {

@@ -1,9 +1,10 @@
 // Reads a recording from pasted text, which has a row for each frame, and writes one back.
-import ./capture { Capture, LeftOut, Program, are_of_one_process }
+import ./capture { Capture, Program, are_of_one_process }
 import ./cells { Malformed }
 import ./columns { Column, Columns, Names, Placer }
 import ./gaps { Gaps, is_filled_from }
 import ./heading { Heading }
+import ./omissions { LeftOut }
 import ./rate { Rate, millisecond, second }
 import ./recording { Frame, Micros, Recording }
 import ./units { Unit }
@@ -83,7 +84,7 @@ pub fn heading_at(lines: [Str], from: Size?) -> Heading {
 // limiter after that.
 pub fn read(source: Capture, program: Program?, cap: Rate?) -> Parsed {
   claim if succeeds { result.recording.frames.size == source.kept(program).size }
-  claim if succeeds { result.left_out == source.left_out(program) }
+  claim if succeeds { result.left_out == omissions.count(source, program) }
 
   // No time is read from a row that's left out, and nothing opens without a program that's there.
   claim before read_row(_, row, _) { source.kept(program).has(row) }
@@ -110,7 +111,7 @@ pub fn read(source: Capture, program: Program?, cap: Rate?) -> Parsed {
     },
     placement: placement_of(layout.placer, cap),
     names: if top.is_header { layout.names_in(top.first.cells) } else { none },
-    left_out: source.left_out(program),
+    left_out: omissions.count(source, program),
   }
 }
 

@@ -1,7 +1,7 @@
 import icons { Icon }
 import uploads
 import widgets/dialog
-import ../rules/capture { LeftOut }
+import ../rules/omissions { LeftOut }
 import ../rules/timings { Placement }
 import ../rules/wording { length, listed }
 import ../state/draft
@@ -93,7 +93,7 @@ view Preview() {
           }
           "“{names.cpu}” for the processor and “{names.gpu}” for graphics."
         }
-        {omissions(parsed.left_out)}
+        {omitted(parsed.left_out)}
         if parsed.gaps.count() > 0 { " {wording.filled_in(parsed.gaps.count())}" }
         backed_up = recording.backed_up_count()
         if backed_up > 0 { " {wording.backed_up(backed_up)}" }
@@ -102,7 +102,7 @@ view Preview() {
   </p>
 }
 
-fn omissions(left_out: LeftOut) -> Text {
+fn omitted(left_out: LeftOut) -> Text {
   parts = [
     (left_out.above, "above the table"),
     (left_out.of_others, "from other programs"),
