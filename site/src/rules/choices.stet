@@ -1,8 +1,8 @@
 // Remembers what someone chose for a table, for the next text that has the same header.
 import unicode
-import ./capture { Program }
 import ./columns { Columns }
 import ./heading { Heading }
+import ./programs { Program }
 
 pub data Choices { layout: Columns, program: Program? = none }
 

@@ -67,16 +67,17 @@ pub fn Column.moved_to(self, at: Size, header: [Text]) -> Column {
 
 pub fn names_both_stages(cells: [Text]) -> Bool { from_header(cells).are_chosen() }
 
-// The column that says which program drew a row's frame.
-pub fn application(header: [Text]) -> Size? {
-  header.find_where(cell => letters_of(cell) == "application")
-}
+// The columns that say which program drew a row's frame. IDs tell one application's processes
+// apart, so they mean nothing without its column.
+pub data Labels { application: Size, process: Size? }
 
-// The column that tells one application's processes apart. It means nothing without that column.
-pub fn process(header: [Text]) -> Size? {
-  if application(header) is none { return none }
+pub fn labels_in(header: [Text]) -> Labels? {
   names = header.map(cell => letters_of(cell))
-  names.find_where(name => name == "processid") else names.find_where(name => name == "pid")
+  Labels {
+    application: try names.find_where(name => name == "application"),
+    process: names.find_where(name => name == "processid")
+      else names.find_where(name => name == "pid"),
+  }
 }
 
 fn find(names: [Text], wanted: [Text]) -> Column {

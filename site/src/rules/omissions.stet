@@ -1,5 +1,7 @@
 // Counts the lines of a capture that no frame is read from.
-import ./capture { Capture, Fate, Program, Row, written, written_in }
+import ./capture { Capture, Fate }
+import ./programs { Program }
+import ./rows { Row, written, written_in }
 
 // How many lines were left out, not counting blank ones.
 pub data LeftOut { above: Int = 0, of_others: Int = 0, in_empty_rows: Int = 0, after: Int = 0 }
@@ -14,7 +16,11 @@ pub fn count(source: Capture, picked: Program?) -> LeftOut {
       + result.in_empty_rows
       + result.after
 
-  proof filter_sum(source.rows, row => source.fate_of(row, picked) == :frame, row => written_in(source.lines, row))
+  proof filter_sum(
+    source.rows,
+    row => source.fate_of(row, picked) == :frame,
+    row => written_in(source.lines, row),
+  )
   proof each_row_has_one_fate(source, picked, source.rows.size)
   LeftOut {
     above: written(source.lines[..source.top.from]),
@@ -25,7 +31,11 @@ pub fn count(source: Capture, picked: Program?) -> LeftOut {
 }
 
 fn lines_that_are(source: Capture, fate: Fate, picked: Program?) -> Int {
-  source.rows.sum(row => if source.fate_of(row, picked) == fate { written_in(source.lines, row) } else { 0 })
+  source.rows.sum(row => if source.fate_of(row, picked) == fate {
+    written_in(source.lines, row)
+  } else {
+    0
+  })
 }
 
 spec fn lines_among(source: Capture, rows: [Row], fate: Fate, picked: Program?) -> Int {

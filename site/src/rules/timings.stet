@@ -1,12 +1,14 @@
 // Reads a recording from pasted text, which has a row for each frame, and writes one back.
-import ./capture { Capture, Program, are_of_one_process }
+import ./capture { Capture }
 import ./cells { Malformed }
 import ./columns { Column, Columns, Names, Placer }
 import ./gaps { Gaps, is_filled_from }
 import ./heading { Heading }
 import ./omissions { LeftOut }
+import ./programs { Program, are_of_one_process }
 import ./rate { Rate, millisecond, second }
 import ./recording { Frame, Micros, Recording }
+import ./rows
 import ./units { Unit }
 import ./wording { listed }
 
@@ -198,7 +200,7 @@ fn next_start(recording: Recording, cap: Rate?) -> Int {
   limiter.time_of(limiter.tick_from(max(recording.next_start(), recording.last().start + 1)))
 }
 
-fn read_row(source: Capture, row: capture.Row, edit marks: Marks) -> Row {
+fn read_row(source: Capture, row: rows.Row, edit marks: Marks) -> Row {
   (layout, line, width) = (source.layout, row.from + 1, source.top.width())
   split = cells.split(source.lines, row.from, source.top.separator) catch Malformed(error) {
     fail Problem.malformed(error.line)

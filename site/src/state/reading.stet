@@ -1,8 +1,9 @@
 // Reads the draft, by the choices that someone has made for it.
-import ../rules/capture { Capture, Program }
+import ../rules/capture { Capture }
 import ../rules/choices { Choices, Memory }
 import ../rules/columns { Columns }
 import ../rules/heading { Heading }
+import ../rules/programs { Program }
 import ../rules/rate { Rate }
 import ../rules/timings { Parsed, Problem }
 import ./draft
@@ -85,6 +86,8 @@ fn choose(choices: Choices) {
 }
 
 // Once the text has changed, the table begins at whichever line was picked for text like it.
-pub fn recall_line() { @line = @memory.line_for(@lines).map(at => "{at + 1}") else "" }
+pub fn recall_line() {
+  @line = @memory.line_for(@lines).map(at => "{at + 1}") else ""
+}
 
 pub fn forget_headless() { @memory.forget_headless() }

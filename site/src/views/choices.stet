@@ -1,7 +1,8 @@
 // The choices that say how a capture is read.
-import ../rules/capture { Capture, Program }
+import ../rules/capture { Capture }
 import ../rules/columns { Column, Columns, Placer }
 import ../rules/heading { Heading }
+import ../rules/programs { Program }
 import ../rules/units { Unit }
 import ../rules/wording { count }
 import ../state/draft
