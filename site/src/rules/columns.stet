@@ -5,21 +5,23 @@ import ./units { Unit }
 // `at` is none until a name or a person has chosen the column.
 pub data Column { at: Size? = none, unit: Unit = :milliseconds }
 
-// The kind of column that places the frames.
-pub table Placer | noun: Str    | label: Str {
-  start          | "start"      | "A start column"
-  frame_time     | "frame time" | "A frame-time column"
-  neither        | "time"       | "Neither"
+// The kinds of column that can place the frames. If a header names both, the first is read.
+pub table Placer | noun: Str    | column_noun: Str {
+  start          | "start"      | "start column"
+  frame_time     | "frame time" | "frame-time column"
 }
 
-pub data Columns { cpu: Column, gpu: Column, placer: Placer = :neither, place: Column = Column {} }
+pub data Place { placer: Placer, column: Column }
+
+// `place` is none if neither kind of column places the frames.
+pub data Columns { cpu: Column, gpu: Column, place: Place? = none }
 
 // With no header, a row of two is a processor time and then a graphics time.
 pub const unnamed = Columns { cpu: Column { at: 0 }, gpu: Column { at: 1 } }
 
 // The columns that times are read from.
 pub fn Columns.timed(self) -> List<Column> {
-  if @placer == :neither { [@cpu, @gpu] } else { [@place, @cpu, @gpu] }
+  if @place is some(place) { [place.column, @cpu, @gpu] } else { [@cpu, @gpu] }
 }
 
 pub fn Columns.units(self) -> List<Unit> {
@@ -36,26 +38,26 @@ const frame_time_names: List<Text> = ["frametime"]
 
 pub fn from_header(cells: [Text]) -> Columns {
   names = cells.map(cell => letters_of(cell))
-  placers = [Placer.start, Placer.frame_time]
-  placer = placers.first_where(it => find_place(names, it).at is not none) else Placer.neither
   Columns {
     cpu: find(names, cpu_names),
     gpu: find(names, gpu_names),
-    placer,
-    place: find_place(names, placer),
+    place: Placer.all
+      .map(placer => find_place(names, placer))
+      .first_where(it => it.column.at is not none),
   }
 }
 
-fn find_place(names: [Text], placer: Placer) -> Column {
-  match placer {
+fn find_place(names: [Text], placer: Placer) -> Place {
+  column = match placer {
     :start => find(names, start_names)
     :frame_time => find(names, frame_time_names)
-    :neither => Column {}
   }
+
+  Place { placer, column }
 }
 
-pub fn Columns.with_placer(self, placer: Placer, header: [Text]) -> Columns {
-  Columns { ..self, placer, place: find_place(header.map(cell => letters_of(cell)), placer) }
+pub fn Columns.with_placer(self, placer: Placer?, header: [Text]) -> Columns {
+  Columns { ..self, place: placer.map(it => find_place(header.map(cell => letters_of(cell)), it)) }
 }
 
 // A name that's understood sets the unit too.
@@ -134,7 +136,7 @@ pub fn Columns.names_in(self, header: [Text]) -> Names {
   Names {
     cpu: @cpu.cell_in(header).trim(),
     gpu: @gpu.cell_in(header).trim(),
-    place: if @placer == :neither { none } else { "{@place.cell_in(header).trim()}" },
+    place: @place.map(place => "{place.column.cell_in(header).trim()}"),
   }
 }
 

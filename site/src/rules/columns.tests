@@ -27,8 +27,7 @@ test "each name is understood with its unit, however it's spaced or capitalized"
   bare: List<(Text, Unit)> = [("", :milliseconds), ("time", :milliseconds)]
   for (ending, unit) in bare + endings {
     expect from_header(names.map(name => spelled("{name}{ending}", picks))) == Columns {
-      placer: :start,
-      place: Column { at: 0, unit },
+      place: Place { placer: :start, column: Column { at: 0, unit } },
       cpu: Column { at: 1, unit },
       gpu: Column { at: 2, unit },
     }
@@ -61,7 +60,7 @@ test "“time in seconds” is a start in seconds, and “frame time” a frame 
     ("frame_time_us", Placer.frame_time, Unit.microseconds),
   )
   found = from_header(["cpu", "gpu", "{name}"])
-  expect (found.placer, found.place) == (placer, Column { at: 2, unit })
+  expect found.place == Place { placer, column: Column { at: 2, unit } }
 }
 
 test "of two names for one column, the one that's earlier in README.md is read" {

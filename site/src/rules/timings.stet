@@ -1,14 +1,14 @@
 // Reads a recording from pasted text, which has a row for each frame, and writes one back.
 import ./capture { Capture }
 import ./cells { Malformed }
-import ./columns { Column, Columns, Names, Placer }
+import ./columns { Column, Columns, Names, Place, Placer }
 import ./gaps { Gaps, is_filled_from }
 import ./heading { Heading }
 import ./omissions { LeftOut }
 import ./programs { Program, are_of_one_process }
 import ./rate { Rate, millisecond, second }
 import ./recording { Frame, Micros, Recording }
-import ./rows
+import ./rows { Row }
 import ./units { Unit }
 import ./wording { listed }
 
@@ -50,19 +50,21 @@ pub fn Problem.message(self) -> Text {
   }
 }
 
-// What decided when each frame began.
-pub type Placement = start_column | frame_times | frame_cap | back_to_back
-
-// `names` is none if there was no header.
+// With no `placer`, the frames keep to the cap if `is_capped`, or else run back to back.
+// `overrules_header` is whether the header names a column to place them, and none was read. `names`
+// is none if there was no header.
 pub data Parsed {
   recording: Recording,
   gaps: Gaps,
-  placement: Placement,
+  placer: Placer?,
+  is_capped: Bool,
+  overrules_header: Bool,
   names: Names?,
   left_out: LeftOut,
 }
 
-data Row { line: Int, start: Micros?, frame_time: Micros?, cpu: Micros?, gpu: Micros? }
+// A row's times. `place` is its start or its frame time, if a column places the frames.
+data Times { line: Int, place: Micros?, cpu: Micros?, gpu: Micros? }
 
 // The latest lines on which a time had a point or a comma. Either can mark decimals, but in a file
 // that has both, one probably marks thousands.
@@ -103,7 +105,7 @@ pub fn read(source: Capture, program: Program?, cap: Rate?) -> Parsed {
     fail Problem.unknown_program
   }
 
-  var rows = List<Row>(), marks = Marks {}
+  var rows = List<Times>(), marks = Marks {}
   for row in source.kept(program) { rows.push(read_row(source, row, edit marks)) }
   Parsed {
     recording: lay_out(rows, layout, cap),
@@ -111,24 +113,19 @@ pub fn read(source: Capture, program: Program?, cap: Rate?) -> Parsed {
       cpu: gaps.in_column(rows.map(row => row.cpu)),
       gpu: gaps.in_column(rows.map(row => row.gpu)),
     },
-    placement: placement_of(layout.placer, cap),
+    placer: layout.place?.placer,
+    is_capped: cap is not none,
+    overrules_header: layout.place is none and top.columns().place is not none,
     names: if top.is_header { layout.names_in(top.first.cells) } else { none },
     left_out: omissions.count(source, program),
   }
 }
 
-table placement_of(placer: Placer, cap: Rate?) -> Placement {
-  :start      | _       => :start_column
-  :frame_time | _       => :frame_times
-  :neither    | some(_) => :frame_cap
-  :neither    | none    => :back_to_back
-}
-
-fn lay_out(rows: [Row], layout: Columns, cap: Rate?) -> Recording {
-  // Each row becomes one frame with the times that it gave, and starts count from the first.
+fn lay_out(rows: [Times], layout: Columns, cap: Rate?) -> Recording {
+  // Each row becomes one frame with the times that it gave.
   claim if succeeds {
     result.frames.size == rows.size
-      and every at, row in rows { has_times_of(result.frames[at], row, rows[0]) }
+      and every at, row in rows { has_times_of(result.frames[at], row) }
   }
 
   claim if succeeds {
@@ -136,12 +133,19 @@ fn lay_out(rows: [Row], layout: Columns, cap: Rate?) -> Recording {
       and is_filled_from(result.frames.map(frame => frame.gpu), rows.map(row => row.gpu))
   }
 
+  // Starts count from the first.
+  claim if succeeds and layout.place?.placer == :start {
+    every at, row in rows {
+      (rows[0].place, row.place) is (some(origin), some(start))
+        and result.frames[at].start == start - origin
+    }
+  }
+
   // A frame time runs from its row's start to the next frame's.
-  claim if succeeds {
+  claim if succeeds and layout.place?.placer == :frame_time {
     every at in 1..rows.size {
-      if rows[at].start is none and rows[at - 1].frame_time is some(time) {
-        result.frames[at].start == result.frames[at - 1].start + time
-      }
+      rows[at - 1].place is some(time)
+        and result.frames[at].start == result.frames[at - 1].start + time
     }
   }
 
@@ -152,16 +156,15 @@ fn lay_out(rows: [Row], layout: Columns, cap: Rate?) -> Recording {
   gpu = filled(rows.map(row => row.gpu), "graphics")
   if cpu[0] + gpu[0] > longest_session { fail Problem.too_long(first.line, layout.units()) }
 
+  steps = layout.place.map(place => steps_between(rows, place.placer))
   var recording = Recording(cpu[0], gpu[0])
   for at in 1..rows.size {
     invariant recording.frames.map(frame => frame.cpu) == cpu[..at]
     invariant recording.frames.map(frame => frame.gpu) == gpu[..at]
 
     row = rows[at]
-    start = if (first.start, row.start) is (some(origin), some(recorded)) {
-      recorded - origin
-    } else if rows[at - 1].frame_time is some(time) {
-      recording.last().start + time
+    start = if steps is some(recorded) {
+      recording.last().start + recorded[at - 1]
     } else {
       next_start(recording, cap)
     }
@@ -175,11 +178,23 @@ fn lay_out(rows: [Row], layout: Columns, cap: Rate?) -> Recording {
 
   // Starts that were read in too small a unit would pile the frames on top of each other.
   processor_time = cpu[..rows.size - 1].sum(time => i128(time))
-  if processor_time > 10 * recording.last().start {
-    fail Problem.starts_too_close(layout.placer, layout.place.unit)
+  if layout.place is some(place) and processor_time > 10 * recording.last().start {
+    fail Problem.starts_too_close(place.placer, place.column.unit)
   }
 
   recording
+}
+
+// The time from each frame's start to the next one's.
+fn steps_between(rows: [Times], placer: Placer) -> List<Int> {
+  match placer {
+    :start => List.filled_by(rows.size - 1, at => rows[at + 1].placed() - rows[at].placed())
+    :frame_time => List.filled_by(rows.size - 1, at => rows[at].placed())
+  }
+}
+
+fn Times.placed(self) -> Int {
+  @place else panic("a row with no start or frame time is refused")
 }
 
 fn filled(times: [Micros?], stage: Str) -> List<Micros> {
@@ -187,11 +202,7 @@ fn filled(times: [Micros?], stage: Str) -> List<Micros> {
     else fail Problem.too_many_missing(stage, times.count(time => time is none), times.size)
 }
 
-spec fn has_times_of(frame: Frame, row: Row, first: Row) -> Bool {
-  if (first.start, row.start) is (some(origin), some(start)) and frame.start != start - origin {
-    return false
-  }
-
+spec fn has_times_of(frame: Frame, row: Times) -> Bool {
   frame.cpu == (row.cpu else frame.cpu) and frame.gpu == (row.gpu else frame.gpu)
 }
 
@@ -200,7 +211,7 @@ fn next_start(recording: Recording, cap: Rate?) -> Int {
   limiter.time_of(limiter.tick_from(max(recording.next_start(), recording.last().start + 1)))
 }
 
-fn read_row(source: Capture, row: rows.Row, edit marks: Marks) -> Row {
+fn read_row(source: Capture, row: Row, edit marks: Marks) -> Times {
   (layout, line, width) = (source.layout, row.from + 1, source.top.width())
   split = cells.split(source.lines, row.from, source.top.separator) catch Malformed(error) {
     fail Problem.malformed(error.line)
@@ -208,19 +219,15 @@ fn read_row(source: Capture, row: rows.Row, edit marks: Marks) -> Row {
 
   if split.to != row.to { fail Problem.malformed(line) }
   if split.cells.size != width { fail Problem.wrong_count(line, width, split.cells.size) }
-  place = if layout.placer == :neither {
-    none
+  place = if layout.place is some(Place { placer, column }) {
+    some(read_time(split.cells, column, line, edit marks) else fail Problem.no_place(line, placer))
   } else {
-    some(
-      read_time(split.cells, layout.place, line, edit marks)
-        else fail Problem.no_place(line, layout.placer)
-    )
+    none
   }
 
-  Row {
+  Times {
     line,
-    start: if layout.placer == :start { place } else { none },
-    frame_time: if layout.placer == :frame_time { place } else { none },
+    place,
     cpu: read_time(split.cells, layout.cpu, line, edit marks),
     gpu: read_time(split.cells, layout.gpu, line, edit marks),
   }

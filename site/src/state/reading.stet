@@ -37,7 +37,6 @@ pub live source: Capture? = if (@top, @layout) is (:found(found), some(layout)) 
   none
 }
 
-pub live names_a_place = @top is :found(found) and found.columns().placer != :neither
 pub live outcome = interpret()
 
 fn interpret() -> Outcome {

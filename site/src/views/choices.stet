@@ -1,6 +1,6 @@
 // The choices that say how a capture is read.
 import ../rules/capture { Capture }
-import ../rules/columns { Column, Columns, Placer }
+import ../rules/columns { Column, Columns, Place, Placer }
 import ../rules/heading { Heading }
 import ../rules/programs { Program }
 import ../rules/units { Unit }
@@ -59,18 +59,21 @@ view ColumnPickers(top: Heading, layout: Columns) {
       "Frames placed by"
       <select
         aria-label="Frames placed by"
-        value={layout.placer}
-        on.change={reading.set_layout(layout.with_placer(value, top.header()))}
+        value="{layout.place?.placer.name else "neither"}"
+        on.change={reading.set_layout(layout.with_placer(Placer.from_name(value), top.header()))}
       >
-        for placer in Placer.all { <option value={placer.name}>{placer.label}</option> }
+        for placer in Placer.all {
+          <option value={placer.name}>"A {placer.column_noun}"</option>
+        }
+        <option value="neither">"Neither"</option>
       </select>
     </label>
-    if layout.placer != :neither {
+    if layout.place is some(place) {
       <ColumnPicker
-        label={if layout.placer == :start { "Start" } else { "Frame time" }}
+        label={if place.placer == :start { "Start" } else { "Frame time" }}
         top={top}
-        column={layout.place}
-        on.pick={reading.set_layout(Columns { ..layout, place: value })}
+        column={place.column}
+        on.pick={reading.set_layout(Columns { ..layout, place: Place { ..place, column: value } })}
       />
     }
   </div>

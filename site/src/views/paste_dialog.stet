@@ -2,7 +2,7 @@ import icons { Icon }
 import uploads
 import widgets/dialog
 import ../rules/omissions { LeftOut }
-import ../rules/timings { Placement }
+import ../rules/timings { Parsed }
 import ../rules/wording { length, listed }
 import ../state/draft
 import ../state/reading
@@ -85,11 +85,11 @@ view Preview() {
         recording = parsed.recording
         "{wording.count(recording.frames.size, "frame")} over {length(recording.last().finish())}"
         if recording.average_fps() is some(fps) { ", averaging {fps.to_fixed(1)} fps" }
-        ". {explanation(parsed.placement, reading.names_a_place)}"
+        ". {placement(parsed)}"
         if parsed.names is some(names) {
           " Columns read: "
-          if names.place is some(place) {
-            "“{place}” for the {if parsed.placement == :frame_times { "frame time" } else { "start" }}, "
+          if (names.place, parsed.placer) is (some(name), some(placer)) {
+            "“{name}” for the {placer.noun}, "
           }
           "“{names.cpu}” for the processor and “{names.gpu}” for graphics."
         }
@@ -114,11 +114,19 @@ fn omitted(left_out: LeftOut) -> Text {
   if parts.is_empty() { "" } else { " Left out: {listed(parts)}." }
 }
 
-table explanation(placement: Placement, is_named: Bool) -> Str {
-  :start_column | _     => "The start column placed the frames."
-  :frame_times  | _     => "The frame-time column placed the frames."
-  :frame_cap    | false => "No start column was found, so the frame cap placed the frames."
-  :frame_cap    | true  => "You chose neither kind of column, so the frame cap placed the frames."
-  :back_to_back | false => "No start column was found, so the frames run back to back."
-  :back_to_back | true  => "You chose neither kind of column, so the frames run back to back."
+fn placement(parsed: Parsed) -> Text {
+  if parsed.placer is some(placer) { return "The {placer.column_noun} placed the frames." }
+  why = if parsed.overrules_header {
+    "You chose neither kind of column"
+  } else {
+    "No start column was found"
+  }
+
+  how = if parsed.is_capped {
+    "the frame cap placed the frames"
+  } else {
+    "the frames run back to back"
+  }
+
+  "{why}, so {how}."
 }
