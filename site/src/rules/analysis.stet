@@ -1,9 +1,14 @@
 // All that the page works out from a recording at one refresh rate.
+//
+// An Analysis knows of no limit, so its own lists have the hidden stutters too. Of the lists that
+// are made from them, each says in its name whether it's `with_hidden` or just what's `left`.
 import ./display { Display, Tally }
 import ./hitches { Hitch, find_hitches, is_spike_by_times, is_hitch, is_plainly_frozen }
 import ./limit { Limit, is_hidden }
 import ./pace { Pace }
-import ./patterns { Pattern, are_patterns, find_patterns }
+import ./patterns {
+  Pattern, are_patterns, find_irregular, find_pattern_with, find_patterns, is_irregular,
+}
 import ./rate { Rate }
 import ./recording { is_backed_up }
 import ./rhythm { is_ascending }
@@ -15,11 +20,16 @@ pub type Analysis {
   pub readonly stutters: List<Stutter>,
   pub readonly judder: List<Hitch>,
   pub readonly patterns: List<Pattern>,
+  irregular: List<Int>,
   pub readonly slowdowns: List<Slowdown>,
   pub readonly runs_unevenly: Bool,
   pub readonly backed_up: Int,
 }
   claim are_patterns(@patterns, @stutters)
+  claim is_ascending(@irregular)
+  claim every at: Int {
+    @irregular.has(at) == (0 <= at < @stutters.size and is_irregular(at, @patterns))
+  }
 
 pub fn analyze(display: Display, pace: Pace) -> Analysis {
   claim result.tally.shown + result.tally.skipped == display.recording.frames.size
@@ -64,10 +74,12 @@ pub fn analyze(display: Display, pace: Pace) -> Analysis {
   claim result.backed_up == display.recording.backed_up_count()
 
   found = find_stutters(display, pace)
+  patterns = find_patterns(found.stutters, display.rate)
   tick = display.rate.interval()
   Analysis {
     tally: display.tally(),
-    patterns: find_patterns(found.stutters, display.rate),
+    irregular: find_irregular(patterns, found.stutters),
+    patterns,
     stutters: found.stutters,
     judder: found.judder,
     slowdowns: find_slowdowns(display.recording, pace),
@@ -109,7 +121,7 @@ pub fn Analysis.verdict(self, limit: Limit? = none) -> Verdict {
 pub fn Analysis.worst(self, group: Group, limit: Limit? = none) -> Int? {
   claim (result is none) == @left(group, limit).is_empty()
   claim if result is some(worst) {
-    @left(group, limit).has(worst) and every at in @members(group) {
+    @left(group, limit).has(worst) and every at in @with_hidden(group) {
       @stutters[at].freeze < @stutters[worst].freeze
         or (@stutters[at].freeze == @stutters[worst].freeze and at >= worst)
     }
@@ -123,9 +135,7 @@ pub fn Analysis.pattern_of(self, stutter: Int) -> Int? {
   claim every at, pattern in @patterns { (result == at) == pattern.members.has(stutter) }
   claim if result is some(at) { 0 <= at < @patterns.size }
 
-  try @patterns.find_where(pattern => {
-    pattern.members.get(pattern.members.partition_point(member => member < stutter)) == stutter
-  })
+  find_pattern_with(@patterns, stutter)
 }
 
 // A choice among the stutters: all of them, those of one pattern, or those of none.
@@ -136,20 +146,20 @@ spec fn is_in_group(analysis: Analysis, stutter: Int, group: Group) -> Bool {
   match group {
     :all => true
     :pattern(at) => analysis.patterns.get(at) is some(pattern) and pattern.members.has(stutter)
-    :irregular => every pattern in analysis.patterns { not pattern.members.has(stutter) }
+    :irregular => is_irregular(stutter, analysis.patterns)
   }
 }
 
-pub fn Analysis.members(self, group: Group) -> List<Int> {
+// The positions of a group's stutters, whether or not they're hidden.
+pub fn Analysis.with_hidden(self, group: Group) -> List<Int> {
   // Each stutter is in just one of the rows under the strip.
   claim is_ascending(result)
   claim every stutter: Int { result.has(stutter) == is_in_group(self, stutter, group) }
 
-  positions = List.filled_by(@stutters.size, at => Int(at))
   match group {
-    :all => positions
+    :all => List.filled_by(@stutters.size, at => Int(at))
     :pattern(at) => @patterns.get(at)?.members else []
-    :irregular => positions.filter(at => @pattern_of(at) is none)
+    :irregular => @irregular
   }
 }
 
@@ -162,19 +172,14 @@ pub fn Analysis.left(self, group: Group, limit: Limit?) -> List<Int> {
         and (if limit is some(ms) { @stutters[stutter].freeze >= ms * 1000 }))
   }
 
-  @left_among(@members(group), limit)
-}
-
-// The same, for a caller that has already found the group's members.
-pub fn Analysis.left_among(self, members: [Int], limit: Limit?) -> List<Int> {
-  members.filter(at => not is_hidden(@stutters[at], limit))
+  @with_hidden(group).filter(at => not is_hidden(@stutters[at], limit))
 }
 
 pub fn Analysis.hidden_count(self, limit: Limit?) -> Int {
   // Every stutter is either left or counted as hidden, and never both.
   claim result + @left(:all, limit).size == @stutters.size
 
-  @members(:all).count(at => is_hidden(@stutters[at], limit))
+  @with_hidden(:all).count(at => is_hidden(@stutters[at], limit))
 }
 
 // The positions of the patterns that have a stutter left.
@@ -184,9 +189,7 @@ pub fn Analysis.patterns_left(self, limit: Limit?) -> List<Int> {
     result.has(at) == (0 <= at < @patterns.size and @left(:pattern(at), limit).size > 0)
   }
 
-  List
-    .filled_by(@patterns.size, at => Int(at))
-    .filter(at => @left_among(@patterns[at].members, limit).size > 0)
+  List.filled_by(@patterns.size, at => Int(at)).filter(at => @left(:pattern(at), limit).size > 0)
 }
 
 // What a hitch belongs to: the stutter at some position, or the session's judder.

@@ -5,7 +5,7 @@ import ./rate { Rate }
 import ./rhythm { are_disjoint, are_five_or_more, is_ascending }
 import ./stutters { Stutter, are_in_turn }
 
-// `members` are positions in the list of stutters, in order.
+// `members` are positions in the list of stutters, in order. No limit has a say in them.
 pub data Pattern { cause: Cause, period: Int, members: List<Int> }
 
 // Each pattern has five or more stutters, in order and all of its cause, and no stutter is in two.
@@ -22,6 +22,28 @@ pub spec fn is_pattern(pattern: Pattern, stutters: [Stutter]) -> Bool {
   pattern.period > 0
     and are_five_or_more(pattern.members, stutters.size)
     and every member in pattern.members { stutters[member].cause == pattern.cause }
+}
+
+// The position of the pattern that a stutter belongs to, if there is one.
+pub fn find_pattern_with(patterns: [Pattern], stutter: Int) -> Int? {
+  try patterns.find_where(pattern => {
+    pattern.members.get(pattern.members.partition_point(member => member < stutter)) == stutter
+  })
+}
+
+pub spec fn is_irregular(stutter: Int, patterns: [Pattern]) -> Bool {
+  every pattern in patterns { not pattern.members.has(stutter) }
+}
+
+// The positions of the stutters that are in no pattern.
+pub fn find_irregular(patterns: [Pattern], stutters: [Stutter]) -> List<Int> {
+  proved require are_patterns(patterns, stutters)
+  claim is_ascending(result)
+  claim every at: Int {
+    result.has(at) == (0 <= at < stutters.size and is_irregular(at, patterns))
+  }
+
+  List.filled_by(stutters.size, at => Int(at)).filter(at => find_pattern_with(patterns, at) is none)
 }
 
 // The most frequent pattern comes first.

@@ -16,8 +16,8 @@ live upcoming: Int =
 
 live before = selection.stutter_at else @upcoming
 live onward = selection.stutter_at.map(at => at + 1) else @upcoming
-pub live previous: Int? = selection.members.last_where(at => at < @before)
-pub live next: Int? = selection.members.first_where(at => at >= @onward)
+pub live previous: Int? = selection.left.last_where(at => at < @before)
+pub live next: Int? = selection.left.first_where(at => at >= @onward)
 
 // Opens a sample, or with none, the person's own timings.
 pub fn open(sample: Sample?) {

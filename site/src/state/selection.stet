@@ -22,12 +22,11 @@ pub live chosen: Chosen? = if @awaits_hidden { none } else { @awaited }
 pub live stutter_at: Int? = if @chosen?.owner is some(:stutter(at)) { at } else { none }
 
 pub var group = Group.all
-live whole_group = session.analysis.members(@group)
-pub live members = session.analysis.left_among(@whole_group, session.limit)
+pub live left = session.left_in(@group)
 
 // The strip marks only the stutters that are left, and the close-up marks the hidden ones too.
-pub live spikes_left = spikes_in(@members)
-pub live spikes = spikes_in(@whole_group)
+pub live spikes_left = spikes_in(@left)
+pub live spikes_with_hidden = spikes_in(session.analysis.with_hidden(@group))
 
 pub fn set_group(group: Group) { @group = group }
 pub fn choose(hitch: Hitch?) { @awaited_frame = hitch.map(it => it.held + 1) }

@@ -1,6 +1,6 @@
 // The recording that's open, the refresh rate, the limit on freezes, and what follows from them.
 import widgets/toasts
-import ../rules/analysis { analyze }
+import ../rules/analysis { Group, analyze }
 import ../rules/display { Display }
 import ../rules/gaps { Gaps }
 import ../rules/limit { Limit }
@@ -25,12 +25,16 @@ pub live gaps: Gaps = if (@sample, @own) is (none, some(own)) { own.gaps } else 
 
 pub live pace = Pace.of(@display.recording)
 pub live analysis = analyze(@display, @pace)
+pub live left = left_in(:all)
 pub live hidden_count = @analysis.hidden_count(@limit)
 pub live verdict = @analysis.verdict(limit: @limit)
 pub live whole = Span { from: 0, to: @display.duration() }
 
 // About how long a frame usually stays on screen.
 pub live usual_hold = max(@pace.overall_interval(), @display.rate.interval())
+
+// The positions of a group's stutters that the limit doesn't hide.
+pub fn left_in(group: Group) -> List<Int> { @analysis.left(group, @limit) }
 
 fn load() -> Recording {
   if @sample is some(sample) { return generate(sample) }

@@ -9,16 +9,14 @@ import ../state/selection { Chosen }
 import ../state/session
 
 pub view Diagnosis() {
-  live left = session.analysis.left(:all, session.limit)
-
-  total = @left.size
+  total = session.left.size
 
   <section class="panel" aria-label="Diagnosis">
     <header>
       <span id="position" class="muted">
         if selection.stutter_at is some(at) {
           start = session.analysis.stutters[at].start
-          number = @left.partition_point(other => other <= at)
+          number = session.left.partition_point(other => other <= at)
           "Stutter {number.with_commas()} of {total.with_commas()}, at {exact_clock(start)}"
         } else if selection.chosen is some(chosen) {
           "Judder at {exact_clock(session.display.rate.time_of(chosen.hitch.first_bad_tick()))}"

@@ -15,11 +15,11 @@ const marks = Plot { floor: 18.0, height: 12.0, top: 1 }
 
 pub view PatternRows(columns: Size) {
   var shows_all = false
-  live patterns = session.analysis.patterns_left(session.limit)
+  live patterns_left = session.analysis.patterns_left(session.limit)
 
-  count = @patterns.size
+  count = @patterns_left.size
 
-  for at in @patterns[..(if @shows_all { count } else { min(count, rows_at_first) })] {
+  for at in @patterns_left[..(if @shows_all { count } else { min(count, rows_at_first) })] {
     <Row group={:pattern(at)} columns={columns}/>
   }
   <Row group={:irregular} columns={columns}/>
@@ -31,12 +31,12 @@ pub view PatternRows(columns: Size) {
 }
 
 view Row(group: Group, columns: Size) {
-  live all = session.analysis.members(group)
-  live left = session.analysis.left_among(@all, session.limit)
-  live members = @left.map(at => session.analysis.stutters[at].worst_hitch())
-  live spikes = spikes_of(session.display, session.pace, @members)
+  live left = session.left_in(group)
+  live count_with_hidden = session.analysis.with_hidden(group).size
+  live worst_hitches_left = @left.map(at => session.analysis.stutters[at].worst_hitch())
+  live spikes_left = spikes_of(session.display, session.pace, @worst_hitches_left)
 
-  if @members.is_empty() { return }
+  if @left.is_empty() { return }
 
   <div class="band group" class.dimmed={selection.group != :all and selection.group != group}>
     <button
@@ -54,8 +54,8 @@ view Row(group: Group, columns: Size) {
       }
       " "
       <span class="muted">
-        "×{@members.size.with_commas()}"
-        if @members.size < @all.size { " of {@all.size.with_commas()}" }
+        "×{@left.size.with_commas()}"
+        if @left.size < @count_with_hidden { " of {@count_with_hidden.with_commas()}" }
       </span>
     </button>
     <svg
@@ -67,7 +67,7 @@ view Row(group: Group, columns: Size) {
         }
       }
     >
-      <Spikes spikes={@spikes} span={session.whole} columns={columns} plot={marks}/>
+      <Spikes spikes={@spikes_left} span={session.whole} columns={columns} plot={marks}/>
     </svg>
   </div>
 }

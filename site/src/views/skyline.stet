@@ -20,7 +20,12 @@ pub view Skyline(span: Span, columns: Size) {
   <Bars class="gpu cause-graphics" bars={found.gpu} plot={plot_in(:graphics, top)}/>
   <Bars class="steady" bars={found.on_screen} plot={plot_in(:screen, top)}/>
   <Bars class="judder" bars={judder} plot={plot_in(:screen, top)}/>
-  <Spikes spikes={selection.spikes} span={span} columns={columns} plot={plot_in(:screen, top)}/>
+  <Spikes
+    spikes={selection.spikes_with_hidden}
+    span={span}
+    columns={columns}
+    plot={plot_in(:screen, top)}
+  />
   for lane in Lane.all { <charts.Scale plot={plot_in(lane, top)}/> }
 }
 

@@ -48,7 +48,7 @@ fn row_of(at: Int) -> Row {
 }
 
 pub view StutterList() {
-  live rows = selection.members.map(at => row_of(at))
+  live rows = selection.left.map(at => row_of(at))
   live longest = @rows.map(row => row.freeze).max() else 1
   live table =
     data_table.table(@rows, row => "{row.at}", @columns, default_sort: "-freeze", is_paged: false)
