@@ -116,18 +116,18 @@ pub fn Analysis.verdict(self, limit: Limit? = none) -> Verdict {
   if @stutters.is_empty() { :smooth } else { :all_hidden }
 }
 
-// Of a group's stutters that are left, the position of the one with the longest freeze, or of the
+// Of a subset's stutters that are left, the position of the one with the longest freeze, or of the
 // earliest if several tie.
-pub fn Analysis.worst(self, group: Group, limit: Limit? = none) -> Int? {
-  claim (result is none) == @left(group, limit).is_empty()
+pub fn Analysis.worst(self, subset: Subset, limit: Limit? = none) -> Int? {
+  claim (result is none) == @left(subset, limit).is_empty()
   claim if result is some(worst) {
-    @left(group, limit).has(worst) and every at in @with_hidden(group) {
+    @left(subset, limit).has(worst) and every at in @with_hidden(subset) {
       @stutters[at].freeze < @stutters[worst].freeze
         or (@stutters[at].freeze == @stutters[worst].freeze and at >= worst)
     }
   }
 
-  @left(group, limit).max_by(at => (@stutters[at].freeze, -at))
+  @left(subset, limit).max_by(at => (@stutters[at].freeze, -at))
 }
 
 // The pattern that a stutter belongs to, if there is one.
@@ -139,40 +139,40 @@ pub fn Analysis.pattern_of(self, stutter: Int) -> Int? {
 }
 
 // A choice among the stutters: all of them, those of one pattern, or those of none.
-pub type Group = all | pattern(Int) | irregular
+pub type Subset = all | pattern(Int) | irregular
 
-spec fn is_in_group(analysis: Analysis, stutter: Int, group: Group) -> Bool {
+spec fn is_in_subset(analysis: Analysis, stutter: Int, subset: Subset) -> Bool {
   if not (0 <= stutter < analysis.stutters.size) { return false }
-  match group {
+  match subset {
     :all => true
     :pattern(at) => analysis.patterns.get(at) is some(pattern) and pattern.members.has(stutter)
     :irregular => is_irregular(stutter, analysis.patterns)
   }
 }
 
-// The positions of a group's stutters, whether or not they're hidden.
-pub fn Analysis.with_hidden(self, group: Group) -> List<Int> {
+// The positions of a subset's stutters, whether or not they're hidden.
+pub fn Analysis.with_hidden(self, subset: Subset) -> List<Int> {
   // Each stutter is in just one of the rows under the strip.
   claim is_ascending(result)
-  claim every stutter: Int { result.has(stutter) == is_in_group(self, stutter, group) }
+  claim every stutter: Int { result.has(stutter) == is_in_subset(self, stutter, subset) }
 
-  match group {
+  match subset {
     :all => List.filled_by(@stutters.size, at => Int(at))
     :pattern(at) => @patterns.get(at)?.members else []
     :irregular => @irregular
   }
 }
 
-// The positions of a group's stutters that a limit doesn't hide.
-pub fn Analysis.left(self, group: Group, limit: Limit?) -> List<Int> {
+// The positions of a subset's stutters that a limit doesn't hide.
+pub fn Analysis.left(self, subset: Subset, limit: Limit?) -> List<Int> {
   claim is_ascending(result)
   claim every stutter: Int {
     result.has(stutter)
-      == (is_in_group(self, stutter, group)
+      == (is_in_subset(self, stutter, subset)
         and (if limit is some(ms) { @stutters[stutter].freeze >= ms * 1000 }))
   }
 
-  @with_hidden(group).filter(at => not is_hidden(@stutters[at], limit))
+  @with_hidden(subset).filter(at => not is_hidden(@stutters[at], limit))
 }
 
 pub fn Analysis.hidden_count(self, limit: Limit?) -> Int {
@@ -215,19 +215,19 @@ fn awaiting(among: [Hitch], frame: Int) -> Int? {
   if (try among.get(at)).held < frame { at } else { none }
 }
 
-// What a click means: of a group's hitches that are left and within `reach` of a time, the longest.
-// With no group singled out and no such stutter near, it may be judder.
+// What a click means: of a subset's hitches that are left and within `reach` of a time, the
+// longest. With no subset singled out and no such stutter near, it may be judder.
 pub fn Analysis.hitch_near(
   self,
-  group: Group,
+  subset: Subset,
   rate: Rate,
   time: Int,
   reach: Int,
   limit: Limit? = none,
 ) -> Hitch? {
-  among = @left(group, limit).flat_map(at => @stutters[at].hitches)
+  among = @left(subset, limit).flat_map(at => @stutters[at].hitches)
   found = longest_near(among, rate, time, reach)
-  if found is none and group == :all { longest_near(@judder, rate, time, reach) } else { found }
+  if found is none and subset == :all { longest_near(@judder, rate, time, reach) } else { found }
 }
 
 fn longest_near(among: [Hitch], rate: Rate, time: Int, reach: Int) -> Hitch? {

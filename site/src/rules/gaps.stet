@@ -24,7 +24,7 @@ pub fn fill(times: [Micros?]) -> List<Micros>? {
   claim (result is none) == (10 * times.count(time => time is none) > times.size)
   claim if result is some(filled) { is_filled_from(filled, times) }
 
-  // No time is made up, so a gap can't become a spike that no frame had.
+  // No time is made up, so a gap can't become a long time that no frame had.
   claim if result is some(filled) {
     every time in filled { times.has(some(time)) }
   }

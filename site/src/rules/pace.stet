@@ -2,18 +2,19 @@
 // runs at 200 fps and a level that runs at 30 aren't judged against each other.
 import ./recording { Frame, Micros, Recording }
 
-// A slowdown has to last a good part of this many frames before it counts as the new pace.
+// A drop in pace has to last a good part of this many frames before it counts as the new pace.
 const stretch_size = 240
 
-// A stretch is too coarse to say where a slow pace begins and ends, so moments this long do that.
-pub const moment_size = 12
+// A stretch is too coarse to say where a slow pace begins and ends, so the frames are also
+// taken by twelves.
+pub const twelve_size = 12
 
 // `interval` is the time from one finished frame to the next.
 pub data Usual { interval: Micros, cpu: Micros, gpu: Micros }
 
-// `moments` has the usual interval of each.
-pub type Pace { stretches: List<Usual>, pub readonly moments: List<Micros> }
-  claim @stretches.size > 0 and @moments.size > 0
+// `twelves` has the usual interval of each twelve frames.
+pub type Pace { stretches: List<Usual>, pub readonly twelves: List<Micros> }
+  claim @stretches.size > 0 and @twelves.size > 0
 
 // The mean of what's left once the lowest and highest quarters are set aside.
 spec fn middle_mean(sorted: [Int]) -> Int {
@@ -85,16 +86,16 @@ pub fn Pace.of(recording: Recording) -> Pace {
   }
 
   // So are each 12.
-  claim result.moments.size == max(1, recording.frames.size / 12)
-  claim every at in 0..result.moments.size {
+  claim result.twelves.size == max(1, recording.frames.size / 12)
+  claim every at in 0..result.twelves.size {
     to = if recording.frames.size < 12 * (at + 2) { recording.frames.size } else { 12 * (at + 1) }
-    is_usual_interval(result.moments[at], recording.frames, 12 * at, to)
+    is_usual_interval(result.twelves[at], recording.frames, 12 * at, to)
   }
 
   size = recording.frames.size
   Pace {
     stretches: parts_of(size, stretch_size).map(((from, to)) => measure(recording, from, to)),
-    moments: parts_of(size, moment_size).map(((from, to)) => usual_interval(recording, from, to)),
+    twelves: parts_of(size, twelve_size).map(((from, to)) => usual_interval(recording, from, to)),
   }
 }
 
@@ -131,8 +132,8 @@ fn usual_interval(recording: Recording, from: Int, to: Int) -> Micros {
   typical(intervals)
 }
 
-// The mean of the middle half. It ignores spikes, as a median does, and also copes with frames that
-// alternate between short and long.
+// The mean of the middle half. It ignores outliers, as a median does, and also copes with frames
+// that alternate between short and long.
 pub fn typical(values: [Int]) -> Int {
   claim result == middle_mean(values.sorted())
 
@@ -171,22 +172,22 @@ pub fn Pace.at(self, frame: Int) -> Usual {
 // frames right around it, or a loading screen would excuse every freeze for seconds on either side.
 pub fn Pace.intervals_near(self, frame: Int) -> (Int, Int) {
   claim result.0 == @stretches_near(frame).0
-  claim result.1 == min(@stretches_near(frame).1, 2 * @slowest_moment_near(frame))
+  claim result.1 == min(@stretches_near(frame).1, 2 * @slowest_twelve_near(frame))
 
   (shortest, longest) = @stretches_near(frame)
-  around = @slowest_moment_near(frame)
+  around = @slowest_twelve_near(frame)
   (shortest, if around <= longest / 2 { 2 * around } else { longest })
 }
 
-fn Pace.slowest_moment_near(self, frame: Int) -> Int {
-  spec own = min(frame / 12, @moments.size - 1)
-  spec near = @moments[max(own - 1, 0)..min(own + 2, @moments.size)]
+fn Pace.slowest_twelve_near(self, frame: Int) -> Int {
+  spec own = min(frame / 12, @twelves.size - 1)
+  spec near = @twelves[max(own - 1, 0)..min(own + 2, @twelves.size)]
   claim (every interval in near { interval <= result })
     and any interval in near { interval == result }
 
-  last = @moments.size - 1
-  at = min(frame / moment_size, last)
-  max(@moments[at], max(@moments[max(at - 1, 0)], @moments[min(at + 1, last)]))
+  last = @twelves.size - 1
+  at = min(frame / twelve_size, last)
+  max(@twelves[at], max(@twelves[max(at - 1, 0)], @twelves[min(at + 1, last)]))
 }
 
 // The pace may change in the middle of a stretch, so the stretches on either side count too.

@@ -44,22 +44,21 @@ fn longest_in(display: Display, span: Span) -> (Int, Int, Int) {
   (cpu, gpu, hold)
 }
 
-// A hitch as a chart shows it: when its frame came on screen, for how long, and why. Each hitch of
-// a stutter is drawn as one, whatever its `is_spike` says.
-pub data Spike { start: Int, length: Int, cause: Cause }
+// A hitch as a chart shows it: when its frame came on screen, for how long, and why.
+pub data Freeze { start: Int, length: Int, cause: Cause }
 
-pub fn spikes_of(display: Display, pace: Pace, hitches: [Hitch]) -> List<Spike> {
-  hitches.map(hitch => Spike {
+pub fn freezes_of(display: Display, pace: Pace, hitches: [Hitch]) -> List<Freeze> {
+  hitches.map(hitch => Freeze {
     start: display.rate.time_of(hitch.from_tick),
     length: freeze_of(display, hitch),
     cause: cause_of(display, pace, hitch),
   })
 }
 
-pub fn of_spikes(spikes: [Spike], cause: Cause, span: Span, columns: Size) -> List<Int> {
+pub fn of_freezes(freezes: [Freeze], cause: Cause, span: Span, columns: Size) -> List<Int> {
   var bars = List.filled(columns, 0)
-  for spike in spikes {
-    if spike.cause == cause { raise(edit bars, span, spike.start, spike.length) }
+  for freeze in freezes {
+    if freeze.cause == cause { raise(edit bars, span, freeze.start, freeze.length) }
   }
 
   bars
@@ -81,7 +80,7 @@ pub fn of_slowdowns(slowdowns: [Slowdown], span: Span, columns: Size) -> List<In
   bars
 }
 
-// Raises each bar that a spike overlaps to at least that spike's length.
+// Raises each bar that a freeze overlaps to at least that freeze's length.
 fn raise(edit bars: List<Int>, span: Span, start: Int, length: Int) {
   (from, to) = (max(start, span.from), min(start + length, span.to))
   if from >= to { return }

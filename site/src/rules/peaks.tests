@@ -1,6 +1,6 @@
 import ./helpers { at_50_hz, drawn, spiked }
 
-test "a spike raises just the columns that it overlaps" {
+test "a slow frame raises just the columns that it overlaps" {
   // Frame 10 has the processor from 200 to 255 ms, so frame 9 is on screen from 200 to 280.
   peaks = of_frames(at_50_hz(spiked(40, [(10, 55, 7)])), Span { from: 180_000, to: 300_000 }, 6)
   expect peaks.cpu == [5000, 55_000, 55_000, 55_000, 5000, 5000]
@@ -20,21 +20,25 @@ test "a chart is tall enough for its bars, but not for a loading screen" {
   expect ceiling([16_666, 9_000_000], 16_666) == 320_000
 }
 
-test "each column's bar is the longest spike of its cause that touches it" (
-  drawn_spikes: List<(u8, u8, Cause)>,
+test "each column's bar is the longest freeze of its cause that touches it" (
+  drawn_freezes: List<(u8, u8, Cause)>,
   cause: Cause,
 ) {
   (span, columns) = (Span { from: 40, to: 240 }, each(1, 7, 200))
-  spikes =
-    drawn_spikes.map(spike => Spike { start: spike.0, length: Int(spike.1) + 1, cause: spike.2 })
-  expect of_spikes(spikes, cause, span, columns) == List.filled_by(columns, at => {
+  freezes = drawn_freezes.map(freeze => Freeze {
+    start: freeze.0,
+    length: Int(freeze.1) + 1,
+    cause: freeze.2,
+  })
+
+  expect of_freezes(freezes, cause, span, columns) == List.filled_by(columns, at => {
     column = span.column(at, columns)
-    touching = spikes.filter(
-      spike => spike.cause == cause
-        and spike.start < column.to
-        and column.from < spike.start + spike.length
+    touching = freezes.filter(
+      freeze => freeze.cause == cause
+        and freeze.start < column.to
+        and column.from < freeze.start + freeze.length
     )
-    touching.map(spike => spike.length).max() else 0
+    touching.map(freeze => freeze.length).max() else 0
   })
 }
 

@@ -5,7 +5,7 @@
 
 pub const fewest_events = 5
 
-// A run survives some missed beats in a row, since a spike doesn't always cost a tick.
+// A run survives some missed beats in a row, since a slow frame doesn't always cost a tick.
 const most_beats = 8
 
 // A period is guessed by dividing the gap to one of the next few events into a few beats.

@@ -77,7 +77,8 @@ pub fn generate(sample: Sample, length: Int = hour) -> Recording {
   var extra_work = Deque<(Int, Int)>()
   var recording = Recording(sample.cpu, sample.gpu)
   loop {
-    // A capped game keeps to its timetable, so after a spike it hurries until it has caught up.
+    // A capped game keeps to its timetable, so after a slow frame it hurries until it has caught
+    // up.
     start = max(recording.next_start(), cap_of(sample)?.time_of(recording.frames.size) else 0)
     if start >= length { return recording }
     for edit fault in faults {

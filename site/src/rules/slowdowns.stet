@@ -1,6 +1,6 @@
 // A slowdown is a lasting drop in the game's pace. Hitches can miss one, since they're judged by
 // the pace around them. Nothing here knows of a display or its refresh rate.
-import ./pace { Pace, moment_size }
+import ./pace { Pace, twelve_size }
 import ./rate { second }
 import ./recording { Recording }
 
@@ -18,10 +18,10 @@ spec fn is_slow(recording: Recording, pace: Pace, twelve: Int) -> Bool {
   opaque
 
   claim if result {
-    0 <= twelve < pace.moments.size and recording.frames.size > 1
+    0 <= twelve < pace.twelves.size and recording.frames.size > 1
   }
 
-  usual = pace.moments.get(twelve) else return false
+  usual = pace.twelves.get(twelve) else return false
   last = recording.frames.size - 1
   2 * usual * last > 3 * (finish_of(recording, last) - finish_of(recording, 0))
 }
@@ -42,7 +42,7 @@ spec fn is_run_of(
   opaque
 
   from = max(12 * first - 1, 0)
-  to = if last == pace.moments.size - 1 { recording.frames.size - 1 } else { 12 * last + 11 }
+  to = if last == pace.twelves.size - 1 { recording.frames.size - 1 } else { 12 * last + 11 }
   (every twelve in first..=last { is_slow(recording, pace, twelve) })
     and not is_slow(recording, pace, first - 1)
     and not is_slow(recording, pace, last + 1)
@@ -55,7 +55,7 @@ spec fn is_run_of(
 pub spec fn is_slowdown(recording: Recording, pace: Pace, slowdown: Slowdown) -> Bool {
   opaque
 
-  any last in 0..pace.moments.size {
+  any last in 0..pace.twelves.size {
     any first in 0..=last { is_run_of(slowdown, recording, pace, first, last) }
   }
 }
@@ -73,9 +73,9 @@ pub fn find_slowdowns(recording: Recording, pace: Pace) -> List<Slowdown> {
   frames = recording.frames
   if frames.size == 1 { return [] }
   limit = 3 * recording.elapsed() / (2 * (frames.size - 1))
-  prove every at, usual in pace.moments { is_slow(recording, pace, at) == (usual > limit) }
+  prove every at, usual in pace.twelves { is_slow(recording, pace, at) == (usual > limit) }
   var found = List<Slowdown>(), first = 0
-  for at, usual in pace.moments {
+  for at, usual in pace.twelves {
     invariant every slowdown in found { is_slowdown(recording, pace, slowdown) }
 
     // Each slowdown that ends before this twelve has been found.
@@ -92,17 +92,17 @@ pub fn find_slowdowns(recording: Recording, pace: Pace) -> List<Slowdown> {
     invariant every twelve in first..at { is_slow(recording, pace, twelve) }
     invariant every slowdown in found {
       next = if is_slow(recording, pace, at) { first } else { at }
-      at == pace.moments.size or every index in max(12 * next - 1, 0)..frames.size {
+      at == pace.twelves.size or every index in max(12 * next - 1, 0)..frames.size {
         slowdown.end <= finish_of(recording, index)
       }
     }
 
-    is_last = at + 1 == pace.moments.size
+    is_last = at + 1 == pace.twelves.size
     if usual <= limit {
       first = at + 1
-    } else if is_last or pace.moments[at + 1] <= limit {
-      from = max(first * moment_size - 1, 0)
-      to = if is_last { frames.size - 1 } else { (at + 1) * moment_size - 1 }
+    } else if is_last or pace.twelves[at + 1] <= limit {
+      from = max(first * twelve_size - 1, 0)
+      to = if is_last { frames.size - 1 } else { (at + 1) * twelve_size - 1 }
       run = Slowdown {
         start: frames[from].finish(),
         end: frames[to].finish(),

@@ -55,7 +55,7 @@ pub fn run(chosen: Action) {
   match chosen {
     :next => navigation.go_to(navigation.next)
     :previous => navigation.go_to(navigation.previous)
-    :worst => navigation.go_to(session.analysis.worst(selection.group, limit: session.limit))
+    :worst => navigation.go_to(session.analysis.worst(selection.subset, limit: session.limit))
     :judder => navigation.go_to_judder()
     :earlier => camera.center_on(camera.shown.time_at(0.25))
     :later => camera.center_on(camera.shown.time_at(0.75))

@@ -1,5 +1,5 @@
 // The moves that someone can make, each of which keeps the other state in step.
-import ../rules/analysis { Group }
+import ../rules/analysis { Subset }
 import ../rules/hitches { Hitch }
 import ../rules/limit { Limit }
 import ../rules/rate { Rate }
@@ -22,7 +22,7 @@ pub live next: Int? = selection.left.first_where(at => at >= @onward)
 // Opens a sample, or with none, the person's own timings.
 pub fn open(sample: Sample?) {
   session.open(sample)
-  selection.set_group(:all)
+  selection.set_subset(:all)
   selection.choose(selection.worst_hitch())
   camera.jump_to(camera.framing(selection.worst_hitch()))
 }
@@ -35,7 +35,7 @@ pub fn open_own(own: Own) {
 // The close-up stays put, so that the same frames can be compared from one rate to the next.
 pub fn set_rate(rate: Rate) {
   session.set_rate(rate)
-  selection.set_group(:all)
+  selection.set_subset(:all)
 }
 
 // Like a new rate, a new limit leaves the close-up where it is.
@@ -46,15 +46,15 @@ pub fn set_limit(limit: Limit?) {
   selection.forget_if_hidden()
   session.set_limit(limit)
   selection.forget_if_hidden()
-  selection.set_group(:all)
+  selection.set_subset(:all)
 }
 
-pub fn toggle_group(group: Group) {
-  if selection.group == group {
-    selection.set_group(:all)
+pub fn toggle_subset(subset: Subset) {
+  if selection.subset == subset {
+    selection.set_subset(:all)
   } else {
-    selection.set_group(group)
-    go_to(session.analysis.worst(group, limit: session.limit))
+    selection.set_subset(subset)
+    go_to(session.analysis.worst(subset, limit: session.limit))
   }
 }
 
@@ -75,11 +75,11 @@ pub fn go_to_judder() {
 }
 
 // Goes to the hitch that was clicked in a drawing of `span`. Returns false if none is near.
-pub fn pick(group: Group, limit: Limit?, span: Span, click: PointerEvent) -> Bool {
+pub fn pick(subset: Subset, limit: Limit?, span: Span, click: PointerEvent) -> Bool {
   pixels = if click.touch { 14.0 } else { 5.0 }
   time = span.time_at(click.x / click.width)
   reach = span.time_at(pixels / click.width) - span.from
-  hitch = session.analysis.hitch_near(group, session.display.rate, time, reach, limit: limit)
+  hitch = session.analysis.hitch_near(subset, session.display.rate, time, reach, limit: limit)
     else return false
   go_to_hitch(hitch)
   true

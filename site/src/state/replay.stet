@@ -16,7 +16,7 @@ pub live is_playing = @is_wanted and @is_possible
 pub live now = camera.shown.time_at(@progress)
 
 live lap = max(camera.shown.size(), shortest_lap)
-pub live slowdown = F64(@lap) / F64(camera.shown.size())
+pub live times_slower = F64(@lap) / F64(camera.shown.size())
 
 pub fn toggle() {
   @is_wanted = @is_possible and not @is_playing

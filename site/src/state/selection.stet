@@ -1,9 +1,9 @@
-// Which hitch is being explained, and which group of stutters is being looked through.
-import ../rules/analysis { Group, Owner }
+// Which hitch is being explained, and which subset of stutters is being looked through.
+import ../rules/analysis { Subset, Owner }
 import ../rules/blame { Cause, Miss }
 import ../rules/hitches { Hitch }
 import ../rules/limit { is_hidden }
-import ../rules/peaks { Spike, spikes_of }
+import ../rules/peaks { Freeze, freezes_of }
 import ../rules/stutters { cause_of, miss_of }
 import ./session
 
@@ -21,14 +21,14 @@ live awaits_hidden =
 pub live chosen: Chosen? = if @awaits_hidden { none } else { @awaited }
 pub live stutter_at: Int? = if @chosen?.owner is some(:stutter(at)) { at } else { none }
 
-pub var group = Group.all
-pub live left = session.left_in(@group)
+pub var subset = Subset.all
+pub live left = session.left_in(@subset)
 
 // The strip marks only the stutters that are left, and the close-up marks the hidden ones too.
-pub live spikes_left = spikes_in(@left)
-pub live spikes_with_hidden = spikes_in(session.analysis.with_hidden(@group))
+pub live freezes_left = freezes_in(@left)
+pub live freezes_with_hidden = freezes_in(session.analysis.with_hidden(@subset))
 
-pub fn set_group(group: Group) { @group = group }
+pub fn set_subset(subset: Subset) { @subset = subset }
 pub fn choose(hitch: Hitch?) { @awaited_frame = hitch.map(it => it.held + 1) }
 
 pub fn forget_if_hidden() {
@@ -43,9 +43,9 @@ pub fn worst_hitch() -> Hitch? {
   session.analysis.judder.max_by(hitch => (hitch.repeats(), -hitch.held))
 }
 
-fn spikes_in(stutters: [Int]) -> List<Spike> {
+fn freezes_in(stutters: [Int]) -> List<Freeze> {
   hitches = stutters.flat_map(at => session.analysis.stutters[at].hitches)
-  spikes_of(session.display, session.pace, hitches)
+  freezes_of(session.display, session.pace, hitches)
 }
 
 fn describe(frame: Int) -> Chosen? {

@@ -1,6 +1,6 @@
 // The recording that's open, the refresh rate, the limit on freezes, and what follows from them.
 import widgets/toasts
-import ../rules/analysis { Group, analyze }
+import ../rules/analysis { Subset, analyze }
 import ../rules/display { Display }
 import ../rules/gaps { Gaps }
 import ../rules/limit { Limit }
@@ -33,8 +33,8 @@ pub live whole = Span { from: 0, to: @display.duration() }
 // About how long a frame usually stays on screen.
 pub live usual_hold = max(@pace.overall_interval(), @display.rate.interval())
 
-// The positions of a group's stutters that the limit doesn't hide.
-pub fn left_in(group: Group) -> List<Int> { @analysis.left(group, @limit) }
+// The positions of a subset's stutters that the limit doesn't hide.
+pub fn left_in(subset: Subset) -> List<Int> { @analysis.left(subset, @limit) }
 
 fn load() -> Recording {
   if @sample is some(sample) { return generate(sample) }

@@ -2,7 +2,7 @@
 import page
 import ../rules/axis
 import ../rules/blame { Cause }
-import ../rules/peaks { Spike }
+import ../rules/peaks { Freeze }
 import ../rules/span { Span }
 
 // Follows the width of an element, so that a drawing's units are pixels and its text stays sharp.
@@ -45,11 +45,11 @@ fn outline(bars: [Int], top: Int) -> Text {
 
 expect outline([5, 5, 0, 30], 20) == "M0 0V-5H2V0M3 0V-20H4V0"
 
-pub view Spikes(spikes: [Spike], span: Span, columns: Size, plot: Plot) {
+pub view Freezes(freezes: [Freeze], span: Span, columns: Size, plot: Plot) {
   for cause in Cause.all.reversed() {
     <Bars
       class="cause-{cause.name}"
-      bars={peaks.of_spikes(spikes, cause, span, columns)}
+      bars={peaks.of_freezes(freezes, cause, span, columns)}
       plot={plot}
     />
   }

@@ -1,12 +1,12 @@
 // A row of marks for each pattern, and one for the stutters that follow none. Each marks only the
 // stutters that are left.
-import ../rules/analysis { Group }
-import ../rules/peaks { spikes_of }
+import ../rules/analysis { Subset }
+import ../rules/peaks { freezes_of }
 import ../rules/wording { length }
 import ../state/navigation
 import ../state/selection
 import ../state/session
-import ./charts { Plot, Spikes }
+import ./charts { Plot, Freezes }
 
 const rows_at_first = 4
 
@@ -20,9 +20,9 @@ pub view PatternRows(columns: Size) {
   count = @patterns_left.size
 
   for at in @patterns_left[..(if @shows_all { count } else { min(count, rows_at_first) })] {
-    <Row group={:pattern(at)} columns={columns}/>
+    <Row subset={:pattern(at)} columns={columns}/>
   }
-  <Row group={:irregular} columns={columns}/>
+  <Row subset={:irregular} columns={columns}/>
   if count > rows_at_first {
     <button class="link" on.click={@shows_all = not @shows_all}>
       if @shows_all { "Show fewer patterns" } else { "Show all {count} patterns" }
@@ -30,21 +30,21 @@ pub view PatternRows(columns: Size) {
   }
 }
 
-view Row(group: Group, columns: Size) {
-  live left = session.left_in(group)
-  live count_with_hidden = session.analysis.with_hidden(group).size
+view Row(subset: Subset, columns: Size) {
+  live left = session.left_in(subset)
+  live count_with_hidden = session.analysis.with_hidden(subset).size
   live worst_hitches_left = @left.map(at => session.analysis.stutters[at].worst_hitch())
-  live spikes_left = spikes_of(session.display, session.pace, @worst_hitches_left)
+  live freezes_left = freezes_of(session.display, session.pace, @worst_hitches_left)
 
   if @left.is_empty() { return }
 
-  <div class="band group" class.dimmed={selection.group != :all and selection.group != group}>
+  <div class="band group" class.dimmed={selection.subset != :all and selection.subset != subset}>
     <button
       class="plain"
-      aria-pressed={selection.group == group}
-      on.click={navigation.toggle_group(group)}
+      aria-pressed={selection.subset == subset}
+      on.click={navigation.toggle_subset(subset)}
     >
-      if group is :pattern(at) and session.analysis.patterns.get(at) is some(pattern) {
+      if subset is :pattern(at) and session.analysis.patterns.get(at) is some(pattern) {
         <span class="dotted cause-{pattern.cause.name}">
           <span class="sr-only">"{pattern.cause.label}: "</span>
           "Every {length(pattern.period)}"
@@ -63,11 +63,11 @@ view Row(group: Group, columns: Size) {
       aria-hidden="true"
       on.pointerup={
         if event.button == 0 {
-          _ = navigation.pick(group, session.limit, session.whole, event)
+          _ = navigation.pick(subset, session.limit, session.whole, event)
         }
       }
     >
-      <Spikes spikes={@spikes_left} span={session.whole} columns={columns} plot={marks}/>
+      <Freezes freezes={@freezes_left} span={session.whole} columns={columns} plot={marks}/>
     </svg>
   </div>
 }

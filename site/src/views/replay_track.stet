@@ -37,6 +37,10 @@ fn pictured_time(from: Int, now: Int) -> Int? {
 }
 
 pub view ReplayCaption() {
-  if replay.slowdown > 1.05 { "{replay.slowdown.to_fixed(1)}× slower. " } else { "Real speed. " }
+  if replay.times_slower > 1.05 {
+    "{replay.times_slower.to_fixed(1)}× slower. "
+  } else {
+    "Real speed. "
+  }
   "The ring moves smoothly, and the dot moves as a player sees it."
 }

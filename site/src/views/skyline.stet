@@ -4,7 +4,7 @@ import ../rules/peaks
 import ../rules/span { Span }
 import ../state/selection
 import ../state/session
-import ./charts { Bars, Plot, Spikes }
+import ./charts { Bars, Plot, Freezes }
 import ./lanes { Lane }
 
 const chart_height = 64.0
@@ -20,8 +20,8 @@ pub view Skyline(span: Span, columns: Size) {
   <Bars class="gpu cause-graphics" bars={found.gpu} plot={plot_in(:graphics, top)}/>
   <Bars class="steady" bars={found.on_screen} plot={plot_in(:screen, top)}/>
   <Bars class="judder" bars={judder} plot={plot_in(:screen, top)}/>
-  <Spikes
-    spikes={selection.spikes_with_hidden}
+  <Freezes
+    freezes={selection.freezes_with_hidden}
     span={span}
     columns={columns}
     plot={plot_in(:screen, top)}

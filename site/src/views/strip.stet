@@ -5,7 +5,7 @@ import ../state/camera
 import ../state/navigation
 import ../state/selection
 import ../state/session
-import ./charts { Axis, Bars, Plot, Scale, Spikes }
+import ./charts { Axis, Bars, Plot, Scale, Freezes }
 import ./drags { Drags }
 import ./pattern_rows { PatternRows }
 
@@ -42,7 +42,7 @@ view Chart(width: F64, columns: Size) {
 
   fn lift(event: PointerEvent) {
     match @pointers.lift(event) {
-      :tap => if not navigation.pick(selection.group, session.limit, session.whole, event) {
+      :tap => if not navigation.pick(selection.subset, session.limit, session.whole, event) {
         camera.center_on(time_under(event))
       }
       :drag(_) => drag(event)
@@ -63,7 +63,7 @@ view Chart(width: F64, columns: Size) {
     <Slowdowns columns={columns} floor={@plot.floor}/>
     <Bars class="steady" bars={@bars} plot={@plot}/>
     <Bars class="judder" bars={@judder} plot={@plot}/>
-    <Spikes spikes={selection.spikes_left} span={session.whole} columns={columns} plot={@plot}/>
+    <Freezes freezes={selection.freezes_left} span={session.whole} columns={columns} plot={@plot}/>
     <Scale plot={@plot}/>
     <Axis span={session.whole} width={width} y={109.0}/>
     <Lens width={width} height={@plot.floor}/>

@@ -1,4 +1,4 @@
-// A table of the stutters in the chosen group, less those that the limit hides.
+// A table of the stutters in the chosen subset, less those that the limit hides.
 import fields
 import extra/data_table
 import ../rules/stutters { miss_of }
@@ -56,11 +56,11 @@ pub view StutterList() {
   <section aria-label="List of stutters">
     <header>
       <h3 id="listed">{count(@rows.size, "stutter")}</h3>
-      if selection.group != :all {
+      if selection.subset != :all {
         <span class="muted">
-          if selection.group == :irregular { "in no pattern" } else { "in this pattern" }
+          if selection.subset == :irregular { "in no pattern" } else { "in this pattern" }
         </span>
-        <button class="link" on.click={selection.set_group(:all)}>"List them all"</button>
+        <button class="link" on.click={selection.set_subset(:all)}>"List them all"</button>
       }
       <LimitField/>
     </header>
