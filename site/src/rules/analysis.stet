@@ -2,6 +2,7 @@
 //
 // An Analysis knows of no limit, so its own lists have the hidden stutters too. Of the lists that
 // are made from them, each says in its name whether it's `with_hidden` or just what's `left`.
+import ./blame { cause_of }
 import ./display { Display, Tally }
 import ./hitches { Hitch, find_hitches, is_spike_by_times, is_hitch, is_plainly_frozen }
 import ./limit { Limit, is_hidden }
@@ -13,7 +14,7 @@ import ./rate { Rate }
 import ./recording { is_backed_up }
 import ./rhythm { is_ascending }
 import ./slowdowns { Slowdown, find_slowdowns, is_slowdown }
-import ./stutters { Stutter, are_made_of, cause_of, find_stutters }
+import ./stutters { Stutter, are_made_of, find_stutters }
 
 pub type Analysis {
   pub readonly tally: Tally,

@@ -1,7 +1,10 @@
 // Which stage made a frame late, and by how much. Graphics has to finish by the tick at which the
 // frame is due. Working back from there, the processor has to leave graphics its usual time, and
 // the game has to start the frame soon enough to leave the processor its own.
-import ./pace { Usual }
+import ./display { Display, skipped_frames_share_a_tick }
+import ./hitches { Hitch, is_hitch }
+import ./pace { Pace, Usual }
+import ./rate { exact_time }
 import ./recording { Frame }
 
 // `late_start` is time in which neither stage had the frame, and `bunching` is for frames that were
@@ -104,3 +107,44 @@ pub fn find_miss(before: Frame, late: Frame, deadline: Int, usual: Usual) -> Mis
 // A stage's time always varies a little. Without some leeway, that would get the blame whenever a
 // game's starts had drifted up against a tick.
 fn with_leeway(usual: Int) -> Int { usual + usual / 10 }
+
+// Why the frame after the held one was late, or none if it wasn't.
+pub fn miss_of(display: Display, pace: Pace, hitch: Hitch) -> Miss? {
+  spec recorded = display.recording.frames
+  claim (result is none) == (hitch.to_tick <= hitch.due_tick)
+
+  // The frame was due at the hitch's due tick, and is judged by what's usual in its own stretch.
+  claim if result is some(miss) {
+    miss.deadline == exact_time(display.rate, hitch.due_tick)
+      and miss == find_miss(
+        recorded[hitch.held],
+        recorded[hitch.held + 1],
+        miss.deadline,
+        pace.at(hitch.held + 1),
+      )
+  }
+
+  if not hitch.is_late() { return none }
+  frames = display.recording.frames
+  deadline = display.rate.time_of(hitch.due_tick)
+  find_miss(frames[hitch.held], frames[hitch.held + 1], deadline, pace.at(hitch.held + 1))
+}
+
+// The frame that gets the blame is the first that wasn't finished by the deadline.
+pub proof fn the_right_frame_is_blamed(display: Display, pace: Pace, hitch: Hitch) {
+  require is_hitch(display, pace, hitch) and hitch.is_late()
+  claim display.recording.frames[hitch.held].finish()
+    <= display.rate.time_of(hitch.due_tick)
+    < display.recording.frames[hitch.held + 1].finish()
+
+  skipped_frames_share_a_tick(display, hitch.held, hitch.next)
+}
+
+pub fn cause_of(display: Display, pace: Pace, hitch: Hitch) -> Cause {
+  claim (result == :bunching) == (hitch.to_tick <= hitch.due_tick)
+  claim if miss_of(display, pace, hitch) is some(miss) {
+    result == miss.cause() and miss.share(result) > 0
+  }
+
+  miss_of(display, pace, hitch)?.cause() else :bunching
+}

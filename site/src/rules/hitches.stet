@@ -16,6 +16,11 @@ pub fn Hitch.skipped(self) -> Int { @next - @held - 1 }
 // The first tick that a player could see was wrong.
 pub fn Hitch.first_bad_tick(self) -> Int { min(@due_tick, @to_tick) }
 
+// How long the picture stood still.
+pub fn freeze_of(display: Display, hitch: Hitch) -> Int {
+  display.rate.time_of(hitch.to_tick - hitch.from_tick)
+}
+
 // Whether something that usually takes `usual` may take `count` whole `unit`s.
 spec fn is_explained(count: Int, unit: Int, usual: Int) -> Bool {
   is_aiming_at_one = 10 * usual <= 11 * unit

@@ -1,12 +1,11 @@
 // Boils a span down to a bar for each column of a chart. A bar is the longest time in its column
 // and never an average, so that one bad frame in an hour still shows.
-import ./blame { Cause }
+import ./blame { Cause, cause_of }
 import ./display { Display }
-import ./hitches { Hitch }
+import ./hitches { Hitch, freeze_of }
 import ./pace { Pace }
 import ./slowdowns { Slowdown }
 import ./span { Span }
-import ./stutters { cause_of, freeze_of }
 
 pub data Peaks { cpu: List<Int>, gpu: List<Int>, on_screen: List<Int> }
 

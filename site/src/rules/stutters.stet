@@ -6,13 +6,13 @@
 //
 // Quick spikes can still keep such a group, or burst, going for ever. So a long burst is divided
 // into several stutters, and any other is one.
-import ./blame { Cause, Miss, find_miss }
-import ./display { Display, skipped_frames_share_a_tick }
+import ./blame { Cause, cause_of }
+import ./display { Display }
 import ./grouping {
   are_apart, are_bursts, has_followers, is_among, is_before, is_burst, is_divided_at,
   is_in_rough_stretch, is_led_by_spikes, is_part_of, is_rough, is_run, is_whole, ticks_in,
 }
-import ./hitches { Hitch, are_in_order, find_hitches, is_hitch }
+import ./hitches { Hitch, are_in_order, find_hitches, freeze_of }
 import ./pace { Pace }
 import ./rate { Rate, exact_time, millisecond, second }
 
@@ -371,50 +371,4 @@ fn describe(display: Display, pace: Pace, members: [Hitch]) -> Stutter {
 
 fn severity(hitch: Hitch) -> (Bool, Int, Int) {
   (hitch.is_late(), hitch.repeats(), hitch.skipped())
-}
-
-// How long the picture stood still.
-pub fn freeze_of(display: Display, hitch: Hitch) -> Int {
-  display.rate.time_of(hitch.to_tick - hitch.from_tick)
-}
-
-// Why the frame after the held one was late, or none if it wasn't.
-pub fn miss_of(display: Display, pace: Pace, hitch: Hitch) -> Miss? {
-  spec recorded = display.recording.frames
-  claim (result is none) == (hitch.to_tick <= hitch.due_tick)
-
-  // The frame was due at the hitch's due tick, and is judged by what's usual in its own stretch.
-  claim if result is some(miss) {
-    miss.deadline == exact_time(display.rate, hitch.due_tick)
-      and miss == find_miss(
-        recorded[hitch.held],
-        recorded[hitch.held + 1],
-        miss.deadline,
-        pace.at(hitch.held + 1),
-      )
-  }
-
-  if not hitch.is_late() { return none }
-  frames = display.recording.frames
-  deadline = display.rate.time_of(hitch.due_tick)
-  find_miss(frames[hitch.held], frames[hitch.held + 1], deadline, pace.at(hitch.held + 1))
-}
-
-// The frame that gets the blame is the first that wasn't finished by the deadline.
-pub proof fn the_right_frame_is_blamed(display: Display, pace: Pace, hitch: Hitch) {
-  require is_hitch(display, pace, hitch) and hitch.is_late()
-  claim display.recording.frames[hitch.held].finish()
-    <= display.rate.time_of(hitch.due_tick)
-    < display.recording.frames[hitch.held + 1].finish()
-
-  skipped_frames_share_a_tick(display, hitch.held, hitch.next)
-}
-
-pub fn cause_of(display: Display, pace: Pace, hitch: Hitch) -> Cause {
-  claim (result == :bunching) == (hitch.to_tick <= hitch.due_tick)
-  claim if miss_of(display, pace, hitch) is some(miss) {
-    result == miss.cause() and miss.share(result) > 0
-  }
-
-  miss_of(display, pace, hitch)?.cause() else :bunching
 }

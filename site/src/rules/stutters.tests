@@ -1,3 +1,4 @@
+import ./blame { miss_of }
 import ./helpers { at_50_hz, drawn, finishing_at, quick_spikes, rows_of, spiked }
 import ./rate { Centihertz, Rate, hertz }
 import ./recording { Recording }

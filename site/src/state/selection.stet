@@ -1,10 +1,9 @@
 // Which hitch is being explained, and which subset of stutters is being looked through.
 import ../rules/analysis { Subset, Owner }
-import ../rules/blame { Cause, Miss }
+import ../rules/blame { Cause, Miss, cause_of, miss_of }
 import ../rules/hitches { Hitch }
 import ../rules/limit { is_hidden }
 import ../rules/peaks { Freeze, freezes_of }
-import ../rules/stutters { cause_of, miss_of }
 import ./session
 
 // `hitch_at` is the hitch's position among its owner's.

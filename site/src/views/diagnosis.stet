@@ -1,8 +1,7 @@
 // Says in words what went wrong in the chosen stutter, or hitch of judder.
 import icons { Icon }
 import ../rules/blame { Cause, Miss }
-import ../rules/hitches { Hitch }
-import ../rules/stutters { freeze_of }
+import ../rules/hitches { Hitch, freeze_of }
 import ../rules/wording { count, exact_clock, frame_number, length }
 import ../state/navigation
 import ../state/selection { Chosen }

@@ -1,7 +1,7 @@
 // A table of the stutters in the chosen subset, less those that the limit hides.
 import fields
 import extra/data_table
-import ../rules/stutters { miss_of }
+import ../rules/blame { miss_of }
 import ../rules/wording { count, exact_clock, length }
 import ../state/navigation
 import ../state/selection
