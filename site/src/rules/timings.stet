@@ -122,6 +122,8 @@ pub fn read(source: Capture, program: Program?, cap: Rate?) -> Parsed {
 }
 
 fn lay_out(rows: [Times], layout: Columns, cap: Rate?) -> Recording {
+  proved require every row in rows { (row.place is none) == (layout.place is none) }
+
   // Each row becomes one frame with the times that it gave.
   claim if succeeds {
     result.frames.size == rows.size
