@@ -178,3 +178,24 @@ pub proof fn a_slice_between_gaps_is_whole(found: [Hitch], from: Int, to: Int, g
   require to == found.size or found[to].first_bad_tick() - found[to - 1].to_tick > gap_ticks
   claim is_whole(found[from..to], found, gap_ticks)
 }
+
+// Slips alone can't draw a burst out past three seconds, and so swallow the freezes after it.
+pub proof fn a_long_burst_is_led_by_spikes(
+  members: List<Hitch>,
+  bursts: [List<Hitch>],
+  judder: [Hitch],
+  found: [Hitch],
+  rate: Rate,
+) {
+  require are_bursts(bursts, judder, found, rate) and bursts.has(members)
+  claim members[members.size - 1].to_tick - members[0].first_bad_tick() <= rate.tick_by(3_000_000)
+    or is_led_by_spikes(members, rate.tick_by(200_000))
+
+  // A burst that long is a rough stretch in itself.
+  prove is_among(members, found)
+
+  if members[members.size - 1].to_tick - members[0].first_bad_tick() > ticks_in(3000, rate) {
+    prove is_rough(members, found, rate)
+    prove is_in_rough_stretch(members[0], found, rate)
+  }
+}

@@ -153,14 +153,7 @@ fn find_bursts(found: [Hitch], rate: Rate) -> (List<List<Hitch>>, List<Hitch>) {
   claim every hitch in result.1 { not hitch.is_spike }
   claim every members in result.0 { members.size > 0 }
 
-  // Slips alone can't draw a burst out past three seconds, and so swallow the freezes after it.
-  claim every members in result.0 {
-    length_in_ticks(members) <= rate.tick_by(3 * second)
-      or is_led_by_spikes(members, rate.tick_by(200 * millisecond))
-  }
-
   claim are_apart(result.0) and are_in_order(result.1)
-
   claim every members in result.0 { is_burst(members, found, rate) }
 
   // No hitch is played down as judder unless it's in a rough stretch.
