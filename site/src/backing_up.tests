@@ -1,6 +1,6 @@
 import test_tabs { BrowserTab, css }
 import ./helpers { open_with, preview, submit }
-import ./rules/helpers as rules { freezes_with_graphics_of, rows_of }
+import ./rules/helpers as rules { minute_of_freezes, rows_of }
 
 with test_tabs
 
@@ -12,7 +12,7 @@ fn summary(tab: BrowserTab) -> List<Text> { tab.texts(css("#verdict, #hidden, #b
 test "freezes that vanish in a queue for graphics get a warning, and no clean verdict" {
   set_time_limit(120s)
   tab = open_with("5,8", rate: 144)
-  tab.paste(css("#verdict"), freezes_with_graphics_of("21"))
+  tab.paste(css("#verdict"), minute_of_freezes(stages: "5,21"))
   expect submit(tab) == "Averages 47.6 fps, but its frames back up"
   expect tab.texts(css("#backed-up")) == [warning] and not tab.is_visible("Nothing to fix")
   expect tab.has_text(css(".finding"), "Check the columns and their units")
@@ -23,7 +23,7 @@ test "freezes that vanish in a queue for graphics get a warning, and no clean ve
 test "the count is the same at another rate, after a reload and in a download" {
   set_time_limit(120s)
   tab = open_with("5,8")
-  tab.paste(css("#verdict"), freezes_with_graphics_of("21"))
+  tab.paste(css("#verdict"), minute_of_freezes(stages: "5,21"))
   _ = submit(tab)
   expected: List<Text> = ["Averages 47.6 fps, but judders", warning]
   expect summary(tab) == expected
@@ -37,7 +37,7 @@ test "the count is the same at another rate, after a reload and in a download" {
 
 test "nothing speaks of backing up when the times fit between the starts" {
   tab = open_with("5,8", rate: 144)
-  tab.paste(css("#verdict"), freezes_with_graphics_of("7"))
+  tab.paste(css("#verdict"), minute_of_freezes(stages: "5,7"))
   expect not preview(tab).contains("backed up")
   _ = submit(tab)
   expect summary(tab) == ["Averages 49.5 fps, but stutters 11 times"]

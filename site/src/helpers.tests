@@ -1,5 +1,5 @@
 import test_tabs { BrowserTab, css, open_blank_tab, wait }
-import ./rules/helpers { recorded, rows_of, spiked }
+import ./rules/helpers { minute_of_freezes, recorded, rows_of, spiked }
 import ./rules/timings
 
 // Opens the page on these timings. At 50 Hz, a tick comes every 20 ms.
@@ -82,9 +82,8 @@ pub fn two_slowdowns() -> Text {
 
 // A minute of a game whose every 250th frame time is long, and then the header again and a footer.
 pub fn with_frame_times() -> Text {
-  header = "FrameTime,GameThreadTime,RenderThreadTime,GPUTime\n"
-  long = List.filled_by(11, at => (at * 250 + 250, at * 250 + 250, "80,5,4,7"))
-  "{header}{rows_of(3000, "20,5,4,7", long)}{header}[platform],Windows"
+  header = "FrameTime,GameThreadTime,RenderThreadTime,GPUTime"
+  "{minute_of_freezes(header: header, stages: "5,4,7")}{header}\n[platform],Windows"
 }
 
 // A game at 50 fps that has no frames from 4 seconds to 4.06, between those of a steady desktop.

@@ -1,12 +1,13 @@
-import ./helpers { Spells, at_50_hz, long_and_short_freezes, nine_freezes, played, rows_of, spiked }
+import ./helpers {
+  Spells, analyzed, at_50_hz, long_and_short_freezes, nine_freezes, played, rows_of, spiked,
+}
 import ./rate { Centihertz, hertz }
 import ./recording { Recording }
 import ./timings
 
 // How many stutters, patterns and hitches of judder some timings have at a refresh rate.
 fn counts(text: Str, rate: Int) -> (Int, Int, Int) {
-  recording = timings.parse(text).recording
-  analysis = analyze(Display { recording, rate: hertz(rate) }, Pace.of(recording))
+  analysis = analyzed(timings.parse(text).recording, hertz(rate))
   (analysis.stutters.size, analysis.patterns.size, analysis.judder.size)
 }
 
@@ -27,7 +28,7 @@ test "quick spikes are one stutter if they last 2.88 s, and a pattern if they la
   (spikes, stutters, length) = each((14, 1, 2_880_000), (15, 15, 3_100_000))
   text = rows_of(1200, "5,7", List.filled_by(spikes, at => (606 + 10 * at, 606 + 10 * at, "28,7")))
   recording = timings.parse(text, cap: hertz(50)).recording
-  analysis = analyze(at_50_hz(recording), Pace.of(recording))
+  analysis = analyzed(recording, hertz(50))
   expect analysis.stutters.size == stutters
   expect analysis.stutters[stutters - 1].end - analysis.stutters[0].start == length
   expect analysis.patterns.map(it => "{it.cause.name} {it.period} ×{it.members.size}").join(", ")
@@ -52,7 +53,7 @@ test "a click picks the longest hitch within reach, and judder only if no stutte
   // Frame 124 judders from 2500 to 2540 ms, and frames 149 and 199 freeze from 3000 and 4000 ms.
   slips = List.filled_by(9, at => (50 + at * 25, 5, 16))
   recording = spiked(500, [(150, 55, 7), (200, 75, 7)] + slips)
-  analysis = analyze(at_50_hz(recording), Pace.of(recording))
+  analysis = analyzed(recording, hertz(50))
   for (time, reach, held) in [
     (2990, 10, 149), (2989, 10, -1), (2550, 10, 124), (2551, 10, -1), (2520, 480, 149),
     (3000, 1000, 199), (2300, 300, 124),
@@ -85,7 +86,7 @@ test "a game that spends seconds at half its pace or less is never called smooth
   (play, drop) = ("1,{usual}\n", "1,{factor * usual}\n".repeat(slow_count))
   recording =
     timings.parse(play.repeat(before) + drop + play.repeat(usual_count - before)).recording
-  analysis = analyze(Display { recording, rate: Rate { centihertz } }, Pace.of(recording))
+  analysis = analyzed(recording, Rate { centihertz })
   expect analysis.verdict() != :smooth
 }
 
@@ -99,14 +100,14 @@ test "a steady game whose frames stay for one tick or two by turns is never call
   gpu = rate.interval() * hundredths_of_a_tick / 100
   var recording = Recording(100, gpu)
   for _ in 0..600 { recording.add(recording.next_start(), 100, gpu) }
-  analysis = analyze(Display { recording, rate }, Pace.of(recording))
+  analysis = analyzed(recording, rate)
   expect 0 < analysis.tally.repeats < 600
   expect analysis.verdict() != :smooth
 }
 
 fn verdict_at_50_hz(row: Str) -> Verdict {
   recording = timings.parse("{row}\n".repeat(500)).recording
-  analyze(at_50_hz(recording), Pace.of(recording)).verdict()
+  analyzed(recording, hertz(50)).verdict()
 }
 
 test verdict_at_50_hz {
@@ -133,7 +134,7 @@ test "a freeze that's just as long as the limit is left, and it isn't rounded fi
     (5001, 80, 0, 17),
   )
   recording = timings.parse(long_and_short_freezes()).recording
-  analysis = analyze(Display { recording, rate: Rate { centihertz } }, Pace.of(recording))
+  analysis = analyzed(recording, Rate { centihertz })
   expect (analysis.left(:all, limit).size, analysis.hidden_count(limit)) == (left, hidden)
 }
 
@@ -145,7 +146,7 @@ test "the stutters that are left are those whose ticks add up to the limit" (
   limit: ShortLimit,
 ) {
   recording = played(spells)
-  analysis = analyze(Display { recording, rate: Rate { centihertz } }, Pace.of(recording))
+  analysis = analyzed(recording, Rate { centihertz })
   var left = List<Int>(), hidden = 0
   for at, stutter in analysis.stutters {
     ticks = stutter.worst_hitch().repeats() + 1
@@ -170,14 +171,14 @@ test "a freeze that's recorded behind a long queue for graphics is never called 
   (before, gpu) = (1000 / percent, usual * (100 + percent) * 10)
   rows = rows_of(before + 100, "{usual},1,{gpu}", [(before, before, "{factor * usual},1,{gpu}")])
   recording = timings.parse("FrameTime,cpu,gpu_us\n{rows}").recording
-  analysis = analyze(Display { recording, rate: Rate { centihertz } }, Pace.of(recording))
+  analysis = analyzed(recording, Rate { centihertz })
   expect analysis.verdict() != :smooth
 }
 
 test "backing up comes after running unevenly" {
   recording = timings.parse("FrameTime,cpu,gpu\n" + "20,5,25\n".repeat(500)).recording
   (rate, verdict) = each((50, Verdict.runs_unevenly), (40, :backs_up))
-  analysis = analyze(Display { recording, rate: hertz(rate) }, Pace.of(recording))
+  analysis = analyzed(recording, hertz(rate))
 
   // The frames from the 21st on start before the fifth before them has finished.
   expect analysis.verdict() == verdict and analysis.backed_up == 480

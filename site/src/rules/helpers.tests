@@ -1,5 +1,7 @@
+import ./analysis { Analysis, analyze }
 import ./display { Display }
-import ./rate { hertz, millisecond }
+import ./pace { Pace }
+import ./rate { Rate, hertz, millisecond }
 import ./recording { Recording }
 import ./timings
 
@@ -32,6 +34,10 @@ pub fn drawn(timings: [(u16, u16, u16)]) -> Recording {
 
 // At 50 Hz a tick comes every 20 ms, which keeps the sums in these tests easy.
 pub fn at_50_hz(recording: Recording) -> Display { Display { recording, rate: hertz(50) } }
+
+pub fn analyzed(recording: Recording, rate: Rate) -> Analysis {
+  analyze(Display { recording, rate }, Pace.of(recording))
+}
 
 // A game that starts a frame every 20 ms, or as soon after that as it can. Its stages take 5 ms and
 // 7 ms, except in `spikes`, which each give a frame's position and its two times.
@@ -99,16 +105,17 @@ pub fn played(spells: [Spell]) -> Recording {
   recording
 }
 
-// A minute at 50 fps, with a freeze of 80 ms at every 250th frame, and five of 40 ms that keep no
-// beat.
-pub fn long_and_short_freezes() -> Text {
-  long = List.filled_by(11, at => (at * 250 + 250, at * 250 + 250, "80,5,7"))
-  short = [130, 420, 1111, 1610, 2340].map(row => (row, row, "40,5,7"))
-  "FrameTime,cpu,gpu\n{rows_of(3000, "20,5,7", long + short)}"
+// A minute at 50 fps whose rows are a frame time and then `stages`. Every 250th frame time is 80
+// ms, and those of the `short` rows are 40.
+pub fn minute_of_freezes(
+  header: Str = "FrameTime,cpu,gpu",
+  stages: Str = "5,7",
+  short: [Int] = [],
+) -> Text {
+  long = List.filled_by(11, at => (at * 250 + 250, at * 250 + 250, "80"))
+  frame_times = rows_of(3000, "20", long + short.map(row => (row, row, "40")))
+  "{header}\n" + frame_times.replace("\n", ",{stages}\n")
 }
 
-// A minute at 50 fps with a frame time of 80 ms at every 250th row, and one graphics time for all.
-pub fn freezes_with_graphics_of(gpu: Str) -> Text {
-  long = List.filled_by(11, at => (at * 250 + 250, at * 250 + 250, "80"))
-  "FrameTime,cpu,gpu\n" + rows_of(3000, "20", long).replace("\n", ",5,{gpu}\n")
-}
+// The short freezes keep no beat.
+pub fn long_and_short_freezes() -> Text { minute_of_freezes(short: [130, 420, 1111, 1610, 2340]) }

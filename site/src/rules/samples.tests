@@ -1,11 +1,11 @@
 import ./analysis { Analysis, analyze }
 import ./blame { Cause }
 import ./display { Display }
+import ./helpers { analyzed }
 import ./pace { Pace }
 
 fn analysis_of(sample: Sample, rate: Rate, length: Int) -> Analysis {
-  recording = generate(sample, length: length)
-  analyze(Display { recording, rate }, Pace.of(recording))
+  analyzed(generate(sample, length: length), rate)
 }
 
 // Each pattern's cause, its period to the nearest second, and its size.

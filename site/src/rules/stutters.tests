@@ -1,12 +1,14 @@
 import ./blame { miss_of }
-import ./helpers { at_50_hz, drawn, finishing_at, quick_spikes, rows_of, spiked }
+import ./helpers { drawn, finishing_at, quick_spikes, rows_of, spiked }
 import ./rate { Centihertz, Rate, hertz }
 import ./recording { Recording }
 import ./timings
 
-fn stutters_at_50_hz(recording: Recording) -> List<Stutter> {
-  find_stutters(at_50_hz(recording), Pace.of(recording)).stutters
+fn found_at(recording: Recording, rate: Int) -> Found {
+  find_stutters(Display { recording, rate: hertz(rate) }, Pace.of(recording))
 }
+
+fn stutters_at_50_hz(recording: Recording) -> List<Stutter> { found_at(recording, 50).stutters }
 
 test "a spike makes one stutter, with its cause and its size" {
   // Frame 10 starts at 200 ms and is due by 220. Frames 10 to 14 finish at 262, 269, 276, 283 and
@@ -34,7 +36,7 @@ test "a skip with no late frame is put down to bunching" {
 
 test "quick spikes that go on and on are a stutter each, and so is each freeze among them" {
   recording = quick_spikes(6000)
-  found = find_stutters(Display { recording, rate: hertz(60) }, Pace.of(recording))
+  found = found_at(recording, 60)
   long = found.stutters.filter(stutter => stutter.freeze != 50_000)
   expect found.stutters.size == 609 and found.judder.is_empty()
   expect long.map(stutter => stutter.freeze) == List.filled(9, 216_666)
@@ -44,7 +46,7 @@ test "quick spikes that go on and on are a stutter each, and so is each freeze a
 // Each stutter's start and freeze in milliseconds, and its repeats.
 fn outline(text: Str, rate: Int) -> List<(Int, Int, Int)> {
   recording = timings.parse(text).recording
-  found = find_stutters(Display { recording, rate: hertz(rate) }, Pace.of(recording)).stutters
+  found = found_at(recording, rate).stutters
   found.map(stutter => (stutter.start / 1000, stutter.freeze / 1000, stutter.repeats()))
 }
 
@@ -94,7 +96,7 @@ test "however often a game slips, its stutters are its freezes and nothing else"
   }
 
   for _ in 0..6 * rate { recording.add(recording.next_start(), millisecond, gpu) }
-  found = find_stutters(Display { recording, rate: hertz(rate) }, Pace.of(recording)).stutters
+  found = found_at(recording, rate).stutters
   expect found.map(stutter => stutter.worst_hitch().held + 1) == freezes
 }
 
@@ -121,7 +123,7 @@ test "however often a game spikes, each long freeze is a stutter of its own" (
     }
   }
 
-  found = find_stutters(Display { recording, rate: hertz(rate) }, Pace.of(recording)).stutters
+  found = found_at(recording, rate).stutters
   long = found.filter(stutter => stutter.freeze > 20 * tick)
   expect long.map(stutter => stutter.worst_hitch().held + 1) == freezes
 }

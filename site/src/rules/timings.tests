@@ -1,7 +1,4 @@
-import ./analysis { analyze }
-import ./display { Display }
-import ./helpers { drawn, rows_of }
-import ./pace { Pace }
+import ./helpers { analyzed, drawn, rows_of }
 import ./rate { hertz }
 
 fn frames_of(text: Str, cap: Rate? = none) -> List<(Int, Int, Int)> {
@@ -101,7 +98,7 @@ test "a reload reads back whatever was accepted, even frames that overlap" (
 test "extreme timings that are accepted can be analyzed" {
   recording =
     parse(each("0,0", "0,0\n0,0\n0,0", "0,0\n0,0\n0,0\n0,86400000", "86400000,0\n0,0")).recording
-  tally = analyze(Display { recording, rate: hertz(each(10, 1000)) }, Pace.of(recording)).tally
+  tally = analyzed(recording, hertz(each(10, 1000))).tally
   expect tally.shown >= 1 and tally.shown + tally.skipped == recording.frames.size
 }
 
@@ -112,7 +109,7 @@ test "any jumble of numbers is either refused or analyzed" (picks: List<u8>) {
   text = picks.map(pick => pieces[pick % pieces.size]).join("")
   parsed = parse(text, cap: each(none, some(hertz(1000)))) catch _ { return }
   recording = parsed.recording
-  tally = analyze(Display { recording, rate: hertz(1000) }, Pace.of(recording)).tally
+  tally = analyzed(recording, hertz(1000)).tally
   expect tally.shown + tally.skipped == recording.frames.size
 }
 
