@@ -54,13 +54,13 @@ test "missing times are filled in and counted, and the count outlasts a reload a
 test "no other session takes over the count of times that were filled in" {
   set_time_limit(120s)
   tab = pasted(with_gaps())
-  _ = submit(tab)
+  submit(tab)
   tab.type("Session", "Puzzle game, smooth")
   expect tab.count(css("#filled")) == 0 and not downloaded(tab)[0].contains("NA")
   tab.type("Session", "Pasted timings")
   expect tab.texts(css("#filled")) == [two_filled]
   tab.paste(css("#verdict"), "5,7")
-  _ = submit(tab)
+  submit(tab)
   expect tab.count(css("#filled")) == 0
 }
 
@@ -144,7 +144,7 @@ test "the preview counts each kind of line that's left out" {
   tab.type("Timings", "{header}\n{rows}\n,,,\n\n{header}")
   expect preview(tab)
     .ends_with("2 lines from other programs, 1 line of empty cells and 1 line after the table.")
-  _ = submit(tab)
+  submit(tab)
   expect downloaded(tab) == ["0.000,5.000,7.000", "20.000,6.000,8.000", "50.000,5.000,7.000"]
 }
 

@@ -20,7 +20,7 @@ fn choose_unnamed(tab: BrowserTab) {
 }
 
 fn opened_rows(tab: BrowserTab) -> List<Text> {
-  _ = submit(tab)
+  submit(tab)
   downloaded(tab)
 }
 
@@ -114,7 +114,7 @@ const same_header = "when;sim;draw\n9;4;6\n9,03;4;6"
 test "choices carry over to the next text with the same header, until a reload" {
   tab = pasted(unnamed_capture)
   choose_unnamed(tab)
-  _ = submit(tab)
+  submit(tab)
   tab.paste(css("#verdict"), same_header)
   expect opened_rows(tab) == ["0.000,4.000,6.000", "30.000,4.000,6.000"]
   tab.reload()

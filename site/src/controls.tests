@@ -1,5 +1,5 @@
 import test_tabs { BrowserTab, css, open_tab, role, wait }
-import ./helpers { open_with }
+import ./helpers { downloaded, open_with, rows_in }
 
 with test_tabs
 
@@ -13,12 +13,7 @@ fn recorded_text() -> Text {
   "start_ms,cpu_ms,gpu_ms\n" + rows.join("")
 }
 
-// Chromium drops a tab's eleventh download in quick succession, so no test asks for that many.
-fn download(tab: BrowserTab) -> Text {
-  earlier = tab.downloads().size
-  tab.click(role(:button, "Download these timings"))
-  tab.downloads()[earlier].text()
-}
+fn recorded_rows() -> List<Text> { rows_in(recorded_text()) }
 
 fn type_rate(tab: BrowserTab, typed: Str) {
   tab.type("Other refresh rate", typed)
@@ -29,7 +24,7 @@ test "none of the rate buttons alters the timings" {
   tab = open_with(recorded_text())
   for rate in [30, 60, 75, 120, 144, 240] {
     tab.click("{rate} Hz")
-    expect tab.has_text(css("#cadence"), "at {rate} Hz") and download(tab) == recorded_text()
+    expect tab.has_text(css("#cadence"), "at {rate} Hz") and downloaded(tab) == recorded_rows()
   }
 }
 
@@ -39,21 +34,21 @@ test "no typed rate alters the timings, even if it's refused, and nor does a rel
     ("10", "10"), ("1000", "1000"), ("59,94", "59.94"), ("5", "59.94"), ("", "59.94"),
   ] {
     type_rate(tab, typed)
-    expect tab.has_text(css("#cadence"), "at {rate} Hz") and download(tab) == recorded_text()
+    expect tab.has_text(css("#cadence"), "at {rate} Hz") and downloaded(tab) == recorded_rows()
   }
 
   tab.reload()
-  expect download(tab) == recorded_text()
+  expect downloaded(tab) == recorded_rows()
 }
 
 test "a generated hour is the same after a tour of the rates" {
   set_time_limit(120s)
   tab = open_tab("/")
   figures = css("#verdict, #totals, .group, #story")
-  (timings, findings) = (download(tab), tab.texts(figures))
+  (timings, findings) = (downloaded(tab), tab.texts(figures))
   for rate in [30, 75, 120, 144, 240] { tab.click("{rate} Hz") }
   type_rate(tab, "60")
-  expect download(tab) == timings and tab.texts(figures) == findings
+  expect downloaded(tab) == timings and tab.texts(figures) == findings
 }
 
 test "no other button, key or gesture alters the timings" {
@@ -66,11 +61,11 @@ test "no other button, key or gesture alters the timings" {
     tab.click(role(:button, label))
   }
 
-  expect download(tab) == recorded_text()
+  expect downloaded(tab) == recorded_rows()
 
   for key in ["n", "p", "l", "w", "s", "a", "d", "r", "0", "?", "escape"] { tab.press(key) }
   wait(1s)
-  expect download(tab) == recorded_text()
+  expect downloaded(tab) == recorded_rows()
 
   for chart in ["#strip", "#close-up", ".group > svg"] {
     tab.point_at(css(chart), 100.0, 12.0)
@@ -78,7 +73,7 @@ test "no other button, key or gesture alters the timings" {
     tab.point_at(css(chart), 200.0, 12.0)
     tab.pointer_up()
     tab.scroll_by(css(chart), 0.0, -100.0)
-    expect download(tab) == recorded_text()
+    expect downloaded(tab) == recorded_rows()
   }
 
   expect tab.stored(:tab, "timings") == recorded_text()
@@ -90,15 +85,15 @@ test "a draft and its frame cap leave the open timings alone, unless it's opened
   tab.type("Frame cap", "25")
   tab.click("Cancel")
   tab.click("30 Hz")
-  expect download(tab) == recorded_text()
+  expect downloaded(tab) == recorded_rows()
   tab.click("Paste timings")
   tab.click("Find stutters")
-  expect download(tab) == "start_ms,cpu_ms,gpu_ms\n0.000,5.000,8.000\n40.000,6.000,7.000\n"
+  expect downloaded(tab) == ["0.000,5.000,8.000", "40.000,6.000,7.000"]
 }
 
 test "the rate at which timings are pasted has no say in how they're read" {
   tab = open_with("5,8", rate: each(10, 60, 1000))
   tab.paste(css("#verdict"), "5,8\n6,7")
   tab.click("Find stutters")
-  expect download(tab) == "start_ms,cpu_ms,gpu_ms\n0.000,5.000,8.000\n5.000,6.000,7.000\n"
+  expect downloaded(tab) == ["0.000,5.000,8.000", "5.000,6.000,7.000"]
 }

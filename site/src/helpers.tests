@@ -1,15 +1,29 @@
-import test_tabs { BrowserTab, css, open_blank_tab, wait }
+import test_tabs { BrowserTab, css, open_blank_tab, role, wait }
 import ./rules/helpers { minute_of_freezes, recorded, rows_of, spiked }
 import ./rules/timings
 
-// Opens the page on these timings. At 50 Hz, a tick comes every 20 ms.
-pub fn open_with(text: Str, rate: Int = 50) -> BrowserTab {
+// Opens the page on these timings, or with none, on the open world. At 50 Hz, a tick comes every 20
+// ms.
+pub fn open_with(timings_text: Str?, rate: Int = 50, on_phone: Bool = false) -> BrowserTab {
   tab = open_blank_tab()
-  tab.store(:tab, "timings", text)
-  tab.store(:tab, "name", "Earlier timings")
+  if timings_text is some(text) {
+    tab.store(:tab, "timings", text)
+    tab.store(:tab, "name", "Earlier timings")
+  }
+
+  if on_phone {
+    tab.add_touch_screen()
+    tab.resize(390, 800)
+  }
+
   tab.store(:tab, "rate", "{rate}")
   tab.visit("/")
   tab
+}
+
+pub fn set_limit(tab: BrowserTab, typed: Str) {
+  tab.type("Hide freezes under", typed)
+  tab.press("enter")
 }
 
 pub fn point_along(tab: BrowserTab, selector: Str, share: F64) {
@@ -30,22 +44,34 @@ pub fn pasted(text: Str) -> BrowserTab {
   tab
 }
 
-pub fn preview(tab: BrowserTab) -> Text { tab.texts(css("#preview"))[0] }
+pub fn preview(tab: BrowserTab) -> Text { only_text(tab, "#preview") }
 
 // Opens what's in the dialog, and returns the verdict.
-pub fn submit(tab: BrowserTab) -> Text {
+pub fn submit(tab: BrowserTab) -> ignorable Text {
   tab.click("Find stutters")
-  tab.texts(css("#verdict"))[0]
+  only_text(tab, "#verdict")
 }
 
-// The rows of a download, below its header.
+fn only_text(tab: BrowserTab, selector: Str) -> Text {
+  texts = tab.texts(css(selector))
+  expect texts.size == 1
+  texts[0]
+}
+
+// The rows of a download, below its header. Chromium drops a tab's eleventh download in quick
+// succession, so no test asks for that many.
 pub fn downloaded(tab: BrowserTab) -> List<Text> {
   earlier = tab.downloads().size
-  tab.click("Download these timings")
-  lines = tab.downloads()[earlier].text().lines().map(line => "{line}")
-  expect lines[0] == "start_ms,cpu_ms,gpu_ms"
-  lines[1..]
+  tab.click(role(:button, "Download these timings"))
+  expect tab.downloads().size == earlier + 1
+  text = tab.downloads()[earlier].text()
+  rows = rows_in(text)
+  expect text == "start_ms,cpu_ms,gpu_ms\n{rows.join("\n")}\n"
+  rows
 }
+
+// The lines of some timings, below their header.
+pub fn rows_in(text: Str) -> List<Text> { text.lines()[1..].map(line => "{line}") }
 
 // Two seconds at 50 fps, whose stages take 5 and 7 ms. The page numbers frames from 1.
 // - Frame 11 starts at 200 ms, and takes 55 ms on the processor. Frame 10 stays on screen from 200
@@ -86,12 +112,18 @@ pub fn with_frame_times() -> Text {
   "{minute_of_freezes(header: header, stages: "5,4,7")}{header}\n[platform],Windows"
 }
 
-// A game at 50 fps that has no frames from 4 seconds to 4.06, between those of a steady desktop.
-pub fn with_two_programs(seconds: Int = 10) -> Text {
-  var text = "Application,CPUStartTime,CPUBusy,GPUBusy\n"
+// A game at 50 fps that has no frames from 4 seconds to 4.06, between those of a steady program.
+// Each program's rows have the cells that are given for it on either side of their start.
+pub fn with_two_programs(
+  seconds: Int = 10,
+  header: Str = "Application,CPUStartTime,CPUBusy,GPUBusy\n",
+  game: (Str, Str) = ("game.exe", "5,7"),
+  steady: (Str, Str) = ("dwm.exe", "1,1"),
+) -> Text {
+  var text = "{header}"
   for start in 0..seconds * 1000 by 20 {
-    if not (4000 <= start <= 4040) { text.add("game.exe,{start},5,7\n") }
-    text.add("dwm.exe,{start + 10},1,1\n")
+    if not (4000 <= start <= 4040) { text.add("{game.0},{start},{game.1}\n") }
+    text.add("{steady.0},{start + 10},{steady.1}\n")
   }
 
   text

@@ -1,5 +1,5 @@
 import test_tabs { BrowserTab, css, role, wait }
-import ./helpers { click_along, downloaded, open_with, two_slowdowns, with_judder }
+import ./helpers { click_along, downloaded, open_with, set_limit, two_slowdowns, with_judder }
 import ./rules/helpers as rules { long_and_short_freezes, rows_of, spiked }
 import ./rules/timings
 
@@ -7,11 +7,6 @@ with test_tabs
 
 const field = "Hide freezes under"
 const refusal = "Enter a whole number from 1 to 1000."
-
-fn set_limit(tab: BrowserTab, typed: Str) {
-  tab.type(field, typed)
-  tab.press("enter")
-}
 
 fn position(tab: BrowserTab) -> Text { tab.texts(css("#position"))[0] }
 fn listed_freezes(tab: BrowserTab) -> List<Text> { tab.texts(css("tbody .freeze")) }

@@ -1,16 +1,17 @@
 import test_tabs { BrowserTab, css, role }
-import ./helpers { open_with, pasted, preview, submit, two_spikes }
+import ./helpers { downloaded, open_with, pasted, preview, rows_in, submit, two_spikes }
 import ./rules/helpers as rules { rows_of }
 
 with test_tabs
 
 const one_frame = "5,8"
 
+// Unlike `pasted`, this goes by the button and the field.
 fn open_by_pasting(text: Str) -> BrowserTab {
   tab = open_with(one_frame)
   tab.click("Paste timings")
   tab.paste("Timings", text)
-  tab.click("Find stutters")
+  submit(tab)
   tab
 }
 
@@ -23,8 +24,7 @@ test "pasted timings are counted" {
 test "changing the refresh rate leaves the timings as they were pasted" {
   tab = open_by_pasting(two_spikes())
   for rate in ["30 Hz", "240 Hz", "75 Hz"] { tab.click(rate) }
-  tab.click("Download these timings")
-  expect tab.downloads().map(file => file.text()) == [two_spikes()]
+  expect downloaded(tab) == rows_in(two_spikes())
 }
 
 test "pasted timings are still there after a look at a generated session" {
@@ -41,7 +41,7 @@ test "a mistake is pointed out, and a draft that's left opens nothing and isn't 
   tab.click("Paste timings")
   expect tab.is_disabled("Find stutters")
   tab.paste("Timings", "5,8\n5,eight")
-  expect tab.texts(css("#preview")) == ["Line 2 has “eight”, which isn't a time in milliseconds."]
+  expect preview(tab) == "Line 2 has “eight”, which isn't a time in milliseconds."
   expect tab.is_disabled("Find stutters")
   tab.press("escape")
   expect tab.texts(css("#totals dd")) == ["1", "1", "0", "0"]
@@ -50,25 +50,21 @@ test "a mistake is pointed out, and a draft that's left opens nothing and isn't 
 }
 
 test "a paste anywhere opens the dialog, where a frame cap spaces the frames out" {
-  tab = open_with(one_frame)
-  tab.paste(css("#verdict"), "5,8\n5,8\n5,8")
-  expect tab.texts(css("#preview")) == [
-    "3 frames over 29.0 ms, averaging 125.0 fps. No start column was found, so the frames run back to back.",
-  ]
+  tab = pasted("5,8\n5,8\n5,8")
+  expect preview(tab)
+    == "3 frames over 29.0 ms, averaging 125.0 fps. No start column was found, so the frames run back to back."
   tab.type("Frame cap", "50")
-  expect tab.texts(css("#preview")) == [
-    "3 frames over 53.0 ms, averaging 50.0 fps. No start column was found, so the frame cap placed the frames.",
-  ]
+  expect preview(tab)
+    == "3 frames over 53.0 ms, averaging 50.0 fps. No start column was found, so the frame cap placed the frames."
   tab.type("Frame cap", "0")
-  expect tab.texts(css("#preview")) == ["Give a frame cap from 10 to 1000, or leave it blank."]
+  expect preview(tab) == "Give a frame cap from 10 to 1000, or leave it blank."
   expect tab.is_disabled("Find stutters")
 }
 
 test "a frame that misses the cap's beat waits for the next, as the hint says" {
-  tab = open_with(one_frame)
-  tab.paste(css("#verdict"), "17,7\n".repeat(4))
+  tab = pasted("17,7\n".repeat(4))
   tab.type("Frame cap", "60")
-  expect tab.has_text(css("#preview"), "averaging 30.0 fps")
+  expect preview(tab).contains("averaging 30.0 fps")
   expect tab.screen().contains("A frame that misses one of its beats waits for the next.")
 }
 
@@ -87,9 +83,9 @@ test "a dropped file is opened under its name, unless it isn't text" {
   tab.add_file("photo.png", "image/png", [0x89, 0xff, 0xfe])
   tab.add_file("level 2.csv", "text/csv", two_spikes().bytes)
   tab.drop_files(css("#verdict"), ["photo.png"])
-  expect tab.texts(css("#preview")) == ["photo.png isn't UTF-8 text."]
+  expect preview(tab) == "photo.png isn't UTF-8 text."
   tab.drop_files(role(:dialog), ["level 2.csv"])
-  tab.click("Find stutters")
+  submit(tab)
   expect tab.has_text(css("select"), "level 2.csv") and tab.value("Session") == "own"
   expect tab.texts(css("#totals dd"))[0] == "100"
 }
@@ -107,7 +103,7 @@ test "timings that can't be kept still open, with a warning" {
   tab = open_with(one_frame)
   tab.set_storage_full(true)
   tab.paste(css("#verdict"), two_spikes())
-  tab.click("Find stutters")
+  submit(tab)
   expect tab.texts(css("#totals dd"))[0] == "100"
   expect tab.is_visible("There's no room to keep these timings, so a reload will lose them.")
 }
@@ -115,27 +111,21 @@ test "timings that can't be kept still open, with a warning" {
 const three_starts = "0,5,7\n20,5,7\n40,5,7"
 
 test "a start column whose name ends in “in ms” places the frames" {
-  tab = open_with(one_frame)
-  tab.paste(css("#verdict"), "CPUStartTimeInMs,MsCPUBusy,MsGPUBusy\n{three_starts}")
-  expect tab.texts(css("#preview")) == [
-    "3 frames over 52.0 ms, averaging 50.0 fps. The start column placed the frames. Columns read: "
-      + "“CPUStartTimeInMs” for the start, “MsCPUBusy” for the processor and “MsGPUBusy” for graphics.",
-  ]
-  tab.click("Find stutters")
-  expect tab.texts(css("#verdict")) == ["Averages 50.0 fps, and never stutters"]
+  tab = pasted("CPUStartTimeInMs,MsCPUBusy,MsGPUBusy\n{three_starts}")
+  expect preview(tab)
+    == "3 frames over 52.0 ms, averaging 50.0 fps. The start column placed the frames. Columns read: "
+      + "“CPUStartTimeInMs” for the start, “MsCPUBusy” for the processor and “MsGPUBusy” for graphics."
+  expect submit(tab) == "Averages 50.0 fps, and never stutters"
 }
 
 test "a start column that isn't understood isn't dropped without a word" {
-  tab = open_with(one_frame)
-  tab.paste(css("#verdict"), "when,cpu,gpu\n{three_starts}")
+  tab = pasted("when,cpu,gpu\n{three_starts}")
   names = "Columns read: “cpu” for the processor and “gpu” for graphics."
-  expect tab.texts(css("#preview")) == [
-    "3 frames over 26.0 ms, averaging 142.9 fps. No start column was found, so the frames run back to back. {names}",
-  ]
+  expect preview(tab)
+    == "3 frames over 26.0 ms, averaging 142.9 fps. No start column was found, so the frames run back to back. {names}"
   tab.type("Frame cap", "50")
-  expect tab.texts(css("#preview")) == [
-    "3 frames over 52.0 ms, averaging 50.0 fps. No start column was found, so the frame cap placed the frames. {names}",
-  ]
+  expect preview(tab)
+    == "3 frames over 52.0 ms, averaging 50.0 fps. No start column was found, so the frame cap placed the frames. {names}"
 }
 
 test "whatever the header and the cap, the preview says what really placed the frames" {
@@ -161,9 +151,9 @@ test "whatever the header and the cap, the preview says what really placed the f
     for cap in ["", "25"] {
       tab.type("Timings", text)
       tab.type("Frame cap", cap)
-      preview = tab.texts(css("#preview"))[0]
-      expect ways.any(way => preview.contains(way.0))
-      for (rate, words) in ways { expect preview.contains(rate) == preview.contains(words) }
+      said = preview(tab)
+      expect ways.any(way => said.contains(way.0))
+      for (rate, words) in ways { expect said.contains(rate) == said.contains(words) }
     }
   }
 }
@@ -171,8 +161,7 @@ test "whatever the header and the cap, the preview says what really placed the f
 test "timings are judged by their own pace, and not by that of the ones that were open before" {
   tab = open_with("5,500\n".repeat(10))
   tab.paste(css("#verdict"), two_spikes())
-  tab.click("Find stutters")
-  expect tab.texts(css("#verdict")) == ["Averages 50.0 fps, but stutters 2 times"]
+  expect submit(tab) == "Averages 50.0 fps, but stutters 2 times"
 }
 
 test "a header that was typed still names the columns after a long paste under it" {
@@ -180,7 +169,7 @@ test "a header that was typed still names the columns after a long paste under i
   tab.click("Paste timings")
   tab.type("Timings", "gpu,cpu\n")
   tab.paste("Timings", "20,5\n".repeat(25_000) + "90,5\n")
-  tab.click("Find stutters")
+  submit(tab)
   expect tab.texts(css("#headline")) == ["Graphics missed its deadline by 55.0 ms"]
 }
 
@@ -188,6 +177,7 @@ test "a long paste goes where the browser puts a short one, wherever the caret i
   set_time_limit(120s)
   keys = each("ctrl+end", "ctrl+a", "up", "up shift+down")
   tab = open_with(one_frame)
+  var opened = List<List<Text>>()
 
   // Blank lines make a paste long without changing what it says.
   for padding in ["", "\n".repeat(100_000)] {
@@ -195,18 +185,18 @@ test "a long paste goes where the browser puts a short one, wherever the caret i
     tab.press_in("Timings", "ctrl+end")
     for key in keys.words() { tab.press(key) }
     tab.paste("Timings", "5,6\n{padding}")
-    tab.click("Find stutters")
-    tab.click("Download these timings")
+    submit(tab)
+    opened.push(downloaded(tab))
   }
 
-  expect tab.downloads()[1].text() == tab.downloads()[0].text()
+  expect opened[1] == opened[0]
 }
 
 test "a long paste isn't joined to the timings that were opened before" {
   tab = open_by_pasting(two_spikes())
   tab.click("Paste timings")
   tab.paste("Timings", "5,20\n".repeat(25_000))
-  expect tab.has_text(css("#preview"), "25,000 frames over")
+  expect preview(tab).contains("25,000 frames over")
 }
 
 fn one_slow_frame() -> Text {
@@ -224,7 +214,7 @@ test "twelve frames are enough to find a stutter, and to explain it" {
 test "a reload keeps a generated session open, and the pasted timings in the list" {
   set_time_limit(120s)
   tab = pasted(one_slow_frame())
-  _ = submit(tab)
+  submit(tab)
   tab.type("Session", "Puzzle game, smooth")
   tab.reload()
   expect tab.value("Session") == "puzzle"

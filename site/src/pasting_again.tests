@@ -37,7 +37,7 @@ test "a paste of one line is added to the earlier text" {
   tab = reopened("cpu,gpu\n5,7\n5,7\n")
   tab.press_in("Timings", "ctrl+end")
   tab.paste("Timings", "6,8")
-  _ = submit(tab)
+  submit(tab)
   expect downloaded(tab) == ["0.000,5.000,7.000", "5.000,5.000,7.000", "12.000,6.000,8.000"]
 }
 

@@ -1,5 +1,5 @@
 import test_tabs { BrowserTab, css }
-import ./helpers { pasted, preview, submit }
+import ./helpers { pasted, preview, submit, with_two_programs }
 
 with test_tabs
 
@@ -10,13 +10,11 @@ const asks_for_a_pick = "These timings are from several programs. Pick one."
 
 // Two copies of a game at 50 fps. The first has no frames from 4 seconds to 4.06.
 fn two_copies() -> Text {
-  var text = "{header}"
-  for start in 0..10_000 by 20 {
-    if not (4000 <= start <= 4040) { text.add("game.exe,1204,{start},3,4\n") }
-    text.add("game.exe,5560,{start + 10},3,4\n")
-  }
-
-  text
+  with_two_programs(
+    header: header,
+    game: ("game.exe,1204", "3,4"),
+    steady: ("game.exe,5560", "3,4"),
+  )
 }
 
 fn listed(tab: BrowserTab) -> List<Text> { tab.texts(css("#programs label")) }

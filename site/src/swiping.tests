@@ -1,23 +1,8 @@
 // Fingers on a phone, which scroll the page as well as tap and drag.
-import test_tabs { BrowserTab, css, open_blank_tab, wait }
-import ./helpers { with_a_pattern }
+import test_tabs { BrowserTab, css, wait }
+import ./helpers { open_with, with_a_pattern }
 
 with test_tabs
-
-// It opens on these timings at 50 Hz, or with none, on the open world at 60.
-fn open_on_phone(timings: Str? = none) -> BrowserTab {
-  tab = open_blank_tab()
-  if timings is some(text) {
-    tab.store(:tab, "timings", text)
-    tab.store(:tab, "name", "Earlier timings")
-    tab.store(:tab, "rate", "50")
-  }
-
-  tab.add_touch_screen()
-  tab.resize(390, 800)
-  tab.visit("/")
-  tab
-}
 
 fn place(tab: BrowserTab) -> List<Text> { tab.texts(css("#span, #position")) }
 fn top_of_page(tab: BrowserTab) -> F64 { tab.bounding_box(css("#verdict")).y }
@@ -37,14 +22,14 @@ fn slide(tab: BrowserTab, selector: Str, share: F64, path: [(F64, F64)]) -> igno
 
 test "a swipe up from the strip scrolls the page, and leaves the close-up where it was" {
   set_time_limit(120s)
-  tab = open_on_phone()
+  tab = open_with(none, rate: 60, on_phone: true)
   expect slide(tab, "#strip", 0.5, [(each(0.0, 10.0), -200.0)]) > 100.0
   expect place(tab) == ["250.0 ms from 7:32.716", "Stutter 39 of 283, at 7:32.783"]
 }
 
 test "a sideways drag along the strip shows that stretch" {
   set_time_limit(120s)
-  tab = open_on_phone()
+  tab = open_with(none, rate: 60, on_phone: true)
   slide(tab, "#strip", 0.3, [(0.4 * tab.bounding_box(css("#strip")).width, 0.0)])
   expect place(tab)[0].starts_with("24 min from ")
 }
@@ -60,7 +45,7 @@ const swipes: List<List<(F64, F64)>> = [
 
 test "no swipe that scrolls the page moves the close-up or the choice, wherever it begins" {
   set_time_limit(180s)
-  tab = open_on_phone(with_a_pattern())
+  tab = open_with(with_a_pattern(), on_phone: true)
 
   // A quarter of the way along, the strip and the pattern's row have a stutter to tap.
   (from, before) = (each("#strip", ".group:nth-child(2) > svg", "#close-up"), place(tab))
@@ -72,7 +57,7 @@ test "no swipe that scrolls the page moves the close-up or the choice, wherever 
 
 test "a swipe doesn't stop the close-up on its way to a stutter" {
   set_time_limit(120s)
-  tab = open_on_phone(with_a_pattern())
+  tab = open_with(with_a_pattern(), on_phone: true)
   before = place(tab)
   tab.press("0")
   wait(1s)
@@ -83,7 +68,8 @@ test "a swipe doesn't stop the close-up on its way to a stutter" {
 test "a finger that taps, or drags sideways however little, does what a mouse does" {
   set_time_limit(180s)
   (from, across) = (each("#strip", "#close-up"), each(0.0, 14.0, 100.0))
-  (touched, clicked) = (open_on_phone(with_a_pattern()), open_on_phone(with_a_pattern()))
+  touched = open_with(with_a_pattern(), on_phone: true)
+  clicked = open_with(with_a_pattern(), on_phone: true)
   slide(touched, from, 0.25, [(across, 0.0)])
 
   box = clicked.bounding_box(css(from))
@@ -96,7 +82,7 @@ test "a finger that taps, or drags sideways however little, does what a mouse do
 }
 
 test "two fingers that part up and down still zoom the close-up" {
-  tab = open_on_phone(with_a_pattern())
+  tab = open_with(with_a_pattern(), on_phone: true)
   expect place(tab)[0].starts_with("220.0 ms from ")
   tab.finger_down(css("#close-up"), 150.0, 110.0)
   tab.finger_down(css("#close-up"), 150.0, 150.0, finger: 2)
