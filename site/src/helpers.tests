@@ -26,6 +26,13 @@ pub fn set_limit(tab: BrowserTab, typed: Str) {
   tab.press("enter")
 }
 
+// A list keeps the focus once something has been picked from it.
+pub fn pick(tab: BrowserTab, list: Str, option: Str) {
+  tab.focus(list)
+  tab.type(list, option)
+  expect tab.is_focused(list)
+}
+
 pub fn point_along(tab: BrowserTab, selector: Str, share: F64) {
   tab.point_at(css(selector), tab.bounding_box(css(selector)).width * share, 12.0)
 }
