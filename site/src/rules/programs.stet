@@ -34,6 +34,7 @@ pub spec fn are_of_one_process(rows: [Row]) -> Bool {
 // Gives each damaged row its application, if it names one. That has to wait until every row has
 // been found, since any sound row may make a name known.
 pub fn trace_damage(edit rows: List<Row>, lines: [Str], top: Heading, column: Size) {
+  if not rows.any(row => row.origin is :damaged(_)) { return }
   known = applications_in(rows)
   for edit row in rows {
     if row.origin is :damaged(_) {

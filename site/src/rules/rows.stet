@@ -1,4 +1,5 @@
 // Divides a table's lines into rows, and finds the damaged ones, without reading any time.
+import csv { Separator }
 import unicode
 import ./cells { Malformed, Split }
 import ./columns { Columns, Labels }
@@ -23,7 +24,7 @@ pub data Row { from: Size, to: Size, origin: Origin }
 
 // What a table's rows have in common. `timed` has the positions of the cells that times are read
 // from.
-data Shape { top: Heading, timed: List<Size>, labels: Labels? }
+data Shape { separator: Separator, width: Size, timed: List<Size>, labels: Labels? }
 
 pub spec fn are_back_to_back(rows: [Row], from: Int, to: Int) -> Bool {
   if rows.is_empty() { return from == to }
@@ -42,7 +43,13 @@ pub fn find_rows(
 ) -> (List<Row>, Size) {
   require top.from < top.first.to <= lines.size
 
-  shape = Shape { top, timed: layout.timed().filter_map(column => column.at), labels }
+  shape = Shape {
+    separator: top.separator,
+    width: top.width(),
+    timed: layout.timed().filter_map(column => column.at),
+    labels,
+  }
+
   var rows = List<Row>(), at = top.body()
   while at < lines.size {
     split = split_row(lines, at, shape) else {
@@ -64,21 +71,20 @@ fn split_row(lines: [Str], from: Size, shape: Shape) -> Split? {
   claim if result is some(split) { from < split.to <= lines.size }
 
   if lines[from].is_blank() { return Split { cells: [], to: from + 1 } }
-  split = cells.split(lines, from, shape.top.separator) catch Malformed(_) { return none }
+  split = cells.split(lines, from, shape.separator) catch Malformed(_) { return none }
+  if split.to == from + 1 { return split }
   is_stray =
     may_swallow_a_row(lines, from, split.to, shape) and not has_only_long_notes(split, shape)
   if is_stray { none } else { split }
 }
 
-// Two stray quotes could pass for a quoted cell, and swallow the rows between them, which may be
-// another program's. With IDs, even the row on the last line matters, since it may be another
-// process's.
+// Two stray quotes could pass for a cell of several lines, and swallow the rows between them, which
+// may be another program's. With IDs, even the row on the last line matters, since it may be
+// another process's.
 fn may_swallow_a_row(lines: [Str], from: Size, to: Size, shape: Shape) -> Bool {
-  if to == from + 1 { return false }
   if shape.labels?.process is not none { return true }
   any inner in from + 1..to - 1 {
-    (cells.split(lines, inner, shape.top.separator).cells.size
-        == shape.top.width()) catch Malformed(_) {
+    (cells.split(lines, inner, shape.separator).cells.size == shape.width) catch Malformed(_) {
       false
     }
   }
@@ -87,7 +93,7 @@ fn may_swallow_a_row(lines: [Str], from: Size, to: Size, shape: Shape) -> Bool {
 // Whether a row of several lines is sound, or at least has its line breaks in cells that aren't
 // read. An application's name may have one if the times are numbers, but an ID never does.
 fn has_only_long_notes(split: Split, shape: Shape) -> Bool {
-  if split.cells.size != shape.top.width() { return false }
+  if split.cells.size != shape.width { return false }
   if shape.labels?.process is some(at) and split.cells[at].has('\n') { return false }
   if shape.timed.all(at => is_number(split.cells[at])) { return true }
 
@@ -98,7 +104,7 @@ fn has_only_long_notes(split: Split, shape: Shape) -> Bool {
 
 fn origin_of(split: Split, shape: Shape) -> Origin {
   if split.is_empty() { return :empty }
-  if split.cells.size != shape.top.width() { return :damaged(none) }
+  if split.cells.size != shape.width { return :damaged(none) }
   labels = shape.labels else return :unnamed
   name = unicode.trim(split.cells[labels.application])
   :process(name, unicode.trim(split.cells[labels.process else return :application(name)]))

@@ -189,14 +189,12 @@ fn lay_out(rows: [Times], layout: Columns, cap: Rate?) -> Recording {
 
 // The time from each frame's start to the next one's.
 fn steps_between(rows: [Times], placer: Placer) -> List<Int> {
+  places =
+    rows.map(row => Int(row.place else panic("a row with no start or frame time is refused")))
   match placer {
-    :start => List.filled_by(rows.size - 1, at => rows[at + 1].placed() - rows[at].placed())
-    :frame_time => List.filled_by(rows.size - 1, at => rows[at].placed())
+    :start => List.filled_by(places.size - 1, at => places[at + 1] - places[at])
+    :frame_time => places[..places.size - 1]
   }
-}
-
-fn Times.placed(self) -> Int {
-  @place else panic("a row with no start or frame time is refused")
 }
 
 fn filled(times: [Micros?], stage: Str) -> List<Micros> {
