@@ -199,6 +199,7 @@ test "a long paste isn't joined to the timings that were opened before" {
   expect preview(tab).contains("25,000 frames over")
 }
 
+// README.md's example.
 fn one_slow_frame() -> Text {
   "FrameTime,cpu,gpu\n{rows_of(12, "20,5,7", [(6, 6, "60,45,7")])}"
 }
@@ -209,6 +210,8 @@ test "twelve frames are enough to find a stutter, and to explain it" {
   expect tab.texts(css("#totals dd")) == ["12", "12", "0", "2"]
   expect tab.texts(css("#position, #headline"))
     == ["Stutter 1 of 1, at 0:00.120", "The processor missed its deadline by 32.0 ms"]
+  expect tab.texts(css("#story"))
+    == ["Frame 6 finished 32.0 ms after its tick. The frame before stayed for 3 ticks (60.0 ms)."]
 }
 
 test "a reload keeps a generated session open, and the pasted timings in the list" {
