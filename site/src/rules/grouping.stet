@@ -191,9 +191,9 @@ pub proof fn a_long_burst_is_led_by_spikes(
   claim members[members.size - 1].to_tick - members[0].first_bad_tick() <= rate.tick_by(3_000_000)
     or is_led_by_spikes(members, rate.tick_by(200_000))
 
-  // A burst that long is a rough stretch in itself.
   prove is_among(members, found)
 
+  // A burst that long is a rough stretch in itself.
   if members[members.size - 1].to_tick - members[0].first_bad_tick() > ticks_in(3000, rate) {
     prove is_rough(members, found, rate)
     prove is_in_rough_stretch(members[0], found, rate)
